@@ -1,21 +1,92 @@
-// Logging in and out.
-import server/http { Anyone, NoLimit, Request, Response, SignedIn }
-import server/members
+// The accounts of residents and staff. A clerk opens each one, so that only villagers can book.
+import json { Json }
+import server/account { Password }
+import server/http { Anyone, Created, NoLimit, Reply, Request, Response, SignedIn, Staff }
+import server/members { Member }
 import server/verbs { Verbs }
+import ./access { Role }
 import ./state { database }
 
 pub fn add_routes(edit router: http.Router<Text>) {
   router.write("POST /logout", log_out)
+  router.read("GET /people", list)
+  router.write("DELETE /people/:id", remove)
 
   // These hash a password, so they get a longer time limit.
-  router.with(members.slow, group => { group.write("POST /login", log_in) })
+  router.with(members.slow, group => {
+    group.write("POST /login", log_in)
+    group.write("PUT /me/password", change_password)
+    group.write("POST /people", add)
+    group.write("PUT /people/:id/password", reset_password)
+  })
+}
+
+data Person is Json { id: Text, name: Text, role: Role }
+
+fn person(member: Member) -> Person {
+  Person { id: member.id, name: member.name, role: Role.of_rank(member.role) }
 }
 
 // server/members limits the attempts itself.
 fn log_in(_: Anyone<NoLimit>, request: Request) -> Response {
-  members.log_in_by_name(request, database)
+  members.log_in(request, members.login_in(request, "name"), database, (_, member) => {
+    http.json_of(200, person(member))
+  })
 }
 
 fn log_out(caller: SignedIn<Text>, request: Request) -> Response {
   members.log_out(request, caller, database)
+}
+
+data PasswordChange is Json { old_password: Password, password: Password }
+
+fn change_password(caller: SignedIn<Text>, request: Request, change: PasswordChange) -> Response {
+  members.new_password(
+    request,
+    caller,
+    change.old_password,
+    change.password,
+    database,
+    (_, member) => { http.json_of(200, person(member)) },
+  )
+}
+
+data People is Json { people: List<Person> }
+
+fn list(_: Staff<Text>) -> People {
+  People { people: database.members().list().items.map(person) }
+}
+
+// Someone who only books by telephone needs no password.
+data NewPerson is Json { name: Text, role: Role = :resident, password: Text? }
+
+fn add(clerk: Staff<Text>, request: Request, new: NewPerson) -> Response {
+  password = if new.password is some(text) {
+    members.hash_password(text, database)
+  } else {
+    members.no_password()
+  }
+
+  database.write(request, clerk, (_, tx) => {
+    member = members.add_account(edit tx, new.name, password, database)
+    members.set_role(edit tx, member.id, new.role.rank, members.as_staff(clerk), database)
+    Created(Person { id: member.id, name: member.name, role: new.role }).respond()
+  })
+}
+
+data NewPassword is Json { password: Text }
+
+fn reset_password(clerk: Staff<Text>, request: Request, id: Str, new: NewPassword) -> Response {
+  password = members.hash_password(new.password, database)
+  database.write(request, clerk, (_, tx) => {
+    members.set_password(edit tx, id, password, members.as_staff(clerk), database)
+    http.empty(204)
+  })
+}
+
+fn remove(clerk: Staff<Text>, request: Request, id: Str) -> Response {
+  database.write(request, clerk, (_, tx) => {
+    members.remove_account(edit tx, id, members.as_staff(clerk), database)
+    http.empty(204)
+  })
 }

@@ -1,4 +1,7 @@
 // These tests run the real server on a simulated network, disk and clock.
+import json
+import server/access_test { Customer }
+import server/request_search
 import server/scenarios { TestClient, anonymous, as_user, kill, start }
 
 with scenarios
@@ -33,4 +36,77 @@ test "the map is saved, and survives a crash" {
     start([])
     expect admin.get("/map").text_at("places.5") == "駅"
   })
+}
+
+// Opens an account, and logs in with it.
+fn enroll(by: TestClient, name: Str, role: Str = "resident") -> TestClient {
+  person = json.object().put("name", name).put("role", role).put("password", "{name} password")
+  expect by.post("/people", person.finish()).status() == 201
+  log_in(name)
+}
+
+fn id_of(clerk: TestClient, name: Str) -> Text {
+  people = clerk.get("/people")
+  for i in 0..people.int_at("people.size") {
+    if people.text_at("people.{i}.name") == name { return people.text_at("people.{i}.id") }
+  }
+
+  panic("nobody has that name")
+}
+
+test "a clerk opens and closes accounts, but not those of their seniors" {
+  with_server(() => {
+    clerk = enroll(log_in("admin"), "clerk", "clerk")
+    (ann, driver) = (enroll(clerk, "ann"), enroll(clerk, "driver", "driver"))
+    expect clerk.post("/people", `{"name":"山田 花子"}`).text_at("role") == "resident"
+    expect clerk.post("/people", `{"name":"ann"}`).status() == 409
+    expect clerk.post("/people", `{"name":"boss","role":"admin"}`).status() == 403
+    expect clerk.get("/people").int_at("people.size") == 5
+    for other in [ann, driver] {
+      expect other.post("/people", `{"name":"friend"}`).status() == 403
+      expect other.put("/map", village_roads).status() == 403
+    }
+
+    expect clerk.delete("/people/{id_of(clerk, "admin")}").status() == 403
+    expect clerk.delete("/people/{id_of(clerk, "ann")}").status() == 204
+    expect ann.get("/map").status() == 401
+  })
+}
+
+test "a resident changes their password, and a clerk resets a forgotten one" {
+  with_server(() => {
+    admin = log_in("admin")
+    ann = enroll(admin, "ann")
+    change = `{"old_password":"ann password","password":"something else"}`
+    expect ann.put("/me/password", change).status() == 200
+    expect anonymous().post("/login", "name=ann&password=ann+password", :form).status() == 401
+
+    reset = admin.put("/people/{id_of(admin, "ann")}/password", `{"password":"ann password"}`)
+    expect reset.status() == 204
+    expect log_in("ann").get("/map").status() == 200
+  })
+}
+
+const staff_routes: List<Text> = ["PUT /map", "/people/*"]
+
+// Each customer is one resident. The next two tests find every route by themselves.
+fn set_up_resident(name: Str) -> Customer {
+  admin = log_in("admin")
+  _ = admin.put("/map", village_roads)
+  (resident, spare) = (enroll(admin, name), log_in(name))
+  Customer {
+    people: [resident],
+    staff: [admin],
+    staff_only: staff_routes,
+    leavers: [(spare, spare.new_request("POST", "/logout", ""))],
+  }
+}
+
+test "each route keeps residents apart" {
+  set_time_limit(5m)
+  access_test.run(with_server, set_up_resident, [:shared("GET /map")])
+}
+
+test "no sequence of requests breaks a rule or gets a 500" (seed: request_search.Seed) {
+  request_search.run(with_server, seed, set_up_resident)
 }
