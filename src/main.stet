@@ -11,12 +11,14 @@ import server/members
 import server/saved_state
 import ./access { Role }
 import ./accounts
+import ./day_routes
 import ./map_routes
 import ./state { database }
 
 fn add_routes(edit router: http.Router<Text>) {
   accounts.add_routes(edit router)
   map_routes.add_routes(edit router)
+  day_routes.add_routes(edit router)
   router.health("/healthz", () => true)
 }
 

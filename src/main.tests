@@ -2,7 +2,7 @@
 import json
 import server/access_test { Customer }
 import server/request_search
-import server/scenarios { TestClient, anonymous, as_user, kill, start }
+import server/scenarios { TestClient, anonymous, as_user, kill, start, wait }
 
 with scenarios
 
@@ -87,12 +87,49 @@ test "a resident changes their password, and a clerk resets a forgotten one" {
   })
 }
 
-const staff_routes: List<Text> = ["PUT /map", "/people/*"]
+// A scene starts at 18:00 on 1 March in Japan, so this is the next day.
+const date = "2027-03-02"
+
+const usual_service = `
+  {"starts":"08:00","ends":"18:00","depot":"hall","van":{"seats":3,"wheelchairs":1}}
+  `
+
+// Draws the map and opens `date`, and returns the admin.
+fn open_village() -> TestClient {
+  admin = log_in("admin")
+  expect admin.put("/map", village_roads).status() == 200
+  expect admin.put("/days/{date}", usual_service).status() == 200
+  admin
+}
+
+test "a clerk opens and closes days" {
+  with_server(() => {
+    admin = open_village()
+    ann = enroll(admin, "ann")
+    expect admin.put("/days/2027-03-01", usual_service).status() == 200
+    expect ann.get("/days").json_at("dates") == `["2027-03-01","2027-03-02"]`
+    expect ann.get("/days/{date}").text_at("ends") == "18:00"
+
+    for other in ["2027-02-28", "2029-01-01"] {
+      expect admin.put("/days/{other}", usual_service).text_at("error") == "bad_date"
+    }
+
+    for (good, bad) in [("hall", "moon"), ("18:00", "07:00"), ("18:00", "6pm"), (":3", ":-3")] {
+      expect admin.put("/days/{date}", usual_service.replace(good, bad)).status() == 400
+    }
+
+    expect admin.delete("/days/{date}").status() == 204
+    expect ann.get("/days/{date}").status() == 404
+    wait(6h)
+    expect ann.get("/days").int_at("dates.size") == 0
+  })
+}
+
+const staff_routes: List<Text> = ["PUT /map", "PUT DELETE /days/:date", "/people/*"]
 
 // Each customer is one resident. The next two tests find every route by themselves.
 fn set_up_resident(name: Str) -> Customer {
-  admin = log_in("admin")
-  _ = admin.put("/map", village_roads)
+  admin = open_village()
   (resident, spare) = (enroll(admin, name), log_in(name))
   Customer {
     people: [resident],
@@ -104,7 +141,11 @@ fn set_up_resident(name: Str) -> Customer {
 
 test "each route keeps residents apart" {
   set_time_limit(5m)
-  access_test.run(with_server, set_up_resident, [:shared("GET /map")])
+  access_test.run(with_server, set_up_resident, [
+    :shared("GET /map"),
+    :shared("GET /days"),
+    :shared("GET /days/:date"),
+  ])
 }
 
 test "no sequence of requests breaks a rule or gets a 500" (seed: request_search.Seed) {

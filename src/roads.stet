@@ -72,6 +72,8 @@ fn find_shortcuts(edit quickest: [u16], count: Size) {
 
 pub fn RoadMap.places(self) -> List<Text> { @numbers.keys() }
 
+pub fn RoadMap.has(self, place: Str) -> Bool { @numbers.has(place) }
+
 // Returns none if either place isn't on the map.
 pub fn RoadMap.drive(self, from: Str, to: Str) -> u16? {
   @quickest[(try @numbers.get(from)) * @numbers.size + (try @numbers.get(to))]

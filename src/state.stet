@@ -1,12 +1,16 @@
 // The stored data, and the rules that every change to it has to follow.
+import error
+import time { Date }
 import server/saved_state { Tx }
 import server/store
 import ./access { Role }
+import ./day { Day }
 import ./roads { RoadMap }
 
 pub type State {
   // This has one row. It's a table so that it's only written when it changes.
   maps: store.Table<Text, Frozen<RoadMap>> = store.Table(),
+  pub days: store.Table<Date, Day> = store.Table(),
 }
 
 pub State is store.Tables
@@ -19,15 +23,27 @@ pub fn State.map(self) -> Frozen<RoadMap> { @maps.get(map_key) else Frozen.of(Ro
 
 pub fn State.set_map(edit self, map: Frozen<RoadMap>) { @maps.put(map_key, map) }
 
+pub fn State.check_places(self, places: [Text]) {
+  map = @map()
+  error.check(
+    places.all(place => map.has(place)),
+    "a place isn't on the map",
+    code: "unknown_place",
+  )
+}
+
 pub State is saved_state.Stored {
   keeps_members = true
 
   // This runs after every change, whichever route made it. If a rule is broken, nothing is saved.
   fn rules(before: State, after: State, edit tx: Tx) {
-    State { maps } = after
+    State { maps, days } = after
     is_clerk = tx.role >= Role.clerk.rank
 
     has_same_map = maps.all_changes(before.maps, (_, _, _) => false)
     tx.guard_rule("only a clerk changes the roads", is_clerk or has_same_map)
+
+    has_same_service = days.all_changes(before.days, (_, was, day) => was?.service == day?.service)
+    tx.guard_rule("only a clerk opens, changes or closes a day", is_clerk or has_same_service)
   }
 }

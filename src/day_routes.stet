@@ -1,0 +1,52 @@
+// The routes for the days on which the van runs.
+import error
+import json { Json }
+import time { Date }
+import server/http { Request, Response, SignedIn, Staff }
+import server/verbs { Verbs }
+import ./clock
+import ./day { Day }
+import ./service { Service }
+import ./state { database }
+
+pub fn add_routes(edit router: http.Router<Text>) {
+  router.read("GET /days", list)
+  router.read("GET /days/:date", show)
+  router.write("PUT /days/:date", open)
+  router.write("DELETE /days/:date", close)
+}
+
+const max_days_ahead = 366
+
+data Dates is Json { dates: List<Date> }
+
+fn list(_: SignedIn<Text>, request: Request) -> Dates {
+  today = clock.today(Clock.now())
+  database.read(request, state => Dates { dates: state.days.all().from(today).keys() })
+}
+
+fn show(_: SignedIn<Text>, request: Request, date: Date) -> Service {
+  database.read(request, state => error.found(state.days.get(date)).service)
+}
+
+fn open(clerk: Staff<Text>, request: Request, date: Date, service: Service) -> Response {
+  database.write(request, clerk, (state, tx) => {
+    error.check(
+      0 <= time.days_between(clock.today(tx.now), date) <= max_days_ahead,
+      "the date has to be today or in the next {max_days_ahead} days",
+      code: "bad_date",
+    )
+
+    state.check_places([service.depot])
+    state.days.put(date, Day(service))
+    http.json_of(200, service)
+  })
+}
+
+fn close(clerk: Staff<Text>, request: Request, date: Date) -> Response {
+  database.write(request, clerk, (state, _) => {
+    _ = error.found(state.days.get(date))
+    state.days.remove(date)
+    http.empty(204)
+  })
+}
