@@ -1,10 +1,129 @@
-// The plan for one day.
+// The plan for one day. Nothing here looks for a plan: it only decides whether one is acceptable.
 import server/store
+import ./ride { Ride, Trip, Visit, stop_minutes }
+import ./roads { RoadMap }
 import ./service { Service }
 
-pub type Day { pub readonly service: Service }
+pub type Day { pub readonly service: Service, pub readonly trips: List<Trip> }
+  // The van only fills up at a pickup, so this covers the whole day (see `is_never_overfull`).
+  // allow(slow-guard): a stop takes two minutes, so a day has at most 360 trips.
+  claim every trip in @trips { seats_taken(@trips, trip.pickup.at) <= @service.van.seats }
+  // allow(slow-guard): as above.
+  claim every trip in @trips {
+    wheelchairs_taken(@trips, trip.pickup.at) <= @service.van.wheelchairs
+  }
 
 pub Day is store.Row
 Day is Equal
 
-pub fn Day.new(service: Service) -> Day { Day { service } }
+spec fn seats_taken(trips: [Trip], minute: Int) -> Int {
+  trips.sum(trip => if trip.pickup.at <= minute < trip.arrival() {
+    trip.ride.party.seats
+  } else {
+    0
+  })
+}
+
+spec fn wheelchairs_taken(trips: [Trip], minute: Int) -> Int {
+  trips.sum(trip => if trip.pickup.at <= minute < trip.arrival() {
+    trip.ride.party.wheelchairs
+  } else {
+    0
+  })
+}
+
+// At every minute of the day, there's a seat or a wheelchair space for everyone on board.
+pub proof fn is_never_overfull(day: Day, minute: Size) {
+  claim seats_taken(day.trips, minute) <= day.service.van.seats
+  claim wheelchairs_taken(day.trips, minute) <= day.service.van.wheelchairs
+
+  if minute > 0 { is_never_overfull(day, minute - 1) }
+}
+
+pub fn Day.new(service: Service) -> Day { Day { service, trips: [] } }
+
+// Returns none if the van would be overfull.
+pub fn Day.of(service: Service, take trips: List<Trip>) -> Day? {
+  claim if result is some(day) { day.service == service and day.trips == trips }
+
+  has_room = trips.all(trip => {
+    load = load_at(trips, trip.pickup.at)
+    load.seats <= service.van.seats and load.wheelchairs <= service.van.wheelchairs
+  })
+
+  if has_room { Day { service, trips } } else { none }
+}
+
+pub data Load { seats: Int, wheelchairs: Int }
+
+pub fn load_at(trips: [Trip], minute: Int) -> Load {
+  claim result.seats == seats_taken(trips, minute)
+  claim result.wheelchairs == wheelchairs_taken(trips, minute)
+
+  Load {
+    seats: trips.sum(trip => if trip.is_aboard(minute) { trip.ride.party.seats } else { 0 }),
+    wheelchairs: trips.sum(trip => if trip.is_aboard(minute) {
+      trip.ride.party.wheelchairs
+    } else {
+      0
+    }),
+  }
+}
+
+pub fn Day.rides(self) -> List<Ride> { @trips.map(trip => trip.ride) }
+
+pub type Action = pickup | dropoff
+
+// `trip` is a position in the day's trips, and the party is on or off by `done`.
+pub data Stop { trip: Size, action: Action, place: Text, visit: Visit, done: Int }
+
+// The driver's stop list, in order.
+pub fn Day.stops(self) -> List<Stop> {
+  var stops = List<Stop>()
+  for index, trip in @trips {
+    ride = trip.ride
+    on_board = trip.pickup.at + stop_minutes(ride.party)
+    stops.push(Stop {
+      trip: index,
+      action: :pickup,
+      place: ride.from,
+      visit: trip.pickup,
+      done: on_board,
+    })
+
+    stops.push(Stop {
+      trip: index,
+      action: :dropoff,
+      place: ride.to,
+      visit: trip.dropoff,
+      done: trip.arrival(),
+    })
+  }
+
+  stops.sort_by(stop => stop.visit.at)
+  stops
+}
+
+// The driver gets this many minutes' notice of a change to the stop list.
+pub const driver_notice = 5
+
+// Whether it's too late to change this visit, at the minute `now` of its day.
+pub fn is_fixed(visit: Visit, now: Int) -> Bool { visit.sets_off < now + driver_notice }
+
+// Whether one van can make the stops in turn, and be back at its depot in time. The drives to fixed
+// stops aren't measured, since the map may have changed after they were planned.
+pub fn Day.is_drivable(self, map: RoadMap, now: Int) -> Bool {
+  var place = copy @service.depot, free_at = 0
+  for stop in @stops() {
+    if stop.visit.sets_off < free_at { return false }
+    if not is_fixed(stop.visit, now) {
+      drive = map.drive(place, stop.place) else return false
+      if stop.visit.sets_off < @service.starts.minute { return false }
+      if stop.visit.sets_off + drive > stop.visit.at { return false }
+    }
+
+    (place, free_at) = (stop.place, stop.done)
+  }
+
+  map.drive(place, @service.depot) is some(drive) and free_at + drive <= @service.ends.minute
+}

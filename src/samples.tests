@@ -1,0 +1,54 @@
+// A small village for the tests.
+//
+//     river --6-- hall --5-- clinic --7-- station
+//                  |           |
+//                 10           8
+//                  |           |
+//                 hill --4-- bridge
+import ./clock { ClockTime, Minute }
+import ./ride { Promise, Ride }
+import ./roads { Road, RoadMap }
+import ./service { Room, Service }
+
+pub fn village_map() -> RoadMap {
+  RoadMap.of([
+    Road { from: "river", to: "hall", minutes: 6 },
+    Road { from: "hall", to: "clinic", minutes: 5 },
+    Road { from: "clinic", to: "station", minutes: 7 },
+    Road { from: "hall", to: "hill", minutes: 10 },
+    Road { from: "hill", to: "bridge", minutes: 4 },
+    Road { from: "bridge", to: "clinic", minutes: 8 },
+  ])
+}
+
+pub fn time_at(text: Str) -> ClockTime { ClockTime.read(text) else panic("that's a time") }
+
+pub fn at(text: Str) -> Minute { time_at(text).minute }
+
+pub const day_before = -600
+
+pub const walker = Room { seats: 1 }
+pub const wheelchair = Room { wheelchairs: 1 }
+
+pub fn usual_service() -> Service {
+  van = Room { seats: 3, wheelchairs: 1 }
+  Service { starts: time_at("08:00"), ends: time_at("18:00"), depot: "hall", van }
+}
+
+// A ride with a window of 15 minutes, which may take 40.
+pub fn sample_ride(
+  name: Str,
+  from: Str,
+  to: Str,
+  pickup_from: Minute,
+  party: Room = walker,
+) -> Ride {
+  promise = Promise {
+    pickup_from,
+    pickup_until: pickup_from + 15,
+    arrive_by: pickup_from + 50,
+    longest_ride: 40,
+  }
+
+  Ride { booking: name, passenger: name, from, to, party, promise }
+}
