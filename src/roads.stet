@@ -74,7 +74,14 @@ pub fn RoadMap.places(self) -> List<Text> { @numbers.keys() }
 
 pub fn RoadMap.has(self, place: Str) -> Bool { @numbers.has(place) }
 
+// The planner works with the places' numbers.
+pub fn RoadMap.number(self, place: Str) -> Size? { @numbers.get(place) }
+
+pub fn RoadMap.minutes_between(self, from: Size, to: Size) -> Size {
+  @quickest[from * @numbers.size + to]
+}
+
 // Returns none if either place isn't on the map.
-pub fn RoadMap.drive(self, from: Str, to: Str) -> u16? {
-  @quickest[(try @numbers.get(from)) * @numbers.size + (try @numbers.get(to))]
+pub fn RoadMap.drive(self, from: Str, to: Str) -> Size? {
+  @minutes_between(try @number(from), try @number(to))
 }

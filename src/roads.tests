@@ -30,8 +30,7 @@ test "a detour is never quicker than the drive" (links: List<(Corner, Corner, Ro
         it.minutes + (map.drive(next, end) else panic("it's on the map"))
       })
 
-      expect map.drive(start, end).map(it => Int(it))
-        == if start == end { some(0) } else { by_each_road.min() }
+      expect map.drive(start, end) == if start == end { some(0) } else { by_each_road.min() }
     }
   }
 }

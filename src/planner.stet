@@ -1,0 +1,218 @@
+// Fits a ride into a day's route. It keeps the other stops in their order, and moves their times
+// within what was promised. Its answer only counts once `Trip.of` and `Day.of` have accepted it.
+import ./day { Action, Day, Load, driver_notice, is_fixed }
+import ./ride { Ride, Trip, Visit, stop_minutes }
+import ./roads { RoadMap }
+import ./service { Service }
+
+// Adds the ride where it takes the least extra driving, or returns none if it fits nowhere. `now`
+// is a minute of that day, and the ride's places have to be on the map.
+pub fn add(day: Day, map: RoadMap, now: Int, ride: Ride) -> Day? {
+  claim if result is some(new) {
+    new.service == day.service and new.rides() == day.rides() + [ride]
+  }
+
+  route = Route.of(day, map, now) else panic("a day's places are on the map")
+  (pickup, dropoff) = tasks_for(ride, day.trips.size, map) else panic("the places are on the map")
+  tasks = try route.best_insertion(map, pickup, dropoff)
+  visits = route.schedule(map, tasks) else panic("the insertion was timed")
+  checked_plan(day.service, day.rides() + [ride], all_visits(day, tasks, visits))
+}
+
+// A stop that can still be moved. It has to begin from `earliest` to `latest`, and a drop-off at
+// most `max_gap` after its pickup. `change` is what it adds to the van's load.
+data Task {
+  trip: Size,
+  action: Action,
+  place: Size,
+  duration: Int,
+  earliest: Int,
+  latest: Int,
+  max_gap: Int,
+  change: Load,
+}
+
+fn tasks_for(ride: Ride, trip: Size, map: RoadMap) -> (Task, Task)? {
+  Ride { party, promise, .. } = ride
+  duration = stop_minutes(party)
+  pickup = Task {
+    trip,
+    action: :pickup,
+    place: try map.number(ride.from),
+    duration,
+    earliest: promise.pickup_from,
+    latest: promise.pickup_until,
+    max_gap: promise.longest_ride - duration,
+    change: Load { seats: party.seats, wheelchairs: party.wheelchairs },
+  }
+
+  dropoff = Task {
+    ..pickup,
+    action: :dropoff,
+    place: try map.number(ride.to),
+    latest: min(promise.arrive_by - duration, pickup.latest + pickup.max_gap),
+    change: Load { seats: -party.seats, wheelchairs: -party.wheelchairs },
+  }
+
+  (pickup, dropoff)
+}
+
+// The part of a day that can still change. The van can leave `origin` at `free_at`, with `load`.
+data Route {
+  service: Service,
+  depot: Size,
+  origin: Size,
+  free_at: Int,
+  load: Load,
+  trip_count: Size,
+  tasks: List<Task>,
+}
+
+// Returns none if the van has to drive to or from a place that isn't on the map.
+fn Route.of(day: Day, map: RoadMap, now: Int) -> Route? {
+  service = day.service
+  var origin = copy service.depot, free_at = 0, tasks = List<Task>()
+  for stop in day.stops() {
+    if is_fixed(stop.visit, now) {
+      (origin, free_at) = (stop.place, stop.done)
+      continue
+    }
+
+    trip = day.trips[stop.trip]
+    (pickup, dropoff) = try tasks_for(trip.ride, stop.trip, map)
+    tasks.push(
+      if stop.action is :pickup {
+        pickup
+      } else if is_fixed(trip.pickup, now) {
+        Task { ..dropoff, latest: min(dropoff.latest, trip.pickup.at + dropoff.max_gap) }
+      } else {
+        dropoff
+      }
+    )
+  }
+
+  // Those who are on board have a drop-off left, and no pickup.
+  load = Load {
+    seats: -tasks.sum(task => task.change.seats),
+    wheelchairs: -tasks.sum(task => task.change.wheelchairs),
+  }
+
+  Route {
+    service,
+    depot: try map.number(service.depot),
+    origin: try map.number(origin),
+    free_at: max(free_at, max(service.starts.minute, now + driver_notice)),
+    load,
+    trip_count: day.trips.size,
+    tasks,
+  }
+}
+
+// Gives each task its earliest possible time, or returns none if no times suit this order. The van
+// waits where it is until it has to set off.
+//
+// If a ride comes out too long, the only cure is to pick that party up later, so that they don't
+// sit through the van's waits. That may delay other stops, so it's repeated until nothing moves.
+fn Route.schedule(self, map: RoadMap, tasks: [Task]) -> List<Visit>? {
+  var pickups = List<Int?>.filled(@trip_count + 1, none), visits = List<Visit>()
+  loop {
+    var place = @origin, free_at = @free_at, is_settled = true
+    visits.clear()
+    for task in tasks {
+      drive = map.minutes_between(place, task.place)
+      var at = max(free_at + drive, task.earliest)
+      if task.action is :pickup {
+        at = max(at, pickups[task.trip] else at)
+        pickups[task.trip] = at
+      } else if pickups[task.trip] is some(picked_up) and at - picked_up > task.max_gap {
+        pickups[task.trip] = at - task.max_gap
+        is_settled = false
+      }
+
+      if at > task.latest { return none }
+      visits.push(Visit { sets_off: at - drive, at })
+      (place, free_at) = (task.place, at + task.duration)
+    }
+
+    is_back_late = free_at + map.minutes_between(place, @depot) > @service.ends.minute
+    if is_back_late and not tasks.is_empty() { return none }
+    if is_settled { return visits }
+  }
+}
+
+// Returns the route's tasks with these two among them. Gap `i` is the drive just before task `i`.
+fn Route.best_insertion(self, map: RoadMap, pickup: Task, dropoff: Task) -> List<Task>? {
+  // Adding a stop never lets another be earlier, so these times rule out most gaps.
+  visits = try @schedule(map, @tasks)
+  gap_opens = [@free_at] + List.filled_by(@tasks.size, i => visits[i].at + @tasks[i].duration)
+  has_room = @gaps_with_room(pickup.change)
+
+  var best: (Int, List<Task>)? = none
+  for first in 0..=@tasks.size {
+    if gap_opens[first] > pickup.latest { break }
+    if @tasks.get(first) is some(next) and next.latest < pickup.earliest { continue }
+    for last in first..=@tasks.size {
+      if not has_room[last] or gap_opens[last] > dropoff.latest { break }
+      extra = if first == last {
+        @detour(map, first, [pickup.place, dropoff.place])
+      } else {
+        @detour(map, first, [pickup.place]) + @detour(map, last, [dropoff.place])
+      }
+
+      if best is some((least, _)) and least <= extra { continue }
+      var tasks = copy @tasks
+      tasks.insert(last, dropoff)
+      tasks.insert(first, pickup)
+      if @schedule(map, tasks) is not none { best = (extra, tasks) }
+    }
+  }
+
+  best.map(((_, tasks)) => tasks)
+}
+
+fn Route.gaps_with_room(self, party: Load) -> List<Bool> {
+  var seats = @load.seats + party.seats, wheelchairs = @load.wheelchairs + party.wheelchairs
+  var has_room = List<Bool>()
+  for gap in 0..=@tasks.size {
+    has_room.push(seats <= @service.van.seats and wheelchairs <= @service.van.wheelchairs)
+    if @tasks.get(gap) is some(task) {
+      seats += task.change.seats
+      wheelchairs += task.change.wheelchairs
+    }
+  }
+
+  has_room
+}
+
+// The extra driving to call at these places in a gap.
+fn Route.detour(self, map: RoadMap, gap: Size, places: [Size]) -> Int {
+  from = if gap == 0 { @origin } else { @tasks[gap - 1].place }
+  to = if gap == @tasks.size { @depot } else { @tasks[gap].place }
+  var place = from, minutes = 0
+  for next in places {
+    minutes += map.minutes_between(place, next)
+    place = next
+  }
+
+  minutes + map.minutes_between(place, to) - map.minutes_between(from, to)
+}
+
+// Each trip's pickup and drop-off: the new times of the tasks, and the old ones of the fixed stops.
+fn all_visits(day: Day, tasks: [Task], visits: [Visit]) -> Map<(Size, Action), Visit> {
+  var all = Map<(Size, Action), Visit>()
+  for stop in day.stops() { all[(stop.trip, stop.action)] = stop.visit }
+  for index, task in tasks { all[(task.trip, task.action)] = visits[index] }
+  all
+}
+
+fn checked_plan(service: Service, rides: [Ride], visits: Map<(Size, Action), Visit>) -> Day {
+  claim result.service == service and result.rides() == rides
+
+  var trips = List<Trip>()
+  for index, ride in rides {
+    trip = Trip.of(ride, visits[(index, :pickup)], visits[(index, :dropoff)])
+    trips.push(trip else panic("the planner keeps each promise"))
+  }
+
+  Day.of(service, trips) else panic("the planner counts the room")
+}

@@ -1,0 +1,157 @@
+import random
+import ./samples { at, day_before, sample_ride, usual_service, village_map, wheelchair }
+import ./clock { ClockTime }
+import ./service { Room }
+
+fn planned(rides: [Ride]) -> Day {
+  var day = Day(usual_service())
+  for ride in rides {
+    day = add(day, village_map(), day_before, ride) else panic("it fits")
+  }
+
+  day
+}
+
+fn fits(day: Day, ride: Ride, now: Int = day_before) -> Bool {
+  add(day, village_map(), now, ride) is not none
+}
+
+fn listing(day: Day) -> Text {
+  day.stops()
+    .map(stop => {
+      sign = if stop.action is :pickup { "+" } else { "-" }
+      "{ClockTime { minute: stop.visit.at }} {sign}{day.trips[stop.trip].ride.passenger}"
+    })
+    .join(", ")
+}
+
+test "a passenger on the way is picked up on the way" {
+  ann = sample_ride("ann", "hill", "station", at("09:00"))
+  bo = sample_ride("bo", "bridge", "clinic", at("09:00"))
+  expect listing(planned([ann])) == "09:00 +ann, 09:21 -ann"
+  expect listing(planned([ann, bo])) == "09:00 +ann, 09:06 +bo, 09:16 -bo, 09:25 -ann"
+}
+
+test "a pickup moves later in its window to keep the ride short enough" {
+  var ann = sample_ride("ann", "hill", "clinic", at("09:00"))
+  ann.promise.longest_ride = 20
+  bo = sample_ride("bo", "bridge", "clinic", at("09:15"))
+  expect listing(planned([bo, ann])) == "09:07 +ann, 09:15 +bo, 09:25 -ann, 09:27 -bo"
+}
+
+test "a ride that would break another's promise is refused" {
+  var ann = sample_ride("ann", "hill", "station", at("09:00"))
+  ann.promise.arrive_by = at("09:27")
+  expect fits(planned([ann]), sample_ride("bo", "bridge", "clinic", at("09:00")))
+  expect not fits(planned([ann]), sample_ride("bo", "river", "hall", at("09:00")))
+}
+
+test "room is counted between each pair of stops" {
+  family = sample_ride("family", "hill", "clinic", at("09:00"), Room { seats: 3 })
+  day = planned([family, sample_ride("chair", "hill", "clinic", at("09:00"), wheelchair)])
+  expect not fits(day, sample_ride("bo", "bridge", "station", at("09:00")))
+  expect not fits(day, sample_ride("bo", "bridge", "station", at("09:00"), wheelchair))
+  expect fits(day, sample_ride("bo", "clinic", "station", at("09:15"), Room { seats: 3 }))
+  expect not fits(planned([]), sample_ride("bo", "hall", "clinic", at("09:00"), Room { seats: 4 }))
+}
+
+test "the van can't turn back once it has set off" {
+  day = planned([sample_ride("ann", "hill", "clinic", at("09:00"))])  // It sets off at 08:50.
+  bo = sample_ride("bo", "hall", "clinic", at("08:45"))
+  expect fits(day, bo, now: at("08:45")) and not fits(day, bo, now: at("08:46"))
+}
+
+// The model tries every way to put a ride among the stops that can still change, and decides each
+// with a general method: limits on the differences of times can all be met unless they form a cycle
+// that adds up to less than zero. Time 0 is midnight, and time i + 1 is that of stop i.
+fn model_allows(order: [(Ride, Bool, Visit?)], map: RoadMap, now: Int) -> Bool {
+  var at_most = List<(Int, Int, Int)>(), place: Text = "hall", busy = 0, seats = 0, chairs = 0
+  for index, (ride, is_pickup, fixed) in order {
+    (stop, promise) = (index + 1, ride.promise)
+    here = if is_pickup { ride.from } else { ride.to }
+    duration = if ride.party.wheelchairs > 0 { 5 } else { 2 }
+    drive = map.drive(place, here) else panic("it's on the map")
+    if fixed is some(visit) {
+      at_most.extend([(stop, 0, visit.at), (0, stop, -visit.at)])
+    } else {
+      at_most.extend([(index, stop, -busy - drive), (0, stop, -max(480, now + 5) - drive)])
+    }
+
+    if is_pickup {
+      at_most.extend([(stop, 0, promise.pickup_until), (0, stop, -promise.pickup_from)])
+    } else {
+      pickup = order.find_where(other => other.0 == ride) else panic("it was picked up")
+      at_most.push((stop, 0, promise.arrive_by - duration))
+      at_most.push((stop, pickup + 1, promise.longest_ride - duration))
+    }
+
+    seats += if is_pickup { ride.party.seats } else { -ride.party.seats }
+    chairs += if is_pickup { ride.party.wheelchairs } else { -ride.party.wheelchairs }
+    if seats > 3 or chairs > 1 { return false }
+    (place, busy) = (here, duration)
+  }
+
+  at_most.push((order.size, 0, 1080 - busy - (map.drive(place, "hall") else panic("it's there"))))
+  var times = List.filled(order.size + 1, 0)
+  for _ in 0..times.size {
+    for (a, b, limit) in at_most { times[a] = min(times[a], times[b] + limit) }
+  }
+
+  at_most.all(((a, b, limit)) => times[a] - times[b] <= limit)
+}
+
+fn driving(places: [Text], map: RoadMap) -> Int {
+  tour: List<Text> = ["hall"] + places + ["hall"]
+  List.filled_by(tour.size - 1, i => map.drive(tour[i], tour[i + 1]) else panic("it's there")).sum()
+}
+
+fn model_least_driving(day: Day, map: RoadMap, now: Int, ride: Ride) -> Int? {
+  stops = day.stops().map(stop => {
+    fixed = if stop.visit.sets_off < now + 5 { some(stop.visit) } else { none }
+    (day.trips[stop.trip].ride, stop.action is :pickup, fixed)
+  })
+
+  var totals = List<Int>()
+  for first in stops.count(stop => stop.2 is not none)..=stops.size {
+    for last in first..=stops.size {
+      var order = copy stops
+      order.insert(last, (ride, false, none))
+      order.insert(first, (ride, true, none))
+      places = order.map(stop => if stop.1 { stop.0.from } else { stop.0.to })
+      if model_allows(order, map, now) { totals.push(driving(places, map)) }
+    }
+  }
+
+  totals.min()
+}
+
+test "a ride is added just when the model finds a place for it, and with as little driving" {
+  map = village_map()
+  places = map.places()
+  var added = 0, refused = 0
+  for seed in 0..150 {
+    var rng = random.new(seed), day = Day(usual_service())
+    begins = if seed % 2 == 0 { 470 } else { 960 }
+    var now = begins - rng.below(60)
+    for number in 0..12 {
+      now += rng.below(12)
+      party = if rng.below(4) == 0 { wheelchair } else { Room { seats: 1 + rng.below(2) } }
+      (from, to) = (places[rng.below(6)], places[rng.below(6)])
+      var ride = sample_ride("{number}", from, to, begins + rng.below(110), party)
+      ride.promise.longest_ride = 10 + rng.below(35)
+
+      result = add(day, map, now, ride)
+      expect result.map(new => driving(new.stops().map(stop => stop.place), map))
+        == model_least_driving(day, map, now, ride)
+      if result is some(new) {
+        expect new.is_drivable(map, now)
+        expect day.stops().all(stop => not is_fixed(stop.visit, now) or new.stops().has(stop))
+        (day, added) = (new, added + 1)
+      } else {
+        refused += 1
+      }
+    }
+  }
+
+  expect added > 400 and refused > 400
+}
