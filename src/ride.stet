@@ -15,7 +15,7 @@ pub data Promise {
   pickup_from: Minute,
   pickup_until: Minute,
   arrive_by: Minute,
-  longest_ride: Minute,
+  longest_ride: Size,
 }
 
 pub data Ride {

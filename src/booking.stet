@@ -1,0 +1,152 @@
+// Turns what a passenger asks for into a promise that the van can keep.
+import ./clock { Minute }
+import ./day { Day, driver_notice }
+import ./planner
+import ./ride { Promise, Ride, stop_minutes }
+import ./roads { Place, RoadMap }
+import ./service { Room }
+
+// These are all in minutes.
+const window_length = 15  // of a promised pickup window
+const window_step = 5  // between the windows that are tried
+const usual_detour = 20  // how much longer than a direct ride one may be, unless the passenger says
+const max_shift = 60  // how far from the ideal time a pickup may be
+
+const max_rides_per_passenger = 12
+
+pub type Refusal = ride_limit_too_short | too_late | already_booked | too_many_rides | no_room
+
+// Both places have to be on the map.
+pub data Wish {
+  booking: Text,
+  passenger: Text,
+  from: Place,
+  to: Place,
+  party: Room,
+  longest_ride: Minute?,
+}
+
+fn Wish.shortest_ride(self, map: RoadMap) -> Size {
+  drive = map.drive(@from, @to) else panic("a wish's places are on the map")
+  drive + 2 * stop_minutes(@party)
+}
+
+// Whether this is the ride that was asked for, apart from its time.
+spec fn Wish.is_met_by(self, ride: Ride) -> Bool {
+  ride.booking == @booking
+    and ride.passenger == @passenger
+    and ride.party == @party
+    and ride.from == @from
+    and ride.to == @to
+    and (if @longest_ride is some(limit) { ride.promise.longest_ride == limit } else { true })
+}
+
+// Whether `new` has the same rides as `day`, with the same promises, and then one more.
+spec fn adds_a_ride(day: Day, new: Day) -> Bool {
+  new.service == day.service
+    and new.trips.size == day.trips.size + 1
+    and every i in 0..day.trips.size { new.trips[i].ride == day.trips[i].ride }
+}
+
+// Books a ride that arrives by the deadline. `now` is a minute of that day.
+pub fn book(day: Day, map: RoadMap, now: Int, wish: Wish, deadline: Minute) -> Day {
+  claim if succeeds {
+    adds_a_ride(day, result)
+      and wish.is_met_by(result.trips[day.trips.size].ride)
+      and result.trips[day.trips.size].ride.promise.arrive_by <= deadline
+  }
+
+  if day.trips.count(trip => trip.ride.passenger == wish.passenger) >= max_rides_per_passenger {
+    fail Refusal.too_many_rides
+  }
+
+  shortest = wish.shortest_ride(map)
+  if wish.longest_ride is some(limit) and limit < shortest { fail Refusal.ride_limit_too_short }
+  search = arriving_by(deadline, shortest)
+  if search.closes < now + driver_notice { fail Refusal.too_late }
+  when_free = search.between_other_rides(day, wish, shortest) else fail Refusal.already_booked
+  find_ride(day, map, now, wish, when_free) else fail Refusal.no_room
+}
+
+// The pickup may be from `opens` to `closes`, and the nearer to `ideal` the better.
+data Search { opens: Int, closes: Int, ideal: Int, deadline: Minute }
+
+fn arriving_by(deadline: Minute, shortest: Size) -> Search {
+  ideal = deadline - shortest
+  Search { opens: max(ideal - max_shift, 0), closes: ideal, ideal, deadline }
+}
+
+// Narrows the search to the time between the passenger's other bookings. Returns none if they're on
+// the van at the ideal time, as when they've booked online and then telephone too.
+fn Search.between_other_rides(self, day: Day, wish: Wish, shortest: Size) -> Search? {
+  claim if result is some(narrowed) { narrowed.is_within(self) }
+
+  var search = copy self
+  for trip in day.trips {
+    Ride { booking, passenger, promise, .. } = trip.ride
+    if passenger != wish.passenger or booking == wish.booking { continue }
+    if promise.arrive_by <= @ideal {
+      search.opens = max(search.opens, promise.arrive_by)
+    } else if promise.pickup_from >= @ideal + shortest {
+      search.deadline = min(search.deadline, promise.pickup_from)
+      search.closes = min(search.closes, promise.pickup_from - shortest)
+    } else {
+      return none
+    }
+  }
+
+  search
+}
+
+spec fn Search.is_within(self, wider: Search) -> Bool {
+  wider.opens <= @opens and @closes <= wider.closes and @deadline <= wider.deadline
+}
+
+spec fn Search.allows(self, promise: Promise) -> Bool {
+  @opens <= promise.pickup_from
+    and promise.pickup_until <= @closes
+    and promise.arrive_by <= @deadline
+}
+
+// The starts of the windows to try, best first. Together they cover the whole search.
+fn Search.window_starts(self) -> List<Int> {
+  claim every start in result { @opens <= start <= @closes }
+
+  if @opens > @closes { return [] }
+  var starts = List<Int>(), start = max(@closes - window_length, @opens)
+  while start > @opens {
+    starts.push(start)
+    start -= window_step
+  }
+
+  starts.push(@opens)
+  starts.sorted_by(it => (it - @ideal).abs())
+}
+
+fn find_ride(day: Day, map: RoadMap, now: Int, wish: Wish, search: Search) -> Day? {
+  claim if result is some(new) {
+    adds_a_ride(day, new)
+      and wish.is_met_by(new.trips[day.trips.size].ride)
+      and search.allows(new.trips[day.trips.size].ride.promise)
+  }
+
+  for start in search.window_starts() {
+    trial = planner.add(day, map, now, wish.ride_from(start, search, map)) else continue
+
+    // Don't have the passenger wait outside before the van could be there. Starting the window at
+    // the planned time also leaves the most slack for later bookings.
+    planned = trial.trips[day.trips.size].pickup.at
+    new = planner.add(day, map, now, wish.ride_from(planned, search, map))
+    return new else panic("the trial's times suit this window too")
+  }
+
+  none
+}
+
+fn Wish.ride_from(self, pickup_from: Minute, search: Search, map: RoadMap) -> Ride {
+  longest_ride = @longest_ride else (@shortest_ride(map) + usual_detour)
+  pickup_until = min(pickup_from + window_length, search.closes)
+  arrive_by = min(pickup_until + longest_ride, search.deadline)
+  promise = Promise { pickup_from, pickup_until, arrive_by, longest_ride }
+  Ride { booking: @booking, passenger: @passenger, from: @from, to: @to, party: @party, promise }
+}

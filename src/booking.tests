@@ -1,0 +1,76 @@
+import ./clock { ClockTime }
+import ./samples { at, day_before, usual_service, village_map, walker }
+
+fn wish_of(name: Str, from: Str, to: Str, party: Room = walker) -> Wish {
+  Wish { booking: "{name} to {to}", passenger: name, from, to, party, longest_ride: none }
+}
+
+fn Day.book_by(self, wish: Wish, deadline: Str, now: Int = day_before) -> Day {
+  book(self, village_map(), now, wish, at(deadline))
+}
+
+// The promise of the ride that was booked last.
+fn Day.promised(self) -> Text {
+  promise = @trips[@trips.size - 1].ride.promise
+  [from, until, by] = [promise.pickup_from, promise.pickup_until, promise.arrive_by].map(
+    minute => ClockTime { minute }
+  ) else panic("there are three")
+  "{from}-{until} by {by}"
+}
+
+fn empty_day() -> Day { Day(usual_service()) }
+
+test "the window ends at the last minute that's in time" {
+  // The drive takes 12 minutes, and getting on and off 4.
+  day = empty_day().book_by(wish_of("ann", "hill", "clinic"), "10:00")
+  expect day.promised() == "09:29-09:44 by 10:00"
+  expect day.trips[0].ride.promise.longest_ride == 36
+}
+
+test "a window doesn't open before the van can be there" {
+  ann = wish_of("ann", "hill", "clinic")
+  expect empty_day().book_by(ann, "08:30").promised() == "08:10-08:14 by 08:30"
+  expect empty_day().book_by(ann, "08:26").promised() == "08:10-08:10 by 08:26"
+  expect empty_day().book_by(ann, "08:25") fails :no_room
+  expect empty_day().book_by(ann, "00:10") fails :no_room
+  expect empty_day().book_by(ann, "10:00", now: at("09:25")).promised() == "09:40-09:44 by 10:00"
+  expect empty_day().book_by(ann, "10:00", now: at("09:40")) fails :too_late
+}
+
+test "when the van is full a party goes earlier, but by no more than an hour" {
+  three = Room { seats: 3 }
+  var day = empty_day().book_by(wish_of("ann", "hill", "clinic", three), "10:00")
+  day = day.book_by(wish_of("bo", "hill", "clinic", three), "10:00")
+  expect day.promised() == "09:14-09:29 by 10:00"
+  day = day.book_by(wish_of("cy", "hill", "clinic", three), "10:00")
+  expect day.promised() == "08:44-08:59 by 09:35"
+  expect day.book_by(wish_of("di", "hill", "clinic", three), "10:00") fails :no_room
+}
+
+test "a passenger's own limit on the ride is kept" {
+  ann = wish_of("ann", "hill", "clinic")
+  expect empty_day().book_by(Wish { ..ann, longest_ride: 15 }, "10:00") fails :ride_limit_too_short
+  day = empty_day()
+    .book_by(Wish { ..ann, longest_ride: 16 }, "10:00")
+    .book_by(wish_of("bo", "bridge", "clinic"), "10:00")
+  expect day.trips[0].arrival() - day.trips[0].pickup.at == 16
+}
+
+test "nobody is booked on two rides at once" {
+  day = empty_day().book_by(wish_of("ann", "hill", "clinic"), "10:00")
+  again = Wish { ..wish_of("ann", "hill", "clinic"), booking: "again" }
+  expect day.book_by(again, "10:00") fails :already_booked
+  expect day.book_by(wish_of("ann", "clinic", "station"), "10:15").promised()
+    == "10:00-10:04 by 10:15"
+  expect day.book_by(wish_of("ann", "bridge", "hill"), "09:29").promised() == "09:06-09:21 by 09:29"
+}
+
+test "one passenger can't take the whole day" {
+  var day = empty_day()
+  for i in 0..max_rides_per_passenger {
+    wish = Wish { ..wish_of("ann", "hall", "clinic"), booking: "{i}" }
+    day = book(day, village_map(), day_before, wish, 540 + 30 * i)
+  }
+
+  expect day.book_by(wish_of("ann", "hall", "river"), "17:00") fails :too_many_rides
+}
