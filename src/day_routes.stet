@@ -38,14 +38,18 @@ fn open(clerk: Staff<Text>, request: Request, date: Date, service: Service) -> R
     )
 
     state.check_places([service.depot])
-    state.days.put(date, Day(service))
+    day = state.days.get(date) else Day(service)
+    state.replan(date, day, service, tx.now)
     http.json_of(200, service)
   })
 }
 
 fn close(clerk: Staff<Text>, request: Request, date: Date) -> Response {
   database.write(request, clerk, (state, _) => {
-    _ = error.found(state.days.get(date))
+    if not error.found(state.days.get(date)).trips.is_empty() {
+      fail error.conflict("that day has rides", code: "has_rides")
+    }
+
     state.days.remove(date)
     http.empty(204)
   })

@@ -118,6 +118,9 @@ test "a clerk opens and closes days" {
       expect admin.put("/days/{date}", usual_service.replace(good, bad)).status() == 400
     }
 
+    no_depot = admin.put("/map", village_roads.replace("hall", "office"))
+    expect no_depot.text_at("error") == "promise_at_stake" and no_depot.contains("2027/3/1")
+
     expect admin.delete("/days/{date}").status() == 204
     expect ann.get("/days/{date}").status() == 404
     wait(6h)

@@ -23,8 +23,8 @@ data NewMap is Json { roads: List<Road> }
 
 fn replace_map(clerk: Staff<Text>, request: Request, new: NewMap) -> Response {
   map = request.compute(() => Frozen.of(read_map(new.roads)))
-  database.write(request, clerk, (state, _) => {
-    state.set_map(map)
+  database.write(request, clerk, (state, tx) => {
+    state.set_map(map, tx.now)
     http.json_of(200, map_view(map))
   })
 }

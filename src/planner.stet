@@ -19,6 +19,19 @@ pub fn add(day: Day, map: RoadMap, now: Int, ride: Ride) -> Day? {
   checked_plan(day.service, day.rides() + [ride], all_visits(day, tasks, visits))
 }
 
+// Times the same stops again, for a new map or a new service. Returns none if some promise can't be
+// kept that way.
+pub fn replan(day: Day, service: Service, map: RoadMap, now: Int) -> Day? {
+  claim if result is some(new) { new.service == service and new.rides() == day.rides() }
+
+  route = try Route.of(try Day.of(service, day.trips), map, now)
+  visits = try route.schedule(map, route.tasks)
+  new = checked_plan(service, day.rides(), all_visits(day, route.tasks, visits))
+
+  // Even with no stop left to time, the van has to get back from its last one.
+  if new.is_drivable(map, now) { new } else { none }
+}
+
 // A stop that can still be moved. It has to begin from `earliest` to `latest`, and a drop-off at
 // most `max_gap` after its pickup. `change` is what it adds to the van's load.
 data Task {

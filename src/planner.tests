@@ -1,6 +1,7 @@
 import random
-import ./samples { at, day_before, sample_ride, usual_service, village_map, wheelchair }
+import ./samples { at, day_before, sample_ride, time_at, usual_service, village_map, wheelchair }
 import ./clock { ClockTime }
+import ./roads { Road, RoadMinutes }
 import ./service { Room }
 
 fn planned(rides: [Ride]) -> Day {
@@ -59,6 +60,33 @@ test "the van can't turn back once it has set off" {
   day = planned([sample_ride("ann", "hill", "clinic", at("09:00"))])  // It sets off at 08:50.
   bo = sample_ride("bo", "hall", "clinic", at("08:45"))
   expect fits(day, bo, now: at("08:45")) and not fits(day, bo, now: at("08:46"))
+}
+
+fn map_with(minutes_to_hill: RoadMinutes) -> RoadMap {
+  RoadMap.of([Road { from: "hall", to: "hill", minutes: minutes_to_hill }])
+}
+
+test "a day is timed again for new roads, unless that would break a promise" {
+  day = planned([sample_ride("ann", "hall", "hill", at("09:00"))])
+  expect replan(day, day.service, map_with(36), day_before).map(listing) == "09:00 +ann, 09:38 -ann"
+  expect replan(day, day.service, map_with(37), day_before) is none
+  expect replan(day, day.service, RoadMap.empty(), day_before) is none
+
+  // Once the van has set off, its times stay as they are.
+  expect replan(day, day.service, map_with(37), at("09:00")) == day
+}
+
+test "a day's service may change, unless that would break a promise" {
+  day = planned([sample_ride("ann", "hall", "hill", at("09:00"), Room { seats: 2 })])
+  (usual, map) = (day.service, village_map())
+  later = replan(day, Service { ..usual, starts: time_at("09:15") }, map, day_before)
+  expect later.map(listing) == "09:15 +ann, 09:27 -ann"
+  expect replan(day, Service { ..usual, starts: time_at("09:16") }, map, day_before) is none
+  expect replan(day, Service { ..usual, van: Room { seats: 1 } }, map, day_before) is none
+  for now in [day_before, Int(at("09:20"))] {
+    expect replan(day, Service { ..usual, ends: time_at("09:24") }, map, now) is not none
+    expect replan(day, Service { ..usual, ends: time_at("09:23") }, map, now) is none
+  }
 }
 
 // The model tries every way to put a ride among the stops that can still change, and decides each
