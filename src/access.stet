@@ -1,5 +1,11 @@
 // Who may do what.
+import error
 import json { Json }
+import time { Date }
+import server/http { SignedIn }
+import server/saved_state { Tx }
+import ./day { Day }
+import ./state { State }
 
 // Each role may do all that those of a lower rank may.
 pub table Role | rank: Int {
@@ -13,4 +19,31 @@ pub Role is Json
 
 pub fn Role.of_rank(rank: Int) -> Role {
   Role.all.first_where(role => role.rank == rank) else panic("accounts only get these roles")
+}
+
+// Who is asking.
+pub check Viewer { id: Text, rank: Int }
+
+pub fn viewer_for(caller: SignedIn<Text>) -> Viewer { Viewer { id: caller.id, rank: caller.role } }
+
+pub fn writer_for(tx: Tx) -> Viewer { Viewer { id: tx.user_id, rank: tx.role } }
+
+fn Viewer.may_act_for(self, passenger: Str) -> Bool { passenger == @id or @rank >= Role.clerk.rank }
+
+// Whom a request is about, which is the caller unless it names someone.
+pub fn Viewer.passenger(self, named: Text?) -> Text {
+  passenger = named else @id
+  if not @may_act_for(passenger) {
+    fail error.forbidden("only a clerk acts for others", code: "not_allowed")
+  }
+
+  passenger
+}
+
+// Someone else's booking gets 404, as if it didn't exist.
+pub fn Viewer.day_of_booking(self, state: State, id: Str) -> (Date, Day) {
+  (date, day) = error.found(state.days.find(it => it.booking, id))
+  trip = day.trip_of(id) else panic("the index has this day's bookings")
+  if not @may_act_for(trip.ride.passenger) { fail error.not_found() }
+  (date, day)
 }

@@ -1,10 +1,12 @@
 // The accounts of residents and staff. A clerk opens each one, so that only villagers can book.
+import error
 import json { Json }
 import server/account { Password }
 import server/http { Anyone, Created, NoLimit, Reply, Request, Response, SignedIn, Staff }
 import server/members { Member }
 import server/verbs { Verbs }
 import ./access { Role }
+import ./clock
 import ./state { database }
 
 pub fn add_routes(edit router: http.Router<Text>) {
@@ -85,8 +87,12 @@ fn reset_password(clerk: Staff<Text>, request: Request, id: Str, new: NewPasswor
 }
 
 fn remove(clerk: Staff<Text>, request: Request, id: Str) -> Response {
-  database.write(request, clerk, (_, tx) => {
+  database.write(request, clerk, (state, tx) => {
     members.remove_account(edit tx, id, members.as_staff(clerk), database)
+    if state.days.all_with_key(it => it.passenger, id).from(clock.today(tx.now)).count() > 0 {
+      fail error.conflict("they have rides today or later", code: "has_rides")
+    }
+
     http.empty(204)
   })
 }

@@ -72,6 +72,10 @@ pub fn load_at(trips: [Trip], minute: Int) -> Load {
 
 pub fn Day.rides(self) -> List<Ride> { @trips.map(trip => trip.ride) }
 
+pub fn Day.trip_of(self, booking: Str) -> Trip? {
+  @trips.first_where(trip => trip.ride.booking == booking)
+}
+
 pub type Action = pickup | dropoff
 
 // `trip` is a position in the day's trips, and the party is on or off by `done`.

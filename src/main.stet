@@ -11,6 +11,7 @@ import server/members
 import server/saved_state
 import ./access { Role }
 import ./accounts
+import ./booking_routes
 import ./day_routes
 import ./map_routes
 import ./state { database }
@@ -19,6 +20,7 @@ fn add_routes(edit router: http.Router<Text>) {
   accounts.add_routes(edit router)
   map_routes.add_routes(edit router)
   day_routes.add_routes(edit router)
+  booking_routes.add_routes(edit router)
   router.health("/healthz", () => true)
 }
 

@@ -1,8 +1,9 @@
 // These tests run the real server on a simulated network, disk and clock.
 import json
+import tasks
 import server/access_test { Customer }
 import server/request_search
-import server/scenarios { TestClient, anonymous, as_user, kill, start, wait }
+import server/scenarios { Reply, TestClient, anonymous, as_user, kill, start, wait }
 
 with scenarios
 
@@ -128,12 +129,113 @@ test "a clerk opens and closes days" {
   })
 }
 
+// The body of a request for a ride on `date`. `rest` has its other fields.
+fn ride(from: Str, to: Str, rest: Str) -> Text {
+  "\{\"date\":\"{date}\",\"from\":\"{from}\",\"to\":\"{to}\",{rest}\}"
+}
+
+fn book(client: TestClient, from: Str, to: Str, rest: Str) -> Reply {
+  client.post("/bookings", ride(from, to, rest))
+}
+
+test "a resident books a ride by its arrival time, and only they and a clerk see it" {
+  with_server(() => {
+    admin = open_village()
+    (ann, bo) = (enroll(admin, "ann"), enroll(admin, "bo"))
+    booked = book(ann, "hill", "clinic", `"arrive_by":"10:00"`)
+    expect booked.status() == 201
+    expect booked.json_at("ride")
+      == `{"from":"hill","to":"clinic","pickup_from":"09:29",`
+        + `"pickup_until":"09:44","arrive_by":"10:00","longest_ride_minutes":36,`
+        + `"expected_pickup":"09:29","expected_arrival":"09:45"}`
+
+    expect book(bo, "bridge", "clinic", `"arrive_by":"10:00"`).status() == 201
+    path = "/bookings/{booked.text_at("id")}"
+    expect ann.get(path).text_at("ride.pickup_until") == "09:44"
+    expect ann.get("/bookings").int_at("bookings.size") == 1
+    expect admin.get(path).status() == 200 and bo.get(path).status() == 404
+    expect bo.get("/bookings?passenger={id_of(admin, "ann")}").status() == 403
+  })
+}
+
+test "a clerk books for someone who telephones" {
+  with_server(() => {
+    admin = open_village()
+    id = admin.post("/people", `{"name":"山田 花子"}`).text_at("id")
+    for_her = "\"passenger\":\"{id}\"," + `"arrive_by":"10:00","party":{"wheelchairs":1}`
+    expect book(enroll(admin, "ann"), "hill", "clinic", for_her).status() == 403
+    expect book(admin, "hill", "clinic", for_her).json_at("party") == `{"seats":0,"wheelchairs":1}`
+    expect admin.get("/bookings?passenger={id}").text_at("bookings.0.passenger") == id
+    expect book(admin, "hill", "clinic", for_her).text_at("error") == "already_booked"
+    expect book(admin, "hill", "clinic", for_her.replace(id, "x")).text_at("error")
+      == "unknown_passenger"
+  })
+}
+
+test "a request that can't be met says why" {
+  with_server(() => {
+    ann = enroll(open_village(), "ann")
+    usual =
+      ride("hill", "clinic", `"arrive_by":"10:00","party":{"seats":1},"longest_ride_minutes":30`)
+    for (good, bad, code) in [
+      ("hill", "moon", "unknown_place"),
+      ("hill", "clinic", "same_place"),
+      (date, "2027-03-03", "no_service"),
+      ("10:00", "07:00", "no_room"),
+      (`"seats":1`, `"seats":4`, "no_room"),
+      (":30", ":15", "ride_limit_too_short"),
+    ] {
+      expect ann.post("/bookings", usual.replace(good, bad)).text_at("error") == code
+    }
+
+    expect ann.post("/bookings", usual.replace(`"seats":1`, `"seats":0`)).status() == 400
+    wait(48h)
+    expect ann.post("/bookings", usual).text_at("error") == "too_late"
+  })
+}
+
+test "a clerk can't take away what a ride depends on" {
+  with_server(() => {
+    admin = open_village()
+    ann = enroll(admin, "ann")
+    _ = book(ann, "hill", "clinic", `"arrive_by":"10:00"`)
+    expect admin.delete("/days/{date}").text_at("error") == "has_rides"
+    expect admin.delete("/people/{id_of(admin, "ann")}").text_at("error") == "has_rides"
+    expect admin.put("/days/{date}", usual_service.replace("08:00", "09:35")).status() == 409
+    expect admin.put("/map", village_roads.replace("hill", "peak")).status() == 409
+
+    expect admin.put("/map", village_roads.replace(":8", ":9")).status() == 200
+    expect ann.get("/bookings").text_at("bookings.0.ride.expected_arrival") == "09:46"
+  })
+}
+
+test "when three ask at once for the one wheelchair space, only one gets it" {
+  with_server(() => {
+    admin = open_village()
+    people = ["ann", "bo", "cy"].map(name => enroll(admin, name))
+    first_run = `"arrive_by":"08:35","party":{"wheelchairs":1}`
+    statuses = simulate(only: [], () => {
+      tasks.map_index(3, i => book(people[i], "hill", "clinic", first_run).status())
+    })
+
+    expect statuses.sorted() == [201, 409, 409]
+  })
+}
+
 const staff_routes: List<Text> = ["PUT /map", "PUT DELETE /days/:date", "/people/*"]
 
 // Each customer is one resident. The next two tests find every route by themselves.
 fn set_up_resident(name: Str) -> Customer {
   admin = open_village()
   (resident, spare) = (enroll(admin, name), log_in(name))
+
+  _ = admin.put("/days/2027-03-03", usual_service)
+  _ = admin.delete("/days/2027-03-03")
+
+  // A shared ride rightly moves the expected times, which would look like a leak. So the residents
+  // travel at different hours.
+  hour = if name == access_test.names[0] { 10 } else { 14 }
+  _ = book(resident, "hill", "clinic", "\"arrive_by\":\"{hour}:00\"")
   Customer {
     people: [resident],
     staff: [admin],
@@ -148,6 +250,8 @@ test "each route keeps residents apart" {
     :shared("GET /map"),
     :shared("GET /days"),
     :shared("GET /days/:date"),
+    :shared_table("days"),
+    :shared_input("POST /bookings", "arrive_by"),  // A time of day belongs to nobody.
   ])
 }
 

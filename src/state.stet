@@ -5,15 +5,27 @@ import server/saved_state { Tx }
 import server/store
 import ./access { Role }
 import ./clock
-import ./day { Day }
+import ./day { Action, Day, is_fixed }
 import ./planner
+import ./ride { Ride, Visit }
 import ./roads { RoadMap }
 import ./service { Service }
+
+pub data DayIndexes { booking: store.Index<Text>, passenger: store.Index<Text> }
+
+pub DayIndexes is store.Indexes<Date, Day> {
+  fn add_keys(edit self, _date: Date, day: Day) {
+    for trip in day.trips {
+      @booking.add_unique(trip.ride.booking)
+      @passenger.add(trip.ride.passenger)
+    }
+  }
+}
 
 pub type State {
   // This has one row. It's a table so that it's only written when it changes.
   maps: store.Table<Text, Frozen<RoadMap>> = store.Table(),
-  pub days: store.Table<Date, Day> = store.Table(),
+  pub days: store.Table<Date, Day, store.InMemory, DayIndexes> = store.Table(),
 }
 
 pub State is store.Tables
@@ -76,5 +88,29 @@ pub State is saved_state.Stored {
         .all(((date, day)) => { day.is_drivable(map, clock.minute_on(date, tx.now)) })
 
     tx.guard_rule("the van can drive each stop list", changes_are_drivable and map_suits_days)
+
+    only_own_rides = is_clerk or days.all_changes(before.days, (_, was, day) => {
+      others_rides(was, tx.user_id) == others_rides(day, tx.user_id)
+    })
+
+    tx.guard_rule("only its passenger or a clerk changes a ride", only_own_rides)
+
+    has_notice = days.all_changes(before.days, (date, was, day) => {
+      now = clock.minute_on(date, tx.now)
+      fixed_stops(was, now) == fixed_stops(day, now)
+    })
+
+    tx.guard_rule("the driver has notice of every change", has_notice)
   }
+}
+
+fn others_rides(stored: Day?, passenger: Str) -> List<Ride> {
+  day = stored else return []
+  day.rides().filter(ride => ride.passenger != passenger)
+}
+
+fn fixed_stops(stored: Day?, now: Int) -> List<(Ride, Action, Visit)> {
+  day = stored else return []
+  fixed = day.stops().filter(stop => is_fixed(stop.visit, now))
+  fixed.map(stop => (day.trips[stop.trip].ride, stop.action, stop.visit))
 }

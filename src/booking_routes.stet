@@ -1,0 +1,144 @@
+// The routes for a passenger's bookings. A clerk uses the same ones for those who telephone.
+import error
+import json { Json }
+import time { Date }
+import server/http { Created, Reply, Request, Response, SignedIn }
+import server/verbs { Verbs }
+import ./access
+import ./booking { Refusal, Wish }
+import ./clock { ClockTime, Minute }
+import ./day { Day }
+import ./ride { Trip }
+import ./roads { Place }
+import ./service { Room }
+import ./state { database }
+
+pub fn add_routes(edit router: http.Router<Text>) {
+  router.write("POST /bookings", create)
+  router.read("GET /bookings", list)
+  router.read("GET /bookings/:id", show)
+}
+
+data NewBooking is Json {
+  passenger: Text?,
+  date: Date,
+  from: Place,
+  to: Place,
+  party: Room = Room { seats: 1 },
+  longest_ride_minutes: Minute?,
+  arrive_by: ClockTime,
+}
+
+fn create(caller: SignedIn<Text>, request: Request, new: NewBooking) -> Response {
+  database.write(request, caller, (state, tx) => {
+    passenger = access.writer_for(tx).passenger(new.passenger)
+    error.check(
+      tx.members.get(passenger) is not none,
+      "nobody has that id",
+      code: "unknown_passenger",
+    )
+    error.check(new.from != new.to, "a ride has to go somewhere else", code: "same_place")
+    state.check_places([new.from, new.to])
+    day = state.days.get(new.date)
+      else fail error.conflict("the van doesn't run that day", code: "no_service")
+
+    id = tx.new_id()
+    wish = Wish {
+      booking: id,
+      passenger,
+      from: new.from,
+      to: new.to,
+      party: new.party,
+      longest_ride: new.longest_ride_minutes,
+    }
+
+    now = clock.minute_on(new.date, tx.now)
+    booked = booking.book(day, state.map(), now, wish, new.arrive_by.minute) catch e {
+      fail refused(e)
+    }
+
+    state.days.put(new.date, booked)
+    Created(booking_view(new.date, booked, id)).respond()
+  })
+}
+
+fn refused(refusal: Refusal) -> error.Error {
+  error.conflict(
+    match refusal {
+      :ride_limit_too_short => "even a direct ride takes longer than that"
+      :too_late => "it's too late for that"
+      :already_booked => "the passenger already has a ride at that time"
+      :too_many_rides => "the passenger has too many rides that day"
+      :no_room => "the van can't fit that ride in"
+    },
+    code: "{refusal}",
+  )
+}
+
+data Whose is http.Query { passenger: Text? }
+data Bookings is Json { bookings: List<BookingView> }
+
+// Lists the bookings for today and later, in order.
+fn list(caller: SignedIn<Text>, request: Request, whose: Whose) -> Bookings {
+  passenger = access.viewer_for(caller).passenger(whose.passenger)
+  today = clock.today(Clock.now())
+  database.read(request, state => {
+    var bookings = List<BookingView>()
+    for row in state.days.all_with_key(it => it.passenger, passenger).from(today) {
+      day = row.value()
+      trips = day.trips.filter(trip => trip.ride.passenger == passenger)
+      for trip in trips.sorted_by(it => it.pickup.at) {
+        bookings.push(booking_view(row.key(), day, trip.ride.booking))
+      }
+    }
+
+    Bookings { bookings }
+  })
+}
+
+fn show(caller: SignedIn<Text>, request: Request, id: Str) -> BookingView {
+  viewer = access.viewer_for(caller)
+  database.read(request, state => {
+    (date, day) = viewer.day_of_booking(state, id)
+    booking_view(date, day, id)
+  })
+}
+
+data BookingView is Json { id: Text, date: Date, passenger: Text, party: Room, ride: RideView }
+
+fn booking_view(date: Date, day: Day, id: Str) -> BookingView {
+  trip = day.trip_of(id) else panic("the booking is on this day")
+  BookingView {
+    id,
+    date,
+    passenger: trip.ride.passenger,
+    party: trip.ride.party,
+    ride: ride_view(trip),
+  }
+}
+
+// The expected times may move, and the others are promised.
+data RideView is Json {
+  from: Text,
+  to: Text,
+  pickup_from: ClockTime,
+  pickup_until: ClockTime,
+  arrive_by: ClockTime,
+  longest_ride_minutes: Int,
+  expected_pickup: ClockTime,
+  expected_arrival: ClockTime,
+}
+
+fn ride_view(trip: Trip) -> RideView {
+  promise = trip.ride.promise
+  RideView {
+    from: trip.ride.from,
+    to: trip.ride.to,
+    pickup_from: ClockTime { minute: promise.pickup_from },
+    pickup_until: ClockTime { minute: promise.pickup_until },
+    arrive_by: ClockTime { minute: promise.arrive_by },
+    longest_ride_minutes: promise.longest_ride,
+    expected_pickup: ClockTime { minute: trip.pickup.at },
+    expected_arrival: ClockTime { minute: trip.arrival() },
+  }
+}

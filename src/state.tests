@@ -1,0 +1,88 @@
+// These tests break each rule in `State.rules` on purpose, since the routes never do.
+import ./ride { Trip }
+import ./roads { Road }
+import ./samples { at, day_before, sample_ride, time_at, usual_service, village_map }
+
+const date = Date { year: 2027, month: 3, day: 2 }
+
+fn day_with(rides: [Ride]) -> Day {
+  var day = Day(usual_service())
+  for ride in rides {
+    day = planner.add(day, village_map(), day_before, ride) else panic("it fits")
+  }
+
+  day
+}
+
+fn anns_ride() -> Ride { sample_ride("ann", "hall", "clinic", at("09:00")) }
+
+// Returns the rule that this edit breaks, if it's made at that time of day when Ann has one ride.
+fn broken_by(user: Str, role: Role, make_edit: fn(edit State), time: Str = "07:00") -> Text? {
+  var before = State {}
+  before.maps.put(map_key, Frozen.of(village_map()))
+  before.days.put(date, day_with([anns_ride()]))
+  now = date.start_of_day() - 9h + 1m * at(time)
+  var after = copy before, tx = saved_state.fake_tx(user, now, role.rank)
+  make_edit(edit after)
+  saved_state.run_rules(before, after, edit tx)
+  tx.broken_rule.map(e => "{e.text()}")
+}
+
+fn use_road(edit state: State, minutes: Int) {
+  state.maps.put(map_key, Frozen.of(RoadMap.of([Road { from: "hall", to: "clinic", minutes }])))
+}
+
+// Ann's ride, with a pickup at `minute`, and this long for the drive.
+fn retimed(minute: Int, drive: Int = 5) -> Day {
+  pickup = Visit { sets_off: minute, at: minute }
+  dropoff = Visit { sets_off: minute + 2, at: minute + 2 + drive }
+  trip = Trip.of(anns_ride(), pickup, dropoff) else panic("that keeps the promise")
+  Day.of(usual_service(), [trip]) else panic("that fits")
+}
+
+test "only a clerk changes the roads or a day's service" {
+  expect broken_by("cy", :clerk, state => use_road(edit state, 4)) is none
+  expect broken_by("di", :driver, state => use_road(edit state, 4))
+    == "only a clerk changes the roads"
+
+  next = Date { ..date, day: 3 }
+  expect broken_by("cy", :clerk, state => state.days.put(next, day_with([]))) is none
+  expect broken_by("di", :driver, state => state.days.put(next, day_with([])))
+    == "only a clerk opens, changes or closes a day"
+}
+
+test "the van can drive each stop list" {
+  rule = "the van can drive each stop list"
+  expect broken_by("cy", :clerk, state => use_road(edit state, 6)) == rule
+  expect broken_by("cy", :clerk, state => state.days.put(date, retimed(540, drive: 4))) == rule
+}
+
+test "a ride is added, changed or removed only by its passenger or a clerk" {
+  rule = "only its passenger or a clerk changes a ride"
+  bos_ride = sample_ride("bo", "hall", "clinic", at("11:00"))
+  expect broken_by("bo", :resident, state => state.days.put(date, day_with([
+    anns_ride(),
+    bos_ride,
+  ]))) is none
+  expect broken_by("ann", :resident, state => state.days.put(date, day_with([
+    anns_ride(),
+    bos_ride,
+  ]))) == rule
+  expect broken_by("bo", :driver, state => state.days.put(date, day_with([]))) == rule
+  expect broken_by("cy", :clerk, state => state.days.put(date, day_with([]))) is none
+
+  var later = anns_ride()
+  later.promise.pickup_until += 1
+  expect broken_by("bo", :resident, state => state.days.put(date, day_with([later]))) == rule
+}
+
+test "the driver has notice of every change" {
+  rule = "the driver has notice of every change"
+  expect broken_by("cy", :clerk, state => state.days.put(date, retimed(550)), "08:55") is none
+  expect broken_by("cy", :clerk, state => state.days.put(date, retimed(550)), "08:56") == rule
+  expect broken_by("cy", :clerk, state => state.days.remove(date), "08:56") == rule
+
+  sudden = day_with([anns_ride(), sample_ride("bo", "hall", "clinic", at("08:00"))])
+  expect broken_by("cy", :clerk, state => state.days.put(date, sudden), "07:55") is none
+  expect broken_by("cy", :clerk, state => state.days.put(date, sudden), "07:56") == rule
+}
