@@ -4,6 +4,7 @@ import json { Json }
 import time { Date }
 import server/http { SignedIn }
 import server/saved_state { Tx }
+import server/verbs
 import ./day { Day }
 import ./state { State }
 
@@ -20,6 +21,9 @@ pub Role is Json
 pub fn Role.of_rank(rank: Int) -> Role {
   Role.all.first_where(role => role.rank == rank) else panic("accounts only get these roles")
 }
+
+// The caller of a route that shows everyone's rides.
+pub type Driver = verbs.HasRole<Text, 1>
 
 // Who is asking.
 pub check Viewer { id: Text, rank: Int }

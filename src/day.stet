@@ -1,5 +1,6 @@
 // The plan for one day. Nothing here looks for a plan: it only decides whether one is acceptable.
 import server/store
+import ./clock { Minute }
 import ./ride { Ride, Trip, Visit, stop_minutes }
 import ./roads { RoadMap }
 import ./service { Service }
@@ -56,7 +57,7 @@ pub fn Day.of(service: Service, take trips: List<Trip>) -> Day? {
 
 pub data Load { seats: Int, wheelchairs: Int }
 
-pub fn load_at(trips: [Trip], minute: Int) -> Load {
+fn load_at(trips: [Trip], minute: Int) -> Load {
   claim result.seats == seats_taken(trips, minute)
   claim result.wheelchairs == wheelchairs_taken(trips, minute)
 
@@ -106,6 +107,14 @@ pub fn Day.stops(self) -> List<Stop> {
 
   stops.sort_by(stop => stop.visit.at)
   stops
+}
+
+// The van waits at its last stop for as long as it can, in case of a late booking. Returns none if
+// it has no stops, or if that day is past and its places have left the map.
+pub fn Day.drive_to_depot(self, map: RoadMap) -> Visit? {
+  last = try @trips.max_by(trip => trip.dropoff.at)
+  ends = @service.ends.minute
+  Visit { sets_off: try Minute.of(ends - (try map.drive(last.ride.to, @service.depot))), at: ends }
 }
 
 // The driver gets this many minutes' notice of a change to the stop list.

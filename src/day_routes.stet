@@ -5,7 +5,7 @@ import time { Date }
 import server/http { Request, Response, SignedIn, Staff }
 import server/verbs { Verbs }
 import ./clock
-import ./day { Day }
+import ./day { Day, is_fixed }
 import ./service { Service }
 import ./state { database }
 
@@ -39,6 +39,13 @@ fn open(clerk: Staff<Text>, request: Request, date: Date, service: Service) -> R
 
     state.check_places([service.depot])
     day = state.days.get(date) else Day(service)
+
+    // Longer hours would have the planner think that the van is still at its last stop.
+    if day.drive_to_depot(state.map()) is some(drive)
+        and is_fixed(drive, clock.minute_on(date, tx.now)) {
+      fail error.conflict("the van has finished for the day", code: "too_late")
+    }
+
     state.replan(date, day, service, tx.now)
     http.json_of(200, service)
   })

@@ -13,6 +13,7 @@ import ./access { Role }
 import ./accounts
 import ./booking_routes
 import ./day_routes
+import ./driver_routes
 import ./map_routes
 import ./state { database }
 
@@ -21,6 +22,7 @@ fn add_routes(edit router: http.Router<Text>) {
   map_routes.add_routes(edit router)
   day_routes.add_routes(edit router)
   booking_routes.add_routes(edit router)
+  driver_routes.add_routes(edit router)
   router.health("/healthz", () => true)
 }
 

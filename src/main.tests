@@ -1,6 +1,7 @@
 // These tests run the real server on a simulated network, disk and clock.
 import json
 import tasks
+import time
 import server/access_test { Customer }
 import server/request_search
 import server/scenarios { Reply, TestClient, anonymous, as_user, kill, start, wait }
@@ -222,7 +223,56 @@ test "when three ask at once for the one wheelchair space, only one gets it" {
   })
 }
 
-const staff_routes: List<Text> = ["PUT /map", "PUT DELETE /days/:date", "/people/*"]
+// The stop list, with the seats and wheelchair spaces in use after each stop.
+fn stop_list(driver: TestClient) -> List<Text> {
+  list = driver.get("/days/{date}/stops")
+  List.filled_by(list.int_at("stops.size"), i => {
+    words = ["at", "place", "action", "name"].map(field => list.text_at("stops.{i}.{field}"))
+    seats = list.int_at("stops.{i}.on_board.seats")
+    "{words.join(" ")} {seats}+{list.int_at("stops.{i}.on_board.wheelchairs")}"
+  })
+}
+
+// Lets the time pass until that time of day on `date`.
+fn wait_until(time_of_day: Str) {
+  wait((time.parse("{date}T{time_of_day}:00+09:00") else panic("that's a time")) - Clock.now())
+}
+
+test "the driver's list has the shared route, and residents can't see it" {
+  with_server(() => {
+    admin = open_village()
+    (ann, bo, driver) = (enroll(admin, "ann"), enroll(admin, "bo"), enroll(admin, "di", "driver"))
+    expect stop_list(driver).is_empty()
+    _ = book(ann, "hill", "駅", `"arrive_by":"10:00","party":{"seats":2}`)
+    _ = book(bo, "bridge", "clinic", `"arrive_by":"09:55","party":{"wheelchairs":1}`)
+    expect stop_list(driver) == [
+      "09:22 hill pickup ann 2+0",
+      "09:28 bridge pickup bo 2+1",
+      "09:41 clinic dropoff bo 2+0",
+      "09:53 駅 dropoff ann 0+0",
+    ]
+
+    expect ann.get("/days/{date}/stops").status() == 403
+    wait_until("09:10")
+    list = driver.get("/days/{date}/stops")
+    expect list.text_at("stops.0.set_off") == "09:12"
+    expect list.text_at("stops.0.latest") == "09:37" and list.text_at("stops.3.latest") == "09:58"
+    expect list.json_at("stops.0.is_fixed") == "true"
+      and list.json_at("stops.1.is_fixed") == "false"
+    expect list.json_at("to_depot") == `{"set_off":"17:48","at":"18:00","place":"hall"}`
+
+    longer_day = usual_service.replace("18:00", "20:00")
+    wait_until("17:50")
+    expect admin.put("/days/{date}", longer_day).text_at("error") == "too_late"
+  })
+}
+
+const staff_routes: List<Text> = [
+  "PUT /map",
+  "PUT DELETE /days/:date",
+  "GET /days/:date/stops",
+  "/people/*",
+]
 
 // Each customer is one resident. The next two tests find every route by themselves.
 fn set_up_resident(name: Str) -> Customer {

@@ -59,5 +59,10 @@ pub fn Trip.of(ride: Ride, pickup: Visit, dropoff: Visit) -> Trip? {
 
 pub fn Trip.arrival(self) -> Minute { @dropoff.at + stop_minutes(@ride.party) }
 
+pub fn Trip.latest_dropoff(self) -> Minute {
+  promise = @ride.promise
+  min(promise.arrive_by, @pickup.at + promise.longest_ride) - stop_minutes(@ride.party)
+}
+
 // A party has its room from when it starts to get on until it's off.
 pub fn Trip.is_aboard(self, minute: Int) -> Bool { @pickup.at <= minute < @arrival() }
