@@ -2,7 +2,7 @@
 import ./clock { Minute }
 import ./day { Day, driver_notice }
 import ./planner
-import ./ride { Promise, Ride, stop_minutes }
+import ./ride { Connection, Promise, Ride, stop_minutes, transfer_minutes }
 import ./roads { Place, RoadMap }
 import ./service { Room }
 
@@ -48,12 +48,22 @@ spec fn adds_a_ride(day: Day, new: Day) -> Bool {
     and every i in 0..day.trips.size { new.trips[i].ride == day.trips[i].ride }
 }
 
-// Books a ride that arrives by the deadline. `now` is a minute of that day.
-pub fn book(day: Day, map: RoadMap, now: Int, wish: Wish, deadline: Minute) -> Day {
+pub type Timing = arrive_by(Minute) | by_train(Connection)
+
+spec fn Timing.is_met_by(self, ride: Ride) -> Bool {
+  match self {
+    :arrive_by(deadline) => ride.promise.arrive_by <= deadline
+    :by_train(connection) => ride.connection == connection
+  }
+}
+
+// Books one ride. `now` is a minute of that day. A train has to be one of the day's, and its
+// station the right end of the ride.
+pub fn book(day: Day, map: RoadMap, now: Int, wish: Wish, timing: Timing) -> Day {
   claim if succeeds {
     adds_a_ride(day, result)
       and wish.is_met_by(result.trips[day.trips.size].ride)
-      and result.trips[day.trips.size].ride.promise.arrive_by <= deadline
+      and timing.is_met_by(result.trips[day.trips.size].ride)
   }
 
   if day.trips.count(trip => trip.ride.passenger == wish.passenger) >= max_rides_per_passenger {
@@ -62,16 +72,32 @@ pub fn book(day: Day, map: RoadMap, now: Int, wish: Wish, deadline: Minute) -> D
 
   shortest = wish.shortest_ride(map)
   if wish.longest_ride is some(limit) and limit < shortest { fail Refusal.ride_limit_too_short }
-  search = arriving_by(deadline, shortest)
+  search = timing.search(day, wish.party, shortest)
   if search.closes < now + driver_notice { fail Refusal.too_late }
   when_free = search.between_other_rides(day, wish, shortest) else fail Refusal.already_booked
   find_ride(day, map, now, wish, when_free) else fail Refusal.no_room
 }
 
 // The pickup may be from `opens` to `closes`, and the nearer to `ideal` the better.
-data Search { opens: Int, closes: Int, ideal: Int, deadline: Minute }
+data Search { opens: Int, closes: Int, ideal: Int, deadline: Int, connection: Connection? = none }
 
-fn arriving_by(deadline: Minute, shortest: Size) -> Search {
+fn Timing.search(self, day: Day, party: Room, shortest: Size) -> Search {
+  match self {
+    :arrive_by(deadline) => arriving_by(deadline, shortest)
+    :by_train(:catches(train)) => {
+      search = arriving_by(train.departs.minute - transfer_minutes(party), shortest)
+      Search { ..search, connection: :catches(train) }
+    }
+    :by_train(:meets(train)) => {
+      ideal = train.arrives.minute + transfer_minutes(party)
+      deadline = day.service.ends.minute
+      closes = min(ideal + max_shift, deadline - shortest)
+      Search { opens: ideal, closes, ideal, deadline, connection: :meets(train) }
+    }
+  }
+}
+
+fn arriving_by(deadline: Int, shortest: Size) -> Search {
   ideal = deadline - shortest
   Search { opens: max(ideal - max_shift, 0), closes: ideal, ideal, deadline }
 }
@@ -99,11 +125,16 @@ fn Search.between_other_rides(self, day: Day, wish: Wish, shortest: Size) -> Sea
 }
 
 spec fn Search.is_within(self, wider: Search) -> Bool {
-  wider.opens <= @opens and @closes <= wider.closes and @deadline <= wider.deadline
+  wider.opens <= @opens
+    and @closes <= wider.closes
+    and @deadline <= wider.deadline
+    and @connection == wider.connection
 }
 
-spec fn Search.allows(self, promise: Promise) -> Bool {
-  @opens <= promise.pickup_from
+spec fn Search.allows(self, ride: Ride) -> Bool {
+  promise = ride.promise
+  ride.connection == @connection
+    and @opens <= promise.pickup_from
     and promise.pickup_until <= @closes
     and promise.arrive_by <= @deadline
 }
@@ -127,7 +158,7 @@ fn find_ride(day: Day, map: RoadMap, now: Int, wish: Wish, search: Search) -> Da
   claim if result is some(new) {
     adds_a_ride(day, new)
       and wish.is_met_by(new.trips[day.trips.size].ride)
-      and search.allows(new.trips[day.trips.size].ride.promise)
+      and search.allows(new.trips[day.trips.size].ride)
   }
 
   for start in search.window_starts() {
@@ -148,5 +179,13 @@ fn Wish.ride_from(self, pickup_from: Minute, search: Search, map: RoadMap) -> Ri
   pickup_until = min(pickup_from + window_length, search.closes)
   arrive_by = min(pickup_until + longest_ride, search.deadline)
   promise = Promise { pickup_from, pickup_until, arrive_by, longest_ride }
-  Ride { booking: @booking, passenger: @passenger, from: @from, to: @to, party: @party, promise }
+  Ride {
+    booking: @booking,
+    passenger: @passenger,
+    from: @from,
+    to: @to,
+    party: @party,
+    promise,
+    connection: search.connection,
+  }
 }

@@ -1,12 +1,16 @@
 import ./clock { ClockTime }
-import ./samples { at, day_before, usual_service, village_map, walker }
+import ./samples { at, day_before, morning_train, usual_service, village_map, walker, wheelchair }
 
 fn wish_of(name: Str, from: Str, to: Str, party: Room = walker) -> Wish {
   Wish { booking: "{name} to {to}", passenger: name, from, to, party, longest_ride: none }
 }
 
 fn Day.book_by(self, wish: Wish, deadline: Str, now: Int = day_before) -> Day {
-  book(self, village_map(), now, wish, at(deadline))
+  book(self, village_map(), now, wish, :arrive_by(at(deadline)))
+}
+
+fn Day.book_train(self, wish: Wish, connection: Connection, now: Int = day_before) -> Day {
+  book(self, village_map(), now, wish, :by_train(connection))
 }
 
 // The promise of the ride that was booked last.
@@ -69,8 +73,35 @@ test "one passenger can't take the whole day" {
   var day = empty_day()
   for i in 0..max_rides_per_passenger {
     wish = Wish { ..wish_of("ann", "hall", "clinic"), booking: "{i}" }
-    day = book(day, village_map(), day_before, wish, 540 + 30 * i)
+    day = book(day, village_map(), day_before, wish, :arrive_by(540 + 30 * i))
   }
 
   expect day.book_by(wish_of("ann", "hall", "river"), "17:00") fails :too_many_rides
+}
+
+test "a ride to a train arrives with time to get to the platform" {
+  train = Connection.catches(morning_train())
+  expect empty_day().book_train(wish_of("ann", "hill", "station"), train).promised()
+    == "09:17-09:32 by 09:55"
+  expect empty_day().book_train(wish_of("ann", "hill", "station", wheelchair), train).promised()
+    == "09:06-09:21 by 09:50"
+}
+
+test "a ride from a train leaves once the passenger is out of the station" {
+  (ann, train) = (wish_of("ann", "station", "hill"), Connection.meets(morning_train()))
+  expect empty_day().book_train(ann, train).promised() == "10:03-10:18 by 11:01"
+  expect empty_day().book_train(ann, train, now: at("10:20")).promised() == "10:37-10:52 by 11:35"
+  expect empty_day().book_train(ann, train, now: at("10:59")) fails :too_late
+}
+
+test "later bookings use up a connection's slack, but never more" {
+  var day = empty_day().book_train(wish_of("ann", "hill", "station"), :catches(morning_train()))
+  expect day.trips[0].arrival() == at("09:40")
+
+  // The van has set off for Ann, and will pass the bridge and the clinic.
+  now = at("09:10")
+  day = day.book_by(wish_of("bo", "bridge", "clinic", wheelchair), "09:50", now)
+  day = day.book_by(wish_of("cy", "bridge", "clinic"), "09:50", now)
+  expect day.trips[0].arrival() == at("09:54")
+  expect day.book_by(wish_of("di", "bridge", "clinic"), "09:50", now) fails :no_room
 }

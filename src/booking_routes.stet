@@ -5,12 +5,12 @@ import time { Date }
 import server/http { Created, Reply, Request, Response, SignedIn }
 import server/verbs { Verbs }
 import ./access
-import ./booking { Refusal, Wish }
+import ./booking { Refusal, Timing, Wish }
 import ./clock { ClockTime, Minute }
 import ./day { Day }
 import ./ride { Trip }
 import ./roads { Place }
-import ./service { Room }
+import ./service { Room, Service, Train }
 import ./state { database }
 
 pub fn add_routes(edit router: http.Router<Text>) {
@@ -26,7 +26,25 @@ data NewBooking is Json {
   to: Place,
   party: Room = Room { seats: 1 },
   longest_ride_minutes: Minute?,
-  arrive_by: ClockTime,
+  arrive_by: ClockTime?,
+  train: Text?,
+}
+
+fn NewBooking.timing(self, service: Service) -> Timing {
+  match (@arrive_by, @train) {
+    (some(deadline), none) => :arrive_by(deadline.minute)
+    (none, some(name)) => {
+      train = service.trains.first_where(it => it.name == name)
+        else fail error.bad_request("no train of that day has that name", code: "unknown_train")
+      if @to == train.station { return :by_train(:catches(train)) }
+      if @from == train.station { return :by_train(:meets(train)) }
+      fail error.bad_request(
+        "the ride has to be to or from the train's station",
+        code: "wrong_station",
+      )
+    }
+    else => fail error.bad_request("give either arrive_by or train", code: "bad_timing")
+  }
 }
 
 fn create(caller: SignedIn<Text>, request: Request, new: NewBooking) -> Response {
@@ -42,6 +60,7 @@ fn create(caller: SignedIn<Text>, request: Request, new: NewBooking) -> Response
     day = state.days.get(new.date)
       else fail error.conflict("the van doesn't run that day", code: "no_service")
 
+    timing = new.timing(day.service)
     id = tx.new_id()
     wish = Wish {
       booking: id,
@@ -53,9 +72,7 @@ fn create(caller: SignedIn<Text>, request: Request, new: NewBooking) -> Response
     }
 
     now = clock.minute_on(new.date, tx.now)
-    booked = booking.book(day, state.map(), now, wish, new.arrive_by.minute) catch e {
-      fail refused(e)
-    }
+    booked = booking.book(day, state.map(), now, wish, timing) catch e { fail refused(e) }
 
     state.days.put(new.date, booked)
     Created(booking_view(new.date, booked, id)).respond()
@@ -125,6 +142,7 @@ data RideView is Json {
   pickup_until: ClockTime,
   arrive_by: ClockTime,
   longest_ride_minutes: Int,
+  train: Train?,
   expected_pickup: ClockTime,
   expected_arrival: ClockTime,
 }
@@ -138,6 +156,7 @@ fn ride_view(trip: Trip) -> RideView {
     pickup_until: ClockTime { minute: promise.pickup_until },
     arrive_by: ClockTime { minute: promise.arrive_by },
     longest_ride_minutes: promise.longest_ride,
+    train: trip.ride.connection.map(connection => copy connection.train()),
     expected_pickup: ClockTime { minute: trip.pickup.at },
     expected_arrival: ClockTime { minute: trip.arrival() },
   }

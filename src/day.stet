@@ -13,6 +13,11 @@ pub type Day { pub readonly service: Service, pub readonly trips: List<Trip> }
   claim every trip in @trips {
     wheelchairs_taken(@trips, trip.pickup.at) <= @service.van.wheelchairs
   }
+  // A train that someone has booked by stays in the timetable, with the same times.
+  // allow(slow-guard): as above, and a request's size limits the timetable.
+  claim every trip in @trips {
+    if trip.ride.connection is some(connection) { @service.trains.has(connection.train()) }
+  }
 
 pub Day is store.Row
 Day is Equal
@@ -43,7 +48,7 @@ pub proof fn is_never_overfull(day: Day, minute: Size) {
 
 pub fn Day.new(service: Service) -> Day { Day { service, trips: [] } }
 
-// Returns none if the van would be overfull.
+// Returns none if the van would be overfull, or a ride's train isn't in the timetable.
 pub fn Day.of(service: Service, take trips: List<Trip>) -> Day? {
   claim if result is some(day) { day.service == service and day.trips == trips }
 
@@ -52,7 +57,11 @@ pub fn Day.of(service: Service, take trips: List<Trip>) -> Day? {
     load.seats <= service.van.seats and load.wheelchairs <= service.van.wheelchairs
   })
 
-  if has_room { Day { service, trips } } else { none }
+  has_trains = trips.all(trip => {
+    trip.ride.connection.map(connection => service.trains.has(connection.train())) else true
+  })
+
+  if has_room and has_trains { Day { service, trips } } else { none }
 }
 
 pub data Load { seats: Int, wheelchairs: Int }

@@ -37,7 +37,13 @@ fn open(clerk: Staff<Text>, request: Request, date: Date, service: Service) -> R
       code: "bad_date",
     )
 
-    state.check_places([service.depot])
+    error.check(
+      Set.of(service.trains.map(train => train.name)).size == service.trains.size,
+      "each train needs a name of its own",
+      code: "same_train",
+    )
+
+    state.check_places([service.depot] + service.trains.map(train => train.station))
     day = state.days.get(date) else Day(service)
 
     // Longer hours would have the planner think that the van is still at its last stop.

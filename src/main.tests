@@ -93,7 +93,8 @@ test "a resident changes their password, and a clerk resets a forgotten one" {
 const date = "2027-03-02"
 
 const usual_service = `
-  {"starts":"08:00","ends":"18:00","depot":"hall","van":{"seats":3,"wheelchairs":1}}
+  {"starts":"08:00","ends":"18:00","depot":"hall","van":{"seats":3,"wheelchairs":1},
+  "trains":[{"name":"上り 1000","station":"駅","arrives":"09:58","departs":"10:00"}]}
   `
 
 // Draws the map and opens `date`, and returns the admin.
@@ -170,6 +171,31 @@ test "a clerk books for someone who telephones" {
     expect book(admin, "hill", "clinic", for_her).text_at("error") == "already_booked"
     expect book(admin, "hill", "clinic", for_her.replace(id, "x")).text_at("error")
       == "unknown_passenger"
+  })
+}
+
+test "residents book to and from a train, which then can't be moved under them" {
+  with_server(() => {
+    admin = open_village()
+    (ann, bo) = (enroll(admin, "ann"), enroll(admin, "bo"))
+    train = `"train":"上り 1000"`
+    expect book(ann, "hill", "駅", `"train":"express"`).text_at("error") == "unknown_train"
+    expect book(ann, "hill", "hall", train).text_at("error") == "wrong_station"
+    expect book(ann, "hill", "駅", train + `,"arrive_by":"10:00"`).text_at("error") == "bad_timing"
+    expect book(ann, "hill", "駅", `"party":{"seats":1}`).text_at("error") == "bad_timing"
+
+    to_train = book(ann, "hill", "駅", train)
+    expect to_train.text_at("ride.arrive_by") == "09:55"
+    expect to_train.text_at("ride.train.departs") == "10:00"
+    expect book(bo, "駅", "river", train).text_at("ride.pickup_from") == "10:03"
+
+    moved = admin.put("/days/{date}", usual_service.replace("10:00", "09:59"))
+    expect moved.text_at("error") == "promise_at_stake"
+
+    for (name, status) in [("上り 1000", 400), ("下り 1200", 200)] {
+      other = "\{\"name\":\"{name}\"," + `"station":"駅","arrives":"12:00","departs":"12:00"},`
+      expect admin.put("/days/{date}", usual_service.replace("[", "[" + other)).status() == status
+    }
   })
 }
 

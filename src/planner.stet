@@ -6,7 +6,8 @@ import ./roads { RoadMap }
 import ./service { Service }
 
 // Adds the ride where it takes the least extra driving, or returns none if it fits nowhere. `now`
-// is a minute of that day, and the ride's places have to be on the map.
+// is a minute of that day, the ride's places have to be on the map, and its promise has to allow
+// for its connection.
 pub fn add(day: Day, map: RoadMap, now: Int, ride: Ride) -> Day? {
   claim if result is some(new) {
     new.service == day.service and new.rides() == day.rides() + [ride]

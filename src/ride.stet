@@ -2,11 +2,25 @@
 import server/store
 import ./clock { Minute }
 import ./roads { Place }
-import ./service { Room }
+import ./service { Room, Train }
 
 // How long a party takes to get on or off.
 pub fn stop_minutes(party: Room) -> Minute {
   if party.wheelchairs > 0 { 5 } else { 2 }
+}
+
+// How long a party needs between the van and a train.
+pub fn transfer_minutes(party: Room) -> Minute {
+  if party.wheelchairs > 0 { 10 } else { 5 }
+}
+
+// A ride takes the party to a train, or meets them off one.
+pub type Connection = catches(Train) | meets(Train)
+
+pub fn Connection.train(self) -> read Train {
+  match self {
+    :catches(train) | :meets(train) => train
+  }
 }
 
 // This is fixed when the ride is booked. A ride lasts from when the party starts to get on until
@@ -25,6 +39,7 @@ pub data Ride {
   to: Place,
   party: Room,
   promise: Promise,
+  connection: Connection? = none,
 }
 
 // The van leaves its previous stop at `sets_off`, and the party starts to get on or off at `at`.
@@ -39,11 +54,21 @@ pub type Trip { pub readonly ride: Ride, pub readonly pickup: Visit, pub readonl
   claim @dropoff.at + stop_minutes(@ride.party) <= @ride.promise.arrive_by
   // The ride is no longer than its limit.
   claim @dropoff.at + stop_minutes(@ride.party) - @pickup.at <= @ride.promise.longest_ride
+  // The party is at the right station, with time to walk to or from their train.
+  claim if @ride.connection is some(:catches(train)) {
+    @ride.to == train.station
+      and @dropoff.at + stop_minutes(@ride.party) + transfer_minutes(@ride.party)
+        <= train.departs.minute
+  }
+  claim if @ride.connection is some(:meets(train)) {
+    @ride.from == train.station
+      and train.arrives.minute + transfer_minutes(@ride.party) <= @pickup.at
+  }
 
 pub Trip is store.Row
 Trip is Equal
 
-// Returns none if these times would break the ride's promise.
+// Returns none if these times would break the ride's promise or its connection.
 pub fn Trip.of(ride: Ride, pickup: Visit, dropoff: Visit) -> Trip? {
   claim if result is some(trip) {
     trip.ride == ride and trip.pickup == pickup and trip.dropoff == dropoff
@@ -54,7 +79,16 @@ pub fn Trip.of(ride: Ride, pickup: Visit, dropoff: Visit) -> Trip? {
   if dropoff.at <= pickup.at { return none }
   if pickup.at < promise.pickup_from or pickup.at > promise.pickup_until { return none }
   if arrival > promise.arrive_by or arrival > pickup.at + promise.longest_ride { return none }
-  Trip { ride, pickup, dropoff }
+
+  transfer = transfer_minutes(ride.party)
+  connects = match ride.connection {
+    some(:catches(train)) => ride.to == train.station and arrival + transfer <= train.departs.minute
+    some(:meets(train)) =>
+      ride.from == train.station and pickup.at - transfer >= train.arrives.minute
+    none => true
+  }
+
+  if connects { Trip { ride, pickup, dropoff } } else { none }
 }
 
 pub fn Trip.arrival(self) -> Minute { @dropoff.at + stop_minutes(@ride.party) }

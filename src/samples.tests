@@ -8,7 +8,7 @@
 import ./clock { ClockTime, Minute }
 import ./ride { Promise, Ride }
 import ./roads { Road, RoadMap }
-import ./service { Room, Service }
+import ./service { Room, Service, Train }
 
 pub fn village_map() -> RoadMap {
   RoadMap.of([
@@ -30,9 +30,19 @@ pub const day_before = -600
 pub const walker = Room { seats: 1 }
 pub const wheelchair = Room { wheelchairs: 1 }
 
+pub fn morning_train() -> Train {
+  Train { name: "local", station: "station", arrives: time_at("09:58"), departs: time_at("10:00") }
+}
+
 pub fn usual_service() -> Service {
   van = Room { seats: 3, wheelchairs: 1 }
-  Service { starts: time_at("08:00"), ends: time_at("18:00"), depot: "hall", van }
+  Service {
+    starts: time_at("08:00"),
+    ends: time_at("18:00"),
+    depot: "hall",
+    van,
+    trains: [morning_train()],
+  }
 }
 
 // A ride with a window of 15 minutes, which may take 40.
