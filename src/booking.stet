@@ -1,6 +1,6 @@
 // Turns what a passenger asks for into a promise that the van can keep.
 import ./clock { Minute }
-import ./day { Day, driver_notice }
+import ./day { Day, driver_notice, is_fixed }
 import ./planner
 import ./ride { Connection, Promise, Ride, stop_minutes, transfer_minutes }
 import ./roads { Place, RoadMap }
@@ -76,6 +76,21 @@ pub fn book(day: Day, map: RoadMap, now: Int, wish: Wish, timing: Timing) -> Day
   if search.closes < now + driver_notice { fail Refusal.too_late }
   when_free = search.between_other_rides(day, wish, shortest) else fail Refusal.already_booked
   find_ride(day, map, now, wish, when_free) else fail Refusal.no_room
+}
+
+// Removes each of the booking's rides that the van hasn't set off for.
+pub fn cancel(day: Day, map: RoadMap, now: Int, booking: Str) -> Day {
+  claim if succeeds {
+    result.rides()
+      == day.trips
+        .filter(trip => trip.ride.booking != booking or is_fixed(trip.pickup, now))
+        .map(trip => trip.ride)
+  }
+
+  kept = day.trips.filter(trip => trip.ride.booking != booking or is_fixed(trip.pickup, now))
+  if kept.size == day.trips.size { fail Refusal.too_late }
+  fewer = Day.of(day.service, kept) else panic("fewer rides need no more room")
+  planner.replan(fewer, day.service, map, now) else panic("leaving out stops delays nobody")
 }
 
 // The pickup may be from `opens` to `closes`, and the nearer to `ideal` the better.

@@ -105,3 +105,16 @@ test "later bookings use up a connection's slack, but never more" {
   expect day.trips[0].arrival() == at("09:54")
   expect day.book_by(wish_of("di", "bridge", "clinic"), "09:50", now) fails :no_room
 }
+
+test "a cancellation shortens the others' rides, until the van has set off" {
+  day = empty_day()
+    .book_by(wish_of("ann", "hill", "clinic"), "10:00")
+    .book_by(wish_of("bo", "bridge", "clinic"), "10:00")
+  expect day.trips[0].arrival() > at("09:45")
+
+  // The van sets off for Ann at 09:19, and for Bo at 09:31.
+  without_bo = cancel(day, village_map(), at("09:26"), "bo to clinic")
+  expect without_bo.rides() == [day.trips[0].ride] and without_bo.trips[0].arrival() == at("09:45")
+  expect cancel(day, village_map(), at("09:27"), "bo to clinic") fails :too_late
+  expect cancel(day, village_map(), at("09:14"), "ann to clinic").rides() == [day.trips[1].ride]
+}

@@ -17,6 +17,7 @@ pub fn add_routes(edit router: http.Router<Text>) {
   router.write("POST /bookings", create)
   router.read("GET /bookings", list)
   router.read("GET /bookings/:id", show)
+  router.write("DELETE /bookings/:id", cancel)
 }
 
 data NewBooking is Json {
@@ -76,6 +77,15 @@ fn create(caller: SignedIn<Text>, request: Request, new: NewBooking) -> Response
 
     state.days.put(new.date, booked)
     Created(booking_view(new.date, booked, id)).respond()
+  })
+}
+
+fn cancel(caller: SignedIn<Text>, request: Request, id: Str) -> Response {
+  database.write(request, caller, (state, tx) => {
+    (date, day) = access.writer_for(tx).day_of_booking(state, id)
+    now = clock.minute_on(date, tx.now)
+    state.days.put(date, booking.cancel(day, state.map(), now, id) catch e { fail refused(e) })
+    http.empty(204)
   })
 }
 

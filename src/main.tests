@@ -293,6 +293,23 @@ test "the driver's list has the shared route, and residents can't see it" {
   })
 }
 
+test "a cancellation frees its room, and leaves the driver's list" {
+  with_server(() => {
+    admin = open_village()
+    (ann, bo) = (enroll(admin, "ann"), enroll(admin, "bo"))
+    first_run = `"arrive_by":"08:35","party":{"wheelchairs":1}`
+    anns = "/bookings/{book(ann, "hill", "clinic", first_run).text_at("id")}"
+    expect book(bo, "hill", "clinic", first_run).status() == 409
+    expect bo.delete(anns).status() == 404
+    expect ann.delete(anns).status() == 204 and ann.get(anns).status() == 404
+    expect stop_list(admin).is_empty()
+
+    bos = "/bookings/{book(bo, "hill", "clinic", first_run).text_at("id")}"
+    wait_until("07:58")
+    expect bo.delete(bos).text_at("error") == "too_late"
+  })
+}
+
 const staff_routes: List<Text> = [
   "PUT /map",
   "PUT DELETE /days/:date",
