@@ -47,7 +47,7 @@ pub fn Viewer.passenger(self, named: Text?) -> Text {
 // Someone else's booking gets 404, as if it didn't exist.
 pub fn Viewer.day_of_booking(self, state: State, id: Str) -> (Date, Day) {
   (date, day) = error.found(state.days.find(it => it.booking, id))
-  trip = day.trip_of(id) else panic("the index has this day's bookings")
+  trip = day.outbound_of(id) else panic("the index has this day's bookings")
   if not @may_act_for(trip.ride.passenger) { fail error.not_found() }
   (date, day)
 }

@@ -1,8 +1,10 @@
 // Turns what a passenger asks for into a promise that the van can keep.
+part errand
+
 import ./clock { Minute }
 import ./day { Day, driver_notice, is_fixed }
 import ./planner
-import ./ride { Connection, Promise, Ride, stop_minutes, transfer_minutes }
+import ./ride { Connection, Leg, Promise, Ride, stop_minutes, transfer_minutes }
 import ./roads { Place, RoadMap }
 import ./service { Room }
 
@@ -12,9 +14,16 @@ const window_step = 5  // between the windows that are tried
 const usual_detour = 20  // how much longer than a direct ride one may be, unless the passenger says
 const max_shift = 60  // how far from the ideal time a pickup may be
 
-const max_rides_per_passenger = 12
+const max_bookings_per_passenger = 8  // on one day
 
-pub type Refusal = ride_limit_too_short | too_late | already_booked | too_many_rides | no_room
+pub type Refusal =
+  | ride_limit_too_short
+  | too_late
+  | already_booked
+  | too_many_bookings
+  | no_room
+  | done_before_arrival
+  | no_fallback
 
 // Both places have to be on the map.
 pub data Wish {
@@ -66,9 +75,9 @@ pub fn book(day: Day, map: RoadMap, now: Int, wish: Wish, timing: Timing) -> Day
       and timing.is_met_by(result.trips[day.trips.size].ride)
   }
 
-  if day.trips.count(trip => trip.ride.passenger == wish.passenger) >= max_rides_per_passenger {
-    fail Refusal.too_many_rides
-  }
+  bookings =
+    day.trips.count(trip => trip.ride.passenger == wish.passenger and trip.ride.leg is :outbound)
+  if bookings >= max_bookings_per_passenger { fail Refusal.too_many_bookings }
 
   shortest = wish.shortest_ride(map)
   if wish.longest_ride is some(limit) and limit < shortest { fail Refusal.ride_limit_too_short }
@@ -78,23 +87,46 @@ pub fn book(day: Day, map: RoadMap, now: Int, wish: Wish, timing: Timing) -> Day
   find_ride(day, map, now, wish, when_free) else fail Refusal.no_room
 }
 
-// Removes each of the booking's rides that the van hasn't set off for.
-pub fn cancel(day: Day, map: RoadMap, now: Int, booking: Str) -> Day {
+// What a passenger can cancel.
+pub type Part = whole_booking | only_return
+
+fn Part.covers(self, booking: Str, ride: Ride) -> Bool {
+  ride.booking == booking and (self is :whole_booking or ride.leg is not :outbound)
+}
+
+// It's too late once the van has set off for any of those rides, so a late attempt to cancel an
+// errand never leaves its outbound ride without the return.
+pub fn cancel(day: Day, map: RoadMap, now: Int, booking: Str, which: Part) -> Day {
   claim if succeeds {
-    result.rides()
-      == day.trips
-        .filter(trip => trip.ride.booking != booking or is_fixed(trip.pickup, now))
-        .map(trip => trip.ride)
+    result.rides() == day.rides().filter(ride => not which.covers(booking, ride))
   }
 
-  kept = day.trips.filter(trip => trip.ride.booking != booking or is_fixed(trip.pickup, now))
-  if kept.size == day.trips.size { fail Refusal.too_late }
-  fewer = Day.of(day.service, kept) else panic("fewer rides need no more room")
+  if day.trips.any(trip => which.covers(booking, trip.ride) and is_fixed(trip.pickup, now)) {
+    fail Refusal.too_late
+  }
+
+  fewer = without(day, booking, which)
   planner.replan(fewer, day.service, map, now) else panic("leaving out stops delays nobody")
 }
 
+// The other trips keep their times, so this has to go through the planner before it's saved.
+fn without(day: Day, booking: Str, which: Part) -> Day {
+  claim result.service == day.service
+  claim result.rides() == day.rides().filter(ride => not which.covers(booking, ride))
+
+  kept = day.trips.filter(trip => not which.covers(booking, trip.ride))
+  Day.of(day.service, kept) else panic("fewer rides need no more room")
+}
+
 // The pickup may be from `opens` to `closes`, and the nearer to `ideal` the better.
-data Search { opens: Int, closes: Int, ideal: Int, deadline: Int, connection: Connection? = none }
+data Search {
+  opens: Int,
+  closes: Int,
+  ideal: Int,
+  deadline: Int,
+  connection: Connection? = none,
+  leg: Leg = :outbound,
+}
 
 fn Timing.search(self, day: Day, party: Room, shortest: Size) -> Search {
   match self {
@@ -144,11 +176,13 @@ spec fn Search.is_within(self, wider: Search) -> Bool {
     and @closes <= wider.closes
     and @deadline <= wider.deadline
     and @connection == wider.connection
+    and @leg == wider.leg
 }
 
 spec fn Search.allows(self, ride: Ride) -> Bool {
   promise = ride.promise
   ride.connection == @connection
+    and ride.leg == @leg
     and @opens <= promise.pickup_from
     and promise.pickup_until <= @closes
     and promise.arrive_by <= @deadline
@@ -202,5 +236,6 @@ fn Wish.ride_from(self, pickup_from: Minute, search: Search, map: RoadMap) -> Ri
     party: @party,
     promise,
     connection: search.connection,
+    leg: search.leg,
   }
 }

@@ -71,12 +71,12 @@ test "nobody is booked on two rides at once" {
 
 test "one passenger can't take the whole day" {
   var day = empty_day()
-  for i in 0..max_rides_per_passenger {
+  for i in 0..max_bookings_per_passenger {
     wish = Wish { ..wish_of("ann", "hall", "clinic"), booking: "{i}" }
     day = book(day, village_map(), day_before, wish, :arrive_by(540 + 30 * i))
   }
 
-  expect day.book_by(wish_of("ann", "hall", "river"), "17:00") fails :too_many_rides
+  expect day.book_by(wish_of("ann", "hall", "river"), "17:00") fails :too_many_bookings
 }
 
 test "a ride to a train arrives with time to get to the platform" {
@@ -113,8 +113,40 @@ test "a cancellation shortens the others' rides, until the van has set off" {
   expect day.trips[0].arrival() > at("09:45")
 
   // The van sets off for Ann at 09:19, and for Bo at 09:31.
-  without_bo = cancel(day, village_map(), at("09:26"), "bo to clinic")
+  without_bo = cancel(day, village_map(), at("09:26"), "bo to clinic", :whole_booking)
   expect without_bo.rides() == [day.trips[0].ride] and without_bo.trips[0].arrival() == at("09:45")
-  expect cancel(day, village_map(), at("09:27"), "bo to clinic") fails :too_late
-  expect cancel(day, village_map(), at("09:14"), "ann to clinic").rides() == [day.trips[1].ride]
+  expect cancel(day, village_map(), at("09:27"), "bo to clinic", :whole_booking) fails :too_late
+  expect cancel(day, village_map(), at("09:14"), "ann to clinic", :whole_booking).rides()
+    == [day.trips[1].ride]
+}
+
+// Ann's errand at the clinic, which is the booking "ann to clinic".
+fn Day.with_errand(self, done_by: Str?, arrive_by: Str = "10:00", party: Room = walker) -> Day {
+  wish = wish_of("ann", "hill", "clinic", party)
+  book_errand(self, village_map(), day_before, wish, :arrive_by(at(arrive_by)), done_by.map(at))
+}
+
+test "a fallback is the first ride after done_by, or else the last of the day" {
+  expect empty_day().with_errand("12:00").promised() == "12:00-12:15 by 12:51"
+  expect empty_day().with_errand(none).promised() == "17:19-17:34 by 17:50"
+  expect empty_day().with_errand("09:59") fails :done_before_arrival
+}
+
+test "an errand is refused if there's no way back" {
+  expect empty_day().with_errand("17:34").promised() == "17:34-17:34 by 17:50"
+  expect empty_day().with_errand("17:35") fails :no_fallback
+  expect empty_day().with_errand(none, arrive_by: "17:10") fails :no_fallback
+}
+
+test "a fallback keeps its room" {
+  day = empty_day().with_errand("17:30", party: Room { seats: 3 })
+  expect day.book_by(wish_of("bo", "clinic", "hill"), "17:50").trips[2].arrival() <= at("17:34")
+}
+
+test "an errand is cancelled whole, or just its return" {
+  (day, map, id) = (empty_day().with_errand("12:00"), village_map(), "ann to clinic")
+  expect cancel(day, map, at("09:00"), id, :whole_booking).trips.is_empty()
+  expect cancel(day, map, at("09:20"), id, :whole_booking) fails :too_late
+  expect cancel(day, map, at("11:00"), id, :only_return).rides() == [day.trips[0].ride]
+  expect cancel(day, map, at("11:59"), id, :only_return) fails :too_late
 }

@@ -8,7 +8,7 @@ import ./access
 import ./booking { Refusal, Timing, Wish }
 import ./clock { ClockTime, Minute }
 import ./day { Day }
-import ./ride { Trip }
+import ./ride { Leg, Trip }
 import ./roads { Place }
 import ./service { Room, Service, Train }
 import ./state { database }
@@ -18,6 +18,7 @@ pub fn add_routes(edit router: http.Router<Text>) {
   router.read("GET /bookings", list)
   router.read("GET /bookings/:id", show)
   router.write("DELETE /bookings/:id", cancel)
+  router.write("DELETE /bookings/:id/return", cancel_return)
 }
 
 data NewBooking is Json {
@@ -29,7 +30,11 @@ data NewBooking is Json {
   longest_ride_minutes: Minute?,
   arrive_by: ClockTime?,
   train: Text?,
+  open_return: OpenReturn?,
 }
+
+// `done_by` is when the passenger is sure to have finished, if they can say.
+data OpenReturn { done_by: ClockTime? }
 
 fn NewBooking.timing(self, service: Service) -> Timing {
   match (@arrive_by, @train) {
@@ -73,7 +78,15 @@ fn create(caller: SignedIn<Text>, request: Request, new: NewBooking) -> Response
     }
 
     now = clock.minute_on(new.date, tx.now)
-    booked = booking.book(day, state.map(), now, wish, timing) catch e { fail refused(e) }
+    booked = {
+      if new.open_return is some(open) {
+        booking.book_errand(day, state.map(), now, wish, timing, open.done_by?.minute)
+      } else {
+        booking.book(day, state.map(), now, wish, timing)
+      }
+    } catch e {
+      fail refused(e)
+    }
 
     state.days.put(new.date, booked)
     Created(booking_view(new.date, booked, id)).respond()
@@ -84,7 +97,22 @@ fn cancel(caller: SignedIn<Text>, request: Request, id: Str) -> Response {
   database.write(request, caller, (state, tx) => {
     (date, day) = access.writer_for(tx).day_of_booking(state, id)
     now = clock.minute_on(date, tx.now)
-    state.days.put(date, booking.cancel(day, state.map(), now, id) catch e { fail refused(e) })
+    fewer = booking.cancel(day, state.map(), now, id, :whole_booking) catch e { fail refused(e) }
+    state.days.put(date, fewer)
+    state.returns_given_up.remove(id)
+    http.empty(204)
+  })
+}
+
+// This is for someone who has found another way home.
+fn cancel_return(caller: SignedIn<Text>, request: Request, id: Str) -> Response {
+  database.write(request, caller, (state, tx) => {
+    (date, day) = access.writer_for(tx).day_of_booking(state, id)
+    _ = error.found(day.return_of(id))
+    now = clock.minute_on(date, tx.now)
+    fewer = booking.cancel(day, state.map(), now, id, :only_return) catch e { fail refused(e) }
+    state.days.put(date, fewer)
+    state.returns_given_up.put(id, tx.user_id)
     http.empty(204)
   })
 }
@@ -95,7 +123,9 @@ fn refused(refusal: Refusal) -> error.Error {
       :ride_limit_too_short => "even a direct ride takes longer than that"
       :too_late => "it's too late for that"
       :already_booked => "the passenger already has a ride at that time"
-      :too_many_rides => "the passenger has too many rides that day"
+      :too_many_bookings => "the passenger has too many bookings that day"
+      :done_before_arrival => "the passenger may not have arrived by done_by"
+      :no_fallback => "the van has no room for a return, so nothing was booked"
       :no_room => "the van can't fit that ride in"
     },
     code: "{refusal}",
@@ -113,7 +143,8 @@ fn list(caller: SignedIn<Text>, request: Request, whose: Whose) -> Bookings {
     var bookings = List<BookingView>()
     for row in state.days.all_with_key(it => it.passenger, passenger).from(today) {
       day = row.value()
-      trips = day.trips.filter(trip => trip.ride.passenger == passenger)
+      trips =
+        day.trips.filter(trip => trip.ride.passenger == passenger and trip.ride.leg is :outbound)
       for trip in trips.sorted_by(it => it.pickup.at) {
         bookings.push(booking_view(row.key(), day, trip.ride.booking))
       }
@@ -131,21 +162,32 @@ fn show(caller: SignedIn<Text>, request: Request, id: Str) -> BookingView {
   })
 }
 
-data BookingView is Json { id: Text, date: Date, passenger: Text, party: Room, ride: RideView }
+data BookingView {
+  id: Text,
+  date: Date,
+  passenger: Text,
+  party: Room,
+  ride: RideView,
+  back: RideView?,
+}
+
+BookingView is Json { back as "return" }
 
 fn booking_view(date: Date, day: Day, id: Str) -> BookingView {
-  trip = day.trip_of(id) else panic("the booking is on this day")
+  trip = day.outbound_of(id) else panic("the booking is on this day")
   BookingView {
     id,
     date,
     passenger: trip.ride.passenger,
     party: trip.ride.party,
     ride: ride_view(trip),
+    back: day.return_of(id).map(ride_view),
   }
 }
 
 // The expected times may move, and the others are promised.
 data RideView is Json {
+  kind: Leg,
   from: Text,
   to: Text,
   pickup_from: ClockTime,
@@ -160,6 +202,7 @@ data RideView is Json {
 fn ride_view(trip: Trip) -> RideView {
   promise = trip.ride.promise
   RideView {
+    kind: trip.ride.leg,
     from: trip.ride.from,
     to: trip.ride.to,
     pickup_from: ClockTime { minute: promise.pickup_from },

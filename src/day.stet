@@ -82,8 +82,12 @@ fn load_at(trips: [Trip], minute: Int) -> Load {
 
 pub fn Day.rides(self) -> List<Ride> { @trips.map(trip => trip.ride) }
 
-pub fn Day.trip_of(self, booking: Str) -> Trip? {
-  @trips.first_where(trip => trip.ride.booking == booking)
+pub fn Day.outbound_of(self, booking: Str) -> Trip? {
+  @trips.first_where(trip => trip.ride.booking == booking and trip.ride.leg is :outbound)
+}
+
+pub fn Day.return_of(self, booking: Str) -> Trip? {
+  @trips.first_where(trip => trip.ride.booking == booking and trip.ride.leg is not :outbound)
 }
 
 pub type Action = pickup | dropoff

@@ -8,6 +8,7 @@ import server/verbs { Verbs }
 import ./access { Driver }
 import ./clock { ClockTime }
 import ./day { Action, Day, Load, is_fixed }
+import ./ride { Leg }
 import ./service { Room }
 import ./state { database }
 
@@ -23,6 +24,7 @@ data StopView {
   place: Text,
   action: Action,
   booking: Text,
+  kind: Leg,
   name: Text?,  // none if the account has since been closed
   party: Room,
   on_board: Load,
@@ -63,6 +65,7 @@ fn stop_views(day: Day, people: Members, now: Int) -> List<StopView> {
       place: stop.place,
       action: stop.action,
       booking: trip.ride.booking,
+      kind: trip.ride.leg,
       name: people.get(trip.ride.passenger)?.name,
       party: trip.ride.party,
       on_board,

@@ -147,7 +147,7 @@ test "a resident books a ride by its arrival time, and only they and a clerk see
     booked = book(ann, "hill", "clinic", `"arrive_by":"10:00"`)
     expect booked.status() == 201
     expect booked.json_at("ride")
-      == `{"from":"hill","to":"clinic","pickup_from":"09:29",`
+      == `{"kind":"outbound","from":"hill","to":"clinic","pickup_from":"09:29",`
         + `"pickup_until":"09:44","arrive_by":"10:00","longest_ride_minutes":36,`
         + `"expected_pickup":"09:29","expected_arrival":"09:45"}`
 
@@ -310,6 +310,29 @@ test "a cancellation frees its room, and leaves the driver's list" {
   })
 }
 
+test "an open-ended errand has a fallback return, until its passenger gives that up" {
+  with_server(() => {
+    admin = open_village()
+    (ann, bo) = (enroll(admin, "ann"), enroll(admin, "bo"))
+    too_late = book(ann, "hill", "clinic", `"arrive_by":"10:00","open_return":{"done_by":"17:50"}`)
+    expect too_late.text_at("error") == "no_fallback" and stop_list(admin).is_empty()
+
+    booked = book(ann, "hill", "clinic", `"arrive_by":"10:00","open_return":{}`)
+    expect booked.text_at("return.kind") == "fallback" and booked.text_at("return.to") == "hill"
+    expect stop_list(admin)[2..] == ["17:19 clinic pickup ann 1+0", "17:33 hill dropoff ann 0+0"]
+    expect ann.get("/bookings").int_at("bookings.size") == 1
+
+    path = "/bookings/{booked.text_at("id")}"
+    wait_until("11:00")
+    expect ann.delete(path).text_at("error") == "too_late"
+    expect bo.delete("{path}/return").status() == 404
+    expect stop_list(admin).size == 4
+    expect ann.delete("{path}/return").status() == 204
+    expect stop_list(admin).size == 2 and not ann.get(path).contains("return")
+    expect ann.delete("{path}/return").status() == 404
+  })
+}
+
 const staff_routes: List<Text> = [
   "PUT /map",
   "PUT DELETE /days/:date",
@@ -328,7 +351,12 @@ fn set_up_resident(name: Str) -> Customer {
   // A shared ride rightly moves the expected times, which would look like a leak. So the residents
   // travel at different hours.
   hour = if name == access_test.names[0] { 10 } else { 14 }
-  _ = book(resident, "hill", "clinic", "\"arrive_by\":\"{hour}:00\"")
+  _ = book(
+    resident,
+    "hill",
+    "clinic",
+    "\"arrive_by\":\"{hour}:00\",\"open_return\":\{\"done_by\":\"{hour + 2}:00\"\}",
+  )
   Customer {
     people: [resident],
     staff: [admin],

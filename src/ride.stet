@@ -32,6 +32,9 @@ pub data Promise {
   longest_ride: Size,
 }
 
+// A booking has an outbound ride. An errand also has a return, which is at first a fallback.
+pub type Leg = outbound | fallback
+
 pub data Ride {
   booking: Text,
   passenger: Text,
@@ -40,6 +43,7 @@ pub data Ride {
   party: Room,
   promise: Promise,
   connection: Connection? = none,
+  leg: Leg = :outbound,
 }
 
 // The van leaves its previous stop at `sets_off`, and the party starts to get on or off at `at`.

@@ -16,6 +16,7 @@ pub data DayIndexes { booking: store.Index<Text>, passenger: store.Index<Text> }
 pub DayIndexes is store.Indexes<Date, Day> {
   fn add_keys(edit self, _date: Date, day: Day) {
     for trip in day.trips {
+      if trip.ride.leg is not :outbound { continue }
       @booking.add_unique(trip.ride.booking)
       @passenger.add(trip.ride.passenger)
     }
@@ -26,6 +27,8 @@ pub type State {
   // This has one row. It's a table so that it's only written when it changes.
   maps: store.Table<Text, Frozen<RoadMap>> = store.Table(),
   pub days: store.Table<Date, Day, store.InMemory, DayIndexes> = store.Table(),
+  // By booking, who said that an errand needs no return after all.
+  pub returns_given_up: store.Table<Text, Text> = store.Table(),
 }
 
 pub State is store.Tables
@@ -67,7 +70,7 @@ pub State is saved_state.Stored {
 
   // This runs after every change, whichever route made it. If a rule is broken, nothing is saved.
   fn rules(before: State, after: State, edit tx: Tx) {
-    State { maps, days } = after
+    State { maps, days, returns_given_up } = after
     is_clerk = tx.role >= Role.clerk.rank
 
     has_same_map = maps.all_changes(before.maps, (_, _, _) => false)
@@ -101,12 +104,25 @@ pub State is saved_state.Stored {
     })
 
     tx.guard_rule("the driver has notice of every change", has_notice)
+
+    keeps_returns = days.all_changes(before.days, (_, was, day) => {
+      lost_returns(was, day).all(booking => returns_given_up.get(booking) == tx.user_id)
+    })
+
+    tx.guard_rule("nobody is left without their return", keeps_returns)
   }
 }
 
 fn others_rides(stored: Day?, passenger: Str) -> List<Ride> {
   day = stored else return []
   day.rides().filter(ride => ride.passenger != passenger)
+}
+
+// The bookings that still have their outbound ride, and no longer a return.
+fn lost_returns(before: Day?, after: Day?) -> List<Text> {
+  (some(was), some(day)) = (before, after) else return []
+  errands = was.rides().filter(ride => ride.leg is not :outbound).map(ride => ride.booking)
+  errands.filter(id => day.outbound_of(id) is not none and day.return_of(id) is none)
 }
 
 fn fixed_stops(stored: Day?, now: Int) -> List<(Ride, Action, Visit)> {

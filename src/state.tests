@@ -16,11 +16,17 @@ fn day_with(rides: [Ride]) -> Day {
 
 fn anns_ride() -> Ride { sample_ride("ann", "hall", "clinic", at("09:00")) }
 
-// Returns the rule that this edit breaks, if it's made at that time of day when Ann has one ride.
-fn broken_by(user: Str, role: Role, make_edit: fn(edit State), time: Str = "07:00") -> Text? {
+// Returns the rule that this edit breaks, if it's made at that time of day when these are booked.
+fn broken_by(
+  user: Str,
+  role: Role,
+  make_edit: fn(edit State),
+  time: Str = "07:00",
+  rides: List<Ride> = [anns_ride()],
+) -> Text? {
   var before = State {}
   before.maps.put(map_key, Frozen.of(village_map()))
-  before.days.put(date, day_with([anns_ride()]))
+  before.days.put(date, day_with(rides))
   now = date.start_of_day() - 9h + 1m * at(time)
   var after = copy before, tx = saved_state.fake_tx(user, now, role.rank)
   make_edit(edit after)
@@ -85,4 +91,24 @@ test "the driver has notice of every change" {
   sudden = day_with([anns_ride(), sample_ride("bo", "hall", "clinic", at("08:00"))])
   expect broken_by("cy", :clerk, state => state.days.put(date, sudden), "07:55") is none
   expect broken_by("cy", :clerk, state => state.days.put(date, sudden), "07:56") == rule
+}
+
+test "nobody is left without their return, unless they give it up" {
+  fallback = Ride { ..sample_ride("ann", "clinic", "hall", at("15:00")), leg: :fallback }
+  rides: List<Ride> = [anns_ride(), fallback]
+  expect broken_by(
+    "cy",
+    :clerk,
+    state => state.days.put(date, day_with([anns_ride()])),
+    rides: rides,
+  ) == "nobody is left without their return"
+  expect broken_by("ann", :resident, state => state.days.put(date, day_with([])), rides: rides)
+    is none
+
+  rule = broken_by("ann", :resident, rides: rides, make_edit: state => {
+    state.days.put(date, day_with([anns_ride()]))
+    state.returns_given_up.put("ann", "ann")
+  })
+
+  expect rule is none
 }
