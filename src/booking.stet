@@ -24,6 +24,8 @@ pub type Refusal =
   | no_room
   | done_before_arrival
   | no_fallback
+  | no_return
+  | not_there_yet
 
 // Both places have to be on the map.
 pub data Wish {
@@ -32,7 +34,7 @@ pub data Wish {
   from: Place,
   to: Place,
   party: Room,
-  longest_ride: Minute?,
+  longest_ride: Size?,
 }
 
 fn Wish.shortest_ride(self, map: RoadMap) -> Size {

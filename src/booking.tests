@@ -150,3 +150,42 @@ test "an errand is cancelled whole, or just its return" {
   expect cancel(day, map, at("11:00"), id, :only_return).rides() == [day.trips[0].ride]
   expect cancel(day, map, at("11:59"), id, :only_return) fails :too_late
 }
+
+fn Day.ready_at(self, time: Str) -> Day? {
+  report_ready(self, village_map(), at(time), "ann to clinic")
+}
+
+test "a passenger who is ready swaps their fallback for the next ride" {
+  day = empty_day().with_errand("15:00")
+  sooner = day.ready_at("10:30") else panic("the van is free")
+  expect sooner.promised() == "10:35-10:50 by 11:26"
+  expect sooner.rides().map(ride => ride.leg) == [Leg.outbound, Leg.earlier_return]
+  expect sooner.ready_at("10:30") is none
+
+  // The van couldn't do this and be back for 15:15, but it doesn't have to.
+  expect day.ready_at("14:50").map(new => new.promised()) == "14:55-14:59 by 15:35"
+}
+
+test "the fallback stays if the van can't come sooner, and they can ask again" {
+  // At 10:10 the van is on its way to the river. It then takes a full load to the station.
+  day = empty_day()
+    .with_errand("10:45")
+    .book_by(wish_of("bo", "river", "station", Room { seats: 3 }), "10:55")
+  expect day.ready_at("10:10") is none
+
+  // If Bo cancels in time, there's a ride after all.
+  expect day.ready_at("10:00") is none
+  freed = cancel(day, village_map(), at("10:00"), "bo to station", :whole_booking)
+  expect freed.ready_at("10:00").map(new => new.promised()) == "10:05-10:20 by 10:56"
+}
+
+test "a report of being ready has to come between the two rides" {
+  day = empty_day().with_errand("15:00")  // She's dropped off at 09:43.
+  expect day.ready_at("09:42") fails :not_there_yet
+  expect day.ready_at("09:43").map(new => new.promised()) == "09:48-10:03 by 10:39"
+  expect day.ready_at("15:00") is none
+  expect day.ready_at("15:01") fails :too_late
+  expect empty_day()
+    .book_by(wish_of("ann", "hill", "clinic"), "10:00")
+    .ready_at("11:00") fails :no_return
+}

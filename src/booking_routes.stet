@@ -17,6 +17,7 @@ pub fn add_routes(edit router: http.Router<Text>) {
   router.write("POST /bookings", create)
   router.read("GET /bookings", list)
   router.read("GET /bookings/:id", show)
+  router.write("POST /bookings/:id/ready", report_ready)
   router.write("DELETE /bookings/:id", cancel)
   router.write("DELETE /bookings/:id/return", cancel_return)
 }
@@ -93,6 +94,20 @@ fn create(caller: SignedIn<Text>, request: Request, new: NewBooking) -> Response
   })
 }
 
+data ReadyReply is Json { found_earlier: Bool, booking: BookingView }
+
+// One change books the earlier ride and releases the fallback, so no crash can come between them.
+fn report_ready(caller: SignedIn<Text>, request: Request, id: Str) -> Response {
+  database.write(request, caller, (state, tx) => {
+    (date, day) = access.writer_for(tx).day_of_booking(state, id)
+    now = clock.minute_on(date, tx.now)
+    earlier = booking.report_ready(day, state.map(), now, id) catch e { fail refused(e) }
+    if earlier is some(new) { state.days.put(date, new) }
+    view = booking_view(date, earlier else day, id)
+    http.json_of(200, ReadyReply { found_earlier: earlier is not none, booking: view })
+  })
+}
+
 fn cancel(caller: SignedIn<Text>, request: Request, id: Str) -> Response {
   database.write(request, caller, (state, tx) => {
     (date, day) = access.writer_for(tx).day_of_booking(state, id)
@@ -126,6 +141,8 @@ fn refused(refusal: Refusal) -> error.Error {
       :too_many_bookings => "the passenger has too many bookings that day"
       :done_before_arrival => "the passenger may not have arrived by done_by"
       :no_fallback => "the van has no room for a return, so nothing was booked"
+      :no_return => "that booking has no return"
+      :not_there_yet => "the passenger hasn't been dropped off yet"
       :no_room => "the van can't fit that ride in"
     },
     code: "{refusal}",

@@ -49,3 +49,47 @@ pub fn book_errand(
   when_free = search.between_other_rides(day, back, shortest) else fail Refusal.already_booked
   find_ride(with_outbound, map, now, back, when_free) else fail Refusal.no_fallback
 }
+
+// Whether `earlier` can stand in for the return `held`.
+spec fn replaces(earlier: Ride, held: Ride) -> Bool {
+  earlier == Ride { ..held, promise: earlier.promise, leg: :earlier_return, connection: none }
+    and earlier.promise.pickup_until < held.promise.pickup_from
+    and earlier.promise.arrive_by <= held.promise.arrive_by
+    and earlier.promise.longest_ride == held.promise.longest_ride
+}
+
+// The passenger is ready to go home. Returns the day with an earlier return in place of the one
+// that they hold, or none if the van can't come sooner. The search may use the room and the time of
+// their own fallback, but nothing is released unless it succeeds.
+pub fn report_ready(day: Day, map: RoadMap, now: Int, booking: Str) -> Day? {
+  claim if succeeds and result is some(new) {
+    others = day.rides().filter(ride => not Part.only_return.covers(booking, ride))
+    day.return_of(booking) is some(held)
+      and new.rides().last() is some(earlier)
+      and new.rides() == others + [earlier]
+      and replaces(earlier, held.ride)
+      and earlier.promise.pickup_from >= now + driver_notice
+  }
+
+  held = day.return_of(booking) else fail Refusal.no_return
+  outbound = day.outbound_of(booking) else panic("a return has its outbound ride")
+  if now < outbound.dropoff.at { fail Refusal.not_there_yet }
+  if now > held.pickup.at { fail Refusal.too_late }
+  if is_fixed(held.pickup, now) { return none }
+
+  Ride { passenger, from, to, party, promise, leg, .. } = held.ride
+  wish = Wish { booking, passenger, from, to, party, longest_ride: promise.longest_ride }
+
+  // A second report only moves the return if a better one has come free since the first.
+  least_gain = if leg is :earlier_return { window_length + 1 } else { 1 }
+  search = Search {
+    leg: :earlier_return,
+    opens: now + driver_notice,
+    closes: promise.pickup_from - least_gain,
+    ideal: now,
+    deadline: promise.arrive_by,
+  }
+
+  when_free = try search.between_other_rides(day, wish, wish.shortest_ride(map))
+  find_ride(without(day, booking, :only_return), map, now, wish, when_free)
+}

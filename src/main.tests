@@ -259,9 +259,9 @@ fn stop_list(driver: TestClient) -> List<Text> {
   })
 }
 
-// Lets the time pass until that time of day on `date`.
+// Lets the time pass until just after that time of day on `date`.
 fn wait_until(time_of_day: Str) {
-  wait((time.parse("{date}T{time_of_day}:00+09:00") else panic("that's a time")) - Clock.now())
+  wait((time.parse("{date}T{time_of_day}:10+09:00") else panic("that's a time")) - Clock.now())
 }
 
 test "the driver's list has the shared route, and residents can't see it" {
@@ -330,6 +330,68 @@ test "an open-ended errand has a fallback return, until its passenger gives that
     expect ann.delete("{path}/return").status() == 204
     expect stop_list(admin).size == 2 and not ann.get(path).contains("return")
     expect ann.delete("{path}/return").status() == 404
+  })
+}
+
+const errand = `"arrive_by":"10:00","open_return":{"done_by":"15:00"}`
+
+test "a report of being ready moves the return, and the driver's list with it" {
+  with_server(() => {
+    admin = open_village()
+    (ann, bo) = (enroll(admin, "ann"), enroll(admin, "bo"))
+    ready = "/bookings/{book(ann, "hill", "clinic", errand).text_at("id")}/ready"
+    expect ann.post(ready, "").text_at("error") == "not_there_yet"
+
+    wait_until("10:30")
+    expect bo.post(ready, "").status() == 404
+    moved = admin.post(ready, "")
+    expect moved.json_at("found_earlier") == "true"
+    expect moved.text_at("booking.return.kind") == "earlier_return"
+    expect stop_list(admin)[2..] == ["10:35 clinic pickup ann 1+0", "10:49 hill dropoff ann 0+0"]
+
+    again = ann.post(ready, "")
+    expect again.json_at("found_earlier") == "false"
+    expect again.json_at("booking") == moved.json_at("booking")
+  })
+}
+
+test "when two are ready at once and only one fits, both still have a return" {
+  with_server(() => {
+    admin = open_village()
+    people = ["ann", "bo"].map(name => enroll(admin, name))
+    chair = `"party":{"wheelchairs":1},"arrive_by":"10:00","open_return":{"done_by":"15:00"}`
+    paths = people.map(it => "/bookings/{book(it, "hill", "clinic", chair).text_at("id")}")
+
+    wait_until("14:45")
+    _ = simulate(only: [], () => tasks.map_index(2, i => people[i].post("{paths[i]}/ready", "")))
+    returns = paths.map(path => admin.get(path).text_at("return.expected_pickup"))
+    expect returns.has("14:50") and returns.any(time => time >= "15:24")
+    expect stop_list(admin).size == 8
+  })
+}
+
+// This runs many times, with a crash, a power loss or a failing disk at each write in turn.
+test "whatever fails, an errand has one return, and what was confirmed is kept" {
+  with_server(() => {
+    admin = open_village()
+    (ann, bo) = (enroll(admin, "ann"), enroll(admin, "bo").with_header("idempotency-key", "k"))
+    path = "/bookings/{book(ann, "hill", "clinic", errand).text_at("id")}"
+    wait_until("10:30")
+
+    later = `"arrive_by":"13:00","open_return":{}`
+    replies = simulate(() => tasks.map_index(2, i => {
+      if i == 0 { ann.post("{path}/ready", "") } else { book(bo, "river", "駅", later) }
+    }))
+
+    kind = ann.get(path).text_at("return.kind")
+    if replies[0].end is :status(200) { expect kind == "earlier_return" }
+    if replies[1].end is :status(201) {
+      expect bo.get("/bookings").contains(replies[1].text_at("id"))
+    }
+
+    // Bo can't always tell whether he's booked, so he tries again.
+    expect book(bo, "river", "駅", later).status() == 201
+    expect stop_list(admin).size == 8
   })
 }
 

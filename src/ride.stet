@@ -32,8 +32,9 @@ pub data Promise {
   longest_ride: Size,
 }
 
-// A booking has an outbound ride. An errand also has a return, which is at first a fallback.
-pub type Leg = outbound | fallback
+// A booking has an outbound ride. An errand also has a return, which is at first a fallback, and
+// may be swapped for an earlier one.
+pub type Leg = outbound | fallback | earlier_return
 
 pub data Ride {
   booking: Text,
