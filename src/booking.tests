@@ -1,3 +1,4 @@
+import random
 import ./clock { ClockTime }
 import ./samples { at, day_before, morning_train, usual_service, village_map, walker, wheelchair }
 
@@ -188,4 +189,99 @@ test "a report of being ready has to come between the two rides" {
   expect empty_day()
     .book_by(wish_of("ann", "hill", "clinic"), "10:00")
     .ready_at("11:00") fails :no_return
+}
+
+// What happens when a driver follows the stop list, judged from the spec's words. `told` has each
+// ride as it was when its passenger was last given an answer.
+fn follow_stop_list(day: Day, map: RoadMap, told: Map<(Text, Bool), Ride>) {
+  var place: Text = "hall", free_at = 480, on_board = List<(Ride, Int)>(), carried = 0
+  for stop in day.stops() {
+    planned = day.trips[stop.trip].ride
+    ride = told[(planned.booking, planned.leg is :outbound)]
+    (now, has_chair) = (stop.visit.at, ride.party.wheelchairs > 0)
+    (takes, walk) = if has_chair { (5, 10) } else { (2, 5) }
+    here = if stop.action is :pickup { ride.from } else { ride.to }
+    expect stop.visit.sets_off >= free_at
+    expect stop.visit.sets_off + (map.drive(place, here) else panic("it's there")) <= now
+    (place, free_at) = (here, now + takes)
+
+    if stop.action is :pickup {
+      expect ride.promise.pickup_from <= now <= ride.promise.pickup_until
+      expect not on_board.any(other => other.0.passenger == ride.passenger)
+      if ride.connection is some(:meets(train)) { expect now >= train.arrives.minute + walk }
+      on_board.push((ride, now))
+      expect on_board.sum(it => it.0.party.seats) <= 3
+      expect on_board.sum(it => it.0.party.wheelchairs) <= 1
+    } else {
+      (_, since) =
+        on_board.remove(on_board.find_where(it => it.0 == ride) else panic("not on board"))
+      expect free_at <= ride.promise.arrive_by and free_at - since <= ride.promise.longest_ride
+      if ride.connection is some(:catches(train)) { expect free_at + walk <= train.departs.minute }
+      carried += 1
+    }
+  }
+
+  expect on_board.is_empty() and carried == told.size
+  expect free_at + (map.drive(place, "hall") else panic("it's there")) <= 1080
+}
+
+fn random_booking(day: Day, map: RoadMap, now: Int, id: Str, edit rng: random.Rng) -> Day {
+  places = map.places()
+  var wish = wish_of("{rng.below(12)}", places[rng.below(6)], places[rng.below(6)])
+  wish.booking = id
+  wish.party = if rng.below(5) == 0 { wheelchair } else { Room { seats: 1 + rng.below(2) } }
+  if rng.below(3) == 0 { wish.longest_ride = 10 + rng.below(60) }
+
+  var timing = Timing.arrive_by(max(now, 480) + rng.below(180))
+  match rng.below(8) {
+    0 => (wish.to, timing) = ("station", :by_train(:catches(morning_train())))
+    1 => (wish.from, timing) = ("station", :by_train(:meets(morning_train())))
+    else => {}
+  }
+
+  match rng.below(4) {
+    0 => book_errand(day, map, now, wish, timing, none)
+    1 => book_errand(day, map, now, wish, timing, 600 + rng.below(480))
+    else => book(day, map, now, wish, timing)
+  }
+}
+
+test "through days of bookings, cancellations and reports, everyone gets the rides they were told of" {
+  map = village_map()
+  var cancelled = 0, moved = 0
+  for seed in 0..40 {
+    var rng = random.new(seed), day = empty_day(), told = Map<(Text, Bool), Ride>(), now = 300
+    while now < 1100 {
+      now += 1 + rng.below(8)
+      (before, action) = (copy day, rng.below(10))
+      id: Text = if action < 5 { "{now}" } else { rng.choice(day.rides())?.booking else continue }
+      day = {
+        match action {
+          0..=4 => random_booking(day, map, now, id, edit rng)
+          5 => cancel(day, map, now, id, :whole_booking)
+          else => report_ready(day, map, now, id) else continue
+        }
+      } catch _ {
+        continue
+      }
+
+      // Only a cancellation takes a ride away, and only this booking's passenger hears anything.
+      if action == 5 { told.retain(((booking, _), _) => booking != id) }
+      for ride in day.rides().filter(it => it.booking == id) {
+        told[(id, ride.leg is :outbound)] = ride
+      }
+
+      follow_stop_list(day, map, told)
+      expect begun(day, now) == begun(before, now)
+      if action == 5 { cancelled += 1 } else if action > 5 { moved += 1 }
+    }
+  }
+
+  expect cancelled > 100 and moved > 50
+}
+
+fn begun(day: Day, now: Int) -> List<(Text, Int)> {
+  day.stops()
+    .filter(stop => stop.visit.sets_off < now + 5)
+    .map(stop => (stop.place, Int(stop.visit.at)))
 }

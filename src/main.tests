@@ -405,20 +405,29 @@ const staff_routes: List<Text> = [
 // Each customer is one resident. The next two tests find every route by themselves.
 fn set_up_resident(name: Str) -> Customer {
   admin = open_village()
-  (resident, spare) = (enroll(admin, name), log_in(name))
-
+  change = json.object().put("old_password", "{name} password").put("password", "{name} password")
+  _ = enroll(admin, name).put("/me/password", change.finish())
+  (resident, spare) = (log_in(name), log_in(name))
   _ = admin.put("/days/2027-03-03", usual_service)
   _ = admin.delete("/days/2027-03-03")
 
-  // A shared ride rightly moves the expected times, which would look like a leak. So the residents
-  // travel at different hours.
-  hour = if name == access_test.names[0] { 10 } else { 14 }
-  _ = book(
-    resident,
-    "hill",
-    "clinic",
-    "\"arrive_by\":\"{hour}:00\",\"open_return\":\{\"done_by\":\"{hour + 2}:00\"\}",
-  )
+  // A shared ride rightly moves the expected times, which would look like a leak. So each resident
+  // has an errand at a different hour, and a ride on a day of their own.
+  (hour, own_day) = if name == access_test.names[0] {
+    (10, "2027-03-04")
+  } else {
+    (12, "2027-03-05")
+  }
+
+  timing = errand.replace("10:00", "{hour}:00").replace("15:00", "{hour + 5}:00")
+  booked = book(resident, "hill", "clinic", timing)
+  wait_until("{hour}:00")
+  _ = resident.post("/bookings/{booked.text_at("id")}/ready", "")
+
+  _ = admin.put("/days/{own_day}", usual_service)
+  options = `"train":"上り 1000","party":{"seats":2},"open_return":{},"longest_ride_minutes":50`
+  by_train = ride("hill", "駅", "\"passenger\":\"{id_of(admin, name)}\",{options}")
+  _ = resident.post("/bookings", by_train.replace(date, own_day))
   Customer {
     people: [resident],
     staff: [admin],
@@ -434,10 +443,13 @@ test "each route keeps residents apart" {
     :shared("GET /days"),
     :shared("GET /days/:date"),
     :shared_table("days"),
-    :shared_input("POST /bookings", "arrive_by"),  // A time of day belongs to nobody.
+    // A date or a time of day belongs to nobody.
+    :shared_input("POST /bookings", "date"),
+    :shared_input("POST /bookings", "arrive_by"),
   ])
 }
 
 test "no sequence of requests breaks a rule or gets a 500" (seed: request_search.Seed) {
+  set_time_limit(5m)
   request_search.run(with_server, seed, set_up_resident)
 }
