@@ -154,25 +154,68 @@ fn Route.schedule(self, map: RoadMap, tasks: [Task]) -> List<Visit>? {
   }
 }
 
-// Returns the route's tasks with these two among them. Gap `i` is the drive just before task `i`.
-fn Route.best_insertion(self, map: RoadMap, pickup: Task, dropoff: Task) -> List<Task>? {
-  // Adding a stop never lets another be earlier, so these times rule out most gaps.
+// The van is at `place`, and can leave at `free_at`.
+data Position { place: Size, free_at: Int }
+
+// Where the van is once it has done this task as soon as it can, or none if that's too late.
+fn Position.after(self, map: RoadMap, task: Task) -> Position? {
+  at = max(@free_at + map.minutes_between(@place, task.place), task.earliest)
+  if at > task.latest { return none }
+  Position { place: task.place, free_at: at + task.duration }
+}
+
+// Gap `i` is the drive just before task `i`, or to the depot. The van can't begin it sooner than
+// `start`, and has to be at `to` by `closes`, however the stops around it are timed.
+data Gap { start: Position, to: Size, closes: Int, load: Load }
+
+// Returns none if the route can't be driven as it is.
+fn Route.gaps(self, map: RoadMap) -> List<Gap>? {
   visits = try @schedule(map, @tasks)
-  gap_opens = [@free_at] + List.filled_by(@tasks.size, i => visits[i].at + @tasks[i].duration)
-  has_room = @gaps_with_room(pickup.change)
+  var gaps = List<Gap>(), start = Position { place: @origin, free_at: @free_at }, load = @load
+  for index, task in @tasks {
+    gaps.push(Gap { start, to: task.place, closes: task.latest, load })
+    start = Position { place: task.place, free_at: visits[index].at + task.duration }
+    load.seats += task.change.seats
+    load.wheelchairs += task.change.wheelchairs
+  }
 
+  gaps.push(Gap { start, to: @depot, closes: @service.ends.minute, load })
+  for index, task in reverse @tasks {
+    next = gaps[index + 1]
+    in_time = next.closes - map.minutes_between(task.place, next.to) - task.duration
+    gaps[index].closes = min(task.latest, in_time)
+  }
+
+  gaps
+}
+
+fn Gap.can_end_from(self, map: RoadMap, van: Position) -> Bool {
+  van.free_at + map.minutes_between(van.place, @to) <= @closes
+}
+
+// The extra driving to call at this place.
+fn Gap.detour(self, map: RoadMap, from: Size, place: Size) -> Int {
+  map.minutes_between(from, place)
+    + map.minutes_between(place, @to)
+    - map.minutes_between(from, @to)
+}
+
+// Returns the route's tasks with these two among them. Timing a whole route is slow, so the gaps'
+// bounds first rule out what can't work.
+fn Route.best_insertion(self, map: RoadMap, pickup: Task, dropoff: Task) -> List<Task>? {
+  gaps = try @gaps(map)
   var best: (Int, List<Task>)? = none
-  for first in 0..=@tasks.size {
-    if gap_opens[first] > pickup.latest { break }
-    if @tasks.get(first) is some(next) and next.latest < pickup.earliest { continue }
-    for last in first..=@tasks.size {
-      if not has_room[last] or gap_opens[last] > dropoff.latest { break }
-      extra = if first == last {
-        @detour(map, first, [pickup.place, dropoff.place])
-      } else {
-        @detour(map, first, [pickup.place]) + @detour(map, last, [dropoff.place])
-      }
+  for first, pickup_gap in gaps {
+    var van = pickup_gap.start.after(map, pickup) else break
+    pickup_detour = pickup_gap.detour(map, pickup_gap.start.place, pickup.place)
+    for last in first..gaps.size {
+      gap = gaps[last]
+      if last > first { van = van.after(map, @tasks[last - 1]) else break }
+      if not gap.can_end_from(map, van) or not @has_room(gap.load, pickup.change) { break }
+      dropped_off = van.after(map, dropoff) else break
+      if not gap.can_end_from(map, dropped_off) { continue }
 
+      extra = pickup_detour + gap.detour(map, van.place, dropoff.place)
       if best is some((least, _)) and least <= extra { continue }
       var tasks = copy @tasks
       tasks.insert(last, dropoff)
@@ -184,31 +227,9 @@ fn Route.best_insertion(self, map: RoadMap, pickup: Task, dropoff: Task) -> List
   best.map(((_, tasks)) => tasks)
 }
 
-fn Route.gaps_with_room(self, party: Load) -> List<Bool> {
-  var seats = @load.seats + party.seats, wheelchairs = @load.wheelchairs + party.wheelchairs
-  var has_room = List<Bool>()
-  for gap in 0..=@tasks.size {
-    has_room.push(seats <= @service.van.seats and wheelchairs <= @service.van.wheelchairs)
-    if @tasks.get(gap) is some(task) {
-      seats += task.change.seats
-      wheelchairs += task.change.wheelchairs
-    }
-  }
-
-  has_room
-}
-
-// The extra driving to call at these places in a gap.
-fn Route.detour(self, map: RoadMap, gap: Size, places: [Size]) -> Int {
-  from = if gap == 0 { @origin } else { @tasks[gap - 1].place }
-  to = if gap == @tasks.size { @depot } else { @tasks[gap].place }
-  var place = from, minutes = 0
-  for next in places {
-    minutes += map.minutes_between(place, next)
-    place = next
-  }
-
-  minutes + map.minutes_between(place, to) - map.minutes_between(from, to)
+fn Route.has_room(self, load: Load, party: Load) -> Bool {
+  load.seats + party.seats <= @service.van.seats
+    and load.wheelchairs + party.wheelchairs <= @service.van.wheelchairs
 }
 
 // Each trip's pickup and drop-off: the new times of the tasks, and the old ones of the fixed stops.
