@@ -36,6 +36,8 @@ fn Viewer.may_act_for(self, passenger: Str) -> Bool { passenger == @id or @rank 
 
 // Whom a request is about, which is the caller unless it names someone.
 pub fn Viewer.passenger(self, named: Text?) -> Text {
+  claim if succeeds { result == @id or @rank >= Role.clerk.rank }
+
   passenger = named else @id
   if not @may_act_for(passenger) {
     fail error.forbidden("only a clerk acts for others", code: "not_allowed")
@@ -46,6 +48,11 @@ pub fn Viewer.passenger(self, named: Text?) -> Text {
 
 // Someone else's booking gets 404, as if it didn't exist.
 pub fn Viewer.day_of_booking(self, state: State, id: Str) -> (Date, Day) {
+  claim if succeeds {
+    result.1.outbound_of(id) is some(found)
+      and (found.ride.passenger == @id or @rank >= Role.clerk.rank)
+  }
+
   (date, day) = error.found(state.days.find(it => it.booking, id))
   trip = day.outbound_of(id) else panic("the index has this day's bookings")
   if not @may_act_for(trip.ride.passenger) { fail error.not_found() }

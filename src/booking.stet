@@ -4,7 +4,7 @@ part errand
 import ./clock { Minute }
 import ./day { Day, driver_notice, is_fixed }
 import ./planner
-import ./ride { Connection, Leg, Promise, Ride, stop_minutes, transfer_minutes }
+import ./ride { Connection, Leg, Promise, Ride, Trip, stop_minutes, transfer_minutes }
 import ./roads { Place, RoadMap }
 import ./service { Room }
 
@@ -117,7 +117,15 @@ fn without(day: Day, booking: Str, which: Part) -> Day {
   claim result.rides() == day.rides().filter(ride => not which.covers(booking, ride))
 
   kept = day.trips.filter(trip => not which.covers(booking, trip.ride))
+  proof rides_of_filtered(day.trips, ride => not which.covers(booking, ride))
   Day.of(day.service, kept) else panic("fewer rides need no more room")
+}
+
+proof fn rides_of_filtered(trips: [Trip], keep: fn(Ride) -> Bool) {
+  claim trips.filter(trip => keep(trip.ride)).map(trip => trip.ride)
+    == trips.map(trip => trip.ride).filter(keep)
+
+  if trips.size > 0 { rides_of_filtered(trips[..trips.size - 1], keep) }
 }
 
 // The pickup may be from `opens` to `closes`, and the nearer to `ideal` the better.

@@ -22,20 +22,16 @@ pub type Day { pub readonly service: Service, pub readonly trips: List<Trip> }
 pub Day is store.Row
 Day is Equal
 
+spec fn needs_room(trip: Trip, minute: Int) -> Bool {
+  trip.pickup.at <= minute < trip.dropoff.at + stop_minutes(trip.ride.party)
+}
+
 spec fn seats_taken(trips: [Trip], minute: Int) -> Int {
-  trips.sum(trip => if trip.pickup.at <= minute < trip.arrival() {
-    trip.ride.party.seats
-  } else {
-    0
-  })
+  trips.sum(trip => if needs_room(trip, minute) { trip.ride.party.seats } else { 0 })
 }
 
 spec fn wheelchairs_taken(trips: [Trip], minute: Int) -> Int {
-  trips.sum(trip => if trip.pickup.at <= minute < trip.arrival() {
-    trip.ride.party.wheelchairs
-  } else {
-    0
-  })
+  trips.sum(trip => if needs_room(trip, minute) { trip.ride.party.wheelchairs } else { 0 })
 }
 
 // At every minute of the day, there's a seat or a wheelchair space for everyone on board.

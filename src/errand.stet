@@ -71,6 +71,16 @@ pub fn report_ready(day: Day, map: RoadMap, now: Int, booking: Str) -> Day? {
       and earlier.promise.pickup_from >= now + driver_notice
   }
 
+  // Nobody loses a ride home by it, whether it's this passenger or another.
+  claim if succeeds and result is some(new) {
+    every trip in day.trips {
+      new.rides().any(
+        ride => ride.booking == trip.ride.booking
+          and (ride.leg is :outbound) == (trip.ride.leg is :outbound)
+      )
+    }
+  }
+
   held = day.return_of(booking) else fail Refusal.no_return
   outbound = day.outbound_of(booking) else panic("a return has its outbound ride")
   if now < outbound.dropoff.at { fail Refusal.not_there_yet }
