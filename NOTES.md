@@ -4,7 +4,7 @@
 - **What confirms the ride that replaces a fallback?** The service does, by booking it: the earlier
   ride is promised and the fallback is released in one saved change. The passenger has just said
   that they're ready, so they aren't asked a second time.
-- **May a passenger give up a fallback without another ride?** Yes, by cancelling the booking, as
+- **May a passenger give up a fallback without another ride?** Yes, by cancelling it themselves, as
   when a neighbour drives them home. The service never releases one by itself.
 - **What if the van or a train runs late?** The spec has no reports of delays, so the service takes
   both to run on time, and tells where the van is from the clock.
@@ -17,3 +17,30 @@
 5. I'm never left without a way home: my fallback return is released only once another is confirmed.
 6. The driver can really drive the stop list, and a stop that the van has set off for doesn't change.
 7. Other residents can't see, change or cancel my rides.
+
+## Other rules
+- A pickup window is at most 15 minutes long. It's near the ideal time if there's room. An outbound
+  ride's is at most an hour before that, or an hour after it when meeting a train.
+- Getting on or off takes 2 minutes, or 5 with a wheelchair. Changing between the van and a train
+  takes 5, or 10 with a wheelchair. A wheelchair space can't be used as a seat.
+- Unless the passenger sets a limit, a ride may take 20 minutes more than a direct one.
+- A new ride goes where it adds the least driving. The stops already planned keep their order, so a
+  ride can be refused that a complete reshuffle would fit.
+- A stop is fixed once the clock shows less than 5 minutes until the van sets off for it. A ride
+  whose pickup is fixed can't be cancelled.
+- The van waits at each stop, including its last, until the list says to set off.
+- An errand returns to where it began, on the same day. With no `done_by`, its fallback leaves at
+  least 30 minutes for the errand. If no return fits, the outbound ride isn't booked either.
+- A passenger can report being ready from their drop-off until their return's pickup. If nothing is
+  found they may ask again, and the service doesn't keep looking by itself. A return that has
+  already been moved only moves again to gain more than 15 minutes.
+- A passenger can't have two rides at once, or more than 8 bookings in a day. Their bookings needn't
+  join up.
+- A change to the map or to a day is refused if a promise couldn't be kept, or if it alters a train
+  that someone has booked by. The clerk cancels those rides first, and books them again.
+- A day can be opened up to 366 days ahead. It can't be changed once it's past or the van has left
+  its last stop for the depot, or closed while it has rides.
+- Nobody signs up by themselves. An account can't be closed while it has rides today or later.
+- Everyone who is signed in sees all the places' names. Past days' rides are kept.
+- Roads take 1 to 120 minutes, the same each way, and connect every place. A map has at most 500
+  places and 2,000 roads, and a van at most 50 seats and 50 wheelchair spaces.

@@ -1,3 +1,88 @@
 # Village Van Connections
 
-An HTTP service that books shared rides in a village's one van. SPEC.md says what it's for.
+An HTTP service that books shared rides in a village's one van. A resident, or a clerk on the
+telephone, asks for a ride by arrival time or by train, and is promised a pickup window. An errand of
+unknown length gets a fallback return, which is swapped for an earlier ride when the passenger
+reports being ready. The driver reads the day's stop list. All dates and times are Japan's.
+
+## Running it
+
+    stet build
+    ADMIN_NAME=admin ADMIN_PASSWORD='a long password' tmp/main
+
+It listens on `HOST`:`PORT` (127.0.0.1:8080), and keeps its data in the folder `DATA` (data/). In
+another shell, draw the map, open tomorrow, and book an errand for someone who has telephoned:
+
+```sh
+field() { python3 -c "import json,sys; print(json.load(sys.stdin)['$1'])"; }
+van() { curl -s -X "$1" "127.0.0.1:8080$2" -H "Authorization: Bearer $TOKEN" ${3:+--json "$3"}; echo; }
+TOKEN=$(curl -s 127.0.0.1:8080/login --json '{"name":"admin","password":"a long password"}' | field token)
+DAY=$(TZ=JST-9 date -d tomorrow +%F)
+
+van PUT /map '{"roads":[{"from":"役場","to":"山田家","minutes":10},
+  {"from":"役場","to":"診療所","minutes":5}, {"from":"診療所","to":"駅","minutes":7}]}'
+van PUT /days/$DAY '{"starts":"08:00","ends":"18:00","depot":"役場","van":{"seats":6,"wheelchairs":1},
+  "trains":[{"name":"上り 10:00","station":"駅","arrives":"09:58","departs":"10:00"}]}'
+HANAKO=$(van POST /people '{"name":"山田 花子"}' | field id)
+
+van POST /bookings '{"passenger":"'$HANAKO'","date":"'$DAY'","from":"山田家","to":"診療所",
+  "arrive_by":"09:50","party":{"wheelchairs":1},"open_return":{"done_by":"15:00"}}'
+van POST /bookings '{"date":"'$DAY'","from":"山田家","to":"駅","train":"上り 10:00"}'
+van GET /days/$DAY/stops
+```
+
+## Routes
+The roles are `resident`, `driver`, `clerk` and `admin`, and each may do all that the earlier ones may.
+
+| Route | Who | What it does |
+|-|-|-|
+| `POST /login`, `POST /logout` | anyone | Trades `name` and `password` for a bearer token, and ends it |
+| `PUT /me/password` | resident | Takes `old_password` and `password` |
+| `GET /map`, `GET /days`, `GET /days/:date` | resident | The places, the open dates, and a day's hours and trains |
+| `POST /bookings` | resident | Books a ride (see below) |
+| `GET /bookings`, `GET /bookings/:id` | resident | One's own bookings, listed from today on. A clerk adds `?passenger=ID` |
+| `POST /bookings/:id/ready` | resident | Looks for an earlier return. Replies with `found_earlier` and the `booking` |
+| `DELETE /bookings/:id` | resident | Cancels a whole booking |
+| `DELETE /bookings/:id/return` | resident | Gives up just the return |
+| `GET /days/:date/stops` | driver | The stop list as it is now: when to set off, where, whom for, and the load |
+| `PUT /map` | clerk | Replaces the roads. The van takes the quickest route over them |
+| `PUT /days/:date`, `DELETE /days/:date` | clerk | Opens, changes or closes a day |
+| `GET /people`, `POST /people` | clerk | Lists accounts, or opens one with `name` and an optional `role` and `password` |
+| `PUT /people/:id/password`, `DELETE /people/:id` | clerk | Resets the password of someone in a lower role, or closes their account |
+| `GET /healthz` | anyone | Says that the server is up |
+
+A booking has `date`, `from`, `to`, and either `arrive_by` or `train`. A ride to the train's station
+catches it, and one from there meets it. These are optional:
+- `party`: its `seats` and `wheelchairs`. It's one seat if left out.
+- `longest_ride_minutes`: from starting to get on until being off.
+- `open_return`: `{}` holds the last return of the day that fits, and `{"done_by":"15:00"}` the first
+  from that time on.
+- `passenger`: whom a clerk is booking for. A clerk may use the other routes on anyone's booking.
+
+In the reply, `pickup_from`, `pickup_until`, `arrive_by` and `longest_ride_minutes` are promised, and
+`expected_pickup` and `expected_arrival` may move within them. A refusal has a code in `error`, such
+as `no_room`, `no_fallback` or `too_late`. Send an `idempotency-key` header to make a retry safe.
+
+## How we know that it keeps its promises
+All of this is about the plan. NOTES.md has the rules, and what's assumed about the real van.
+
+**Checked on every new plan,** with a proof that no plan can get past the check:
+- Each pickup is in its window, each arrival is in time, and no ride is longer than its limit.
+- A ride that's booked by a train is to or from its station, with time to change.
+- At every minute there's a seat or a wheelchair space for everyone on board.
+
+**Proved:**
+- A booking leaves every other ride and its promise as it was, and the new ride has the places,
+  party, limit, and deadline or train that were asked for.
+- An errand is only booked together with a return for the same party, after they've arrived.
+- A report of being ready only releases a return for one with an earlier window, which is promised to
+  arrive no later. Nobody else's ride or promise changes.
+- A cancellation removes just the rides that it names.
+
+**Checked on every save:** the van can drive the stop list within its hours, a stop that it has set
+off for doesn't change, only a ride's passenger or a clerk changes it, and a return doesn't vanish
+unless it was given up.
+
+**Only tested:** that a ride is found when there's a place for it (against a model that tries every
+insertion), drive times, reading requests and writing replies, who may see what, and that what's
+confirmed survives crashes, power cuts and requests made at the same time.
