@@ -42,14 +42,20 @@ fn Wish.shortest_ride(self, map: RoadMap) -> Size {
   drive + 2 * stop_minutes(@party)
 }
 
+// The claims spell out their minutes, so that they don't change along with the constants.
+spec fn Wish.direct_minutes(self, map: RoadMap) -> Int {
+  (map.drive(@from, @to) else 0) + if @party.wheelchairs > 0 { 10 } else { 4 }
+}
+
 // Whether this is the ride that was asked for, apart from its time.
-spec fn Wish.is_met_by(self, ride: Ride) -> Bool {
+spec fn Wish.is_met_by(self, ride: Ride, map: RoadMap) -> Bool {
   ride.booking == @booking
     and ride.passenger == @passenger
     and ride.party == @party
     and ride.from == @from
     and ride.to == @to
-    and (if @longest_ride is some(limit) { ride.promise.longest_ride == limit } else { true })
+    and ride.promise.longest_ride == (@longest_ride else (@direct_minutes(map) + 20))
+    and ride.promise.pickup_until <= ride.promise.pickup_from + 15
 }
 
 // Whether `new` has the same rides as `day`, with the same promises, and then one more.
@@ -73,7 +79,7 @@ spec fn Timing.is_met_by(self, ride: Ride) -> Bool {
 pub fn book(day: Day, map: RoadMap, now: Int, wish: Wish, timing: Timing) -> Day {
   claim if succeeds {
     adds_a_ride(day, result)
-      and wish.is_met_by(result.trips[day.trips.size].ride)
+      and wish.is_met_by(result.trips[day.trips.size].ride, map)
       and timing.is_met_by(result.trips[day.trips.size].ride)
   }
 
@@ -216,7 +222,7 @@ fn Search.window_starts(self) -> List<Int> {
 fn find_ride(day: Day, map: RoadMap, now: Int, wish: Wish, search: Search) -> Day? {
   claim if result is some(new) {
     adds_a_ride(day, new)
-      and wish.is_met_by(new.trips[day.trips.size].ride)
+      and wish.is_met_by(new.trips[day.trips.size].ride, map)
       and search.allows(new.trips[day.trips.size].ride)
   }
 

@@ -139,6 +139,17 @@ test "an errand is refused if there's no way back" {
   expect empty_day().with_errand(none, arrive_by: "17:10") fails :no_fallback
 }
 
+test "a passenger's own limit holds for the fallback, and for the ride that replaces it" {
+  ann = Wish { ..wish_of("ann", "hill", "clinic"), longest_ride: 16 }
+  day = book_errand(empty_day(), village_map(), day_before, ann, :arrive_by(600), at("12:00"))
+  expect day.promised() == "12:00-12:15 by 12:31"
+
+  // Bo's way home is on hers, but stopping for him would make her ride too long.
+  shared = day.book_by(wish_of("bo", "clinic", "bridge"), "12:30")
+  expect shared.trips[1].arrival() - shared.trips[1].pickup.at == 16
+  expect day.ready_at("10:30").map(new => new.promised()) == "10:35-10:50 by 11:06"
+}
+
 test "a fallback keeps its room" {
   day = empty_day().with_errand("17:30", party: Room { seats: 3 })
   expect day.book_by(wish_of("bo", "clinic", "hill"), "17:50").trips[2].arrival() <= at("17:34")

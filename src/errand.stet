@@ -4,14 +4,9 @@ part of booking
 // A fallback leaves at least this many minutes for the errand, unless the passenger names a time.
 const shortest_errand = 30
 
-// Whether `back` takes the party of `out` to where they started, once they've arrived.
-spec fn is_way_home(out: Ride, back: Ride) -> Bool {
-  back.booking == out.booking
-    and back.passenger == out.passenger
-    and back.party == out.party
-    and back.from == out.to
-    and back.to == out.from
-    and back.leg is not :outbound
+// Whether `back` takes the same party to where they started, with the same limit if they set one.
+spec fn Wish.is_brought_home_by(self, back: Ride, map: RoadMap) -> Bool {
+  Wish { ..self, from: @to, to: @from }.is_met_by(back, map) and back.leg is :fallback
 }
 
 // Books a ride, and holds a fallback return with it: the first that fits once they're sure to be
@@ -28,11 +23,12 @@ pub fn book_errand(
     count = day.trips.size
     result.trips.size == count + 2
       and (every i in 0..count { result.trips[i].ride == day.trips[i].ride })
-      and wish.is_met_by(result.trips[count].ride)
+      and wish.is_met_by(result.trips[count].ride, map)
       and timing.is_met_by(result.trips[count].ride)
-      and is_way_home(result.trips[count].ride, result.trips[count + 1].ride)
+      and wish.is_brought_home_by(result.trips[count + 1].ride, map)
       and result.trips[count + 1].ride.promise.pickup_from
-        >= max(result.trips[count].ride.promise.arrive_by, done_by else 0)
+        >= result.trips[count].ride.promise.arrive_by + if done_by is none { 30 } else { 0 }
+      and result.trips[count + 1].ride.promise.pickup_from >= (done_by else 0)
   }
 
   with_outbound = book(day, map, now, wish, timing)
