@@ -191,6 +191,26 @@ test "the fallback stays if the van can't come sooner, and they can ask again" {
   expect freed.ready_at("10:00").map(new => new.promised()) == "10:05-10:20 by 10:56"
 }
 
+// Ann's errand, with a return of this kind whose window opens at that time.
+fn holding_return(leg: Leg, pickup_from: Str) -> Day {
+  day = empty_day().with_errand(pickup_from)
+  back = Ride { ..day.trips[1].ride, leg }
+  planner.add(without(day, back.booking, :only_return), village_map(), day_before, back)
+    else panic("it fitted before")
+}
+
+test "a fallback moves to gain a minute, and a moved return only to gain more than 15" {
+  // The van is at the clinic, so it can take her at 10:35.
+  for (leg, too_near, far_enough) in [
+    (Leg.fallback, "10:35", "10:36"),
+    (Leg.earlier_return, "10:50", "10:51"),
+  ] {
+    expect holding_return(leg, too_near).ready_at("10:30") is none
+    moved = holding_return(leg, far_enough).ready_at("10:30")
+    expect moved.map(new => new.promised()) == "10:35-10:35 by 11:11"
+  }
+}
+
 test "a report of being ready has to come between the two rides" {
   day = empty_day().with_errand("15:00")  // She's dropped off at 09:43.
   expect day.ready_at("09:42") fails :not_there_yet

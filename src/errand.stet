@@ -50,6 +50,7 @@ pub fn book_errand(
 spec fn replaces(earlier: Ride, held: Ride) -> Bool {
   earlier == Ride { ..held, promise: earlier.promise, leg: :earlier_return, connection: none }
     and earlier.promise.pickup_until < held.promise.pickup_from
+    and earlier.promise.pickup_until <= earlier.promise.pickup_from + 15
     and earlier.promise.arrive_by <= held.promise.arrive_by
     and earlier.promise.longest_ride == held.promise.longest_ride
 }
@@ -65,6 +66,14 @@ pub fn report_ready(day: Day, map: RoadMap, now: Int, booking: Str) -> Day? {
       and new.rides() == others + [earlier]
       and replaces(earlier, held.ride)
       and earlier.promise.pickup_from >= now + driver_notice
+  }
+
+  // A return that has been moved only moves again if even its last minute gains more than 15.
+  claim if succeeds and result is some(new) {
+    day.return_of(booking) is some(held)
+      and new.rides().last() is some(earlier)
+      and (held.ride.leg is :fallback
+        or held.ride.promise.pickup_from - earlier.promise.pickup_until > 15)
   }
 
   // Nobody loses a ride home by it, whether it's this passenger or another.
