@@ -91,8 +91,30 @@ pub type Action = pickup | dropoff
 // `trip` is a position in the day's trips, and the party is on or off by `done`.
 pub data Stop { trip: Size, action: Action, place: Text, visit: Visit, done: Int }
 
+spec fn Stop.belongs_to(self, trip: Trip) -> Bool {
+  (place, visit) = match @action {
+    :pickup => (trip.ride.from, trip.pickup)
+    :dropoff => (trip.ride.to, trip.dropoff)
+  }
+
+  @place == place and @visit == visit and @done == visit.at + stop_minutes(trip.ride.party)
+}
+
 // The driver's stop list, in order.
 pub fn Day.stops(self) -> List<Stop> {
+  // It has each trip's pickup and drop-off, and nothing else.
+  claim result.size == 2 * @trips.size
+  claim every stop in result {
+    stop.trip < @trips.size and stop.belongs_to(@trips[stop.trip])
+  }
+
+  claim every trip in 0..@trips.size {
+    result.any(stop => stop.trip == trip and stop.action is :pickup)
+      and result.any(stop => stop.trip == trip and stop.action is :dropoff)
+  }
+
+  claim every i in 1..result.size { result[i - 1].visit.at <= result[i].visit.at }
+
   var stops = List<Stop>()
   for index, trip in @trips {
     ride = trip.ride

@@ -7,8 +7,8 @@ import server/members { Members }
 import server/verbs { Verbs }
 import ./access { Driver }
 import ./clock { ClockTime }
-import ./day { Action, Day, Load, is_fixed }
-import ./ride { Leg }
+import ./day { Action, Day, Load, Stop, is_fixed }
+import ./ride { Leg, Trip }
 import ./service { Room }
 import ./state { database }
 
@@ -16,7 +16,8 @@ pub fn add_routes(edit router: http.Router<Text>) { router.read("GET /days/:date
 
 data StopList is Json { date: Date, stops: List<StopView>, to_depot: LastDrive? }
 
-// `latest` is the last minute that keeps this party's promise, and `on_board` is as the van leaves.
+// `latest` is the end of a pickup's window, or the last minute at which a drop-off keeps the
+// party's promise. `on_board` is as the van leaves.
 data StopView {
   set_off: ClockTime,
   at: ClockTime,
@@ -47,7 +48,40 @@ fn list(_: Driver, request: Request, date: Date) -> StopList {
   })
 }
 
+// Whether the party is off in time, and within their limit, if they start to get off then.
+spec fn may_drop_off(trip: Trip, minute: Int) -> Bool {
+  off = minute + if trip.ride.party.wheelchairs > 0 { 5 } else { 2 }
+  off <= trip.ride.promise.arrive_by and off - trip.pickup.at <= trip.ride.promise.longest_ride
+}
+
+spec fn StopView.shows(self, stop: Stop, trip: Trip, now: Int) -> Bool {
+  has_deadline = match stop.action {
+    :pickup => @latest.minute == trip.ride.promise.pickup_until
+    :dropoff => may_drop_off(trip, @latest.minute) and not may_drop_off(trip, @latest.minute + 1)
+  }
+
+  has_deadline
+    and (@place, @action) == (stop.place, stop.action)
+    and (@set_off.minute, @at.minute) == (stop.visit.sets_off, stop.visit.at)
+    and (@booking, @kind, @party) == (trip.ride.booking, trip.ride.leg, trip.ride.party)
+    and @is_fixed == (stop.visit.sets_off - now < 5)
+}
+
+spec fn StopView.adds(self, count: Int) -> Int {
+  if @action is :pickup { count } else { -count }
+}
+
 fn stop_views(day: Day, people: Members, now: Int) -> List<StopView> {
+  // Each line has its stop's times, place, party and kind of ride, and the true deadline.
+  claim result.size == day.stops().size
+  claim every i, stop in day.stops() { result[i].shows(stop, day.trips[stop.trip], now) }
+
+  // The load is everyone who has got on so far, less those who have got off.
+  claim every i, view in result {
+    view.on_board.seats == result[..i + 1].sum(it => it.adds(it.party.seats))
+      and view.on_board.wheelchairs == result[..i + 1].sum(it => it.adds(it.party.wheelchairs))
+  }
+
   var views = List<StopView>(), on_board = Load { seats: 0, wheelchairs: 0 }
   for stop in day.stops() {
     trip = day.trips[stop.trip]

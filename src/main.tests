@@ -355,6 +355,32 @@ test "a report of being ready moves the return, and the driver's list with it" {
   })
 }
 
+// One field of each stop on the list, as JSON.
+fn column(driver: TestClient, field: Str) -> Text {
+  list = driver.get("/days/{date}/stops")
+  List.filled_by(list.int_at("stops.size"), i => list.json_at("stops.{i}.{field}")).join(" ")
+}
+
+test "the driver is told each stop's party, kind of ride and deadline" {
+  with_server(() => {
+    admin = open_village()
+    short_ride = errand + `,"party":{"seats":2,"wheelchairs":1},"longest_ride_minutes":25`
+    booked = book(admin, "hill", "clinic", short_ride)
+    expect booked.int_at("return.longest_ride_minutes") == 25
+    expect column(admin, "party.seats") == "2 2 2 2"
+    expect column(admin, "party.wheelchairs") == "1 1 1 1"
+    expect column(admin, "kind") == `"outbound" "outbound" "fallback" "fallback"`
+
+    // She has until 10:00 to arrive, but has to be off the van 25 minutes after her pickup.
+    expect column(admin, "at") == `"09:23" "09:40" "15:00" "15:17"`
+    expect column(admin, "latest") == `"09:38" "09:43" "15:15" "15:20"`
+
+    wait_until("10:30")
+    _ = admin.post("/bookings/{booked.text_at("id")}/ready", "")
+    expect column(admin, "kind") == `"outbound" "outbound" "earlier_return" "earlier_return"`
+  })
+}
+
 test "when two are ready at once and only one fits, both still have a return" {
   with_server(() => {
     admin = open_village()
