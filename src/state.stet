@@ -110,12 +110,63 @@ pub State is saved_state.Stored {
     })
 
     tx.guard_rule("nobody is left without their return", keeps_returns)
+
+    // A clerk books for other people, so these three rules make no exception for one.
+    one_booking = days.all_changes(before.days, (date, was, day) => {
+      has_same_rides(was, day)
+        or (differs_in_one_booking(rides_of(was), rides_of(day))
+          and days.all_changes(before.days, (other, a, b) => other == date or has_same_rides(a, b)))
+    })
+
+    tx.guard_rule("a change alters the rides of at most one booking", one_booking)
+
+    only_retimes = days.all_changes(before.days, (_, was, day) => {
+      has_same_rides(was, day) or (has_same_map and was?.service == day?.service)
+    })
+
+    tx.guard_rule("a change to the roads or to a day alters no ride", only_retimes)
+
+    promises_stand = days.all_changes(before.days, (_, was, day) => {
+      has_same_rides(was, day) or keeps_promises(rides_of(was), rides_of(day))
+    })
+
+    tx.guard_rule("a promise only changes for an earlier return", promises_stand)
   }
 }
 
-fn others_rides(stored: Day?, passenger: Str) -> List<Ride> {
+fn rides_of(stored: Day?) -> List<Ride> {
   day = stored else return []
-  day.rides().filter(ride => ride.passenger != passenger)
+  day.rides()
+}
+
+fn has_same_rides(before: Day?, after: Day?) -> Bool { rides_of(before) == rides_of(after) }
+
+fn others_rides(stored: Day?, passenger: Str) -> List<Ride> {
+  rides_of(stored).filter(ride => ride.passenger != passenger)
+}
+
+fn differs_in_one_booking(before: [Ride], after: [Ride]) -> Bool {
+  altered = before.filter(ride => not after.has(ride)) + after.filter(ride => not before.has(ride))
+  altered.all(ride => ride.booking == altered[0].booking)
+}
+
+// Whether each ride is as it was, or is a new booking's, or takes its party home sooner.
+fn keeps_promises(before: [Ride], after: [Ride]) -> Bool {
+  after.all(ride => {
+    before.has(ride)
+      or before.all(other => other.booking != ride.booking)
+      or before.any(held => is_earlier_return(ride, held))
+  })
+}
+
+fn is_earlier_return(ride: Ride, held: Ride) -> Bool {
+  held.leg is not :outbound
+    and ride.leg is :earlier_return
+    and (ride.booking, ride.passenger, ride.party) == (held.booking, held.passenger, held.party)
+    and (ride.from, ride.to) == (held.from, held.to)
+    and ride.promise.pickup_until < held.promise.pickup_from
+    and ride.promise.arrive_by <= held.promise.arrive_by
+    and ride.promise.longest_ride == held.promise.longest_ride
 }
 
 // The bookings that still have their outbound ride, and no longer a return.

@@ -1,7 +1,7 @@
 // These tests break each rule in `State.rules` on purpose, since the routes never do.
-import ./ride { Trip }
+import ./ride { Promise, Trip }
 import ./roads { Road }
-import ./samples { at, day_before, sample_ride, time_at, usual_service, village_map }
+import ./samples { at, day_before, sample_ride, time_at, usual_service, village_map, wheelchair }
 
 const date = Date { year: 2027, month: 3, day: 2 }
 
@@ -65,14 +65,13 @@ test "the van can drive each stop list" {
 
 test "a ride is added, changed or removed only by its passenger or a clerk" {
   rule = "only its passenger or a clerk changes a ride"
-  bos_ride = sample_ride("bo", "hall", "clinic", at("11:00"))
   expect broken_by("bo", :resident, state => state.days.put(date, day_with([
     anns_ride(),
-    bos_ride,
+    bos_ride(),
   ]))) is none
   expect broken_by("ann", :resident, state => state.days.put(date, day_with([
     anns_ride(),
-    bos_ride,
+    bos_ride(),
   ]))) == rule
   expect broken_by("bo", :driver, state => state.days.put(date, day_with([]))) == rule
   expect broken_by("cy", :clerk, state => state.days.put(date, day_with([]))) is none
@@ -80,6 +79,72 @@ test "a ride is added, changed or removed only by its passenger or a clerk" {
   var later = anns_ride()
   later.promise.pickup_until += 1
   expect broken_by("bo", :resident, state => state.days.put(date, day_with([later]))) == rule
+}
+
+fn bos_ride() -> Ride { sample_ride("bo", "hall", "clinic", at("11:00")) }
+
+fn anns_fallback() -> Ride {
+  Ride { ..sample_ride("ann", "clinic", "hall", at("15:00")), leg: :fallback }
+}
+
+// Returns the rule that a clerk breaks by replacing the day's rides.
+fn broken_by_clerk(before: List<Ride>, after: [Ride]) -> Text? {
+  broken_by("cy", :clerk, state => state.days.put(date, day_with(after)), rides: before)
+}
+
+test "a clerk's booking or cancellation leaves everyone else's rides alone" {
+  rule = "a change alters the rides of at most one booking"
+  (ann, bo) = (anns_ride(), bos_ride())
+  expect broken_by_clerk([ann], [ann, bo]) is none and broken_by_clerk([ann, bo], [bo]) is none
+  expect broken_by_clerk([bo], [bo, ann, anns_fallback()]) is none
+  expect broken_by_clerk([ann], [bo]) == rule
+  expect broken_by_clerk([ann, bo], []) == rule
+
+  var later = anns_ride()
+  later.promise.pickup_until += 1
+  expect broken_by_clerk([ann], [later, bo]) == rule
+
+  // Nor may it take another of the same passenger's rides, or one on another day.
+  expect broken_by_clerk([ann], [Ride { ..bo, passenger: "ann" }]) == rule
+  next = Date { ..date, day: 3 }
+  expect broken_by("cy", :clerk, state => {
+    state.days.put(next, day_with([bo]))
+    state.days.put(date, day_with([]))
+  }) == rule
+}
+
+test "a change to the roads or to a day alters no ride" {
+  rule = "a change to the roads or to a day alters no ride"
+  expect broken_by("cy", :clerk, state => state.days.remove(date)) == rule
+
+  later_start = Day(Service { ..usual_service(), starts: time_at("10:00") })
+  expect broken_by("cy", :clerk, state => state.days.put(date, later_start)) == rule
+  expect broken_by("cy", :clerk, state => {
+    use_road(edit state, 60)
+    state.days.put(date, day_with([]))
+  }) == rule
+}
+
+test "a promise only changes for an earlier return" {
+  rule = "a promise only changes for an earlier return"
+  (ann, held) = (anns_ride(), anns_fallback())
+  var later = anns_ride()
+  later.promise.pickup_until += 1
+  expect broken_by_clerk([ann], [later]) == rule
+
+  sooner = Ride { ..sample_ride("ann", "clinic", "hall", at("14:44")), leg: :earlier_return }
+  expect broken_by_clerk([ann, held], [ann, sooner]) is none
+  for worse in [
+    Ride { ..sooner, promise: Promise { ..sooner.promise, pickup_until: at("15:00") } },
+    Ride { ..sooner, promise: Promise { ..sooner.promise, arrive_by: at("15:51") } },
+    Ride { ..sooner, promise: Promise { ..sooner.promise, longest_ride: 41 } },
+    Ride { ..sooner, to: "river" },
+    Ride { ..sooner, party: wheelchair },
+    Ride { ..sooner, passenger: "bo" },
+    Ride { ..sooner, leg: :fallback },
+  ] {
+    expect broken_by_clerk([ann, held], [ann, worse]) == rule
+  }
 }
 
 test "the driver has notice of every change" {
@@ -94,8 +159,7 @@ test "the driver has notice of every change" {
 }
 
 test "nobody is left without their return, unless they give it up" {
-  fallback = Ride { ..sample_ride("ann", "clinic", "hall", at("15:00")), leg: :fallback }
-  rides: List<Ride> = [anns_ride(), fallback]
+  rides: List<Ride> = [anns_ride(), anns_fallback()]
   expect broken_by(
     "cy",
     :clerk,
