@@ -9,7 +9,7 @@ import ./booking { Refusal, Timing, Wish }
 import ./clock { ClockTime, Minute }
 import ./day { Day }
 import ./ride { Leg, Trip }
-import ./roads { Place }
+import ./roads { Place, RoadMap }
 import ./service { Room, Service, Train }
 import ./state { database }
 
@@ -54,6 +54,36 @@ fn NewBooking.timing(self, service: Service) -> Timing {
   }
 }
 
+fn NewBooking.add_to(self, day: Day, map: RoadMap, now: Int, id: Str, passenger: Str) -> Day {
+  // The rides that were there stay as they were, and any other is this booking's.
+  claim if succeeds {
+    result.service == day.service
+      and (every ride in day.rides() { ride.booking != id and result.rides().has(ride) })
+      and (every ride in result.rides() { ride.booking == id or day.rides().has(ride) })
+  }
+
+  if day.trips.any(trip => trip.ride.booking == id) { panic("a new id isn't in use") }
+  timing = @timing(day.service)
+  wish = Wish {
+    booking: id,
+    passenger,
+    from: @from,
+    to: @to,
+    party: @party,
+    longest_ride: @longest_ride_minutes,
+  }
+
+  {
+    if @open_return is some(open) {
+      booking.book_errand(day, map, now, wish, timing, open.done_by?.minute)
+    } else {
+      booking.book(day, map, now, wish, timing)
+    }
+  } catch e {
+    fail refused(e)
+  }
+}
+
 fn create(caller: SignedIn<Text>, request: Request, new: NewBooking) -> Response {
   database.write(request, caller, (state, tx) => {
     passenger = access.writer_for(tx).passenger(new.passenger)
@@ -67,28 +97,8 @@ fn create(caller: SignedIn<Text>, request: Request, new: NewBooking) -> Response
     day = state.days.get(new.date)
       else fail error.conflict("the van doesn't run that day", code: "no_service")
 
-    timing = new.timing(day.service)
     id = tx.new_id()
-    wish = Wish {
-      booking: id,
-      passenger,
-      from: new.from,
-      to: new.to,
-      party: new.party,
-      longest_ride: new.longest_ride_minutes,
-    }
-
-    now = clock.minute_on(new.date, tx.now)
-    booked = {
-      if new.open_return is some(open) {
-        booking.book_errand(day, state.map(), now, wish, timing, open.done_by?.minute)
-      } else {
-        booking.book(day, state.map(), now, wish, timing)
-      }
-    } catch e {
-      fail refused(e)
-    }
-
+    booked = new.add_to(day, state.map(), clock.minute_on(new.date, tx.now), id, passenger)
     state.days.put(new.date, booked)
     Created(booking_view(new.date, booked, id)).respond()
   })

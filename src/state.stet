@@ -41,8 +41,14 @@ pub fn State.map(self) -> Frozen<RoadMap> { @maps.get(map_key) else Frozen.of(Ro
 
 // Today and each later day are timed again for the new roads.
 pub fn State.set_map(edit self, map: Frozen<RoadMap>, now: Moment) {
+  claim if succeeds {
+    every date: Date { has_same_rides((old @days).row(date), @days.row(date)) }
+  }
+
   @maps.put(map_key, map)
   for (date, day) in @days.all().from(clock.today(now)).to_list() {
+    invariant every other: Date { has_same_rides((old @days).row(other), @days.row(other)) }
+
     @replan(date, day, day.service, now)
   }
 }
@@ -106,10 +112,16 @@ pub State is saved_state.Stored {
     tx.guard_rule("the driver has notice of every change", has_notice)
 
     keeps_returns = days.all_changes(before.days, (_, was, day) => {
-      lost_returns(was, day).all(booking => returns_given_up.get(booking) == tx.user_id)
+      rides = rides_of(day)
+      rides_of(was).all(held => {
+        held.leg is :outbound
+          or not is_one_way(rides, held.booking)
+          or returns_given_up.get(held.booking) == tx.user_id
+      })
     })
 
-    tx.guard_rule("nobody is left without their return", keeps_returns)
+    kept_returns = tx.keeps_rule("nobody is left without their return", keeps_returns)
+    proved require kept_returns
 
     // A clerk books for other people, so these three rules make no exception for one.
     one_booking = days.all_changes(before.days, (date, was, day) => {
@@ -118,19 +130,23 @@ pub State is saved_state.Stored {
           and days.all_changes(before.days, (other, a, b) => other == date or has_same_rides(a, b)))
     })
 
-    tx.guard_rule("a change alters the rides of at most one booking", one_booking)
+    kept_one_booking =
+      tx.keeps_rule("a change alters the rides of at most one booking", one_booking)
+    proved require kept_one_booking
 
     only_retimes = days.all_changes(before.days, (_, was, day) => {
       has_same_rides(was, day) or (has_same_map and was?.service == day?.service)
     })
 
-    tx.guard_rule("a change to the roads or to a day alters no ride", only_retimes)
+    kept_rides = tx.keeps_rule("a change to the roads or to a day alters no ride", only_retimes)
+    proved require kept_rides
 
     promises_stand = days.all_changes(before.days, (_, was, day) => {
       has_same_rides(was, day) or keeps_promises(rides_of(was), rides_of(day))
     })
 
-    tx.guard_rule("a promise only changes for an earlier return", promises_stand)
+    kept_promises = tx.keeps_rule("a promise only changes for an earlier return", promises_stand)
+    proved require kept_promises
   }
 }
 
@@ -169,11 +185,10 @@ fn is_earlier_return(ride: Ride, held: Ride) -> Bool {
     and ride.promise.longest_ride == held.promise.longest_ride
 }
 
-// The bookings that still have their outbound ride, and no longer a return.
-fn lost_returns(before: Day?, after: Day?) -> List<Text> {
-  (some(was), some(day)) = (before, after) else return []
-  errands = was.rides().filter(ride => ride.leg is not :outbound).map(ride => ride.booking)
-  errands.filter(id => day.outbound_of(id) is not none and day.return_of(id) is none)
+// Whether the booking has its outbound ride, and no return.
+fn is_one_way(rides: [Ride], booking: Str) -> Bool {
+  rides.any(ride => ride.booking == booking and ride.leg is :outbound)
+    and not rides.any(ride => ride.booking == booking and ride.leg is not :outbound)
 }
 
 fn fixed_stops(stored: Day?, now: Int) -> List<(Ride, Action, Visit)> {
