@@ -1,7 +1,11 @@
 import random
-import ./samples { at, day_before, sample_ride, time_at, usual_service, village_map, wheelchair }
+import ./samples {
+  at, day_before, random_map, random_service, sample_ride, time_at, usual_service, village_map,
+  wheelchair,
+}
 import ./clock { ClockTime }
 import ./roads { Road, RoadMinutes }
+import ./route_model { Plan }
 import ./service { Room }
 
 fn planned(rides: [Ride]) -> Day {
@@ -89,70 +93,6 @@ test "a day's service may change, unless that would break a promise" {
   }
 }
 
-// The model tries every way to put a ride among the stops that can still change, and decides each
-// with a general method: limits on the differences of times can all be met unless they form a cycle
-// that adds up to less than zero. Time 0 is midnight, and time i + 1 is that of stop i.
-fn model_allows(order: [(Ride, Bool, Visit?)], map: RoadMap, now: Int) -> Bool {
-  var at_most = List<(Int, Int, Int)>(), place: Text = "hall", busy = 0, seats = 0, chairs = 0
-  for index, (ride, is_pickup, fixed) in order {
-    (stop, promise) = (index + 1, ride.promise)
-    here = if is_pickup { ride.from } else { ride.to }
-    duration = if ride.party.wheelchairs > 0 { 5 } else { 2 }
-    drive = map.drive(place, here) else panic("it's on the map")
-    if fixed is some(visit) {
-      at_most.extend([(stop, 0, visit.at), (0, stop, -visit.at)])
-    } else {
-      at_most.extend([(index, stop, -busy - drive), (0, stop, -max(480, now + 5) - drive)])
-    }
-
-    if is_pickup {
-      at_most.extend([(stop, 0, promise.pickup_until), (0, stop, -promise.pickup_from)])
-    } else {
-      pickup = order.find_where(other => other.0 == ride) else panic("it was picked up")
-      at_most.push((stop, 0, promise.arrive_by - duration))
-      at_most.push((stop, pickup + 1, promise.longest_ride - duration))
-    }
-
-    seats += if is_pickup { ride.party.seats } else { -ride.party.seats }
-    chairs += if is_pickup { ride.party.wheelchairs } else { -ride.party.wheelchairs }
-    if seats > 3 or chairs > 1 { return false }
-    (place, busy) = (here, duration)
-  }
-
-  at_most.push((order.size, 0, 1080 - busy - (map.drive(place, "hall") else panic("it's there"))))
-  var times = List.filled(order.size + 1, 0)
-  for _ in 0..times.size {
-    for (a, b, limit) in at_most { times[a] = min(times[a], times[b] + limit) }
-  }
-
-  at_most.all(((a, b, limit)) => times[a] - times[b] <= limit)
-}
-
-fn driving(places: [Text], map: RoadMap) -> Int {
-  tour: List<Text> = ["hall"] + places + ["hall"]
-  List.filled_by(tour.size - 1, i => map.drive(tour[i], tour[i + 1]) else panic("it's there")).sum()
-}
-
-fn model_least_driving(day: Day, map: RoadMap, now: Int, ride: Ride) -> Int? {
-  stops = day.stops().map(stop => {
-    fixed = if stop.visit.sets_off < now + 5 { some(stop.visit) } else { none }
-    (day.trips[stop.trip].ride, stop.action is :pickup, fixed)
-  })
-
-  var totals = List<Int>()
-  for first in stops.count(stop => stop.2 is not none)..=stops.size {
-    for last in first..=stops.size {
-      var order = copy stops
-      order.insert(last, (ride, false, none))
-      order.insert(first, (ride, true, none))
-      places = order.map(stop => if stop.1 { stop.0.from } else { stop.0.to })
-      if model_allows(order, map, now) { totals.push(driving(places, map)) }
-    }
-  }
-
-  totals.min()
-}
-
 test "a ride is added just when the model finds a place for it, and with as little driving" {
   map = village_map()
   places = map.places()
@@ -168,9 +108,9 @@ test "a ride is added just when the model finds a place for it, and with as litt
       var ride = sample_ride("{number}", from, to, begins + rng.below(110), party)
       ride.promise.longest_ride = 10 + rng.below(35)
 
-      result = add(day, map, now, ride)
-      expect result.map(new => driving(new.stops().map(stop => stop.place), map))
-        == model_least_driving(day, map, now, ride)
+      (plan, result) = (Plan.of(day, map, now), add(day, map, now, ride))
+      expect result.map(new => plan.driving(Plan.of(new, map, now).calls))
+        == plan.least_driving(ride)
       if result is some(new) {
         expect new.is_drivable(map, now)
         expect day.stops().all(stop => not is_fixed(stop.visit, now) or new.stops().has(stop))
@@ -182,4 +122,31 @@ test "a ride is added just when the model finds a place for it, and with as litt
   }
 
   expect added > 400 and refused > 400
+}
+
+test "new roads and a new service are refused just when the model finds no times for the stops" {
+  places = village_map().places()
+  var accepted = 0, refused = 0
+  for seed in 0..400 {
+    var rng = random.new(seed), day = Day(usual_service())
+    for number in 0..6 {
+      (from, to) = (places[rng.below(6)], places[rng.below(6)])
+      ride = sample_ride("{number}", from, to, 480 + rng.below(90))
+      day = add(day, village_map(), day_before, ride) else continue
+    }
+
+    (map, service, now) = (random_map(edit rng), random_service(edit rng), 440 + rng.below(160))
+    plan = Plan { ..Plan.of(day, map, now), service }
+    result = replan(day, service, map, now)
+    expect (result is not none) == plan.allows(plan.calls)
+    if result is some(new) {
+      expect new.is_drivable(map, now)
+      expect day.stops().all(stop => not is_fixed(stop.visit, now) or new.stops().has(stop))
+      accepted += 1
+    } else {
+      refused += 1
+    }
+  }
+
+  expect accepted > 100 and refused > 100
 }

@@ -5,6 +5,7 @@
 //                 10           8
 //                  |           |
 //                 hill --4-- bridge
+import random
 import ./clock { ClockTime, Minute }
 import ./ride { Promise, Ride }
 import ./roads { Road, RoadMap }
@@ -61,4 +62,21 @@ pub fn sample_ride(
   }
 
   Ride { booking: name, passenger: name, from, to, party, promise }
+}
+
+// The village, with each road up to 3 minutes quicker or slower.
+pub fn random_map(edit rng: random.Rng) -> RoadMap {
+  RoadMap.of(village_map().roads
+    .map(road => Road { ..road, minutes: road.minutes + rng.below(7) - 3 }))
+}
+
+// A morning's service, from about 08:00 until between 10:00 and 12:30.
+pub fn random_service(edit rng: random.Rng) -> Service {
+  Service {
+    starts: ClockTime { minute: 460 + rng.below(40) },
+    ends: ClockTime { minute: 600 + rng.below(150) },
+    depot: village_map().places()[rng.below(6)],
+    van: Room { seats: 1 + rng.below(4), wheelchairs: rng.below(3) },
+    trains: [morning_train()],
+  }
 }

@@ -1,0 +1,97 @@
+// A slow model of where a ride fits, written from NOTES.md. It shares no code with the planner.
+//
+// It tries every way to put a ride among the stops that can still change, and decides each with a
+// general method: limits on the differences of times can all be met unless they form a cycle that
+// adds up to less than zero.
+import ./day { Day }
+import ./ride { Ride, Visit }
+import ./roads { RoadMap }
+import ./service { Service }
+
+// `fixed` has the stop's times if it's too late to change them.
+pub data Call { ride: Ride, is_pickup: Bool, fixed: Visit? = none }
+
+fn Call.place(self) -> Str {
+  if @is_pickup { @ride.from } else { @ride.to }
+}
+
+pub data Plan { service: Service, map: RoadMap, now: Int, calls: List<Call> }
+
+pub fn Plan.of(day: Day, map: RoadMap, now: Int) -> Plan {
+  calls = day.stops().map(stop => Call {
+    ride: day.trips[stop.trip].ride,
+    is_pickup: stop.action is :pickup,
+    fixed: if stop.visit.sets_off < now + 5 { some(stop.visit) } else { none },
+  })
+
+  Plan { service: day.service, map, now, calls }
+}
+
+pub fn Plan.drive(self, from: Str, to: Str) -> Int {
+  @map.drive(from, to) else panic("it's on the map")
+}
+
+// Whether there are times for the stops in this order. Time 0 is midnight, and time i + 1 is that
+// of stop i.
+pub fn Plan.allows(self, order: [Call]) -> Bool {
+  Service { starts, ends, depot, van, .. } = @service
+  var at_most = List<(Int, Int, Int)>(), place: Text = depot, busy = 0, seats = 0, chairs = 0
+  for index, call in order {
+    (stop, ride, promise) = (index + 1, call.ride, call.ride.promise)
+    duration = if ride.party.wheelchairs > 0 { 5 } else { 2 }
+    drive = @drive(place, call.place())
+    if call.fixed is some(visit) {
+      at_most.extend([(stop, 0, visit.at), (0, stop, -visit.at)])
+    } else {
+      at_most.push((index, stop, -busy - drive))
+      at_most.push((0, stop, -max(starts.minute, @now + 5) - drive))
+    }
+
+    if call.is_pickup {
+      at_most.extend([(stop, 0, promise.pickup_until), (0, stop, -promise.pickup_from)])
+    } else {
+      pickup = order.find_where(other => other.ride == ride) else panic("it was picked up")
+      at_most.push((stop, 0, promise.arrive_by - duration))
+      at_most.push((stop, pickup + 1, promise.longest_ride - duration))
+    }
+
+    seats += if call.is_pickup { ride.party.seats } else { -ride.party.seats }
+    chairs += if call.is_pickup { ride.party.wheelchairs } else { -ride.party.wheelchairs }
+    if seats > van.seats or chairs > van.wheelchairs { return false }
+    (place, busy) = (call.place(), duration)
+  }
+
+  at_most.push((order.size, 0, ends.minute - busy - @drive(place, depot)))
+  var times = List.filled(order.size + 1, 0)
+  for _ in 0..times.size {
+    for (a, b, limit) in at_most { times[a] = min(times[a], times[b] + limit) }
+  }
+
+  at_most.all(((a, b, limit)) => times[a] - times[b] <= limit)
+}
+
+fn Plan.with_ride(self, ride: Ride, first: Size, last: Size) -> List<Call> {
+  var order = copy @calls
+  order.insert(last, Call { ride, is_pickup: false })
+  order.insert(first, Call { ride, is_pickup: true })
+  order
+}
+
+// The minutes of driving from the depot, round these stops and back.
+pub fn Plan.driving(self, order: [Call]) -> Int {
+  tour: List<Text> = [@service.depot] + order.map(call => copy call.place()) + [@service.depot]
+  List.filled_by(tour.size - 1, i => @drive(tour[i], tour[i + 1])).sum()
+}
+
+// Returns none if the ride fits nowhere.
+pub fn Plan.least_driving(self, ride: Ride) -> Int? {
+  var totals = List<Int>()
+  for first in @calls.count(call => call.fixed is not none)..=@calls.size {
+    for last in first..=@calls.size {
+      order = @with_ride(ride, first, last)
+      if @allows(order) { totals.push(@driving(order)) }
+    }
+  }
+
+  totals.min()
+}
