@@ -30,12 +30,16 @@
   whose pickup is fixed can't be cancelled.
 - The van waits at each stop, including its last, until the list says to set off.
 - An errand returns to where it began, on the same day. With no `done_by`, its fallback leaves at
-  least 30 minutes for the errand. If no return fits, the outbound ride isn't booked either.
+  least 30 minutes for the errand. The outbound ride is placed as if it were alone, and if no return
+  then fits, it isn't booked either.
+- A return's window opens at most 15 minutes after the first pickup that would fit. A fallback with
+  no `done_by` has the last such pickup in its window.
 - A passenger can report being ready from their drop-off until their return's pickup. If nothing is
   found they may ask again, and the service doesn't keep looking by itself. A return that has
   already been moved only moves again to gain more than 15 minutes.
 - A passenger can't have two rides at once, or more than 8 bookings in a day. Their bookings needn't
-  join up.
+  join up. An outbound ride isn't moved past another of their rides, but a return may go before,
+  between or after them.
 - A change to the map or to a day is refused if a promise couldn't be kept, or if it alters a train
   that someone has booked by. The clerk cancels those rides first, and books them again.
 - A day can be opened up to 366 days ahead. It can't be changed once it's past or the van has left

@@ -91,7 +91,7 @@ pub fn book(day: Day, map: RoadMap, now: Int, wish: Wish, timing: Timing) -> Day
   if wish.longest_ride is some(limit) and limit < shortest { fail Refusal.ride_limit_too_short }
   search = timing.search(day, wish.party, shortest)
   if search.closes < now + driver_notice { fail Refusal.too_late }
-  when_free = search.between_other_rides(day, wish, shortest) else fail Refusal.already_booked
+  when_free = search.free_around(search.ideal, day, wish, shortest) else fail Refusal.already_booked
   find_ride(day, map, now, wish, when_free) else fail Refusal.no_room
 }
 
@@ -165,18 +165,18 @@ fn arriving_by(deadline: Int, shortest: Size) -> Search {
   Search { opens: max(ideal - max_shift, 0), closes: ideal, ideal, deadline }
 }
 
-// Narrows the search to the time between the passenger's other bookings. Returns none if they're on
-// the van at the ideal time, as when they've booked online and then telephone too.
-fn Search.between_other_rides(self, day: Day, wish: Wish, shortest: Size) -> Search? {
+// Narrows the search to the time between the passenger's other bookings that has `minute` in it.
+// Returns none if they're on the van then, as when they've booked online and then telephone too.
+fn Search.free_around(self, minute: Int, day: Day, wish: Wish, shortest: Size) -> Search? {
   claim if result is some(narrowed) { narrowed.is_within(self) }
 
   var search = copy self
   for trip in day.trips {
     Ride { booking, passenger, promise, .. } = trip.ride
     if passenger != wish.passenger or booking == wish.booking { continue }
-    if promise.arrive_by <= @ideal {
+    if promise.arrive_by <= minute {
       search.opens = max(search.opens, promise.arrive_by)
-    } else if promise.pickup_from >= @ideal + shortest {
+    } else if promise.pickup_from >= minute + shortest {
       search.deadline = min(search.deadline, promise.pickup_from)
       search.closes = min(search.closes, promise.pickup_from - shortest)
     } else {

@@ -1,4 +1,5 @@
 import random
+import ./booking_model { checked_book, checked_cancel, checked_errand, checked_ready }
 import ./clock { ClockTime }
 import ./samples { at, day_before, morning_train, usual_service, village_map, walker, wheelchair }
 
@@ -150,6 +151,15 @@ test "a passenger's own limit holds for the fallback, and for the ride that repl
   expect day.ready_at("10:30").map(new => new.promised()) == "10:35-10:50 by 11:06"
 }
 
+test "a fallback fits around the passenger's other rides" {
+  evening = empty_day().book_by(wish_of("ann", "river", "hall"), "17:45")
+  expect evening.promised() == "17:20-17:35 by 17:45"
+  expect evening.with_errand(none).promised() == "16:49-17:04 by 17:20"
+
+  noon = empty_day().book_by(wish_of("ann", "river", "hall"), "12:30")
+  expect noon.with_errand("12:00").promised() == "12:30-12:45 by 13:21"
+}
+
 test "a fallback keeps its room" {
   day = empty_day().with_errand("17:30", party: Room { seats: 3 })
   expect day.book_by(wish_of("bo", "clinic", "hill"), "17:50").trips[2].arrival() <= at("17:34")
@@ -189,6 +199,13 @@ test "the fallback stays if the van can't come sooner, and they can ask again" {
   expect day.ready_at("10:00") is none
   freed = cancel(day, village_map(), at("10:00"), "bo to station", :whole_booking)
   expect freed.ready_at("10:00").map(new => new.promised()) == "10:05-10:20 by 10:56"
+}
+
+test "a ready passenger isn't left waiting because another ride of theirs ended early" {
+  other = Wish { ..wish_of("ann", "hall", "clinic"), booking: "back from the hall" }
+  day = empty_day().with_errand("15:00").book_by(other, "11:00")
+  expect day.trips[2].arrival() == at("10:45")
+  expect day.ready_at("10:50").map(new => new.promised()) == "11:00-11:15 by 11:51"
 }
 
 // Ann's errand, with a return of this kind whose window opens at that time.
@@ -271,9 +288,9 @@ fn random_booking(day: Day, map: RoadMap, now: Int, id: Str, edit rng: random.Rn
   }
 
   match rng.below(4) {
-    0 => book_errand(day, map, now, wish, timing, none)
-    1 => book_errand(day, map, now, wish, timing, 600 + rng.below(480))
-    else => book(day, map, now, wish, timing)
+    0 => checked_errand(day, map, now, wish, timing, none)
+    1 => checked_errand(day, map, now, wish, timing, 600 + rng.below(480))
+    else => checked_book(day, map, now, wish, timing)
   }
 }
 
@@ -289,8 +306,8 @@ test "through days of bookings, cancellations and reports, everyone gets the rid
       day = {
         match action {
           0..=4 => random_booking(day, map, now, id, edit rng)
-          5 => cancel(day, map, now, id, :whole_booking)
-          else => report_ready(day, map, now, id) else continue
+          5 => checked_cancel(day, map, now, id, :whole_booking)
+          else => checked_ready(day, map, now, id) else continue
         }
       } catch _ {
         continue

@@ -42,8 +42,31 @@ pub fn book_errand(
   closes = deadline - shortest
   opens = done_by else (arrives + shortest_errand)
   search = Search { leg: :fallback, opens, closes, ideal: done_by else closes, deadline }
-  when_free = search.between_other_rides(day, back, shortest) else fail Refusal.already_booked
-  find_ride(with_outbound, map, now, back, when_free) else fail Refusal.no_fallback
+  find_return(with_outbound, map, now, back, search) else fail Refusal.no_fallback
+}
+
+// A return may go before, between or after the passenger's other bookings, so this tries each
+// stretch in which they're free, nearest to the ideal time first.
+fn find_return(day: Day, map: RoadMap, now: Int, wish: Wish, search: Search) -> Day? {
+  claim if result is some(new) {
+    adds_a_ride(day, new)
+      and wish.is_met_by(new.trips[day.trips.size].ride, map)
+      and search.allows(new.trips[day.trips.size].ride)
+  }
+
+  var starts: List<Int> = [search.opens]
+  for trip in day.trips {
+    Ride { booking, passenger, promise, .. } = trip.ride
+    if passenger != wish.passenger or booking == wish.booking { continue }
+    if promise.arrive_by > search.opens { starts.push(promise.arrive_by) }
+  }
+
+  for start in starts.sorted_by(it => (it - search.ideal).abs()) {
+    when_free = search.free_around(start, day, wish, wish.shortest_ride(map)) else continue
+    if find_ride(day, map, now, wish, when_free) is some(new) { return new }
+  }
+
+  none
 }
 
 // Whether `earlier` can stand in for the return `held`.
@@ -105,6 +128,5 @@ pub fn report_ready(day: Day, map: RoadMap, now: Int, booking: Str) -> Day? {
     deadline: promise.arrive_by,
   }
 
-  when_free = try search.between_other_rides(day, wish, wish.shortest_ride(map))
-  find_ride(without(day, booking, :only_return), map, now, wish, when_free)
+  find_return(without(day, booking, :only_return), map, now, wish, search)
 }

@@ -95,3 +95,13 @@ pub fn Plan.least_driving(self, ride: Ride) -> Int? {
 
   totals.min()
 }
+
+pub fn Plan.has_place_for(self, ride: Ride) -> Bool {
+  for first in @calls.count(call => call.fixed is not none)..=@calls.size {
+    for last in first..=@calls.size {
+      if @allows(@with_ride(ride, first, last)) { return true }
+    }
+  }
+
+  false
+}

@@ -1,0 +1,213 @@
+// What each request should get, written from README.md and NOTES.md. Each `checked_` function makes
+// the real call, and expects a refusal just when the model has that reason for one, and otherwise
+// the best window that there is.
+import ./booking { Part, Refusal, Timing, Wish }
+import ./clock { Minute }
+import ./day { Day }
+import ./ride { Promise, Ride }
+import ./roads { RoadMap }
+import ./route_model { Plan }
+
+// The party may be picked up from `opens` to `closes`, and has to be off the van by `deadline`.
+data Need { wish: Wish, opens: Int, closes: Int, deadline: Int, is_later_better: Bool }
+
+fn direct_minutes(plan: Plan, wish: Wish) -> Int {
+  plan.drive(wish.from, wish.to) + if wish.party.wheelchairs > 0 { 10 } else { 4 }
+}
+
+// What the passenger has been promised in their other bookings.
+fn other_promises(plan: Plan, wish: Wish) -> List<Promise> {
+  plan.calls
+    .filter(call => call.is_pickup and call.ride.passenger == wish.passenger)
+    .filter(call => call.ride.booking != wish.booking)
+    .map(call => call.ride.promise)
+}
+
+// Whether the van could do it, at a time when the passenger has no other ride.
+fn Need.fits(self, plan: Plan) -> Bool {
+  others = other_promises(plan, @wish)
+  free_from: List<Int> = [@opens] + others.map(other => max(other.arrive_by, @opens))
+  Set.of(free_from).keys().any(opens => {
+    next = others.filter(other => other.arrive_by > opens).map(other => other.pickup_from).min()
+    deadline = min(@deadline, next else 1439)
+    if opens > min(@closes, deadline) { return false }
+
+    Wish { booking, passenger, from, to, party, longest_ride } = @wish
+    promise = Promise {
+      pickup_from: opens,
+      pickup_until: min(@closes, deadline),
+      arrive_by: deadline,
+      longest_ride: longest_ride else (direct_minutes(plan, @wish) + 20),
+    }
+
+    plan.has_place_for(Ride { booking, passenger, from, to, party, promise })
+  })
+}
+
+fn Need.judge(self, plan: Plan, promise: Promise) {
+  expect @opens <= promise.pickup_from and promise.pickup_until <= @closes
+  expect promise.arrive_by <= @deadline
+  for other in other_promises(plan, @wish) {
+    expect other.arrive_by <= promise.pickup_from or promise.arrive_by <= other.pickup_from
+  }
+
+  // The van could be there when the window opens.
+  expect Need { ..self, opens: promise.pickup_from, closes: promise.pickup_from }.fits(plan)
+
+  // It couldn't come after the window, or else more than a window's length before it.
+  better = if @is_later_better {
+    Need { ..self, opens: promise.pickup_until + 1 }
+  } else {
+    Need { ..self, closes: promise.pickup_from - 16 }
+  }
+
+  expect not better.fits(plan)
+}
+
+// Fails with the reason why the ride shouldn't be booked.
+fn outbound_need(plan: Plan, wish: Wish, timing: Timing) -> Need {
+  bookings = plan.calls.count(call => {
+    call.is_pickup and call.ride.passenger == wish.passenger and call.ride.leg is :outbound
+  })
+
+  if bookings >= 8 { fail Refusal.too_many_bookings }
+  direct = direct_minutes(plan, wish)
+  if wish.longest_ride is some(limit) and limit < direct { fail Refusal.ride_limit_too_short }
+
+  walk = if wish.party.wheelchairs > 0 { 10 } else { 5 }
+  (ideal, deadline, is_later_better) = match timing {
+    :arrive_by(minute) => (minute - direct, Int(minute), true)
+    :by_train(:catches(train)) =>
+      (train.departs.minute - walk - direct, train.departs.minute - walk, true)
+    :by_train(:meets(train)) => (train.arrives.minute + walk, Int(plan.service.ends.minute), false)
+  }
+
+  opens = if is_later_better { max(ideal - 60, 0) } else { ideal }
+  var need = Need {
+    wish,
+    opens,
+    closes: min(ideal + 60, deadline - direct),
+    deadline,
+    is_later_better,
+  }
+
+  if need.closes < plan.now + 5 { fail Refusal.too_late }
+
+  // It stays on the same side of each of the passenger's other rides as its ideal time is.
+  for other in other_promises(plan, wish) {
+    if other.pickup_from < ideal + direct and ideal < other.arrive_by {
+      fail Refusal.already_booked
+    }
+
+    if other.pickup_from < ideal { need.opens = max(need.opens, other.arrive_by) }
+    if other.pickup_from > ideal { need.deadline = min(need.deadline, other.pickup_from) }
+  }
+
+  if not need.fits(plan) { fail Refusal.no_room }
+  need
+}
+
+fn last_promise(day: Day) -> Promise { day.trips[day.trips.size - 1].ride.promise }
+
+pub fn checked_book(day: Day, map: RoadMap, now: Int, wish: Wish, timing: Timing) -> Day {
+  plan = Plan.of(day, map, now)
+  need = outbound_need(plan, wish, timing) catch reason {
+    expect booking.book(day, map, now, wish, timing) fails e and e == reason
+    fail reason
+  }
+
+  expect booking.book(day, map, now, wish, timing) succeeds
+  new = booking.book(day, map, now, wish, timing)
+  need.judge(plan, last_promise(new))
+  new
+}
+
+// The outbound ride is placed as if it were alone, and the fallback has to fit around it.
+fn fallback_need(with_outbound: Day, plan: Plan, wish: Wish, done_by: Minute?) -> Need {
+  arrives = last_promise(with_outbound).arrive_by
+  if done_by is some(done) and done < arrives { fail Refusal.done_before_arrival }
+  need = Need {
+    wish: Wish { ..wish, from: wish.to, to: wish.from },
+    opens: done_by else (arrives + 30),
+    closes: 1439,
+    deadline: 1439,
+    is_later_better: done_by is none,
+  }
+
+  if not need.fits(plan) { fail Refusal.no_fallback }
+  need
+}
+
+pub fn checked_errand(
+  day: Day,
+  map: RoadMap,
+  now: Int,
+  wish: Wish,
+  timing: Timing,
+  done_by: Minute?,
+) -> Day {
+  (with_outbound, need) = {
+    alone = checked_book(day, map, now, wish, timing)
+    (alone, fallback_need(alone, Plan.of(alone, map, now), wish, done_by))
+  } catch reason {
+    expect booking.book_errand(day, map, now, wish, timing, done_by) fails e and e == reason
+    fail reason
+  }
+
+  expect booking.book_errand(day, map, now, wish, timing, done_by) succeeds
+  new = booking.book_errand(day, map, now, wish, timing, done_by)
+  expect new.trips[day.trips.size].ride.promise == last_promise(with_outbound)
+  need.judge(Plan.of(with_outbound, map, now), last_promise(new))
+  new
+}
+
+// Returns none if the van has already set off for the return.
+fn earlier_need(day: Day, now: Int, id: Str) -> Need? {
+  trips = day.trips.filter(trip => trip.ride.booking == id)
+  held = trips.first_where(trip => trip.ride.leg is not :outbound) else fail Refusal.no_return
+  if trips.any(trip => trip != held and now < trip.dropoff.at) { fail Refusal.not_there_yet }
+  if now > held.pickup.at { fail Refusal.too_late }
+  if held.pickup.sets_off < now + 5 { return none }
+
+  Ride { passenger, from, to, party, promise, leg, .. } = held.ride
+  Need {
+    wish: Wish { booking: id, passenger, from, to, party, longest_ride: promise.longest_ride },
+    opens: now + 5,
+    closes: promise.pickup_from - if leg is :fallback { 1 } else { 16 },
+    deadline: promise.arrive_by,
+    is_later_better: false,
+  }
+}
+
+pub fn checked_ready(day: Day, map: RoadMap, now: Int, id: Str) -> Day? {
+  need = earlier_need(day, now, id) catch reason {
+    expect booking.report_ready(day, map, now, id) fails e and e == reason
+    fail reason
+  }
+
+  // The earlier ride may use the room and the time of the one that it replaces.
+  var plan = Plan.of(day, map, now)
+  plan.calls.retain(call => call.ride.booking != id or call.ride.leg is :outbound)
+
+  expect booking.report_ready(day, map, now, id) succeeds
+  result = booking.report_ready(day, map, now, id)
+  expect (result is not none) == (need is some(it) and it.fits(plan))
+  if (need, result) is (some(it), some(new)) { it.judge(plan, last_promise(new)) }
+  result
+}
+
+pub fn checked_cancel(day: Day, map: RoadMap, now: Int, id: Str, which: Part) -> Day {
+  has_set_off = day.trips.any(trip => {
+    is_named =
+      trip.ride.booking == id and (which is :whole_booking or trip.ride.leg is not :outbound)
+    is_named and trip.pickup.sets_off < now + 5
+  })
+
+  if has_set_off {
+    expect booking.cancel(day, map, now, id, which) fails :too_late
+  } else {
+    expect booking.cancel(day, map, now, id, which) succeeds
+  }
+
+  booking.cancel(day, map, now, id, which)
+}
