@@ -81,6 +81,23 @@ test "one passenger can't take the whole day" {
   expect day.book_by(wish_of("ann", "hall", "river"), "17:00") fails :too_many_bookings
 }
 
+test "an errand counts as one booking" {
+  var day = empty_day()
+  for i in 0..8 {
+    (wish, hour) = (Wish { ..wish_of("ann", "hall", "clinic"), booking: "{i}" }, 540 + 60 * i)
+    day = checked_errand(day, village_map(), day_before, wish, :arrive_by(hour), hour)
+  }
+
+  ninth = wish_of("ann", "hall", "river")
+  expect checked_book(
+    day,
+    village_map(),
+    day_before,
+    ninth,
+    :arrive_by(1050),
+  ) fails :too_many_bookings
+}
+
 test "a ride to a train arrives with time to get to the platform" {
   train = Connection.catches(morning_train())
   expect empty_day().book_train(wish_of("ann", "hill", "station"), train).promised()

@@ -1,12 +1,16 @@
 // What each request should get, written from README.md and NOTES.md. Each `checked_` function makes
 // the real call, and expects a refusal just when the model has that reason for one, and otherwise
 // the best window that there is.
+import random
 import ./booking { Part, Refusal, Timing, Wish }
 import ./clock { Minute }
 import ./day { Day }
 import ./ride { Promise, Ride }
 import ./roads { RoadMap }
+import ./planner
 import ./route_model { Plan }
+import ./samples { morning_train, random_map, random_service, wheelchair }
+import ./service { Room }
 
 // The party may be picked up from `opens` to `closes`, and has to be off the van by `deadline`.
 data Need { wish: Wish, opens: Int, closes: Int, deadline: Int, is_later_better: Bool }
@@ -210,4 +214,87 @@ pub fn checked_cancel(day: Day, map: RoadMap, now: Int, id: Str, which: Part) ->
   }
 
   booking.cancel(day, map, now, id, which)
+}
+
+// Three passengers are few enough that their own rides get in each other's way.
+fn random_request(day: Day, map: RoadMap, now: Int, id: Str, edit rng: random.Rng) -> Day {
+  places = map.places()
+  var wish = Wish {
+    booking: id,
+    passenger: "{rng.below(3)}",
+    from: places[rng.below(6)],
+    to: places[rng.below(6)],
+    party: if rng.below(5) == 0 { wheelchair } else { Room { seats: 1 + rng.below(2) } },
+    longest_ride: if rng.below(3) == 0 { some(5 + rng.below(40)) } else { none },
+  }
+
+  var timing = Timing.arrive_by(now + rng.below(120))
+  match rng.below(8) {
+    0 => (wish.to, timing) = ("station", :by_train(:catches(morning_train())))
+    1 => (wish.from, timing) = ("station", :by_train(:meets(morning_train())))
+    else => {}
+  }
+
+  match rng.below(3) {
+    0 => checked_errand(day, map, now, wish, timing, none)
+    1 => checked_errand(day, map, now, wish, timing, now + rng.below(240))
+    else => checked_book(day, map, now, wish, timing)
+  }
+}
+
+// Plays a morning with a random van, while the roads change, and returns how each step ended.
+fn play_morning(seed: Int) -> List<Text> {
+  var rng = random.new(seed), outcomes = List<Text>()
+  var map = random_map(edit rng), day = Day(random_service(edit rng)), now = 420
+  while now < day.service.ends.minute {
+    now += rng.below(5)
+    id: Text = rng.choice(day.rides())?.booking else "nobody's"
+    outcome: Text = {
+      match rng.below(12) {
+        0..=5 => {
+          day = random_request(day, map, now, "{outcomes.size}", edit rng)
+          "booked"
+        }
+        6 => {
+          day = checked_cancel(day, map, now, id, Part.all[rng.below(2)])
+          "cancelled"
+        }
+        7 => {
+          roads = random_map(edit rng)
+          (day, map) = (planner.replan(day, day.service, roads, now) else continue, roads)
+          "new roads"
+        }
+        else => if checked_ready(day, map, now, id) is some(new) {
+          was_moved = day.return_of(id)?.ride.leg == :earlier_return
+          day = new
+          if was_moved { "moved again" } else { "moved" }
+        } else {
+          "left waiting"
+        }
+      }
+    } catch refusal {
+      "{refusal}"
+    }
+
+    expect day.is_drivable(map, now)
+    outcomes.push(outcome)
+  }
+
+  outcomes
+}
+
+test "a request is refused, or a ready passenger left waiting, only when no ride fits" (seed: Int) {
+  _ = play_morning(seed)
+}
+
+test "the random mornings reach every kind of answer" {
+  var counts = Map<Text, Int>()
+  for seed in 0..300 {
+    for outcome in play_morning(seed) { counts.increment(outcome) }
+  }
+
+  // A morning is too short for one passenger's ninth booking, which has a test of its own.
+  refusals = Refusal.all.filter(it => it != :too_many_bookings).map(it => "{it}")
+  answers: List<Text> = ["booked", "cancelled", "new roads", "moved", "moved again", "left waiting"]
+  for answer in answers + refusals { expect counts.has(answer) }
 }
