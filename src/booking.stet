@@ -67,10 +67,28 @@ spec fn adds_a_ride(day: Day, new: Day) -> Bool {
 
 pub type Timing = arrive_by(Minute) | by_train(Connection)
 
-spec fn Timing.is_met_by(self, ride: Ride) -> Bool {
+// The promise itself leaves time for the train, and its window is within an hour of the ideal time.
+spec fn Timing.is_met_by(self, ride: Ride, direct_minutes: Int) -> Bool {
+  Promise { pickup_from, pickup_until, arrive_by, .. } = ride.promise
+  walk = if ride.party.wheelchairs > 0 { 10 } else { 5 }
   match self {
-    :arrive_by(deadline) => ride.promise.arrive_by <= deadline
-    :by_train(connection) => ride.connection == connection
+    :arrive_by(deadline) => arrive_by <= deadline and pickup_from >= deadline - direct_minutes - 60
+    :by_train(:catches(train)) => ride.connection == :catches(train)
+      and arrive_by + walk <= train.departs.minute
+      and pickup_from + direct_minutes + walk >= train.departs.minute - 60
+    :by_train(:meets(train)) => ride.connection == :meets(train)
+      and pickup_from >= train.arrives.minute + walk
+      and pickup_until <= train.arrives.minute + walk + 60
+  }
+}
+
+// Whether the passenger's other bookings are each over before this ride, or begin after it.
+spec fn is_clear_of(ride: Ride, day: Day) -> Bool {
+  every trip in day.trips {
+    if trip.ride.passenger == ride.passenger and trip.ride.booking != ride.booking {
+      trip.ride.promise.arrive_by <= ride.promise.pickup_from
+        or ride.promise.arrive_by <= trip.ride.promise.pickup_from
+    }
   }
 }
 
@@ -80,7 +98,9 @@ pub fn book(day: Day, map: RoadMap, now: Int, wish: Wish, timing: Timing) -> Day
   claim if succeeds {
     adds_a_ride(day, result)
       and wish.is_met_by(result.trips[day.trips.size].ride, map)
-      and timing.is_met_by(result.trips[day.trips.size].ride)
+      and timing.is_met_by(result.trips[day.trips.size].ride, wish.direct_minutes(map))
+      and result.trips[day.trips.size].ride.leg is :outbound
+      and is_clear_of(result.trips[day.trips.size].ride, day)
   }
 
   bookings =
@@ -169,6 +189,14 @@ fn arriving_by(deadline: Int, shortest: Size) -> Search {
 // Returns none if they're on the van then, as when they've booked online and then telephone too.
 fn Search.free_around(self, minute: Int, day: Day, wish: Wish, shortest: Size) -> Search? {
   claim if result is some(narrowed) { narrowed.is_within(self) }
+  claim if result is some(narrowed) {
+    every trip in day.trips {
+      if trip.ride.passenger == wish.passenger and trip.ride.booking != wish.booking {
+        trip.ride.promise.arrive_by <= narrowed.opens
+          or narrowed.deadline <= trip.ride.promise.pickup_from
+      }
+    }
+  }
 
   var search = copy self
   for trip in day.trips {

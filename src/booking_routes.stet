@@ -8,7 +8,7 @@ import ./access
 import ./booking { Refusal, Timing, Wish }
 import ./clock { ClockTime, Minute }
 import ./day { Day }
-import ./ride { Leg, Trip }
+import ./ride { Leg, Ride, Trip }
 import ./roads { Place, RoadMap }
 import ./service { Room, Service, Train }
 import ./state { database }
@@ -54,12 +54,54 @@ fn NewBooking.timing(self, service: Service) -> Timing {
   }
 }
 
+// Whether the ride is for this request's party, with their own limit if they set one.
+spec fn NewBooking.is_carried_by(self, ride: Ride, id: Str, passenger: Str) -> Bool {
+  ride.booking == id
+    and ride.passenger == passenger
+    and ride.party == @party
+    and (if @longest_ride_minutes is some(limit) {
+      ride.promise.longest_ride == limit
+    } else {
+      true
+    })
+}
+
 fn NewBooking.add_to(self, day: Day, map: RoadMap, now: Int, id: Str, passenger: Str) -> Day {
   // The rides that were there stay as they were, and any other is this booking's.
   claim if succeeds {
     result.service == day.service
       and (every ride in day.rides() { ride.booking != id and result.rides().has(ride) })
       and (every ride in result.rides() { ride.booking == id or day.rides().has(ride) })
+  }
+
+  claim if succeeds {
+    result.trips.size == day.trips.size + if @open_return is none { 1 } else { 2 }
+  }
+
+  // The outbound ride is the one that was asked for.
+  claim if succeeds {
+    out = result.trips[day.trips.size].ride
+    @is_carried_by(out, id, passenger)
+      and (out.from, out.to) == (@from, @to)
+      and (if @arrive_by is some(deadline) {
+        out.promise.arrive_by <= deadline.minute
+      } else {
+        true
+      })
+      and (if @train is some(name) {
+        out.connection is some(it) and it.train().name == name
+      } else {
+        true
+      })
+  }
+
+  // So is the fallback.
+  claim if succeeds and @open_return is some(open) {
+    back = result.trips[day.trips.size + 1].ride
+    @is_carried_by(back, id, passenger)
+      and (back.from, back.to) == (@to, @from)
+      and back.leg is :fallback
+      and back.promise.pickup_from >= (open.done_by?.minute else 0)
   }
 
   if day.trips.any(trip => trip.ride.booking == id) { panic("a new id isn't in use") }

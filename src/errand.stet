@@ -24,11 +24,17 @@ pub fn book_errand(
     result.trips.size == count + 2
       and (every i in 0..count { result.trips[i].ride == day.trips[i].ride })
       and wish.is_met_by(result.trips[count].ride, map)
-      and timing.is_met_by(result.trips[count].ride)
+      and timing.is_met_by(result.trips[count].ride, wish.direct_minutes(map))
+      and result.trips[count].ride.leg is :outbound
       and wish.is_brought_home_by(result.trips[count + 1].ride, map)
       and result.trips[count + 1].ride.promise.pickup_from
         >= result.trips[count].ride.promise.arrive_by + if done_by is none { 30 } else { 0 }
       and result.trips[count + 1].ride.promise.pickup_from >= (done_by else 0)
+  }
+
+  claim if succeeds {
+    is_clear_of(result.trips[day.trips.size].ride, day)
+      and is_clear_of(result.trips[day.trips.size + 1].ride, day)
   }
 
   with_outbound = book(day, map, now, wish, timing)
@@ -52,6 +58,7 @@ fn find_return(day: Day, map: RoadMap, now: Int, wish: Wish, search: Search) -> 
     adds_a_ride(day, new)
       and wish.is_met_by(new.trips[day.trips.size].ride, map)
       and search.allows(new.trips[day.trips.size].ride)
+      and is_clear_of(new.trips[day.trips.size].ride, day)
   }
 
   var starts: List<Int> = [search.opens]
@@ -89,6 +96,10 @@ pub fn report_ready(day: Day, map: RoadMap, now: Int, booking: Str) -> Day? {
       and new.rides() == others + [earlier]
       and replaces(earlier, held.ride)
       and earlier.promise.pickup_from >= now + driver_notice
+  }
+
+  claim if succeeds and result is some(new) {
+    new.rides().last() is some(earlier) and is_clear_of(earlier, day)
   }
 
   // A return that has been moved only moves again if even its last minute gains more than 15.
