@@ -8,6 +8,8 @@
   when a neighbour drives them home. The service never releases one by itself.
 - **What if the van or a train runs late?** The spec has no reports of delays, so the service takes
   both to run on time, and tells where the van is from the clock.
+- **How much may a resident learn of others' rides?** Never who is riding. But the van is shared, so
+  their own times, or a refusal, can show that it's busy then and roughly where.
 
 ## Rules that always hold
 1. Nobody else's booking moves my pickup out of the window that I was promised, or makes me late.

@@ -53,7 +53,10 @@ pub fn Viewer.day_of_booking(self, state: State, id: Str) -> (Date, Day) {
       and (found.ride.passenger == @id or @rank >= Role.clerk.rank)
   }
 
-  (date, day) = error.found(state.days.find(it => it.booking, id))
+  // A refusal is the same whether or not there's such a booking.
+  claim if fails refusal { identical(refusal, error.not_found()) }
+
+  (date, day) = state.days.find(it => it.booking, id) else fail error.not_found()
   trip = day.outbound_of(id) else panic("the index has this day's bookings")
   if not @may_act_for(trip.ride.passenger) { fail error.not_found() }
   (date, day)

@@ -11,7 +11,7 @@ import ./day { Day }
 import ./ride { Leg, Ride, Trip }
 import ./roads { Place, RoadMap }
 import ./service { Room, Service, Train }
-import ./state { database }
+import ./state { State, database }
 
 pub fn add_routes(edit router: http.Router<Text>) {
   router.write("POST /bookings", create)
@@ -204,23 +204,27 @@ fn refused(refusal: Refusal) -> error.Error {
 data Whose is http.Query { passenger: Text? }
 data Bookings is Json { bookings: List<BookingView> }
 
-// Lists the bookings for today and later, in order.
 fn list(caller: SignedIn<Text>, request: Request, whose: Whose) -> Bookings {
   passenger = access.viewer_for(caller).passenger(whose.passenger)
   today = clock.today(Clock.now())
-  database.read(request, state => {
-    var bookings = List<BookingView>()
-    for row in state.days.all_with_key(it => it.passenger, passenger).from(today) {
-      day = row.value()
-      trips =
-        day.trips.filter(trip => trip.ride.passenger == passenger and trip.ride.leg is :outbound)
-      for trip in trips.sorted_by(it => it.pickup.at) {
-        bookings.push(booking_view(row.key(), day, trip.ride.booking))
-      }
-    }
+  database.read(request, state => Bookings { bookings: bookings_of(state, passenger, today) })
+}
 
-    Bookings { bookings }
-  })
+// Lists the bookings for today and later, in order.
+fn bookings_of(state: State, passenger: Str, today: Date) -> List<BookingView> {
+  claim every view in result { view.passenger == passenger }
+
+  var bookings = List<BookingView>()
+  for row in state.days.all_with_key(it => it.passenger, passenger).from(today) {
+    day = row.value()
+    trips =
+      day.trips.filter(trip => trip.ride.passenger == passenger and trip.ride.leg is :outbound)
+    for trip in trips.sorted_by(it => it.pickup.at) {
+      bookings.push(BookingView.of(row.key(), trip, day.return_of(trip.ride.booking)))
+    }
+  }
+
+  bookings
 }
 
 fn show(caller: SignedIn<Text>, request: Request, id: Str) -> BookingView {
@@ -244,13 +248,27 @@ BookingView is Json { back as "return" }
 
 fn booking_view(date: Date, day: Day, id: Str) -> BookingView {
   trip = day.outbound_of(id) else panic("the booking is on this day")
+  BookingView.of(date, trip, day.return_of(id))
+}
+
+// This isn't given the day, so it can't show anything of the other passengers.
+fn BookingView.of(date: Date, out: Trip, back: Trip?) -> BookingView {
+  claim (result.id, result.date) == (out.ride.booking, date)
+  claim (result.passenger, result.party) == (out.ride.passenger, out.ride.party)
+  claim result.ride.tells_of(out)
+  claim if back is some(trip) {
+    result.back is some(view) and view.tells_of(trip)
+  } else {
+    result.back is none
+  }
+
   BookingView {
-    id,
+    id: out.ride.booking,
     date,
-    passenger: trip.ride.passenger,
-    party: trip.ride.party,
-    ride: ride_view(trip),
-    back: day.return_of(id).map(ride_view),
+    passenger: out.ride.passenger,
+    party: out.ride.party,
+    ride: ride_view(out),
+    back: back.map(ride_view),
   }
 }
 
@@ -266,6 +284,16 @@ data RideView is Json {
   train: Train?,
   expected_pickup: ClockTime,
   expected_arrival: ClockTime,
+}
+
+// Whether what the passenger is told is the promise that the plan is held to.
+spec fn RideView.tells_of(self, trip: Trip) -> Bool {
+  promise = trip.ride.promise
+  (@kind, @from, @to) == (trip.ride.leg, trip.ride.from, trip.ride.to)
+    and (@pickup_from.minute, @pickup_until.minute) == (promise.pickup_from, promise.pickup_until)
+    and (@arrive_by.minute, @longest_ride_minutes) == (promise.arrive_by, promise.longest_ride)
+    and @expected_pickup.minute == trip.pickup.at
+    and @expected_arrival.minute == trip.arrival()
 }
 
 fn ride_view(trip: Trip) -> RideView {

@@ -5,6 +5,7 @@ import time
 import server/access_test { Customer }
 import server/request_search
 import server/scenarios { Reply, TestClient, anonymous, as_user, kill, start, wait }
+import server/two_worlds
 
 with scenarios
 
@@ -418,6 +419,39 @@ test "whatever fails, an errand has one return, and what was confirmed is kept" 
     // Bo can't always tell whether he's booked, so he tries again.
     expect book(bo, "river", "駅", later).status() == 201
     expect stop_list(admin).size == 8
+  })
+}
+
+// A booking is left out, since its times rightly depend on where the van already has to go.
+test "a resident can't tell that someone else has an errand" {
+  two_worlds.run(with_server, except: ["POST /bookings"], scene: worlds => {
+    admin = open_village()
+    (ann, bo) = (enroll(admin, "ann"), enroll(admin, "bo"))
+    _ = book(bo, "river", "駅", `"arrive_by":"13:00","open_return":{}`)
+    anns = worlds.secretly(ann, [bo, anonymous()], () => book(ann, "hill", "clinic", errand))
+    for outsider in [bo, anonymous()] {
+      _ = outsider.post("/bookings/{anns.text_at("id")}/ready", "")
+    }
+  })
+}
+
+test "a resident can't tell who shares their ride, or who has the room that they're refused" {
+  two_worlds.run(with_server, worlds => {
+    admin = open_village()
+    (ann, bo, cy) = (enroll(admin, "ann"), enroll(admin, "bo"), enroll(admin, "cy"))
+    first_run = `"arrive_by":"08:45","party":{"wheelchairs":1},"open_return":{}`
+    booked = worlds.secretly_either(
+      owner: ann,
+      outsiders: [bo, anonymous()],
+      () => book(ann, "hill", "clinic", first_run),
+      () => book(cy, "hill", "clinic", first_run),
+    )
+
+    expect book(bo, "hill", "clinic", first_run).status() == 409
+    expect book(bo, "hill", "clinic", `"arrive_by":"08:45","open_return":{}`).status() == 201
+    for outsider in [bo, anonymous()] {
+      _ = outsider.post("/bookings/{booked.text_at("id")}/ready", "")
+    }
   })
 }
 
