@@ -260,9 +260,11 @@ fn stop_list(driver: TestClient) -> List<Text> {
   })
 }
 
-// Lets the time pass until just after that time of day on `date`.
+// Lets the time pass until just after that time of day on `date`. The server has no jobs that could
+// miss a turn, and one jump leaves a simulation more of its time for trying things.
 fn wait_until(time_of_day: Str) {
-  wait((time.parse("{date}T{time_of_day}:10+09:00") else panic("that's a time")) - Clock.now())
+  moment = time.parse("{date}T{time_of_day}:10+09:00") else panic("that's a time")
+  wait(moment - Clock.now(), jumps: 1)
 }
 
 test "the driver's list has the shared route, and residents can't see it" {
@@ -509,7 +511,18 @@ test "each route keeps residents apart" {
   ])
 }
 
+// The search can't time a report of being ready, so this leaves the resident at an errand with a
+// fallback that's hours away.
+fn set_up_at_errand(name: Str) -> Customer {
+  customer = set_up_resident(name)
+  arrive_by = if name == access_test.names[0] { "11:20" } else { "13:20" }
+  timing = "\"arrive_by\":\"{arrive_by}\"," + `"open_return":{}`
+  expect book(customer.people[0], "river", "hall", timing).status() == 201
+  wait_until(arrive_by)
+  customer
+}
+
 test "no sequence of requests breaks a rule or gets a 500" (seed: request_search.Seed) {
   set_time_limit(5m)
-  request_search.run(with_server, seed, set_up_resident)
+  request_search.run(with_server, seed, set_up_at_errand)
 }
