@@ -260,12 +260,16 @@ fn stop_list(driver: TestClient) -> List<Text> {
   })
 }
 
-// Lets the time pass until just after that time of day on `date`. The server has no jobs that could
-// miss a turn, and one jump leaves a simulation more of its time for trying things.
-fn wait_until(time_of_day: Str) {
-  moment = time.parse("{date}T{time_of_day}:10+09:00") else panic("that's a time")
-  wait(moment - Clock.now(), jumps: 1)
+fn just_after(time_of_day: Str) -> Moment {
+  time.parse("{date}T{time_of_day}:10+09:00") else panic("that's a time")
 }
+
+// Lets the time pass until that time of day on `date`. The server has no jobs that could
+// miss a turn, and one jump leaves a simulation more of its time for trying things.
+fn wait_until(time_of_day: Str) { wait(just_after(time_of_day) - Clock.now(), jumps: 1) }
+
+// This costs less still, so that a race is tried in many more orders.
+fn set_clock(time_of_day: Str) { scenarios.move_clock(just_after(time_of_day) - Clock.now()) }
 
 test "the driver's list has the shared route, and residents can't see it" {
   with_server(() => {
@@ -391,11 +395,51 @@ test "when two are ready at once and only one fits, both still have a return" {
     chair = `"party":{"wheelchairs":1},"arrive_by":"10:00","open_return":{"done_by":"15:00"}`
     paths = people.map(it => "/bookings/{book(it, "hill", "clinic", chair).text_at("id")}")
 
-    wait_until("14:45")
-    _ = simulate(only: [], () => tasks.map_index(2, i => people[i].post("{paths[i]}/ready", "")))
+    set_clock("14:45")
+    replies =
+      simulate(only: [], () => tasks.map_index(2, i => people[i].post("{paths[i]}/ready", "")))
     returns = paths.map(path => admin.get(path).text_at("return.expected_pickup"))
     expect returns.has("14:50") and returns.any(time => time >= "15:24")
     expect stop_list(admin).size == 8
+    for i, reply in replies {
+      expect reply.text_at("booking.return.expected_pickup") == returns[i]
+    }
+  })
+}
+
+test "when a report, its repeat and a booking come at once, each is kept as it was answered" {
+  with_server(() => {
+    admin = open_village()
+    ann = enroll(admin, "ann")
+    path = "/bookings/{book(ann, "hill", "clinic", errand).text_at("id")}"
+
+    set_clock("10:30")
+    replies = simulate(only: [], () => tasks.map_index(3, i => match i {
+      0 => ann.post("{path}/ready", "")
+      1 => admin.post("{path}/ready", "")
+      else => book(admin, "river", "駅", `"arrive_by":"13:00"`)
+    }))
+
+    reports = replies[..2]
+    expect reports.count(reply => reply.json_at("found_earlier") == "true") == 1
+    saved = ann.get(path).json_at("return")
+    expect reports.all(reply => reply.json_at("booking.return") == saved)
+    expect admin.get("/bookings").json_at("bookings.0") == replies[2].body
+  })
+}
+
+test "when a report and the giving up of its return come at once, the return is gone" {
+  with_server(() => {
+    admin = open_village()
+    path = "/bookings/{book(admin, "hill", "clinic", errand).text_at("id")}"
+
+    set_clock("10:30")
+    replies = simulate(only: [], () => tasks.map_index(2, i => {
+      if i == 0 { admin.post("{path}/ready", "") } else { admin.delete("{path}/return") }
+    }))
+
+    expect replies[0].contains(`"found_earlier":true`) or replies[0].contains("no_return")
+    expect replies[1].status() == 204 and not admin.get(path).contains("return")
   })
 }
 
