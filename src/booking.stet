@@ -65,6 +65,14 @@ spec fn adds_a_ride(day: Day, new: Day) -> Bool {
     and every i in 0..day.trips.size { new.trips[i].ride == day.trips[i].ride }
 }
 
+// Whether every other booking has just the rides and promises that it had. `State.rules` needs this
+// of each change.
+pub spec fn alters_only(booking: Str, day: Day, new: Day) -> Bool {
+  new.service == day.service
+    and (every ride in day.rides() { ride.booking == booking or new.rides().has(ride) })
+    and (every ride in new.rides() { ride.booking == booking or day.rides().has(ride) })
+}
+
 pub type Timing = arrive_by(Minute) | by_train(Connection)
 
 // The promise itself leaves time for the train, and its window is within an hour of the ideal time.
@@ -128,6 +136,8 @@ pub fn cancel(day: Day, map: RoadMap, now: Int, booking: Str, which: Part) -> Da
   claim if succeeds {
     result.rides() == day.rides().filter(ride => not which.covers(booking, ride))
   }
+
+  claim if succeeds { alters_only(booking, day, result) }
 
   if day.trips.any(trip => which.covers(booking, trip.ride) and is_fixed(trip.pickup, now)) {
     fail Refusal.too_late

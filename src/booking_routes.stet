@@ -67,11 +67,8 @@ spec fn NewBooking.is_carried_by(self, ride: Ride, id: Str, passenger: Str) -> B
 }
 
 fn NewBooking.add_to(self, day: Day, map: RoadMap, now: Int, id: Str, passenger: Str) -> Day {
-  // The rides that were there stay as they were, and any other is this booking's.
   claim if succeeds {
-    result.service == day.service
-      and (every ride in day.rides() { ride.booking != id and result.rides().has(ride) })
-      and (every ride in result.rides() { ride.booking == id or day.rides().has(ride) })
+    booking.alters_only(id, day, result) and every ride in day.rides() { ride.booking != id }
   }
 
   claim if succeeds {

@@ -102,6 +102,8 @@ pub fn report_ready(day: Day, map: RoadMap, now: Int, booking: Str) -> Day? {
     new.rides().last() is some(earlier) and is_clear_of(earlier, day)
   }
 
+  claim if succeeds and result is some(new) { alters_only(booking, day, new) }
+
   // A return that has been moved only moves again if even its last minute gains more than 15.
   claim if succeeds and result is some(new) {
     day.return_of(booking) is some(held)
