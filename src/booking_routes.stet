@@ -3,9 +3,10 @@ import error
 import json { Json }
 import time { Date }
 import server/http { Created, Reply, Request, Response, SignedIn }
+import server/saved_state { Tx }
 import server/verbs { Verbs }
 import ./access
-import ./booking { Refusal, Timing, Wish }
+import ./booking { Part, Refusal, Timing, Wish }
 import ./clock { ClockTime, Minute }
 import ./day { Day }
 import ./ride { Leg, Ride, Trip }
@@ -145,24 +146,37 @@ fn create(caller: SignedIn<Text>, request: Request, new: NewBooking) -> Response
 
 data ReadyReply is Json { found_earlier: Bool, booking: BookingView }
 
+// Whether, on every day, all other bookings have just the rides and promises that they had.
+spec fn spares_others(id: Str, before: State, after: State) -> Bool {
+  every date: Date {
+    if before.days.row(date) is some(was) {
+      after.days.row(date) is some(day) and booking.alters_only(id, was, day)
+    }
+  }
+}
+
 // One change books the earlier ride and releases the fallback, so no crash can come between them.
 fn report_ready(caller: SignedIn<Text>, request: Request, id: Str) -> Response {
-  database.write(request, caller, (state, tx) => {
-    (date, day) = access.writer_for(tx).day_of_booking(state, id)
-    now = clock.minute_on(date, tx.now)
-    earlier = booking.report_ready(day, state.map(), now, id) catch e { fail refused(e) }
-    if earlier is some(new) { state.days.put(date, new) }
-    view = booking_view(date, earlier else day, id)
-    http.json_of(200, ReadyReply { found_earlier: earlier is not none, booking: view })
-  })
+  database.write(request, caller, (state, tx) => http.json_of(200, move_return(edit state, tx, id)))
+}
+
+fn move_return(edit state: State, tx: Tx, id: Str) -> ReadyReply {
+  claim spares_others(id, old state, state)
+  claim if succeeds {
+    state.days.differs_only_at(old state.days, result.booking.date)
+  }
+
+  (date, day) = access.writer_for(tx).day_of_booking(state, id)
+  now = clock.minute_on(date, tx.now)
+  earlier = booking.report_ready(day, state.map(), now, id) catch e { fail refused(e) }
+  if earlier is some(new) { state.days.put(date, new) }
+  view = booking_view(date, earlier else day, id)
+  ReadyReply { found_earlier: earlier is not none, booking: view }
 }
 
 fn cancel(caller: SignedIn<Text>, request: Request, id: Str) -> Response {
   database.write(request, caller, (state, tx) => {
-    (date, day) = access.writer_for(tx).day_of_booking(state, id)
-    now = clock.minute_on(date, tx.now)
-    fewer = booking.cancel(day, state.map(), now, id, :whole_booking) catch e { fail refused(e) }
-    state.days.put(date, fewer)
+    remove_rides(edit state, tx, id, :whole_booking)
     state.returns_given_up.remove(id)
     http.empty(204)
   })
@@ -171,14 +185,20 @@ fn cancel(caller: SignedIn<Text>, request: Request, id: Str) -> Response {
 // This is for someone who has found another way home.
 fn cancel_return(caller: SignedIn<Text>, request: Request, id: Str) -> Response {
   database.write(request, caller, (state, tx) => {
-    (date, day) = access.writer_for(tx).day_of_booking(state, id)
-    _ = error.found(day.return_of(id))
-    now = clock.minute_on(date, tx.now)
-    fewer = booking.cancel(day, state.map(), now, id, :only_return) catch e { fail refused(e) }
-    state.days.put(date, fewer)
+    remove_rides(edit state, tx, id, :only_return)
     state.returns_given_up.put(id, tx.user_id)
     http.empty(204)
   })
+}
+
+fn remove_rides(edit state: State, tx: Tx, id: Str, which: Part) {
+  claim spares_others(id, old state, state)
+
+  (date, day) = access.writer_for(tx).day_of_booking(state, id)
+  if which is :only_return { _ = error.found(day.return_of(id)) }
+  now = clock.minute_on(date, tx.now)
+  fewer = booking.cancel(day, state.map(), now, id, which) catch e { fail refused(e) }
+  state.days.put(date, fewer)
 }
 
 fn refused(refusal: Refusal) -> error.Error {

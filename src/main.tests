@@ -342,6 +342,21 @@ test "an open-ended errand has a fallback return, until its passenger gives that
 
 const errand = `"arrive_by":"10:00","open_return":{"done_by":"15:00"}`
 
+test "a clerk acts on just the booking that they name, and a driver on nobody else's" {
+  with_server(() => {
+    admin = open_village()
+    (clerk, driver) = (enroll(admin, "clerk", "clerk"), enroll(admin, "di", "driver"))
+    people = ["ann", "bo", "cy"].map(name => enroll(admin, name))
+    paths = people.map(it => "/bookings/{book(it, "hill", "clinic", errand).text_at("id")}")
+    expect driver.get(paths[0]).status() == 404 and driver.delete(paths[0]).status() == 404
+    expect driver.get("/bookings?passenger={id_of(admin, "ann")}").status() == 403
+
+    expect clerk.delete(paths[2]).status() == 204
+    expect clerk.delete("{paths[1]}/return").status() == 204
+    expect column(driver, "name") == `"bo" "ann" "bo" "ann" "ann" "ann"`
+  })
+}
+
 test "a report of being ready moves the return, and the driver's list with it" {
   with_server(() => {
     admin = open_village()
