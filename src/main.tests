@@ -118,6 +118,11 @@ test "a clerk opens and closes days" {
       expect admin.put("/days/{other}", usual_service).text_at("error") == "bad_date"
     }
 
+    expect admin.put("/days/2028-03-02", usual_service).text_at("error") == "bad_date"
+    expect admin.put("/days/2028-03-01", usual_service).status() == 200
+    expect admin.delete("/days/2028-03-01").status() == 204
+    expect admin.put("/days/{date}", usual_service.replace("駅", "moon")).status() == 400
+
     for (good, bad) in [("hall", "moon"), ("18:00", "07:00"), ("18:00", "6pm"), (":3", ":-3")] {
       expect admin.put("/days/{date}", usual_service.replace(good, bad)).status() == 400
     }
@@ -342,6 +347,24 @@ test "an open-ended errand has a fallback return, until its passenger gives that
 
 const errand = `"arrive_by":"10:00","open_return":{"done_by":"15:00"}`
 
+test "a resident's list has their bookings from today on, in order and with their returns" {
+  with_server(() => {
+    admin = open_village()
+    ann = enroll(admin, "ann")
+    afternoon = book(ann, "river", "hall", `"arrive_by":"16:30"`)
+    morning = book(ann, "hill", "clinic", errand)
+    expect ann.get("/bookings").json_at("bookings") == "[{morning.body},{afternoon.body}]"
+
+    // Her account stays for as long as the day is on her list.
+    wait_until("23:59")
+    expect ann.get("/bookings").int_at("bookings.size") == 2
+    expect admin.delete("/people/{id_of(admin, "ann")}").text_at("error") == "has_rides"
+    wait(1m)
+    expect ann.get("/bookings").int_at("bookings.size") == 0
+    expect admin.delete("/people/{id_of(admin, "ann")}").status() == 204
+  })
+}
+
 test "a clerk acts on just the booking that they name, and a driver on nobody else's" {
   with_server(() => {
     admin = open_village()
@@ -419,6 +442,23 @@ test "when two are ready at once and only one fits, both still have a return" {
     for i, reply in replies {
       expect reply.text_at("booking.return.expected_pickup") == returns[i]
     }
+  })
+}
+
+// Above, only Ann can move until she has. Here either could have the van's next run.
+test "when two are ready at once for the one wheelchair space, they get a run each" {
+  with_server(() => {
+    admin = open_village()
+    people = ["ann", "bo"].map(name => enroll(admin, name))
+    chair = errand + `,"party":{"wheelchairs":1}`
+    paths = people.map(it => "/bookings/{book(it, "hill", "clinic", chair).text_at("id")}")
+
+    set_clock("10:30")
+    replies =
+      simulate(only: [], () => tasks.map_index(2, i => people[i].post("{paths[i]}/ready", "")))
+    expect replies.map(it => it.text_at("booking.return.pickup_from")).sorted()
+      == ["10:35", "11:09"]
+    for i, reply in replies { expect admin.get(paths[i]).body == reply.json_at("booking") }
   })
 }
 
