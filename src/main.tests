@@ -305,6 +305,26 @@ test "the driver's list has the shared route, and residents can't see it" {
   })
 }
 
+test "the drive back to the depot can't be moved into the past, or changed once it has begun" {
+  with_server(() => {
+    admin = open_village()
+    _ = book(admin, "hill", "駅", `"arrive_by":"10:00"`)  // The van leaves there at 17:48.
+    wait_until("17:30")
+    expect admin.put("/map", village_roads.replace(":7", ":21")).status() == 409
+    expect admin.put("/days/{date}", usual_service.replace("18:00", "17:46")).status() == 409
+    expect admin.put("/days/{date}", usual_service.replace("18:00", "17:59")).status() == 200
+
+    // With quicker roads, the planner would think that the van was still at the station.
+    wait_until("17:48")
+    quicker = village_roads.replace(":7", ":1").replace(":5", ":1")
+    refused = admin.put("/map", quicker)
+    expect refused.status() == 409 and refused.contains("drive back to its depot")
+    expect admin.put("/map", village_roads.replace(":4", ":3")).status() == 200
+    wait_until("17:59")
+    expect admin.put("/map", quicker).status() == 200
+  })
+}
+
 test "a cancellation frees its room, and leaves the driver's list" {
   with_server(() => {
     admin = open_village()

@@ -111,6 +111,19 @@ pub State is saved_state.Stored {
 
     tx.guard_rule("the driver has notice of every change", has_notice)
 
+    today = clock.today(tx.now)
+    has_depot_notice = keeps_drive_to_depot(
+      before.days.get(today)?.drive_to_depot(before.map()),
+      days.get(today)?.drive_to_depot(map),
+      clock.minute_on(today, tx.now),
+    )
+
+    tx.guard_rule(
+      "the driver has notice of the drive to the depot",
+      has_depot_notice,
+      message: "it's too late to change the van's drive back to its depot",
+    )
+
     keeps_returns = days.all_changes(before.days, (_, was, day) => {
       rides = rides_of(day)
       rides_of(was).all(held => {
@@ -189,6 +202,12 @@ fn is_earlier_return(ride: Ride, held: Ride) -> Bool {
 fn is_one_way(rides: [Ride], booking: Str) -> Bool {
   rides.any(ride => ride.booking == booking and ride.leg is :outbound)
     and not rides.any(ride => ride.booking == booking and ride.leg is not :outbound)
+}
+
+// The drive is worked out from the map and the hours, so a change to either can move it.
+fn keeps_drive_to_depot(before: Visit?, after: Visit?, now: Int) -> Bool {
+  (some(was), some(drive)) = (before, after) else return true
+  was == drive or now >= was.at or not (is_fixed(was, now) or is_fixed(drive, now))
 }
 
 fn fixed_stops(stored: Day?, now: Int) -> List<(Ride, Action, Visit)> {
