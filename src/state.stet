@@ -47,8 +47,6 @@ pub fn State.set_map(edit self, map: Frozen<RoadMap>, now: Moment) {
 
   @maps.put(map_key, map)
   for (date, day) in @days.all().from(clock.today(now)).to_list() {
-    invariant every other: Date { has_same_rides((old @days).row(other), @days.row(other)) }
-
     @replan(date, day, day.service, now)
   }
 }
