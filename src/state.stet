@@ -172,16 +172,28 @@ fn others_rides(stored: Day?, passenger: Str) -> List<Ride> {
   rides_of(stored).filter(ride => ride.passenger != passenger)
 }
 
+// A booking has at most two rides, so one that's in both lists is usually found at once.
+fn missing_from(others: [Ride], rides: [Ride]) -> List<Ride> {
+  claim result == rides.filter(ride => not others.has(ride))
+
+  var missing = List<Ride>()
+  for index, ride in rides {
+    nearby = (index - 2).clamp(0, others.size)
+    if not others[nearby..].has(ride) and not others.has(ride) { missing.push(ride) }
+  }
+
+  missing
+}
+
 fn differs_in_one_booking(before: [Ride], after: [Ride]) -> Bool {
-  altered = before.filter(ride => not after.has(ride)) + after.filter(ride => not before.has(ride))
+  altered = missing_from(after, before) + missing_from(before, after)
   altered.all(ride => ride.booking == altered[0].booking)
 }
 
 // Whether each ride is as it was, or is a new booking's, or takes its party home sooner.
 fn keeps_promises(before: [Ride], after: [Ride]) -> Bool {
-  after.all(ride => {
-    before.has(ride)
-      or before.all(other => other.booking != ride.booking)
+  missing_from(before, after).all(ride => {
+    before.all(other => other.booking != ride.booking)
       or before.any(held => is_earlier_return(ride, held))
   })
 }
