@@ -71,18 +71,45 @@ All of this is about the plan. NOTES.md has the rules, and what's assumed about 
 - A ride that's booked by a train is to or from its station, with time to change.
 - At every minute there's a seat or a wheelchair space for everyone on board.
 
-**Proved:**
-- A booking leaves every other ride and its promise as it was, and the new ride has the places,
-  party, limit, and deadline or train that were asked for.
-- An errand is only booked together with a return for the same party, after they've arrived.
-- A report of being ready only releases a return for one with an earlier window, which is promised to
-  arrive no later. Nobody else's ride or promise changes.
-- A cancellation removes just the rides that it names.
+**Proved of what every route saves,** even for a clerk, and checked on every save as well:
+- A change alters the rides and promises of at most one booking, and none if it changes the roads or
+  a day's service.
+- A promise is never rewritten, except that a return may be swapped for an earlier one.
+- An errand that keeps its outbound ride keeps a return, unless the caller is recorded as giving it up.
 
-**Checked on every save:** the van can drive the stop list within its hours, a stop that it has set
-off for doesn't change, only a ride's passenger or a clerk changes it, and a return doesn't vanish
-unless it was given up.
+**Proved of each booking, report and cancellation that goes through:**
+- A booking has the places, party, limit, and deadline or train that its request gave. Its window is
+  at most 15 minutes long, and is within an hour of the ideal time.
+- An errand is only booked together with a fallback for the same party, after they've arrived and no
+  sooner than `done_by`. The passenger's own limit holds for it too.
+- A report of being ready only releases a return for one with an earlier window and the same limit,
+  which is promised to arrive no later. A second move gains more than 15 minutes.
+- None of those rides overlaps another of the passenger's bookings.
+- A cancellation removes just the rides that it names. Neither it nor a report alters another booking.
 
-**Only tested:** that a ride is found when there's a place for it (against a model that tries every
-insertion), drive times, reading requests and writing replies, who may see what, and that what's
-confirmed survives crashes, power cuts and requests made at the same time.
+**Proved of the replies,** up to where they're written as JSON:
+- A passenger is told the same places, times and limit that the plan is held to.
+- The driver's list has every pickup and drop-off in order, each with its place, times, party and
+  kind of ride, and the load after it. A pickup's `latest` is the end of its window, and a drop-off's
+  is the last minute that keeps both the arrival time and the longest ride.
+- Only its passenger or a clerk can look up or list a booking. Anyone else who asks for it by its id
+  gets the same 404 as if it didn't exist.
+
+The proofs take the store's word for its tables. They stop at the handlers, so it's only tested that
+each passes on the right caller, id, clock and map.
+
+**Checked on every save, and not proved:** the van can drive the stop list within its hours, a stop
+or a drive to the depot that it has set off on doesn't change, only a ride's passenger or a clerk
+changes the ride, and only a clerk changes the roads or a day's service.
+
+**Only tested:**
+- That a request is refused, or a ready passenger left waiting, only when no ride fits, and that the
+  window is as near the ideal time as NOTES.md says. Random days are judged by a model that tries
+  every insertion. Like the planner, it keeps the other stops in order, and an errand's outbound ride
+  where it would be alone. It also judges changes to the roads and to a day.
+- Drive times, and the minutes that the check of a plan allows for boarding and for changing trains.
+- Reading requests, writing JSON, the names and the drive to the depot on the driver's list, and who
+  may call each route.
+- That no reply shows a resident who else is riding, and that only the van's times and room show
+  that anyone is.
+- That what's confirmed survives crashes, power cuts and requests made at the same time.
