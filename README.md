@@ -95,8 +95,9 @@ All of this is about the plan. NOTES.md has the rules, and what's assumed about 
 - Only its passenger or a clerk can look up or list a booking. Anyone else who asks for it by its id
   gets the same 404 as if it didn't exist.
 
-The proofs take the store's word for its tables. They stop at the handlers, so it's only tested that
-each passes on the right caller, id, clock and map.
+The proofs take the store's word for its tables. Those last two lists are about the functions that
+the routes call. It's only tested that a route gives them the right caller, booking, clock and map,
+and then saves and sends what they return.
 
 **Checked on every save, and not proved:** the van can drive the stop list within its hours, a stop
 or a drive to the depot that it has set off on doesn't change, only a ride's passenger or a clerk
