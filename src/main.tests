@@ -325,6 +325,21 @@ test "the drive back to the depot can't be moved into the past, or changed once 
   })
 }
 
+test "slower roads are refused until the van sets off on a drive that they'd make late" {
+  with_server(() => {
+    admin = open_village()
+    _ = book(admin, "hill", "駅", `"train":"上り 1000"`)  // The van leaves the hill at 09:19.
+    roadworks = village_roads.replace(":7", ":40")
+    for time in ["09:14", "09:15", "09:18"] {
+      wait_until(time)
+      refused = admin.put("/map", roadworks)
+      expect refused.status() == 409 and refused.text_at("error") == "promise_at_stake"
+    }
+
+    expect admin.put("/map", village_roads.replace(":6", ":40")).status() == 200
+  })
+}
+
 test "a cancellation frees its room, and leaves the driver's list" {
   with_server(() => {
     admin = open_village()
