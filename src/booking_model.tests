@@ -276,7 +276,8 @@ fn play_morning(seed: Int) -> List<Text> {
       "{refusal}"
     }
 
-    expect day.is_drivable(map, now)
+    plan = Plan.of(day, map, now)
+    expect day.is_drivable(map, now) and plan.allows(plan.calls)
     outcomes.push(outcome)
   }
 

@@ -41,6 +41,9 @@ pub fn Plan.allows(self, order: [Call]) -> Bool {
     duration = if ride.party.wheelchairs > 0 { 5 } else { 2 }
     drive = @drive(place, call.place())
     if call.fixed is some(visit) {
+      // Its times can't move, so they have to suit any drive that the van has yet to begin.
+      can_drive = starts.minute <= visit.sets_off <= visit.at - drive
+      if visit.sets_off > @now and not can_drive { return false }
       at_most.extend([(stop, 0, visit.at), (0, stop, -visit.at)])
     } else {
       at_most.push((index, stop, -busy - drive))
