@@ -43,8 +43,9 @@
   join up. An outbound ride isn't moved past another of their rides, but a return may go before,
   between or after them.
 - A change to the map or to a day is refused if a promise couldn't be kept, or if it alters a train
-  that someone has booked by. The clerk cancels those rides first, and books them again. Until the
-  day's hours end, it's also refused if it moves the drive to the depot with under 5 minutes' notice.
+  that someone has booked by. The clerk cancels those rides first, and books them again. It's also
+  refused if the van, which hasn't yet set off for a fixed stop, could then no longer be there on time.
+  Until the day's hours end, it can't move the drive to the depot with under 5 minutes' notice.
 - A day can be opened up to 366 days ahead. It can't be changed once it's past or the van has left
   its last stop for the depot, or closed while it has rides.
 - Nobody signs up by themselves. An account can't be closed while it has rides today or later.

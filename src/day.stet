@@ -154,13 +154,13 @@ pub const driver_notice = 5
 // Whether it's too late to change this visit, at the minute `now` of its day.
 pub fn is_fixed(visit: Visit, now: Int) -> Bool { visit.sets_off < now + driver_notice }
 
-// Whether one van can make the stops in turn, and be back at its depot in time. The drives to fixed
-// stops aren't measured, since the map may have changed after they were planned.
+// Whether one van can make the stops in turn, and be back at its depot in time. The drives that it
+// has set off on aren't measured, since the map may have changed after they began.
 pub fn Day.is_drivable(self, map: RoadMap, now: Int) -> Bool {
   var place = copy @service.depot, free_at = 0
   for stop in @stops() {
     if stop.visit.sets_off < free_at { return false }
-    if not is_fixed(stop.visit, now) {
+    if stop.visit.sets_off > now {
       drive = map.drive(place, stop.place) else return false
       if stop.visit.sets_off < @service.starts.minute { return false }
       if stop.visit.sets_off + drive > stop.visit.at { return false }

@@ -48,5 +48,5 @@ test "the van leaves its depot and is back within its hours" {
 
 test "a drive that the van has set off on isn't measured again" {
   too_quick = trip_at((600, 600), (602, 606))
-  expect can_drive([too_quick], now: 598) and not can_drive([too_quick], now: 597)
+  expect can_drive([too_quick], now: 602) and not can_drive([too_quick], now: 601)
 }

@@ -29,7 +29,7 @@ pub fn replan(day: Day, service: Service, map: RoadMap, now: Int) -> Day? {
   visits = try route.schedule(map, route.tasks)
   new = checked_plan(service, day.rides(), all_visits(day, route.tasks, visits))
 
-  // Even with no stop left to time, the van has to get back from its last one.
+  // The fixed stops weren't timed, but the van may still have to drive to them, and get back.
   if new.is_drivable(map, now) { new } else { none }
 }
 

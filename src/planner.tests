@@ -76,8 +76,10 @@ test "a day is timed again for new roads, unless that would break a promise" {
   expect replan(day, day.service, map_with(37), day_before) is none
   expect replan(day, day.service, RoadMap.empty(), day_before) is none
 
-  // Once the van has set off, its times stay as they are.
-  expect replan(day, day.service, map_with(37), at("09:00")) == day
+  // A fixed stop can't be put off, and once the van has set off, its times stay as they are.
+  expect replan(day, day.service, map_with(10), at("09:01")) == day
+  expect replan(day, day.service, map_with(11), at("09:01")) is none
+  expect replan(day, day.service, map_with(37), at("09:02")) == day
 }
 
 test "a day's service may change, unless that would break a promise" {
