@@ -325,6 +325,28 @@ test "the drive back to the depot can't be moved into the past, or changed once 
   })
 }
 
+test "once the van is home, that day's rides don't stop a clerk from changing the roads" {
+  with_server(() => {
+    admin = open_village()
+    _ = book(admin, "hill", "clinic", `"arrive_by":"10:00","open_return":{}`)
+    slower = village_roads.replace(":10", ":30").replace(":4", ":30")
+    wait_until("17:59")
+    expect admin.put("/map", slower).text_at("error") == "promise_at_stake"
+
+    wait_until("18:00")
+    driven = stop_list(admin)
+    for roads in [slower, village_roads.replace("hill", "peak")] {
+      expect admin.put("/map", roads).status() == 200
+
+      // The day stays over, even if its last stop has left the map.
+      expect book(admin, "hall", "clinic", `"arrive_by":"20:00"`).text_at("error") == "no_room"
+      expect admin.put("/days/{date}", usual_service.replace("18:00", "21:00")).text_at("error")
+        == "too_late"
+      expect stop_list(admin) == driven
+    }
+  })
+}
+
 test "slower roads are refused until the van sets off on a drive that they'd make late" {
   with_server(() => {
     admin = open_village()
