@@ -1,4 +1,5 @@
 // These tests break each rule in `State.rules` on purpose, since the routes never do.
+import random
 import ./ride { Promise, Trip }
 import ./roads { Road }
 import ./samples { at, day_before, sample_ride, time_at, usual_service, village_map, wheelchair }
@@ -16,6 +17,15 @@ fn day_with(rides: [Ride]) -> Day {
 
 fn anns_ride() -> Ride { sample_ride("ann", "hall", "clinic", at("09:00")) }
 
+fn state_with(day: Day) -> State {
+  var state = State {}
+  state.maps.put(map_key, Frozen.of(village_map()))
+  state.days.put(date, day)
+  state
+}
+
+fn moment_at(minute: Int) -> Moment { date.start_of_day() - 9h + 1m * minute }
+
 // Returns the rule that this edit breaks, if it's made at that time of day when these are booked.
 fn broken_by(
   user: Str,
@@ -24,11 +34,8 @@ fn broken_by(
   time: Str = "07:00",
   rides: List<Ride> = [anns_ride()],
 ) -> Text? {
-  var before = State {}
-  before.maps.put(map_key, Frozen.of(village_map()))
-  before.days.put(date, day_with(rides))
-  now = date.start_of_day() - 9h + 1m * at(time)
-  var after = copy before, tx = saved_state.fake_tx(user, now, role.rank)
+  before = state_with(day_with(rides))
+  var after = copy before, tx = saved_state.fake_tx(user, moment_at(at(time)), role.rank)
   make_edit(edit after)
   saved_state.run_rules(before, after, edit tx)
   tx.broken_rule.map(e => "{e.text()}")
@@ -175,4 +182,33 @@ test "nobody is left without their return, unless they give it up" {
   })
 
   expect rule is none
+}
+
+// A chain of roads through some of the village's places.
+fn any_map(edit rng: random.Rng) -> RoadMap {
+  var places = village_map().places()
+  rng.shuffle(edit places)
+  RoadMap.of(List.filled_by(rng.below(6), i => {
+    Road { from: places[i], to: places[i + 1], minutes: 1 + rng.below(120) }
+  }))
+}
+
+test "a day that's over has no say in the roads, and stays as it was" (seed: Int) {
+  var rng = random.new(seed), day = Day(usual_service())
+  places = village_map().places()
+  for number in 0..rng.below(6) {
+    ride = sample_ride("{number}", places[rng.below(6)], places[rng.below(6)], 900 + rng.below(180))
+    day = planner.add(day, village_map(), day_before, ride) else continue
+  }
+
+  (before, map, now) = (state_with(day), any_map(edit rng), at("18:00") + rng.below(400))
+  var after = copy before, tx = saved_state.fake_tx("cy", moment_at(now), Role.clerk.rank)
+  after.set_map(Frozen.of(map), tx.now)
+  saved_state.run_rules(before, after, edit tx)
+  expect tx.broken_rule is none
+  expect after.map().roads == map.roads and after.days.get(date) == day
+
+  for place in map.places() {
+    expect planner.add(day, map, now, sample_ride("late", place, place, 1380)) is none
+  }
 }
