@@ -46,6 +46,8 @@
   that someone has booked by. The clerk cancels those rides first, and books them again. It's also
   refused if the van, which hasn't yet set off for a fixed stop, could then no longer be there on time.
   Until the day's hours end, it can't move the drive to the depot with under 5 minutes' notice.
+- A day whose hours have ended has no say in the map, and its stops stay as they were. The drive to
+  the depot on its list isn't saved, so it follows the present map, and is left out if it can't.
 - A day can be opened up to 366 days ahead. It can't be changed once it's past or the van has left
   its last stop for the depot, or closed while it has rides.
 - Nobody signs up by themselves. An account can't be closed while it has rides today or later.

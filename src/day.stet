@@ -140,8 +140,11 @@ pub fn Day.stops(self) -> List<Stop> {
   stops
 }
 
+// Whether the day's hours have ended. Its plan is then just a record, and needn't suit the map.
+pub fn Day.is_over(self, now: Int) -> Bool { now >= @service.ends.minute }
+
 // The van waits at its last stop for as long as it can, in case of a late booking. Returns none if
-// it has no stops, or if that day is past and its places have left the map.
+// it has no stops, or if the day is over and no longer suits the map.
 pub fn Day.drive_to_depot(self, map: RoadMap) -> Visit? {
   last = try @trips.max_by(trip => trip.dropoff.at)
   ends = @service.ends.minute

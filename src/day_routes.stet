@@ -47,8 +47,9 @@ fn open(clerk: Staff<Text>, request: Request, date: Date, service: Service) -> R
     day = state.days.get(date) else Day(service)
 
     // Longer hours would have the planner think that the van is still at its last stop.
-    if day.drive_to_depot(state.map()) is some(drive)
-        and is_fixed(drive, clock.minute_on(date, tx.now)) {
+    now = clock.minute_on(date, tx.now)
+    is_going_home = day.drive_to_depot(state.map()) is some(drive) and is_fixed(drive, now)
+    if is_going_home or (day.is_over(now) and not day.trips.is_empty()) {
       fail error.conflict("the van has finished for the day", code: "too_late")
     }
 

@@ -127,8 +127,9 @@ test "a clerk opens and closes days" {
       expect admin.put("/days/{date}", usual_service.replace(good, bad)).status() == 400
     }
 
+    // Today's hours have just ended, so it's tomorrow that needs the depot.
     no_depot = admin.put("/map", village_roads.replace("hall", "office"))
-    expect no_depot.text_at("error") == "promise_at_stake" and no_depot.contains("2027/3/1")
+    expect no_depot.text_at("error") == "promise_at_stake" and no_depot.contains("2027/3/2")
 
     expect admin.delete("/days/{date}").status() == 204
     expect ann.get("/days/{date}").status() == 404

@@ -13,6 +13,7 @@ pub fn add(day: Day, map: RoadMap, now: Int, ride: Ride) -> Day? {
     new.service == day.service and new.rides() == day.rides() + [ride]
   }
 
+  if day.is_over(now) { return none }
   route = Route.of(day, map, now) else panic("a day's places are on the map")
   (pickup, dropoff) = tasks_for(ride, day.trips.size, map) else panic("the places are on the map")
   tasks = try route.best_insertion(map, pickup, dropoff)

@@ -39,7 +39,7 @@ const map_key = "village"
 
 pub fn State.map(self) -> Frozen<RoadMap> { @maps.get(map_key) else Frozen.of(RoadMap.empty()) }
 
-// Today and each later day are timed again for the new roads.
+// Each day that isn't over is timed again for the new roads.
 pub fn State.set_map(edit self, map: Frozen<RoadMap>, now: Moment) {
   claim if succeeds {
     every date: Date { has_same_rides((old @days).row(date), @days.row(date)) }
@@ -47,7 +47,7 @@ pub fn State.set_map(edit self, map: Frozen<RoadMap>, now: Moment) {
 
   @maps.put(map_key, map)
   for (date, day) in @days.all().from(clock.today(now)).to_list() {
-    @replan(date, day, day.service, now)
+    if not day.is_over(clock.minute_on(date, now)) { @replan(date, day, day.service, now) }
   }
 }
 
@@ -89,10 +89,10 @@ pub State is saved_state.Stored {
     })
 
     map_suits_days = has_same_map
-      or days.all()
-        .from(clock.today(tx.now))
-        .to_list()
-        .all(((date, day)) => { day.is_drivable(map, clock.minute_on(date, tx.now)) })
+      or days.all().from(clock.today(tx.now)).to_list().all(((date, day)) => {
+        now = clock.minute_on(date, tx.now)
+        day.is_over(now) or day.is_drivable(map, now)
+      })
 
     tx.guard_rule("the van can drive each stop list", changes_are_drivable and map_suits_days)
 
