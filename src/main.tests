@@ -405,6 +405,22 @@ test "an open-ended errand has a fallback return, until its passenger gives that
 
 const errand = `"arrive_by":"10:00","open_return":{"done_by":"15:00"}`
 
+test "a ride that has ended doesn't keep its passenger from booking another" {
+  with_server(() => {
+    ann = enroll(open_village(), "ann")
+    home = book(ann, "駅", "hill", `"train":"上り 1000","longest_ride_minutes":120`)
+    expect home.text_at("ride.expected_arrival") == "10:26"
+    expect home.text_at("ride.arrive_by") == "12:18"
+
+    // Until she's dropped off, other bookings could still keep her on the van.
+    wait_until("10:00")
+    expect book(ann, "hill", "clinic", `"arrive_by":"11:30"`).text_at("error") == "already_booked"
+    wait_until("10:30")
+    again = book(ann, "hill", "clinic", `"arrive_by":"11:30"`)
+    expect again.status() == 201 and again.text_at("ride.pickup_from") == "10:59"
+  })
+}
+
 test "a resident's list has their bookings from today on, in order and with their returns" {
   with_server(() => {
     admin = open_village()
