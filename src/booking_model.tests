@@ -19,10 +19,12 @@ fn direct_minutes(plan: Plan, wish: Wish) -> Int {
   plan.drive(wish.from, wish.to) + if wish.party.wheelchairs > 0 { 10 } else { 4 }
 }
 
-// What the passenger has been promised in their other bookings.
+// What the passenger has been promised in their other bookings. A ride only keeps them from another
+// until the van gets to its drop-off.
 fn other_promises(plan: Plan, wish: Wish) -> List<Promise> {
   plan.calls
-    .filter(call => call.is_pickup and call.ride.passenger == wish.passenger)
+    .filter(call => not call.is_pickup and call.ride.passenger == wish.passenger)
+    .filter(call => not (call.fixed is some(visit) and visit.at <= plan.now))
     .filter(call => call.ride.booking != wish.booking)
     .map(call => call.ride.promise)
 }
