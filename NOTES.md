@@ -39,7 +39,8 @@
 - A passenger can report being ready from their drop-off until their return's pickup. If nothing is
   found they may ask again, and the service doesn't keep looking by itself. A return that has
   already been moved only moves again to gain more than 15 minutes.
-- A passenger can't have two rides at once, or more than 8 bookings in a day. Their bookings needn't
+- A passenger can't have two rides at once, or more than 8 bookings in a day. Until its drop-off, a
+  ride takes up the time from its window's start to its promised arrival. Their bookings needn't
   join up. An outbound ride isn't moved past another of their rides, but a return may go before,
   between or after them.
 - A change to the map or to a day is refused if a promise couldn't be kept, or if it alters a train

@@ -90,11 +90,13 @@ spec fn Timing.is_met_by(self, ride: Ride, direct_minutes: Int) -> Bool {
   }
 }
 
-// Whether the passenger's other bookings are each over before this ride, or begin after it.
-spec fn is_clear_of(ride: Ride, day: Day) -> Bool {
+// Whether the passenger's other bookings are each over before this ride, or begin after it. Until
+// a ride's drop-off, it may take as long as its promise allows.
+spec fn is_clear_of(ride: Ride, day: Day, now: Int) -> Bool {
   every trip in day.trips {
     if trip.ride.passenger == ride.passenger and trip.ride.booking != ride.booking {
-      trip.ride.promise.arrive_by <= ride.promise.pickup_from
+      (trip.dropoff.at <= now and trip.arrival() <= ride.promise.pickup_from)
+        or trip.ride.promise.arrive_by <= ride.promise.pickup_from
         or ride.promise.arrive_by <= trip.ride.promise.pickup_from
     }
   }
@@ -108,7 +110,8 @@ pub fn book(day: Day, map: RoadMap, now: Int, wish: Wish, timing: Timing) -> Day
       and wish.is_met_by(result.trips[day.trips.size].ride, map)
       and timing.is_met_by(result.trips[day.trips.size].ride, wish.direct_minutes(map))
       and result.trips[day.trips.size].ride.leg is :outbound
-      and is_clear_of(result.trips[day.trips.size].ride, day)
+      and result.trips[day.trips.size].ride.promise.pickup_from >= now + 5
+      and is_clear_of(result.trips[day.trips.size].ride, day, now)
   }
 
   bookings =
@@ -117,9 +120,12 @@ pub fn book(day: Day, map: RoadMap, now: Int, wish: Wish, timing: Timing) -> Day
 
   shortest = wish.shortest_ride(map)
   if wish.longest_ride is some(limit) and limit < shortest { fail Refusal.ride_limit_too_short }
-  search = timing.search(day, wish.party, shortest)
+  var search = timing.search(day, wish.party, shortest)
   if search.closes < now + driver_notice { fail Refusal.too_late }
-  when_free = search.free_around(search.ideal, day, wish, shortest) else fail Refusal.already_booked
+  search.opens = max(search.opens, now + driver_notice)
+
+  others = wish.other_promises(day, now)
+  when_free = search.free_around(search.ideal, others, shortest) else fail Refusal.already_booked
   find_ride(day, map, now, wish, when_free) else fail Refusal.no_room
 }
 
@@ -195,23 +201,33 @@ fn arriving_by(deadline: Int, shortest: Size) -> Search {
   Search { opens: max(ideal - max_shift, 0), closes: ideal, ideal, deadline }
 }
 
-// Narrows the search to the time between the passenger's other bookings that has `minute` in it.
+// The promises of the passenger's other bookings. A ride that has reached its drop-off is left out,
+// since it's over before the driver could have notice of another.
+fn Wish.other_promises(self, day: Day, now: Int) -> List<Promise> {
+  claim every trip in day.trips {
+    if trip.ride.passenger == @passenger and trip.ride.booking != @booking {
+      trip.dropoff.at <= now or result.has(trip.ride.promise)
+    }
+  }
+
+  day.trips
+    .filter(trip => trip.ride.passenger == @passenger and trip.ride.booking != @booking)
+    .filter(trip => now < trip.dropoff.at)
+    .map(trip => trip.ride.promise)
+}
+
+// Narrows the search to the time between the passenger's other rides that has `minute` in it.
 // Returns none if they're on the van then, as when they've booked online and then telephone too.
-fn Search.free_around(self, minute: Int, day: Day, wish: Wish, shortest: Size) -> Search? {
+fn Search.free_around(self, minute: Int, others: [Promise], shortest: Size) -> Search? {
   claim if result is some(narrowed) { narrowed.is_within(self) }
   claim if result is some(narrowed) {
-    every trip in day.trips {
-      if trip.ride.passenger == wish.passenger and trip.ride.booking != wish.booking {
-        trip.ride.promise.arrive_by <= narrowed.opens
-          or narrowed.deadline <= trip.ride.promise.pickup_from
-      }
+    every other in others {
+      other.arrive_by <= narrowed.opens or narrowed.deadline <= other.pickup_from
     }
   }
 
   var search = copy self
-  for trip in day.trips {
-    Ride { booking, passenger, promise, .. } = trip.ride
-    if passenger != wish.passenger or booking == wish.booking { continue }
+  for promise in others {
     if promise.arrive_by <= minute {
       search.opens = max(search.opens, promise.arrive_by)
     } else if promise.pickup_from >= minute + shortest {

@@ -222,7 +222,11 @@ test "a ready passenger isn't left waiting because another ride of theirs ended 
   other = Wish { ..wish_of("ann", "hall", "clinic"), booking: "back from the hall" }
   day = empty_day().with_errand("15:00").book_by(other, "11:00")
   expect day.trips[2].arrival() == at("10:45")
-  expect day.ready_at("10:50").map(new => new.promised()) == "11:00-11:15 by 11:51"
+  expect day.ready_at("10:42").map(new => new.promised()) == "11:00-11:15 by 11:51"
+
+  // From its drop-off, the other ride can no longer run late.
+  expect day.ready_at("10:43").map(new => new.promised()) == "10:48-11:03 by 11:39"
+  expect day.ready_at("10:50").map(new => new.promised()) == "10:55-11:10 by 11:46"
 }
 
 // Ann's errand, with a return of this kind whose window opens at that time.

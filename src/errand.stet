@@ -33,8 +33,8 @@ pub fn book_errand(
   }
 
   claim if succeeds {
-    is_clear_of(result.trips[day.trips.size].ride, day)
-      and is_clear_of(result.trips[day.trips.size + 1].ride, day)
+    is_clear_of(result.trips[day.trips.size].ride, day, now)
+      and is_clear_of(result.trips[day.trips.size + 1].ride, day, now)
   }
 
   with_outbound = book(day, map, now, wish, timing)
@@ -48,28 +48,37 @@ pub fn book_errand(
   closes = deadline - shortest
   opens = done_by else (arrives + shortest_errand)
   search = Search { leg: :fallback, opens, closes, ideal: done_by else closes, deadline }
-  find_return(with_outbound, map, now, back, search) else fail Refusal.no_fallback
+  others = wish.other_promises(day, now)
+  find_return(with_outbound, map, now, back, search, others) else fail Refusal.no_fallback
 }
 
 // A return may go before, between or after the passenger's other bookings, so this tries each
 // stretch in which they're free, nearest to the ideal time first.
-fn find_return(day: Day, map: RoadMap, now: Int, wish: Wish, search: Search) -> Day? {
+fn find_return(
+  day: Day,
+  map: RoadMap,
+  now: Int,
+  wish: Wish,
+  search: Search,
+  others: [Promise],
+) -> Day? {
   claim if result is some(new) {
     adds_a_ride(day, new)
       and wish.is_met_by(new.trips[day.trips.size].ride, map)
       and search.allows(new.trips[day.trips.size].ride)
-      and is_clear_of(new.trips[day.trips.size].ride, day)
+      and every other in others {
+        promise = new.trips[day.trips.size].ride.promise
+        other.arrive_by <= promise.pickup_from or promise.arrive_by <= other.pickup_from
+      }
   }
 
   var starts: List<Int> = [search.opens]
-  for trip in day.trips {
-    Ride { booking, passenger, promise, .. } = trip.ride
-    if passenger != wish.passenger or booking == wish.booking { continue }
+  for promise in others {
     if promise.arrive_by > search.opens { starts.push(promise.arrive_by) }
   }
 
   for start in starts.sorted_by(it => (it - search.ideal).abs()) {
-    when_free = search.free_around(start, day, wish, wish.shortest_ride(map)) else continue
+    when_free = search.free_around(start, others, wish.shortest_ride(map)) else continue
     if find_ride(day, map, now, wish, when_free) is some(new) { return new }
   }
 
@@ -99,7 +108,7 @@ pub fn report_ready(day: Day, map: RoadMap, now: Int, booking: Str) -> Day? {
   }
 
   claim if succeeds and result is some(new) {
-    new.rides().last() is some(earlier) and is_clear_of(earlier, day)
+    new.rides().last() is some(earlier) and is_clear_of(earlier, day, now)
   }
 
   claim if succeeds and result is some(new) { alters_only(booking, day, new) }
@@ -141,5 +150,6 @@ pub fn report_ready(day: Day, map: RoadMap, now: Int, booking: Str) -> Day? {
     deadline: promise.arrive_by,
   }
 
-  find_return(without(day, booking, :only_return), map, now, wish, search)
+  others = wish.other_promises(day, now)
+  find_return(without(day, booking, :only_return), map, now, wish, search, others)
 }
