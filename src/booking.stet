@@ -145,6 +145,15 @@ pub fn cancel(day: Day, map: RoadMap, now: Int, booking: Str, which: Part) -> Da
 
   claim if succeeds { alters_only(booking, day, result) }
 
+  // Nothing is left of a cancelled booking, and giving up a return leaves just the outbound ride.
+  claim if succeeds {
+    every ride in day.rides() {
+      if ride.booking == booking {
+        result.rides().has(ride) == (which is :only_return and ride.leg is :outbound)
+      }
+    }
+  }
+
   if day.trips.any(trip => which.covers(booking, trip.ride) and is_fixed(trip.pickup, now)) {
     fail Refusal.too_late
   }
