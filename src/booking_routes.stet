@@ -264,12 +264,18 @@ data BookingView {
 BookingView is Json { back as "return" }
 
 fn booking_view(date: Date, day: Day, id: Str) -> BookingView {
+  // It shows the booking that was named, with the return that it has now.
+  claim result.id == id
+  claim day.outbound_of(id) is some(out) and result.ride.tells_of(out)
+  claim if day.return_of(id) is some(back) { result.back is some(view) and view.tells_of(back) }
+
   trip = day.outbound_of(id) else panic("the booking is on this day")
   BookingView.of(date, trip, day.return_of(id))
 }
 
 // This isn't given the day, so it can't show anything of the other passengers.
 fn BookingView.of(date: Date, out: Trip, back: Trip?) -> BookingView {
+  proved require if back is some(trip) { trip.ride.booking == out.ride.booking }
   claim (result.id, result.date) == (out.ride.booking, date)
   claim (result.passenger, result.party) == (out.ride.passenger, out.ride.party)
   claim result.ride.tells_of(out)
