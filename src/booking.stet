@@ -80,10 +80,13 @@ spec fn Timing.is_met_by(self, ride: Ride, direct_minutes: Int) -> Bool {
   Promise { pickup_from, pickup_until, arrive_by, .. } = ride.promise
   walk = if ride.party.wheelchairs > 0 { 10 } else { 5 }
   match self {
-    :arrive_by(deadline) => arrive_by <= deadline and pickup_from >= deadline - direct_minutes - 60
+    :arrive_by(deadline) => arrive_by <= deadline
+      and pickup_from >= deadline - direct_minutes - 60
+      and pickup_until <= deadline - direct_minutes
     :by_train(:catches(train)) => ride.connection == :catches(train)
       and arrive_by + walk <= train.departs.minute
       and pickup_from + direct_minutes + walk >= train.departs.minute - 60
+      and pickup_until + direct_minutes + walk <= train.departs.minute
     :by_train(:meets(train)) => ride.connection == :meets(train)
       and pickup_from >= train.arrives.minute + walk
       and pickup_until <= train.arrives.minute + walk + 60
