@@ -111,8 +111,8 @@ pub State is saved_state.Stored {
 
     today = clock.today(tx.now)
     has_depot_notice = keeps_drive_to_depot(
-      before.days.get(today)?.drive_to_depot(before.map()),
-      days.get(today)?.drive_to_depot(map),
+      last_drive(before.days.get(today), before.map()),
+      last_drive(days.get(today), map),
       clock.minute_on(today, tx.now),
     )
 
@@ -214,10 +214,19 @@ fn is_one_way(rides: [Ride], booking: Str) -> Bool {
     and not rides.any(ride => ride.booking == booking and ride.leg is not :outbound)
 }
 
+data LastDrive { visit: Visit, depot: Text }
+
+fn last_drive(stored: Day?, map: RoadMap) -> LastDrive? {
+  day = try stored
+  LastDrive { visit: try day.drive_to_depot(map), depot: day.service.depot }
+}
+
 // The drive is worked out from the map and the hours, so a change to either can move it.
-fn keeps_drive_to_depot(before: Visit?, after: Visit?, now: Int) -> Bool {
+fn keeps_drive_to_depot(before: LastDrive?, after: LastDrive?, now: Int) -> Bool {
   (some(was), some(drive)) = (before, after) else return true
-  was == drive or now >= was.at or not (is_fixed(was, now) or is_fixed(drive, now))
+  was == drive
+    or now >= was.visit.at
+    or not (is_fixed(was.visit, now) or is_fixed(drive.visit, now))
 }
 
 fn fixed_stops(stored: Day?, now: Int) -> List<(Ride, Action, Visit)> {

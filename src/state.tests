@@ -165,6 +165,24 @@ test "the driver has notice of every change" {
   expect broken_by("cy", :clerk, state => state.days.put(date, sudden), "07:56") == rule
 }
 
+// Ann's ride ends at the clinic, which is this far from the depot.
+fn use_depot(edit state: State, depot: Str, minutes: Int) {
+  roads = village_map().roads + [Road { from: "clinic", to: depot, minutes }]
+  state.maps.put(map_key, Frozen.of(RoadMap.of(roads)))
+  day = Day.of(Service { ..usual_service(), depot }, day_with([anns_ride()]).trips)
+  state.days.put(date, day else panic("it's the same van"))
+}
+
+test "the driver has notice of when the van goes back to its depot, and where that is" {
+  rule = "it's too late to change the van's drive back to its depot"
+  for (depot, minutes) in [("hall", 4), ("garage", 5)] {
+    expect broken_by("cy", :clerk, state => use_depot(edit state, depot, minutes), "17:50") is none
+    expect broken_by("cy", :clerk, state => use_depot(edit state, depot, minutes), "17:51") == rule
+  }
+
+  expect broken_by("cy", :clerk, state => use_depot(edit state, "hall", 5), "17:51") is none
+}
+
 test "nobody is left without their return, unless they give it up" {
   rides: List<Ride> = [anns_ride(), anns_fallback()]
   expect broken_by(
