@@ -7,9 +7,23 @@
 - **May a passenger give up a fallback without another ride?** Yes, by cancelling it themselves, as
   when a neighbour drives them home. The service never releases one by itself.
 - **What if the van or a train runs late?** The spec has no reports of delays, so the service takes
-  both to run on time, and tells where the van is from the clock.
+  both to run on time, and tells where the van is from the clock. A drive that has begun keeps its
+  times, even if the map then says that its road is slower.
 - **How much may a resident learn of others' rides?** Never who is riding. But the van is shared, so
   their own times, or a refusal, can show that it's busy then and roughly where.
+- **How hard should the service try before it refuses?** The stops already planned keep their order,
+  and an errand's outbound ride is promised as if it were alone. So a ride can be refused that a
+  reshuffle would fit. And an errand can be refused on an empty van: off the 09:58 train with a limit
+  of 120 minutes, the promised arrival is 12:18, which is too late for a `done_by` of 12:00. Promising
+  an earlier arrival would fit it, and leave less slack for sharing.
+- **May the van or the depot change partway through a day?** A day has one of each. So if the lift
+  breaks at noon, the wheelchair space can't be taken away once a morning ride has used it. And
+  until the van's first stop is fixed, a new depot is taken to be where the van already is. The
+  alternative is to record from when each applies.
+- **May a clerk appoint another clerk?** Yes, and an admin another admin. Nobody can close the account
+  of an equal, so an admin's is for good. The alternative is to open only accounts in a lower role.
+- **Should a name be accepted with a full-width space, as a Japanese keyboard types it?** It gets
+  `bad_name`, as does a kanji with a variation selector. The space could be changed to a plain one.
 
 ## Rules that always hold
 1. Nobody else's booking moves my pickup out of the window that I was promised, or makes me late.
@@ -26,14 +40,12 @@
 - Getting on or off takes 2 minutes, or 5 with a wheelchair. Changing between the van and a train
   takes 5, or 10 with a wheelchair. A wheelchair space can't be used as a seat.
 - Unless the passenger sets a limit, a ride may take 20 minutes more than a direct one.
-- A new ride goes where it adds the least driving. The stops already planned keep their order, so a
-  ride can be refused that a complete reshuffle would fit.
+- A new ride goes where it adds the least driving.
 - A stop is fixed once the clock shows less than 5 minutes until the van sets off for it. A ride
   whose pickup is fixed can't be cancelled.
 - The van waits at each stop, including its last, until the list says to set off.
 - An errand returns to where it began, on the same day. With no `done_by`, its fallback leaves at
-  least 30 minutes for the errand. The outbound ride is placed as if it were alone, and if no return
-  then fits, it isn't booked either.
+  least 30 minutes for the errand. If no return fits, the outbound ride isn't booked either.
 - A return's window opens at most 15 minutes after the first pickup that would fit. A fallback with
   no `done_by` has the last such pickup in its window.
 - A passenger can report being ready from their drop-off until their return's pickup. If nothing is
@@ -47,6 +59,7 @@
   that someone has booked by. The clerk cancels those rides first, and books them again. It's also
   refused if the van, which hasn't yet set off for a fixed stop, could then no longer be there on time.
   Until the day's hours end, it can't move the drive to the depot with under 5 minutes' notice.
+- A station that no ride needs may leave the map. Its trains stay listed, and can't be booked.
 - A day whose hours have ended has no say in the map, and its stops stay as they were. The drive to
   the depot on its list isn't saved, so it follows the present map, and is left out if it can't.
 - A day can be opened up to 366 days ahead. It can't be changed once it's past or the van has left

@@ -79,16 +79,19 @@ All of this is about the plan. NOTES.md has the rules, and what's assumed about 
 
 **Proved of each booking, report and cancellation that goes through:**
 - A booking has the places, party, limit, and deadline or train that its request gave. Its window is
-  at most 15 minutes long, and is within an hour of the ideal time.
+  at most 15 minutes long, is within an hour of the ideal time, and ends in time for a direct ride
+  to make that deadline or catch that train.
 - An errand is only booked together with a fallback for the same party, after they've arrived and no
   sooner than `done_by`. The passenger's own limit holds for it too.
 - A report of being ready only releases a return for one with an earlier window and the same limit,
   which is promised to arrive no later. A second move gains more than 15 minutes.
-- None of those rides overlaps another of the passenger's bookings.
+- None of those rides overlaps another of the passenger's bookings. One of those lasts until its
+  promised arrival, or once it has reached its drop-off, until they're off the van.
 - A cancellation removes just the rides that it names. Neither it nor a report alters another booking.
 
 **Proved of the replies,** up to where they're written as JSON:
-- A passenger is told the same places, times and limit that the plan is held to.
+- A passenger is told the same places, times and limit that the plan is held to. A reply shows the
+  booking that was named, and a return is only shown with its own booking.
 - The driver's list has every pickup and drop-off in order, each with its place, times, party and
   kind of ride, and the load after it. A pickup's `latest` is the end of its window, and a drop-off's
   is the last minute that keeps both the arrival time and the longest ride.
@@ -99,15 +102,17 @@ The proofs take the store's word for its tables. Those last two lists are about 
 the routes call. It's only tested that a route gives them the right caller, booking, clock and map,
 and then saves and sends what they return.
 
-**Checked on every save, and not proved:** the van can drive the stop list within its hours, a stop
-or a drive to the depot that it has set off on doesn't change, only a ride's passenger or a clerk
-changes the ride, and only a clerk changes the roads or a day's service.
+**Checked on every save, and not proved:** the van can make each drive that it has yet to begin,
+within its hours. A stop that it has set off for doesn't change, and nor does its drive to the depot
+while it's on the way. Only a ride's passenger or a clerk changes the ride, and only a clerk changes
+the roads or a day's service.
 
 **Only tested:**
 - That a request is refused, or a ready passenger left waiting, only when no ride fits, and that the
   window is as near the ideal time as NOTES.md says. Random days are judged by a model that tries
   every insertion. Like the planner, it keeps the other stops in order, and an errand's outbound ride
   where it would be alone. It also judges changes to the roads and to a day.
+- That a day which is over doesn't stand in the way of new roads, and can't be reopened if it had rides.
 - Drive times, and the minutes that the check of a plan allows for boarding and for changing trains.
 - Reading requests, writing JSON, the names and the drive to the depot on the driver's list, and who
   may call each route.
