@@ -572,6 +572,105 @@ test "when a report and the giving up of its return come at once, the return is 
   })
 }
 
+const readme_roads = `
+  {"roads":[{"from":"役場","to":"山田家","minutes":10},
+  {"from":"役場","to":"診療所","minutes":5}, {"from":"診療所","to":"駅","minutes":7}]}
+  `
+
+const readme_service = `
+  {"starts":"08:00","ends":"18:00","depot":"役場","van":{"seats":6,"wheelchairs":1},
+  "trains":[{"name":"上り 10:00","station":"駅","arrives":"09:58","departs":"10:00"}]}
+  `
+
+// Opens `date` with README.md's map and day, and returns the admin at 07:00.
+fn open_readme_village() -> TestClient {
+  admin = log_in("admin")
+  expect admin.put("/map", readme_roads).status() == 200
+  expect admin.put("/days/{date}", readme_service).status() == 200
+  wait_until("07:00")
+  admin
+}
+
+fn change_van(clerk: TestClient, van: Str) -> Reply {
+  clerk.put("/days/{date}", readme_service.replace(`{"seats":6,"wheelchairs":1}`, van))
+}
+
+fn book_to_clinic(client: TestClient, arrive_by: Str, rest: Str) -> Reply {
+  book(client, "山田家", "診療所", "\"arrive_by\":\"{arrive_by}\",{rest}")
+}
+
+fn is_conflict(reply: Reply, code: Str) -> Bool {
+  reply.status() == 409 and reply.text_at("error") == code
+}
+
+// The pickup window of a booking's "ride" or its "return".
+fn window_of(booked: Reply, which: Str) -> Text {
+  ["pickup_from", "pickup_until"].map(field => booked.text_at("{which}.{field}")).join("-")
+}
+
+const in_wheelchair = `"party":{"wheelchairs":1}`
+
+test "when the lift breaks, wheelchair rides are refused until the first van is back" {
+  with_server(() => {
+    admin = open_readme_village()
+    expect book_to_clinic(admin, "09:30", in_wheelchair).text_at("ride.expected_arrival") == "09:15"
+    wait_until("09:14")
+    expect is_conflict(change_van(admin, `{"seats":6}`), "promise_at_stake")
+    wait_until("09:15")
+    expect change_van(admin, `{"seats":6}`).status() == 200
+
+    kill()
+    start([])
+    expect admin.get("/days/{date}").json_at("van") == `{"seats":6,"wheelchairs":0}`
+    expect stop_list(admin) == ["08:50 山田家 pickup admin 0+1", "09:10 診療所 dropoff admin 0+0"]
+    wait_until("12:05")
+    expect is_conflict(book_to_clinic(admin, "15:00", in_wheelchair), "no_room")
+
+    wait_until("13:00")
+    expect change_van(admin, `{"seats":6,"wheelchairs":1}`).status() == 200
+    booked = book_to_clinic(admin, "15:00", in_wheelchair)
+    expect booked.status() == 201 and window_of(booked, "ride") == "14:20-14:35"
+  })
+}
+
+test "a held return keeps its room in a change of van, until it's given up" {
+  with_server(() => {
+    admin = open_readme_village()
+    booked = book_to_clinic(admin, "09:30", in_wheelchair + `,"open_return":{"done_by":"15:00"}`)
+    wait_until("12:00")
+    expect is_conflict(change_van(admin, `{"seats":6}`), "promise_at_stake")
+    expect admin.delete("/bookings/{booked.text_at("id")}/return").status() == 204
+    expect change_van(admin, `{"seats":6}`).status() == 200
+  })
+}
+
+test "a smaller van takes over once a large party is off, and later parties have to fit it" {
+  with_server(() => {
+    admin = open_readme_village()
+    expect book_to_clinic(admin, "09:30", `"party":{"seats":4}`).status() == 201
+    wait_until("12:00")
+    expect change_van(admin, `{"seats":3}`).status() == 200
+    wait_until("12:05")
+    expect is_conflict(book_to_clinic(admin, "15:00", `"party":{"seats":4}`), "no_room")
+    expect book_to_clinic(admin, "15:00", `"party":{"seats":3}`).status() == 201
+  })
+}
+
+test "a ride that's over doesn't hold up a change of van, even if its station has left the map" {
+  with_server(() => {
+    admin = open_readme_village()
+    expect book(admin, "駅", "診療所", `"train":"上り 10:00"`).status() == 201
+    wait_until("12:00")
+    expect admin.put("/map", readme_roads.replace("駅", "港")).status() == 200
+    expect change_van(admin, `{"seats":3}`).status() == 200
+
+    // Any other train still needs its station.
+    other = `{"name":"下り 13:00","station":"駅","arrives":"13:00","departs":"13:00"},`
+    added = admin.put("/days/{date}", readme_service.replace("[", "[" + other))
+    expect added.text_at("error") == "unknown_place"
+  })
+}
+
 // This runs many times, with a crash, a power loss or a failing disk at each write in turn.
 test "whatever fails, an errand has one return, and what was confirmed is kept" {
   with_server(() => {
