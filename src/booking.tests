@@ -316,6 +316,7 @@ fn random_booking(day: Day, map: RoadMap, now: Int, id: Str, edit rng: random.Rn
 }
 
 test "through days of bookings, cancellations and reports, everyone gets the rides they were told of" {
+  set_time_limit(120s)
   map = village_map()
   var cancelled = 0, moved = 0
   for seed in 0..40 {

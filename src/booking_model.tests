@@ -10,7 +10,7 @@ import ./roads { RoadMap }
 import ./planner
 import ./route_model { Plan }
 import ./samples { morning_train, random_map, random_service, wheelchair }
-import ./service { Room }
+import ./service { Room, Service }
 
 // The party may be picked up from `opens` to `closes`, and has to be off the van by `deadline`.
 data Need { wish: Wish, opens: Int, closes: Int, deadline: Int, is_later_better: Bool }
@@ -218,6 +218,31 @@ pub fn checked_cancel(day: Day, map: RoadMap, now: Int, id: Str, which: Part) ->
   booking.cancel(day, map, now, id, which)
 }
 
+// Whether everyone who is on the van at that minute, or getting on or off, fits in it.
+fn has_room_at(day: Day, minute: Int, van: Room) -> Bool {
+  var seats = 0, chairs = 0
+  for trip in day.trips {
+    party = trip.ride.party
+    is_off = minute >= trip.dropoff.at + if party.wheelchairs > 0 { 5 } else { 2 }
+    if minute < trip.pickup.at or is_off { continue }
+    (seats, chairs) = (seats + party.seats, chairs + party.wheelchairs)
+  }
+
+  seats <= van.seats and chairs <= van.wheelchairs
+}
+
+fn checked_change_of_van(day: Day, map: RoadMap, now: Int, van: Room) -> Day? {
+  result = planner.replan(day, Service { ..day.service, van }, map, now)
+  rest_of_day = List.filled_by(1440 - now, i => now + i)
+  expect (result is not none) == rest_of_day.all(minute => has_room_at(day, minute, van))
+  if result is some(new) {
+    expect new.service.van == van
+    expect day.stops().all(stop => stop.visit.sets_off >= now + 5 or new.stops().has(stop))
+  }
+
+  result
+}
+
 // Three passengers are few enough that their own rides get in each other's way.
 fn random_request(day: Day, map: RoadMap, now: Int, id: Str, edit rng: random.Rng) -> Day {
   places = map.places()
@@ -244,15 +269,20 @@ fn random_request(day: Day, map: RoadMap, now: Int, id: Str, edit rng: random.Rn
   }
 }
 
-// Plays a morning with a random van, while the roads change, and returns how each step ended.
+// Plays a morning while the roads and the van change, and returns how each step ended.
 fn play_morning(seed: Int) -> List<Text> {
   var rng = random.new(seed), outcomes = List<Text>()
   var map = random_map(edit rng), day = Day(random_service(edit rng)), now = 420
   while now < day.service.ends.minute {
-    now += rng.below(5)
+    // As each minute passes, everyone has room in the van that's running.
+    for _ in 0..rng.below(5) {
+      expect has_room_at(day, now, day.service.van)
+      now += 1
+    }
+
     id: Text = rng.choice(day.rides())?.booking else "nobody's"
     outcome: Text = {
-      match rng.below(12) {
+      match rng.below(13) {
         0..=5 => {
           day = random_request(day, map, now, "{outcomes.size}", edit rng)
           "booked"
@@ -265,6 +295,12 @@ fn play_morning(seed: Int) -> List<Text> {
           roads = random_map(edit rng)
           (day, map) = (planner.replan(day, day.service, roads, now) else continue, roads)
           "new roads"
+        }
+        8 => if checked_change_of_van(day, map, now, random_service(edit rng).van) is some(new) {
+          day = new
+          "new van"
+        } else {
+          "van refused"
         }
         else => if checked_ready(day, map, now, id) is some(new) {
           was_moved = day.return_of(id)?.ride.leg == :earlier_return
@@ -299,5 +335,5 @@ test "the random mornings reach every kind of answer" {
   // A morning is too short for one passenger's ninth booking, which has a test of its own.
   refusals = Refusal.all.filter(it => it != :too_many_bookings).map(it => "{it}")
   answers: List<Text> = ["booked", "cancelled", "new roads", "moved", "moved again", "left waiting"]
-  for answer in answers + refusals { expect counts.has(answer) }
+  for answer in answers + ["new van", "van refused"] + refusals { expect counts.has(answer) }
 }

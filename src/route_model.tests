@@ -6,7 +6,7 @@
 import ./day { Day }
 import ./ride { Ride, Visit }
 import ./roads { RoadMap }
-import ./service { Service }
+import ./service { Room, Service }
 
 // `fixed` has the stop's times if it's too late to change them.
 pub data Call { ride: Ride, is_pickup: Bool, fixed: Visit? = none }
@@ -58,9 +58,12 @@ pub fn Plan.allows(self, order: [Call]) -> Bool {
       at_most.push((stop, pickup + 1, promise.longest_ride - duration))
     }
 
-    seats += if call.is_pickup { ride.party.seats } else { -ride.party.seats }
-    chairs += if call.is_pickup { ride.party.wheelchairs } else { -ride.party.wheelchairs }
-    if seats > van.seats or chairs > van.wheelchairs { return false }
+    // The party needs its room all through the stop. One that's over may have had another van.
+    Room { seats: its_seats, wheelchairs: its_chairs } = ride.party
+    if call.is_pickup { (seats, chairs) = (seats + its_seats, chairs + its_chairs) }
+    is_over = call.fixed is some(visit) and visit.at + duration <= @now
+    if not is_over and (seats > van.seats or chairs > van.wheelchairs) { return false }
+    if not call.is_pickup { (seats, chairs) = (seats - its_seats, chairs - its_chairs) }
     (place, busy) = (call.place(), duration)
   }
 
