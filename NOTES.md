@@ -16,10 +16,8 @@
   reshuffle would fit. And an errand can be refused on an empty van: off the 09:58 train with a limit
   of 120 minutes, the promised arrival is 12:18, which is too late for a `done_by` of 12:00. Promising
   an earlier arrival would fit it, and leave less slack for sharing.
-- **May the van or the depot change partway through a day?** A day has one of each. So if the lift
-  breaks at noon, the wheelchair space can't be taken away once a morning ride has used it. And
-  until the van's first stop is fixed, a new depot is taken to be where the van already is. The
-  alternative is to record from when each applies.
+- **May the depot change partway through a day?** Until the van's first stop is fixed, a new depot
+  is taken to be where the van already is.
 - **May a clerk appoint another clerk?** Yes, and an admin another admin. Nobody can close the account
   of an equal, so an admin's is for good. The alternative is to open only accounts in a lower role.
 - **Should a name be accepted with a full-width space, as a Japanese keyboard types it?** It gets
@@ -29,10 +27,11 @@
 1. Nobody else's booking moves my pickup out of the window that I was promised, or makes me late.
 2. If I booked by a train, I have time to get between the van and that train.
 3. I'm never in the van for longer than my longest allowed ride.
-4. There's a seat or a wheelchair space for everyone on board, between every pair of stops.
+4. At every minute, everyone on board has a seat or a wheelchair space in the van that's running then.
 5. I'm never left without a way home: my fallback return is released only once another is confirmed.
 6. The driver can really drive the stop list, and a stop that the van has set off for doesn't change.
 7. Other residents can't see, change or cancel my rides.
+8. A ride that's over never stands in the way of a change of van.
 
 ## Other rules
 - A pickup window is at most 15 minutes long. It's near the ideal time if there's room. An outbound
@@ -59,7 +58,11 @@
   that someone has booked by. The clerk cancels those rides first, and books them again. It's also
   refused if the van, which hasn't yet set off for a fixed stop, could then no longer be there on time.
   Until the day's hours end, it can't move the drive to the depot with under 5 minutes' notice.
-- A station that no ride needs may leave the map. Its trains stay listed, and can't be booked.
+- A change of van applies from the minute that it's saved, and a day may have several. It's refused as
+  `promise_at_stake` only if someone would then have no room, counting those who are on board or
+  still getting off, and every held return. Finished stops and their loads stay on the list.
+- A station that no ride needs may leave the map. Its trains stay listed, and can't be booked. A
+  change to that day has to leave them out, except for one that a ride was booked by.
 - A day whose hours have ended has no say in the map, and its stops stay as they were. The drive to
   the depot on its list isn't saved, so it follows the present map, and is left out if it can't.
 - A day can be opened up to 366 days ahead. It can't be changed once it's past or the van has left

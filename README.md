@@ -69,7 +69,7 @@ All of this is about the plan. NOTES.md has the rules, and what's assumed about 
 **Checked on every new plan,** with a proof that no plan can get past the check:
 - Each pickup is in its window, each arrival is in time, and no ride is longer than its limit.
 - A ride that's booked by a train is to or from its station, with time to change.
-- At every minute there's a seat or a wheelchair space for everyone on board.
+- At every minute, everyone on board has a seat or a wheelchair space in the van that's running then.
 
 **Proved of what every route saves,** even for a clerk, and checked on every save as well:
 - A change alters the rides and promises of at most one booking, and none if it changes the roads or
@@ -89,6 +89,10 @@ All of this is about the plan. NOTES.md has the rules, and what's assumed about 
   promised arrival, or once it has reached its drop-off, until they're off the van.
 - A cancellation removes just the rides that it names. Neither it nor a report alters another booking.
 
+**Proved of a change of van:** it applies from the minute that it's made, and earlier minutes keep the
+vans that they had, through later bookings too. The check of room only refuses it if someone wouldn't
+fit from that minute on. That nothing else about a finished ride gets in its way is only tested.
+
 **Proved of the replies,** up to where they're written as JSON:
 - A passenger is told the same places, times and limit that the plan is held to. A reply shows the
   booking that was named, and a return is only shown with its own booking.
@@ -98,7 +102,7 @@ All of this is about the plan. NOTES.md has the rules, and what's assumed about 
 - Only its passenger or a clerk can look up or list a booking. Anyone else who asks for it by its id
   gets the same 404 as if it didn't exist.
 
-The proofs take the store's word for its tables. Those last two lists are about the functions that
+The proofs take the store's word for its tables. Those last three parts are about the functions that
 the routes call. It's only tested that a route gives them the right caller, booking, clock and map,
 and then saves and sends what they return.
 

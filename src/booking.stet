@@ -60,7 +60,7 @@ spec fn Wish.is_met_by(self, ride: Ride, map: RoadMap) -> Bool {
 
 // Whether `new` has the same rides as `day`, with the same promises, and then one more.
 spec fn adds_a_ride(day: Day, new: Day) -> Bool {
-  new.service == day.service
+  new.runs_as(day)
     and new.trips.size == day.trips.size + 1
     and every i in 0..day.trips.size { new.trips[i].ride == day.trips[i].ride }
 }
@@ -68,7 +68,7 @@ spec fn adds_a_ride(day: Day, new: Day) -> Bool {
 // Whether every other booking has just the rides and promises that it had. `State.rules` needs this
 // of each change.
 pub spec fn alters_only(booking: Str, day: Day, new: Day) -> Bool {
-  new.service == day.service
+  new.runs_as(day)
     and (every ride in day.rides() { ride.booking == booking or new.rides().has(ride) })
     and (every ride in new.rides() { ride.booking == booking or day.rides().has(ride) })
 }
@@ -167,12 +167,12 @@ pub fn cancel(day: Day, map: RoadMap, now: Int, booking: Str, which: Part) -> Da
 
 // The other trips keep their times, so this has to go through the planner before it's saved.
 fn without(day: Day, booking: Str, which: Part) -> Day {
-  claim result.service == day.service
+  claim result.runs_as(day)
   claim result.rides() == day.rides().filter(ride => not which.covers(booking, ride))
 
   kept = day.trips.filter(trip => not which.covers(booking, trip.ride))
   proof rides_of_filtered(day.trips, ride => not which.covers(booking, ride))
-  Day.of(day.service, kept) else panic("fewer rides need no more room")
+  day.with_trips(kept) else panic("fewer rides need no more room")
 }
 
 proof fn rides_of_filtered(trips: [Trip], keep: fn(Ride) -> Bool) {

@@ -3,15 +3,26 @@ import server/store
 import ./clock { Minute }
 import ./ride { Ride, Trip, Visit, stop_minutes }
 import ./roads { RoadMap }
-import ./service { Service }
+import ./service { Room, Service, Train }
 
-pub type Day { pub readonly service: Service, pub readonly trips: List<Trip> }
-  // The van only fills up at a pickup, so this covers the whole day (see `is_never_overfull`).
+// A van that was in use until another took over, at the start of the minute `until`.
+pub data EarlierVan { van: Room, until: Int }
+
+// The service has the van that's in use now. The earlier ones are in the order that they ran.
+pub type Day {
+  pub readonly service: Service,
+  pub readonly trips: List<Trip>,
+  pub readonly earlier_vans: List<EarlierVan> = [],
+}
+  // Room only runs short at a pickup or a change of van, so these two cover the whole day (see
+  // `is_never_overfull`).
   // allow(slow-guard): a stop takes two minutes, so a day has at most 360 trips.
-  claim every trip in @trips { seats_taken(@trips, trip.pickup.at) <= @service.van.seats }
-  // allow(slow-guard): as above.
   claim every trip in @trips {
-    wheelchairs_taken(@trips, trip.pickup.at) <= @service.van.wheelchairs
+    fit_in(@trips, trip.pickup.at, van_in_use(@earlier_vans, @service.van, trip.pickup.at))
+  }
+  // allow(slow-guard): as above, and there's at most one earlier van for each minute.
+  claim every earlier in @earlier_vans {
+    fit_in(@trips, earlier.until, van_in_use(@earlier_vans, @service.van, earlier.until))
   }
   // A train that someone has booked by stays in the timetable, with the same times.
   // allow(slow-guard): as above, and a request's size limits the timetable.
@@ -34,30 +45,86 @@ spec fn wheelchairs_taken(trips: [Trip], minute: Int) -> Int {
   trips.sum(trip => if needs_room(trip, minute) { trip.ride.party.wheelchairs } else { 0 })
 }
 
-// At every minute of the day, there's a seat or a wheelchair space for everyone on board.
+spec fn fit_in(trips: [Trip], minute: Int, van: Room) -> Bool {
+  seats_taken(trips, minute) <= van.seats and wheelchairs_taken(trips, minute) <= van.wheelchairs
+}
+
+fn van_in_use(earlier_vans: [EarlierVan], latest: Room, minute: Int) -> Room {
+  earlier_vans.first_where(earlier => minute < earlier.until)?.van else latest
+}
+
+pub fn Day.van_at(self, minute: Int) -> Room { van_in_use(@earlier_vans, @service.van, minute) }
+
+// At every minute of the day, everyone on board has a seat or a wheelchair space in the van that's
+// running then.
 pub proof fn is_never_overfull(day: Day, minute: Size) {
-  claim seats_taken(day.trips, minute) <= day.service.van.seats
-  claim wheelchairs_taken(day.trips, minute) <= day.service.van.wheelchairs
+  claim fit_in(day.trips, minute, day.van_at(minute))
 
   if minute > 0 { is_never_overfull(day, minute - 1) }
 }
 
 pub fn Day.new(service: Service) -> Day { Day { service, trips: [] } }
 
-// Returns none if the van would be overfull, or a ride's train isn't in the timetable.
-pub fn Day.of(service: Service, take trips: List<Trip>) -> Day? {
-  claim if result is some(day) { day.service == service and day.trips == trips }
+// Returns none if a van would be overfull, or a ride's train isn't in the timetable.
+fn Day.of(service: Service, take trips: List<Trip>, take earlier_vans: List<EarlierVan>) -> Day? {
+  claim if result is some(day) {
+    day.service == service and day.trips == trips and day.earlier_vans == earlier_vans
+  }
 
-  has_room = trips.all(trip => {
-    load = load_at(trips, trip.pickup.at)
-    load.seats <= service.van.seats and load.wheelchairs <= service.van.wheelchairs
-  })
+  has_room = trips.all(trip => has_room_at(trips, earlier_vans, service.van, trip.pickup.at))
+    and earlier_vans.all(earlier => has_room_at(trips, earlier_vans, service.van, earlier.until))
 
   has_trains = trips.all(trip => {
     trip.ride.connection.map(connection => service.trains.has(connection.train())) else true
   })
 
-  if has_room and has_trains { Day { service, trips } } else { none }
+  if has_room and has_trains { Day { service, trips, earlier_vans } } else { none }
+}
+
+fn has_room_at(trips: [Trip], earlier_vans: [EarlierVan], latest: Room, minute: Int) -> Bool {
+  (load, van) = (load_at(trips, minute), van_in_use(earlier_vans, latest, minute))
+  load.seats <= van.seats and load.wheelchairs <= van.wheelchairs
+}
+
+// The same service and vans with other trips, or none if they don't suit those.
+pub fn Day.with_trips(self, take trips: List<Trip>) -> Day? {
+  claim if result is some(day) { day.trips == trips and day.runs_as(self) }
+
+  Day.of(@service, trips, @earlier_vans)
+}
+
+pub spec fn Day.runs_as(self, other: Day) -> Bool {
+  @service == other.service and @earlier_vans == other.earlier_vans
+}
+
+// Whether the minutes before `now` keep the vans that they had, and the rest have the service's.
+pub spec fn Day.changes_van_at(self, now: Int, was: Day) -> Bool {
+  if @service.van == was.service.van { return @earlier_vans == was.earlier_vans }
+  every minute: Size {
+    @van_at(minute) == if minute < now { was.van_at(minute) } else { @service.van }
+  }
+}
+
+// The same trips under another service, or none if they don't suit it. A new van takes over at the
+// minute `now`.
+pub fn Day.with_service(self, service: Service, now: Int) -> Day? {
+  claim if result is some(day) { day.service == service and day.trips == @trips }
+  claim if result is some(day) { day.changes_van_at(now, self) }
+
+  // What was carried before `now` never stands in the way.
+  claim if result is none and service.trains == @service.trains {
+    any minute: Size { minute >= now and not fit_in(@trips, minute, service.van) }
+  }
+
+  if service.van == @service.van { return Day.of(service, @trips, @earlier_vans) }
+
+  // A van that took over at this minute never ran. One can be later if the clock has been set back.
+  var earlier_vans = @earlier_vans.map(it => EarlierVan { ..it, until: min(it.until, now) })
+  if now > 0 and @earlier_vans.all(it => it.until < now) {
+    earlier_vans.push(EarlierVan { van: @service.van, until: now })
+  }
+
+  Day.of(service, @trips, earlier_vans)
 }
 
 pub data Load { seats: Int, wheelchairs: Int }
@@ -84,6 +151,10 @@ pub fn Day.outbound_of(self, booking: Str) -> Trip? {
 
 pub fn Day.return_of(self, booking: Str) -> Trip? {
   @trips.first_where(trip => trip.ride.booking == booking and trip.ride.leg is not :outbound)
+}
+
+pub fn Day.has_ride_by(self, train: Train) -> Bool {
+  @trips.any(trip => trip.ride.connection is some(connection) and connection.train() == train)
 }
 
 pub type Action = pickup | dropoff

@@ -12,7 +12,7 @@ fn trip_at(pickup: (Minute, Minute), dropoff: (Minute, Minute), party: Room = wa
   ) else panic("these times keep the promise")
 }
 
-fn fits(trips: [Trip]) -> Bool { Day.of(usual_service(), trips) is not none }
+fn fits(trips: [Trip]) -> Bool { Day(usual_service()).with_trips(trips) is not none }
 
 test "seats and wheelchair spaces are counted apart, and are free again after a drop-off" {
   three = trip_at((600, 600), (615, 620), Room { seats: 3 })
@@ -24,8 +24,33 @@ test "seats and wheelchair spaces are counted apart, and are free again after a 
   expect fits([three, trip_at((622, 622), (630, 635))])
 }
 
+fn Day.with_seats(self, seats: Int, now: Int) -> Day? {
+  @with_service(Service { ..@service, van: Room { seats } }, now)
+}
+
+test "each trip has to fit the vans that run while it does, however often they change" {
+  three = trip_at((600, 600), (615, 620), Room { seats: 3 })
+  var day = Day(usual_service()).with_trips([three]) else panic("they fit")
+  expect day.with_seats(2, 599) is none and day.with_seats(2, 621) is none
+  for (seats, now) in [(5, 610), (2, 622), (4, 700), (1, 700), (6, 800)] {
+    day = day.with_seats(seats, now) else panic("nobody is left without room")
+  }
+
+  expect [609, 610, 621, 622, 699, 700, 799, 800].map(minute => day.van_at(minute).seats)
+    == [3, 5, 5, 2, 2, 1, 1, 6]
+  for (pickup, seats, has_room) in [
+    (605, 1, false),
+    (610, 2, true),
+    (680, 2, true),
+    (690, 2, false),
+  ] {
+    other = trip_at((pickup, pickup), (pickup + 2, pickup + 10), Room { seats })
+    expect (day.with_trips([three, other]) is not none) == has_room
+  }
+}
+
 fn can_drive(trips: [Trip], now: Int = day_before) -> Bool {
-  (Day.of(usual_service(), trips) else panic("they fit")).is_drivable(village_map(), now)
+  (Day(usual_service()).with_trips(trips) else panic("they fit")).is_drivable(village_map(), now)
 }
 
 test "a stop list has to leave time for each stop and each drive" {

@@ -43,8 +43,10 @@ fn open(clerk: Staff<Text>, request: Request, date: Date, service: Service) -> R
       code: "same_train",
     )
 
-    state.check_places([service.depot] + service.trains.map(train => train.station))
+    // A finished ride's train has to stay listed, even if its station has since left the map.
     day = state.days.get(date) else Day(service)
+    unbooked = service.trains.filter(train => not day.has_ride_by(train))
+    state.check_places([service.depot] + unbooked.map(train => train.station))
 
     // Longer hours would have the planner think that the van is still at its last stop.
     now = clock.minute_on(date, tx.now)

@@ -1,5 +1,5 @@
 // Fits a ride into a day's route. It keeps the other stops in their order, and moves their times
-// within what was promised. Its answer only counts once `Trip.of` and `Day.of` have accepted it.
+// within what was promised. Its answer only counts once `Trip.of` and `Day` have accepted it.
 import ./day { Action, Day, Load, driver_notice, is_fixed }
 import ./ride { Ride, Trip, Visit, stop_minutes }
 import ./roads { RoadMap }
@@ -9,26 +9,26 @@ import ./service { Service }
 // is a minute of that day, the ride's places have to be on the map, and its promise has to allow
 // for its connection.
 pub fn add(day: Day, map: RoadMap, now: Int, ride: Ride) -> Day? {
-  claim if result is some(new) {
-    new.service == day.service and new.rides() == day.rides() + [ride]
-  }
+  claim if result is some(new) { new.runs_as(day) and new.rides() == day.rides() + [ride] }
 
   if day.is_over(now) { return none }
   route = Route.of(day, map, now) else panic("a day's places are on the map")
   (pickup, dropoff) = tasks_for(ride, day.trips.size, map) else panic("the places are on the map")
   tasks = try route.best_insertion(map, pickup, dropoff)
   visits = route.schedule(map, tasks) else panic("the insertion was timed")
-  checked_plan(day.service, day.rides() + [ride], all_visits(day, tasks, visits))
+  checked_plan(day, day.rides() + [ride], all_visits(day, tasks, visits))
 }
 
 // Times the same stops again, for a new map or a new service. Returns none if some promise can't be
 // kept that way.
 pub fn replan(day: Day, service: Service, map: RoadMap, now: Int) -> Day? {
   claim if result is some(new) { new.service == service and new.rides() == day.rides() }
+  claim if result is some(new) { new.changes_van_at(now, day) }
 
-  route = try Route.of(try Day.of(service, day.trips), map, now)
+  changed = try day.with_service(service, now)
+  route = try Route.of(changed, map, now)
   visits = try route.schedule(map, route.tasks)
-  new = checked_plan(service, day.rides(), all_visits(day, route.tasks, visits))
+  new = checked_plan(changed, day.rides(), all_visits(day, route.tasks, visits))
 
   // The fixed stops weren't timed, but the van may still have to drive to them, and get back.
   if new.is_drivable(map, now) { new } else { none }
@@ -241,8 +241,8 @@ fn all_visits(day: Day, tasks: [Task], visits: [Visit]) -> Map<(Size, Action), V
   all
 }
 
-fn checked_plan(service: Service, rides: [Ride], visits: Map<(Size, Action), Visit>) -> Day {
-  claim result.service == service and result.rides() == rides
+fn checked_plan(day: Day, rides: [Ride], visits: Map<(Size, Action), Visit>) -> Day {
+  claim result.runs_as(day) and result.rides() == rides
 
   var trips = List<Trip>()
   for index, ride in rides {
@@ -250,5 +250,5 @@ fn checked_plan(service: Service, rides: [Ride], visits: Map<(Size, Action), Vis
     trips.push(trip else panic("the planner keeps each promise"))
   }
 
-  Day.of(service, trips) else panic("the planner counts the room")
+  day.with_trips(trips) else panic("the planner counts the room")
 }

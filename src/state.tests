@@ -50,7 +50,7 @@ fn retimed(minute: Int, drive: Int = 5) -> Day {
   pickup = Visit { sets_off: minute, at: minute }
   dropoff = Visit { sets_off: minute + 2, at: minute + 2 + drive }
   trip = Trip.of(anns_ride(), pickup, dropoff) else panic("that keeps the promise")
-  Day.of(usual_service(), [trip]) else panic("that fits")
+  Day(usual_service()).with_trips([trip]) else panic("that fits")
 }
 
 test "only a clerk changes the roads or a day's service" {
@@ -169,7 +169,7 @@ test "the driver has notice of every change" {
 fn use_depot(edit state: State, depot: Str, minutes: Int) {
   roads = village_map().roads + [Road { from: "clinic", to: depot, minutes }]
   state.maps.put(map_key, Frozen.of(RoadMap.of(roads)))
-  day = Day.of(Service { ..usual_service(), depot }, day_with([anns_ride()]).trips)
+  day = Day(Service { ..usual_service(), depot }).with_trips(day_with([anns_ride()]).trips)
   state.days.put(date, day else panic("it's the same van"))
 }
 
