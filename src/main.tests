@@ -671,6 +671,52 @@ test "a ride that's over doesn't hold up a change of van, even if its station ha
   })
 }
 
+fn move_depot_to_station(clerk: TestClient) -> Reply {
+  clerk.put("/days/{date}", readme_service.replace("役場", "駅"))
+}
+
+test "the depot can change until the day's hours start" {
+  with_server(() => {
+    admin = open_readme_village()
+    wait_until("07:59")
+    expect move_depot_to_station(admin).status() == 200
+  })
+}
+
+test "the depot can't change while the van waits there" {
+  with_server(() => {
+    admin = open_readme_village()
+    saved = admin.get("/days/{date}").body
+    for time in ["08:00", "12:00"] {
+      wait_until(time)
+      expect is_conflict(move_depot_to_station(admin), "too_late")
+    }
+
+    // It's the saved hours that count, and not the request's.
+    later_start = readme_service.replace("役場", "駅").replace("08:00", "13:00")
+    expect is_conflict(admin.put("/days/{date}", later_start), "too_late")
+    expect admin.get("/days/{date}").body == saved
+    expect is_conflict(book(admin, "駅", "診療所", `"arrive_by":"12:16"`), "no_room")
+  })
+}
+
+test "the depot can change again once the van's first stop is fixed" {
+  with_server(() => {
+    admin = open_readme_village()
+    expect book(admin, "山田家", "診療所", `"arrive_by":"09:30"`).status() == 201
+    wait_until("08:41")  // The van sets off at 08:46.
+    expect is_conflict(move_depot_to_station(admin), "too_late")
+
+    // It couldn't make that stop from the station.
+    wait_until("08:42")
+    expect is_conflict(move_depot_to_station(admin), "promise_at_stake")
+    wait_until("12:00")
+    expect move_depot_to_station(admin).status() == 200
+    expect admin.get("/days/{date}/stops").json_at("to_depot")
+      == `{"set_off":"17:53","at":"18:00","place":"駅"}`
+  })
+}
+
 // This runs many times, with a crash, a power loss or a failing disk at each write in turn.
 test "whatever fails, an errand has one return, and what was confirmed is kept" {
   with_server(() => {
