@@ -109,6 +109,12 @@ pub State is saved_state.Stored {
 
     tx.guard_rule("the driver has notice of every change", has_notice)
 
+    van_stays_put = days.all_changes(before.days, (date, was, day) => {
+      keeps_starting_place(was, day, clock.minute_on(date, tx.now))
+    })
+
+    tx.guard_rule("a van that's on duty only moves by driving", van_stays_put)
+
     today = clock.today(tx.now)
     has_depot_notice = keeps_drive_to_depot(
       last_drive(before.days.get(today), before.map()),
@@ -212,6 +218,16 @@ fn is_earlier_return(ride: Ride, held: Ride) -> Bool {
 fn is_one_way(rides: [Ride], booking: Str) -> Bool {
   rides.any(ride => ride.booking == booking and ride.leg is :outbound)
     and not rides.any(ride => ride.booking == booking and ride.leg is not :outbound)
+}
+
+// Where the van's next drive that can still be planned would begin.
+fn starting_place(day: Day, now: Int) -> Text {
+  day.stops().last_where(stop => is_fixed(stop.visit, now))?.place else day.service.depot
+}
+
+fn keeps_starting_place(before: Day?, after: Day?, now: Int) -> Bool {
+  (some(was), some(day)) = (before, after) else return true
+  now < was.service.starts.minute or starting_place(was, now) == starting_place(day, now)
 }
 
 data LastDrive { visit: Visit, depot: Text }

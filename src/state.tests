@@ -183,6 +183,18 @@ test "the driver has notice of when the van goes back to its depot, and where th
   expect broken_by("cy", :clerk, state => use_depot(edit state, "hall", 5), "17:51") is none
 }
 
+test "a van that's on duty only moves by driving" {
+  rule = "a van that's on duty only moves by driving"
+  moved = Day(Service { ..usual_service(), depot: "river", starts: time_at("13:00") })
+  for (time, is_on_duty) in [("07:59", false), ("08:00", true), ("12:00", true), ("19:00", true)] {
+    expect broken_by("cy", :clerk, state => state.days.put(date, moved), time, rides: [])
+      == if is_on_duty { some(rule) } else { none }
+  }
+
+  // Once Ann's pickup is fixed, the rest of the day is planned from there.
+  expect broken_by("cy", :clerk, state => use_depot(edit state, "garage", 5), "09:00") is none
+}
+
 test "nobody is left without their return, unless they give it up" {
   rides: List<Ride> = [anns_ride(), anns_fallback()]
   expect broken_by(
