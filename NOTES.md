@@ -16,8 +16,6 @@
   reshuffle would fit. And an errand can be refused on an empty van: off the 09:58 train with a limit
   of 120 minutes, the promised arrival is 12:18, which is too late for a `done_by` of 12:00. Promising
   an earlier arrival would fit it, and leave less slack for sharing.
-- **May the depot change partway through a day?** Until the van's first stop is fixed, a new depot
-  is taken to be where the van already is.
 - **May a clerk appoint another clerk?** Yes, and an admin another admin. Nobody can close the account
   of an equal, so an admin's is for good. The alternative is to open only accounts in a lower role.
 - **Should a name be accepted with a full-width space, as a Japanese keyboard types it?** It gets

@@ -63,6 +63,10 @@ In the reply, `pickup_from`, `pickup_until`, `arrive_by` and `longest_ride_minut
 `expected_pickup` and `expected_arrival` may move within them. A refusal has a code in `error`, such
 as `no_room`, `no_fallback` or `too_late`. Send an `idempotency-key` header to make a retry safe.
 
+A day's depot can't change from the minute that its saved hours start until its first stop is fixed,
+which is under 5 minutes before the van sets off for it. The van is waiting at the old depot then, so
+such a request gets 409 `too_late`, and changes nothing.
+
 ## How we know that it keeps its promises
 All of this is about the plan. NOTES.md has the rules, and what's assumed about the real van.
 
@@ -108,8 +112,9 @@ and then saves and sends what they return.
 
 **Checked on every save, and not proved:** the van can make each drive that it has yet to begin,
 within its hours. A stop that it has set off for doesn't change, and nor does its drive to the depot
-while it's on the way. Only a ride's passenger or a clerk changes the ride, and only a clerk changes
-the roads or a day's service.
+while it's on the way. Once a day's hours have started, a change to it can't put the van somewhere
+that it hasn't driven to. Only a ride's passenger or a clerk changes the ride, and only a clerk
+changes the roads or a day's service.
 
 **Only tested:**
 - That a request is refused, or a ready passenger left waiting, only when no ride fits, and that the

@@ -228,6 +228,11 @@ pub const driver_notice = 5
 // Whether it's too late to change this visit, at the minute `now` of its day.
 pub fn is_fixed(visit: Visit, now: Int) -> Bool { visit.sets_off < now + driver_notice }
 
+// Whether the van's hours have started, and its first drive from the depot can still change.
+pub fn Day.is_waiting_at_depot(self, now: Int) -> Bool {
+  now >= @service.starts.minute and not @trips.any(trip => is_fixed(trip.pickup, now))
+}
+
 // Whether one van can make the stops in turn, and be back at its depot in time. The drives that it
 // has set off on aren't measured, since the map may have changed after they began.
 pub fn Day.is_drivable(self, map: RoadMap, now: Int) -> Bool {

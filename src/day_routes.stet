@@ -43,8 +43,9 @@ fn open(clerk: Staff<Text>, request: Request, date: Date, service: Service) -> R
       code: "same_train",
     )
 
-    // A finished ride's train has to stay listed, even if its station has since left the map.
     day = state.days.get(date) else Day(service)
+
+    // A finished ride's train has to stay listed, even if its station has since left the map.
     unbooked = service.trains.filter(train => not day.has_ride_by(train))
     state.check_places([service.depot] + unbooked.map(train => train.station))
 
@@ -53,6 +54,10 @@ fn open(clerk: Staff<Text>, request: Request, date: Date, service: Service) -> R
     is_going_home = day.drive_to_depot(state.map()) is some(drive) and is_fixed(drive, now)
     if is_going_home or (day.is_over(now) and not day.trips.is_empty()) {
       fail error.conflict("the van has finished for the day", code: "too_late")
+    }
+
+    if service.depot != day.service.depot and day.is_waiting_at_depot(now) {
+      fail error.conflict("the van is already waiting at its depot", code: "too_late")
     }
 
     state.replan(date, day, service, tx.now)
