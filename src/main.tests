@@ -717,6 +717,44 @@ test "the depot can change again once the van's first stop is fixed" {
   })
 }
 
+fn book_off_train(client: TestClient, rest: Str) -> Reply {
+  book(client, "駅", "診療所", `"train":"上り 10:00",` + rest)
+}
+
+test "an errand off a train is promised the usual arrival, however generous its limit" {
+  (limit, open_return, fallback) =
+    each((120, `{"done_by":"12:00"}`, "12:00-12:15"), (600, `{}`, "17:22-17:37"))
+  with_server(() => {
+    options = "\"longest_ride_minutes\":{limit},\"open_return\":{open_return}"
+    booked = book_off_train(open_readme_village(), options)
+    expect booked.status() == 201
+    expect window_of(booked, "ride") == "10:03-10:18" and window_of(booked, "return") == fallback
+    expect booked.text_at("ride.arrive_by") == "10:49"
+    expect booked.int_at("ride.longest_ride_minutes") == limit
+  })
+}
+
+test "a one-way ride off a train may take as long as its own limit allows" {
+  with_server(() => {
+    booked = book_off_train(open_readme_village(), `"longest_ride_minutes":120`)
+    expect booked.text_at("ride.arrive_by") == "12:18"
+  })
+}
+
+test "an errand off a train arrives by done_by, if a direct ride can" {
+  (done_by, window, fallback) =
+    each(("10:45", "10:03-10:18", "10:45-11:00"), ("10:14", "10:03-10:03", "10:14-10:29"))
+  with_server(() => {
+    admin = open_readme_village()
+    errand_until = `"open_return":{"done_by":"10:13"}`
+    expect is_conflict(book_off_train(admin, errand_until), "done_before_arrival")
+
+    booked = book_off_train(admin, errand_until.replace("10:13", done_by))
+    expect booked.status() == 201 and booked.text_at("ride.arrive_by") == done_by
+    expect window_of(booked, "ride") == window and window_of(booked, "return") == fallback
+  })
+}
+
 // This runs many times, with a crash, a power loss or a failing disk at each write in turn.
 test "whatever fails, an errand has one return, and what was confirmed is kept" {
   with_server(() => {
