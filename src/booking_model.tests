@@ -9,7 +9,7 @@ import ./ride { Promise, Ride }
 import ./roads { RoadMap }
 import ./planner
 import ./route_model { Plan }
-import ./samples { morning_train, random_map, random_service, wheelchair }
+import ./samples { morning_train, random_map, random_service, usual_service, wheelchair }
 import ./service { Room, Service }
 
 // The party may be picked up from `opens` to `closes`, and has to be off the van by `deadline`.
@@ -70,8 +70,10 @@ fn Need.judge(self, plan: Plan, promise: Promise) {
   expect not better.fits(plan)
 }
 
+data Errand { done_by: Minute? }
+
 // Fails with the reason why the ride shouldn't be booked.
-fn outbound_need(plan: Plan, wish: Wish, timing: Timing) -> Need {
+fn outbound_need(plan: Plan, wish: Wish, timing: Timing, errand: Errand? = none) -> Need {
   bookings = plan.calls.count(call => {
     call.is_pickup and call.ride.passenger == wish.passenger and call.ride.leg is :outbound
   })
@@ -97,6 +99,18 @@ fn outbound_need(plan: Plan, wish: Wish, timing: Timing) -> Need {
     is_later_better,
   }
 
+  // An errand off a train arrives within the usual limit of its window's end. That's at most 15
+  // minutes after the pickup, and an hour after the ideal time.
+  var is_done_too_soon = false
+  if errand is some(Errand { done_by }) and timing is :by_train(:meets(_)) {
+    usual = direct + 20
+    need.wish.longest_ride = min(wish.longest_ride else usual, 15 + usual)
+    need.deadline = min(need.deadline, ideal + 60 + usual)
+    is_done_too_soon = done_by is some(done) and done < ideal + direct
+    if done_by is some(done) and not is_done_too_soon { need.deadline = min(need.deadline, done) }
+    need.closes = min(need.closes, need.deadline - direct)
+  }
+
   if need.closes < plan.now + 5 { fail Refusal.too_late }
 
   // It stays on the same side of each of the passenger's other rides as its ideal time is.
@@ -110,6 +124,7 @@ fn outbound_need(plan: Plan, wish: Wish, timing: Timing) -> Need {
   }
 
   if not need.fits(plan) { fail Refusal.no_room }
+  if is_done_too_soon { fail Refusal.done_before_arrival }
   need
 }
 
@@ -128,7 +143,25 @@ pub fn checked_book(day: Day, map: RoadMap, now: Int, wish: Wish, timing: Timing
   new
 }
 
-// The outbound ride is placed as if it were alone, and the fallback has to fit around it.
+// Unless it's off a train, an errand's outbound ride is the one that it would get one way.
+fn checked_outbound(
+  day: Day,
+  map: RoadMap,
+  now: Int,
+  wish: Wish,
+  timing: Timing,
+  done_by: Minute?,
+) -> Day {
+  if timing is not :by_train(:meets(_)) { return checked_book(day, map, now, wish, timing) }
+  plan = Plan.of(day, map, now)
+  need = outbound_need(plan, wish, timing, Errand { done_by })
+  expect booking.book_outbound(day, map, now, wish, timing, done_by) succeeds
+  new = booking.book_outbound(day, map, now, wish, timing, done_by)
+  need.judge(plan, last_promise(new))
+  new
+}
+
+// The outbound ride is placed first, and the fallback has to fit around it.
 fn fallback_need(with_outbound: Day, plan: Plan, wish: Wish, done_by: Minute?) -> Need {
   arrives = last_promise(with_outbound).arrive_by
   if done_by is some(done) and done < arrives { fail Refusal.done_before_arrival }
@@ -153,7 +186,7 @@ pub fn checked_errand(
   done_by: Minute?,
 ) -> Day {
   (with_outbound, need) = {
-    alone = checked_book(day, map, now, wish, timing)
+    alone = checked_outbound(day, map, now, wish, timing, done_by)
     (alone, fallback_need(alone, Plan.of(alone, map, now), wish, done_by))
   } catch reason {
     expect booking.book_errand(day, map, now, wish, timing, done_by) fails e and e == reason
@@ -336,4 +369,42 @@ test "the random mornings reach every kind of answer" {
   refusals = Refusal.all.filter(it => it != :too_many_bookings).map(it => "{it}")
   answers: List<Text> = ["booked", "cancelled", "new roads", "moved", "moved again", "left waiting"]
   for answer in answers + ["new van", "van refused"] + refusals { expect counts.has(answer) }
+}
+
+test "an errand off a train is only refused when no ride fits, whatever its limit and done_by" {
+  set_time_limit(120s)
+  var counts = Map<Text, Int>()
+  for seed in 0..300 {
+    var rng = random.new(seed), day = Day(usual_service())
+    map = random_map(edit rng)
+    for number in 0..rng.below(20) {
+      day = random_request(day, map, 570, "{number}", edit rng) catch _ { continue }
+    }
+
+    for _ in 0..8 {
+      wish = Wish {
+        booking: "off the train",
+        passenger: "{rng.below(9)}",
+        from: "station",
+        to: map.places()[rng.below(6)],
+        party: if rng.below(5) == 0 { wheelchair } else { Room { seats: 1 } },
+        longest_ride: if rng.below(4) == 0 { none } else { some(10 + rng.below(150)) },
+      }
+
+      done_by: Minute? = if rng.below(4) == 0 { none } else { some(600 + rng.below(150)) }
+      timing = Timing.by_train(:meets(morning_train()))
+      outcome: Text = {
+        _ = checked_errand(day, map, 570 + rng.below(50), wish, timing, done_by)
+        "booked"
+      } catch refusal {
+        "{refusal}"
+      }
+
+      counts.increment(outcome)
+    }
+  }
+
+  for answer in ["booked", "no_room", "too_late", "already_booked", "done_before_arrival"] {
+    expect counts.has(answer)
+  }
 }

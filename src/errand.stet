@@ -37,9 +37,22 @@ pub fn book_errand(
       and is_clear_of(result.trips[day.trips.size + 1].ride, day, now)
   }
 
-  with_outbound = book(day, map, now, wish, timing)
+  // Off a train, they arrive as soon as the usual limit would have them, and by `done_by`.
+  claim if succeeds and timing is :by_train(:meets(_)) {
+    Promise { pickup_until, arrive_by, .. } = result.trips[day.trips.size].ride.promise
+    direct = wish.direct_minutes(map)
+    pickup_until + direct <= arrive_by <= pickup_until + direct + 20
+      and arrive_by <= (done_by else arrive_by)
+  }
+
+  // They're only told that `done_by` is too soon if no ride could get them there by then.
+  claim if fails :done_before_arrival and timing is :by_train(:meets(train)) {
+    walk = if wish.party.wheelchairs > 0 { 10 } else { 5 }
+    done_by is some(done) and done < train.arrives.minute + walk + wish.direct_minutes(map)
+  }
+
+  with_outbound = book_outbound(day, map, now, wish, timing, done_by)
   arrives = with_outbound.trips[day.trips.size].ride.promise.arrive_by
-  if done_by is some(done) and done < arrives { fail Refusal.done_before_arrival }
 
   back = Wish { ..wish, from: wish.to, to: wish.from }
   shortest = back.shortest_ride(map)
@@ -50,6 +63,21 @@ pub fn book_errand(
   search = Search { leg: :fallback, opens, closes, ideal: done_by else closes, deadline }
   others = wish.other_promises(day, now)
   find_return(with_outbound, map, now, back, search, others) else fail Refusal.no_fallback
+}
+
+// The first half of `book_errand`.
+pub fn book_outbound(
+  day: Day,
+  map: RoadMap,
+  now: Int,
+  wish: Wish,
+  timing: Timing,
+  done_by: Minute?,
+) -> Day {
+  new = book(day, map, now, wish, timing)
+  arrives = new.trips[day.trips.size].ride.promise.arrive_by
+  if done_by is some(done) and done < arrives { fail Refusal.done_before_arrival }
+  new
 }
 
 // A return may go before, between or after the passenger's other bookings, so this tries each
