@@ -13,9 +13,7 @@
   their own times, or a refusal, can show that it's busy then and roughly where.
 - **How hard should the service try before it refuses?** The stops already planned keep their order,
   and an errand's outbound ride is promised as if it were alone. So a ride can be refused that a
-  reshuffle would fit. And an errand can be refused on an empty van: off the 09:58 train with a limit
-  of 120 minutes, the promised arrival is 12:18, which is too late for a `done_by` of 12:00. Promising
-  an earlier arrival would fit it, and leave less slack for sharing.
+  reshuffle would fit.
 - **May a clerk appoint another clerk?** Yes, and an admin another admin. Nobody can close the account
   of an equal, so an admin's is for good. The alternative is to open only accounts in a lower role.
 - **Should a name be accepted with a full-width space, as a Japanese keyboard types it?** It gets
@@ -43,6 +41,10 @@
 - The van waits at each stop, including its last, until the list says to set off.
 - An errand returns to where it began, on the same day. With no `done_by`, its fallback leaves at
   least 30 minutes for the errand. If no return fits, the outbound ride isn't booked either.
+- An errand off a train is promised to arrive no later than the usual ride limit would give, however
+  generous the passenger's own, and no later than `done_by`. Its window ends in time for a direct ride
+  to make that arrival. Their own limit still holds, and is the one shown. It gets
+  `done_before_arrival` only if even a direct ride, straight off the train, would end after `done_by`.
 - A return's window opens at most 15 minutes after the first pickup that would fit. A fallback with
   no `done_by` has the last such pickup in its window.
 - A passenger can report being ready from their drop-off until their return's pickup. If nothing is

@@ -87,6 +87,9 @@ All of this is about the plan. NOTES.md has the rules, and what's assumed about 
   to make that deadline or catch that train.
 - An errand is only booked together with a fallback for the same party, after they've arrived and no
   sooner than `done_by`. The passenger's own limit holds for it too.
+- An errand off a train is promised to arrive by `done_by`, and within the usual ride limit of its
+  window's end. That leaves time for a direct ride. It's only refused as `done_before_arrival` if a
+  direct ride, straight off the train, would end too late.
 - A report of being ready only releases a return for one with an earlier window and the same limit,
   which is promised to arrive no later. A second move gains more than 15 minutes.
 - None of those rides overlaps another of the passenger's bookings. One of those lasts until its
@@ -119,8 +122,8 @@ changes the roads or a day's service.
 **Only tested:**
 - That a request is refused, or a ready passenger left waiting, only when no ride fits, and that the
   window is as near the ideal time as NOTES.md says. Random days are judged by a model that tries
-  every insertion. Like the planner, it keeps the other stops in order, and an errand's outbound ride
-  where it would be alone. It also judges changes to the roads and to a day.
+  every insertion. Like the planner, it keeps the other stops in order, and places an errand's outbound
+  ride before its return. It also judges changes to the roads and to a day.
 - That a day which is over doesn't stand in the way of new roads, and can't be reopened if it had rides.
 - Drive times, and the minutes that the check of a plan allows for boarding and for changing trains.
 - Reading requests, writing JSON, the names and the drive to the depot on the driver's list, and who

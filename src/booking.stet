@@ -117,13 +117,16 @@ pub fn book(day: Day, map: RoadMap, now: Int, wish: Wish, timing: Timing) -> Day
       and is_clear_of(result.trips[day.trips.size].ride, day, now)
   }
 
+  book_within(day, map, now, wish, timing.search(day, wish.party, wish.shortest_ride(map)))
+}
+
+fn book_within(day: Day, map: RoadMap, now: Int, wish: Wish, take search: Search) -> Day {
   bookings =
     day.trips.count(trip => trip.ride.passenger == wish.passenger and trip.ride.leg is :outbound)
   if bookings >= max_bookings_per_passenger { fail Refusal.too_many_bookings }
 
   shortest = wish.shortest_ride(map)
   if wish.longest_ride is some(limit) and limit < shortest { fail Refusal.ride_limit_too_short }
-  var search = timing.search(day, wish.party, shortest)
   if search.closes < now + driver_notice { fail Refusal.too_late }
   search.opens = max(search.opens, now + driver_notice)
 
@@ -190,6 +193,8 @@ data Search {
   deadline: Int,
   connection: Connection? = none,
   leg: Leg = :outbound,
+  // How soon after its window the ride has to arrive, if that's sooner than its own limit says.
+  arrives_within: Size? = none,
 }
 
 fn Timing.search(self, day: Day, party: Room, shortest: Size) -> Search {
@@ -232,6 +237,10 @@ fn Wish.other_promises(self, day: Day, now: Int) -> List<Promise> {
 // Returns none if they're on the van then, as when they've booked online and then telephone too.
 fn Search.free_around(self, minute: Int, others: [Promise], shortest: Size) -> Search? {
   claim if result is some(narrowed) { narrowed.is_within(self) }
+  claim if result is some(narrowed) and @closes + shortest <= @deadline {
+    narrowed.closes + shortest <= narrowed.deadline
+  }
+
   claim if result is some(narrowed) {
     every other in others {
       other.arrive_by <= narrowed.opens or narrowed.deadline <= other.pickup_from
@@ -259,6 +268,7 @@ spec fn Search.is_within(self, wider: Search) -> Bool {
     and @deadline <= wider.deadline
     and @connection == wider.connection
     and @leg == wider.leg
+    and @arrives_within == wider.arrives_within
 }
 
 spec fn Search.allows(self, ride: Ride) -> Bool {
@@ -270,15 +280,24 @@ spec fn Search.allows(self, ride: Ride) -> Bool {
     and promise.arrive_by <= @deadline
 }
 
+// Whether the ride is promised the latest arrival that its window and this search allow.
+spec fn Search.sets_arrival_of(self, promise: Promise) -> Bool {
+  promise.arrive_by
+    == min(promise.pickup_until + (@arrives_within else promise.longest_ride), @deadline)
+}
+
 // The starts of the windows to try, best first. Together they cover the whole search.
 fn Search.window_starts(self) -> List<Int> {
   claim every start in result { @opens <= start <= @closes }
 
   if @opens > @closes { return [] }
+
+  // If a window limits the arrival, a ride may only fit the one that opens at its pickup.
+  step = if @arrives_within is none { window_step } else { 1 }
   var starts = List<Int>(), start = max(@closes - window_length, @opens)
   while start > @opens {
     starts.push(start)
-    start -= window_step
+    start -= step
   }
 
   starts.push(@opens)
@@ -290,6 +309,7 @@ fn find_ride(day: Day, map: RoadMap, now: Int, wish: Wish, search: Search) -> Da
     adds_a_ride(day, new)
       and wish.is_met_by(new.trips[day.trips.size].ride, map)
       and search.allows(new.trips[day.trips.size].ride)
+      and search.sets_arrival_of(new.trips[day.trips.size].ride.promise)
   }
 
   for start in search.window_starts() {
@@ -308,7 +328,7 @@ fn find_ride(day: Day, map: RoadMap, now: Int, wish: Wish, search: Search) -> Da
 fn Wish.ride_from(self, pickup_from: Minute, search: Search, map: RoadMap) -> Ride {
   longest_ride = @longest_ride else (@shortest_ride(map) + usual_detour)
   pickup_until = min(pickup_from + window_length, search.closes)
-  arrive_by = min(pickup_until + longest_ride, search.deadline)
+  arrive_by = min(pickup_until + (search.arrives_within else longest_ride), search.deadline)
   promise = Promise { pickup_from, pickup_until, arrive_by, longest_ride }
   Ride {
     booking: @booking,

@@ -74,7 +74,22 @@ pub fn book_outbound(
   timing: Timing,
   done_by: Minute?,
 ) -> Day {
-  new = book(day, map, now, wish, timing)
+  shortest = wish.shortest_ride(map)
+  var search = timing.search(day, wish.party, shortest)
+
+  // A ride off a train has no deadline of its own, so its arrival could leave no time to go back.
+  if timing is :by_train(:meets(_)) {
+    usual = shortest + usual_detour
+    if wish.longest_ride is some(limit) and limit > usual { search.arrives_within = usual }
+
+    // A `done_by` that no ride could make is refused below.
+    if done_by is some(done) and search.opens + shortest <= done {
+      search.deadline = min(search.deadline, done)
+      search.closes = min(search.closes, done - shortest)
+    }
+  }
+
+  new = book_within(day, map, now, wish, search)
   arrives = new.trips[day.trips.size].ride.promise.arrive_by
   if done_by is some(done) and done < arrives { fail Refusal.done_before_arrival }
   new
