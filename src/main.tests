@@ -76,6 +76,46 @@ test "a clerk opens and closes accounts, but not those of their seniors" {
   })
 }
 
+fn open_account(by: TestClient, name: Str, password: Str = "a long password") -> Reply {
+  by.post("/people", json.object().put("name", name).put("password", password).finish())
+}
+
+fn try_login(name: Str, password: Str = "a long password") -> Reply {
+  anonymous().post("/login", json.object().put("name", name).put("password", password).finish())
+}
+
+test "a name may be typed with a full-width space or a variation selector" {
+  with_server(() => {
+    admin = log_in("admin")
+    opened = open_account(admin, "山田\u{3000}花子")
+    expect opened.status() == 201 and opened.text_at("name") == "山田 花子"
+    for name in ["山田\u{3000}花子", "山田 花子"] {
+      expect try_login(name).text_at("id") == opened.text_at("id")
+    }
+
+    expect is_conflict(open_account(admin, "山田 花子"), "taken")
+    expect open_account(admin, "辻\u{E0100} 一郎").text_at("name") == "辻 一郎"
+    blank = open_account(admin, "\u{3000}")
+    expect blank.status() == 400 and blank.text_at("error") == "bad_name"
+  })
+}
+
+test "a password is left as it was typed" {
+  with_server(() => {
+    password = "a long\u{3000}password\u{FE00}"
+    expect open_account(log_in("admin"), "ann", password).status() == 201
+    expect try_login("ann", password).status() == 200
+    expect try_login("ann", "a long password").status() == 401
+  })
+}
+
+test "the first admin's name may be typed that way too" {
+  name = "辻\u{E0100}\u{3000}一郎"
+  scenarios.run(main, settings: ["ADMIN_NAME={name}", "ADMIN_PASSWORD=a long password"], () => {
+    expect try_login(name).text_at("name") == "辻 一郎"
+  })
+}
+
 test "a resident changes their password, and a clerk resets a forgotten one" {
   with_server(() => {
     admin = log_in("admin")
