@@ -1,5 +1,6 @@
 // These tests run the real server on a simulated network, disk and clock.
 import json
+import random
 import tasks
 import time
 import server/access_test { Customer }
@@ -97,6 +98,36 @@ test "a name may be typed with a full-width space or a variation selector" {
     expect open_account(admin, "辻\u{E0100} 一郎").text_at("name") == "辻 一郎"
     blank = open_account(admin, "\u{3000}")
     expect blank.status() == 400 and blank.text_at("error") == "bad_name"
+  })
+}
+
+// A piece of a name as it's typed, and as it's kept.
+fn random_piece(edit rng: random.Rng) -> (Text, Text) {
+  code = if rng.below(2) == 0 { 0xFE00 + rng.below(16) } else { 0xE0100 + rng.below(240) }
+  selector = Char.of(u32(code)) else panic("that's a character")
+  match rng.below(5) {
+    0 => ("山\u{3000}田", "山 田")
+    1 => ("\u{FE00}辻\u{FE0F}\u{3000}\u{3000}\u{E0100}葛\u{E01EF}", "辻  葛")
+    2 => ("Ａ、ｶ\u{FE10}", "Ａ、ｶ\u{FE10}")  // Other widths stay, as do the next characters up.
+    3 => ("{selector}", "")
+    else => ("辻{selector}", "辻")
+  }
+}
+
+test "however a name is typed, it's kept plain, and either spelling signs in" (seed: Int) {
+  var rng = random.new(seed), typed = "花", kept = "花"
+  for _ in 0..4 {
+    piece = random_piece(edit rng)
+    (typed, kept) = (typed + piece.0, kept + piece.1)
+  }
+
+  with_server(() => {
+    admin = log_in("admin")
+    expect open_account(admin, typed).text_at("name") == kept
+    for name in [typed, kept] {
+      expect try_login(name).text_at("id") == id_of(admin, kept)
+      expect is_conflict(open_account(admin, name), "taken")
+    }
   })
 }
 
