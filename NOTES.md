@@ -16,8 +16,6 @@
   reshuffle would fit.
 - **May a clerk appoint another clerk?** Yes, and an admin another admin. Nobody can close the account
   of an equal, so an admin's is for good. The alternative is to open only accounts in a lower role.
-- **Should a name be accepted with a full-width space, as a Japanese keyboard types it?** It gets
-  `bad_name`, as does a kanji with a variation selector. The space could be changed to a plain one.
 
 ## Rules that always hold
 1. Nobody else's booking moves my pickup out of the window that I was promised, or makes me late.
@@ -68,6 +66,9 @@
 - A day can be opened up to 366 days ahead. It can't be changed once it's past or the van has left
   its last stop for the depot, or closed while it has rides.
 - Nobody signs up by themselves. An account can't be closed while it has rides today or later.
+- When an account is opened, even the first admin's, and when someone signs in, each full-width space
+  in the name is read as a plain one, and variation selectors are left out. The result is the name
+  that's checked, kept and shown. Passwords are left as typed.
 - Everyone who is signed in sees all the places' names. Past days' rides are kept.
 - Roads take 1 to 120 minutes, the same each way, and connect every place. A map has at most 500
   places and 2,000 roads, and a van at most 50 seats and 50 wheelchair spaces.

@@ -126,8 +126,8 @@ changes the roads or a day's service.
   ride before its return. It also judges changes to the roads and to a day.
 - That a day which is over doesn't stand in the way of new roads, and can't be reopened if it had rides.
 - Drive times, and the minutes that the check of a plan allows for boarding and for changing trains.
-- Reading requests, writing JSON, the names and the drive to the depot on the driver's list, and who
-  may call each route.
+- Reading requests and typed names, writing JSON, the names and the drive to the depot on the driver's
+  list, and who may call each route.
 - That no reply shows a resident who else is riding, and that only the van's times and room show
   that anyone is.
 - That what's confirmed survives crashes, power cuts and requests made at the same time.

@@ -1,6 +1,7 @@
 // The accounts of residents and staff. A clerk opens each one, so that only villagers can book.
 import error
 import json { Json }
+import system { Setting }
 import server/account { Password }
 import server/http { Anyone, Created, NoLimit, Reply, Request, Response, SignedIn, Staff }
 import server/members { Member }
@@ -29,11 +30,48 @@ fn person(member: Member) -> Person {
   Person { id: member.id, name: member.name, role: Role.of_rank(member.role) }
 }
 
+// A Japanese keyboard types a full-width space, and may follow a kanji with a variation selector.
+fn plain_name(typed: Str) -> Text {
+  var name = ""
+  for char in typed.chars {
+    match char {
+      '\u{3000}' => name.push(' ')
+      '\u{FE00}'..='\u{FE0F}' | '\u{E0100}'..='\u{E01EF}' => {}
+      else => name.push_char(char)
+    }
+  }
+
+  name
+}
+
+// server/members reads the first admin's name from the environment itself, so it's given this one,
+// which differs only in that name.
+type PlainAdminName { admin_name: Setting? }
+
+PlainAdminName is Env {
+  fn get(self, name: Literal) -> Setting? {
+    if name == "ADMIN_NAME" { @admin_name } else { Env.get(name) }
+  }
+
+  fn get_hidden(self, name: Literal) -> system.HiddenSetting? { Env.get_hidden(name) }
+  fn get_any(self, name: Str) -> Setting? { Env.get_any(name) }
+  fn args(self) -> List<Setting> { Env.args() }
+  fn names(self) -> List<Text> { Env.names() }
+}
+
+pub fn add_first_admin() {
+  // `any_setting` is safe here, since the text is still the operator's own.
+  admin_name = Env.get("ADMIN_NAME").map(typed => system.any_setting(plain_name(typed)))
+  with Env = PlainAdminName { admin_name } {
+    members.add_admin_from_env("ADMIN_NAME", "ADMIN_PASSWORD", database, role: Role.admin.rank)
+  }
+}
+
 // server/members limits the attempts itself.
 fn log_in(_: Anyone<NoLimit>, request: Request) -> Response {
-  members.log_in(request, members.login_in(request, "name"), database, (_, member) => {
-    http.json_of(200, person(member))
-  })
+  var login = members.login_in(request, "name")
+  login.name = plain_name(login.name)
+  members.log_in(request, login, database, (_, member) => http.json_of(200, person(member)))
 }
 
 fn log_out(caller: SignedIn<Text>, request: Request) -> Response {
@@ -70,7 +108,7 @@ fn add(clerk: Staff<Text>, request: Request, new: NewPerson) -> Response {
   }
 
   database.write(request, clerk, (_, tx) => {
-    member = members.add_account(edit tx, new.name, password, database)
+    member = members.add_account(edit tx, plain_name(new.name), password, database)
     members.set_role(edit tx, member.id, new.role.rank, members.as_staff(clerk), database)
     Created(Person { id: member.id, name: member.name, role: new.role }).respond()
   })
