@@ -77,6 +77,20 @@ test "a clerk opens and closes accounts, but not those of their seniors" {
   })
 }
 
+test "staff can't appoint an equal" {
+  with_server(() => {
+    admin = log_in("admin")
+    clerk = enroll(admin, "clerk", "clerk")
+    people = admin.get("/people").body
+    for (caller, role) in [(clerk, "clerk"), (admin, "admin")] {
+      refused = caller.post("/people", json.object().put("name", "new").put("role", role).finish())
+      expect refused.status() == 403 and refused.text_at("error") == "outranked"
+    }
+
+    expect admin.get("/people").body == people
+  })
+}
+
 fn open_account(by: TestClient, name: Str, password: Str = "a long password") -> Reply {
   by.post("/people", json.object().put("name", name).put("password", password).finish())
 }
