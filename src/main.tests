@@ -91,6 +91,28 @@ test "staff can't appoint an equal" {
   })
 }
 
+test "an account is opened just when staff ask for a role below their own" {
+  with_server(() => {
+    (admin, roles) = (log_in("admin"), ["resident", "driver", "clerk", "admin"])
+    for rank, own in roles {
+      caller = if own == "admin" { admin } else { enroll(admin, own, own) }
+      for asked_rank, role in roles {
+        name = "{role} by {own}"
+        reply = caller.post("/people", json.object().put("name", name).put("role", role).finish())
+        is_allowed = rank >= 2 and asked_rank < rank
+        expect reply.status() == if is_allowed { 201 } else { 403 }
+        expect admin.get("/people").contains(name) == is_allowed
+        if is_allowed {
+          expect reply.text_at("role") == role
+          expect caller.delete("/people/{reply.text_at("id")}").status() == 204
+        } else if rank >= 2 {
+          expect reply.text_at("error") == "outranked"
+        }
+      }
+    }
+  })
+}
+
 fn open_account(by: TestClient, name: Str, password: Str = "a long password") -> Reply {
   by.post("/people", json.object().put("name", name).put("password", password).finish())
 }

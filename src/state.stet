@@ -77,6 +77,9 @@ pub State is saved_state.Stored {
     State { maps, days, returns_given_up } = after
     is_clerk = tx.role >= Role.clerk.rank
 
+    only_lower_roles = tx.members.new_roles().all(new => new.role < tx.role)
+    tx.guard_rule("nobody gives a role as high as their own", only_lower_roles)
+
     has_same_map = maps.all_changes(before.maps, (_, _, _) => false)
     tx.guard_rule("only a clerk changes the roads", is_clerk or has_same_map)
 
