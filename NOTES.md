@@ -14,8 +14,6 @@
 - **How hard should the service try before it refuses?** The stops already planned keep their order,
   and an errand's outbound ride is promised as if it were alone. So a ride can be refused that a
   reshuffle would fit.
-- **May a clerk appoint another clerk?** Yes, and an admin another admin. Nobody can close the account
-  of an equal, so an admin's is for good. The alternative is to open only accounts in a lower role.
 
 ## Rules that always hold
 1. Nobody else's booking moves my pickup out of the window that I was promised, or makes me late.
@@ -26,6 +24,7 @@
 6. The driver can really drive the stop list, and a stop that the van has set off for doesn't change.
 7. Other residents can't see, change or cancel my rides.
 8. A ride that's over never stands in the way of a change of van.
+9. Nobody can open an account as powerful as their own.
 
 ## Other rules
 - A pickup window is at most 15 minutes long. It's near the ideal time if there's room. An outbound

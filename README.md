@@ -47,7 +47,7 @@ The roles are `resident`, `driver`, `clerk` and `admin`, and each may do all tha
 | `GET /days/:date/stops` | driver | The stop list as it is now: when to set off, where, whom for, and the load |
 | `PUT /map` | clerk | Replaces the roads. The van takes the quickest route over them |
 | `PUT /days/:date`, `DELETE /days/:date` | clerk | Opens, changes or closes a day |
-| `GET /people`, `POST /people` | clerk | Lists accounts, or opens one with `name` and an optional `role` and `password` |
+| `GET /people`, `POST /people` | clerk | Lists accounts, or opens one with `name` and an optional `role` and `password`. A role that isn't below the caller's gets 403 `outranked` |
 | `PUT /people/:id/password`, `DELETE /people/:id` | clerk | Resets the password of someone in a lower role, or closes their account |
 | `GET /healthz` | anyone | Says that the server is up |
 
@@ -117,7 +117,7 @@ and then saves and sends what they return.
 within its hours. A stop that it has set off for doesn't change, and nor does its drive to the depot
 while it's on the way. Once a day's hours have started, a change to it can't put the van somewhere
 that it hasn't driven to. Only a ride's passenger or a clerk changes the ride, and only a clerk
-changes the roads or a day's service.
+changes the roads or a day's service. Nobody gives an account a role as high as their own.
 
 **Only tested:**
 - That a request is refused, or a ready passenger left waiting, only when no ride fits, and that the

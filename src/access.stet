@@ -2,7 +2,7 @@
 import error
 import json { Json }
 import time { Date }
-import server/http { SignedIn }
+import server/http { SignedIn, Staff }
 import server/saved_state { Tx }
 import server/verbs
 import ./day { Day }
@@ -44,6 +44,13 @@ pub fn Viewer.passenger(self, named: Text?) -> Text {
   }
 
   passenger
+}
+
+// Nobody can close the account of an equal, so nobody may open one.
+pub fn check_may_appoint(caller: Staff<Text>, role: Role) {
+  if role.rank >= caller.role {
+    fail error.forbidden("an account's role has to be below your own", code: "outranked")
+  }
 }
 
 // Someone else's booking gets 404, as if it didn't exist.

@@ -101,6 +101,7 @@ fn list(_: Staff<Text>) -> People {
 data NewPerson is Json { name: Text, role: Role = :resident, password: Text? }
 
 fn add(clerk: Staff<Text>, request: Request, new: NewPerson) -> Response {
+  access.check_may_appoint(clerk, new.role)
   password = if new.password is some(text) {
     members.hash_password(text, database)
   } else {
