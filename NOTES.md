@@ -1,26 +1,19 @@
 # Notes
 
 ## Open questions
-- **What confirms the ride that replaces a fallback?** The service does, by booking it: the earlier
-  ride is promised and the fallback is released in one saved change. The passenger has just said
-  that they're ready, so they aren't asked a second time.
-- **May a passenger give up a fallback without another ride?** Yes, by cancelling it themselves, as
-  when a neighbour drives them home. The service never releases one by itself.
-- **What if the van or a train runs late?** The spec has no reports of delays, so the service takes
-  both to run on time, and tells where the van is from the clock. A drive that has begun keeps its
-  times, even if the map then says that its road is slower.
-- **How much may a resident learn of others' rides?** Never who is riding. But the van is shared, so
-  their own times, or a refusal, can show that it's busy then and roughly where.
-- **How hard should the service try before it refuses?** The stops already planned keep their order,
-  and an errand's outbound ride is promised as if it were alone. So a ride can be refused that a
-  reshuffle would fit.
+- **Should the limit on a new depot survive other changes to the day?** It goes by the saved day. So a
+  clerk can still move the depot at noon, by first putting the start of the hours later, or by closing
+  a day with no rides and opening it again. The van is then taken to be at the new depot.
+- **May the van change once it has finished for the day?** No. As with any change to that day, it's
+  `too_late` once the drive to the depot is fixed. No ride can be booked by then.
 
 ## Rules that always hold
 1. Nobody else's booking moves my pickup out of the window that I was promised, or makes me late.
 2. If I booked by a train, I have time to get between the van and that train.
 3. I'm never in the van for longer than my longest allowed ride.
 4. At every minute, everyone on board has a seat or a wheelchair space in the van that's running then.
-5. I'm never left without a way home: my fallback return is released only once another is confirmed.
+5. I'm never left without a way home: my fallback return is released only once another is confirmed,
+   or I give it up.
 6. The driver can really drive the stop list, and a stop that the van has set off for doesn't change.
 7. Other residents can't see, change or cancel my rides.
 8. A ride that's over never stands in the way of a change of van.
@@ -32,7 +25,10 @@
 - Getting on or off takes 2 minutes, or 5 with a wheelchair. Changing between the van and a train
   takes 5, or 10 with a wheelchair. A wheelchair space can't be used as a seat.
 - Unless the passenger sets a limit, a ride may take 20 minutes more than a direct one.
-- A new ride goes where it adds the least driving.
+- Planned stops keep their order, and a new ride goes where it adds the least driving. An errand's
+  outbound ride is placed before its return. So a ride can be refused that a reshuffle would fit.
+- The van and the trains are taken to run on time, so the clock says where the van is. A drive that
+  has begun keeps its times, even if the map then says that its road is slower.
 - A stop is fixed once the clock shows less than 5 minutes until the van sets off for it. A ride
   whose pickup is fixed can't be cancelled.
 - The van waits at each stop, including its last, until the list says to set off.
@@ -47,6 +43,9 @@
 - A passenger can report being ready from their drop-off until their return's pickup. If nothing is
   found they may ask again, and the service doesn't keep looking by itself. A return that has
   already been moved only moves again to gain more than 15 minutes.
+- The service's booking confirms an earlier return: it's promised and the fallback is released in one
+  saved change, and the passenger isn't asked again.
+- A passenger may give up a fallback without another ride. The service never gives one up for them.
 - A passenger can't have two rides at once, or more than 8 bookings in a day. Until its drop-off, a
   ride takes up the time from its window's start to its promised arrival. Their bookings needn't
   join up. An outbound ride isn't moved past another of their rides, but a return may go before,
@@ -68,6 +67,7 @@
 - When an account is opened, even the first admin's, and when someone signs in, each full-width space
   in the name is read as a plain one, and variation selectors are left out. The result is the name
   that's checked, kept and shown. Passwords are left as typed.
+- A resident may learn that the van is busy, from their own times or a refusal, but never who is riding.
 - Everyone who is signed in sees all the places' names. Past days' rides are kept.
 - Roads take 1 to 120 minutes, the same each way, and connect every place. A map has at most 500
   places and 2,000 roads, and a van at most 50 seats and 50 wheelchair spaces.
