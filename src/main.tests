@@ -778,6 +778,22 @@ test "a ride that's over doesn't hold up a change of van, even if its station ha
   })
 }
 
+test "when a wheelchair ride and a van with no lift are asked for at once, only one goes through" {
+  with_server(() => {
+    admin = open_readme_village()
+    set_clock("12:00")
+    statuses = simulate(only: [], () => tasks.map_index(2, i => match i {
+      0 => book_to_clinic(admin, "15:00", in_wheelchair).status()
+      else => change_van(admin, `{"seats":6}`).status()
+    }))
+
+    is_booked = statuses == [201, 409]
+    expect is_booked or statuses == [409, 200]
+    expect admin.get("/days/{date}").int_at("van.wheelchairs") == if is_booked { 1 } else { 0 }
+    expect stop_list(admin).size == if is_booked { 2 } else { 0 }
+  })
+}
+
 fn move_depot_to_station(clerk: TestClient) -> Reply {
   clerk.put("/days/{date}", readme_service.replace("役場", "駅"))
 }
