@@ -115,9 +115,9 @@ and then saves and sends what they return.
 
 **Checked on every save, and not proved:** the van can make each drive that it has yet to begin,
 within its hours. A stop that it has set off for doesn't change, and nor does its drive to the depot
-while it's on the way. Once a day's hours have started, a change to it can't put the van somewhere
-that it hasn't driven to. Only a ride's passenger or a clerk changes the ride, and only a clerk
-changes the roads or a day's service. Nobody gives an account a role as high as their own.
+while it's on the way. Once a day's saved hours have started, no one change to it moves the place from
+which the van's next drive is planned. Only a ride's passenger or a clerk changes the ride, and only a
+clerk changes the roads or a day's service. Nobody gives an account a role as high as their own.
 
 **Only tested:**
 - That a request is refused, or a ready passenger left waiting, only when no ride fits, and that the
