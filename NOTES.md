@@ -1,11 +1,11 @@
 # Notes
 
 ## Open questions
-- **Should the limit on a new depot survive other changes to the day?** It goes by the saved day. So a
-  clerk can still move the depot at noon, by first putting the start of the hours later, or by closing
-  a day with no rides and opening it again. The van is then taken to be at the new depot.
-- **May the van change once it has finished for the day?** No. As with any change to that day, it's
-  `too_late` once the drive to the depot is fixed. No ride can be booked by then.
+- **Should a report that moves nothing hold the train that it names?** It doesn't, since only a train
+  that a return shows is held. If a clerk then makes that train later, the passenger has to report
+  again, or the van may come before she's in.
+- **May a passenger come back on the very train that she catches?** Only if it arrives and departs in
+  the same minute, since it then isn't in *before* it has left. It's `done_before_arrival` otherwise.
 
 ## Rules that always hold
 1. Nobody else's booking moves my pickup out of the window that I was promised, or makes me late.
@@ -18,6 +18,10 @@
 7. Other residents can't see, change or cancel my rides.
 8. A ride that's over never stands in the way of a change of van.
 9. Nobody can open an account as powerful as their own.
+10. Once my report is accepted, the van never comes for me before the time that I gave, unless I
+    report again.
+11. My return only moves later when I, or a clerk for me, say that I'll be late.
+12. A report never leaves me without a return, or breaks anyone else's promise.
 
 ## Other rules
 - A pickup window is at most 15 minutes long. It's near the ideal time if there's room. An outbound
@@ -32,19 +36,29 @@
 - A stop is fixed once the clock shows less than 5 minutes until the van sets off for it. A ride
   whose pickup is fixed can't be cancelled.
 - The van waits at each stop, including its last, until the list says to set off.
-- An errand returns to where it began, on the same day. With no `done_by`, its fallback leaves at
-  least 30 minutes for the errand. If no return fits, the outbound ride isn't booked either.
+- An errand returns to where it began, on the same day. With no `done_by` or train, its fallback
+  leaves at least 30 minutes for the errand. If no return fits, the outbound ride isn't booked either.
+- A train's ready time is its arrival plus the party's time to change. Naming the last train that they
+  might come back on works as a `done_by` of that time. It's also `done_before_arrival` if that train
+  is in before the one that they catch has left, unless the outbound ride is itself refused.
 - An errand off a train is promised to arrive no later than the usual ride limit would give, however
   generous the passenger's own, and no later than `done_by`. Its window ends in time for a direct ride
   to make that arrival. Their own limit still holds, and is the one shown. It gets
   `done_before_arrival` only if even a direct ride, straight off the train, would end after `done_by`.
 - A return's window opens at most 15 minutes after the first pickup that would fit. A fallback with
   no `done_by` has the last such pickup in its window.
-- A passenger can report being ready from their drop-off until their return's pickup. If nothing is
-  found they may ask again, and the service doesn't keep looking by itself. A return that has
-  already been moved only moves again to gain more than 15 minutes.
-- The service's booking confirms an earlier return: it's promised and the fallback is released in one
-  saved change, and the passenger isn't asked again.
+- A passenger can report from their drop-off until their return's pickup. If nothing is found they
+  may ask again, and the service doesn't keep looking by itself. A report's 400 for its train, or for
+  giving both fields, comes after a 404 and before any 409.
+- A report's ready time that's still ahead moves nothing if the pickup is fixed, and is `too_late` if
+  that pickup is before it. If the window opens at or after it, an earlier return is looked for from
+  that time on. Otherwise they get the return that a fallback with that `done_by` would, or `no_room`.
+- A return may move again and again. Once it has moved either way, it only moves earlier to gain more
+  than 15 minutes. Moving later needs no gain.
+- A new return shows the train that its report named, even one whose ready time has come, or else none.
+  A report may name any train at that station, even one that's in before the one they were to catch.
+- The service's booking confirms a new return: it's promised and the old one is released in one saved
+  change, and the passenger isn't asked again.
 - A passenger may give up a fallback without another ride. The service never gives one up for them.
 - A passenger can't have two rides at once, or more than 8 bookings in a day. Until its drop-off, a
   ride takes up the time from its window's start to its promised arrival. Their bookings needn't
@@ -54,6 +68,11 @@
   that someone has booked by. The clerk cancels those rides first, and books them again. It's also
   refused if the van, which hasn't yet set off for a fixed stop, could then no longer be there on time.
   Until the day's hours end, it can't move the drive to the depot with under 5 minutes' notice.
+- A train that a return shows counts as booked by, until that return is swapped or given up.
+- The limit on a new depot goes by the saved day. A clerk who moves the depot in two steps, by first
+  putting the start later or by closing an empty day and opening it again, is taken at their word.
+- A van that has finished for the day can't be changed: it's `too_late` once its drive to the depot
+  is fixed.
 - A change of van applies from the minute that it's saved, and a day may have several. It's refused as
   `promise_at_stake` only if someone would then have no room, counting those who are on board or
   still getting off, and every held return. Finished stops and their loads stay on the list.
