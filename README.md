@@ -44,7 +44,7 @@ The roles are `resident`, `driver`, `clerk` and `admin`, and each may do all tha
 | `POST /bookings/:id/ready` | resident | Looks for an earlier return. Replies with `found_earlier` and the `booking` |
 | `DELETE /bookings/:id` | resident | Cancels a whole booking |
 | `DELETE /bookings/:id/return` | resident | Gives up just the return |
-| `GET /days/:date/stops` | driver | The stop list as it is now: when to set off, where, whom for, and the load |
+| `GET /days/:date/stops` | driver | The stop list as it is now: when to set off, where, whom for, and the load. A pickup off a train, or a drop-off for one, has its name in `train` |
 | `PUT /map` | clerk | Replaces the roads. The van takes the quickest route over them |
 | `PUT /days/:date`, `DELETE /days/:date` | clerk | Opens, changes or closes a day |
 | `GET /people`, `POST /people` | clerk | Lists accounts, or opens one with `name` and an optional `role` and `password`. A role that isn't below the caller's gets 403 `outranked` |

@@ -8,7 +8,7 @@ import server/verbs { Verbs }
 import ./access { Driver }
 import ./clock { ClockTime }
 import ./day { Action, Day, Load, Stop, is_fixed }
-import ./ride { Leg, Trip }
+import ./ride { Leg, Ride, Trip }
 import ./service { Room }
 import ./state { database }
 
@@ -28,6 +28,7 @@ data StopView {
   kind: Leg,
   name: Text?,  // none if the account has since been closed
   party: Room,
+  train: Text?,  // the one that a pickup is off, or that a drop-off is for
   on_board: Load,
   is_fixed: Bool,
 }
@@ -60,7 +61,14 @@ spec fn StopView.shows(self, stop: Stop, trip: Trip, now: Int) -> Bool {
     :dropoff => may_drop_off(trip, @latest.minute) and not may_drop_off(trip, @latest.minute + 1)
   }
 
+  has_train = match trip.ride.connection {
+    some(:meets(train)) if stop.action is :pickup => @train == train.name
+    some(:catches(train)) if stop.action is :dropoff => @train == train.name
+    else => @train is none
+  }
+
   has_deadline
+    and has_train
     and (@place, @action) == (stop.place, stop.action)
     and (@set_off.minute, @at.minute) == (stop.visit.sets_off, stop.visit.at)
     and (@booking, @kind, @party) == (trip.ride.booking, trip.ride.leg, trip.ride.party)
@@ -71,8 +79,15 @@ spec fn StopView.adds(self, count: Int) -> Int {
   if @action is :pickup { count } else { -count }
 }
 
+fn train_at(action: Action, ride: Ride) -> Text? {
+  match (action, try ride.connection) {
+    (:pickup, :meets(train)) | (:dropoff, :catches(train)) => train.name
+    else => none
+  }
+}
+
 fn stop_views(day: Day, people: Members, now: Int) -> List<StopView> {
-  // Each line has its stop's times, place, party and kind of ride, and the true deadline.
+  // Each line has its stop's times, place, party, train and kind of ride, and the true deadline.
   claim result.size == day.stops().size
   claim every i, stop in day.stops() { result[i].shows(stop, day.trips[stop.trip], now) }
 
@@ -102,6 +117,7 @@ fn stop_views(day: Day, people: Members, now: Int) -> List<StopView> {
       kind: trip.ride.leg,
       name: people.get(trip.ride.passenger)?.name,
       party: trip.ride.party,
+      train: train_at(stop.action, trip.ride),
       on_board,
       is_fixed: is_fixed(stop.visit, now),
     })

@@ -878,6 +878,25 @@ test "an errand off a train arrives by done_by, if a direct ride can" {
   })
 }
 
+// The train at each stop on the driver's list, or "-" if it has none.
+fn trains_on_list(driver: TestClient) -> List<Text> {
+  list = driver.get("/days/{date}/stops")
+  List.filled_by(list.int_at("stops.size"), i => {
+    has_train = list.json_at("stops.{i}").contains(`"train"`)
+    if has_train { list.text_at("stops.{i}.train") } else { "-" }
+  })
+}
+
+test "the driver is told which train a drop-off is for, or a pickup is off" {
+  with_server(() => {
+    admin = open_readme_village()
+    expect book(admin, "山田家", "駅", `"train":"上り 10:00"`).status() == 201
+    expect book_off_train(admin, `"open_return":{}`).status() == 201
+    expect column(admin, "place") == `"山田家" "駅" "駅" "診療所" "診療所" "駅"`
+    expect trains_on_list(admin) == ["-", "上り 10:00", "上り 10:00", "-", "-", "-"]
+  })
+}
+
 // This runs many times, with a crash, a power loss or a failing disk at each write in turn.
 test "whatever fails, an errand has one return, and what was confirmed is kept" {
   with_server(() => {
