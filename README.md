@@ -56,7 +56,9 @@ catches it, and one from there meets it. These are optional:
 - `party`: its `seats` and `wheelchairs`. It's one seat if left out.
 - `longest_ride_minutes`: from starting to get on until being off.
 - `open_return`: `{}` holds the last return of the day that fits, and `{"done_by":"15:00"}` the first
-  from that time on.
+  from that time on. `{"train":"下り 17:20"}` names the last train that they might come back on, at
+  the place where the return begins. It works as a `done_by` of that train's *ready time*, which is
+  its arrival plus the party's time to change, and the fallback shows that `train`.
 - `passenger`: whom a clerk is booking for. A clerk may use the other routes on anyone's booking.
 
 In the reply, `pickup_from`, `pickup_until`, `arrive_by` and `longest_ride_minutes` are promised, and

@@ -6,7 +6,7 @@ import ./day { Day, driver_notice, is_fixed }
 import ./planner
 import ./ride { Connection, Leg, Promise, Ride, Trip, stop_minutes, transfer_minutes }
 import ./roads { Place, RoadMap }
-import ./service { Room }
+import ./service { Room, Train }
 
 // These are all in minutes.
 const window_length = 15  // of a promised pickup window

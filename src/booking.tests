@@ -1,7 +1,11 @@
 import random
 import ./booking_model { checked_book, checked_cancel, checked_errand, checked_ready }
 import ./clock { ClockTime }
-import ./samples { at, day_before, morning_train, usual_service, village_map, walker, wheelchair }
+import ./service { Service }
+import ./samples {
+  at, day_before, morning_train, second_train, time_at, usual_service, village_map, walker,
+  wheelchair,
+}
 
 fn wish_of(name: Str, from: Str, to: Str, party: Room = walker) -> Wish {
   Wish { booking: "{name} to {to}", passenger: name, from, to, party, longest_ride: none }
@@ -85,7 +89,7 @@ test "an errand counts as one booking" {
   var day = empty_day()
   for i in 0..8 {
     (wish, hour) = (Wish { ..wish_of("ann", "hall", "clinic"), booking: "{i}" }, 540 + 60 * i)
-    day = checked_errand(day, village_map(), day_before, wish, :arrive_by(hour), hour)
+    day = checked_errand(day, village_map(), day_before, wish, :arrive_by(hour), :at(hour))
   }
 
   ninth = wish_of("ann", "hall", "river")
@@ -142,7 +146,8 @@ test "a cancellation shortens the others' rides, until the van has set off" {
 // Ann's errand at the clinic, which is the booking "ann to clinic".
 fn Day.with_errand(self, done_by: Str?, arrive_by: Str = "10:00", party: Room = walker) -> Day {
   wish = wish_of("ann", "hill", "clinic", party)
-  book_errand(self, village_map(), day_before, wish, :arrive_by(at(arrive_by)), done_by.map(at))
+  done = done_by.map(time => Ready.at(at(time)))
+  book_errand(self, village_map(), day_before, wish, :arrive_by(at(arrive_by)), done)
 }
 
 test "a fallback is the first ride after done_by, or else the last of the day" {
@@ -157,9 +162,28 @@ test "an errand is refused if there's no way back" {
   expect empty_day().with_errand(none, arrive_by: "17:10") fails :no_fallback
 }
 
+// Ann's trip to town on the morning train, if the last that she might come back on is in then.
+fn trip_to_town(back_at: Str, party: Room = walker) -> Day {
+  home = Train { ..second_train(), arrives: time_at(back_at), departs: time_at(back_at) }
+  day = Day(Service { ..usual_service(), trains: [morning_train(), home] })
+  (wish, out) =
+    (wish_of("ann", "hill", "station", party), Timing.by_train(:catches(morning_train())))
+  checked_errand(day, village_map(), day_before, wish, out, :off(home))
+}
+
+test "a train home can't be in before the train to town has left" {
+  expect trip_to_town("09:59") fails :done_before_arrival
+  expect trip_to_town("10:00").promised() == "10:05-10:20 by 11:03"
+  expect trip_to_town("10:00", wheelchair).promised() == "10:10-10:25 by 11:14"
+}
+
+test "a train home whose ready time is past midnight has no fallback" {
+  expect trip_to_town("23:59") fails :no_fallback
+}
+
 test "a passenger's own limit holds for the fallback, and for the ride that replaces it" {
   ann = Wish { ..wish_of("ann", "hill", "clinic"), longest_ride: 16 }
-  day = book_errand(empty_day(), village_map(), day_before, ann, :arrive_by(600), at("12:00"))
+  day = book_errand(empty_day(), village_map(), day_before, ann, :arrive_by(600), :at(at("12:00")))
   expect day.promised() == "12:00-12:15 by 12:31"
 
   // Bo's way home is on hers, but stopping for him would make her ride too long.
@@ -308,9 +332,13 @@ fn random_booking(day: Day, map: RoadMap, now: Int, id: Str, edit rng: random.Rn
     else => {}
   }
 
+  if wish.to == "station" and rng.below(4) == 0 {
+    return checked_errand(day, map, now, wish, timing, :off(second_train()))
+  }
+
   match rng.below(4) {
     0 => checked_errand(day, map, now, wish, timing, none)
-    1 => checked_errand(day, map, now, wish, timing, 600 + rng.below(480))
+    1 => checked_errand(day, map, now, wish, timing, :at(600 + rng.below(480)))
     else => checked_book(day, map, now, wish, timing)
   }
 }

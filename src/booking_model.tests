@@ -2,8 +2,7 @@
 // the real call, and expects a refusal just when the model has that reason for one, and otherwise
 // the best window that there is.
 import random
-import ./booking { Part, Refusal, Timing, Wish }
-import ./clock { Minute }
+import ./booking { Part, Ready, Refusal, Timing, Wish }
 import ./day { Day }
 import ./ride { Promise, Ride }
 import ./roads { RoadMap }
@@ -70,7 +69,20 @@ fn Need.judge(self, plan: Plan, promise: Promise) {
   expect not better.fits(plan)
 }
 
-data Errand { done_by: Minute? }
+data Errand { done_by: Size? }
+
+fn ready_time(ready: Ready, party: Room) -> Size {
+  match ready {
+    :at(minute) => minute
+    :off(train) => train.arrives.minute + if party.wheelchairs > 0 { 10 } else { 5 }
+  }
+}
+
+// A return shows the train that was named, or else none.
+fn judge_train(new: Day, ready: Ready?) {
+  shown = new.trips[new.trips.size - 1].ride.connection
+  if ready is some(:off(train)) { expect shown == :meets(train) } else { expect shown is none }
+}
 
 // Fails with the reason why the ride shouldn't be booked.
 fn outbound_need(plan: Plan, wish: Wish, timing: Timing, errand: Errand? = none) -> Need {
@@ -150,7 +162,7 @@ fn checked_outbound(
   now: Int,
   wish: Wish,
   timing: Timing,
-  done_by: Minute?,
+  done_by: Size?,
 ) -> Day {
   if timing is not :by_train(:meets(_)) { return checked_book(day, map, now, wish, timing) }
   plan = Plan.of(day, map, now)
@@ -162,7 +174,7 @@ fn checked_outbound(
 }
 
 // The outbound ride is placed first, and the fallback has to fit around it.
-fn fallback_need(with_outbound: Day, plan: Plan, wish: Wish, done_by: Minute?) -> Need {
+fn fallback_need(with_outbound: Day, plan: Plan, wish: Wish, done_by: Size?) -> Need {
   arrives = last_promise(with_outbound).arrive_by
   if done_by is some(done) and done < arrives { fail Refusal.done_before_arrival }
   need = Need {
@@ -183,11 +195,16 @@ pub fn checked_errand(
   now: Int,
   wish: Wish,
   timing: Timing,
-  done_by: Minute?,
+  done_by: Ready?,
 ) -> Day {
+  done = done_by.map(it => ready_time(it, wish.party))
   (with_outbound, need) = {
-    alone = checked_outbound(day, map, now, wish, timing, done_by)
-    (alone, fallback_need(alone, Plan.of(alone, map, now), wish, done_by))
+    alone = checked_outbound(day, map, now, wish, timing, done)
+    if timing is :by_train(:catches(caught)) and done_by is some(:off(last)) {
+      if caught.departs.minute > last.arrives.minute { fail Refusal.done_before_arrival }
+    }
+
+    (alone, fallback_need(alone, Plan.of(alone, map, now), wish, done))
   } catch reason {
     expect booking.book_errand(day, map, now, wish, timing, done_by) fails e and e == reason
     fail reason
@@ -197,6 +214,7 @@ pub fn checked_errand(
   new = booking.book_errand(day, map, now, wish, timing, done_by)
   expect new.trips[day.trips.size].ride.promise == last_promise(with_outbound)
   need.judge(Plan.of(with_outbound, map, now), last_promise(new))
+  judge_train(new, done_by)
   new
 }
 
@@ -295,9 +313,13 @@ fn random_request(day: Day, map: RoadMap, now: Int, id: Str, edit rng: random.Rn
     else => {}
   }
 
+  if wish.to == "station" and rng.below(3) == 0 {
+    return checked_errand(day, map, now, wish, timing, :off(day.service.trains[rng.below(2)]))
+  }
+
   match rng.below(3) {
     0 => checked_errand(day, map, now, wish, timing, none)
-    1 => checked_errand(day, map, now, wish, timing, now + rng.below(240))
+    1 => checked_errand(day, map, now, wish, timing, :at(now + rng.below(240)))
     else => checked_book(day, map, now, wish, timing)
   }
 }
@@ -391,7 +413,7 @@ test "an errand off a train is only refused when no ride fits, whatever its limi
         longest_ride: if rng.below(4) == 0 { none } else { some(10 + rng.below(150)) },
       }
 
-      done_by: Minute? = if rng.below(4) == 0 { none } else { some(600 + rng.below(150)) }
+      done_by: Ready? = if rng.below(4) == 0 { none } else { some(:at(600 + rng.below(150))) }
       timing = Timing.by_train(:meets(morning_train()))
       outcome: Text = {
         _ = checked_errand(day, map, 570 + rng.below(50), wish, timing, done_by)

@@ -6,7 +6,7 @@ import server/http { Created, Reply, Request, Response, SignedIn }
 import server/saved_state { Tx }
 import server/verbs { Verbs }
 import ./access
-import ./booking { Part, Refusal, Timing, Wish }
+import ./booking { Part, Ready, Refusal, Timing, Wish }
 import ./clock { ClockTime, Minute }
 import ./day { Day }
 import ./ride { Leg, Ride, Trip }
@@ -35,15 +35,37 @@ data NewBooking is Json {
   open_return: OpenReturn?,
 }
 
-// `done_by` is when the passenger is sure to have finished, if they can say.
-data OpenReturn { done_by: ClockTime? }
+// If they can say, `done_by` is when the passenger is sure to have finished, or `train` is the last
+// that they might come back on.
+data OpenReturn { done_by: ClockTime?, train: Text? }
+
+fn train_named(service: Service, name: Str) -> Train {
+  service.trains.first_where(it => it.name == name)
+    else fail error.bad_request("no train of that day has that name", code: "unknown_train")
+}
+
+// Reads when a passenger will be ready for a return that begins at `place`.
+fn read_ready(at: ClockTime?, train_name: Text?, service: Service, place: Str) -> Ready? {
+  match (at, train_name) {
+    (none, none) => none
+    (some(time), none) => some(:at(time.minute))
+    (none, some(name)) => {
+      train = train_named(service, name)
+      if train.station == place { return some(:off(train)) }
+      fail error.bad_request(
+        "the return has to begin at the train's station",
+        code: "wrong_station",
+      )
+    }
+    else => fail error.bad_request("give a time or a train, but not both", code: "bad_timing")
+  }
+}
 
 fn NewBooking.timing(self, service: Service) -> Timing {
   match (@arrive_by, @train) {
     (some(deadline), none) => :arrive_by(deadline.minute)
     (none, some(name)) => {
-      train = service.trains.first_where(it => it.name == name)
-        else fail error.bad_request("no train of that day has that name", code: "unknown_train")
+      train = train_named(service, name)
       if @to == train.station { return :by_train(:catches(train)) }
       if @from == train.station { return :by_train(:meets(train)) }
       fail error.bad_request(
@@ -53,6 +75,12 @@ fn NewBooking.timing(self, service: Service) -> Timing {
     }
     else => fail error.bad_request("give either arrive_by or train", code: "bad_timing")
   }
+}
+
+// Whether the ride is off the train of that name, or by no train if there's no name.
+spec fn is_off_train(ride: Ride, train_name: Text?) -> Bool {
+  name = train_name else return ride.connection is none
+  ride.connection is some(:meets(train)) and train.name == name
 }
 
 // Whether the ride is for this request's party, with their own limit if they set one.
@@ -100,6 +128,7 @@ fn NewBooking.add_to(self, day: Day, map: RoadMap, now: Int, id: Str, passenger:
       and (back.from, back.to) == (@to, @from)
       and back.leg is :fallback
       and back.promise.pickup_from >= (open.done_by?.minute else 0)
+      and is_off_train(back, open.train)
   }
 
   if day.trips.any(trip => trip.ride.booking == id) { panic("a new id isn't in use") }
@@ -115,11 +144,16 @@ fn NewBooking.add_to(self, day: Day, map: RoadMap, now: Int, id: Str, passenger:
 
   {
     if @open_return is some(open) {
-      booking.book_errand(day, map, now, wish, timing, open.done_by?.minute)
+      done_by = read_ready(open.done_by, open.train, day.service, @to)
+      booking.book_errand(day, map, now, wish, timing, done_by)
     } else {
       booking.book(day, map, now, wish, timing)
     }
-  } catch e {
+  } catch Refusal(e) {
+    if e is :done_before_arrival and @open_return?.train is not none {
+      fail error.conflict("that train is in too soon to come back on", code: "{e}")
+    }
+
     fail refused(e)
   }
 }

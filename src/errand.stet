@@ -4,6 +4,40 @@ part of booking
 // A fallback leaves at least this many minutes for the errand, unless the passenger names a time.
 const shortest_errand = 30
 
+// When a passenger can start for home: at a time of day, or once they're off a train. A train has
+// to be one of the day's, at the place where the return begins.
+pub type Ready = at(Minute) | off(Train)
+
+// This can be past midnight, after a late train.
+fn Ready.minute(self, party: Room) -> Size {
+  match self {
+    :at(minute) => minute
+    :off(train) => train.arrives.minute + transfer_minutes(party)
+  }
+}
+
+fn Ready.connection(self) -> Connection? {
+  if self is :off(train) { some(:meets(train)) } else { none }
+}
+
+// The time that the passenger gave, or 0 if they gave none.
+spec fn time_given(ready: Ready?, party: Room) -> Int {
+  match ready {
+    some(:at(minute)) => minute
+    some(:off(train)) => train.arrives.minute + if party.wheelchairs > 0 { 10 } else { 5 }
+    none => 0
+  }
+}
+
+// Whether the ride is off the train that the passenger named, and by no train if they named none.
+spec fn shows_train_given(ride: Ride, ready: Ready?) -> Bool {
+  if ready is some(:off(train)) {
+    ride.connection == :meets(train)
+  } else {
+    ride.connection is none
+  }
+}
+
 // Whether `back` takes the same party to where they started, with the same limit if they set one.
 spec fn Wish.is_brought_home_by(self, back: Ride, map: RoadMap) -> Bool {
   Wish { ..self, from: @to, to: @from }.is_met_by(back, map) and back.leg is :fallback
@@ -17,7 +51,7 @@ pub fn book_errand(
   now: Int,
   wish: Wish,
   timing: Timing,
-  done_by: Minute?,
+  done_by: Ready?,
 ) -> Day {
   claim if succeeds {
     count = day.trips.size
@@ -29,7 +63,13 @@ pub fn book_errand(
       and wish.is_brought_home_by(result.trips[count + 1].ride, map)
       and result.trips[count + 1].ride.promise.pickup_from
         >= result.trips[count].ride.promise.arrive_by + if done_by is none { 30 } else { 0 }
-      and result.trips[count + 1].ride.promise.pickup_from >= (done_by else 0)
+      and result.trips[count + 1].ride.promise.pickup_from >= time_given(done_by, wish.party)
+      and shows_train_given(result.trips[count + 1].ride, done_by)
+  }
+
+  // Nobody is expected back before their train to town has left.
+  claim if succeeds and (timing, done_by) is (:by_train(:catches(out)), some(:off(home))) {
+    home.arrives.minute >= out.departs.minute
   }
 
   claim if succeeds {
@@ -42,25 +82,31 @@ pub fn book_errand(
     Promise { pickup_until, arrive_by, .. } = result.trips[day.trips.size].ride.promise
     direct = wish.direct_minutes(map)
     pickup_until + direct <= arrive_by <= pickup_until + direct + 20
-      and arrive_by <= (done_by else arrive_by)
+      and (done_by is none or arrive_by <= time_given(done_by, wish.party))
   }
 
   // They're only told that `done_by` is too soon if no ride could get them there by then.
   claim if fails :done_before_arrival and timing is :by_train(:meets(train)) {
     walk = if wish.party.wheelchairs > 0 { 10 } else { 5 }
-    done_by is some(done) and done < train.arrives.minute + walk + wish.direct_minutes(map)
+    done_by is not none
+      and time_given(done_by, wish.party) < train.arrives.minute + walk + wish.direct_minutes(map)
   }
 
-  with_outbound = book_outbound(day, map, now, wish, timing, done_by)
+  done = done_by.map(it => it.minute(wish.party))
+  with_outbound = book_outbound(day, map, now, wish, timing, done)
   arrives = with_outbound.trips[day.trips.size].ride.promise.arrive_by
+  if (timing, done_by) is (:by_train(:catches(out)), some(:off(home))) {
+    if home.arrives.minute < out.departs.minute { fail Refusal.done_before_arrival }
+  }
 
   back = Wish { ..wish, from: wish.to, to: wish.from }
   shortest = back.shortest_ride(map)
   to_depot = map.drive(back.to, day.service.depot) else panic("both are on the map")
   deadline = day.service.ends.minute - to_depot
   closes = deadline - shortest
-  opens = done_by else (arrives + shortest_errand)
-  search = Search { leg: :fallback, opens, closes, ideal: done_by else closes, deadline }
+  opens = done else (arrives + shortest_errand)
+  connection = done_by?.connection()
+  search = Search { leg: :fallback, opens, closes, ideal: done else closes, deadline, connection }
   others = wish.other_promises(day, now)
   find_return(with_outbound, map, now, back, search, others) else fail Refusal.no_fallback
 }
@@ -72,7 +118,7 @@ pub fn book_outbound(
   now: Int,
   wish: Wish,
   timing: Timing,
-  done_by: Minute?,
+  done_by: Size?,
 ) -> Day {
   shortest = wish.shortest_ride(map)
   var search = timing.search(day, wish.party, shortest)

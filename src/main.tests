@@ -897,6 +897,88 @@ test "the driver is told which train a drop-off is for, or a pickup is off" {
   })
 }
 
+// README.md's day, with these trains back from town as well. Each is in at 18 minutes past its
+// hour.
+fn put_trains_home(clerk: TestClient, hours: [Int]) -> Reply {
+  trains = hours.map(hour => {
+    train = `,{"name":"下り HH:20","station":"駅","arrives":"HH:18","departs":"HH:20"}`
+    train.replace("HH", "{hour}")
+  })
+
+  clerk.put("/days/{date}", readme_service.replace("]", trains.join("") + "]"))
+}
+
+// Returns the admin and a resident, at 07:00.
+fn open_with_trains_home() -> (TestClient, TestClient) {
+  admin = open_readme_village()
+  expect put_trains_home(admin, [14, 17]).status() == 200
+  (admin, enroll(admin, "ann"))
+}
+
+const to_town = `"train":"上り 10:00","open_return":{"train":"下り 17:20"}`
+
+fn book_to_station(client: TestClient, rest: Str) -> Reply { book(client, "山田家", "駅", rest) }
+
+fn is_bad(reply: Reply, code: Str) -> Bool {
+  reply.status() == 400 and reply.text_at("error") == code
+}
+
+// A booking's return: its kind, its window, its promised arrival, and its train if it has one.
+fn return_in(reply: Reply, path: Str = "return") -> Text {
+  has_train = reply.json_at(path).contains(`"train"`)
+  train: Text = if has_train { " off {reply.text_at("{path}.train.name")}" } else { "" }
+  (kind, arrive_by) = (reply.text_at("{path}.kind"), reply.text_at("{path}.arrive_by"))
+  "{kind} {window_of(reply, path)} by {arrive_by}{train}"
+}
+
+test "a trip to town has a fallback from the last train home" {
+  with_server(() => {
+    (admin, ann) = open_with_trains_home()
+    booked = book_to_station(ann, to_town)
+    expect booked.status() == 201
+    expect return_in(booked) == "fallback 17:23-17:24 by 17:50 off 下り 17:20"
+    expect column(admin, "at") == `"09:14" "09:38" "17:23" "17:47"`
+    expect column(admin, "place") == `"山田家" "駅" "駅" "山田家"`
+    expect trains_on_list(admin) == ["-", "上り 10:00", "下り 17:20", "-"]
+  })
+}
+
+test "a wheelchair needs longer to change from the train home" {
+  with_server(() => {
+    (admin, ann) = open_with_trains_home()
+    request = "{in_wheelchair},{to_town}"
+    expect is_conflict(book_to_station(ann, request), "no_fallback") and stop_list(admin).is_empty()
+    booked = book_to_station(ann, request.replace("17:20", "14:20"))
+    expect window_of(booked, "return") == "14:28-14:43"
+  })
+}
+
+test "a train home that can't be the passenger's says why" {
+  with_server(() => {
+    (admin, ann) = open_with_trains_home()
+    expect is_bad(book_to_station(ann, to_town.replace("}", `,"done_by":"17:00"}`)), "bad_timing")
+    expect is_bad(book_to_station(ann, to_town.replace("下り 17:20", "下り 99")), "unknown_train")
+    same_train = book_to_station(ann, to_town.replace("下り 17:20", "上り 10:00"))
+    expect is_conflict(same_train, "done_before_arrival")
+    from_clinic = book_to_clinic(ann, "09:30", `"open_return":{"train":"下り 17:20"}`)
+    expect is_bad(from_clinic, "wrong_station")
+    expect stop_list(admin).is_empty()
+  })
+}
+
+test "a fallback holds its train until it's given up" {
+  with_server(() => {
+    (admin, ann) = open_with_trains_home()
+    id = book_to_station(ann, to_town).text_at("id")
+    expect is_conflict(put_trains_home(admin, [14]), "promise_at_stake")
+    retimed = admin.get("/days/{date}").body.replace("17:18", "17:17")
+    expect is_conflict(admin.put("/days/{date}", retimed), "promise_at_stake")
+
+    expect ann.delete("/bookings/{id}/return").status() == 204
+    expect put_trains_home(admin, [14]).status() == 200
+  })
+}
+
 // This runs many times, with a crash, a power loss or a failing disk at each write in turn.
 test "whatever fails, an errand has one return, and what was confirmed is kept" {
   with_server(() => {
@@ -984,8 +1066,10 @@ fn set_up_resident(name: Str) -> Customer {
   wait_until("{hour}:00")
   _ = resident.post("/bookings/{booked.text_at("id")}/ready", "")
 
-  _ = admin.put("/days/{own_day}", usual_service)
-  options = `"train":"上り 1000","party":{"seats":2},"open_return":{},"longest_ride_minutes":50`
+  train_home = `,{"name":"下り 1600","station":"駅","arrives":"15:58","departs":"16:00"}]`
+  _ = admin.put("/days/{own_day}", usual_service.replace("]", train_home))
+  options = `"train":"上り 1000","party":{"seats":2},"longest_ride_minutes":50,`
+    + `"open_return":{"train":"下り 1600"}`
   by_train = ride("hill", "駅", "\"passenger\":\"{id_of(admin, name)}\",{options}")
   _ = resident.post("/bookings", by_train.replace(date, own_day))
   Customer {

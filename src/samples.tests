@@ -35,6 +35,10 @@ pub fn morning_train() -> Train {
   Train { name: "local", station: "station", arrives: time_at("09:58"), departs: time_at("10:00") }
 }
 
+pub fn second_train() -> Train {
+  Train { name: "rapid", station: "station", arrives: time_at("10:48"), departs: time_at("10:50") }
+}
+
 pub fn usual_service() -> Service {
   van = Room { seats: 3, wheelchairs: 1 }
   Service {
@@ -42,7 +46,7 @@ pub fn usual_service() -> Service {
     ends: time_at("18:00"),
     depot: "hall",
     van,
-    trains: [morning_train()],
+    trains: [morning_train(), second_train()],
   }
 }
 
@@ -77,6 +81,6 @@ pub fn random_service(edit rng: random.Rng) -> Service {
     ends: ClockTime { minute: 600 + rng.below(150) },
     depot: village_map().places()[rng.below(6)],
     van: Room { seats: 1 + rng.below(4), wheelchairs: rng.below(3) },
-    trains: [morning_train()],
+    trains: [morning_train(), second_train()],
   }
 }
