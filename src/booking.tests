@@ -1,10 +1,10 @@
 import random
-import ./booking_model { checked_book, checked_cancel, checked_errand, checked_ready }
+import ./booking_model { checked_book, checked_cancel, checked_errand, checked_ready, random_ready }
 import ./clock { ClockTime }
 import ./service { Service }
 import ./samples {
-  at, day_before, morning_train, second_train, time_at, usual_service, village_map, walker,
-  wheelchair,
+  at, day_before, morning_train, sample_ride, second_train, time_at, usual_service, village_map,
+  walker, wheelchair,
 }
 
 fn wish_of(name: Str, from: Str, to: Str, party: Room = walker) -> Wish {
@@ -284,6 +284,43 @@ test "a report of being ready has to come between the two rides" {
     .ready_at("11:00") fails :no_return
 }
 
+fn Day.ready_ahead(self, time: Str, ready: Str) -> Day? {
+  checked_ready(self, village_map(), at(time), "ann to clinic", :at(at(ready)))
+}
+
+test "an earlier return opens no sooner than the ready time, or than the driver's notice" {
+  day = empty_day().with_errand("15:00")
+  for (ready, promised) in [
+    ("00:00", "10:35-10:50 by 11:26"),
+    ("10:31", "10:35-10:50 by 11:26"),
+    ("10:36", "10:36-10:51 by 11:27"),
+    ("14:59", "14:59-14:59 by 15:35"),
+  ] {
+    expect day.ready_ahead("10:30", ready).map(new => new.promised()) == promised
+  }
+
+  expect day.ready_ahead("10:30", "15:00") is none
+}
+
+// Ann's window is 15:00 to 15:15. The van leaves for her at 15:08, after Bo's ride, to come at
+// 15:13.
+fn with_late_pickup() -> Day {
+  day = empty_day().with_errand("15:00")
+  bo = sample_ride("bo", "river", "hall", at("14:58"), Room { seats: 3 })
+  planner.add(day, village_map(), day_before, bo) else panic("it fits before her")
+}
+
+test "a fixed pickup stays if it's no sooner than the ready time, even if its window is" {
+  day = with_late_pickup()
+  expect day.trips[1].pickup.at == at("15:13")
+  expect day.ready_ahead("15:04", "15:13") is none
+  expect day.ready_ahead("15:04", "15:14") fails :too_late
+}
+
+test "a ready time that has come means now, even if the window opened before it" {
+  expect with_late_pickup().ready_ahead("15:02", "15:02") is none
+}
+
 // What happens when a driver follows the stop list, judged from the spec's words. `told` has each
 // ride as it was when its passenger was last given an answer.
 fn follow_stop_list(day: Day, map: RoadMap, told: Map<(Text, Bool), Ride>) {
@@ -357,7 +394,8 @@ test "through days of bookings, cancellations and reports, everyone gets the rid
         match action {
           0..=4 => random_booking(day, map, now, id, edit rng)
           5 => checked_cancel(day, map, now, id, :whole_booking)
-          else => checked_ready(day, map, now, id) else continue
+          else =>
+            checked_ready(day, map, now, id, random_ready(day, now, id, edit rng)) else continue
         }
       } catch _ {
         continue

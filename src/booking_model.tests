@@ -219,26 +219,33 @@ pub fn checked_errand(
 }
 
 // Returns none if the van has already set off for the return.
-fn earlier_need(day: Day, now: Int, id: Str) -> Need? {
+fn return_need(day: Day, now: Int, id: Str, ready: Ready?) -> Need? {
   trips = day.trips.filter(trip => trip.ride.booking == id)
   held = trips.first_where(trip => trip.ride.leg is not :outbound) else fail Refusal.no_return
   if trips.any(trip => trip != held and now < trip.dropoff.at) { fail Refusal.not_there_yet }
   if now > held.pickup.at { fail Refusal.too_late }
-  if held.pickup.sets_off < now + 5 { return none }
 
   Ride { passenger, from, to, party, promise, leg, .. } = held.ride
+  time = ready.map(it => ready_time(it, party)) else 0
+  is_ahead = time > now
+  if held.pickup.sets_off < now + 5 {
+    if is_ahead and held.pickup.at < time { fail Refusal.too_late }
+    return none
+  }
+
+  if is_ahead and promise.pickup_from < time { fail Refusal.no_room }
   Need {
     wish: Wish { booking: id, passenger, from, to, party, longest_ride: promise.longest_ride },
-    opens: now + 5,
+    opens: max(now + 5, time),
     closes: promise.pickup_from - if leg is :fallback { 1 } else { 16 },
     deadline: promise.arrive_by,
     is_later_better: false,
   }
 }
 
-pub fn checked_ready(day: Day, map: RoadMap, now: Int, id: Str) -> Day? {
-  need = earlier_need(day, now, id) catch reason {
-    expect booking.report_ready(day, map, now, id) fails e and e == reason
+pub fn checked_ready(day: Day, map: RoadMap, now: Int, id: Str, ready: Ready?) -> Day? {
+  need = return_need(day, now, id, ready) catch reason {
+    expect booking.report_ready(day, map, now, id, ready) fails e and e == reason
     fail reason
   }
 
@@ -246,11 +253,26 @@ pub fn checked_ready(day: Day, map: RoadMap, now: Int, id: Str) -> Day? {
   var plan = Plan.of(day, map, now)
   plan.calls.retain(call => call.ride.booking != id or call.ride.leg is :outbound)
 
-  expect booking.report_ready(day, map, now, id) succeeds
-  result = booking.report_ready(day, map, now, id)
+  expect booking.report_ready(day, map, now, id, ready) succeeds
+  result = booking.report_ready(day, map, now, id, ready)
   expect (result is not none) == (need is some(it) and it.fits(plan))
-  if (need, result) is (some(it), some(new)) { it.judge(plan, last_promise(new)) }
+  if (need, result) is (some(it), some(new)) {
+    it.judge(plan, last_promise(new))
+    judge_train(new, ready)
+  }
+
   result
+}
+
+// Half of the reports name no time. The others' times may have come, or be near or far ahead.
+pub fn random_ready(day: Day, now: Int, id: Str, edit rng: random.Rng) -> Ready? {
+  is_at_station = day.outbound_of(id)?.ride.to == "station"
+  match rng.below(6) {
+    0 if is_at_station => some(:off(day.service.trains[rng.below(2)]))
+    0 | 1 => some(:at(now - 5 + rng.below(30)))
+    2 => some(:at(now + rng.below(180)))
+    else => none
+  }
 }
 
 pub fn checked_cancel(day: Day, map: RoadMap, now: Int, id: Str, which: Part) -> Day {
@@ -357,12 +379,15 @@ fn play_morning(seed: Int) -> List<Text> {
         } else {
           "van refused"
         }
-        else => if checked_ready(day, map, now, id) is some(new) {
-          was_moved = day.return_of(id)?.ride.leg == :earlier_return
-          day = new
-          if was_moved { "moved again" } else { "moved" }
-        } else {
-          "left waiting"
+        else => {
+          ready = random_ready(day, now, id, edit rng)
+          if checked_ready(day, map, now, id, ready) is some(new) {
+            was_moved = day.return_of(id)?.ride.leg == :earlier_return
+            day = new
+            if was_moved { "moved again" } else { "moved" }
+          } else {
+            "left waiting"
+          }
         }
       }
     } catch refusal {

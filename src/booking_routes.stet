@@ -178,6 +178,9 @@ fn create(caller: SignedIn<Text>, request: Request, new: NewBooking) -> Response
   })
 }
 
+// When the passenger will be ready. With neither field, they're ready now.
+data Report is Json { at: ClockTime?, train: Text? }
+
 data ReadyReply is Json { found_earlier: Bool, booking: BookingView }
 
 // Whether, on every day, all other bookings have just the rides and promises that they had.
@@ -190,11 +193,20 @@ spec fn spares_others(id: Str, before: State, after: State) -> Bool {
 }
 
 // One change books the earlier ride and releases the fallback, so no crash can come between them.
-fn report_ready(caller: SignedIn<Text>, request: Request, id: Str) -> Response {
-  database.write(request, caller, (state, tx) => http.json_of(200, move_return(edit state, tx, id)))
+fn report_ready(
+  caller: SignedIn<Text>,
+  request: Request,
+  id: Str,
+  body: http.Body,
+  sent: http.Later<Report>,
+) -> Response {
+  report = if body.bytes.is_empty() { Report { at: none, train: none } } else { sent.read() }
+  database.write(request, caller, (state, tx) => {
+    http.json_of(200, move_return(edit state, tx, id, report))
+  })
 }
 
-fn move_return(edit state: State, tx: Tx, id: Str) -> ReadyReply {
+fn move_return(edit state: State, tx: Tx, id: Str, report: Report) -> ReadyReply {
   claim spares_others(id, old state, state)
   claim if succeeds {
     state.days.differs_only_at(old state.days, result.booking.date)
@@ -202,7 +214,16 @@ fn move_return(edit state: State, tx: Tx, id: Str) -> ReadyReply {
 
   (date, day) = access.writer_for(tx).day_of_booking(state, id)
   now = clock.minute_on(date, tx.now)
-  earlier = booking.report_ready(day, state.map(), now, id) catch e { fail refused(e) }
+  out = day.outbound_of(id) else panic("the booking is on this day")
+  ready = read_ready(report.at, report.train, day.service, out.ride.to)
+  earlier = booking.report_ready(day, state.map(), now, id, ready) catch e {
+    if e is :no_room {
+      fail error.conflict("no later ride fits, so they still hold their return", code: "{e}")
+    }
+
+    fail refused(e)
+  }
+
   if earlier is some(new) { state.days.put(date, new) }
   view = booking_view(date, earlier else day, id)
   ReadyReply { found_earlier: earlier is not none, booking: view }

@@ -176,17 +176,18 @@ fn find_return(
 
 // Whether `earlier` can stand in for the return `held`.
 spec fn replaces(earlier: Ride, held: Ride) -> Bool {
-  earlier == Ride { ..held, promise: earlier.promise, leg: :earlier_return, connection: none }
+  Ride { promise, connection, .. } = earlier
+  earlier == Ride { ..held, promise, connection, leg: :earlier_return }
     and earlier.promise.pickup_until < held.promise.pickup_from
     and earlier.promise.pickup_until <= earlier.promise.pickup_from + 15
     and earlier.promise.arrive_by <= held.promise.arrive_by
     and earlier.promise.longest_ride == held.promise.longest_ride
 }
 
-// The passenger is ready to go home. Returns the day with an earlier return in place of the one
-// that they hold, or none if the van can't come sooner. The search may use the room and the time of
-// their own fallback, but nothing is released unless it succeeds.
-pub fn report_ready(day: Day, map: RoadMap, now: Int, booking: Str) -> Day? {
+// The passenger is ready to go home, or says when they will be. Returns the day with an earlier
+// return in place of the one that they hold, or none if they keep it. The search may use the room
+// and the time of their own return, but nothing is released unless it succeeds.
+pub fn report_ready(day: Day, map: RoadMap, now: Int, booking: Str, ready: Ready? = none) -> Day? {
   claim if succeeds and result is some(new) {
     others = day.rides().filter(ride => not Part.only_return.covers(booking, ride))
     day.return_of(booking) is some(held)
@@ -194,6 +195,20 @@ pub fn report_ready(day: Day, map: RoadMap, now: Int, booking: Str) -> Day? {
       and new.rides() == others + [earlier]
       and replaces(earlier, held.ride)
       and earlier.promise.pickup_from >= now + driver_notice
+      and earlier.promise.pickup_from >= time_given(ready, earlier.party)
+      and shows_train_given(earlier, ready)
+  }
+
+  // If they keep their return, it can't come before they're ready, however the day is planned
+  // again.
+  claim if succeeds and result is none {
+    day.return_of(booking) is some(held)
+      and time_given(ready, held.ride.party)
+        <= if held.pickup.sets_off < now + 5 {
+          held.pickup.at
+        } else {
+          max(held.ride.promise.pickup_from, now)
+        }
   }
 
   claim if succeeds and result is some(new) {
@@ -224,19 +239,27 @@ pub fn report_ready(day: Day, map: RoadMap, now: Int, booking: Str) -> Day? {
   outbound = day.outbound_of(booking) else panic("a return has its outbound ride")
   if now < outbound.dropoff.at { fail Refusal.not_there_yet }
   if now > held.pickup.at { fail Refusal.too_late }
-  if is_fixed(held.pickup, now) { return none }
 
   Ride { passenger, from, to, party, promise, leg, .. } = held.ride
+  ready_at = max(ready?.minute(party) else now, now)
+  if is_fixed(held.pickup, now) {
+    if held.pickup.at < ready_at { fail Refusal.too_late }
+    return none
+  }
+
+  is_running_late = ready_at > now and ready_at > promise.pickup_from
+  if is_running_late { fail Refusal.no_room }
   wish = Wish { booking, passenger, from, to, party, longest_ride: promise.longest_ride }
 
   // A second report only moves the return if a better one has come free since the first.
   least_gain = if leg is :earlier_return { window_length + 1 } else { 1 }
   search = Search {
     leg: :earlier_return,
-    opens: now + driver_notice,
+    opens: max(ready_at, now + driver_notice),
     closes: promise.pickup_from - least_gain,
-    ideal: now,
+    ideal: ready_at,
     deadline: promise.arrive_by,
+    connection: ready?.connection(),
   }
 
   others = wish.other_promises(day, now)

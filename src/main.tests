@@ -979,6 +979,108 @@ test "a fallback holds its train until it's given up" {
   })
 }
 
+const clinic_errand = `"open_return":{"done_by":"15:00"}`
+
+fn path_of(booked: Reply) -> Text { "/bookings/{booked.text_at("id")}" }
+
+// Makes a report that has to get 200, and returns what it found and the return that it leaves.
+fn report(client: TestClient, path: Str, body: Str) -> Text {
+  reply = client.post("{path}/ready", body)
+  expect reply.status() == 200 and reply.json_at("booking") == client.get(path).body
+  found: Text = match reply.json_at("found_earlier") {
+    "true" => "earlier"
+    else => "kept"
+  }
+
+  "{found}: {return_in(reply, "booking.return")}"
+}
+
+test "a report that can't be taken says why, and leaves the fallback as it was" {
+  with_server(() => {
+    (admin, ann) = open_with_trains_home()
+    booked = book_to_clinic(ann, "09:30", clinic_errand)
+    ready = "{path_of(booked)}/ready"
+    wait_until("09:00")
+    expect is_conflict(ann.post(ready, `{"at":"11:00"}`), "not_there_yet")
+
+    wait_until("10:00")
+    bo = enroll(admin, "bo")
+    for (body, code) in [
+      (`{"train":"下り 17:20"}`, "wrong_station"),
+      (`{"train":"下り 99"}`, "unknown_train"),
+      (`{"at":"11:00","train":"下り 17:20"}`, "bad_timing"),
+    ] {
+      expect is_bad(ann.post(ready, body), code) and bo.post(ready, body).status() == 404
+    }
+
+    expect bo.post(ready, `{"at":"11:00"}`).status() == 404
+    for body in [`{"when":"11:00"}`, `{"at":"24:00"}`, `{"at":`] {
+      expect ann.post(ready, body).status() == 400
+    }
+
+    expect ann.get(path_of(booked)).json_at("return") == booked.json_at("return")
+  })
+}
+
+test "no body, an empty object and a time that has come all mean ready now" {
+  body = each("", `{}`, `{"at":"09:00"}`, `{"at":"12:00"}`)
+  with_server(() => {
+    admin = open_readme_village()
+    path = path_of(book_to_clinic(admin, "09:30", clinic_errand))
+    wait_until("12:00")
+    expect report(admin, path, body) == "earlier: earlier_return 12:05-12:20 by 12:59"
+  })
+}
+
+const on_early_train = `{"train":"下り 14:20"}`
+const off_early_train = "earlier_return 14:23-14:38 by 15:24 off 下り 14:20"
+
+test "reporting an earlier train moves the return to it, and frees the last train" {
+  with_server(() => {
+    (admin, ann) = open_with_trains_home()
+    path = path_of(book_to_station(ann, to_town))
+    wait_until("13:30")
+    expect report(ann, path, on_early_train) == "earlier: {off_early_train}"
+    expect report(ann, path, on_early_train) == "kept: {off_early_train}"
+
+    kill()
+    start([])
+    expect is_conflict(put_trains_home(admin, [17]), "promise_at_stake")
+    expect put_trains_home(admin, [14]).status() == 200
+  })
+}
+
+test "a new return shows the train that the report named, even one that's in, or else none" {
+  (body, train) = each((on_early_train, " off 下り 14:20"), (`{"at":"14:23"}`, ""), ("", ""))
+  with_server(() => {
+    (admin, ann) = open_with_trains_home()
+    path = path_of(book_to_station(ann, to_town))
+    wait_until("14:30")
+    expect report(ann, path, body) == "earlier: earlier_return 14:35-14:50 by 15:36{train}"
+    expect put_trains_home(admin, [14]).status() == 200
+  })
+}
+
+// Books the trip to town, and reports the early train at 13:30. Returns the booking's path.
+fn report_early_train(ann: TestClient) -> Text {
+  path = path_of(book_to_station(ann, to_town))
+  wait_until("13:30")
+  expect report(ann, path, on_early_train) == "earlier: {off_early_train}"
+  path
+}
+
+const on_last_train = `{"train":"下り 17:20"}`
+
+test "once the pickup is fixed, it's too late to miss the train" {
+  with_server(() => {
+    (_, ann) = open_with_trains_home()
+    path = report_early_train(ann)
+    wait_until("14:19")
+    expect is_conflict(ann.post("{path}/ready", on_last_train), "too_late")
+    expect report(ann, path, `{"at":"14:23"}`) == "kept: {off_early_train}"
+  })
+}
+
 // This runs many times, with a crash, a power loss or a failing disk at each write in turn.
 test "whatever fails, an errand has one return, and what was confirmed is kept" {
   with_server(() => {
