@@ -3,7 +3,7 @@
 An HTTP service that books shared rides in a village's one van. A resident, or a clerk on the
 telephone, asks for a ride by arrival time or by train, and is promised a pickup window. An errand of
 unknown length gets a fallback return, which is swapped for an earlier ride when the passenger
-reports being ready. The driver reads the day's stop list. All dates and times are Japan's.
+reports being ready, or for a later one if they say that they'll be late. The driver reads the day's stop list. All dates and times are Japan's.
 
 ## Running it
 
@@ -41,7 +41,7 @@ The roles are `resident`, `driver`, `clerk` and `admin`, and each may do all tha
 | `GET /map`, `GET /days`, `GET /days/:date` | resident | The places, the open dates, and a day's hours and trains |
 | `POST /bookings` | resident | Books a ride (see below) |
 | `GET /bookings`, `GET /bookings/:id` | resident | One's own bookings, listed from today on. A clerk adds `?passenger=ID` |
-| `POST /bookings/:id/ready` | resident | Looks for an earlier return. Replies with `found_earlier` and the `booking` |
+| `POST /bookings/:id/ready` | resident | Reports being ready, now or ahead (see below). Replies with `found_earlier`, `found_later` and the `booking` |
 | `DELETE /bookings/:id` | resident | Cancels a whole booking |
 | `DELETE /bookings/:id/return` | resident | Gives up just the return |
 | `GET /days/:date/stops` | driver | The stop list as it is now: when to set off, where, whom for, and the load. A pickup off a train, or a drop-off for one, has its name in `train` |
@@ -64,6 +64,22 @@ catches it, and one from there meets it. These are optional:
 In the reply, `pickup_from`, `pickup_until`, `arrive_by` and `longest_ride_minutes` are promised, and
 `expected_pickup` and `expected_arrival` may move within them. A refusal has a code in `error`, such
 as `no_room`, `no_fallback` or `too_late`. Send an `idempotency-key` header to make a retry safe.
+
+A report may give a ready time, as `{"at":"11:00"}` or `{"train":"下り 14:20"}`. With no body, `{}` or
+a time that has come, it means "ready now", and looks for an earlier return. For a time that's still
+ahead, the first of these applies:
+1. If the return's pickup is fixed, nothing moves. It's 409 `too_late` if that's before the ready time.
+2. If its window opens at or after the ready time, an earlier return is looked for, from that time on.
+   If none fits, they keep what they hold.
+3. Otherwise it's swapped for a `later_return`, the one that a fallback with that `done_by` would get
+   now. If none fits, it's 409 `no_room`, and they still hold their return.
+
+**After an earlier return is confirmed, a later one may no longer fit.** The fallback's room is
+released, and others can book it. So someone who reports an early train and then misses it may be
+refused a ride from the last one.
+
+A new return shows the train that the report named, or else none. A train that a return shows can't be
+altered or taken out of its day, until that return is swapped or given up.
 
 A day's depot can't change from the minute that its saved hours start until its first stop is fixed,
 which is under 5 minutes before the van sets off for it. The van is waiting at the old depot then, so

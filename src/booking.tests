@@ -266,6 +266,7 @@ test "a fallback moves to gain a minute, and a moved return only to gain more th
   for (leg, too_near, far_enough) in [
     (Leg.fallback, "10:35", "10:36"),
     (Leg.earlier_return, "10:50", "10:51"),
+    (Leg.later_return, "10:50", "10:51"),
   ] {
     expect holding_return(leg, too_near).ready_at("10:30") is none
     moved = holding_return(leg, far_enough).ready_at("10:30")
@@ -319,6 +320,30 @@ test "a fixed pickup stays if it's no sooner than the ready time, even if its wi
 
 test "a ready time that has come means now, even if the window opened before it" {
   expect with_late_pickup().ready_ahead("15:02", "15:02") is none
+}
+
+test "someone who is late for their window gets a new one, even if the van was to come later" {
+  day = with_late_pickup()
+  expect day.ready_ahead("15:02", "15:03").map(new => new.promised()) == "15:13-15:28 by 16:04"
+}
+
+test "a later return is the fallback that its time would have got, even in the old one's room" {
+  (day, ready) =
+    (empty_day().with_errand("15:00", party: wheelchair), each("15:01", "16:00", "17:28"))
+  expect day.ready_ahead("12:00", ready).map(new => new.promised())
+    == empty_day().with_errand(ready, party: wheelchair).promised()
+  expect day.ready_ahead("12:00", "17:29") fails :no_room
+}
+
+test "a report of a train whose ready time is past midnight finds no room" {
+  night = Train { ..second_train(), arrives: time_at("23:59"), departs: time_at("23:59") }
+  expect checked_ready(
+    trip_to_town("16:00"),
+    village_map(),
+    720,
+    "ann to station",
+    :off(night),
+  ) fails :no_room
 }
 
 // What happens when a driver follows the stop list, judged from the spec's words. `told` has each

@@ -4,7 +4,7 @@
 import random
 import ./booking { Part, Ready, Refusal, Timing, Wish }
 import ./day { Day }
-import ./ride { Promise, Ride }
+import ./ride { Leg, Promise, Ride }
 import ./roads { RoadMap }
 import ./planner
 import ./route_model { Plan }
@@ -218,8 +218,10 @@ pub fn checked_errand(
   new
 }
 
-// Returns none if the van has already set off for the return.
-fn return_need(day: Day, now: Int, id: Str, ready: Ready?) -> Need? {
+// Returns the kind of return to look for, or none if the van has already set off for theirs. `plan`
+// is the day without that return.
+fn return_need(day: Day, plan: Plan, id: Str, ready: Ready?) -> (Leg, Need)? {
+  now = plan.now
   trips = day.trips.filter(trip => trip.ride.booking == id)
   held = trips.first_where(trip => trip.ride.leg is not :outbound) else fail Refusal.no_return
   if trips.any(trip => trip != held and now < trip.dropoff.at) { fail Refusal.not_there_yet }
@@ -233,31 +235,40 @@ fn return_need(day: Day, now: Int, id: Str, ready: Ready?) -> Need? {
     return none
   }
 
-  if is_ahead and promise.pickup_from < time { fail Refusal.no_room }
-  Need {
-    wish: Wish { booking: id, passenger, from, to, party, longest_ride: promise.longest_ride },
+  wish = Wish { booking: id, passenger, from, to, party, longest_ride: promise.longest_ride }
+  if is_ahead and promise.pickup_from < time {
+    later = Need { wish, opens: time, closes: 1439, deadline: 1439, is_later_better: false }
+    if not later.fits(plan) { fail Refusal.no_room }
+    return (:later_return, later)
+  }
+
+  earlier = Need {
+    wish,
     opens: max(now + 5, time),
     closes: promise.pickup_from - if leg is :fallback { 1 } else { 16 },
     deadline: promise.arrive_by,
     is_later_better: false,
   }
+
+  (:earlier_return, earlier)
 }
 
 pub fn checked_ready(day: Day, map: RoadMap, now: Int, id: Str, ready: Ready?) -> Day? {
-  need = return_need(day, now, id, ready) catch reason {
+  // The new return may use the room and the time of the one that it replaces.
+  var plan = Plan.of(day, map, now)
+  plan.calls.retain(call => call.ride.booking != id or call.ride.leg is :outbound)
+
+  wanted = return_need(day, plan, id, ready) catch reason {
     expect booking.report_ready(day, map, now, id, ready) fails e and e == reason
     fail reason
   }
 
-  // The earlier ride may use the room and the time of the one that it replaces.
-  var plan = Plan.of(day, map, now)
-  plan.calls.retain(call => call.ride.booking != id or call.ride.leg is :outbound)
-
   expect booking.report_ready(day, map, now, id, ready) succeeds
   result = booking.report_ready(day, map, now, id, ready)
-  expect (result is not none) == (need is some(it) and it.fits(plan))
-  if (need, result) is (some(it), some(new)) {
-    it.judge(plan, last_promise(new))
+  expect (result is not none) == (wanted is some((_, need)) and need.fits(plan))
+  if (wanted, result) is (some((leg, need)), some(new)) {
+    expect new.return_of(id)?.ride.leg == leg
+    need.judge(plan, last_promise(new))
     judge_train(new, ready)
   }
 
@@ -382,9 +393,10 @@ fn play_morning(seed: Int) -> List<Text> {
         else => {
           ready = random_ready(day, now, id, edit rng)
           if checked_ready(day, map, now, id, ready) is some(new) {
-            was_moved = day.return_of(id)?.ride.leg == :earlier_return
+            was_moved = day.return_of(id)?.ride.leg != :fallback
+            is_later = new.return_of(id)?.ride.leg == :later_return
             day = new
-            if was_moved { "moved again" } else { "moved" }
+            if is_later { "moved later" } else if was_moved { "moved again" } else { "moved" }
           } else {
             "left waiting"
           }
@@ -415,7 +427,9 @@ test "the random mornings reach every kind of answer" {
   // A morning is too short for one passenger's ninth booking, which has a test of its own.
   refusals = Refusal.all.filter(it => it != :too_many_bookings).map(it => "{it}")
   answers: List<Text> = ["booked", "cancelled", "new roads", "moved", "moved again", "left waiting"]
-  for answer in answers + ["new van", "van refused"] + refusals { expect counts.has(answer) }
+  for answer in answers + ["moved later", "new van", "van refused"] + refusals {
+    expect counts.has(answer)
+  }
 }
 
 test "an errand off a train is only refused when no ride fits, whatever its limit and done_by" {

@@ -181,7 +181,7 @@ fn create(caller: SignedIn<Text>, request: Request, new: NewBooking) -> Response
 // When the passenger will be ready. With neither field, they're ready now.
 data Report is Json { at: ClockTime?, train: Text? }
 
-data ReadyReply is Json { found_earlier: Bool, booking: BookingView }
+data ReadyReply is Json { found_earlier: Bool, found_later: Bool, booking: BookingView }
 
 // Whether, on every day, all other bookings have just the rides and promises that they had.
 spec fn spares_others(id: Str, before: State, after: State) -> Bool {
@@ -192,7 +192,7 @@ spec fn spares_others(id: Str, before: State, after: State) -> Bool {
   }
 }
 
-// One change books the earlier ride and releases the fallback, so no crash can come between them.
+// One change books the new return and releases the old one, so no crash can come between them.
 fn report_ready(
   caller: SignedIn<Text>,
   request: Request,
@@ -216,7 +216,7 @@ fn move_return(edit state: State, tx: Tx, id: Str, report: Report) -> ReadyReply
   now = clock.minute_on(date, tx.now)
   out = day.outbound_of(id) else panic("the booking is on this day")
   ready = read_ready(report.at, report.train, day.service, out.ride.to)
-  earlier = booking.report_ready(day, state.map(), now, id, ready) catch e {
+  moved = booking.report_ready(day, state.map(), now, id, ready) catch e {
     if e is :no_room {
       fail error.conflict("no later ride fits, so they still hold their return", code: "{e}")
     }
@@ -224,9 +224,13 @@ fn move_return(edit state: State, tx: Tx, id: Str, report: Report) -> ReadyReply
     fail refused(e)
   }
 
-  if earlier is some(new) { state.days.put(date, new) }
-  view = booking_view(date, earlier else day, id)
-  ReadyReply { found_earlier: earlier is not none, booking: view }
+  if moved is some(new) { state.days.put(date, new) }
+  found = moved?.return_of(id)?.ride.leg
+  ReadyReply {
+    found_earlier: found == :earlier_return,
+    found_later: found == :later_return,
+    booking: booking_view(date, moved else day, id),
+  }
 }
 
 fn cancel(caller: SignedIn<Text>, request: Request, id: Str) -> Response {

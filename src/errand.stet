@@ -100,15 +100,25 @@ pub fn book_errand(
   }
 
   back = Wish { ..wish, from: wish.to, to: wish.from }
-  shortest = back.shortest_ride(map)
-  to_depot = map.drive(back.to, day.service.depot) else panic("both are on the map")
-  deadline = day.service.ends.minute - to_depot
-  closes = deadline - shortest
   opens = done else (arrives + shortest_errand)
-  connection = done_by?.connection()
-  search = Search { leg: :fallback, opens, closes, ideal: done else closes, deadline, connection }
+  var search = back.fallback_search(day, map, opens, done_by?.connection())
+  if done is none { search.ideal = search.closes }
   others = wish.other_promises(day, now)
   find_return(with_outbound, map, now, back, search, others) else fail Refusal.no_fallback
+}
+
+// Looks for the first return from `opens` on that leaves the van time to get back to its depot.
+fn Wish.fallback_search(
+  self,
+  day: Day,
+  map: RoadMap,
+  opens: Int,
+  connection: Connection?,
+) -> Search {
+  to_depot = map.drive(@to, day.service.depot) else panic("both are on the map")
+  deadline = day.service.ends.minute - to_depot
+  closes = deadline - @shortest_ride(map)
+  Search { leg: :fallback, opens, closes, ideal: opens, deadline, connection }
 }
 
 // The first half of `book_errand`.
@@ -174,29 +184,46 @@ fn find_return(
   none
 }
 
-// Whether `earlier` can stand in for the return `held`.
-spec fn replaces(earlier: Ride, held: Ride) -> Bool {
-  Ride { promise, connection, .. } = earlier
-  earlier == Ride { ..held, promise, connection, leg: :earlier_return }
-    and earlier.promise.pickup_until < held.promise.pickup_from
-    and earlier.promise.pickup_until <= earlier.promise.pickup_from + 15
-    and earlier.promise.arrive_by <= held.promise.arrive_by
-    and earlier.promise.longest_ride == held.promise.longest_ride
+// Whether `back` can stand in for the return `held`.
+spec fn replaces(back: Ride, held: Ride) -> Bool {
+  Ride { promise, connection, leg, .. } = back
+  has_moved = match leg {
+    :earlier_return => promise.pickup_until < held.promise.pickup_from
+      and promise.arrive_by <= held.promise.arrive_by
+    :later_return => promise.pickup_from > held.promise.pickup_from
+    :outbound | :fallback => false
+  }
+
+  has_moved
+    and back == Ride { ..held, promise, connection, leg }
+    and promise.pickup_until <= promise.pickup_from + 15
+    and promise.longest_ride == held.promise.longest_ride
 }
 
-// The passenger is ready to go home, or says when they will be. Returns the day with an earlier
-// return in place of the one that they hold, or none if they keep it. The search may use the room
-// and the time of their own return, but nothing is released unless it succeeds.
+// Whether the passenger gave a time that's still ahead, and after their return's window opens.
+spec fn says_late_for(held: Ride, ready: Ready?, now: Int) -> Bool {
+  time_given(ready, held.party) > max(now, held.promise.pickup_from)
+}
+
+// The passenger is ready to go home, or says when they will be. Returns the day with another return
+// in place of the one that they hold, or none if they keep it. The search may use the room and the
+// time of their own return, but nothing is released unless it succeeds.
 pub fn report_ready(day: Day, map: RoadMap, now: Int, booking: Str, ready: Ready? = none) -> Day? {
   claim if succeeds and result is some(new) {
     others = day.rides().filter(ride => not Part.only_return.covers(booking, ride))
     day.return_of(booking) is some(held)
-      and new.rides().last() is some(earlier)
-      and new.rides() == others + [earlier]
-      and replaces(earlier, held.ride)
-      and earlier.promise.pickup_from >= now + driver_notice
-      and earlier.promise.pickup_from >= time_given(ready, earlier.party)
-      and shows_train_given(earlier, ready)
+      and new.rides().last() is some(back)
+      and new.rides() == others + [back]
+      and replaces(back, held.ride)
+      and (back.leg is :later_return) == says_late_for(held.ride, ready, now)
+      and back.promise.pickup_from >= now + driver_notice
+      and back.promise.pickup_from >= time_given(ready, back.party)
+      and shows_train_given(back, ready)
+  }
+
+  // Only someone who is running late is told that there's no room.
+  claim if fails :no_room {
+    day.return_of(booking) is some(held) and says_late_for(held.ride, ready, now)
   }
 
   // If they keep their return, it can't come before they're ready, however the day is planned
@@ -212,17 +239,18 @@ pub fn report_ready(day: Day, map: RoadMap, now: Int, booking: Str, ready: Ready
   }
 
   claim if succeeds and result is some(new) {
-    new.rides().last() is some(earlier) and is_clear_of(earlier, day, now)
+    new.rides().last() is some(back) and is_clear_of(back, day, now)
   }
 
   claim if succeeds and result is some(new) { alters_only(booking, day, new) }
 
-  // A return that has been moved only moves again if even its last minute gains more than 15.
+  // A return that has been moved only moves earlier if even its last minute gains more than 15.
   claim if succeeds and result is some(new) {
     day.return_of(booking) is some(held)
-      and new.rides().last() is some(earlier)
+      and new.rides().last() is some(back)
       and (held.ride.leg is :fallback
-        or held.ride.promise.pickup_from - earlier.promise.pickup_until > 15)
+        or back.leg is :later_return
+        or held.ride.promise.pickup_from - back.promise.pickup_until > 15)
   }
 
   // Nobody loses a ride home by it, whether it's this passenger or another.
@@ -247,21 +275,26 @@ pub fn report_ready(day: Day, map: RoadMap, now: Int, booking: Str, ready: Ready
     return none
   }
 
-  is_running_late = ready_at > now and ready_at > promise.pickup_from
-  if is_running_late { fail Refusal.no_room }
   wish = Wish { booking, passenger, from, to, party, longest_ride: promise.longest_ride }
+  (rest, others) = (without(day, booking, :only_return), wish.other_promises(day, now))
+  (opens, connection) = (max(ready_at, now + driver_notice), ready?.connection())
 
-  // A second report only moves the return if a better one has come free since the first.
-  least_gain = if leg is :earlier_return { window_length + 1 } else { 1 }
-  search = Search {
+  is_running_late = ready_at > now and ready_at > promise.pickup_from
+  if is_running_late {
+    later = Search { ..wish.fallback_search(day, map, opens, connection), leg: :later_return }
+    return find_return(rest, map, now, wish, later, others) else fail Refusal.no_room
+  }
+
+  // A return that has moved only comes forward if a better one has come free since.
+  least_gain = if leg is :fallback { 1 } else { window_length + 1 }
+  earlier = Search {
     leg: :earlier_return,
-    opens: max(ready_at, now + driver_notice),
+    opens,
     closes: promise.pickup_from - least_gain,
     ideal: ready_at,
     deadline: promise.arrive_by,
-    connection: ready?.connection(),
+    connection,
   }
 
-  others = wish.other_promises(day, now)
-  find_return(without(day, booking, :only_return), map, now, wish, search, others)
+  find_return(rest, map, now, wish, earlier, others)
 }

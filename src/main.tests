@@ -987,9 +987,11 @@ fn path_of(booked: Reply) -> Text { "/bookings/{booked.text_at("id")}" }
 fn report(client: TestClient, path: Str, body: Str) -> Text {
   reply = client.post("{path}/ready", body)
   expect reply.status() == 200 and reply.json_at("booking") == client.get(path).body
-  found: Text = match reply.json_at("found_earlier") {
-    "true" => "earlier"
-    else => "kept"
+  found: Text = match "{reply.json_at("found_earlier")} {reply.json_at("found_later")}" {
+    "true false" => "earlier"
+    "false true" => "later"
+    "false false" => "kept"
+    else => panic("a return only moves one way")
   }
 
   "{found}: {return_in(reply, "booking.return")}"
@@ -1078,6 +1080,82 @@ test "once the pickup is fixed, it's too late to miss the train" {
     wait_until("14:19")
     expect is_conflict(ann.post("{path}/ready", on_last_train), "too_late")
     expect report(ann, path, `{"at":"14:23"}`) == "kept: {off_early_train}"
+  })
+}
+
+test "someone who misses their train gets a return off a later one" {
+  with_server(() => {
+    (admin, ann) = open_with_trains_home()
+    path = report_early_train(ann)
+    wait_until("14:18")
+    expect report(ann, path, on_last_train)
+      == "later: later_return 17:23-17:24 by 17:50 off 下り 17:20"
+    expect column(admin, "at") == `"09:14" "09:38" "17:23" "17:47"`
+    expect column(admin, "kind") == `"outbound" "outbound" "later_return" "later_return"`
+
+    kill()
+    start([])
+    expect is_conflict(put_trains_home(admin, [14]), "promise_at_stake")
+    expect put_trains_home(admin, [17]).status() == 200
+  })
+}
+
+test "if a later return no longer fits, they still hold the one that they had" {
+  with_server(() => {
+    (admin, ann) = open_with_trains_home()
+    path = report_early_train(ann)
+    wait_until("13:35")
+    neighbours = book(enroll(admin, "bo"), "山田家", "診療所", `"arrive_by":"17:40"`)
+    expect window_of(neighbours, "ride") == "17:06-17:21"
+
+    wait_until("14:10")
+    list = admin.get("/days/{date}/stops").body
+    refused = ann.post("{path}/ready", on_last_train)
+    expect is_conflict(refused, "no_room") and refused.contains("still hold their return")
+    expect return_in(ann.get(path)) == off_early_train
+    expect admin.get("/days/{date}/stops").body == list
+  })
+}
+
+fn ready_at(time: Str) -> Text { json.object().put("at", time).finish() }
+
+test "a return moves again and again, but only earlier to gain more than 15 minutes" {
+  with_server(() => {
+    ann = enroll(open_readme_village(), "ann")
+    path = path_of(book_to_clinic(ann, "09:30", clinic_errand))
+    for (time, body, outcome) in [
+      ("10:40", `{"at":"11:00"}`, "earlier: earlier_return 11:00-11:15 by 11:54"),
+      ("10:50", `{"at":"11:10"}`, "later: later_return 11:10-11:25 by 12:04"),
+      ("10:51", `{"at":"11:00"}`, "kept: later_return 11:10-11:25 by 12:04"),
+      ("10:52", `{"at":"13:00"}`, "later: later_return 13:00-13:15 by 13:54"),
+      ("11:30", "", "earlier: earlier_return 11:35-11:50 by 12:29"),
+    ] {
+      wait_until(time)
+      expect report(ann, path, body) == outcome
+    }
+  })
+}
+
+test "a return moves later by as little as a minute, and as far as the day's last ride" {
+  with_server(() => {
+    admin = open_readme_village()
+    path = path_of(book_to_clinic(enroll(admin, "ann"), "09:30", clinic_errand))
+    wait_until("12:00")
+    expect report(admin, path, ready_at("15:00")) == "kept: fallback 15:00-15:15 by 15:54"
+    expect is_conflict(admin.post("{path}/ready", ready_at("17:32")), "no_room")
+    expect report(admin, path, ready_at("15:01")) == "later: later_return 15:01-15:16 by 15:55"
+    expect report(admin, path, ready_at("17:31")) == "later: later_return 17:31-17:31 by 17:50"
+    expect report(admin, path, ready_at("09:00")) == "earlier: earlier_return 12:05-12:20 by 12:59"
+  })
+}
+
+test "a later return doesn't overlap another of the passenger's rides" {
+  with_server(() => {
+    ann = enroll(open_readme_village(), "ann")
+    path = path_of(book_to_clinic(ann, "09:30", clinic_errand))
+    expect window_of(book(ann, "診療所", "役場", `"arrive_by":"16:40"`), "ride") == "16:16-16:31"
+    wait_until("12:00")
+    expect report(ann, path, ready_at("16:20")) == "later: later_return 16:40-16:55 by 17:34"
   })
 }
 

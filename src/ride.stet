@@ -33,8 +33,8 @@ pub data Promise {
 }
 
 // A booking has an outbound ride. An errand also has a return, which is at first a fallback, and
-// may be swapped for an earlier one.
-pub type Leg = outbound | fallback | earlier_return
+// may be swapped for an earlier or a later one.
+pub type Leg = outbound | fallback | earlier_return | later_return
 
 pub data Ride {
   booking: Text,

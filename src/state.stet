@@ -165,7 +165,7 @@ pub State is saved_state.Stored {
       has_same_rides(was, day) or keeps_promises(rides_of(was), rides_of(day))
     })
 
-    kept_promises = tx.keeps_rule("a promise only changes for an earlier return", promises_stand)
+    kept_promises = tx.keeps_rule("a promise only changes by a swap of its return", promises_stand)
     proved require kept_promises
   }
 }
@@ -199,21 +199,26 @@ fn differs_in_one_booking(before: [Ride], after: [Ride]) -> Bool {
   altered.all(ride => ride.booking == altered[0].booking)
 }
 
-// Whether each ride is as it was, or is a new booking's, or takes its party home sooner.
+// Whether each ride is as it was, or is a new booking's, or is a return that stands in for another.
 fn keeps_promises(before: [Ride], after: [Ride]) -> Bool {
   missing_from(before, after).all(ride => {
     before.all(other => other.booking != ride.booking)
-      or before.any(held => is_earlier_return(ride, held))
+      or before.any(held => is_moved_return(ride, held))
   })
 }
 
-fn is_earlier_return(ride: Ride, held: Ride) -> Bool {
-  held.leg is not :outbound
-    and ride.leg is :earlier_return
+fn is_moved_return(ride: Ride, held: Ride) -> Bool {
+  has_moved = match ride.leg {
+    :earlier_return => ride.promise.pickup_until < held.promise.pickup_from
+      and ride.promise.arrive_by <= held.promise.arrive_by
+    :later_return => ride.promise.pickup_from > held.promise.pickup_from
+    :outbound | :fallback => false
+  }
+
+  has_moved
+    and held.leg is not :outbound
     and (ride.booking, ride.passenger, ride.party) == (held.booking, held.passenger, held.party)
     and (ride.from, ride.to) == (held.from, held.to)
-    and ride.promise.pickup_until < held.promise.pickup_from
-    and ride.promise.arrive_by <= held.promise.arrive_by
     and ride.promise.longest_ride == held.promise.longest_ride
 }
 

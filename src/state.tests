@@ -132,8 +132,8 @@ test "a change to the roads or to a day alters no ride" {
   }) == rule
 }
 
-test "a promise only changes for an earlier return" {
-  rule = "a promise only changes for an earlier return"
+test "a promise only changes by a swap of its return" {
+  rule = "a promise only changes by a swap of its return"
   (ann, held) = (anns_ride(), anns_fallback())
   var later = anns_ride()
   later.promise.pickup_until += 1
@@ -149,6 +149,24 @@ test "a promise only changes for an earlier return" {
     Ride { ..sooner, party: wheelchair },
     Ride { ..sooner, passenger: "bo" },
     Ride { ..sooner, leg: :fallback },
+    Ride { ..sooner, leg: :later_return },
+  ] {
+    expect broken_by_clerk([ann, held], [ann, worse]) == rule
+  }
+
+  put_off = Ride { ..sample_ride("ann", "clinic", "hall", at("15:01")), leg: :later_return }
+  expect broken_by_clerk([ann, held], [ann, put_off]) is none
+  expect broken_by("bo", :driver, rides: [ann, held], make_edit: state => {
+    state.days.put(date, day_with([ann, put_off]))
+  }) == "only its passenger or a clerk changes a ride"
+
+  for worse in [
+    Ride { ..put_off, promise: Promise { ..put_off.promise, pickup_from: at("15:00") } },
+    Ride { ..put_off, promise: Promise { ..put_off.promise, longest_ride: 41 } },
+    Ride { ..put_off, to: "river" },
+    Ride { ..put_off, party: wheelchair },
+    Ride { ..put_off, leg: :fallback },
+    Ride { ..put_off, leg: :earlier_return },
   ] {
     expect broken_by_clerk([ann, held], [ann, worse]) == rule
   }
