@@ -1,5 +1,7 @@
 import random
-import ./booking_model { checked_book, checked_cancel, checked_errand, checked_ready, random_ready }
+import ./booking_model {
+  checked_book, checked_cancel, checked_errand, checked_ready, random_ready, ready_time,
+}
 import ./clock { ClockTime }
 import ./service { Service }
 import ./samples {
@@ -408,19 +410,20 @@ fn random_booking(day: Day, map: RoadMap, now: Int, id: Str, edit rng: random.Rn
 test "through days of bookings, cancellations and reports, everyone gets the rides they were told of" {
   set_time_limit(120s)
   map = village_map()
-  var cancelled = 0, moved = 0
+  var cancelled = 0, moved = 0, put_off = 0
   for seed in 0..40 {
     var rng = random.new(seed), day = empty_day(), told = Map<(Text, Bool), Ride>(), now = 300
+    var ready_times = Map<Text, Int>()  // by booking, from its last report that was accepted
     while now < 1100 {
       now += 1 + rng.below(8)
       (before, action) = (copy day, rng.below(10))
       id: Text = if action < 5 { "{now}" } else { rng.choice(day.rides())?.booking else continue }
+      ready = if action > 5 { random_ready(day, now, id, edit rng) } else { none }
       day = {
         match action {
           0..=4 => random_booking(day, map, now, id, edit rng)
           5 => checked_cancel(day, map, now, id, :whole_booking)
-          else =>
-            checked_ready(day, map, now, id, random_ready(day, now, id, edit rng)) else continue
+          else => checked_ready(day, map, now, id, ready) else day
         }
       } catch _ {
         continue
@@ -434,11 +437,31 @@ test "through days of bookings, cancellations and reports, everyone gets the rid
 
       follow_stop_list(day, map, told)
       expect begun(day, now) == begun(before, now)
-      if action == 5 { cancelled += 1 } else if action > 5 { moved += 1 }
+      if action == 5 { cancelled += 1 }
+      if action > 5 {
+        party = told[(id, false)].party
+        ready_times[id] = ready.map(it => ready_time(it, party)) else now
+      }
+
+      // The van never comes before the time that was given, whatever anyone has done since.
+      for booking, time in ready_times {
+        if day.return_of(booking) is some(back) { expect back.pickup.at >= time }
+      }
+
+      // A return only moves later if its own passenger has just said that they'd miss it.
+      for held in before.rides().filter(ride => ride.leg is not :outbound) {
+        opens = day.return_of(held.booking)?.ride.promise.pickup_from else continue
+        if opens < held.promise.pickup_from { moved += 1 }
+        if opens > held.promise.pickup_from {
+          expect action > 5 and held.booking == id
+          expect ready_times[id] > now and ready_times[id] > held.promise.pickup_from
+          put_off += 1
+        }
+      }
     }
   }
 
-  expect cancelled > 100 and moved > 50
+  expect cancelled > 100 and moved > 50 and put_off > 10
 }
 
 fn begun(day: Day, now: Int) -> List<(Text, Int)> {

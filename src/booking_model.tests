@@ -71,7 +71,7 @@ fn Need.judge(self, plan: Plan, promise: Promise) {
 
 data Errand { done_by: Size? }
 
-fn ready_time(ready: Ready, party: Room) -> Size {
+pub fn ready_time(ready: Ready, party: Room) -> Size {
   match ready {
     :at(minute) => minute
     :off(train) => train.arrives.minute + if party.wheelchairs > 0 { 10 } else { 5 }

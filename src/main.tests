@@ -1159,6 +1159,56 @@ test "a later return doesn't overlap another of the passenger's rides" {
   })
 }
 
+test "when a missed train and a booking want the same room at once, just one of them gets it" {
+  with_server(() => {
+    (admin, ann) = open_with_trains_home()
+    path = report_early_train(ann)
+    replies = simulate(only: [], () => tasks.map_index(2, i => match i {
+      0 => ann.post("{path}/ready", on_last_train)
+      else => book(admin, "山田家", "診療所", `"arrive_by":"17:40"`)
+    }))
+
+    if replies[0].status() == 200 {
+      expect return_in(ann.get(path)) == "later_return 17:23-17:24 by 17:50 off 下り 17:20"
+
+      // The other ride goes earlier, since the van has to leave its pickup 24 minutes before 17:24.
+      expect window_of(replies[1], "ride") == "16:56-17:11"
+    } else {
+      expect is_conflict(replies[0], "no_room") and return_in(ann.get(path)) == off_early_train
+      expect window_of(replies[1], "ride") == "17:06-17:21"
+    }
+  })
+}
+
+test "when a train is reported and taken out at once, only one goes through" {
+  with_server(() => {
+    (admin, ann) = open_with_trains_home()
+    path = report_early_train(ann)
+    statuses = simulate(only: [], () => tasks.map_index(2, i => match i {
+      0 => ann.post("{path}/ready", on_last_train).status()
+      else => put_trains_home(admin, [14]).status()
+    }))
+
+    is_moved = statuses == [200, 409]
+    expect is_moved or statuses == [400, 200]
+    expect ann.get(path).contains("下り 17:20") == is_moved
+    expect admin.get("/days/{date}").contains("下り 17:20") == is_moved
+  })
+}
+
+test "whatever fails as a return moves later, there's one return, and it's the one confirmed" {
+  with_server(() => {
+    (admin, ann) = open_with_trains_home()
+    path = report_early_train(ann)
+    reply = simulate(() => ann.post("{path}/ready", on_last_train))
+
+    held = return_in(ann.get(path))
+    expect held == "later_return 17:23-17:24 by 17:50 off 下り 17:20"
+      or (held == off_early_train and reply.end is not :status(200))
+    expect stop_list(admin).size == 4
+  })
+}
+
 // This runs many times, with a crash, a power loss or a failing disk at each write in turn.
 test "whatever fails, an errand has one return, and what was confirmed is kept" {
   with_server(() => {
@@ -1244,7 +1294,7 @@ fn set_up_resident(name: Str) -> Customer {
   timing = errand.replace("10:00", "{hour}:00").replace("15:00", "{hour + 5}:00")
   booked = book(resident, "hill", "clinic", timing)
   wait_until("{hour}:00")
-  _ = resident.post("/bookings/{booked.text_at("id")}/ready", "")
+  for body in [ready_at("{hour + 5}:10"), ""] { _ = resident.post("{path_of(booked)}/ready", body) }
 
   train_home = `,{"name":"下り 1600","station":"駅","arrives":"15:58","departs":"16:00"}]`
   _ = admin.put("/days/{own_day}", usual_service.replace("]", train_home))
