@@ -46,6 +46,17 @@ fn train_named(service: Service, name: Str) -> Train {
 
 // Reads when a passenger will be ready for a return that begins at `place`.
 fn read_ready(at: ClockTime?, train_name: Text?, service: Service, place: Str) -> Ready? {
+  claim if succeeds {
+    match result {
+      some(:at(minute)) => at?.minute == minute and train_name is none
+      some(:off(train)) => at is none
+        and train_name == train.name
+        and service.trains.has(train)
+        and train.station == place
+      none => at is none and train_name is none
+    }
+  }
+
   match (at, train_name) {
     (none, none) => none
     (some(time), none) => some(:at(time.minute))
@@ -211,6 +222,20 @@ fn move_return(edit state: State, tx: Tx, id: Str, report: Report) -> ReadyReply
   claim if succeeds {
     state.days.differs_only_at(old state.days, result.booking.date)
   }
+
+  claim if succeeds {
+    (old state.days).row(result.booking.date) is some(was)
+      and state.days.row(result.booking.date) is some(day)
+      and (day == was or booking.swaps_return(id, was, day))
+  }
+
+  // The reply never has the van come before the time that was sent.
+  claim if succeeds and report.at is some(time) {
+    result.booking.back is some(back) and back.expected_pickup.minute >= time.minute
+  }
+
+  // Just saying "ready now" never puts a return off.
+  claim if succeeds and result.found_later { report.at is not none or report.train is not none }
 
   (date, day) = access.writer_for(tx).day_of_booking(state, id)
   now = clock.minute_on(date, tx.now)

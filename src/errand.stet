@@ -200,6 +200,15 @@ spec fn replaces(back: Ride, held: Ride) -> Bool {
     and promise.longest_ride == held.promise.longest_ride
 }
 
+// Whether `new` has the same rides as `day`, but for a return that stands in for this booking's.
+pub spec fn swaps_return(booking: Str, day: Day, new: Day) -> Bool {
+  others = day.rides().filter(ride => not Part.only_return.covers(booking, ride))
+  day.return_of(booking) is some(held)
+    and new.rides().last() is some(back)
+    and new.rides() == others + [back]
+    and replaces(back, held.ride)
+}
+
 // Whether the passenger gave a time that's still ahead, and after their return's window opens.
 spec fn says_late_for(held: Ride, ready: Ready?, now: Int) -> Bool {
   time_given(ready, held.party) > max(now, held.promise.pickup_from)
@@ -209,16 +218,19 @@ spec fn says_late_for(held: Ride, ready: Ready?, now: Int) -> Bool {
 // in place of the one that they hold, or none if they keep it. The search may use the room and the
 // time of their own return, but nothing is released unless it succeeds.
 pub fn report_ready(day: Day, map: RoadMap, now: Int, booking: Str, ready: Ready? = none) -> Day? {
+  claim if succeeds and result is some(new) { swaps_return(booking, day, new) }
   claim if succeeds and result is some(new) {
-    others = day.rides().filter(ride => not Part.only_return.covers(booking, ride))
     day.return_of(booking) is some(held)
       and new.rides().last() is some(back)
-      and new.rides() == others + [back]
-      and replaces(back, held.ride)
       and (back.leg is :later_return) == says_late_for(held.ride, ready, now)
       and back.promise.pickup_from >= now + driver_notice
       and back.promise.pickup_from >= time_given(ready, back.party)
       and shows_train_given(back, ready)
+  }
+
+  // That's the return that they're shown from then on.
+  claim if succeeds and result is some(new) {
+    new.return_of(booking) is some(trip) and new.rides().last() == trip.ride
   }
 
   // Only someone who is running late is told that there's no room.
