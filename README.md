@@ -90,13 +90,15 @@ All of this is about the plan. NOTES.md has the rules, and what's assumed about 
 
 **Checked on every new plan,** with a proof that no plan can get past the check:
 - Each pickup is in its window, each arrival is in time, and no ride is longer than its limit.
-- A ride that's booked by a train is to or from its station, with time to change.
+- A ride that's booked by a train, or a return that shows one, is to or from its station, with time
+  to change. That train stays in the day's timetable, unaltered.
 - At every minute, everyone on board has a seat or a wheelchair space in the van that's running then.
 
 **Proved of what every route saves,** even for a clerk, and checked on every save as well:
 - A change alters the rides and promises of at most one booking, and none if it changes the roads or
   a day's service.
-- A promise is never rewritten, except that a return may be swapped for an earlier one.
+- A promise is never rewritten, except that a return may be swapped for an earlier or a later one,
+  with the same party, places and limit.
 - An errand that keeps its outbound ride keeps a return, unless the caller is recorded as giving it up.
 
 **Proved of each booking, report and cancellation that goes through:**
@@ -104,12 +106,19 @@ All of this is about the plan. NOTES.md has the rules, and what's assumed about 
   at most 15 minutes long, is within an hour of the ideal time, and ends in time for a direct ride
   to make that deadline or catch that train.
 - An errand is only booked together with a fallback for the same party, after they've arrived and no
-  sooner than `done_by`. The passenger's own limit holds for it too.
+  sooner than `done_by` or their train's ready time. It shows the train that they named, or else none,
+  and that train isn't in before the one that they catch has left. Their own limit holds for it too.
 - An errand off a train is promised to arrive by `done_by`, and within the usual ride limit of its
   window's end. That leaves time for a direct ride. It's only refused as `done_before_arrival` if a
   direct ride, straight off the train, would end too late.
-- A report of being ready only releases a return for one with an earlier window and the same limit,
-  which is promised to arrive no later. A second move gains more than 15 minutes.
+- A report only releases a return for another with the same party, places and limit. Its window opens
+  no sooner than the ready time, or than 5 minutes from now, and it shows the train named, or else none.
+- A return only moves later if the report gives a time that's still ahead, and after its window opens.
+  Otherwise a new one has an earlier window, and is promised to arrive no later. Once it has moved
+  either way, a move earlier gains more than 15 minutes.
+- If a report for a time that's still ahead is accepted and moves nothing, then either the window
+  opens no sooner than that time, or the pickup is fixed and is no sooner. That a fixed pickup then
+  stays is checked on every save, and takes it that the clock isn't set back.
 - None of those rides overlaps another of the passenger's bookings. One of those lasts until its
   promised arrival, or once it has reached its drop-off, until they're off the van.
 - A cancellation removes just the rides that it names. Neither it nor a report alters another booking.
@@ -121,9 +130,9 @@ fit from that minute on. That nothing else about a finished ride gets in its way
 **Proved of the replies,** up to where they're written as JSON:
 - A passenger is told the same places, times and limit that the plan is held to. A reply shows the
   booking that was named, and a return is only shown with its own booking.
-- The driver's list has every pickup and drop-off in order, each with its place, times, party and
-  kind of ride, and the load after it. A pickup's `latest` is the end of its window, and a drop-off's
-  is the last minute that keeps both the arrival time and the longest ride.
+- The driver's list has every pickup and drop-off in order, each with its place, times, party, train
+  and kind of ride, and the load after it. A pickup's `latest` is the end of its window, and a
+  drop-off's is the last minute that keeps both the arrival time and the longest ride.
 - Only its passenger or a clerk can look up or list a booking. Anyone else who asks for it by its id
   gets the same 404 as if it didn't exist.
 
@@ -144,6 +153,8 @@ clerk changes the roads or a day's service. Nobody gives an account a role as hi
   ride before its return. It also judges changes to the roads and to a day.
 - That a day which is over doesn't stand in the way of new roads, and can't be reopened if it had rides.
 - Drive times, and the minutes that the check of a plan allows for boarding and for changing trains.
+- That a report which is running late gets a later return whenever one fits, which refusal a report
+  gets otherwise, and that its `found_earlier` and `found_later` say what happened.
 - Reading requests and typed names, writing JSON, the names and the drive to the depot on the driver's
   list, and who may call each route.
 - That no reply shows a resident who else is riding, and that only the van's times and room show

@@ -238,8 +238,7 @@ pub fn report_ready(day: Day, map: RoadMap, now: Int, booking: Str, ready: Ready
     day.return_of(booking) is some(held) and says_late_for(held.ride, ready, now)
   }
 
-  // If they keep their return, it can't come before they're ready, however the day is planned
-  // again.
+  // If they keep their return, no later plan can have it come before they're ready.
   claim if succeeds and result is none {
     day.return_of(booking) is some(held)
       and time_given(ready, held.ride.party)
