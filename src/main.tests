@@ -694,7 +694,7 @@ fn open_readme_village() -> TestClient {
   admin = log_in("admin")
   expect admin.put("/map", readme_roads).status() == 200
   expect admin.put("/days/{date}", readme_service).status() == 200
-  wait_until("07:00")
+  set_clock("07:00")
   admin
 }
 
@@ -1066,7 +1066,7 @@ test "a new return shows the train that the report named, even one that's in, or
 // Books the trip to town, and reports the early train at 13:30. Returns the booking's path.
 fn report_early_train(ann: TestClient) -> Text {
   path = path_of(book_to_station(ann, to_town))
-  wait_until("13:30")
+  set_clock("13:30")
   expect report(ann, path, on_early_train) == "earlier: {off_early_train}"
   path
 }
