@@ -1,11 +1,9 @@
 # Notes
 
 ## Open questions
-- **Should a report that moves nothing hold the train that it names?** It doesn't, since only a train
-  that a return shows is held. If a clerk then makes that train later, the passenger has to report
-  again, or the van may come before she's in.
-- **May a passenger come back on the very train that she catches?** Only if it arrives and departs in
-  the same minute, since it then isn't in *before* it has left. It's `done_before_arrival` otherwise.
+- **Should a booking by train show tighter times once its party has a wheelchair?** It doesn't, since a
+  promise is never rewritten. The plan and the driver's list allow the 10 minutes to change, but the
+  booking may still show a window that opens, or an `arrive_by` that falls, 5 minutes from the train.
 
 ## Rules that always hold
 1. Nobody else's booking moves my pickup out of the window that I was promised, or makes me late.
@@ -22,6 +20,8 @@
     report again.
 11. My return only moves later when I, or a clerk for me, say that I'll be late.
 12. A report never leaves me without a return, or breaks anyone else's promise.
+13. A change of party applies to all of my booking, or changes nothing.
+14. Someone else's change of party never alters what I was promised.
 
 ## Other rules
 - A pickup window is at most 15 minutes long. It's near the ideal time if there's room. An outbound
@@ -40,7 +40,7 @@
   leaves at least 30 minutes for the errand. If no return fits, the outbound ride isn't booked either.
 - A train's ready time is its arrival plus the party's time to change. Naming the last train that they
   might come back on works as a `done_by` of that time. It's also `done_before_arrival` if that train
-  is in before the one that they catch has left, unless the outbound ride is itself refused.
+  is the one that they catch, or is in before that has left, unless the outbound ride is itself refused.
 - An errand off a train is promised to arrive no later than the usual ride limit would give, however
   generous the passenger's own, and no later than `done_by`. Its window ends in time for a direct ride
   to make that arrival. Their own limit still holds, and is the one shown. It gets
@@ -60,6 +60,12 @@
 - The service's booking confirms a new return: it's promised and the old one is released in one saved
   change, and the passenger isn't asked again.
 - A passenger may give up a fallback without another ride. The service never gives one up for them.
+- A booking's party can change until its outbound pickup is fixed. After that it's `too_late`, even for
+  the party that it has. Until then, sending that party changes nothing. A body that isn't a party gets
+  its 400 before any 404 or 409.
+- A change of party keeps the booking's windows, promised arrivals, ride limit and trains, and the
+  order of all the stops. It's `no_room` if the new party doesn't fit like that, with its own time to
+  get on and off and to change trains.
 - A passenger can't have two rides at once, or more than 8 bookings in a day. Until its drop-off, a
   ride takes up the time from its window's start to its promised arrival. Their bookings needn't
   join up. An outbound ride isn't moved past another of their rides, but a return may go before,
@@ -68,7 +74,8 @@
   that someone has booked by. The clerk cancels those rides first, and books them again. It's also
   refused if the van, which hasn't yet set off for a fixed stop, could then no longer be there on time.
   Until the day's hours end, it can't move the drive to the depot with under 5 minutes' notice.
-- A train that a return shows counts as booked by, until that return is swapped or given up.
+- A train that a return shows counts as booked by, until that return is swapped or given up. A report
+  that moves nothing holds no train.
 - The limit on a new depot goes by the saved day. A clerk who moves the depot in two steps, by first
   putting the start later or by closing an empty day and opening it again, is taken at their word.
 - A van that has finished for the day can't be changed: it's `too_late` once its drive to the depot
