@@ -107,7 +107,8 @@ All of this is about the plan. NOTES.md has the rules, and what's assumed about 
   to make that deadline or catch that train.
 - An errand is only booked together with a fallback for the same party, after they've arrived and no
   sooner than `done_by` or their train's ready time. It shows the train that they named, or else none,
-  and that train isn't in before the one that they catch has left. Their own limit holds for it too.
+  and that train isn't the one that they catch, or in before that has left. Their own limit holds for
+  it too.
 - An errand off a train is promised to arrive by `done_by`, and within the usual ride limit of its
   window's end. That leaves time for a direct ride. It's only refused as `done_before_arrival` if a
   direct ride, straight off the train, would end too late.

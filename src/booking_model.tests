@@ -201,6 +201,7 @@ pub fn checked_errand(
   (with_outbound, need) = {
     alone = checked_outbound(day, map, now, wish, timing, done)
     if timing is :by_train(:catches(caught)) and done_by is some(:off(last)) {
+      if caught.name == last.name { fail Refusal.done_before_arrival }
       if caught.departs.minute > last.arrives.minute { fail Refusal.done_before_arrival }
     }
 

@@ -67,9 +67,9 @@ pub fn book_errand(
       and shows_train_given(result.trips[count + 1].ride, done_by)
   }
 
-  // Nobody is expected back before their train to town has left.
+  // Nobody is expected back on their train to town, or before it has left.
   claim if succeeds and (timing, done_by) is (:by_train(:catches(out)), some(:off(home))) {
-    home.arrives.minute >= out.departs.minute
+    home != out and home.arrives.minute >= out.departs.minute
   }
 
   claim if succeeds {
@@ -96,7 +96,7 @@ pub fn book_errand(
   with_outbound = book_outbound(day, map, now, wish, timing, done)
   arrives = with_outbound.trips[day.trips.size].ride.promise.arrive_by
   if (timing, done_by) is (:by_train(:catches(out)), some(:off(home))) {
-    if home.arrives.minute < out.departs.minute { fail Refusal.done_before_arrival }
+    if home == out or home.arrives.minute < out.departs.minute { fail Refusal.done_before_arrival }
   }
 
   back = Wish { ..wish, from: wish.to, to: wish.from }

@@ -966,6 +966,20 @@ test "a train home that can't be the passenger's says why" {
   })
 }
 
+test "nobody comes home on the train that they catch, even if it leaves the minute that it's in" {
+  with_server(() => {
+    admin = open_readme_village()
+    rapid = `,{"name":"快速 11:00","station":"駅","arrives":"11:00","departs":"11:00"}]`
+    expect admin.put("/days/{date}", readme_service.replace("]", rapid)).status() == 200
+    both_ways = `"train":"快速 11:00","open_return":{"train":"快速 11:00"}`
+    expect is_conflict(book_to_station(admin, both_ways), "done_before_arrival")
+
+    // The outbound ride's own refusal comes first.
+    expect is_conflict(book_to_station(admin, both_ways + `,"party":{"seats":7}`), "no_room")
+    expect stop_list(admin).is_empty()
+  })
+}
+
 test "a fallback holds its train until it's given up" {
   with_server(() => {
     (admin, ann) = open_with_trains_home()
