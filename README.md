@@ -133,7 +133,8 @@ fit from that minute on. That nothing else about a finished ride gets in its way
   booking that was named, and a return is only shown with its own booking.
 - The driver's list has every pickup and drop-off in order, each with its place, times, party, train
   and kind of ride, and the load after it. A pickup's `latest` is the end of its window, and a
-  drop-off's is the last minute that keeps both the arrival time and the longest ride.
+  drop-off's is the last minute that keeps the arrival time, the longest ride and the time to change
+  to its train.
 - Only its passenger or a clerk can look up or list a booking. Anyone else who asks for it by its id
   gets the same 404 as if it didn't exist.
 

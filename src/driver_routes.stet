@@ -17,7 +17,7 @@ pub fn add_routes(edit router: http.Router<Text>) { router.read("GET /days/:date
 data StopList is Json { date: Date, stops: List<StopView>, to_depot: LastDrive? }
 
 // `latest` is the end of a pickup's window, or the last minute at which a drop-off keeps the
-// party's promise. `on_board` is as the van leaves.
+// party's promise and their train. `on_board` is as the van leaves.
 data StopView {
   set_off: ClockTime,
   at: ClockTime,
@@ -49,10 +49,15 @@ fn list(_: Driver, request: Request, date: Date) -> StopList {
   })
 }
 
-// Whether the party is off in time, and within their limit, if they start to get off then.
+// Whether the party is off in time, within their limit and with time to catch their train, if they
+// start to get off then.
 spec fn may_drop_off(trip: Trip, minute: Int) -> Bool {
   off = minute + if trip.ride.party.wheelchairs > 0 { 5 } else { 2 }
-  off <= trip.ride.promise.arrive_by and off - trip.pickup.at <= trip.ride.promise.longest_ride
+  walk = if trip.ride.party.wheelchairs > 0 { 10 } else { 5 }
+  misses_train = trip.ride.connection is some(:catches(train)) and off + walk > train.departs.minute
+  off <= trip.ride.promise.arrive_by
+    and off - trip.pickup.at <= trip.ride.promise.longest_ride
+    and not misses_train
 }
 
 spec fn StopView.shows(self, stop: Stop, trip: Trip, now: Int) -> Bool {

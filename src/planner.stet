@@ -6,8 +6,7 @@ import ./roads { RoadMap }
 import ./service { Service }
 
 // Adds the ride where it takes the least extra driving, or returns none if it fits nowhere. `now`
-// is a minute of that day, the ride's places have to be on the map, and its promise has to allow
-// for its connection.
+// is a minute of that day, and the ride's places have to be on the map.
 pub fn add(day: Day, map: RoadMap, now: Int, ride: Ride) -> Day? {
   claim if result is some(new) { new.runs_as(day) and new.rides() == day.rides() + [ride] }
 
@@ -55,7 +54,7 @@ fn tasks_for(ride: Ride, trip: Size, map: RoadMap) -> (Task, Task)? {
     action: :pickup,
     place: try map.number(ride.from),
     duration,
-    earliest: promise.pickup_from,
+    earliest: ride.earliest_pickup(),
     latest: promise.pickup_until,
     max_gap: promise.longest_ride - duration,
     change: Load { seats: party.seats, wheelchairs: party.wheelchairs },
@@ -65,7 +64,7 @@ fn tasks_for(ride: Ride, trip: Size, map: RoadMap) -> (Task, Task)? {
     ..pickup,
     action: :dropoff,
     place: try map.number(ride.to),
-    latest: min(promise.arrive_by - duration, pickup.latest + pickup.max_gap),
+    latest: min(ride.latest_arrival() - duration, pickup.latest + pickup.max_gap),
     change: Load { seats: -party.seats, wheelchairs: -party.wheelchairs },
   }
 

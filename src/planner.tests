@@ -1,7 +1,7 @@
 import random
 import ./samples {
-  at, day_before, random_map, random_service, sample_ride, time_at, usual_service, village_map,
-  wheelchair,
+  at, day_before, morning_train, random_map, random_service, sample_ride, time_at, usual_service,
+  village_map, wheelchair,
 }
 import ./clock { ClockTime }
 import ./roads { Road, RoadMinutes }
@@ -49,6 +49,22 @@ test "a ride that would break another's promise is refused" {
   ann.promise.arrive_by = at("09:27")
   expect fits(planned([ann]), sample_ride("bo", "bridge", "clinic", at("09:00")))
   expect not fits(planned([ann]), sample_ride("bo", "river", "hall", at("09:00")))
+}
+
+test "a pickup waits until the party is off their train, even if their window opens sooner" {
+  var ann = sample_ride("ann", "station", "clinic", at("10:03"), wheelchair)
+  ann.connection = :meets(morning_train())
+  expect listing(planned([ann])) == "10:08 +ann, 10:20 -ann"
+  ann.promise.pickup_until = at("10:07")
+  expect not fits(planned([]), ann)
+}
+
+test "a drop-off leaves time for its train, even if a later arrival was promised" {
+  var ann = sample_ride("ann", "clinic", "station", at("09:33"), wheelchair)
+  ann.connection = :catches(morning_train())
+  expect planned([ann]).trips[0].latest_dropoff() == at("09:45")
+  ann.promise.pickup_from += 1
+  expect not fits(planned([]), ann)
 }
 
 test "room is counted between each pair of stops" {

@@ -47,6 +47,18 @@ pub data Ride {
   leg: Leg = :outbound,
 }
 
+// A promise leaves time for the party that booked to change trains. If they've since come to need a
+// wheelchair, the train may set tighter limits than the promise does.
+pub fn Ride.earliest_pickup(self) -> Int {
+  some(:meets(train)) = @connection else return @promise.pickup_from
+  max(@promise.pickup_from, train.arrives.minute + transfer_minutes(@party))
+}
+
+pub fn Ride.latest_arrival(self) -> Int {
+  some(:catches(train)) = @connection else return @promise.arrive_by
+  min(@promise.arrive_by, train.departs.minute - transfer_minutes(@party))
+}
+
 // The van leaves its previous stop at `sets_off`, and the party starts to get on or off at `at`.
 pub data Visit { sets_off: Minute, at: Minute }
 
@@ -99,8 +111,7 @@ pub fn Trip.of(ride: Ride, pickup: Visit, dropoff: Visit) -> Trip? {
 pub fn Trip.arrival(self) -> Minute { @dropoff.at + stop_minutes(@ride.party) }
 
 pub fn Trip.latest_dropoff(self) -> Minute {
-  promise = @ride.promise
-  min(promise.arrive_by, @pickup.at + promise.longest_ride) - stop_minutes(@ride.party)
+  min(@ride.latest_arrival(), @pickup.at + @ride.promise.longest_ride) - stop_minutes(@ride.party)
 }
 
 // A party has its room from when it starts to get on until it's off.

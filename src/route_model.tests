@@ -58,6 +58,14 @@ pub fn Plan.allows(self, order: [Call]) -> Bool {
       at_most.push((stop, pickup + 1, promise.longest_ride - duration))
     }
 
+    walk = if ride.party.wheelchairs > 0 { 10 } else { 5 }
+    match ride.connection {
+      some(:meets(train)) if call.is_pickup => at_most.push((0, stop, -train.arrives.minute - walk))
+      some(:catches(train)) if not call.is_pickup =>
+        at_most.push((stop, 0, train.departs.minute - walk - duration))
+      else => {}
+    }
+
     // The party needs its room all through the stop. One that's over may have had another van.
     Room { seats: its_seats, wheelchairs: its_chairs } = ride.party
     if call.is_pickup { (seats, chairs) = (seats + its_seats, chairs + its_chairs) }
