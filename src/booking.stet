@@ -135,6 +135,14 @@ fn book_within(day: Day, map: RoadMap, now: Int, wish: Wish, take search: Search
   find_ride(day, map, now, wish, when_free) else fail Refusal.no_room
 }
 
+// Gives each of a booking's rides a new party, and keeps every promise as it is.
+pub fn change_party(day: Day, map: RoadMap, now: Int, booking: Str, party: Room) -> Day {
+  outbound = day.outbound_of(booking) else panic("the booking is on this day")
+  if is_fixed(outbound.pickup, now) { fail Refusal.too_late }
+  if party == outbound.ride.party { return day }
+  planner.change_party(day, map, now, booking, party) else fail Refusal.no_room
+}
+
 // What a passenger can cancel.
 pub type Part = whole_booking | only_return
 

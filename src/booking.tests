@@ -1,6 +1,7 @@
 import random
 import ./booking_model {
-  checked_book, checked_cancel, checked_errand, checked_ready, random_ready, ready_time,
+  checked_book, checked_cancel, checked_errand, checked_party, checked_ready, random_ready,
+  ready_time,
 }
 import ./clock { ClockTime }
 import ./service { Service }
@@ -214,6 +215,41 @@ test "an errand is cancelled whole, or just its return" {
   expect cancel(day, map, at("09:20"), id, :whole_booking) fails :too_late
   expect cancel(day, map, at("11:00"), id, :only_return).rides() == [day.trips[0].ride]
   expect cancel(day, map, at("11:59"), id, :only_return) fails :too_late
+}
+
+fn Day.with_party(self, id: Str, party: Room) -> Day {
+  checked_party(self, village_map(), day_before, id, party)
+}
+
+test "a wheelchair's longer stops have to fit the ride limit that the booking has" {
+  ann = wish_of("ann", "hill", "clinic")  // A direct ride takes 22 minutes with a wheelchair.
+  day = empty_day().book_by(Wish { ..ann, longest_ride: 22 }, "10:00")
+  expect day.with_party("ann to clinic", wheelchair).trips[0].arrival() == at("09:51")
+  expect empty_day()
+    .book_by(Wish { ..ann, longest_ride: 21 }, "10:00")
+    .with_party("ann to clinic", wheelchair) fails :no_room
+}
+
+test "a change of party can't make another passenger late, or the van late for its depot" {
+  bo = Wish { ..wish_of("bo", "hill", "clinic"), longest_ride: 20 }
+  shared = empty_day().book_by(bo, "10:00").book_by(wish_of("ann", "bridge", "hall"), "10:00")
+  expect shared.with_party("ann to hall", Room { seats: 2 }) succeeds
+  expect shared.with_party("ann to hall", wheelchair) fails :no_room
+
+  expect empty_day().with_errand("17:28").with_party("ann to clinic", wheelchair) succeeds
+  expect empty_day().with_errand("17:29").with_party("ann to clinic", wheelchair) fails :no_room
+}
+
+test "a change to a wheelchair leaves the longer time to catch a train, or is refused" {
+  (ann, train) = (wish_of("ann", "hill", "station"), Connection.catches(morning_train()))
+  just_in_time = empty_day().book_train(ann, train, now: at("09:06"))
+  expect just_in_time.promised() == "09:21-09:32 by 09:55"
+  expect just_in_time.with_party("ann to station", wheelchair).trips[0].arrival() == at("09:50")
+
+  // She'd arrive at 09:51. That's as promised, but she'd miss the train.
+  expect empty_day()
+    .book_train(ann, train, now: at("09:07"))
+    .with_party("ann to station", wheelchair) fails :no_room
 }
 
 fn Day.ready_at(self, time: Str) -> Day? {

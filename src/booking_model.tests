@@ -303,6 +303,35 @@ pub fn checked_cancel(day: Day, map: RoadMap, now: Int, id: Str, which: Part) ->
   booking.cancel(day, map, now, id, which)
 }
 
+// The day has to have that booking.
+pub fn checked_party(day: Day, map: RoadMap, now: Int, id: Str, party: Room) -> Day {
+  var plan = Plan.of(day, map, now)
+  has_set_off = plan.calls.any(call => call.ride.booking == id and call.fixed is not none)
+  is_same = plan.calls.all(call => call.ride.booking != id or call.ride.party == party)
+  for edit call in plan.calls {
+    if call.ride.booking == id { call.ride.party = party }
+  }
+
+  if has_set_off {
+    expect booking.change_party(day, map, now, id, party) fails :too_late
+  } else if plan.allows(plan.calls) {
+    expect booking.change_party(day, map, now, id, party) succeeds
+  } else {
+    expect booking.change_party(day, map, now, id, party) fails :no_room
+  }
+
+  // It has the same stops in the same order, with the same promises, and the fixed ones' times.
+  new = booking.change_party(day, map, now, id, party)
+  expect Plan.of(new, map, now).calls == plan.calls
+  if is_same { expect new == day }
+  new
+}
+
+pub fn random_party(edit rng: random.Rng) -> Room {
+  wheelchairs = [0, 0, 0, 1, 1, 2][rng.below(6)]
+  Room { seats: rng.below(3) + if wheelchairs == 0 { 1 } else { 0 }, wheelchairs }
+}
+
 // Whether everyone who is on the van at that minute, or getting on or off, fits in it.
 fn has_room_at(day: Day, minute: Int, van: Room) -> Bool {
   var seats = 0, chairs = 0
@@ -371,7 +400,7 @@ fn play_morning(seed: Int) -> List<Text> {
 
     id: Text = rng.choice(day.rides())?.booking else "nobody's"
     outcome: Text = {
-      match rng.below(13) {
+      match rng.below(15) {
         0..=5 => {
           day = random_request(day, map, now, "{outcomes.size}", edit rng)
           "booked"
@@ -390,6 +419,11 @@ fn play_morning(seed: Int) -> List<Text> {
           "new van"
         } else {
           "van refused"
+        }
+        9 | 10 => {
+          if day.outbound_of(id) is none { continue }
+          day = checked_party(day, map, now, id, random_party(edit rng))
+          "new party"
         }
         else => {
           ready = random_ready(day, now, id, edit rng)
@@ -428,7 +462,7 @@ test "the random mornings reach every kind of answer" {
   // A morning is too short for one passenger's ninth booking, which has a test of its own.
   refusals = Refusal.all.filter(it => it != :too_many_bookings).map(it => "{it}")
   answers: List<Text> = ["booked", "cancelled", "new roads", "moved", "moved again", "left waiting"]
-  for answer in answers + ["moved later", "new van", "van refused"] + refusals {
+  for answer in answers + ["moved later", "new van", "van refused", "new party"] + refusals {
     expect counts.has(answer)
   }
 }
@@ -468,5 +502,35 @@ test "an errand off a train is only refused when no ride fits, whatever its limi
 
   for answer in ["booked", "no_room", "too_late", "already_booked", "done_before_arrival"] {
     expect counts.has(answer)
+  }
+}
+
+test "on a busy morning, a change of party is only refused when the new party doesn't fit" {
+  set_time_limit(120s)
+  var counts = Map<Text, Int>()
+  for seed in 0..200 {
+    var rng = random.new(seed), day = Day(usual_service()), now = 500
+    map = random_map(edit rng)
+    for number in 0..12 {
+      day = random_request(day, map, 520, "{number}", edit rng) catch _ { continue }
+    }
+
+    for _ in 0..20 {
+      now += rng.below(6)
+      ride = rng.choice(day.rides()) else break
+      outcome: Text = {
+        day = checked_party(day, map, now, ride.booking, random_party(edit rng))
+        "changed"
+      } catch refusal {
+        "{refusal}"
+      }
+
+      expect day.is_drivable(map, now)
+      counts.increment(if ride.connection is none { outcome } else { "{outcome} by train" })
+    }
+  }
+
+  for answer in ["changed", "no_room", "too_late"] {
+    expect counts[answer] > 50 and counts["{answer} by train"] > 10
   }
 }

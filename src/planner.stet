@@ -3,7 +3,7 @@
 import ./day { Action, Day, Load, driver_notice, is_fixed }
 import ./ride { Ride, Trip, Visit, stop_minutes }
 import ./roads { RoadMap }
-import ./service { Service }
+import ./service { Room, Service }
 
 // Adds the ride where it takes the least extra driving, or returns none if it fits nowhere. `now`
 // is a minute of that day, and the ride's places have to be on the map.
@@ -31,6 +31,23 @@ pub fn replan(day: Day, service: Service, map: RoadMap, now: Int) -> Day? {
 
   // The fixed stops weren't timed, but the van may still have to drive to them, and get back.
   if new.is_drivable(map, now) { new } else { none }
+}
+
+// Times the same stops again, with another party on this booking's rides. None of its stops may be
+// fixed. Returns none if some promise can't be kept that way, or the van would be overfull.
+pub fn change_party(day: Day, map: RoadMap, now: Int, booking: Str, party: Room) -> Day? {
+  rides =
+    day.rides().map(ride => if ride.booking == booking { Ride { ..ride, party } } else { ride })
+  route = Route.of(day, map, now) else panic("a day's places are on the map")
+  tasks = route.tasks.map(task => {
+    ride = rides[task.trip]
+    if ride.booking != booking { return task }
+    (pickup, dropoff) = tasks_for(ride, task.trip, map) else panic("the places are on the map")
+    if task.action is :pickup { pickup } else { dropoff }
+  })
+
+  visits = try route.schedule(map, tasks)
+  day.with_trips(checked_trips(rides, all_visits(day, tasks, visits)))
 }
 
 // A stop that can still be moved. It has to begin from `earliest` to `latest`, and a drop-off at
@@ -243,11 +260,17 @@ fn all_visits(day: Day, tasks: [Task], visits: [Visit]) -> Map<(Size, Action), V
 fn checked_plan(day: Day, rides: [Ride], visits: Map<(Size, Action), Visit>) -> Day {
   claim result.runs_as(day) and result.rides() == rides
 
+  day.with_trips(checked_trips(rides, visits)) else panic("the planner counts the room")
+}
+
+fn checked_trips(rides: [Ride], visits: Map<(Size, Action), Visit>) -> List<Trip> {
+  claim result.map(trip => trip.ride) == rides
+
   var trips = List<Trip>()
   for index, ride in rides {
     trip = Trip.of(ride, visits[(index, :pickup)], visits[(index, :dropoff)])
     trips.push(trip else panic("the planner keeps each promise"))
   }
 
-  day.with_trips(trips) else panic("the planner counts the room")
+  trips
 }
