@@ -41,6 +41,7 @@ The roles are `resident`, `driver`, `clerk` and `admin`, and each may do all tha
 | `GET /map`, `GET /days`, `GET /days/:date` | resident | The places, the open dates, and a day's hours and trains |
 | `POST /bookings` | resident | Books a ride (see below) |
 | `GET /bookings`, `GET /bookings/:id` | resident | One's own bookings, listed from today on. A clerk adds `?passenger=ID` |
+| `PUT /bookings/:id/party` | resident | Changes the party on all of a booking's rides (see below). Replies with the booking |
 | `POST /bookings/:id/ready` | resident | Reports being ready, now or ahead (see below). Replies with `found_earlier`, `found_later` and the `booking` |
 | `DELETE /bookings/:id` | resident | Cancels a whole booking |
 | `DELETE /bookings/:id/return` | resident | Gives up just the return |
@@ -64,6 +65,11 @@ catches it, and one from there meets it. These are optional:
 In the reply, `pickup_from`, `pickup_until`, `arrive_by` and `longest_ride_minutes` are promised, and
 `expected_pickup` and `expected_arrival` may move within them. A refusal has a code in `error`, such
 as `no_room`, `no_fallback` or `too_late`. Send an `idempotency-key` header to make a retry safe.
+
+A change of party sends the whole new party, such as `{"seats":2}` or `{"wheelchairs":1}`. The promised
+times and the ride limit stay, and the stops keep their order, though expected times may move. If the
+van can't take the new party like that, with time to change to or from its trains, it's 409 `no_room`,
+and the booking stands as it was. Once the outbound pickup is fixed, it's 409 `too_late`.
 
 A report may give a ready time, as `{"at":"11:00"}` or `{"train":"下り 14:20"}`. With no body, `{}` or
 a time that has come, it means "ready now", and looks for an earlier return. For a time that's still

@@ -18,6 +18,7 @@ pub fn add_routes(edit router: http.Router<Text>) {
   router.write("POST /bookings", create)
   router.read("GET /bookings", list)
   router.read("GET /bookings/:id", show)
+  router.write("PUT /bookings/:id/party", change_party)
   router.write("POST /bookings/:id/ready", report_ready)
   router.write("DELETE /bookings/:id", cancel)
   router.write("DELETE /bookings/:id/return", cancel_return)
@@ -256,6 +257,30 @@ fn move_return(edit state: State, tx: Tx, id: Str, report: Report) -> ReadyReply
     found_later: found == :later_return,
     booking: booking_view(date, moved else day, id),
   }
+}
+
+fn change_party(caller: SignedIn<Text>, request: Request, id: Str, party: Room) -> Response {
+  database.write(request, caller, (state, tx) => {
+    http.json_of(200, set_party(edit state, tx, id, party))
+  })
+}
+
+fn set_party(edit state: State, tx: Tx, id: Str, party: Room) -> BookingView {
+  (date, day) = access.writer_for(tx).day_of_booking(state, id)
+  now = clock.minute_on(date, tx.now)
+  changed = booking.change_party(day, state.map(), now, id, party) catch e {
+    if e is :no_room {
+      fail error.conflict(
+        "the van can't take that party, so the booking stands as it was",
+        code: "{e}",
+      )
+    }
+
+    fail refused(e)
+  }
+
+  state.days.put(date, changed)
+  booking_view(date, changed, id)
 }
 
 fn cancel(caller: SignedIn<Text>, request: Request, id: Str) -> Response {

@@ -1248,6 +1248,155 @@ test "whatever fails, an errand has one return, and what was confirmed is kept" 
   })
 }
 
+// Books the clinic errand for Ann at 07:00. Returns the admin, Ann and the booking's path, at
+// 07:30.
+fn with_clinic_errand() -> (TestClient, TestClient, Text) {
+  admin = open_readme_village()
+  ann = enroll(admin, "ann")
+  path = path_of(book_to_clinic(ann, "09:30", clinic_errand))
+  set_clock("07:30")
+  (admin, ann, path)
+}
+
+fn put_party(client: TestClient, path: Str, party: Str) -> Reply {
+  client.put("{path}/party", party)
+}
+
+fn seats(count: Int) -> Text { json.object().put("seats", count).finish() }
+
+const one_wheelchair = `{"wheelchairs":1}`
+
+test "a daughter comes along on both rides, at the times that were promised" {
+  with_server(() => {
+    (admin, ann, path) = with_clinic_errand()
+    changed = put_party(ann, path, seats(2))
+    expect changed.status() == 200 and path_of(changed) == path
+    expect changed.json_at("party") == `{"seats":2,"wheelchairs":0}`
+    expect return_in(changed, "ride") == "outbound 08:56-09:11 by 09:30"
+    expect return_in(changed) == "fallback 15:00-15:15 by 15:54"
+    expect column(admin, "party.seats") == "2 2 2 2"
+      and column(admin, "on_board.seats") == "2 0 2 0"
+
+    list = admin.get("/days/{date}/stops").body
+    again = put_party(ann, path, seats(2))
+    expect again.status() == 200 and again.body == changed.body
+    kill()
+    start([])
+    expect ann.get(path).body == changed.body and admin.get("/days/{date}/stops").body == list
+
+    wait_until("10:40")
+    expect report(ann, path, ready_at("11:00")) == "earlier: earlier_return 11:00-11:15 by 11:54"
+    expect column(admin, "party.seats") == "2 2 2 2"
+  })
+}
+
+test "a change to a wheelchair keeps the ride limit, and takes longer at each stop" {
+  with_server(() => {
+    (admin, ann, path) = with_clinic_errand()
+    expect is_conflict(put_party(ann, path, `{"wheelchairs":2}`), "no_room")
+    changed = put_party(ann, path, one_wheelchair)
+    expect changed.status() == 200 and changed.json_at("party") == `{"seats":0,"wheelchairs":1}`
+    for (which, pickup, arrival) in [("ride", "08:56", "09:21"), ("return", "15:00", "15:25")] {
+      expect changed.int_at("{which}.longest_ride_minutes") == 39
+      expect changed.text_at("{which}.expected_pickup") == pickup
+      expect changed.text_at("{which}.expected_arrival") == arrival
+    }
+
+    expect column(admin, "on_board.wheelchairs") == "1 0 1 0"
+  })
+}
+
+test "a party only grows into free seats, and those that it gives up are free for others" {
+  with_server(() => {
+    admin = open_readme_village()
+    (ann, bo) = (enroll(admin, "ann"), enroll(admin, "bo"))
+    anns = path_of(book_to_clinic(ann, "09:30", clinic_errand))
+    bos = path_of(book_to_clinic(bo, "09:30", `"party":{"seats":4}`))
+    wait_until("07:30")
+    expect is_conflict(put_party(ann, anns, seats(3)), "no_room")
+    for (client, path, count) in [(ann, anns, 2), (bo, bos, 1), (ann, anns, 5)] {
+      expect window_of(bo.get(bos), "ride") == "08:56-09:11"
+      expect put_party(client, path, seats(count)).status() == 200
+    }
+
+    expect window_of(bo.get(bos), "ride") == "08:56-09:11"
+  })
+}
+
+test "if the return has no room for the new party, neither ride changes" {
+  with_server(() => {
+    admin = open_readme_village()
+    (ann, bo) = (enroll(admin, "ann"), enroll(admin, "bo"))
+    path = path_of(book_to_clinic(ann, "09:30", clinic_errand))
+    expect book(bo, "診療所", "山田家", `"arrive_by":"15:35","party":{"seats":5}`).status() == 201
+    wait_until("07:30")
+    (booked, list) = (ann.get(path).body, admin.get("/days/{date}/stops").body)
+    refused = put_party(ann, path, seats(2))
+    expect is_conflict(refused, "no_room") and refused.contains("the booking stands as it was")
+    expect ann.get(path).body == booked and admin.get("/days/{date}/stops").body == list
+
+    expect ann.delete("{path}/return").status() == 204
+    changed = put_party(ann, path, seats(2))
+    expect changed.status() == 200 and not changed.contains("return")
+  })
+}
+
+test "once the outbound pickup is fixed, it's too late to send any party" {
+  with_server(() => {
+    (_, ann, path) = with_clinic_errand()
+    wait_until("08:41")  // The van sets off at 08:46.
+    expect put_party(ann, path, seats(2)).status() == 200
+    for time in ["08:42", "12:00"] {
+      wait_until(time)
+      for count in [1, 2, 50] {
+        expect is_conflict(put_party(ann, path, seats(count)), "too_late")
+      }
+    }
+  })
+}
+
+test "only its passenger or a clerk changes a booking's party, and only to a valid one" {
+  with_server(() => {
+    (admin, ann, path) = with_clinic_errand()
+    for other in [enroll(admin, "bo"), enroll(admin, "di", "driver")] {
+      expect put_party(other, path, seats(2)).status() == 404
+    }
+
+    for body in [`{}`, `{"seats":51}`, ""] { expect put_party(ann, path, body).status() == 400 }
+    expect is_bad(put_party(ann, path, `{"wheelchair":1}`), "unknown_name")
+    for party in [`{}`, `{"seats":51}`, `{"seats":-1}`, `{"seats":"2"}`] {
+      code = book_to_clinic(ann, "12:00", "\"party\":{party}").text_at("error")
+      expect is_bad(put_party(ann, path, party), code)
+    }
+
+    expect ann.get(path).int_at("party.seats") == 1
+    expect put_party(enroll(admin, "clerk", "clerk"), path, seats(2)).status() == 200
+  })
+}
+
+test "after a change to a wheelchair, the van leaves 10 minutes to change at both trains" {
+  with_server(() => {
+    (admin, ann) = open_with_trains_home()
+    path = path_of(book_to_station(ann, to_town.replace("17:20", "14:20")))
+    changed = put_party(ann, path, one_wheelchair)
+    expect return_in(changed, "ride") == "outbound 09:14-09:29 by 09:55 off 上り 10:00"
+    expect return_in(changed) == "fallback 14:23-14:38 by 15:24 off 下り 14:20"
+    expect column(admin, "at") == `"09:14" "09:41" "14:28" "14:55"`
+    expect column(admin, "latest") == `"09:29" "09:45" "14:38" "15:09"`
+
+    expect put_party(ann, path, seats(1)).text_at("return.expected_pickup") == "14:23"
+  })
+}
+
+test "a change to a wheelchair is refused if the window closes before she could be off her train" {
+  with_server(() => {
+    (_, ann) = open_with_trains_home()
+    booked = book_to_station(ann, to_town)
+    expect is_conflict(put_party(ann, path_of(booked), one_wheelchair), "no_room")
+    expect ann.get(path_of(booked)).body == booked.body
+  })
+}
+
 // A booking is left out, since its times rightly depend on where the van already has to go.
 test "a resident can't tell that someone else has an errand" {
   two_worlds.run(with_server, except: ["POST /bookings"], scene: worlds => {
@@ -1257,6 +1406,7 @@ test "a resident can't tell that someone else has an errand" {
     anns = worlds.secretly(ann, [bo, anonymous()], () => book(ann, "hill", "clinic", errand))
     for outsider in [bo, anonymous()] {
       _ = outsider.post("/bookings/{anns.text_at("id")}/ready", "")
+      _ = put_party(outsider, path_of(anns), seats(2))
     }
   })
 }
@@ -1277,6 +1427,7 @@ test "a resident can't tell who shares their ride, or who has the room that they
     expect book(bo, "hill", "clinic", `"arrive_by":"08:45","open_return":{}`).status() == 201
     for outsider in [bo, anonymous()] {
       _ = outsider.post("/bookings/{booked.text_at("id")}/ready", "")
+      _ = put_party(outsider, path_of(booked), seats(2))
     }
   })
 }
@@ -1315,7 +1466,8 @@ fn set_up_resident(name: Str) -> Customer {
   options = `"train":"上り 1000","party":{"seats":2},"longest_ride_minutes":50,`
     + `"open_return":{"train":"下り 1600"}`
   by_train = ride("hill", "駅", "\"passenger\":\"{id_of(admin, name)}\",{options}")
-  _ = resident.post("/bookings", by_train.replace(date, own_day))
+  in_town = resident.post("/bookings", by_train.replace(date, own_day))
+  expect put_party(resident, path_of(in_town), `{"seats":1,"wheelchairs":1}`).status() == 200
   Customer {
     people: [resident],
     staff: [admin],

@@ -143,7 +143,7 @@ pub State is saved_state.Stored {
     kept_returns = tx.keeps_rule("nobody is left without their return", keeps_returns)
     proved require kept_returns
 
-    // A clerk books for other people, so these three rules make no exception for one.
+    // A clerk books for other people, so these four rules make no exception for one.
     one_booking = days.all_changes(before.days, (date, was, day) => {
       has_same_rides(was, day)
         or (differs_in_one_booking(rides_of(was), rides_of(day))
@@ -167,6 +167,14 @@ pub State is saved_state.Stored {
 
     kept_promises = tx.keeps_rule("a promise only changes by a swap of its return", promises_stand)
     proved require kept_promises
+
+    parties_stay_whole = days.all_changes(before.days, (_, was, day) => {
+      has_same_rides(was, day) or keeps_parties_whole(rides_of(was), rides_of(day))
+    })
+
+    kept_parties =
+      tx.keeps_rule("a change of party applies to all of a booking", parties_stay_whole)
+    proved require kept_parties
   }
 }
 
@@ -199,11 +207,24 @@ fn differs_in_one_booking(before: [Ride], after: [Ride]) -> Bool {
   altered.all(ride => ride.booking == altered[0].booking)
 }
 
-// Whether each ride is as it was, or is a new booking's, or is a return that stands in for another.
+// Whether each ride is as it was but for its party, or is a new booking's, or is a return that
+// stands in for another.
 fn keeps_promises(before: [Ride], after: [Ride]) -> Bool {
   missing_from(before, after).all(ride => {
     before.all(other => other.booking != ride.booking)
-      or before.any(held => is_moved_return(ride, held))
+      or before.any(held => is_moved_return(ride, held) or has_new_party(ride, held))
+  })
+}
+
+fn has_new_party(ride: Ride, held: Ride) -> Bool {
+  ride.party != held.party and ride == Ride { ..held, party: ride.party }
+}
+
+// Whether each ride that has a new party shares it with the rest of its booking.
+fn keeps_parties_whole(before: [Ride], after: [Ride]) -> Bool {
+  missing_from(before, after).all(ride => {
+    not before.any(held => has_new_party(ride, held))
+      or after.all(other => other.booking != ride.booking or other.party == ride.party)
   })
 }
 

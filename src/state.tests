@@ -172,6 +172,28 @@ test "a promise only changes by a swap of its return" {
   }
 }
 
+fn in_wheelchair(ride: Ride) -> Ride { Ride { ..ride, party: wheelchair } }
+
+test "a change of party applies to all of one booking, and alters nothing else" {
+  (ann, back, bo) = (anns_ride(), anns_fallback(), bos_ride())
+  (new_ann, new_back) = (in_wheelchair(ann), in_wheelchair(back))
+  expect broken_by_clerk([ann, back, bo], [new_ann, new_back, bo]) is none
+
+  rule = "a change of party applies to all of a booking"
+  expect broken_by_clerk([ann, back], [new_ann, back]) == rule
+  expect broken_by_clerk([ann, back], [ann, new_back]) == rule
+  expect broken_by_clerk([ann, back], [new_ann]) == "nobody is left without their return"
+  expect broken_by_clerk([ann, bo], [new_ann, in_wheelchair(bo)])
+    == "a change alters the rides of at most one booking"
+
+  looser = Ride { ..new_ann, promise: Promise { ..ann.promise, longest_ride: 46 } }
+  expect broken_by_clerk([ann], [looser]) == "a promise only changes by a swap of its return"
+  expect broken_by("bo", :driver, state => state.days.put(date, day_with([new_ann])))
+    == "only its passenger or a clerk changes a ride"
+  expect broken_by("ann", :resident, state => state.days.put(date, day_with([new_ann])), "08:56")
+    == "the driver has notice of every change"
+}
+
 test "the driver has notice of every change" {
   rule = "the driver has notice of every change"
   expect broken_by("cy", :clerk, state => state.days.put(date, retimed(550)), "08:55") is none
