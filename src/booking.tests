@@ -1,7 +1,7 @@
 import random
 import ./booking_model {
-  checked_book, checked_cancel, checked_errand, checked_party, checked_ready, random_ready,
-  ready_time,
+  checked_book, checked_cancel, checked_errand, checked_party, checked_ready, random_party,
+  random_ready, ready_time,
 }
 import ./clock { ClockTime }
 import ./service { Service }
@@ -446,12 +446,27 @@ fn random_booking(day: Day, map: RoadMap, now: Int, id: Str, edit rng: random.Rn
 test "through days of bookings, cancellations and reports, everyone gets the rides they were told of" {
   set_time_limit(120s)
   map = village_map()
-  var cancelled = 0, moved = 0, put_off = 0
+  var cancelled = 0, moved = 0, put_off = 0, new_parties = 0
   for seed in 0..40 {
     var rng = random.new(seed), day = empty_day(), told = Map<(Text, Bool), Ride>(), now = 300
     var ready_times = Map<Text, Int>()  // by booking, from its last report that was accepted
     while now < 1100 {
       now += 1 + rng.below(8)
+
+      // Only the party changes in what they were told, and nothing in what anyone else was.
+      if rng.below(2) == 0 and rng.choice(day.rides()) is some(ride) {
+        party = random_party(edit rng)
+        {
+          day = checked_party(day, map, now, ride.booking, party)
+          for (booking, _), edit its_ride in told {
+            if booking == ride.booking { its_ride.party = party }
+          }
+
+          follow_stop_list(day, map, told)
+          if party != ride.party { new_parties += 1 }
+        } catch _ {}
+      }
+
       (before, action) = (copy day, rng.below(10))
       id: Text = if action < 5 { "{now}" } else { rng.choice(day.rides())?.booking else continue }
       ready = if action > 5 { random_ready(day, now, id, edit rng) } else { none }
@@ -497,7 +512,7 @@ test "through days of bookings, cancellations and reports, everyone gets the rid
     }
   }
 
-  expect cancelled > 100 and moved > 50 and put_off > 10
+  expect cancelled > 100 and moved > 50 and put_off > 10 and new_parties > 100
 }
 
 fn begun(day: Day, now: Int) -> List<(Text, Int)> {

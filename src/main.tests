@@ -1397,6 +1397,50 @@ test "a change to a wheelchair is refused if the window closes before she could 
   })
 }
 
+test "when two parties grow at once into the van's last seat, just one of them gets it" {
+  with_server(() => {
+    admin = open_readme_village()
+    people = ["ann", "bo"].map(name => enroll(admin, name))
+    paths = List.filled_by(2, i => {
+      path_of(book_to_clinic(people[i], "09:30", "\"party\":{seats(2 + i)},{clinic_errand}"))
+    })
+
+    statuses = simulate(only: [], () => {
+      tasks.map_index(2, i => put_party(people[i], paths[i], seats(3 + i)).status())
+    })
+
+    expect statuses.sorted() == [200, 409]
+    for i, path in paths {
+      expect admin.get(path).int_at("party.seats") == if statuses[i] == 200 { 3 + i } else { 2 + i }
+      expect window_of(admin.get(path), "ride") == "08:56-09:11"
+    }
+  })
+}
+
+test "when a wheelchair is added and the lift taken out at once, only one goes through" {
+  with_server(() => {
+    (admin, ann, path) = with_clinic_errand()
+    statuses = simulate(only: [], () => tasks.map_index(2, i => match i {
+      0 => put_party(ann, path, one_wheelchair).status()
+      else => change_van(admin, seats(6)).status()
+    }))
+
+    is_changed = statuses == [200, 409]
+    expect is_changed or statuses == [409, 200]
+    expect admin.get("/days/{date}").int_at("van.wheelchairs") == if is_changed { 1 } else { 0 }
+    expect column(admin, "party.wheelchairs") == if is_changed { "1 1 1 1" } else { "0 0 0 0" }
+  })
+}
+
+test "whatever fails as a party changes, both rides have the same one, and a confirmed one is kept" {
+  with_server(() => {
+    (admin, ann, path) = with_clinic_errand()
+    reply = simulate(() => put_party(ann, path, seats(2)))
+    parties = column(admin, "party.seats")
+    expect parties == "2 2 2 2" or (parties == "1 1 1 1" and reply.end is not :status(200))
+  })
+}
+
 // A booking is left out, since its times rightly depend on where the van already has to go.
 test "a resident can't tell that someone else has an errand" {
   two_worlds.run(with_server, except: ["POST /bookings"], scene: worlds => {

@@ -12,6 +12,8 @@ data Session is Json { token: Text }
 data Person is Json { id: Text }
 data Road is Json { from: Text, to: Text, minutes: Int }
 data Roads is Json { roads: List<Road> }
+data Stop { booking: Text }
+data StopList is Json { stops: List<Stop> }
 
 const admin = Login { name: "admin", password: "a long password" }
 
@@ -72,6 +74,18 @@ fn fill_day(api: web.Client, date: time.Date) {
   }
 }
 
+// Any booking on that day can take a second seat. A wheelchair's longer stops may not fit.
+fn change_parties(api: web.Client, date: time.Date) {
+  list = api.get_json<StopList>("/days/{date}/stops")
+  for id in Set.of(list.stops.map(stop => stop.booking)) {
+    put(api, "/bookings/{id}/party", json.object().put("seats", 2).finish())
+    body = json.object().put("seats", 2).put("wheelchairs", 1).finish()
+    status =
+      api.send("/bookings/{id}/party", web.Request { method: "PUT", body: :json(body) }).status()
+    if status is not (some(200) | some(409)) { panic("a party was neither changed nor refused") }
+  }
+}
+
 fn main() {
   url = settings.url("URL") else panic("URL isn't set")
   var api = web.Client { site: web.site(url) }, server = start()
@@ -83,6 +97,7 @@ fn main() {
   service = json.object().put("starts", "00:00").put("ends", "23:59").put("depot", place(0))
   put(api, "/days/{date}", service.object("van", van).finish())
   fill_day(api, date)
+  change_parties(api, date)
   put(api, "/map", json.encode(largest_map()))
 
   list = api.get_json<json.Tree>("/days/{date}/stops")
