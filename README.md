@@ -105,6 +105,7 @@ All of this is about the plan. NOTES.md has the rules, and what's assumed about 
   a day's service.
 - A promise is never rewritten, except that a return may be swapped for an earlier or a later one,
   with the same party, places and limit.
+- A party that's new to a booking is on all of its rides.
 - An errand that keeps its outbound ride keeps a return, unless the caller is recorded as giving it up.
 
 **Proved of each booking, report and cancellation that goes through:**
@@ -130,6 +131,11 @@ All of this is about the plan. NOTES.md has the rules, and what's assumed about 
   promised arrival, or once it has reached its drop-off, until they're off the van.
 - A cancellation removes just the rides that it names. Neither it nor a report alters another booking.
 
+**Proved of a change of party:** if it goes through, each of the booking's rides has the party that was
+sent, and so does the reply. Nothing else changes in any ride's places, party, promise or train. If
+it's refused, nothing changes. It's `too_late` just when the outbound pickup is fixed. Until then,
+sending the party that its rides have is accepted, and leaves the day exactly as it was.
+
 **Proved of a change of van:** it applies from the minute that it's made, and earlier minutes keep the
 vans that they had, through later bookings too. The check of room only refuses it if someone wouldn't
 fit from that minute on. That nothing else about a finished ride gets in its way is only tested.
@@ -144,7 +150,7 @@ fit from that minute on. That nothing else about a finished ride gets in its way
 - Only its passenger or a clerk can look up or list a booking. Anyone else who asks for it by its id
   gets the same 404 as if it didn't exist.
 
-The proofs take the store's word for its tables. Those last three parts are about the functions that
+The proofs take the store's word for its tables. Those last four parts are about the functions that
 the routes call. It's only tested that a route gives them the right caller, booking, clock and map,
 and then saves and sends what they return.
 
@@ -159,6 +165,8 @@ clerk changes the roads or a day's service. Nobody gives an account a role as hi
   window is as near the ideal time as NOTES.md says. Random days are judged by a model that tries
   every insertion. Like the planner, it keeps the other stops in order, and places an errand's outbound
   ride before its return. It also judges changes to the roads and to a day.
+- That a change of party keeps the stops in order, and only gets `no_room` if the new party doesn't
+  fit in that order. The same model judges that.
 - That a day which is over doesn't stand in the way of new roads, and can't be reopened if it had rides.
 - Drive times, and the minutes that the check of a plan allows for boarding and for changing trains.
 - That a report which is running late gets a later return whenever one fits, which refusal a report

@@ -137,9 +137,19 @@ fn book_within(day: Day, map: RoadMap, now: Int, wish: Wish, take search: Search
 
 // Gives each of a booking's rides a new party, and keeps every promise as it is.
 pub fn change_party(day: Day, map: RoadMap, now: Int, booking: Str, party: Room) -> Day {
+  claim if succeeds { result.has_party_for(booking, party, day) }
+  claim if succeeds { alters_only(booking, day, result) }
+  claim day.outbound_of(booking) is some(out)
+    and (fails :too_late) == (out.pickup.sets_off < now + 5)
+
+  // Until then, sending the party that it has changes nothing, not even an expected time.
+  claim if day.rides().all(ride => ride.booking != booking or ride.party == party) {
+    fails :too_late or (succeeds and result == day)
+  }
+
   outbound = day.outbound_of(booking) else panic("the booking is on this day")
   if is_fixed(outbound.pickup, now) { fail Refusal.too_late }
-  if party == outbound.ride.party { return day }
+  if day.trips.all(trip => trip.ride.booking != booking or trip.ride.party == party) { return day }
   planner.change_party(day, map, now, booking, party) else fail Refusal.no_room
 }
 

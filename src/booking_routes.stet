@@ -266,6 +266,17 @@ fn change_party(caller: SignedIn<Text>, request: Request, id: Str, party: Room) 
 }
 
 fn set_party(edit state: State, tx: Tx, id: Str, party: Room) -> BookingView {
+  claim spares_others(id, old state, state)
+  claim if fails { identical(state, old state) }
+  claim if succeeds { state.days.differs_only_at(old state.days, result.date) }
+  claim if succeeds {
+    (old state.days).row(result.date) is some(was)
+      and state.days.row(result.date) is some(day)
+      and day.has_party_for(id, party, was)
+  }
+
+  claim if succeeds { result.id == id and result.party == party }
+
   (date, day) = access.writer_for(tx).day_of_booking(state, id)
   now = clock.minute_on(date, tx.now)
   changed = booking.change_party(day, state.map(), now, id, party) catch e {

@@ -97,6 +97,14 @@ pub spec fn Day.runs_as(self, other: Day) -> Bool {
   @service == other.service and @earlier_vans == other.earlier_vans
 }
 
+// Whether each of this booking's rides has that party, and all else about every ride is as it was.
+pub spec fn Day.has_party_for(self, booking: Str, party: Room, was: Day) -> Bool {
+  @runs_as(was) and @trips.size == was.trips.size and every i, trip in was.trips {
+    @trips[i].ride
+      == if trip.ride.booking == booking { Ride { ..trip.ride, party } } else { trip.ride }
+  }
+}
+
 // Whether the minutes before `now` keep the vans that they had, and the rest have the service's.
 pub spec fn Day.changes_van_at(self, now: Int, was: Day) -> Bool {
   if @service.van == was.service.van { return @earlier_vans == was.earlier_vans }

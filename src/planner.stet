@@ -36,6 +36,8 @@ pub fn replan(day: Day, service: Service, map: RoadMap, now: Int) -> Day? {
 // Times the same stops again, with another party on this booking's rides. None of its stops may be
 // fixed. Returns none if some promise can't be kept that way, or the van would be overfull.
 pub fn change_party(day: Day, map: RoadMap, now: Int, booking: Str, party: Room) -> Day? {
+  claim if result is some(new) { new.has_party_for(booking, party, day) }
+
   rides =
     day.rides().map(ride => if ride.booking == booking { Ride { ..ride, party } } else { ride })
   route = Route.of(day, map, now) else panic("a day's places are on the map")

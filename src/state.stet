@@ -220,10 +220,10 @@ fn has_new_party(ride: Ride, held: Ride) -> Bool {
   ride.party != held.party and ride == Ride { ..held, party: ride.party }
 }
 
-// Whether each ride that has a new party shares it with the rest of its booking.
+// Whether a party that's new to a booking is on all of its rides.
 fn keeps_parties_whole(before: [Ride], after: [Ride]) -> Bool {
   missing_from(before, after).all(ride => {
-    not before.any(held => has_new_party(ride, held))
+    before.any(held => held.booking == ride.booking and held.party == ride.party)
       or after.all(other => other.booking != ride.booking or other.party == ride.party)
   })
 }
