@@ -137,6 +137,7 @@ fn book_within(day: Day, map: RoadMap, now: Int, wish: Wish, take search: Search
 
 // Gives each of a booking's rides a new party, and keeps every promise as it is.
 pub fn change_party(day: Day, map: RoadMap, now: Int, booking: Str, party: Room) -> Day {
+  require day.outbound_of(booking) is not none
   claim if succeeds { result.has_party_for(booking, party, day) }
   claim if succeeds { alters_only(booking, day, result) }
   claim day.outbound_of(booking) is some(out)
