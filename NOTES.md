@@ -4,6 +4,7 @@
 - **Should a booking by train show tighter times once its party has a wheelchair?** It doesn't, since a
   promise is never rewritten. The plan and the driver's list allow the 10 minutes to change, but the
   booking may still show a window that opens, or an `arrive_by` that falls, 5 minutes from the train.
+  If she then reports her fallback's own train, she gets a `later_return` from her new ready time.
 
 ## Rules that always hold
 1. Nobody else's booking moves my pickup out of the window that I was promised, or makes me late.

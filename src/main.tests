@@ -1388,6 +1388,17 @@ test "after a change to a wheelchair, the van leaves 10 minutes to change at bot
   })
 }
 
+test "after a change to a wheelchair, reporting the fallback's train gives a window from her ready time" {
+  with_server(() => {
+    (_, ann) = open_with_trains_home()
+    path = path_of(book_to_station(ann, to_town.replace("17:20", "14:20")))
+    expect put_party(ann, path, one_wheelchair).status() == 200
+    wait_until("13:30")
+    expect report(ann, path, on_early_train)
+      == "later: later_return 14:28-14:43 by 15:29 off 下り 14:20"
+  })
+}
+
 test "a change to a wheelchair is refused if the window closes before she could be off her train" {
   with_server(() => {
     (_, ann) = open_with_trains_home()
