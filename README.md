@@ -92,7 +92,8 @@ which is under 5 minutes before the van sets off for it. The van is waiting at t
 such a request gets 409 `too_late`, and changes nothing.
 
 ## How we know that it keeps its promises
-All of this is about the plan. NOTES.md has the rules, and what's assumed about the real van.
+All of this is about the plan. NOTES.md has the rules, and what's assumed about the real van. A stop
+is *fixed* once there are under 5 minutes until the van sets off for it.
 
 **Checked on every new plan,** with a proof that no plan can get past the check:
 - Each pickup is in its window, each arrival is in time, and no ride is longer than its limit.
@@ -109,40 +110,46 @@ All of this is about the plan. NOTES.md has the rules, and what's assumed about 
 - An errand that keeps its outbound ride keeps a return, unless the caller is recorded as giving it up.
 
 **Proved of each booking, report and cancellation that goes through:**
-- A booking has the places, party, limit, and deadline or train that its request gave. Its window is
-  at most 15 minutes long, is within an hour of the ideal time, and ends in time for a direct ride
-  to make that deadline or catch that train.
-- An errand is only booked together with a fallback for the same party, after they've arrived and no
-  sooner than `done_by` or their train's ready time. It shows the train that they named, or else none,
-  and that train isn't the one that they catch, or in before that has left. Their own limit holds for
-  it too.
-- An errand off a train is promised to arrive by `done_by`, and within the usual ride limit of its
-  window's end. That leaves time for a direct ride. It's only refused as `done_before_arrival` if a
-  direct ride, straight off the train, would end too late.
-- A report only releases a return for another with the same party, places and limit. Its window opens
-  no sooner than the ready time, or than 5 minutes from now, and it shows the train named, or else none.
+- A booking has the places, party, limit, and deadline or train that its request gave. No window is
+  longer than 15 minutes.
+- The outbound window is in the hour before the last pickup from which a direct ride would make the
+  deadline or catch the train. Off a train, it's in the hour after the train's ready time.
+- An errand is only booked together with a fallback, for the same party and with their own limit. Its
+  window opens after they've arrived, and no sooner than `done_by` or their train's ready time.
+- Their train home is never the one that they catch, or one that's in before that has left.
+- An errand off a train is promised to arrive by `done_by`. From its window's end, that promise allows
+  for a direct ride and at most 20 minutes more. It's only refused as `done_before_arrival` if a direct
+  ride, straight off the train, would end too late.
+- A report only releases a return for another with the same party, places and limit. The new window
+  opens no sooner than the ready time, and at least 5 minutes from now.
+- A fallback or a new return is tied to the train that was named, or else to none.
 - A return only moves later if the report gives a time that's still ahead, and after its window opens.
-  Otherwise a new one has an earlier window, and is promised to arrive no later. Once it has moved
-  either way, a move earlier gains more than 15 minutes.
-- If a report for a time that's still ahead is accepted and moves nothing, then either the window
-  opens no sooner than that time, or the pickup is fixed and is no sooner. That a fixed pickup then
-  stays is checked on every save, and takes it that the clock isn't set back.
-- None of those rides overlaps another of the passenger's bookings. One of those lasts until its
-  promised arrival, or once it has reached its drop-off, until they're off the van.
-- A cancellation removes just the rides that it names. Neither it nor a report alters another booking.
+  Otherwise a new one has an earlier window, and its promised arrival is no later. Its expected arrival
+  can be later. Once a return has moved, it only moves earlier to gain more than 15 minutes.
+- If a report for a time that's still ahead is accepted and moves nothing, the van isn't due before
+  that time. Either the window opens no sooner, or the pickup is fixed and is no sooner. That a fixed
+  pickup then stays is checked on every save, and assumes that the clock isn't set back.
+- A new ride never overlaps one of the passenger's other bookings. A ride counts from its window's
+  start to its promised arrival, or until they're off the van if it has reached its drop-off.
+- A cancellation removes just the rides that it names. Neither it nor a report alters another
+  booking's promises.
 
 **Proved of a change of party:** if it goes through, each of the booking's rides has the party that was
 sent, and so does the reply. Nothing else changes in any ride's places, party, promise or train. If
 it's refused, nothing changes. It's `too_late` just when the outbound pickup is fixed. Until then,
 sending the party that its rides have is accepted, and leaves the day exactly as it was.
 
+The times that a booking shows were worked out for the party that booked. After a change to a
+wheelchair, they may leave too little time for the ride or for a train. The plan still leaves enough.
+
 **Proved of a change of van:** it applies from the minute that it's made, and earlier minutes keep the
 vans that they had, through later bookings too. The check of room only refuses it if someone wouldn't
 fit from that minute on. That nothing else about a finished ride gets in its way is only tested.
 
 **Proved of the replies,** up to where they're written as JSON:
-- A passenger is told the same places, times and limit that the plan is held to. A reply shows the
-  booking that was named, and a return is only shown with its own booking.
+- A passenger is told the places, promised times and limit that the plan is held to, and the plan's
+  expected times. A reply shows the booking that was named, and a return only with its own booking.
+  It's only tested that a reply shows the ride's `train`, and that a list of bookings leaves nothing out.
 - The driver's list has every pickup and drop-off in order, each with its place, times, party, train
   and kind of ride, and the load after it. A pickup's `latest` is the end of its window, and a
   drop-off's is the last minute that keeps the arrival time, the longest ride and the time to change
@@ -150,19 +157,23 @@ fit from that minute on. That nothing else about a finished ride gets in its way
 - Only its passenger or a clerk can look up or list a booking. Anyone else who asks for it by its id
   gets the same 404 as if it didn't exist.
 
-The proofs take the store's word for its tables. Those last four parts are about the functions that
-the routes call. It's only tested that a route gives them the right caller, booking, clock and map,
-and then saves and sends what they return.
+The proofs assume that the store's tables work. Those about bookings, parties, vans and replies cover
+the functions that the routes call. It's only tested that a route gives them the right caller, booking,
+clock and map, and then saves and sends what they return.
 
-**Checked on every save, and not proved:** the van can make each drive that it has yet to begin,
-within its hours. A stop that it has set off for doesn't change, and nor does its drive to the depot
-while it's on the way. Once a day's saved hours have started, no one change to it moves the place from
-which the van's next drive is planned. Only a ride's passenger or a clerk changes the ride, and only a
-clerk changes the roads or a day's service. Nobody gives an account a role as high as their own.
+**Checked on every save, and not proved:**
+- The van can make each drive that it has yet to begin, within its hours. The first drive is measured
+  from the day's saved depot, so that check can be wrong if the depot changes in the 4 minutes before
+  the van sets off (see REVIEWS.md).
+- A fixed stop doesn't change, and nor does the drive to the depot while the van is on the way.
+- Once a day's saved hours have started, no single change moves the van's starting point. That's its
+  last fixed stop, or the depot if it has none.
+- Only a ride's passenger or a clerk changes the ride, and only a clerk changes the roads or a day's
+  service. Nobody gives an account a role as high as their own.
 
 **Only tested:**
 - That a request is refused, or a ready passenger left waiting, only when no ride fits, and that the
-  window is as near the ideal time as NOTES.md says. Random days are judged by a model that tries
+  window is as near the time asked for as NOTES.md says. Random days are judged by a model that tries
   every insertion. Like the planner, it keeps the other stops in order, and places an errand's outbound
   ride before its return. It also judges changes to the roads and to a day.
 - That a change of party keeps the stops in order, and only gets `no_room` if the new party doesn't
