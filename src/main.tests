@@ -1452,6 +1452,58 @@ test "whatever fails as a party changes, both rides have the same one, and a con
   })
 }
 
+// Returns the admin, Ann and Bo, at 07:00.
+fn open_with_ann_and_bo() -> (TestClient, TestClient, TestClient) {
+  admin = open_readme_village()
+  (admin, enroll(admin, "ann"), enroll(admin, "bo"))
+}
+
+const by_morning_train = `"train":"上り 10:00"`
+const generous_limit = `,"longest_ride_minutes":180`
+
+fn arriving_by(time: Str) -> Text { "\"arrive_by\":\"{time}\"" }
+
+test "a passenger gets off at her stop before the van takes someone else from there" {
+  (limit, arrive_by, window, on, off) = each(
+    ("", "10:40", "10:14-10:29", "10:14", "10:23"),
+    (generous_limit, "13:00", "12:34-12:49", "12:34", "12:43"),
+  )
+
+  with_server(() => {
+    (admin, ann, bo) = open_with_ann_and_bo()
+    expect book(ann, "駅", "診療所", by_morning_train + limit).status() == 201
+    expect window_of(book(bo, "診療所", "駅", arriving_by(arrive_by)), "ride") == window
+    expect stop_list(admin) == [
+      "10:03 駅 pickup ann 1+0",
+      "10:12 診療所 dropoff ann 0+0",
+      "{on} 診療所 pickup bo 1+0",
+      "{off} 駅 dropoff bo 0+0",
+    ]
+  })
+}
+
+test "a ride is refused if it only fits by keeping someone on board at her stop" {
+  with_server(() => {
+    (admin, ann, bo) = open_with_ann_and_bo()
+    expect book(ann, "駅", "診療所", by_morning_train).status() == 201
+    wait_until("09:50")
+    expect is_conflict(book(bo, "診療所", "駅", arriving_by("10:23")), "no_room")
+    expect book(bo, "診療所", "駅", arriving_by("10:25")).status() == 201
+    expect stop_list(admin)[2] == "10:14 診療所 pickup bo 1+0"
+  })
+}
+
+test "those who have arrived get off before others get on, so they don't compete for seats" {
+  with_server(() => {
+    (admin, ann, bo) = open_with_ann_and_bo()
+    path = path_of(book(ann, "山田家", "診療所", arriving_by("09:30")))
+    five = book(bo, "診療所", "駅", `"arrive_by":"09:35","party":{"seats":5}`)
+    expect window_of(five, "ride") == "09:15-09:24"
+    expect stop_list(admin)[1..3] == ["09:13 診療所 dropoff ann 0+0", "09:15 診療所 pickup bo 5+0"]
+    expect put_party(ann, path, seats(2)).status() == 200
+  })
+}
+
 // A booking is left out, since its times rightly depend on where the van already has to go.
 test "a resident can't tell that someone else has an errand" {
   two_worlds.run(with_server, except: ["POST /bookings"], scene: worlds => {
