@@ -396,11 +396,13 @@ fn follow_stop_list(day: Day, map: RoadMap, told: Map<(Text, Bool), Ride>) {
     here = if stop.action is :pickup { ride.from } else { ride.to }
     expect stop.visit.sets_off >= free_at
     expect stop.visit.sets_off + (map.drive(place, here) else panic("it's there")) <= now
+    if here != place { expect not on_board.any(other => other.0.to == place) }
     (place, free_at) = (here, now + takes)
 
     if stop.action is :pickup {
       expect ride.promise.pickup_from <= now <= ride.promise.pickup_until
       expect not on_board.any(other => other.0.passenger == ride.passenger)
+      expect not on_board.any(other => other.0.to == here)
       if ride.connection is some(:meets(train)) { expect now >= train.arrives.minute + walk }
       on_board.push((ride, now))
       expect on_board.sum(it => it.0.party.seats) <= 3

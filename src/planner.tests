@@ -142,6 +142,58 @@ test "a ride is added just when the model finds a place for it, and with as litt
   expect added > 400 and refused > 400
 }
 
+// A day as an older release might have saved it, with its stops in any order that keeps the
+// promises.
+fn day_in_any_order(edit rng: random.Rng) -> Day {
+  var day = Day(usual_service())
+  for number in 0..30 {
+    (ride, map) = (busy_ride("saved {number}", edit rng), village_map())
+    route = Route.of(day, map, day_before) else panic("its places are on the map")
+    (pickup, dropoff) = tasks_for(ride, day.trips.size, map) else panic("they're on the map")
+    var tasks = copy route.tasks
+    last = rng.below(tasks.size + 1)
+    tasks.insert(last, dropoff)
+    tasks.insert(rng.below(last + 1), pickup)
+    visits = route.schedule(map, tasks) else continue
+    trips = checked_trips(day.rides() + [ride], all_visits(day, tasks, visits))
+    day = day.with_trips(trips) else continue
+  }
+
+  day
+}
+
+// A ride among three places, with a limit that lets it be taken a long way round.
+fn busy_ride(name: Str, edit rng: random.Rng) -> Ride {
+  (places, from) = (["hall", "clinic", "station"], rng.below(3))
+  var ride =
+    sample_ride(name, places[from], places[(from + 1 + rng.below(2)) % 3], 540 + rng.below(120))
+  (ride.promise.longest_ride, ride.promise.arrive_by) = (120, ride.promise.pickup_until + 120)
+  ride
+}
+
+test "stops that were saved in a bad order keep it, and a new ride fits just where it adds no lapse" {
+  map = village_map()
+  var added = 0, refused = 0
+  for seed in 0..150 {
+    var rng = random.new(seed)
+    day = day_in_any_order(edit rng)
+    for _ in 0..4 {
+      (ride, now) = (busy_ride("new", edit rng), 500 + rng.below(120))
+      (plan, result) = (Plan.of(day, map, now), add(day, map, now, ride))
+      expect result.map(new => plan.driving(Plan.of(new, map, now).calls))
+        == plan.least_driving(ride)
+      if result is some(new) {
+        expect Plan.of(new, map, now).calls.filter(call => call.ride != ride) == plan.calls
+        added += 1
+      } else {
+        refused += 1
+      }
+    }
+  }
+
+  expect added > 100 and refused > 100
+}
+
 test "new roads and a new service are refused just when the model finds no times for the stops" {
   places = village_map().places()
   var accepted = 0, refused = 0

@@ -84,6 +84,29 @@ pub fn Plan.allows(self, order: [Call]) -> Bool {
   at_most.all(((a, b, limit)) => times[a] - times[b] <= limit)
 }
 
+// How often the van leaves someone's destination with them still on board, and how often others get
+// on there while they're waiting to get off.
+fn lapses(order: [Call]) -> (Int, Int) {
+  var driven_away = 0, kept_waiting = 0
+  for off, dropoff in order {
+    if dropoff.is_pickup { continue }
+    on = order.find_where(other => other.ride == dropoff.ride) else panic("it was picked up")
+    for stop in on..off {
+      if order[stop].place() != dropoff.place() { continue }
+      if order[stop + 1].place() != dropoff.place() { driven_away += 1 }
+      gets_off_now = order[stop..off].all(call => call.place() == dropoff.place())
+      if order[stop].is_pickup and gets_off_now { kept_waiting += 1 }
+    }
+  }
+
+  (driven_away, kept_waiting)
+}
+
+// Whether a ride may be added like this. The lapses that were already saved don't count against it.
+fn Plan.allows_new(self, order: [Call]) -> Bool {
+  lapses(order) == lapses(@calls) and @allows(order)
+}
+
 fn Plan.with_ride(self, ride: Ride, first: Size, last: Size) -> List<Call> {
   var order = copy @calls
   order.insert(last, Call { ride, is_pickup: false })
@@ -103,7 +126,7 @@ pub fn Plan.least_driving(self, ride: Ride) -> Int? {
   for first in @calls.count(call => call.fixed is not none)..=@calls.size {
     for last in first..=@calls.size {
       order = @with_ride(ride, first, last)
-      if @allows(order) { totals.push(@driving(order)) }
+      if @allows_new(order) { totals.push(@driving(order)) }
     }
   }
 
@@ -113,7 +136,7 @@ pub fn Plan.least_driving(self, ride: Ride) -> Int? {
 pub fn Plan.has_place_for(self, ride: Ride) -> Bool {
   for first in @calls.count(call => call.fixed is not none)..=@calls.size {
     for last in first..=@calls.size {
-      if @allows(@with_ride(ride, first, last)) { return true }
+      if @allows_new(@with_ride(ride, first, last)) { return true }
     }
   }
 

@@ -7,7 +7,7 @@ import ./access { Role }
 import ./clock
 import ./day { Action, Day, is_fixed }
 import ./planner
-import ./ride { Ride, Visit }
+import ./ride { Promise, Ride, Visit }
 import ./roads { RoadMap }
 import ./service { Service }
 
@@ -175,6 +175,14 @@ pub State is saved_state.Stored {
     kept_parties =
       tx.keeps_rule("a change of party applies to all of a booking", parties_stay_whole)
     proved require kept_parties
+
+    // Older data may have such stops already, and they keep their order.
+    lets_everyone_off = days.all_changes(before.days, (_, was, day) => {
+      kept = kept_on_board(day)
+      kept.is_empty() or Set.of(kept_on_board(was)).has_all(Set.of(kept))
+    })
+
+    tx.guard_rule("nobody is kept on board at their own stop", lets_everyone_off)
   }
 }
 
@@ -247,6 +255,29 @@ fn is_moved_return(ride: Ride, held: Ride) -> Bool {
 fn is_one_way(rides: [Ride], booking: Str) -> Bool {
   rides.any(ride => ride.booking == booking and ride.leg is :outbound)
     and not rides.any(ride => ride.booking == booking and ride.leg is not :outbound)
+}
+
+// The rides whose party is still on board at their destination when someone gets on there, or when
+// the van leaves. Each is known by its booking and its promise, which a change of party keeps.
+fn kept_on_board(stored: Day?) -> List<(Text, Promise)> {
+  day = stored else return []
+  stops = day.stops()
+  var kept = List<(Text, Promise)>(), on_board = List<Size>()
+  for index, stop in stops {
+    if stop.action is :pickup {
+      on_board.push(stop.trip)
+    } else {
+      on_board.retain(it => it != stop.trip)
+    }
+
+    if stop.action is :dropoff and stops.get(index + 1)?.place == stop.place { continue }
+    for trip in on_board {
+      ride = day.trips[trip].ride
+      if ride.to == stop.place { kept.push((ride.booking, ride.promise)) }
+    }
+  }
+
+  kept
 }
 
 // Where the van's next drive that can still be planned would begin.

@@ -254,6 +254,48 @@ test "nobody is left without their return, unless they give it up" {
   expect rule is none
 }
 
+// A day with these stops, 12 minutes apart from 09:00. A ride's first is its pickup.
+fn day_in_order(stops: [Ride]) -> Day {
+  var trips = List<Trip>()
+  for first, ride in stops {
+    last = stops.find_last_where(it => it == ride) else panic("it's among them")
+    if last == first { continue }
+    [pickup, dropoff] = [first, last].map(i => Visit { sets_off: 530 + 12 * i, at: 540 + 12 * i })
+      else panic("there are two")
+    trips.push(Trip.of(ride, pickup, dropoff) else panic("any morning stop keeps its promise"))
+  }
+
+  Day(usual_service()).with_trips(trips) else panic("they fit")
+}
+
+fn morning_ride(name: Str, from: Str, to: Str) -> Ride {
+  promise = Promise { pickup_from: 540, pickup_until: 700, arrive_by: 720, longest_ride: 180 }
+  Ride { ..sample_ride(name, from, to, 540), promise }
+}
+
+fn broken_by_order(before: [Ride], after: [Ride]) -> Text? {
+  var tx = saved_state.fake_tx("cy", moment_at(at("07:00")), Role.clerk.rank)
+  saved_state.run_rules(state_with(day_in_order(before)), state_with(day_in_order(after)), edit tx)
+  tx.broken_rule.map(e => "{e.text()}")
+}
+
+test "nobody is kept on board at their own stop, unless that was already saved" {
+  rule = "nobody is kept on board at their own stop"
+  (ann, bo) = (morning_ride("ann", "hall", "clinic"), morning_ride("bo", "clinic", "hall"))
+  expect broken_by_order([ann, ann], [ann, ann, bo, bo]) is none
+  expect broken_by_order([ann, ann], [ann, bo, ann, bo]) == rule
+  expect broken_by_order([ann, ann], [ann, bo, bo, ann]) == rule
+
+  // She may wait while others get off, but the van can't then leave with her.
+  (cy, di) = (morning_ride("cy", "hall", "clinic"), morning_ride("di", "hall", "station"))
+  expect broken_by_order([ann, ann, di, di], [ann, cy, di, cy, ann, di]) is none
+  expect broken_by_order([ann, ann, di, di], [ann, cy, di, cy, di, ann]) == rule
+
+  saved = [ann, bo, bo, ann]
+  expect broken_by_order(saved, [ann, bo, bo, ann, cy, cy]) is none
+  expect broken_by_order(saved, [ann, cy, bo, bo, ann, cy]) == rule
+}
+
 // A chain of roads through some of the village's places.
 fn any_map(edit rng: random.Rng) -> RoadMap {
   var places = village_map().places()
