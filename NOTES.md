@@ -23,6 +23,7 @@
 12. A report never leaves me without a return, or breaks anyone else's promise.
 13. A change of party applies to all of my booking, or changes nothing.
 14. Someone else's change of party never alters what I was promised.
+15. I'm never driven away from my own stop.
 
 ## Other rules
 - A pickup window is at most 15 minutes long. It's near the ideal time if there's room. An outbound
@@ -32,6 +33,10 @@
 - Unless the passenger sets a limit, a ride may take 20 minutes more than a direct one.
 - Planned stops keep their order, and a new ride goes where it adds the least driving. An errand's
   outbound ride is placed before its return. So a ride can be refused that a reshuffle would fit.
+- Once the van stops at someone's destination, they get off before anyone gets on, and before it
+  leaves. A new ride or return only fits where that holds, and is otherwise refused as usual.
+- Stops that an older release saved keep their order, and block no request by breaking that rule. A
+  new ride may use a call at which the van already leaves someone on board, but can't add another.
 - The van and the trains are taken to run on time, so the clock says where the van is. A drive that
   has begun keeps its times, even if the map then says that its road is slower.
 - A stop is fixed once the clock shows less than 5 minutes until the van sets off for it. A ride

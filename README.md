@@ -166,6 +166,9 @@ clock and map, and then saves and sends what they return.
   from the day's saved depot, so that check can be wrong if the depot changes in the 4 minutes before
   the van sets off (see REVIEWS.md).
 - A fixed stop doesn't change, and nor does the drive to the depot while the van is on the way.
+- Nobody is on board at their own destination when someone gets on there, or when the van leaves. A
+  ride that an older release had already planned like that is let off, and it's only tested that it
+  gets no worse.
 - Once a day's saved hours have started, no single change moves the van's starting point. That's its
   last fixed stop, or the depot if it has none.
 - Only a ride's passenger or a clerk changes the ride, and only a clerk changes the roads or a day's

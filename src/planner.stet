@@ -5,8 +5,9 @@ import ./ride { Ride, Trip, Visit, stop_minutes }
 import ./roads { RoadMap }
 import ./service { Room, Service }
 
-// Adds the ride where it takes the least extra driving, or returns none if it fits nowhere. `now`
-// is a minute of that day, and the ride's places have to be on the map.
+// Adds the ride where it takes the least extra driving, or returns none if it fits nowhere. It
+// doesn't fit where it would keep anyone on board at their own stop. `now` is a minute of that day,
+// and the ride's places have to be on the map.
 pub fn add(day: Day, map: RoadMap, now: Int, ride: Ride) -> Day? {
   claim if result is some(new) { new.runs_as(day) and new.rides() == day.rides() + [ride] }
 
@@ -58,6 +59,7 @@ data Task {
   trip: Size,
   action: Action,
   place: Size,
+  destination: Size,
   duration: Int,
   earliest: Int,
   latest: Int,
@@ -72,6 +74,7 @@ fn tasks_for(ride: Ride, trip: Size, map: RoadMap) -> (Task, Task)? {
     trip,
     action: :pickup,
     place: try map.number(ride.from),
+    destination: try map.number(ride.to),
     duration,
     earliest: ride.earliest_pickup(),
     latest: promise.pickup_until,
@@ -82,7 +85,7 @@ fn tasks_for(ride: Ride, trip: Size, map: RoadMap) -> (Task, Task)? {
   dropoff = Task {
     ..pickup,
     action: :dropoff,
-    place: try map.number(ride.to),
+    place: pickup.destination,
     latest: min(ride.latest_arrival() - duration, pickup.latest + pickup.max_gap),
     change: Load { seats: -party.seats, wheelchairs: -party.wheelchairs },
   }
@@ -173,6 +176,33 @@ fn Route.schedule(self, map: RoadMap, tasks: [Task]) -> List<Visit>? {
   }
 }
 
+// How often the van leaves someone's destination with them on board, and how often a party gets on
+// there just before they get off. Only stops that an older release saved can have either.
+data Lapses { driven_away: Int = 0, kept_waiting: Int = 0 }
+
+// This goes backward, so that it knows who has yet to get off.
+fn Route.lapses(self, map: RoadMap, tasks: [Task]) -> Lapses {
+  var lapses = Lapses {}, bound_for = List.filled(map.place_count(), 0)
+  var next = @depot, about_to_get_off = 0
+  for task in reverse tasks {
+    if task.place != next {
+      lapses.driven_away += bound_for[task.place]
+      (next, about_to_get_off) = (task.place, 0)
+    }
+
+    if task.action is :pickup {
+      lapses.kept_waiting += about_to_get_off
+      bound_for[task.destination] -= 1
+    } else {
+      about_to_get_off += 1
+      bound_for[task.destination] += 1
+    }
+  }
+
+  if @origin != next { lapses.driven_away += bound_for[@origin] }
+  lapses
+}
+
 // The van is at `place`, and can leave at `free_at`.
 data Position { place: Size, free_at: Int }
 
@@ -222,7 +252,7 @@ fn Gap.detour(self, map: RoadMap, from: Size, place: Size) -> Int {
 // Returns the route's tasks with these two among them. Timing a whole route is slow, so the gaps'
 // bounds first rule out what can't work.
 fn Route.best_insertion(self, map: RoadMap, pickup: Task, dropoff: Task) -> List<Task>? {
-  gaps = try @gaps(map)
+  (gaps, saved_lapses) = (try @gaps(map), @lapses(map, @tasks))
   var best: (Int, List<Task>)? = none
   for first, pickup_gap in gaps {
     var van = pickup_gap.start.after(map, pickup) else break
@@ -239,6 +269,7 @@ fn Route.best_insertion(self, map: RoadMap, pickup: Task, dropoff: Task) -> List
       var tasks = copy @tasks
       tasks.insert(last, dropoff)
       tasks.insert(first, pickup)
+      if @lapses(map, tasks) != saved_lapses { continue }
       if @schedule(map, tasks) is not none { best = (extra, tasks) }
     }
   }

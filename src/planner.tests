@@ -177,6 +177,7 @@ test "stops that were saved in a bad order keep it, and a new ride fits just whe
   for seed in 0..150 {
     var rng = random.new(seed)
     day = day_in_any_order(edit rng)
+    if route_model.lapses(Plan.of(day, map, day_before).calls) == (0, 0) { continue }
     for _ in 0..4 {
       (ride, now) = (busy_ride("new", edit rng), 500 + rng.below(120))
       (plan, result) = (Plan.of(day, map, now), add(day, map, now, ride))

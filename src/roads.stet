@@ -72,6 +72,8 @@ fn find_shortcuts(edit quickest: [u16], count: Size) {
 
 pub fn RoadMap.places(self) -> List<Text> { @numbers.keys() }
 
+pub fn RoadMap.place_count(self) -> Size { @numbers.size }
+
 pub fn RoadMap.has(self, place: Str) -> Bool { @numbers.has(place) }
 
 // The planner works with the places' numbers.

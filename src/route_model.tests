@@ -86,7 +86,7 @@ pub fn Plan.allows(self, order: [Call]) -> Bool {
 
 // How often the van leaves someone's destination with them still on board, and how often others get
 // on there while they're waiting to get off.
-fn lapses(order: [Call]) -> (Int, Int) {
+pub fn lapses(order: [Call]) -> (Int, Int) {
   var driven_away = 0, kept_waiting = 0
   for off, dropoff in order {
     if dropoff.is_pickup { continue }
