@@ -1504,6 +1504,29 @@ test "those who have arrived get off before others get on, so they don't compete
   })
 }
 
+test "a passenger isn't left in the parked van to save some driving" {
+  is_ann_first = each(true, false)
+  with_server(() => {
+    (admin, ann, bo) = open_with_ann_and_bo()
+    for is_ann in [is_ann_first, not is_ann_first] {
+      booked = if is_ann {
+        book(ann, "駅", "役場", by_morning_train + generous_limit)
+      } else {
+        book(bo, "診療所", "役場", arriving_by("13:00"))
+      }
+
+      expect booked.status() == 201
+    }
+
+    expect stop_list(admin) == [
+      "10:03 駅 pickup ann 1+0",
+      "10:17 役場 dropoff ann 0+0",
+      "12:36 診療所 pickup bo 1+0",
+      "12:43 役場 dropoff bo 0+0",
+    ]
+  })
+}
+
 // A booking is left out, since its times rightly depend on where the van already has to go.
 test "a resident can't tell that someone else has an errand" {
   two_worlds.run(with_server, except: ["POST /bookings"], scene: worlds => {
