@@ -7,7 +7,7 @@ import ./day { Day }
 import ./ride { Leg, Promise, Ride }
 import ./roads { RoadMap }
 import ./planner
-import ./route_model { Plan }
+import ./route_model { Plan, cost_of }
 import ./samples { morning_train, random_map, random_service, usual_service, wheelchair }
 import ./service { Room, Service }
 
@@ -49,7 +49,12 @@ fn Need.fits(self, plan: Plan) -> Bool {
   })
 }
 
-fn Need.judge(self, plan: Plan, promise: Promise) {
+// `new` is the plan with the ride that was booked for this need.
+fn Need.judge(self, plan: Plan, new: Day) {
+  ride = new.trips[new.trips.size - 1].ride
+  expect plan.least_cost(ride) == cost_of(new, plan.map)
+
+  promise = ride.promise
   expect @opens <= promise.pickup_from and promise.pickup_until <= @closes
   expect promise.arrive_by <= @deadline
   for other in other_promises(plan, @wish) {
@@ -151,7 +156,7 @@ pub fn checked_book(day: Day, map: RoadMap, now: Int, wish: Wish, timing: Timing
 
   expect booking.book(day, map, now, wish, timing) succeeds
   new = booking.book(day, map, now, wish, timing)
-  need.judge(plan, last_promise(new))
+  need.judge(plan, new)
   new
 }
 
@@ -169,7 +174,7 @@ fn checked_outbound(
   need = outbound_need(plan, wish, timing, Errand { done_by })
   expect booking.book_outbound(day, map, now, wish, timing, done_by) succeeds
   new = booking.book_outbound(day, map, now, wish, timing, done_by)
-  need.judge(plan, last_promise(new))
+  need.judge(plan, new)
   new
 }
 
@@ -214,7 +219,7 @@ pub fn checked_errand(
   expect booking.book_errand(day, map, now, wish, timing, done_by) succeeds
   new = booking.book_errand(day, map, now, wish, timing, done_by)
   expect new.trips[day.trips.size].ride.promise == last_promise(with_outbound)
-  need.judge(Plan.of(with_outbound, map, now), last_promise(new))
+  need.judge(Plan.of(with_outbound, map, now), new)
   judge_train(new, done_by)
   new
 }
@@ -269,7 +274,7 @@ pub fn checked_ready(day: Day, map: RoadMap, now: Int, id: Str, ready: Ready?) -
   expect (result is not none) == (wanted is some((_, need)) and need.fits(plan))
   if (wanted, result) is (some((leg, need)), some(new)) {
     expect new.return_of(id)?.ride.leg == leg
-    need.judge(plan, last_promise(new))
+    need.judge(plan, new)
     judge_train(new, ready)
   }
 

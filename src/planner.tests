@@ -5,7 +5,7 @@ import ./samples {
 }
 import ./clock { ClockTime }
 import ./roads { Road, RoadMinutes }
-import ./route_model { Plan }
+import ./route_model { Plan, cost_of }
 import ./service { Room }
 
 fn planned(rides: [Ride]) -> Day {
@@ -111,7 +111,7 @@ test "a day's service may change, unless that would break a promise" {
   }
 }
 
-test "a ride is added just when the model finds a place for it, and with as little driving" {
+test "a ride is added just when the model finds a place for it, and at as little cost" {
   map = village_map()
   places = map.places()
   var added = 0, refused = 0
@@ -127,8 +127,7 @@ test "a ride is added just when the model finds a place for it, and with as litt
       ride.promise.longest_ride = 10 + rng.below(35)
 
       (plan, result) = (Plan.of(day, map, now), add(day, map, now, ride))
-      expect result.map(new => plan.driving(Plan.of(new, map, now).calls))
-        == plan.least_driving(ride)
+      expect result.map(new => cost_of(new, map)) == plan.least_cost(ride)
       if result is some(new) {
         expect new.is_drivable(map, now)
         expect day.stops().all(stop => not is_fixed(stop.visit, now) or new.stops().has(stop))
@@ -181,8 +180,7 @@ test "stops that were saved in a bad order keep it, and a new ride fits just whe
     for _ in 0..4 {
       (ride, now) = (busy_ride("new", edit rng), 500 + rng.below(120))
       (plan, result) = (Plan.of(day, map, now), add(day, map, now, ride))
-      expect result.map(new => plan.driving(Plan.of(new, map, now).calls))
-        == plan.least_driving(ride)
+      expect result.map(new => cost_of(new, map)) == plan.least_cost(ride)
       if result is some(new) {
         expect Plan.of(new, map, now).calls.filter(call => call.ride != ride) == plan.calls
         added += 1
@@ -193,6 +191,31 @@ test "stops that were saved in a bad order keep it, and a new ride fits just whe
   }
 
   expect added > 100 and refused > 100
+}
+
+test "a ride goes where there are the fewest long waits, and then the least driving" {
+  map = village_map()
+  for seed in 0..400 {
+    var rng = random.new(seed), day = Day(usual_service()), now = 500
+    for number in 0..6 {
+      now += rng.below(25)
+      ride = busy_ride("{number}", edit rng)
+      result = add(day, map, now, ride)
+      expect result.map(new => cost_of(new, map)) == Plan.of(day, map, now).least_cost(ride)
+      day = result else continue
+    }
+  }
+}
+
+test "a wait is long once it's over 20 minutes" {
+  var ann = sample_ride("ann", "station", "hall", at("09:00"))
+  ann.promise.longest_ride = 50
+  for (bos_window, stops) in [
+    ("09:29", "09:00 +ann, 09:29 +bo, 09:36 -bo, 09:38 -ann"),
+    ("09:30", "09:00 +ann, 09:14 -ann, 09:30 +bo, 09:37 -bo"),
+  ] {
+    expect listing(planned([ann, sample_ride("bo", "clinic", "hall", at(bos_window))])) == stops
+  }
 }
 
 test "new roads and a new service are refused just when the model finds no times for the stops" {

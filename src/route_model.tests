@@ -31,19 +31,25 @@ pub fn Plan.drive(self, from: Str, to: Str) -> Int {
   @map.drive(from, to) else panic("it's on the map")
 }
 
-// Whether there are times for the stops in this order. Time 0 is midnight, and time i + 1 is that
-// of stop i.
-pub fn Plan.allows(self, order: [Call]) -> Bool {
+fn Call.duration(self) -> Int {
+  if @ride.party.wheelchairs > 0 { 5 } else { 2 }
+}
+
+pub fn Plan.allows(self, order: [Call]) -> Bool { @earliest_times(order) is not none }
+
+// Returns none if there are no times for the stops in this order. Time 0 is midnight, and time
+// i + 1 is that of stop i.
+fn Plan.earliest_times(self, order: [Call]) -> List<Int>? {
   Service { starts, ends, depot, van, .. } = @service
   var at_most = List<(Int, Int, Int)>(), place: Text = depot, busy = 0, seats = 0, chairs = 0
   for index, call in order {
     (stop, ride, promise) = (index + 1, call.ride, call.ride.promise)
-    duration = if ride.party.wheelchairs > 0 { 5 } else { 2 }
+    duration = call.duration()
     drive = @drive(place, call.place())
     if call.fixed is some(visit) {
       // Its times can't move, so they have to suit any drive that the van has yet to begin.
       can_drive = starts.minute <= visit.sets_off <= visit.at - drive
-      if visit.sets_off > @now and not can_drive { return false }
+      if visit.sets_off > @now and not can_drive { return none }
       at_most.extend([(stop, 0, visit.at), (0, stop, -visit.at)])
     } else {
       at_most.push((index, stop, -busy - drive))
@@ -70,7 +76,7 @@ pub fn Plan.allows(self, order: [Call]) -> Bool {
     Room { seats: its_seats, wheelchairs: its_chairs } = ride.party
     if call.is_pickup { (seats, chairs) = (seats + its_seats, chairs + its_chairs) }
     is_over = call.fixed is some(visit) and visit.at + duration <= @now
-    if not is_over and (seats > van.seats or chairs > van.wheelchairs) { return false }
+    if not is_over and (seats > van.seats or chairs > van.wheelchairs) { return none }
     if not call.is_pickup { (seats, chairs) = (seats - its_seats, chairs - its_chairs) }
     (place, busy) = (call.place(), duration)
   }
@@ -78,10 +84,10 @@ pub fn Plan.allows(self, order: [Call]) -> Bool {
   at_most.push((order.size, 0, ends.minute - busy - @drive(place, depot)))
   var times = List.filled(order.size + 1, 0)
   for _ in 0..times.size {
-    for (a, b, limit) in at_most { times[a] = min(times[a], times[b] + limit) }
+    for (a, b, limit) in at_most { times[b] = max(times[b], times[a] - limit) }
   }
 
-  at_most.all(((a, b, limit)) => times[a] - times[b] <= limit)
+  if at_most.all(((a, b, limit)) => times[a] - times[b] <= limit) { times } else { none }
 }
 
 // How often the van leaves someone's destination with them still on board, and how often others get
@@ -115,18 +121,41 @@ fn Plan.with_ride(self, ride: Ride, first: Size, last: Size) -> List<Call> {
 }
 
 // The minutes of driving from the depot, round these stops and back.
-pub fn Plan.driving(self, order: [Call]) -> Int {
+fn Plan.driving(self, order: [Call]) -> Int {
   tour: List<Text> = [@service.depot] + order.map(call => copy call.place()) + [@service.depot]
   List.filled_by(tour.size - 1, i => @drive(tour[i], tour[i + 1])).sum()
 }
 
+// How often someone is on board for over 20 minutes between one stop and setting off for the next.
+fn Plan.long_waits(self, order: [Call]) -> Int {
+  times = @earliest_times(order) else panic("that order is allowed")
+  var waits = 0
+  for next in 1..order.size {
+    (stop, call) = (order[next - 1], order[next])
+    sets_off = call.fixed?.sets_off else (times[next + 1] - @drive(stop.place(), call.place()))
+    is_empty = 2 * order[..next].count(it => it.is_pickup) == next
+    if not is_empty and sets_off - (times[next] + stop.duration()) > 20 { waits += 1 }
+  }
+
+  waits
+}
+
+// The long waits and then the driving, so that the less is the better.
+fn Plan.cost(self, order: [Call]) -> (Int, Int) { (@long_waits(order), @driving(order)) }
+
+// The cost of a day's stops, at the times that they really have.
+pub fn cost_of(day: Day, map: RoadMap) -> (Int, Int) {
+  all_fixed = Plan.of(day, map, 1440)
+  all_fixed.cost(all_fixed.calls)
+}
+
 // Returns none if the ride fits nowhere.
-pub fn Plan.least_driving(self, ride: Ride) -> Int? {
-  var totals = List<Int>()
+pub fn Plan.least_cost(self, ride: Ride) -> (Int, Int)? {
+  var totals = List<(Int, Int)>()
   for first in @calls.count(call => call.fixed is not none)..=@calls.size {
     for last in first..=@calls.size {
       order = @with_ride(ride, first, last)
-      if @allows_new(order) { totals.push(@driving(order)) }
+      if @allows_new(order) { totals.push(@cost(order)) }
     }
   }
 
