@@ -31,8 +31,12 @@
 - Getting on or off takes 2 minutes, or 5 with a wheelchair. Changing between the van and a train
   takes 5, or 10 with a wheelchair. A wheelchair space can't be used as a seat.
 - Unless the passenger sets a limit, a ride may take 20 minutes more than a direct one.
-- Planned stops keep their order, and a new ride goes where it adds the least driving. An errand's
-  outbound ride is placed before its return. So a ride can be refused that a reshuffle would fit.
+- Planned stops keep their order, and an errand's outbound ride is placed before its return. So a ride
+  can be refused that a reshuffle would fit.
+- Of the ways that a new ride fits its window, it gets the one with the fewest long waits, and then
+  the least driving. A long wait is over 20 minutes between finishing a stop and setting off for the
+  next, with someone on board. Each way is timed as early as it can be. So a long wait can remain, if
+  every way has one or if a cancellation leaves one.
 - Once the van stops at someone's destination, they get off before anyone gets on, and before it
   leaves. A new ride or return only fits where that holds, and is otherwise refused as usual.
 - Stops that an older release saved keep their order, and block no request by breaking that rule. A

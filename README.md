@@ -179,6 +179,8 @@ clock and map, and then saves and sends what they return.
   window is as near the time asked for as NOTES.md says. Random days are judged by a model that tries
   every insertion. Like the planner, it keeps the other stops in order, and places an errand's outbound
   ride before its return. It also judges changes to the roads and to a day.
+- That a new ride goes where there are the fewest long waits, and then the least driving, and that an
+  older release's order of stops doesn't block it. The same model judges that.
 - That a change of party keeps the stops in order, and only gets `no_room` if the new party doesn't
   fit in that order. The same model judges that.
 - That a day which is over doesn't stand in the way of new roads, and can't be reopened if it had rides.

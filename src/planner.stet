@@ -5,9 +5,12 @@ import ./ride { Ride, Trip, Visit, stop_minutes }
 import ./roads { RoadMap }
 import ./service { Room, Service }
 
-// Adds the ride where it takes the least extra driving, or returns none if it fits nowhere. It
-// doesn't fit where it would keep anyone on board at their own stop. `now` is a minute of that day,
-// and the ride's places have to be on the map.
+// A longer wait than this between stops, with someone on board, counts for more than any driving.
+const longest_short_wait = 20
+
+// Adds the ride where there are the fewest long waits, and then the least driving, or returns none
+// if it fits nowhere. It doesn't fit where it would keep anyone on board at their own stop. `now`
+// is a minute of that day, and the ride's places have to be on the map.
 pub fn add(day: Day, map: RoadMap, now: Int, ride: Ride) -> Day? {
   claim if result is some(new) { new.runs_as(day) and new.rides() == day.rides() + [ride] }
 
@@ -93,11 +96,13 @@ fn tasks_for(ride: Ride, trip: Size, map: RoadMap) -> (Task, Task)? {
   (pickup, dropoff)
 }
 
-// The part of a day that can still change. The van can leave `origin` at `free_at`, with `load`.
+// The part of a day that can still change. The van waits at `origin` from `waits_from`, and can
+// leave at `free_at`, with `load`.
 data Route {
   service: Service,
   depot: Size,
   origin: Size,
+  waits_from: Int,
   free_at: Int,
   load: Load,
   trip_count: Size,
@@ -107,10 +112,10 @@ data Route {
 // Returns none if the van has to drive to or from a place that isn't on the map.
 fn Route.of(day: Day, map: RoadMap, now: Int) -> Route? {
   service = day.service
-  var origin = copy service.depot, free_at = 0, tasks = List<Task>()
+  var origin = copy service.depot, waits_from = 0, tasks = List<Task>()
   for stop in day.stops() {
     if is_fixed(stop.visit, now) {
-      (origin, free_at) = (stop.place, stop.done)
+      (origin, waits_from) = (stop.place, stop.done)
       continue
     }
 
@@ -137,7 +142,8 @@ fn Route.of(day: Day, map: RoadMap, now: Int) -> Route? {
     service,
     depot: try map.number(service.depot),
     origin: try map.number(origin),
-    free_at: max(free_at, max(service.starts.minute, now + driver_notice)),
+    waits_from,
+    free_at: max(waits_from, max(service.starts.minute, now + driver_notice)),
     load,
     trip_count: day.trips.size,
     tasks,
@@ -203,6 +209,17 @@ fn Route.lapses(self, map: RoadMap, tasks: [Task]) -> Lapses {
   lapses
 }
 
+fn Route.long_waits(self, tasks: [Task], visits: [Visit]) -> Int {
+  var count = 0, waits_from = @waits_from, on_board = @load.seats + @load.wheelchairs
+  for index, task in tasks {
+    if on_board > 0 and visits[index].sets_off - waits_from > longest_short_wait { count += 1 }
+    waits_from = visits[index].at + task.duration
+    on_board += task.change.seats + task.change.wheelchairs
+  }
+
+  count
+}
+
 // The van is at `place`, and can leave at `free_at`.
 data Position { place: Size, free_at: Int }
 
@@ -253,7 +270,7 @@ fn Gap.detour(self, map: RoadMap, from: Size, place: Size) -> Int {
 // bounds first rule out what can't work.
 fn Route.best_insertion(self, map: RoadMap, pickup: Task, dropoff: Task) -> List<Task>? {
   (gaps, saved_lapses) = (try @gaps(map), @lapses(map, @tasks))
-  var best: (Int, List<Task>)? = none
+  var best: ((Int, Int), List<Task>)? = none  // by its long waits, and then its extra driving
   for first, pickup_gap in gaps {
     var van = pickup_gap.start.after(map, pickup) else break
     pickup_detour = pickup_gap.detour(map, pickup_gap.start.place, pickup.place)
@@ -265,12 +282,15 @@ fn Route.best_insertion(self, map: RoadMap, pickup: Task, dropoff: Task) -> List
       if not gap.can_end_from(map, dropped_off) { continue }
 
       extra = pickup_detour + gap.detour(map, van.place, dropoff.place)
-      if best is some((least, _)) and least <= extra { continue }
+      if best is some((least, _)) and least <= (0, extra) { continue }
       var tasks = copy @tasks
       tasks.insert(last, dropoff)
       tasks.insert(first, pickup)
       if @lapses(map, tasks) != saved_lapses { continue }
-      if @schedule(map, tasks) is not none { best = (extra, tasks) }
+      visits = @schedule(map, tasks) else continue
+      cost = (@long_waits(tasks, visits), extra)
+      if best is some((least, _)) and least <= cost { continue }
+      best = (cost, tasks)
     }
   }
 
