@@ -197,6 +197,75 @@ test "a resident changes their password, and a clerk resets a forgotten one" {
   })
 }
 
+fn restart_with_admin(name: Str) {
+  start(["ADMIN_NAME={name}", "ADMIN_PASSWORD={name} password"])
+}
+
+fn reset_password_of(by: TestClient, id: Str, password: Str = "a long password") -> Reply {
+  by.put("/people/{id}/password", json.object().put("password", password).finish())
+}
+
+fn is_outranked(reply: Reply) -> Bool {
+  reply.status() == 403 and reply.text_at("error") == "outranked"
+}
+
+test "an admin who's added at startup can shut out an earlier one, but not the reverse" {
+  with_server(() => {
+    first = log_in("admin")
+    restart_with_admin("admin2")
+    second = log_in("admin2")
+    people = second.get("/people")
+    expect people.int_at("people.size") == 2
+    expect people.text_at("people.0.role") == "admin" and people.text_at("people.1.role") == "admin"
+
+    (first_id, second_id) = (id_of(second, "admin"), id_of(second, "admin2"))
+    expect is_outranked(first.delete("/people/{second_id}"))
+    expect is_outranked(reset_password_of(first, second_id))
+    for admin in [first, second] {
+      expect is_outranked(admin.post("/people", `{"name":"new","role":"admin"}`))
+    }
+
+    start([])
+    expect reset_password_of(second, first_id).status() == 204
+    expect first.get("/map").status() == 401
+      and try_login("admin", "admin password").status() == 401
+    expect second.delete("/people/{first_id}").status() == 204
+
+    // The old settings don't bring the account back.
+    restart_with_admin("admin")
+    expect try_login("admin", "admin password").status() == 401
+  })
+}
+
+// Earlier releases gave every admin the same rank.
+fn add_admin_as_before() {
+  with saved_state.Store = database.open() {
+    members.add_admin_from_env("ADMIN_NAME", "ADMIN_PASSWORD", database, role: 3)
+    database.close()
+  }
+}
+
+fn either_release() -> u8 {
+  if Env.get("RELEASE") != "old" { return main() }
+  add_admin_as_before() catch _ { return 1 }
+  0
+}
+
+test "a third admin can close both of those that an earlier release saved" {
+  scenarios.run(either_release, autostart: false, settings: ["DATA=data"], scene: () => {
+    for name in ["admin", "admin2"] {
+      settings = "RELEASE=old ADMIN_NAME={name} ADMIN_PASSWORD='{name} password'"
+      expect scenarios.run_command(settings).exit_code == 0
+    }
+
+    restart_with_admin("admin3")
+    third = log_in("admin3")
+    for name in ["admin", "admin2"] {
+      expect third.delete("/people/{id_of(third, name)}").status() == 204
+    }
+  })
+}
+
 // A scene starts at 18:00 on 1 March in Japan, so this is the next day.
 const date = "2027-03-02"
 
