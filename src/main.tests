@@ -237,6 +237,57 @@ test "an admin who's added at startup can shut out an earlier one, but not the r
   })
 }
 
+test "however admins come and go, each can shut out just those who were there before" (seed: Int) {
+  with_server(() => {
+    var rng = random.new(seed), admins: List<Text> = ["admin"]  // in the order that they were added
+    for step in 0..12 {
+      if admins.size == 1 or rng.below(3) == 0 {
+        // A name that's in use adds nobody, and doesn't make its admin the latest.
+        name: Text = if rng.below(4) == 0 { admins[0] } else { "admin{step}" }
+        restart_with_admin(name)
+        admins.push_unique(name)
+      }
+
+      (by, whom) = (rng.below(admins.size), rng.below(admins.size))
+      (caller, target) = (log_in(admins[by]), log_in(admins[whom]))
+      (id, is_closing) = (id_of(caller, admins[whom]), rng.below(3) == 0)
+      reply = if is_closing {
+        caller.delete("/people/{id}")
+      } else {
+        reset_password_of(caller, id, "{admins[whom]} password")
+      }
+
+      expect if by > whom { reply.status() == 204 } else { is_outranked(reply) }
+      expect target.get("/people").status() == if by > whom { 401 } else { 200 }
+      expect is_outranked(caller.post("/people", `{"name":"new","role":"admin"}`))
+      if by > whom and is_closing { _ = admins.remove(whom) }
+
+      people = caller.get("/people")
+      expect people.body.count(`"role":"admin"`) == admins.size
+    }
+  })
+}
+
+test "when a thief changes an admin's password just as it's reset, the thief is shut out" {
+  with_server(() => {
+    thief = log_in("admin")
+    restart_with_admin("admin2")
+    owner = log_in("admin2")
+    id = id_of(owner, "admin")
+    replies = simulate(only: [], () => tasks.map_index(2, i => match i {
+      0 => reset_password_of(owner, id)
+      else =>
+        thief.put("/me/password", `{"old_password":"admin password","password":"a thief's own"}`)
+    }))
+
+    expect replies[0].status() == 204 and try_login("admin", "a thief's own").status() == 401
+    expect thief.get("/people").status() == 401
+    if replies[1].status() == 200 {
+      expect thief.with_login(replies[1]).get("/people").status() == 401
+    }
+  })
+}
+
 // Earlier releases gave every admin the same rank.
 fn add_admin_as_before() {
   with saved_state.Store = database.open() {

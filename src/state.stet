@@ -80,6 +80,9 @@ pub State is saved_state.Stored {
     only_lower_roles = tx.members.new_roles().all(new => new.role < tx.role)
     tx.guard_rule("nobody gives a role as high as their own", only_lower_roles)
 
+    makes_no_admin = tx.members.new_roles().all(new => new.role < Role.admin.rank)
+    tx.guard_rule("an admin is only added at startup", makes_no_admin)
+
     has_same_map = maps.all_changes(before.maps, (_, _, _) => false)
     tx.guard_rule("only a clerk changes the roads", is_clerk or has_same_map)
 

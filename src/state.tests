@@ -1,5 +1,6 @@
 // These tests break each rule in `State.rules` on purpose, since the routes never do.
 import random
+import server/members
 import ./ride { Promise, Trip }
 import ./roads { Road }
 import ./samples { at, day_before, sample_ride, time_at, usual_service, village_map, wheelchair }
@@ -62,6 +63,21 @@ test "only a clerk changes the roads or a day's service" {
   expect broken_by("cy", :clerk, state => state.days.put(next, day_with([]))) is none
   expect broken_by("di", :driver, state => state.days.put(next, day_with([])))
     == "only a clerk opens, changes or closes a day"
+}
+
+test "nobody gives a role as high as their own, or makes an admin" {
+  for (own, given, rule) in [
+    (2, 1, none),
+    (2, 2, some("nobody gives a role as high as their own")),
+    (4, 2, none),
+    (4, 3, some("an admin is only added at startup")),
+  ] {
+    var tx = saved_state.fake_tx("cy", moment_at(0), own)
+    member = members.add_account(edit tx, "new", members.no_password(), database)
+    members.set_role(edit tx, member.id, given, members.allowed_by_app(), database)
+    saved_state.run_rules(State {}, State {}, edit tx)
+    expect tx.broken_rule.map(e => "{e.text()}") == rule
+  }
 }
 
 test "the van can drive each stop list" {
