@@ -24,6 +24,7 @@
 13. A change of party applies to all of my booking, or changes nothing.
 14. Someone else's change of party never alters what I was promised.
 15. I'm never driven away from my own stop.
+16. No admin can shut out, or take over, one who was added later.
 
 ## Other rules
 - A pickup window is at most 15 minutes long. It's near the ideal time if there's room. An outbound
@@ -100,7 +101,8 @@
 - A day can be opened up to 366 days ahead. It can't be changed once it's past or the van has left
   its last stop for the depot, or closed while it has rides.
 - Nobody signs up by themselves. An account can't be closed while it has rides today or later.
-- When an account is opened, even the first admin's, and when someone signs in, each full-width space
+- Admins in data that an earlier release saved stay equals, so neither can shut out the other.
+- When an account is opened, even an admin's at startup, and when someone signs in, each full-width space
   in the name is read as a plain one, and variation selectors are left out. The result is the name
   that's checked, kept and shown. Passwords are left as typed.
 - A resident may learn that the van is busy, from their own times or a refusal, but never who is riding.

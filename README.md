@@ -31,6 +31,19 @@ van POST /bookings '{"date":"'$DAY'","from":"山田家","to":"駅","train":"上�
 van GET /days/$DAY/stops
 ```
 
+### Replacing an admin
+No route opens an admin's account. An admin who's added at startup outranks every admin who was
+already there, and can reset their password or close their account. The reverse gets 403 `outranked`.
+If an admin has left, or their password is stolen:
+1. Restart on the same data, with a new `ADMIN_NAME` and `ADMIN_PASSWORD`, and sign in with those. A
+   name that was `ADMIN_NAME` before, or that any account has, adds nobody and changes no password.
+2. Find the old admin in `GET /people`, and reset their password with `PUT /people/:id/password`. That
+   signs them out everywhere.
+3. Close the account with `DELETE /people/:id`. If it has rides today or later, that gets 409
+   `has_rides`, but the reset has already shut them out.
+4. A thief may have opened other accounts, or reset their passwords, and a driver or a clerk can read
+   everyone's rides too. So close those that you don't know, and reset the others' passwords.
+
 ## Routes
 The roles are `resident`, `driver`, `clerk` and `admin`, and each may do all that the earlier ones may.
 
@@ -48,8 +61,8 @@ The roles are `resident`, `driver`, `clerk` and `admin`, and each may do all tha
 | `GET /days/:date/stops` | driver | The stop list as it is now: when to set off, where, whom for, and the load. A pickup off a train, or a drop-off for one, has its name in `train` |
 | `PUT /map` | clerk | Replaces the roads. The van takes the quickest route over them |
 | `PUT /days/:date`, `DELETE /days/:date` | clerk | Opens, changes or closes a day |
-| `GET /people`, `POST /people` | clerk | Lists accounts, or opens one with `name` and an optional `role` and `password`. A role that isn't below the caller's gets 403 `outranked` |
-| `PUT /people/:id/password`, `DELETE /people/:id` | clerk | Resets the password of someone in a lower role, or closes their account |
+| `GET /people`, `POST /people` | clerk | Lists accounts, or opens one with `name` and an optional `role` and `password`. A role that isn't below the caller's gets 403 `outranked`, so `admin` always does |
+| `PUT /people/:id/password`, `DELETE /people/:id` | clerk | Resets the password of someone in a lower role, or closes their account. An admin may do both to an earlier admin |
 | `GET /healthz` | anyone | Says that the server is up |
 
 A booking has `date`, `from`, `to`, and either `arrive_by` or `train`. A ride to the train's station
@@ -172,7 +185,7 @@ clock and map, and then saves and sends what they return.
 - Once a day's saved hours have started, no single change moves the van's starting point. That's its
   last fixed stop, or the depot if it has none.
 - Only a ride's passenger or a clerk changes the ride, and only a clerk changes the roads or a day's
-  service. Nobody gives an account a role as high as their own.
+  service. Nobody gives an account a role as high as their own, or the role `admin`.
 
 **Only tested:**
 - That a request is refused, or a ready passenger left waiting, only when no ride fits, and that the
@@ -187,6 +200,8 @@ clock and map, and then saves and sends what they return.
 - Drive times, and the minutes that the check of a plan allows for boarding and for changing trains.
 - That a report which is running late gets a later return whenever one fits, which refusal a report
   gets otherwise, and that its `found_earlier` and `found_later` say what happened.
+- That an admin can shut out just those who were there before. The rank that's worked out for a new
+  admin is proved to be above every account's, but giving it to them and comparing ranks are tested.
 - Reading requests and typed names, writing JSON, the names and the drive to the depot on the driver's
   list, and who may call each route.
 - That no reply shows a resident who else is riding, and that only the van's times and room show

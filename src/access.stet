@@ -3,12 +3,14 @@ import error
 import json { Json }
 import time { Date }
 import server/http { SignedIn, Staff }
+import server/members { Member }
 import server/saved_state { Tx }
 import server/verbs
 import ./day { Day }
 import ./state { State }
 
-// Each role may do all that those of a lower rank may.
+// Each role may do all that those of a lower rank may. Only the first admin has the rank that's
+// here, and later ones have higher ranks.
 pub table Role | rank: Int {
   resident     | 0
   driver       | 1
@@ -19,7 +21,17 @@ pub table Role | rank: Int {
 pub Role is Json
 
 pub fn Role.of_rank(rank: Int) -> Role {
+  if rank > Role.admin.rank { return :admin }
   Role.all.first_where(role => role.rank == rank) else panic("accounts only get these roles")
+}
+
+// An admin who's added at startup outranks everyone who has an account, so that they can shut out
+// an earlier admin, and no earlier one can shut them out.
+pub fn rank_of_new_admin(people: [Member]) -> Int {
+  claim result >= Role.admin.rank and every person in people { person.role < result }
+
+  highest = people.map(person => person.role).max() else 0
+  max(highest + 1, Role.admin.rank)
 }
 
 // The caller of a route that shows everyone's rides.
@@ -48,7 +60,9 @@ pub fn Viewer.passenger(self, named: Text?) -> Text {
 
 // Nobody can close the account of an equal, so nobody may open one.
 pub fn check_may_appoint(caller: Staff<Text>, role: Role) {
-  if role.rank >= caller.role {
+  claim if succeeds { role.rank < caller.role and role is not :admin }
+
+  if role.rank >= Role.of_rank(caller.role).rank {
     fail error.forbidden("an account's role has to be below your own", code: "outranked")
   }
 }

@@ -44,7 +44,7 @@ fn plain_name(typed: Str) -> Text {
   name
 }
 
-// server/members reads the first admin's name from the environment itself, so it's given this one,
+// server/members reads a new admin's name from the environment itself, so it's given this one,
 // which differs only in that name.
 type PlainAdminName { admin_name: Setting? }
 
@@ -59,11 +59,14 @@ PlainAdminName is Env {
   fn names(self) -> List<Text> { Env.names() }
 }
 
-pub fn add_first_admin() {
+// This adds nobody if that name has been used before.
+pub fn add_admin_from_env() {
+  rank = access.rank_of_new_admin(database.members().list().items)
+
   // `any_setting` is safe here, since the text is still the operator's own.
   admin_name = Env.get("ADMIN_NAME").map(typed => system.any_setting(plain_name(typed)))
   with Env = PlainAdminName { admin_name } {
-    members.add_admin_from_env("ADMIN_NAME", "ADMIN_PASSWORD", database, role: Role.admin.rank)
+    members.add_admin_from_env("ADMIN_NAME", "ADMIN_PASSWORD", database, role: rank)
   }
 }
 
