@@ -1647,6 +1647,31 @@ test "a passenger isn't left in the parked van to save some driving" {
   })
 }
 
+test "she keeps her fallback if an earlier pickup would bring her home later" {
+  with_server(() => {
+    (admin, ann, bo) = open_with_ann_and_bo()
+    path = path_of(book_to_clinic(ann, "09:30", clinic_errand))
+    expect book(bo, "駅", "診療所", arriving_by("15:15")).status() == 201
+    wait_until("14:00")
+    list = admin.get("/days/{date}/stops").body
+    expect report(ann, path, ready_at("14:55")) == "kept: fallback 15:00-15:15 by 15:54"
+    expect ann.get(path).text_at("return.expected_arrival") == "15:19"
+    expect admin.get("/days/{date}/stops").body == list
+
+    expect report(ann, path, `{}`) == "earlier: earlier_return 14:05-14:20 by 14:59"
+    expect ann.get(path).text_at("return.expected_arrival") == "14:24"
+  })
+}
+
+test "an earlier return that gains one minute is confirmed, with its usual promise" {
+  with_server(() => {
+    (_, ann, path) = with_clinic_errand()
+    wait_until("14:00")
+    expect report(ann, path, ready_at("14:59")) == "earlier: earlier_return 14:59-14:59 by 15:38"
+    expect ann.get(path).text_at("return.expected_arrival") == "15:18"
+  })
+}
+
 // A booking is left out, since its times rightly depend on where the van already has to go.
 test "a resident can't tell that someone else has an errand" {
   two_worlds.run(with_server, except: ["POST /bookings"], scene: worlds => {
