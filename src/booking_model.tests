@@ -11,8 +11,16 @@ import ./route_model { Plan, cost_of }
 import ./samples { morning_train, random_map, random_service, usual_service, wheelchair }
 import ./service { Room, Service }
 
-// The party may be picked up from `opens` to `closes`, and has to be off the van by `deadline`.
-data Need { wish: Wish, opens: Int, closes: Int, deadline: Int, is_later_better: Bool }
+// The party may be picked up from `opens` to `closes`, and has to be off the van by `deadline`. The
+// plan has to have them off by `expected_by` too, though that isn't promised.
+data Need {
+  wish: Wish,
+  opens: Int,
+  closes: Int,
+  deadline: Int,
+  is_later_better: Bool,
+  expected_by: Int = 1439,
+}
 
 fn direct_minutes(plan: Plan, wish: Wish) -> Int {
   plan.drive(wish.from, wish.to) + if wish.party.wheelchairs > 0 { 10 } else { 4 }
@@ -34,7 +42,7 @@ fn Need.fits(self, plan: Plan) -> Bool {
   free_from: List<Int> = [@opens] + others.map(other => max(other.arrive_by, @opens))
   Set.of(free_from).keys().any(opens => {
     next = others.filter(other => other.arrive_by > opens).map(other => other.pickup_from).min()
-    deadline = min(@deadline, next else 1439)
+    deadline = min(min(@deadline, @expected_by), next else 1439)
     if opens > min(@closes, deadline) { return false }
 
     Wish { booking, passenger, from, to, party, longest_ride } = @wish
@@ -51,10 +59,12 @@ fn Need.fits(self, plan: Plan) -> Bool {
 
 // `new` is the plan with the ride that was booked for this need.
 fn Need.judge(self, plan: Plan, new: Day) {
-  ride = new.trips[new.trips.size - 1].ride
-  expect plan.least_cost(ride) == cost_of(new, plan.map)
+  trip = new.trips[new.trips.size - 1]
+  promise = trip.ride.promise
+  expect trip.arrival() <= @expected_by
+  in_time = Promise { ..promise, arrive_by: min(promise.arrive_by, @expected_by) }
+  expect plan.least_cost(Ride { ..trip.ride, promise: in_time }) == cost_of(new, plan.map)
 
-  promise = ride.promise
   expect @opens <= promise.pickup_from and promise.pickup_until <= @closes
   expect promise.arrive_by <= @deadline
   for other in other_promises(plan, @wish) {
@@ -254,6 +264,7 @@ fn return_need(day: Day, plan: Plan, id: Str, ready: Ready?) -> (Leg, Need)? {
     closes: promise.pickup_from - if leg is :fallback { 1 } else { 16 },
     deadline: promise.arrive_by,
     is_later_better: false,
+    expected_by: held.arrival() - 1,
   }
 
   (:earlier_return, earlier)
@@ -276,6 +287,17 @@ pub fn checked_ready(day: Day, map: RoadMap, now: Int, id: Str, ready: Ready?) -
     expect new.return_of(id)?.ride.leg == leg
     need.judge(plan, new)
     judge_train(new, ready)
+
+    // An earlier return is promised its whole ride limit, as far as its passenger is free for that.
+    promise = last_promise(new)
+    next = other_promises(plan, need.wish)
+      .map(it => it.pickup_from)
+      .filter(it => it > promise.pickup_from)
+      .min()
+    if leg is :earlier_return {
+      expect promise.arrive_by
+        == min(promise.pickup_until + promise.longest_ride, min(need.deadline, next else 1439))
+    }
   }
 
   result
@@ -508,6 +530,29 @@ test "an errand off a train is only refused when no ride fits, whatever its limi
   for answer in ["booked", "no_room", "too_late", "already_booked", "done_before_arrival"] {
     expect counts.has(answer)
   }
+}
+
+test "on a busy morning, a report just ahead of a return only moves it to get them home sooner" {
+  set_time_limit(120s)
+  var moved = 0, kept = 0
+  for seed in 0..300 {
+    var rng = random.new(seed), day = Day(usual_service())
+    map = random_map(edit rng)
+    for number in 0..12 {
+      day = random_request(day, map, 520, "{number}", edit rng) catch _ { continue }
+    }
+
+    for held in day.rides().filter(ride => ride.leg is :fallback) {
+      ready = held.promise.pickup_from - 1 - rng.below(20)
+      result = checked_ready(day, map, ready - rng.below(40), held.booking, :at(ready)) catch _ {
+        continue
+      }
+
+      if result is none { kept += 1 } else { moved += 1 }
+    }
+  }
+
+  expect moved > 100 and kept > 100
 }
 
 test "on a busy morning, a change of party is only refused when the new party doesn't fit" {

@@ -235,6 +235,14 @@ fn move_return(edit state: State, tx: Tx, id: Str, report: Report) -> ReadyReply
     result.booking.back is some(back) and back.expected_pickup.minute >= time.minute
   }
 
+  // If it says that an earlier return was found, it shows them home sooner than they were to be.
+  claim if succeeds and result.found_earlier {
+    (old state.days).row(result.booking.date) is some(was)
+      and was.return_of(id) is some(held)
+      and result.booking.back is some(back)
+      and back.expected_arrival.minute < held.arrival()
+  }
+
   // Just saying "ready now" never puts a return off.
   claim if succeeds and result.found_later { report.at is not none or report.train is not none }
 

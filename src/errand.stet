@@ -228,6 +228,13 @@ pub fn report_ready(day: Day, map: RoadMap, now: Int, booking: Str, ready: Ready
       and shows_train_given(back, ready)
   }
 
+  // An earlier return is expected to get them home sooner than the one that they held.
+  claim if succeeds and result is some(new) {
+    day.return_of(booking) is some(held)
+      and new.return_of(booking) is some(back)
+      and (back.ride.leg is :later_return or back.arrival() < held.arrival())
+  }
+
   // That's the return that they're shown from then on.
   claim if succeeds and result is some(new) {
     new.return_of(booking) is some(trip) and new.rides().last() == trip.ride
