@@ -25,6 +25,7 @@
 14. Someone else's change of party never alters what I was promised.
 15. I'm never driven away from my own stop.
 16. No admin can shut out, or take over, one who was added later.
+17. An earlier return is only confirmed if it's expected to get me home sooner.
 
 ## Other rules
 - A pickup window is at most 15 minutes long. It's near the ideal time if there's room. An outbound

@@ -84,6 +84,9 @@ times and the ride limit stay, and the stops keep their order, though expected t
 van can't take the new party like that, with time to change to or from its trains, it's 409 `no_room`,
 and the booking stands as it was. Once the outbound pickup is fixed, it's 409 `too_late`.
 
+An earlier return only fits if its `expected_arrival` is sooner than that of the return that they hold,
+at the time of the report. Like any expected time, it may then move within its promise.
+
 A report may give a ready time, as `{"at":"11:00"}` or `{"train":"下り 14:20"}`. With no body, `{}` or
 a time that has come, it means "ready now", and looks for an earlier return. For a time that's still
 ahead, the first of these applies:
@@ -137,8 +140,10 @@ is *fixed* once there are under 5 minutes until the van sets off for it.
   opens no sooner than the ready time, and at least 5 minutes from now.
 - A fallback or a new return is tied to the train that was named, or else to none.
 - A return only moves later if the report gives a time that's still ahead, and after its window opens.
-  Otherwise a new one has an earlier window, and its promised arrival is no later. Its expected arrival
-  can be later. Once a return has moved, it only moves earlier to gain more than 15 minutes.
+  Otherwise a new one has an earlier window, and its promised arrival is no later. Once a return has
+  moved, it only moves earlier to gain more than 15 minutes.
+- An earlier return's expected arrival is sooner than that of the return that it replaces, and a reply
+  with `found_earlier` shows that. The planner's answer is checked for it on every call.
 - If a report for a time that's still ahead is accepted and moves nothing, the van isn't due before
   that time. Either the window opens no sooner, or the pickup is fixed and is no sooner. That a fixed
   pickup then stays is checked on every save, and assumes that the clock isn't set back.

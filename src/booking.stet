@@ -1,7 +1,7 @@
 // Turns what a passenger asks for into a promise that the van can keep.
 part errand
 
-import ./clock { Minute }
+import ./clock { Minute, minutes_per_day }
 import ./day { Day, driver_notice, is_fixed }
 import ./planner
 import ./ride { Connection, Leg, Promise, Ride, Trip, stop_minutes, transfer_minutes }
@@ -214,6 +214,8 @@ data Search {
   leg: Leg = :outbound,
   // How soon after its window the ride has to arrive, if that's sooner than its own limit says.
   arrives_within: Size? = none,
+  // When the plan has to have them off the van. This has no say in what they're promised.
+  expected_by: Int = minutes_per_day,
 }
 
 fn Timing.search(self, day: Day, party: Room, shortest: Size) -> Search {
@@ -288,6 +290,7 @@ spec fn Search.is_within(self, wider: Search) -> Bool {
     and @connection == wider.connection
     and @leg == wider.leg
     and @arrives_within == wider.arrives_within
+    and @expected_by == wider.expected_by
 }
 
 spec fn Search.allows(self, ride: Ride) -> Bool {
@@ -329,15 +332,17 @@ fn find_ride(day: Day, map: RoadMap, now: Int, wish: Wish, search: Search) -> Da
       and wish.is_met_by(new.trips[day.trips.size].ride, map)
       and search.allows(new.trips[day.trips.size].ride)
       and search.sets_arrival_of(new.trips[day.trips.size].ride.promise)
+      and new.trips[day.trips.size].arrival() <= search.expected_by
   }
 
   for start in search.window_starts() {
-    trial = planner.add(day, map, now, wish.ride_from(start, search, map)) else continue
+    trial = planner.add(day, map, now, wish.ride_from(start, search, map), search.expected_by)
+      else continue
 
     // Don't have the passenger wait outside before the van could be there. Starting the window at
     // the planned time also leaves the most slack for later bookings.
     planned = trial.trips[day.trips.size].pickup.at
-    new = planner.add(day, map, now, wish.ride_from(planned, search, map))
+    new = planner.add(day, map, now, wish.ride_from(planned, search, map), search.expected_by)
     return new else panic("the trial's times suit this window too")
   }
 

@@ -165,6 +165,7 @@ fn find_return(
     adds_a_ride(day, new)
       and wish.is_met_by(new.trips[day.trips.size].ride, map)
       and search.allows(new.trips[day.trips.size].ride)
+      and new.trips[day.trips.size].arrival() <= search.expected_by
       and every other in others {
         promise = new.trips[day.trips.size].ride.promise
         other.arrive_by <= promise.pickup_from or promise.arrive_by <= other.pickup_from
@@ -311,6 +312,7 @@ pub fn report_ready(day: Day, map: RoadMap, now: Int, booking: Str, ready: Ready
     closes: promise.pickup_from - least_gain,
     ideal: ready_at,
     deadline: promise.arrive_by,
+    expected_by: held.arrival() - 1,
     connection,
   }
 

@@ -1,5 +1,6 @@
 // Fits a ride into a day's route. It keeps the other stops in their order, and moves their times
 // within what was promised. Its answer only counts once `Trip.of` and `Day` have accepted it.
+import ./clock { minutes_per_day }
 import ./day { Action, Day, Load, driver_notice, is_fixed }
 import ./ride { Ride, Trip, Visit, stop_minutes }
 import ./roads { RoadMap }
@@ -11,15 +12,27 @@ const longest_short_wait = 20
 // Adds the ride where there are the fewest long waits, and then the least driving, or returns none
 // if it fits nowhere. It doesn't fit where it would keep anyone on board at their own stop. `now`
 // is a minute of that day, and the ride's places have to be on the map.
-pub fn add(day: Day, map: RoadMap, now: Int, ride: Ride) -> Day? {
+//
+// This plan also has the party off the van by `expected_by`. Later ones only keep to the promise.
+pub fn add(
+  day: Day,
+  map: RoadMap,
+  now: Int,
+  ride: Ride,
+  expected_by: Int = minutes_per_day,
+) -> Day? {
   claim if result is some(new) { new.runs_as(day) and new.rides() == day.rides() + [ride] }
+  claim if result is some(new) { new.trips[day.trips.size].arrival() <= expected_by }
 
   if day.is_over(now) { return none }
   route = Route.of(day, map, now) else panic("a day's places are on the map")
   (pickup, dropoff) = tasks_for(ride, day.trips.size, map) else panic("the places are on the map")
-  tasks = try route.best_insertion(map, pickup, dropoff)
+  latest = min(dropoff.latest, expected_by - dropoff.duration)
+  tasks = try route.best_insertion(map, pickup, Task { ..dropoff, latest })
   visits = route.schedule(map, tasks) else panic("the insertion was timed")
-  checked_plan(day, day.rides() + [ride], all_visits(day, tasks, visits))
+  new = checked_plan(day, day.rides() + [ride], all_visits(day, tasks, visits))
+  if new.trips[day.trips.size].arrival() > expected_by { panic("the drop-off was timed for that") }
+  new
 }
 
 // Times the same stops again, for a new map or a new service. Returns none if some promise can't be
