@@ -943,18 +943,30 @@ test "the depot can't change while the van waits there" {
   })
 }
 
-test "the depot can change again once the van's first stop is fixed" {
+test "the depot can change again once the van sets off for its first stop" {
   with_server(() => {
     admin = open_readme_village()
     expect book(admin, "山田家", "診療所", `"arrive_by":"09:30"`).status() == 201
-    wait_until("08:41")  // The van sets off at 08:46.
-    expect is_conflict(move_depot_to_station(admin), "too_late")
+    saved = admin.get("/days/{date}").body
+    for time in ["08:41", "08:42", "08:45"] {  // The van sets off at 08:46.
+      wait_until(time)
+      list = admin.get("/days/{date}/stops").body
+      for depot in ["山田家", "駅"] {
+        moved = admin.put("/days/{date}", readme_service.replace("役場", depot))
+        expect is_conflict(moved, "too_late")
+      }
 
-    // It couldn't make that stop from the station.
-    wait_until("08:42")
-    expect is_conflict(move_depot_to_station(admin), "promise_at_stake")
-    wait_until("12:00")
-    expect move_depot_to_station(admin).status() == 200
+      expect admin.get("/days/{date}").body == saved
+        and admin.get("/days/{date}/stops").body == list
+    }
+
+    expect is_conflict(admin.put("/map", readme_roads.replace(":10", ":20")), "promise_at_stake")
+    for time in ["08:46", "12:00"] {
+      wait_until(time)
+      expect change_van(admin, seats(6)).status() == 200  // This puts the depot back.
+      expect move_depot_to_station(admin).status() == 200
+    }
+
     expect admin.get("/days/{date}/stops").json_at("to_depot")
       == `{"set_off":"17:53","at":"18:00","place":"駅"}`
   })
