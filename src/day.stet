@@ -238,6 +238,9 @@ pub fn is_fixed(visit: Visit, now: Int) -> Bool { visit.sets_off < now + driver_
 
 // Whether the van's hours have started, and its first drive from the depot can still change.
 pub fn Day.is_waiting_at_depot(self, now: Int) -> Bool {
+  claim result
+    == (now >= @service.starts.minute and every trip in @trips { now < trip.pickup.sets_off })
+
   now >= @service.starts.minute and not @trips.any(trip => is_fixed(trip.pickup, now))
 }
 

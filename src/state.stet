@@ -283,9 +283,9 @@ fn kept_on_board(stored: Day?) -> List<(Text, Promise)> {
   kept
 }
 
-// Where the van's next drive that can still be planned would begin.
+// Where the van's next drive would begin, which is where `Day.is_drivable` measures it from.
 fn starting_place(day: Day, now: Int) -> Text {
-  day.stops().last_where(stop => is_fixed(stop.visit, now))?.place else day.service.depot
+  day.stops().last_where(stop => stop.visit.sets_off <= now)?.place else day.service.depot
 }
 
 fn keeps_starting_place(before: Day?, after: Day?, now: Int) -> Bool {

@@ -247,8 +247,25 @@ test "a van that's on duty only moves by driving" {
       == if is_on_duty { some(rule) } else { none }
   }
 
-  // Once Ann's pickup is fixed, the rest of the day is planned from there.
+  // Once the van has set off for Ann, the rest of the day is planned from there.
   expect broken_by("cy", :clerk, state => use_depot(edit state, "garage", 5), "09:00") is none
+}
+
+test "at any minute, a new depot is saved just if the van isn't waiting at the old one" {
+  (places, map) = (village_map().places(), village_map())
+  (first_stop, depot) = (each(0..6), each(1..6))
+  day = day_with([
+    sample_ride("ann", places[first_stop], places[(first_stop + 1) % 6], at("08:30")),
+  ])
+  service = Service { ..day.service, depot: places.filter(it => it != "hall")[depot - 1] }
+  for now in at("07:50")..at("08:50") {
+    new = planner.replan(day, service, map, now) else continue
+    var tx = saved_state.fake_tx("cy", moment_at(now), Role.clerk.rank)
+    saved_state.run_rules(state_with(day), state_with(new), edit tx)
+    is_waiting = at("08:00") <= now < day.trips[0].pickup.sets_off
+    expect (tx.broken_rule is not none) == is_waiting
+    expect day.is_waiting_at_depot(now) == is_waiting
+  }
 }
 
 test "nobody is left without their return, unless they give it up" {
