@@ -103,9 +103,9 @@ refused a ride from the last one.
 A new return shows the train that the report named, or else none. A train that a return shows can't be
 altered or taken out of its day, until that return is swapped or given up.
 
-A day's depot can't change from the minute that its saved hours start until its first stop is fixed,
-which is under 5 minutes before the van sets off for it. The van is waiting at the old depot then, so
-such a request gets 409 `too_late`, and changes nothing.
+A day's depot can't change from the minute that its saved hours start until the minute that the van
+sets off for its first stop. The van is waiting at the old depot then, so such a request gets 409
+`too_late`, and changes nothing.
 
 ## How we know that it keeps its promises
 All of this is about the plan. NOTES.md has the rules, and what's assumed about the real van. A stop
@@ -181,14 +181,13 @@ clock and map, and then saves and sends what they return.
 
 **Checked on every save, and not proved:**
 - The van can make each drive that it has yet to begin, within its hours. The first drive is measured
-  from the day's saved depot, so that check can be wrong if the depot changes in the 4 minutes before
-  the van sets off (see REVIEWS.md).
+  from the day's saved depot.
 - A fixed stop doesn't change, and nor does the drive to the depot while the van is on the way.
 - Nobody is on board at their own destination when someone gets on there, or when the van leaves. A
   ride that an older release had already planned like that is let off, and it's only tested that it
   gets no worse.
-- Once a day's saved hours have started, no single change moves the van's starting point. That's its
-  last fixed stop, or the depot if it has none.
+- Once a day's saved hours have started, no single change moves the van's starting point. That's the
+  last stop that it has set off for, or the depot if it has none.
 - Only a ride's passenger or a clerk changes the ride, and only a clerk changes the roads or a day's
   service. Nobody gives an account a role as high as their own, or the role `admin`.
 

@@ -236,12 +236,12 @@ pub const driver_notice = 5
 // Whether it's too late to change this visit, at the minute `now` of its day.
 pub fn is_fixed(visit: Visit, now: Int) -> Bool { visit.sets_off < now + driver_notice }
 
-// Whether the van's hours have started, and its first drive from the depot can still change.
+// Whether the van's hours have started, and it has yet to set off for its first stop.
 pub fn Day.is_waiting_at_depot(self, now: Int) -> Bool {
   claim result
     == (now >= @service.starts.minute and every trip in @trips { now < trip.pickup.sets_off })
 
-  now >= @service.starts.minute and not @trips.any(trip => is_fixed(trip.pickup, now))
+  now >= @service.starts.minute and @trips.all(trip => now < trip.pickup.sets_off)
 }
 
 // Whether one van can make the stops in turn, and be back at its depot in time. The drives that it
