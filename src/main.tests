@@ -1684,6 +1684,56 @@ test "an earlier return that gains one minute is confirmed, with its usual promi
   })
 }
 
+const six_seats = `,"party":{"seats":6}`
+
+test "a passenger isn't booked twice off one train, even once there's room sooner" {
+  with_server(() => {
+    (admin, ann, bo) = open_with_ann_and_bo()
+    bos = book(bo, "駅", "診療所", by_morning_train + six_seats)
+    anns = book(ann, "駅", "診療所", by_morning_train)
+    expect anns.text_at("ride.pickup_from") == "10:21"
+    expect bo.delete(path_of(bos)).status() == 204
+    expect is_conflict(book(ann, "駅", "診療所", by_morning_train), "already_booked")
+    expect column(admin, "name") == `"ann" "ann"`
+
+    expect ann.delete(path_of(anns)).status() == 204
+    expect window_of(book(ann, "駅", "診療所", by_morning_train), "ride") == "10:03-10:18"
+  })
+}
+
+test "a passenger isn't booked twice for one train, until her ride has reached its drop-off" {
+  with_server(() => {
+    (_, ann, bo) = open_with_ann_and_bo()
+    bos = book(bo, "山田家", "駅", by_morning_train + six_seats)
+    expect window_of(book(ann, "診療所", "駅", by_morning_train), "ride") == "08:54-09:09"
+    expect bo.delete(path_of(bos)).status() == 204
+    for time in ["07:01", "09:02"] {
+      wait_until(time)
+      expect is_conflict(book(ann, "診療所", "駅", by_morning_train), "already_booked")
+    }
+
+    wait_until("09:03")
+    expect window_of(book(ann, "診療所", "駅", by_morning_train), "ride") == "09:29-09:44"
+  })
+}
+
+test "a return off a train stops a booking off it, but a booking doesn't stop a return" {
+  with_server(() => {
+    (admin, ann) = open_with_trains_home()
+    off_train = `"train":"下り 14:20"`
+    one_way = book(ann, "駅", "診療所", off_train)
+    in_town = book_to_station(ann, to_town.replace("17:20", "14:20"))
+    expect return_in(in_town) == "fallback 15:09-15:24 by 16:10 off 下り 14:20"
+
+    expect ann.delete(path_of(one_way)).status() == 204
+    for rest in [off_train, off_train + `,"open_return":{}`] {
+      expect is_conflict(book(ann, "駅", "診療所", rest), "already_booked")
+    }
+
+    expect stop_list(admin).size == 4
+  })
+}
+
 // A booking is left out, since its times rightly depend on where the van already has to go.
 test "a resident can't tell that someone else has an errand" {
   two_worlds.run(with_server, except: ["POST /bookings"], scene: worlds => {
