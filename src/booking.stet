@@ -105,6 +105,14 @@ spec fn is_clear_of(ride: Ride, day: Day, now: Int) -> Bool {
   }
 }
 
+// Whether this asks for a train that the passenger already has a ride off, or already has one for,
+// which hasn't reached its drop-off.
+spec fn Timing.is_repeat_for(self, passenger: Str, day: Day, now: Int) -> Bool {
+  self is :by_train(connection) and any trip in day.trips {
+    trip.ride.passenger == passenger and trip.ride.connection == connection and now < trip.dropoff.at
+  }
+}
+
 // Books one ride. `now` is a minute of that day. A train has to be one of the day's, and its
 // station the right end of the ride.
 pub fn book(day: Day, map: RoadMap, now: Int, wish: Wish, timing: Timing) -> Day {
@@ -116,6 +124,8 @@ pub fn book(day: Day, map: RoadMap, now: Int, wish: Wish, timing: Timing) -> Day
       and result.trips[day.trips.size].ride.promise.pickup_from >= now + 5
       and is_clear_of(result.trips[day.trips.size].ride, day, now)
   }
+
+  claim if timing.is_repeat_for(wish.passenger, day, now) { fails :already_booked }
 
   book_within(day, map, now, wish, timing.search(day, wish.party, wish.shortest_ride(map)))
 }

@@ -26,14 +26,18 @@ fn direct_minutes(plan: Plan, wish: Wish) -> Int {
   plan.drive(wish.from, wish.to) + if wish.party.wheelchairs > 0 { 10 } else { 4 }
 }
 
-// What the passenger has been promised in their other bookings. A ride only keeps them from another
-// until the van gets to its drop-off.
-fn other_promises(plan: Plan, wish: Wish) -> List<Promise> {
+// The rides of the passenger's other bookings. A ride only keeps them from another until the van
+// gets to its drop-off.
+fn other_rides(plan: Plan, wish: Wish) -> List<Ride> {
   plan.calls
     .filter(call => not call.is_pickup and call.ride.passenger == wish.passenger)
     .filter(call => not (call.fixed is some(visit) and visit.at <= plan.now))
     .filter(call => call.ride.booking != wish.booking)
-    .map(call => call.ride.promise)
+    .map(call => call.ride)
+}
+
+fn other_promises(plan: Plan, wish: Wish) -> List<Promise> {
+  other_rides(plan, wish).map(ride => ride.promise)
 }
 
 // Whether the van could do it, at a time when the passenger has no other ride.
@@ -101,6 +105,16 @@ fn judge_train(new: Day, ready: Ready?) {
 
 // Fails with the reason why the ride shouldn't be booked.
 fn outbound_need(plan: Plan, wish: Wish, timing: Timing, errand: Errand? = none) -> Need {
+  for other in other_rides(plan, wish) {
+    match (timing, other.connection) {
+      (:by_train(:meets(asked)), some(:meets(held)))
+        | (:by_train(:catches(asked)), some(:catches(held))) => if asked.name == held.name {
+          fail Refusal.already_booked
+        }
+      else => {}
+    }
+  }
+
   bookings = plan.calls.count(call => {
     call.is_pickup and call.ride.passenger == wish.passenger and call.ride.leg is :outbound
   })

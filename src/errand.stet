@@ -77,6 +77,8 @@ pub fn book_errand(
       and is_clear_of(result.trips[day.trips.size + 1].ride, day, now)
   }
 
+  claim if timing.is_repeat_for(wish.passenger, day, now) { fails :already_booked }
+
   // Off a train, they arrive as soon as the usual limit would have them, and by `done_by`.
   claim if succeeds and timing is :by_train(:meets(_)) {
     Promise { pickup_until, arrive_by, .. } = result.trips[day.trips.size].ride.promise
