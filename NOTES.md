@@ -82,6 +82,8 @@
   ride takes up the time from its window's start to its promised arrival. Their bookings needn't
   join up. An outbound ride isn't moved past another of their rides, but a return may go before,
   between or after them.
+- A repeat by train gets `already_booked` before any other 409 about its ride, even `too_late`. A ride
+  for a train and a ride off it aren't repeats of each other.
 - A change to the map or to a day is refused if a promise couldn't be kept, or if it alters a train
   that someone has booked by. The clerk cancels those rides first, and books them again. It's also
   refused if the van, which hasn't yet set off for a fixed stop, could then no longer be there on time.

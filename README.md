@@ -79,6 +79,12 @@ In the reply, `pickup_from`, `pickup_until`, `arrive_by` and `longest_ride_minut
 `expected_pickup` and `expected_arrival` may move within them. A refusal has a code in `error`, such
 as `no_room`, `no_fallback` or `too_late`. Send an `idempotency-key` header to make a retry safe.
 
+A booking gets 409 `already_booked` if the passenger has another ride at that time. One off a train also
+gets it if they have a ride or a return off that train which hasn't reached its drop-off, and so does a
+second booking to catch one train. Returns are found without that test. **A repeat by `arrive_by` can't
+be told from a second ride unless the two overlap.** So if the first was moved earlier to find room, the
+same request may be booked again. A clerk can look at `GET /bookings?passenger=ID` first.
+
 A change of party sends the whole new party, such as `{"seats":2}` or `{"wheelchairs":1}`. The promised
 times and the ride limit stay, and the stops keep their order, though expected times may move. If the
 van can't take the new party like that, with time to change to or from its trains, it's 409 `no_room`,
@@ -149,6 +155,8 @@ is *fixed* once there are under 5 minutes until the van sets off for it.
   pickup then stays is checked on every save, and assumes that the clock isn't set back.
 - A new ride never overlaps one of the passenger's other bookings. A ride counts from its window's
   start to its promised arrival, or until they're off the van if it has reached its drop-off.
+- No booking off a train goes through while the passenger has a ride or a return off it that hasn't
+  reached its drop-off, and likewise for catching one. It's refused as `already_booked`.
 - A cancellation removes just the rides that it names. Neither it nor a report alters another
   booking's promises.
 

@@ -109,7 +109,9 @@ spec fn is_clear_of(ride: Ride, day: Day, now: Int) -> Bool {
 // which hasn't reached its drop-off.
 spec fn Timing.is_repeat_for(self, passenger: Str, day: Day, now: Int) -> Bool {
   self is :by_train(connection) and any trip in day.trips {
-    trip.ride.passenger == passenger and trip.ride.connection == connection and now < trip.dropoff.at
+    trip.ride.passenger == passenger
+      and trip.ride.connection == connection
+      and now < trip.dropoff.at
   }
 }
 
@@ -131,6 +133,10 @@ pub fn book(day: Day, map: RoadMap, now: Int, wish: Wish, timing: Timing) -> Day
 }
 
 fn book_within(day: Day, map: RoadMap, now: Int, wish: Wish, take search: Search) -> Day {
+  if search.connection is some(connection) and wish.has_ride_by(connection, day, now) {
+    fail Refusal.already_booked
+  }
+
   bookings =
     day.trips.count(trip => trip.ride.passenger == wish.passenger and trip.ride.leg is :outbound)
   if bookings >= max_bookings_per_passenger { fail Refusal.too_many_bookings }
@@ -262,6 +268,16 @@ fn Wish.other_promises(self, day: Day, now: Int) -> List<Promise> {
     .filter(trip => trip.ride.passenger == @passenger and trip.ride.booking != @booking)
     .filter(trip => now < trip.dropoff.at)
     .map(trip => trip.ride.promise)
+}
+
+// A train only brings a passenger once, or takes them once. So another request for it is a repeat,
+// even if the ride that they have is at quite another time.
+fn Wish.has_ride_by(self, connection: Connection, day: Day, now: Int) -> Bool {
+  day.trips.any(trip => {
+    trip.ride.passenger == @passenger
+      and trip.ride.connection == connection
+      and now < trip.dropoff.at
+  })
 }
 
 // Narrows the search to the time between the passenger's other rides that has `minute` in it.
