@@ -1,10 +1,7 @@
 # Notes
 
 ## Open questions
-- **Should a booking by train show tighter times once its party has a wheelchair?** It doesn't, since a
-  promise is never rewritten. The plan and the driver's list allow the 10 minutes to change, but the
-  booking may still show a window that opens, or an `arrive_by` that falls, 5 minutes from the train.
-  If she then reports her fallback's own train, she gets a `later_return` from her new ready time.
+None.
 
 ## Rules that always hold
 1. Nobody else's booking moves my pickup out of the window that I was promised, or makes me late.
@@ -78,6 +75,10 @@
 - A change of party keeps the booking's windows, promised arrivals, ride limit and trains, and the
   order of all the stops. It's `no_room` if the new party doesn't fit like that, with its own time to
   get on and off and to change trains.
+- A booking by train doesn't show tighter times once its party has a wheelchair, since a promise is
+  never rewritten. The plan and the driver's list allow the 10 minutes to change, but the booking may
+  still show a window that opens, or an `arrive_by` that falls, 5 minutes from the train. If she then
+  reports her fallback's own train, she gets a `later_return` from her new ready time.
 - A passenger can't have two rides at once, or more than 8 bookings in a day. Until its drop-off, a
   ride takes up the time from its window's start to its promised arrival. Their bookings needn't
   join up. An outbound ride isn't moved past another of their rides, but a return may go before,
