@@ -1734,6 +1734,22 @@ test "a return off a train stops a booking off it, but a booking doesn't stop a 
   })
 }
 
+test "a thief can't keep an admin's account by booking a ride, or by taking the next admin's name" {
+  with_server(() => {
+    thief = open_village()
+    expect book(thief, "hill", "clinic", arriving_by("10:00")).status() == 201
+    squatter = enroll(thief, "admin2")
+    restart_with_admin("admin2")
+    expect squatter.get("/people").status() == 403
+
+    restart_with_admin("admin3")
+    owner = log_in("admin3")
+    expect is_conflict(owner.delete("/people/{id_of(owner, "admin")}"), "has_rides")
+    expect reset_password_of(owner, id_of(owner, "admin")).status() == 204
+    expect thief.get("/days/{date}/stops").status() == 401
+  })
+}
+
 // A booking is left out, since its times rightly depend on where the van already has to go.
 test "a resident can't tell that someone else has an errand" {
   two_worlds.run(with_server, except: ["POST /bookings"], scene: worlds => {
