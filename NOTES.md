@@ -106,9 +106,9 @@ None.
   its last stop for the depot, or closed while it has rides.
 - Nobody signs up by themselves. An account can't be closed while it has rides today or later.
 - Admins in data that an earlier release saved stay equals, so neither can shut out the other.
-- When an account is opened, even an admin's at startup, and when someone signs in, each full-width space
-  in the name is read as a plain one, and variation selectors are left out. The result is the name
-  that's checked, kept and shown. Passwords are left as typed.
+- When an account is opened, even an admin's at startup, and when someone signs in, each full-width
+  space in the name is read as a plain one, and variation selectors are left out. The result is the
+  name that's checked, kept and shown. Passwords are left as typed.
 - A resident may learn that the van is busy, from their own times or a refusal, but never who is riding.
 - Everyone who is signed in sees all the places' names. Past days' rides are kept.
 - Roads take 1 to 120 minutes, the same each way, and connect every place. A map has at most 500

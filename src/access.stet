@@ -58,7 +58,7 @@ pub fn Viewer.passenger(self, named: Text?) -> Text {
   passenger
 }
 
-// Nobody can close the account of an equal, so nobody may open one.
+// Nobody can close the account of an equal, so nobody may open one. All admins are equals here.
 pub fn check_may_appoint(caller: Staff<Text>, role: Role) {
   claim if succeeds { role.rank < caller.role and role is not :admin }
 

@@ -238,9 +238,6 @@ pub fn is_fixed(visit: Visit, now: Int) -> Bool { visit.sets_off < now + driver_
 
 // Whether the van's hours have started, and it has yet to set off for its first stop.
 pub fn Day.is_waiting_at_depot(self, now: Int) -> Bool {
-  claim result
-    == (now >= @service.starts.minute and every trip in @trips { now < trip.pickup.sets_off })
-
   now >= @service.starts.minute and @trips.all(trip => now < trip.pickup.sets_off)
 }
 

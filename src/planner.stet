@@ -6,7 +6,7 @@ import ./ride { Ride, Trip, Visit, stop_minutes }
 import ./roads { RoadMap }
 import ./service { Room, Service }
 
-// A longer wait than this between stops, with someone on board, counts for more than any driving.
+// A wait between stops is long if someone is on board for more than this many minutes of it.
 const longest_short_wait = 20
 
 // Adds the ride where there are the fewest long waits, and then the least driving, or returns none

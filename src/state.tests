@@ -253,11 +253,11 @@ test "a van that's on duty only moves by driving" {
 
 test "at any minute, a new depot is saved just if the van isn't waiting at the old one" {
   (places, map) = (village_map().places(), village_map())
-  (first_stop, depot) = (each(0..6), each(1..6))
+  (first_stop, depot) = (each(0..6), each(0..5))
   day = day_with([
     sample_ride("ann", places[first_stop], places[(first_stop + 1) % 6], at("08:30")),
   ])
-  service = Service { ..day.service, depot: places.filter(it => it != "hall")[depot - 1] }
+  service = Service { ..day.service, depot: places.filter(it => it != "hall")[depot] }
   for now in at("07:50")..at("08:50") {
     new = planner.replan(day, service, map, now) else continue
     var tx = saved_state.fake_tx("cy", moment_at(now), Role.clerk.rank)
