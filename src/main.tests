@@ -2,35 +2,23 @@
 import json
 import random
 import tasks
-import time
 import server/access_test { Customer }
 import server/request_search
 import server/scenarios { Reply, TestClient, anonymous, as_user, kill, start, wait }
 import server/two_worlds
+import ./scenes/replies { column, path_of, return_in, stop_list, trains_on_list, window_of }
+import ./scenes/setup {
+  date, enroll, id_of, log_in, open_readme_village, open_ring_village, open_with_ann_and_bo,
+  readme_day, readme_roads, ring_day, ring_roads, set_clock, wait_until, with_server,
+}
 
 with scenarios
-
-fn with_server(scene: fn()) {
-  scenarios.run(main, settings: ["ADMIN_NAME=admin", "ADMIN_PASSWORD=admin password"], scene)
-}
-
-fn log_in(name: Str) -> TestClient {
-  as_user(name)
-    .with_login(anonymous().post("/login", "name={name}&password={name}+password", :form))
-}
-
-const village_roads = `
-  {"roads":[
-  {"from":"hall","to":"hill","minutes":10}, {"from":"hall","to":"river","minutes":6},
-  {"from":"hill","to":"bridge","minutes":4}, {"from":"bridge","to":"clinic","minutes":8},
-  {"from":"hall","to":"clinic","minutes":5}, {"from":"clinic","to":"駅","minutes":7}]}
-  `
 
 test "the map is saved, and survives a crash" {
   with_server(() => {
     admin = log_in("admin")
     expect admin.get("/map").int_at("places.size") == 0
-    expect admin.put("/map", village_roads).status() == 200
+    expect admin.put("/map", ring_roads).status() == 200
     expect anonymous().get("/map").status() == 401
 
     islands = `{"roads":[{"from":"a","to":"b","minutes":1},{"from":"c","to":"d","minutes":1}]}`
@@ -40,22 +28,6 @@ test "the map is saved, and survives a crash" {
     start([])
     expect admin.get("/map").text_at("places.5") == "駅"
   })
-}
-
-// Opens an account, and logs in with it.
-fn enroll(by: TestClient, name: Str, role: Str = "resident") -> TestClient {
-  person = json.object().put("name", name).put("role", role).put("password", "{name} password")
-  expect by.post("/people", person.finish()).status() == 201
-  log_in(name)
-}
-
-fn id_of(clerk: TestClient, name: Str) -> Text {
-  people = clerk.get("/people")
-  for i in 0..people.int_at("people.size") {
-    if people.text_at("people.{i}.name") == name { return people.text_at("people.{i}.id") }
-  }
-
-  panic("nobody has that name")
 }
 
 test "a clerk opens and closes accounts, but not those of their seniors" {
@@ -68,7 +40,7 @@ test "a clerk opens and closes accounts, but not those of their seniors" {
     expect clerk.get("/people").int_at("people.size") == 5
     for other in [ann, driver] {
       expect other.post("/people", `{"name":"friend"}`).status() == 403
-      expect other.put("/map", village_roads).status() == 403
+      expect other.put("/map", ring_roads).status() == 403
     }
 
     expect clerk.delete("/people/{id_of(clerk, "admin")}").status() == 403
@@ -317,45 +289,29 @@ test "a third admin can close both of those that an earlier release saved" {
   })
 }
 
-// A scene starts at 18:00 on 1 March in Japan, so this is the next day.
-const date = "2027-03-02"
-
-const usual_service = `
-  {"starts":"08:00","ends":"18:00","depot":"hall","van":{"seats":3,"wheelchairs":1},
-  "trains":[{"name":"上り 1000","station":"駅","arrives":"09:58","departs":"10:00"}]}
-  `
-
-// Draws the map and opens `date`, and returns the admin.
-fn open_village() -> TestClient {
-  admin = log_in("admin")
-  expect admin.put("/map", village_roads).status() == 200
-  expect admin.put("/days/{date}", usual_service).status() == 200
-  admin
-}
-
 test "a clerk opens and closes days" {
   with_server(() => {
-    admin = open_village()
+    admin = open_ring_village()
     ann = enroll(admin, "ann")
-    expect admin.put("/days/2027-03-01", usual_service).status() == 200
+    expect admin.put("/days/2027-03-01", ring_day).status() == 200
     expect ann.get("/days").json_at("dates") == `["2027-03-01","2027-03-02"]`
     expect ann.get("/days/{date}").text_at("ends") == "18:00"
 
     for other in ["2027-02-28", "2029-01-01"] {
-      expect admin.put("/days/{other}", usual_service).text_at("error") == "bad_date"
+      expect admin.put("/days/{other}", ring_day).text_at("error") == "bad_date"
     }
 
-    expect admin.put("/days/2028-03-02", usual_service).text_at("error") == "bad_date"
-    expect admin.put("/days/2028-03-01", usual_service).status() == 200
+    expect admin.put("/days/2028-03-02", ring_day).text_at("error") == "bad_date"
+    expect admin.put("/days/2028-03-01", ring_day).status() == 200
     expect admin.delete("/days/2028-03-01").status() == 204
-    expect admin.put("/days/{date}", usual_service.replace("駅", "moon")).status() == 400
+    expect admin.put("/days/{date}", ring_day.replace("駅", "moon")).status() == 400
 
     for (good, bad) in [("hall", "moon"), ("18:00", "07:00"), ("18:00", "6pm"), (":3", ":-3")] {
-      expect admin.put("/days/{date}", usual_service.replace(good, bad)).status() == 400
+      expect admin.put("/days/{date}", ring_day.replace(good, bad)).status() == 400
     }
 
     // Today's hours have just ended, so it's tomorrow that needs the depot.
-    no_depot = admin.put("/map", village_roads.replace("hall", "office"))
+    no_depot = admin.put("/map", ring_roads.replace("hall", "office"))
     expect no_depot.text_at("error") == "promise_at_stake" and no_depot.contains("2027/3/2")
 
     expect admin.delete("/days/{date}").status() == 204
@@ -376,7 +332,7 @@ fn book(client: TestClient, from: Str, to: Str, rest: Str) -> Reply {
 
 test "a resident books a ride by its arrival time, and only they and a clerk see it" {
   with_server(() => {
-    admin = open_village()
+    admin = open_ring_village()
     (ann, bo) = (enroll(admin, "ann"), enroll(admin, "bo"))
     booked = book(ann, "hill", "clinic", `"arrive_by":"10:00"`)
     expect booked.status() == 201
@@ -396,7 +352,7 @@ test "a resident books a ride by its arrival time, and only they and a clerk see
 
 test "a clerk books for someone who telephones" {
   with_server(() => {
-    admin = open_village()
+    admin = open_ring_village()
     id = admin.post("/people", `{"name":"山田 花子"}`).text_at("id")
     for_her = "\"passenger\":\"{id}\"," + `"arrive_by":"10:00","party":{"wheelchairs":1}`
     expect book(enroll(admin, "ann"), "hill", "clinic", for_her).status() == 403
@@ -410,7 +366,7 @@ test "a clerk books for someone who telephones" {
 
 test "residents book to and from a train, which then can't be moved under them" {
   with_server(() => {
-    admin = open_village()
+    admin = open_ring_village()
     (ann, bo) = (enroll(admin, "ann"), enroll(admin, "bo"))
     train = `"train":"上り 1000"`
     expect book(ann, "hill", "駅", `"train":"express"`).text_at("error") == "unknown_train"
@@ -423,19 +379,19 @@ test "residents book to and from a train, which then can't be moved under them" 
     expect to_train.text_at("ride.train.departs") == "10:00"
     expect book(bo, "駅", "river", train).text_at("ride.pickup_from") == "10:03"
 
-    moved = admin.put("/days/{date}", usual_service.replace("10:00", "09:59"))
+    moved = admin.put("/days/{date}", ring_day.replace("10:00", "09:59"))
     expect moved.text_at("error") == "promise_at_stake"
 
     for (name, status) in [("上り 1000", 400), ("下り 1200", 200)] {
       other = "\{\"name\":\"{name}\"," + `"station":"駅","arrives":"12:00","departs":"12:00"},`
-      expect admin.put("/days/{date}", usual_service.replace("[", "[" + other)).status() == status
+      expect admin.put("/days/{date}", ring_day.replace("[", "[" + other)).status() == status
     }
   })
 }
 
 test "a request that can't be met says why" {
   with_server(() => {
-    ann = enroll(open_village(), "ann")
+    ann = enroll(open_ring_village(), "ann")
     usual =
       ride("hill", "clinic", `"arrive_by":"10:00","party":{"seats":1},"longest_ride_minutes":30`)
     for (good, bad, code) in [
@@ -457,22 +413,22 @@ test "a request that can't be met says why" {
 
 test "a clerk can't take away what a ride depends on" {
   with_server(() => {
-    admin = open_village()
+    admin = open_ring_village()
     ann = enroll(admin, "ann")
     _ = book(ann, "hill", "clinic", `"arrive_by":"10:00"`)
     expect admin.delete("/days/{date}").text_at("error") == "has_rides"
     expect admin.delete("/people/{id_of(admin, "ann")}").text_at("error") == "has_rides"
-    expect admin.put("/days/{date}", usual_service.replace("08:00", "09:35")).status() == 409
-    expect admin.put("/map", village_roads.replace("hill", "peak")).status() == 409
+    expect admin.put("/days/{date}", ring_day.replace("08:00", "09:35")).status() == 409
+    expect admin.put("/map", ring_roads.replace("hill", "peak")).status() == 409
 
-    expect admin.put("/map", village_roads.replace(":8", ":9")).status() == 200
+    expect admin.put("/map", ring_roads.replace(":8", ":9")).status() == 200
     expect ann.get("/bookings").text_at("bookings.0.ride.expected_arrival") == "09:46"
   })
 }
 
 test "when three ask at once for the one wheelchair space, only one gets it" {
   with_server(() => {
-    admin = open_village()
+    admin = open_ring_village()
     people = ["ann", "bo", "cy"].map(name => enroll(admin, name))
     first_run = `"arrive_by":"08:35","party":{"wheelchairs":1}`
     statuses = simulate(only: [], () => {
@@ -483,30 +439,9 @@ test "when three ask at once for the one wheelchair space, only one gets it" {
   })
 }
 
-// The stop list, with the seats and wheelchair spaces in use after each stop.
-fn stop_list(driver: TestClient) -> List<Text> {
-  list = driver.get("/days/{date}/stops")
-  List.filled_by(list.int_at("stops.size"), i => {
-    words = ["at", "place", "action", "name"].map(field => list.text_at("stops.{i}.{field}"))
-    seats = list.int_at("stops.{i}.on_board.seats")
-    "{words.join(" ")} {seats}+{list.int_at("stops.{i}.on_board.wheelchairs")}"
-  })
-}
-
-fn just_after(time_of_day: Str) -> Moment {
-  time.parse("{date}T{time_of_day}:10+09:00") else panic("that's a time")
-}
-
-// Lets the time pass until that time of day on `date`. The server has no jobs that could
-// miss a turn, and one jump leaves a simulation more of its time for trying things.
-fn wait_until(time_of_day: Str) { wait(just_after(time_of_day) - Clock.now(), jumps: 1) }
-
-// This costs less still, so that a race is tried in many more orders.
-fn set_clock(time_of_day: Str) { scenarios.move_clock(just_after(time_of_day) - Clock.now()) }
-
 test "the driver's list has the shared route, and residents can't see it" {
   with_server(() => {
-    admin = open_village()
+    admin = open_ring_village()
     (ann, bo, driver) = (enroll(admin, "ann"), enroll(admin, "bo"), enroll(admin, "di", "driver"))
     expect stop_list(driver).is_empty()
     _ = book(ann, "hill", "駅", `"arrive_by":"10:00","party":{"seats":2}`)
@@ -527,7 +462,7 @@ test "the driver's list has the shared route, and residents can't see it" {
       and list.json_at("stops.1.is_fixed") == "false"
     expect list.json_at("to_depot") == `{"set_off":"17:48","at":"18:00","place":"hall"}`
 
-    longer_day = usual_service.replace("18:00", "20:00")
+    longer_day = ring_day.replace("18:00", "20:00")
     wait_until("17:50")
     expect admin.put("/days/{date}", longer_day).text_at("error") == "too_late"
   })
@@ -535,19 +470,19 @@ test "the driver's list has the shared route, and residents can't see it" {
 
 test "the drive back to the depot can't be moved into the past, or changed once it has begun" {
   with_server(() => {
-    admin = open_village()
+    admin = open_ring_village()
     _ = book(admin, "hill", "駅", `"arrive_by":"10:00"`)  // The van leaves there at 17:48.
     wait_until("17:30")
-    expect admin.put("/map", village_roads.replace(":7", ":21")).status() == 409
-    expect admin.put("/days/{date}", usual_service.replace("18:00", "17:46")).status() == 409
-    expect admin.put("/days/{date}", usual_service.replace("18:00", "17:59")).status() == 200
+    expect admin.put("/map", ring_roads.replace(":7", ":21")).status() == 409
+    expect admin.put("/days/{date}", ring_day.replace("18:00", "17:46")).status() == 409
+    expect admin.put("/days/{date}", ring_day.replace("18:00", "17:59")).status() == 200
 
     // With quicker roads, the planner would think that the van was still at the station.
     wait_until("17:48")
-    quicker = village_roads.replace(":7", ":1").replace(":5", ":1")
+    quicker = ring_roads.replace(":7", ":1").replace(":5", ":1")
     refused = admin.put("/map", quicker)
     expect refused.status() == 409 and refused.contains("drive back to its depot")
-    expect admin.put("/map", village_roads.replace(":4", ":3")).status() == 200
+    expect admin.put("/map", ring_roads.replace(":4", ":3")).status() == 200
     wait_until("17:59")
     expect admin.put("/map", quicker).status() == 200
   })
@@ -555,20 +490,20 @@ test "the drive back to the depot can't be moved into the past, or changed once 
 
 test "once the van is home, that day's rides don't stop a clerk from changing the roads" {
   with_server(() => {
-    admin = open_village()
+    admin = open_ring_village()
     _ = book(admin, "hill", "clinic", `"arrive_by":"10:00","open_return":{}`)
-    slower = village_roads.replace(":10", ":30").replace(":4", ":30")
+    slower = ring_roads.replace(":10", ":30").replace(":4", ":30")
     wait_until("17:59")
     expect admin.put("/map", slower).text_at("error") == "promise_at_stake"
 
     wait_until("18:00")
     driven = stop_list(admin)
-    for roads in [slower, village_roads.replace("hill", "peak")] {
+    for roads in [slower, ring_roads.replace("hill", "peak")] {
       expect admin.put("/map", roads).status() == 200
 
       // The day stays over, even if its last stop has left the map.
       expect book(admin, "hall", "clinic", `"arrive_by":"20:00"`).text_at("error") == "no_room"
-      expect admin.put("/days/{date}", usual_service.replace("18:00", "21:00")).text_at("error")
+      expect admin.put("/days/{date}", ring_day.replace("18:00", "21:00")).text_at("error")
         == "too_late"
       expect stop_list(admin) == driven
     }
@@ -577,22 +512,22 @@ test "once the van is home, that day's rides don't stop a clerk from changing th
 
 test "slower roads are refused until the van sets off on a drive that they'd make late" {
   with_server(() => {
-    admin = open_village()
+    admin = open_ring_village()
     _ = book(admin, "hill", "駅", `"train":"上り 1000"`)  // The van leaves the hill at 09:19.
-    roadworks = village_roads.replace(":7", ":40")
+    roadworks = ring_roads.replace(":7", ":40")
     for time in ["09:14", "09:15", "09:18"] {
       wait_until(time)
       refused = admin.put("/map", roadworks)
       expect refused.status() == 409 and refused.text_at("error") == "promise_at_stake"
     }
 
-    expect admin.put("/map", village_roads.replace(":6", ":40")).status() == 200
+    expect admin.put("/map", ring_roads.replace(":6", ":40")).status() == 200
   })
 }
 
 test "a cancellation frees its room, and leaves the driver's list" {
   with_server(() => {
-    admin = open_village()
+    admin = open_ring_village()
     (ann, bo) = (enroll(admin, "ann"), enroll(admin, "bo"))
     first_run = `"arrive_by":"08:35","party":{"wheelchairs":1}`
     anns = "/bookings/{book(ann, "hill", "clinic", first_run).text_at("id")}"
@@ -609,7 +544,7 @@ test "a cancellation frees its room, and leaves the driver's list" {
 
 test "an open-ended errand has a fallback return, until its passenger gives that up" {
   with_server(() => {
-    admin = open_village()
+    admin = open_ring_village()
     (ann, bo) = (enroll(admin, "ann"), enroll(admin, "bo"))
     too_late = book(ann, "hill", "clinic", `"arrive_by":"10:00","open_return":{"done_by":"17:50"}`)
     expect too_late.text_at("error") == "no_fallback" and stop_list(admin).is_empty()
@@ -634,7 +569,7 @@ const errand = `"arrive_by":"10:00","open_return":{"done_by":"15:00"}`
 
 test "a ride that has ended doesn't keep its passenger from booking another" {
   with_server(() => {
-    ann = enroll(open_village(), "ann")
+    ann = enroll(open_ring_village(), "ann")
     home = book(ann, "駅", "hill", `"train":"上り 1000","longest_ride_minutes":120`)
     expect home.text_at("ride.expected_arrival") == "10:26"
     expect home.text_at("ride.arrive_by") == "12:18"
@@ -650,7 +585,7 @@ test "a ride that has ended doesn't keep its passenger from booking another" {
 
 test "a resident's list has their bookings from today on, in order and with their returns" {
   with_server(() => {
-    admin = open_village()
+    admin = open_ring_village()
     ann = enroll(admin, "ann")
     afternoon = book(ann, "river", "hall", `"arrive_by":"16:30"`)
     morning = book(ann, "hill", "clinic", errand)
@@ -668,7 +603,7 @@ test "a resident's list has their bookings from today on, in order and with thei
 
 test "a clerk acts on just the booking that they name, and a driver on nobody else's" {
   with_server(() => {
-    admin = open_village()
+    admin = open_ring_village()
     (clerk, driver) = (enroll(admin, "clerk", "clerk"), enroll(admin, "di", "driver"))
     people = ["ann", "bo", "cy"].map(name => enroll(admin, name))
     paths = people.map(it => "/bookings/{book(it, "hill", "clinic", errand).text_at("id")}")
@@ -683,7 +618,7 @@ test "a clerk acts on just the booking that they name, and a driver on nobody el
 
 test "a report of being ready moves the return, and the driver's list with it" {
   with_server(() => {
-    admin = open_village()
+    admin = open_ring_village()
     (ann, bo) = (enroll(admin, "ann"), enroll(admin, "bo"))
     ready = "/bookings/{book(ann, "hill", "clinic", errand).text_at("id")}/ready"
     expect ann.post(ready, "").text_at("error") == "not_there_yet"
@@ -701,15 +636,9 @@ test "a report of being ready moves the return, and the driver's list with it" {
   })
 }
 
-// One field of each stop on the list, as JSON.
-fn column(driver: TestClient, field: Str) -> Text {
-  list = driver.get("/days/{date}/stops")
-  List.filled_by(list.int_at("stops.size"), i => list.json_at("stops.{i}.{field}")).join(" ")
-}
-
 test "the driver is told each stop's party, kind of ride and deadline" {
   with_server(() => {
-    admin = open_village()
+    admin = open_ring_village()
     short_ride = errand + `,"party":{"seats":2,"wheelchairs":1},"longest_ride_minutes":25`
     booked = book(admin, "hill", "clinic", short_ride)
     expect booked.int_at("return.longest_ride_minutes") == 25
@@ -729,7 +658,7 @@ test "the driver is told each stop's party, kind of ride and deadline" {
 
 test "when two are ready at once and only one fits, both still have a return" {
   with_server(() => {
-    admin = open_village()
+    admin = open_ring_village()
     people = ["ann", "bo"].map(name => enroll(admin, name))
     chair = `"party":{"wheelchairs":1},"arrive_by":"10:00","open_return":{"done_by":"15:00"}`
     paths = people.map(it => "/bookings/{book(it, "hill", "clinic", chair).text_at("id")}")
@@ -749,7 +678,7 @@ test "when two are ready at once and only one fits, both still have a return" {
 // Above, only Ann can move until she has. Here either could have the van's next run.
 test "when two are ready at once for the one wheelchair space, they get a run each" {
   with_server(() => {
-    admin = open_village()
+    admin = open_ring_village()
     people = ["ann", "bo"].map(name => enroll(admin, name))
     chair = errand + `,"party":{"wheelchairs":1}`
     paths = people.map(it => "/bookings/{book(it, "hill", "clinic", chair).text_at("id")}")
@@ -765,7 +694,7 @@ test "when two are ready at once for the one wheelchair space, they get a run ea
 
 test "when a report, its repeat and a booking come at once, each is kept as it was answered" {
   with_server(() => {
-    admin = open_village()
+    admin = open_ring_village()
     ann = enroll(admin, "ann")
     path = "/bookings/{book(ann, "hill", "clinic", errand).text_at("id")}"
 
@@ -786,7 +715,7 @@ test "when a report, its repeat and a booking come at once, each is kept as it w
 
 test "when a report and the giving up of its return come at once, the return is gone" {
   with_server(() => {
-    admin = open_village()
+    admin = open_ring_village()
     path = "/bookings/{book(admin, "hill", "clinic", errand).text_at("id")}"
 
     set_clock("10:30")
@@ -799,27 +728,8 @@ test "when a report and the giving up of its return come at once, the return is 
   })
 }
 
-const readme_roads = `
-  {"roads":[{"from":"役場","to":"山田家","minutes":10},
-  {"from":"役場","to":"診療所","minutes":5}, {"from":"診療所","to":"駅","minutes":7}]}
-  `
-
-const readme_service = `
-  {"starts":"08:00","ends":"18:00","depot":"役場","van":{"seats":6,"wheelchairs":1},
-  "trains":[{"name":"上り 10:00","station":"駅","arrives":"09:58","departs":"10:00"}]}
-  `
-
-// Opens `date` with README.md's map and day, and returns the admin at 07:00.
-fn open_readme_village() -> TestClient {
-  admin = log_in("admin")
-  expect admin.put("/map", readme_roads).status() == 200
-  expect admin.put("/days/{date}", readme_service).status() == 200
-  set_clock("07:00")
-  admin
-}
-
 fn change_van(clerk: TestClient, van: Str) -> Reply {
-  clerk.put("/days/{date}", readme_service.replace(`{"seats":6,"wheelchairs":1}`, van))
+  clerk.put("/days/{date}", readme_day.replace(`{"seats":6,"wheelchairs":1}`, van))
 }
 
 fn book_to_clinic(client: TestClient, arrive_by: Str, rest: Str) -> Reply {
@@ -828,11 +738,6 @@ fn book_to_clinic(client: TestClient, arrive_by: Str, rest: Str) -> Reply {
 
 fn is_conflict(reply: Reply, code: Str) -> Bool {
   reply.status() == 409 and reply.text_at("error") == code
-}
-
-// The pickup window of a booking's "ride" or its "return".
-fn window_of(booked: Reply, which: Str) -> Text {
-  ["pickup_from", "pickup_until"].map(field => booked.text_at("{which}.{field}")).join("-")
 }
 
 const in_wheelchair = `"party":{"wheelchairs":1}`
@@ -893,7 +798,7 @@ test "a ride that's over doesn't hold up a change of van, even if its station ha
 
     // Any other train still needs its station.
     other = `{"name":"下り 13:00","station":"駅","arrives":"13:00","departs":"13:00"},`
-    added = admin.put("/days/{date}", readme_service.replace("[", "[" + other))
+    added = admin.put("/days/{date}", readme_day.replace("[", "[" + other))
     expect added.text_at("error") == "unknown_place"
   })
 }
@@ -915,7 +820,7 @@ test "when a wheelchair ride and a van with no lift are asked for at once, only 
 }
 
 fn move_depot_to_station(clerk: TestClient) -> Reply {
-  clerk.put("/days/{date}", readme_service.replace("役場", "駅"))
+  clerk.put("/days/{date}", readme_day.replace("役場", "駅"))
 }
 
 test "the depot can change until the day's hours start" {
@@ -936,7 +841,7 @@ test "the depot can't change while the van waits there" {
     }
 
     // It's the saved hours that count, and not the request's.
-    later_start = readme_service.replace("役場", "駅").replace("08:00", "13:00")
+    later_start = readme_day.replace("役場", "駅").replace("08:00", "13:00")
     expect is_conflict(admin.put("/days/{date}", later_start), "too_late")
     expect admin.get("/days/{date}").body == saved
     expect is_conflict(book(admin, "駅", "診療所", `"arrive_by":"12:16"`), "no_room")
@@ -952,7 +857,7 @@ test "the depot can change again once the van sets off for its first stop" {
       wait_until(time)
       list = admin.get("/days/{date}/stops").body
       for depot in ["山田家", "駅"] {
-        moved = admin.put("/days/{date}", readme_service.replace("役場", depot))
+        moved = admin.put("/days/{date}", readme_day.replace("役場", depot))
         expect is_conflict(moved, "too_late")
       }
 
@@ -1010,15 +915,6 @@ test "an errand off a train arrives by done_by, if a direct ride can" {
   })
 }
 
-// The train at each stop on the driver's list, or "-" if it has none.
-fn trains_on_list(driver: TestClient) -> List<Text> {
-  list = driver.get("/days/{date}/stops")
-  List.filled_by(list.int_at("stops.size"), i => {
-    has_train = list.json_at("stops.{i}").contains(`"train"`)
-    if has_train { list.text_at("stops.{i}.train") } else { "-" }
-  })
-}
-
 test "the driver is told which train a drop-off is for, or a pickup is off" {
   with_server(() => {
     admin = open_readme_village()
@@ -1037,7 +933,7 @@ fn put_trains_home(clerk: TestClient, hours: [Int]) -> Reply {
     train.replace("HH", "{hour}")
   })
 
-  clerk.put("/days/{date}", readme_service.replace("]", trains.join("") + "]"))
+  clerk.put("/days/{date}", readme_day.replace("]", trains.join("") + "]"))
 }
 
 // Returns the admin and a resident, at 07:00.
@@ -1053,14 +949,6 @@ fn book_to_station(client: TestClient, rest: Str) -> Reply { book(client, "山�
 
 fn is_bad(reply: Reply, code: Str) -> Bool {
   reply.status() == 400 and reply.text_at("error") == code
-}
-
-// A booking's return: its kind, its window, its promised arrival, and its train if it has one.
-fn return_in(reply: Reply, path: Str = "return") -> Text {
-  has_train = reply.json_at(path).contains(`"train"`)
-  train: Text = if has_train { " off {reply.text_at("{path}.train.name")}" } else { "" }
-  (kind, arrive_by) = (reply.text_at("{path}.kind"), reply.text_at("{path}.arrive_by"))
-  "{kind} {window_of(reply, path)} by {arrive_by}{train}"
 }
 
 test "a trip to town has a fallback from the last train home" {
@@ -1102,7 +990,7 @@ test "nobody comes home on the train that they catch, even if it leaves the minu
   with_server(() => {
     admin = open_readme_village()
     rapid = `,{"name":"快速 11:00","station":"駅","arrives":"11:00","departs":"11:00"}]`
-    expect admin.put("/days/{date}", readme_service.replace("]", rapid)).status() == 200
+    expect admin.put("/days/{date}", readme_day.replace("]", rapid)).status() == 200
     both_ways = `"train":"快速 11:00","open_return":{"train":"快速 11:00"}`
     expect is_conflict(book_to_station(admin, both_ways), "done_before_arrival")
 
@@ -1126,8 +1014,6 @@ test "a fallback holds its train until it's given up" {
 }
 
 const clinic_errand = `"open_return":{"done_by":"15:00"}`
-
-fn path_of(booked: Reply) -> Text { "/bookings/{booked.text_at("id")}" }
 
 // Makes a report that has to get 200, and returns what it found and the return that it leaves.
 fn report(client: TestClient, path: Str, body: Str) -> Text {
@@ -1181,6 +1067,7 @@ test "no body, an empty object and a time that has come all mean ready now" {
 }
 
 const on_early_train = `{"train":"下り 14:20"}`
+
 const off_early_train = "earlier_return 14:23-14:38 by 15:24 off 下り 14:20"
 
 test "reporting an earlier train moves the return to it, and frees the last train" {
@@ -1358,7 +1245,7 @@ test "whatever fails as a return moves later, there's one return, and it's the o
 // This runs many times, with a crash, a power loss or a failing disk at each write in turn.
 test "whatever fails, an errand has one return, and what was confirmed is kept" {
   with_server(() => {
-    admin = open_village()
+    admin = open_ring_village()
     (ann, bo) = (enroll(admin, "ann"), enroll(admin, "bo").with_header("idempotency-key", "k"))
     path = "/bookings/{book(ann, "hill", "clinic", errand).text_at("id")}"
     wait_until("10:30")
@@ -1584,13 +1471,8 @@ test "whatever fails as a party changes, both rides have the same one, and a con
   })
 }
 
-// Returns the admin, Ann and Bo, at 07:00.
-fn open_with_ann_and_bo() -> (TestClient, TestClient, TestClient) {
-  admin = open_readme_village()
-  (admin, enroll(admin, "ann"), enroll(admin, "bo"))
-}
-
 const by_morning_train = `"train":"上り 10:00"`
+
 const generous_limit = `,"longest_ride_minutes":180`
 
 fn arriving_by(time: Str) -> Text { "\"arrive_by\":\"{time}\"" }
@@ -1736,7 +1618,7 @@ test "a return off a train stops a booking off it, but a booking doesn't stop a 
 
 test "a thief can't keep an admin's account by booking a ride, or by taking the next admin's name" {
   with_server(() => {
-    thief = open_village()
+    thief = open_ring_village()
     expect book(thief, "hill", "clinic", arriving_by("10:00")).status() == 201
     squatter = enroll(thief, "admin2")
     restart_with_admin("admin2")
@@ -1753,7 +1635,7 @@ test "a thief can't keep an admin's account by booking a ride, or by taking the 
 // A booking is left out, since its times rightly depend on where the van already has to go.
 test "a resident can't tell that someone else has an errand" {
   two_worlds.run(with_server, except: ["POST /bookings"], scene: worlds => {
-    admin = open_village()
+    admin = open_ring_village()
     (ann, bo) = (enroll(admin, "ann"), enroll(admin, "bo"))
     _ = book(bo, "river", "駅", `"arrive_by":"13:00","open_return":{}`)
     anns = worlds.secretly(ann, [bo, anonymous()], () => book(ann, "hill", "clinic", errand))
@@ -1766,7 +1648,7 @@ test "a resident can't tell that someone else has an errand" {
 
 test "a resident can't tell who shares their ride, or who has the room that they're refused" {
   two_worlds.run(with_server, worlds => {
-    admin = open_village()
+    admin = open_ring_village()
     (ann, bo, cy) = (enroll(admin, "ann"), enroll(admin, "bo"), enroll(admin, "cy"))
     first_run = `"arrive_by":"08:45","party":{"wheelchairs":1},"open_return":{}`
     booked = worlds.secretly_either(
@@ -1794,11 +1676,11 @@ const staff_routes: List<Text> = [
 
 // Each customer is one resident. The next two tests find every route by themselves.
 fn set_up_resident(name: Str) -> Customer {
-  admin = open_village()
+  admin = open_ring_village()
   change = json.object().put("old_password", "{name} password").put("password", "{name} password")
   _ = enroll(admin, name).put("/me/password", change.finish())
   (resident, spare) = (log_in(name), log_in(name))
-  _ = admin.put("/days/2027-03-03", usual_service)
+  _ = admin.put("/days/2027-03-03", ring_day)
   _ = admin.delete("/days/2027-03-03")
 
   // A shared ride rightly moves the expected times, which would look like a leak. So each resident
@@ -1815,7 +1697,7 @@ fn set_up_resident(name: Str) -> Customer {
   for body in [ready_at("{hour + 5}:10"), ""] { _ = resident.post("{path_of(booked)}/ready", body) }
 
   train_home = `,{"name":"下り 1600","station":"駅","arrives":"15:58","departs":"16:00"}]`
-  _ = admin.put("/days/{own_day}", usual_service.replace("]", train_home))
+  _ = admin.put("/days/{own_day}", ring_day.replace("]", train_home))
   options = `"train":"上り 1000","party":{"seats":2},"longest_ride_minutes":50,`
     + `"open_return":{"train":"下り 1600"}`
   by_train = ride("hill", "駅", "\"passenger\":\"{id_of(admin, name)}\",{options}")

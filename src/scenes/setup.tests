@@ -1,0 +1,101 @@
+// How a scene starts: the server, its people, its clock and its village.
+//
+// There are two villages. Use README.md's unless a test needs more, since the cases in tickets are
+// given in it. Use the ring village for a place that's on the way between two others, a road that
+// no ride uses, a van that's soon full, or a clock that's still on the day before.
+//
+//     README.md's, with six seats              The ring village, with three
+//
+//     役場 --5-- 診療所 --7-- 駅               river --6-- hall --5-- clinic --7-- 駅
+//      |                                                    |           |
+//     10                                                   10           8
+//      |                                                    |           |
+//     山田家                                               hill --4-- bridge
+import json
+import time
+import server/scenarios { TestClient, anonymous, as_user, wait }
+import ../main
+
+pub fn with_server(scene: fn()) {
+  scenarios.run(main.main, settings: ["ADMIN_NAME=admin", "ADMIN_PASSWORD=admin password"], scene)
+}
+
+pub fn log_in(name: Str) -> TestClient {
+  as_user(name)
+    .with_login(anonymous().post("/login", "name={name}&password={name}+password", :form))
+}
+
+// Opens an account, and logs in with it.
+pub fn enroll(by: TestClient, name: Str, role: Str = "resident") -> TestClient {
+  person = json.object().put("name", name).put("role", role).put("password", "{name} password")
+  expect by.post("/people", person.finish()).status() == 201
+  log_in(name)
+}
+
+pub fn id_of(clerk: TestClient, name: Str) -> Text {
+  people = clerk.get("/people")
+  for i in 0..people.int_at("people.size") {
+    if people.text_at("people.{i}.name") == name { return people.text_at("people.{i}.id") }
+  }
+
+  panic("nobody has that name")
+}
+
+// A scene starts at 18:00 on 1 March in Japan, so this is the next day.
+pub const date = "2027-03-02"
+
+fn just_after(time_of_day: Str) -> Moment {
+  time.parse("{date}T{time_of_day}:10+09:00") else panic("that's a time")
+}
+
+// Lets the time pass until that time of day on `date`. The server has no jobs that could
+// miss a turn, and one jump leaves a simulation more of its time for trying things.
+pub fn wait_until(time_of_day: Str) { wait(just_after(time_of_day) - Clock.now(), jumps: 1) }
+
+// This costs less still, so that a race is tried in many more orders.
+pub fn set_clock(time_of_day: Str) { scenarios.move_clock(just_after(time_of_day) - Clock.now()) }
+
+pub const readme_roads = `
+  {"roads":[{"from":"役場","to":"山田家","minutes":10},
+  {"from":"役場","to":"診療所","minutes":5}, {"from":"診療所","to":"駅","minutes":7}]}
+  `
+
+pub const readme_day = `
+  {"starts":"08:00","ends":"18:00","depot":"役場","van":{"seats":6,"wheelchairs":1},
+  "trains":[{"name":"上り 10:00","station":"駅","arrives":"09:58","departs":"10:00"}]}
+  `
+
+// Opens `date` with README.md's map and day, and returns the admin at 07:00.
+pub fn open_readme_village() -> TestClient {
+  admin = log_in("admin")
+  expect admin.put("/map", readme_roads).status() == 200
+  expect admin.put("/days/{date}", readme_day).status() == 200
+  set_clock("07:00")
+  admin
+}
+
+// Returns the admin, Ann and Bo, at 07:00.
+pub fn open_with_ann_and_bo() -> (TestClient, TestClient, TestClient) {
+  admin = open_readme_village()
+  (admin, enroll(admin, "ann"), enroll(admin, "bo"))
+}
+
+pub const ring_roads = `
+  {"roads":[
+  {"from":"hall","to":"hill","minutes":10}, {"from":"hall","to":"river","minutes":6},
+  {"from":"hill","to":"bridge","minutes":4}, {"from":"bridge","to":"clinic","minutes":8},
+  {"from":"hall","to":"clinic","minutes":5}, {"from":"clinic","to":"駅","minutes":7}]}
+  `
+
+pub const ring_day = `
+  {"starts":"08:00","ends":"18:00","depot":"hall","van":{"seats":3,"wheelchairs":1},
+  "trains":[{"name":"上り 1000","station":"駅","arrives":"09:58","departs":"10:00"}]}
+  `
+
+// Opens `date` in the ring village, and returns the admin at 18:00 on the day before.
+pub fn open_ring_village() -> TestClient {
+  admin = log_in("admin")
+  expect admin.put("/map", ring_roads).status() == 200
+  expect admin.put("/days/{date}", ring_day).status() == 200
+  admin
+}
