@@ -6,7 +6,9 @@ import server/access_test { Customer }
 import server/request_search
 import server/scenarios { Reply, TestClient, anonymous, as_user, kill, start, wait }
 import server/two_worlds
-import ./scenes/replies { column, path_of, return_in, stop_list, trains_on_list, window_of }
+import ./scenes/replies {
+  column, is_refused, path_of, return_in, stop_list, trains_on_list, window_of,
+}
 import ./scenes/setup {
   date, enroll, id_of, log_in, open_readme_village, open_ring_village, open_with_ann_and_bo,
   readme_day, readme_roads, ring_day, ring_roads, set_clock, wait_until, with_server,
@@ -56,7 +58,7 @@ test "staff can't appoint an equal" {
     people = admin.get("/people").body
     for (caller, role) in [(clerk, "clerk"), (admin, "admin")] {
       refused = caller.post("/people", json.object().put("name", "new").put("role", role).finish())
-      expect refused.status() == 403 and refused.text_at("error") == "outranked"
+      expect is_refused(refused, 403, "outranked")
     }
 
     expect admin.get("/people").body == people
@@ -102,10 +104,10 @@ test "a name may be typed with a full-width space or a variation selector" {
       expect try_login(name).text_at("id") == opened.text_at("id")
     }
 
-    expect is_conflict(open_account(admin, "山田 花子"), "taken")
+    expect is_refused(open_account(admin, "山田 花子"), 409, "taken")
     expect open_account(admin, "辻\u{E0100} 一郎").text_at("name") == "辻 一郎"
     blank = open_account(admin, "\u{3000}")
-    expect blank.status() == 400 and blank.text_at("error") == "bad_name"
+    expect is_refused(blank, 400, "bad_name")
   })
 }
 
@@ -134,7 +136,7 @@ test "however a name is typed, it's kept plain, and either spelling signs in" (s
     expect open_account(admin, typed).text_at("name") == kept
     for name in [typed, kept] {
       expect try_login(name).text_at("id") == id_of(admin, kept)
-      expect is_conflict(open_account(admin, name), "taken")
+      expect is_refused(open_account(admin, name), 409, "taken")
     }
   })
 }
@@ -177,10 +179,6 @@ fn reset_password_of(by: TestClient, id: Str, password: Str = "a long password")
   by.put("/people/{id}/password", json.object().put("password", password).finish())
 }
 
-fn is_outranked(reply: Reply) -> Bool {
-  reply.status() == 403 and reply.text_at("error") == "outranked"
-}
-
 test "an admin who's added at startup can shut out an earlier one, but not the reverse" {
   with_server(() => {
     first = log_in("admin")
@@ -191,10 +189,10 @@ test "an admin who's added at startup can shut out an earlier one, but not the r
     expect people.text_at("people.0.role") == "admin" and people.text_at("people.1.role") == "admin"
 
     (first_id, second_id) = (id_of(second, "admin"), id_of(second, "admin2"))
-    expect is_outranked(first.delete("/people/{second_id}"))
-    expect is_outranked(reset_password_of(first, second_id))
+    expect is_refused(first.delete("/people/{second_id}"), 403, "outranked")
+    expect is_refused(reset_password_of(first, second_id), 403, "outranked")
     for admin in [first, second] {
-      expect is_outranked(admin.post("/people", `{"name":"new","role":"admin"}`))
+      expect is_refused(admin.post("/people", `{"name":"new","role":"admin"}`), 403, "outranked")
     }
 
     start([])
@@ -229,9 +227,9 @@ test "however admins come and go, each can shut out just those who were there be
         reset_password_of(caller, id, "{admins[whom]} password")
       }
 
-      expect if by > whom { reply.status() == 204 } else { is_outranked(reply) }
+      expect if by > whom { reply.status() == 204 } else { is_refused(reply, 403, "outranked") }
       expect target.get("/people").status() == if by > whom { 401 } else { 200 }
-      expect is_outranked(caller.post("/people", `{"name":"new","role":"admin"}`))
+      expect is_refused(caller.post("/people", `{"name":"new","role":"admin"}`), 403, "outranked")
       if by > whom and is_closing { _ = admins.remove(whom) }
 
       people = caller.get("/people")
@@ -342,7 +340,7 @@ test "a resident books a ride by its arrival time, and only they and a clerk see
         + `"expected_pickup":"09:29","expected_arrival":"09:45"}`
 
     expect book(bo, "bridge", "clinic", `"arrive_by":"10:00"`).status() == 201
-    path = "/bookings/{booked.text_at("id")}"
+    path = path_of(booked)
     expect ann.get(path).text_at("ride.pickup_until") == "09:44"
     expect ann.get("/bookings").int_at("bookings.size") == 1
     expect admin.get(path).status() == 200 and bo.get(path).status() == 404
@@ -518,7 +516,7 @@ test "slower roads are refused until the van sets off on a drive that they'd mak
     for time in ["09:14", "09:15", "09:18"] {
       wait_until(time)
       refused = admin.put("/map", roadworks)
-      expect refused.status() == 409 and refused.text_at("error") == "promise_at_stake"
+      expect is_refused(refused, 409, "promise_at_stake")
     }
 
     expect admin.put("/map", ring_roads.replace(":6", ":40")).status() == 200
@@ -530,13 +528,13 @@ test "a cancellation frees its room, and leaves the driver's list" {
     admin = open_ring_village()
     (ann, bo) = (enroll(admin, "ann"), enroll(admin, "bo"))
     first_run = `"arrive_by":"08:35","party":{"wheelchairs":1}`
-    anns = "/bookings/{book(ann, "hill", "clinic", first_run).text_at("id")}"
+    anns = path_of(book(ann, "hill", "clinic", first_run))
     expect book(bo, "hill", "clinic", first_run).status() == 409
     expect bo.delete(anns).status() == 404
     expect ann.delete(anns).status() == 204 and ann.get(anns).status() == 404
     expect stop_list(admin).is_empty()
 
-    bos = "/bookings/{book(bo, "hill", "clinic", first_run).text_at("id")}"
+    bos = path_of(book(bo, "hill", "clinic", first_run))
     wait_until("07:58")
     expect bo.delete(bos).text_at("error") == "too_late"
   })
@@ -554,7 +552,7 @@ test "an open-ended errand has a fallback return, until its passenger gives that
     expect stop_list(admin)[2..] == ["17:19 clinic pickup ann 1+0", "17:33 hill dropoff ann 0+0"]
     expect ann.get("/bookings").int_at("bookings.size") == 1
 
-    path = "/bookings/{booked.text_at("id")}"
+    path = path_of(booked)
     wait_until("11:00")
     expect ann.delete(path).text_at("error") == "too_late"
     expect bo.delete("{path}/return").status() == 404
@@ -606,7 +604,7 @@ test "a clerk acts on just the booking that they name, and a driver on nobody el
     admin = open_ring_village()
     (clerk, driver) = (enroll(admin, "clerk", "clerk"), enroll(admin, "di", "driver"))
     people = ["ann", "bo", "cy"].map(name => enroll(admin, name))
-    paths = people.map(it => "/bookings/{book(it, "hill", "clinic", errand).text_at("id")}")
+    paths = people.map(it => path_of(book(it, "hill", "clinic", errand)))
     expect driver.get(paths[0]).status() == 404 and driver.delete(paths[0]).status() == 404
     expect driver.get("/bookings?passenger={id_of(admin, "ann")}").status() == 403
 
@@ -620,7 +618,7 @@ test "a report of being ready moves the return, and the driver's list with it" {
   with_server(() => {
     admin = open_ring_village()
     (ann, bo) = (enroll(admin, "ann"), enroll(admin, "bo"))
-    ready = "/bookings/{book(ann, "hill", "clinic", errand).text_at("id")}/ready"
+    ready = "{path_of(book(ann, "hill", "clinic", errand))}/ready"
     expect ann.post(ready, "").text_at("error") == "not_there_yet"
 
     wait_until("10:30")
@@ -651,7 +649,7 @@ test "the driver is told each stop's party, kind of ride and deadline" {
     expect column(admin, "latest") == `"09:38" "09:43" "15:15" "15:20"`
 
     wait_until("10:30")
-    _ = admin.post("/bookings/{booked.text_at("id")}/ready", "")
+    _ = admin.post("{path_of(booked)}/ready", "")
     expect column(admin, "kind") == `"outbound" "outbound" "earlier_return" "earlier_return"`
   })
 }
@@ -661,7 +659,7 @@ test "when two are ready at once and only one fits, both still have a return" {
     admin = open_ring_village()
     people = ["ann", "bo"].map(name => enroll(admin, name))
     chair = `"party":{"wheelchairs":1},"arrive_by":"10:00","open_return":{"done_by":"15:00"}`
-    paths = people.map(it => "/bookings/{book(it, "hill", "clinic", chair).text_at("id")}")
+    paths = people.map(it => path_of(book(it, "hill", "clinic", chair)))
 
     set_clock("14:45")
     replies =
@@ -681,7 +679,7 @@ test "when two are ready at once for the one wheelchair space, they get a run ea
     admin = open_ring_village()
     people = ["ann", "bo"].map(name => enroll(admin, name))
     chair = errand + `,"party":{"wheelchairs":1}`
-    paths = people.map(it => "/bookings/{book(it, "hill", "clinic", chair).text_at("id")}")
+    paths = people.map(it => path_of(book(it, "hill", "clinic", chair)))
 
     set_clock("10:30")
     replies =
@@ -696,7 +694,7 @@ test "when a report, its repeat and a booking come at once, each is kept as it w
   with_server(() => {
     admin = open_ring_village()
     ann = enroll(admin, "ann")
-    path = "/bookings/{book(ann, "hill", "clinic", errand).text_at("id")}"
+    path = path_of(book(ann, "hill", "clinic", errand))
 
     set_clock("10:30")
     replies = simulate(only: [], () => tasks.map_index(3, i => match i {
@@ -716,7 +714,7 @@ test "when a report, its repeat and a booking come at once, each is kept as it w
 test "when a report and the giving up of its return come at once, the return is gone" {
   with_server(() => {
     admin = open_ring_village()
-    path = "/bookings/{book(admin, "hill", "clinic", errand).text_at("id")}"
+    path = path_of(book(admin, "hill", "clinic", errand))
 
     set_clock("10:30")
     replies = simulate(only: [], () => tasks.map_index(2, i => {
@@ -736,10 +734,6 @@ fn book_to_clinic(client: TestClient, arrive_by: Str, rest: Str) -> Reply {
   book(client, "山田家", "診療所", "\"arrive_by\":\"{arrive_by}\",{rest}")
 }
 
-fn is_conflict(reply: Reply, code: Str) -> Bool {
-  reply.status() == 409 and reply.text_at("error") == code
-}
-
 const in_wheelchair = `"party":{"wheelchairs":1}`
 
 test "when the lift breaks, wheelchair rides are refused until the first van is back" {
@@ -747,7 +741,7 @@ test "when the lift breaks, wheelchair rides are refused until the first van is 
     admin = open_readme_village()
     expect book_to_clinic(admin, "09:30", in_wheelchair).text_at("ride.expected_arrival") == "09:15"
     wait_until("09:14")
-    expect is_conflict(change_van(admin, `{"seats":6}`), "promise_at_stake")
+    expect is_refused(change_van(admin, `{"seats":6}`), 409, "promise_at_stake")
     wait_until("09:15")
     expect change_van(admin, `{"seats":6}`).status() == 200
 
@@ -756,7 +750,7 @@ test "when the lift breaks, wheelchair rides are refused until the first van is 
     expect admin.get("/days/{date}").json_at("van") == `{"seats":6,"wheelchairs":0}`
     expect stop_list(admin) == ["08:50 山田家 pickup admin 0+1", "09:10 診療所 dropoff admin 0+0"]
     wait_until("12:05")
-    expect is_conflict(book_to_clinic(admin, "15:00", in_wheelchair), "no_room")
+    expect is_refused(book_to_clinic(admin, "15:00", in_wheelchair), 409, "no_room")
 
     wait_until("13:00")
     expect change_van(admin, `{"seats":6,"wheelchairs":1}`).status() == 200
@@ -770,8 +764,8 @@ test "a held return keeps its room in a change of van, until it's given up" {
     admin = open_readme_village()
     booked = book_to_clinic(admin, "09:30", in_wheelchair + `,"open_return":{"done_by":"15:00"}`)
     wait_until("12:00")
-    expect is_conflict(change_van(admin, `{"seats":6}`), "promise_at_stake")
-    expect admin.delete("/bookings/{booked.text_at("id")}/return").status() == 204
+    expect is_refused(change_van(admin, `{"seats":6}`), 409, "promise_at_stake")
+    expect admin.delete("{path_of(booked)}/return").status() == 204
     expect change_van(admin, `{"seats":6}`).status() == 200
   })
 }
@@ -783,7 +777,7 @@ test "a smaller van takes over once a large party is off, and later parties have
     wait_until("12:00")
     expect change_van(admin, `{"seats":3}`).status() == 200
     wait_until("12:05")
-    expect is_conflict(book_to_clinic(admin, "15:00", `"party":{"seats":4}`), "no_room")
+    expect is_refused(book_to_clinic(admin, "15:00", `"party":{"seats":4}`), 409, "no_room")
     expect book_to_clinic(admin, "15:00", `"party":{"seats":3}`).status() == 201
   })
 }
@@ -837,14 +831,14 @@ test "the depot can't change while the van waits there" {
     saved = admin.get("/days/{date}").body
     for time in ["08:00", "12:00"] {
       wait_until(time)
-      expect is_conflict(move_depot_to_station(admin), "too_late")
+      expect is_refused(move_depot_to_station(admin), 409, "too_late")
     }
 
     // It's the saved hours that count, and not the request's.
     later_start = readme_day.replace("役場", "駅").replace("08:00", "13:00")
-    expect is_conflict(admin.put("/days/{date}", later_start), "too_late")
+    expect is_refused(admin.put("/days/{date}", later_start), 409, "too_late")
     expect admin.get("/days/{date}").body == saved
-    expect is_conflict(book(admin, "駅", "診療所", `"arrive_by":"12:16"`), "no_room")
+    expect is_refused(book(admin, "駅", "診療所", `"arrive_by":"12:16"`), 409, "no_room")
   })
 }
 
@@ -858,14 +852,18 @@ test "the depot can change again once the van sets off for its first stop" {
       list = admin.get("/days/{date}/stops").body
       for depot in ["山田家", "駅"] {
         moved = admin.put("/days/{date}", readme_day.replace("役場", depot))
-        expect is_conflict(moved, "too_late")
+        expect is_refused(moved, 409, "too_late")
       }
 
       expect admin.get("/days/{date}").body == saved
         and admin.get("/days/{date}/stops").body == list
     }
 
-    expect is_conflict(admin.put("/map", readme_roads.replace(":10", ":20")), "promise_at_stake")
+    expect is_refused(
+      admin.put("/map", readme_roads.replace(":10", ":20")),
+      409,
+      "promise_at_stake",
+    )
     for time in ["08:46", "12:00"] {
       wait_until(time)
       expect change_van(admin, seats(6)).status() == 200  // This puts the depot back.
@@ -907,7 +905,7 @@ test "an errand off a train arrives by done_by, if a direct ride can" {
   with_server(() => {
     admin = open_readme_village()
     errand_until = `"open_return":{"done_by":"10:13"}`
-    expect is_conflict(book_off_train(admin, errand_until), "done_before_arrival")
+    expect is_refused(book_off_train(admin, errand_until), 409, "done_before_arrival")
 
     booked = book_off_train(admin, errand_until.replace("10:13", done_by))
     expect booked.status() == 201 and booked.text_at("ride.arrive_by") == done_by
@@ -947,10 +945,6 @@ const to_town = `"train":"上り 10:00","open_return":{"train":"下り 17:20"}`
 
 fn book_to_station(client: TestClient, rest: Str) -> Reply { book(client, "山田家", "駅", rest) }
 
-fn is_bad(reply: Reply, code: Str) -> Bool {
-  reply.status() == 400 and reply.text_at("error") == code
-}
-
 test "a trip to town has a fallback from the last train home" {
   with_server(() => {
     (admin, ann) = open_with_trains_home()
@@ -967,7 +961,8 @@ test "a wheelchair needs longer to change from the train home" {
   with_server(() => {
     (admin, ann) = open_with_trains_home()
     request = "{in_wheelchair},{to_town}"
-    expect is_conflict(book_to_station(ann, request), "no_fallback") and stop_list(admin).is_empty()
+    expect is_refused(book_to_station(ann, request), 409, "no_fallback")
+      and stop_list(admin).is_empty()
     booked = book_to_station(ann, request.replace("17:20", "14:20"))
     expect window_of(booked, "return") == "14:28-14:43"
   })
@@ -976,12 +971,20 @@ test "a wheelchair needs longer to change from the train home" {
 test "a train home that can't be the passenger's says why" {
   with_server(() => {
     (admin, ann) = open_with_trains_home()
-    expect is_bad(book_to_station(ann, to_town.replace("}", `,"done_by":"17:00"}`)), "bad_timing")
-    expect is_bad(book_to_station(ann, to_town.replace("下り 17:20", "下り 99")), "unknown_train")
+    expect is_refused(
+      book_to_station(ann, to_town.replace("}", `,"done_by":"17:00"}`)),
+      400,
+      "bad_timing",
+    )
+    expect is_refused(
+      book_to_station(ann, to_town.replace("下り 17:20", "下り 99")),
+      400,
+      "unknown_train",
+    )
     same_train = book_to_station(ann, to_town.replace("下り 17:20", "上り 10:00"))
-    expect is_conflict(same_train, "done_before_arrival")
+    expect is_refused(same_train, 409, "done_before_arrival")
     from_clinic = book_to_clinic(ann, "09:30", `"open_return":{"train":"下り 17:20"}`)
-    expect is_bad(from_clinic, "wrong_station")
+    expect is_refused(from_clinic, 400, "wrong_station")
     expect stop_list(admin).is_empty()
   })
 }
@@ -992,10 +995,10 @@ test "nobody comes home on the train that they catch, even if it leaves the minu
     rapid = `,{"name":"快速 11:00","station":"駅","arrives":"11:00","departs":"11:00"}]`
     expect admin.put("/days/{date}", readme_day.replace("]", rapid)).status() == 200
     both_ways = `"train":"快速 11:00","open_return":{"train":"快速 11:00"}`
-    expect is_conflict(book_to_station(admin, both_ways), "done_before_arrival")
+    expect is_refused(book_to_station(admin, both_ways), 409, "done_before_arrival")
 
     // The outbound ride's own refusal comes first.
-    expect is_conflict(book_to_station(admin, both_ways + `,"party":{"seats":7}`), "no_room")
+    expect is_refused(book_to_station(admin, both_ways + `,"party":{"seats":7}`), 409, "no_room")
     expect stop_list(admin).is_empty()
   })
 }
@@ -1003,12 +1006,12 @@ test "nobody comes home on the train that they catch, even if it leaves the minu
 test "a fallback holds its train until it's given up" {
   with_server(() => {
     (admin, ann) = open_with_trains_home()
-    id = book_to_station(ann, to_town).text_at("id")
-    expect is_conflict(put_trains_home(admin, [14]), "promise_at_stake")
+    path = path_of(book_to_station(ann, to_town))
+    expect is_refused(put_trains_home(admin, [14]), 409, "promise_at_stake")
     retimed = admin.get("/days/{date}").body.replace("17:18", "17:17")
-    expect is_conflict(admin.put("/days/{date}", retimed), "promise_at_stake")
+    expect is_refused(admin.put("/days/{date}", retimed), 409, "promise_at_stake")
 
-    expect ann.delete("/bookings/{id}/return").status() == 204
+    expect ann.delete("{path}/return").status() == 204
     expect put_trains_home(admin, [14]).status() == 200
   })
 }
@@ -1035,7 +1038,7 @@ test "a report that can't be taken says why, and leaves the fallback as it was" 
     booked = book_to_clinic(ann, "09:30", clinic_errand)
     ready = "{path_of(booked)}/ready"
     wait_until("09:00")
-    expect is_conflict(ann.post(ready, `{"at":"11:00"}`), "not_there_yet")
+    expect is_refused(ann.post(ready, `{"at":"11:00"}`), 409, "not_there_yet")
 
     wait_until("10:00")
     bo = enroll(admin, "bo")
@@ -1044,7 +1047,7 @@ test "a report that can't be taken says why, and leaves the fallback as it was" 
       (`{"train":"下り 99"}`, "unknown_train"),
       (`{"at":"11:00","train":"下り 17:20"}`, "bad_timing"),
     ] {
-      expect is_bad(ann.post(ready, body), code) and bo.post(ready, body).status() == 404
+      expect is_refused(ann.post(ready, body), 400, code) and bo.post(ready, body).status() == 404
     }
 
     expect bo.post(ready, `{"at":"11:00"}`).status() == 404
@@ -1080,7 +1083,7 @@ test "reporting an earlier train moves the return to it, and frees the last trai
 
     kill()
     start([])
-    expect is_conflict(put_trains_home(admin, [17]), "promise_at_stake")
+    expect is_refused(put_trains_home(admin, [17]), 409, "promise_at_stake")
     expect put_trains_home(admin, [14]).status() == 200
   })
 }
@@ -1111,7 +1114,7 @@ test "once the pickup is fixed, it's too late to miss the train" {
     (_, ann) = open_with_trains_home()
     path = report_early_train(ann)
     wait_until("14:19")
-    expect is_conflict(ann.post("{path}/ready", on_last_train), "too_late")
+    expect is_refused(ann.post("{path}/ready", on_last_train), 409, "too_late")
     expect report(ann, path, `{"at":"14:23"}`) == "kept: {off_early_train}"
   })
 }
@@ -1128,7 +1131,7 @@ test "someone who misses their train gets a return off a later one" {
 
     kill()
     start([])
-    expect is_conflict(put_trains_home(admin, [14]), "promise_at_stake")
+    expect is_refused(put_trains_home(admin, [14]), 409, "promise_at_stake")
     expect put_trains_home(admin, [17]).status() == 200
   })
 }
@@ -1144,7 +1147,7 @@ test "if a later return no longer fits, they still hold the one that they had" {
     wait_until("14:10")
     list = admin.get("/days/{date}/stops").body
     refused = ann.post("{path}/ready", on_last_train)
-    expect is_conflict(refused, "no_room") and refused.contains("still hold their return")
+    expect is_refused(refused, 409, "no_room") and refused.contains("still hold their return")
     expect return_in(ann.get(path)) == off_early_train
     expect admin.get("/days/{date}/stops").body == list
   })
@@ -1175,7 +1178,7 @@ test "a return moves later by as little as a minute, and as far as the day's las
     path = path_of(book_to_clinic(enroll(admin, "ann"), "09:30", clinic_errand))
     wait_until("12:00")
     expect report(admin, path, ready_at("15:00")) == "kept: fallback 15:00-15:15 by 15:54"
-    expect is_conflict(admin.post("{path}/ready", ready_at("17:32")), "no_room")
+    expect is_refused(admin.post("{path}/ready", ready_at("17:32")), 409, "no_room")
     expect report(admin, path, ready_at("15:01")) == "later: later_return 15:01-15:16 by 15:55"
     expect report(admin, path, ready_at("17:31")) == "later: later_return 17:31-17:31 by 17:50"
     expect report(admin, path, ready_at("09:00")) == "earlier: earlier_return 12:05-12:20 by 12:59"
@@ -1207,7 +1210,7 @@ test "when a missed train and a booking want the same room at once, just one of 
       // The other ride goes earlier, since the van has to leave its pickup 24 minutes before 17:24.
       expect window_of(replies[1], "ride") == "16:56-17:11"
     } else {
-      expect is_conflict(replies[0], "no_room") and return_in(ann.get(path)) == off_early_train
+      expect is_refused(replies[0], 409, "no_room") and return_in(ann.get(path)) == off_early_train
       expect window_of(replies[1], "ride") == "17:06-17:21"
     }
   })
@@ -1247,7 +1250,7 @@ test "whatever fails, an errand has one return, and what was confirmed is kept" 
   with_server(() => {
     admin = open_ring_village()
     (ann, bo) = (enroll(admin, "ann"), enroll(admin, "bo").with_header("idempotency-key", "k"))
-    path = "/bookings/{book(ann, "hill", "clinic", errand).text_at("id")}"
+    path = path_of(book(ann, "hill", "clinic", errand))
     wait_until("10:30")
 
     later = `"arrive_by":"13:00","open_return":{}`
@@ -1312,7 +1315,7 @@ test "a daughter comes along on both rides, at the times that were promised" {
 test "a change to a wheelchair keeps the ride limit, and takes longer at each stop" {
   with_server(() => {
     (admin, ann, path) = with_clinic_errand()
-    expect is_conflict(put_party(ann, path, `{"wheelchairs":2}`), "no_room")
+    expect is_refused(put_party(ann, path, `{"wheelchairs":2}`), 409, "no_room")
     changed = put_party(ann, path, one_wheelchair)
     expect changed.status() == 200 and changed.json_at("party") == `{"seats":0,"wheelchairs":1}`
     for (which, pickup, arrival) in [("ride", "08:56", "09:21"), ("return", "15:00", "15:25")] {
@@ -1332,7 +1335,7 @@ test "a party only grows into free seats, and those that it gives up are free fo
     anns = path_of(book_to_clinic(ann, "09:30", clinic_errand))
     bos = path_of(book_to_clinic(bo, "09:30", `"party":{"seats":4}`))
     wait_until("07:30")
-    expect is_conflict(put_party(ann, anns, seats(3)), "no_room")
+    expect is_refused(put_party(ann, anns, seats(3)), 409, "no_room")
     for (client, path, count) in [(ann, anns, 2), (bo, bos, 1), (ann, anns, 5)] {
       expect window_of(bo.get(bos), "ride") == "08:56-09:11"
       expect put_party(client, path, seats(count)).status() == 200
@@ -1351,7 +1354,7 @@ test "if the return has no room for the new party, neither ride changes" {
     wait_until("07:30")
     (booked, list) = (ann.get(path).body, admin.get("/days/{date}/stops").body)
     refused = put_party(ann, path, seats(2))
-    expect is_conflict(refused, "no_room") and refused.contains("the booking stands as it was")
+    expect is_refused(refused, 409, "no_room") and refused.contains("the booking stands as it was")
     expect ann.get(path).body == booked and admin.get("/days/{date}/stops").body == list
 
     expect ann.delete("{path}/return").status() == 204
@@ -1368,7 +1371,7 @@ test "once the outbound pickup is fixed, it's too late to send any party" {
     for time in ["08:42", "12:00"] {
       wait_until(time)
       for count in [1, 2, 50] {
-        expect is_conflict(put_party(ann, path, seats(count)), "too_late")
+        expect is_refused(put_party(ann, path, seats(count)), 409, "too_late")
       }
     }
   })
@@ -1382,10 +1385,10 @@ test "only its passenger or a clerk changes a booking's party, and only to a val
     }
 
     for body in [`{}`, `{"seats":51}`, ""] { expect put_party(ann, path, body).status() == 400 }
-    expect is_bad(put_party(ann, path, `{"wheelchair":1}`), "unknown_name")
+    expect is_refused(put_party(ann, path, `{"wheelchair":1}`), 400, "unknown_name")
     for party in [`{}`, `{"seats":51}`, `{"seats":-1}`, `{"seats":"2"}`] {
       code = book_to_clinic(ann, "12:00", "\"party\":{party}").text_at("error")
-      expect is_bad(put_party(ann, path, party), code)
+      expect is_refused(put_party(ann, path, party), 400, code)
     }
 
     expect ann.get(path).int_at("party.seats") == 1
@@ -1422,7 +1425,7 @@ test "a change to a wheelchair is refused if the window closes before she could 
   with_server(() => {
     (_, ann) = open_with_trains_home()
     booked = book_to_station(ann, to_town)
-    expect is_conflict(put_party(ann, path_of(booked), one_wheelchair), "no_room")
+    expect is_refused(put_party(ann, path_of(booked), one_wheelchair), 409, "no_room")
     expect ann.get(path_of(booked)).body == booked.body
   })
 }
@@ -1501,7 +1504,7 @@ test "a ride is refused if it only fits by keeping someone on board at her stop"
     (admin, ann, bo) = open_with_ann_and_bo()
     expect book(ann, "駅", "診療所", by_morning_train).status() == 201
     wait_until("09:50")
-    expect is_conflict(book(bo, "診療所", "駅", arriving_by("10:23")), "no_room")
+    expect is_refused(book(bo, "診療所", "駅", arriving_by("10:23")), 409, "no_room")
     expect book(bo, "診療所", "駅", arriving_by("10:25")).status() == 201
     expect stop_list(admin)[2] == "10:14 診療所 pickup bo 1+0"
   })
@@ -1575,7 +1578,7 @@ test "a passenger isn't booked twice off one train, even once there's room soone
     anns = book(ann, "駅", "診療所", by_morning_train)
     expect anns.text_at("ride.pickup_from") == "10:21"
     expect bo.delete(path_of(bos)).status() == 204
-    expect is_conflict(book(ann, "駅", "診療所", by_morning_train), "already_booked")
+    expect is_refused(book(ann, "駅", "診療所", by_morning_train), 409, "already_booked")
     expect column(admin, "name") == `"ann" "ann"`
 
     expect ann.delete(path_of(anns)).status() == 204
@@ -1591,7 +1594,7 @@ test "a passenger isn't booked twice for one train, until her ride has reached i
     expect bo.delete(path_of(bos)).status() == 204
     for time in ["07:01", "09:02"] {
       wait_until(time)
-      expect is_conflict(book(ann, "診療所", "駅", by_morning_train), "already_booked")
+      expect is_refused(book(ann, "診療所", "駅", by_morning_train), 409, "already_booked")
     }
 
     wait_until("09:03")
@@ -1609,7 +1612,7 @@ test "a return off a train stops a booking off it, but a booking doesn't stop a 
 
     expect ann.delete(path_of(one_way)).status() == 204
     for rest in [off_train, off_train + `,"open_return":{}`] {
-      expect is_conflict(book(ann, "駅", "診療所", rest), "already_booked")
+      expect is_refused(book(ann, "駅", "診療所", rest), 409, "already_booked")
     }
 
     expect stop_list(admin).size == 4
@@ -1626,7 +1629,7 @@ test "a thief can't keep an admin's account by booking a ride, or by taking the 
 
     restart_with_admin("admin3")
     owner = log_in("admin3")
-    expect is_conflict(owner.delete("/people/{id_of(owner, "admin")}"), "has_rides")
+    expect is_refused(owner.delete("/people/{id_of(owner, "admin")}"), 409, "has_rides")
     expect reset_password_of(owner, id_of(owner, "admin")).status() == 204
     expect thief.get("/days/{date}/stops").status() == 401
   })
@@ -1640,7 +1643,7 @@ test "a resident can't tell that someone else has an errand" {
     _ = book(bo, "river", "駅", `"arrive_by":"13:00","open_return":{}`)
     anns = worlds.secretly(ann, [bo, anonymous()], () => book(ann, "hill", "clinic", errand))
     for outsider in [bo, anonymous()] {
-      _ = outsider.post("/bookings/{anns.text_at("id")}/ready", "")
+      _ = outsider.post("{path_of(anns)}/ready", "")
       _ = put_party(outsider, path_of(anns), seats(2))
     }
   })
@@ -1661,7 +1664,7 @@ test "a resident can't tell who shares their ride, or who has the room that they
     expect book(bo, "hill", "clinic", first_run).status() == 409
     expect book(bo, "hill", "clinic", `"arrive_by":"08:45","open_return":{}`).status() == 201
     for outsider in [bo, anonymous()] {
-      _ = outsider.post("/bookings/{booked.text_at("id")}/ready", "")
+      _ = outsider.post("{path_of(booked)}/ready", "")
       _ = put_party(outsider, path_of(booked), seats(2))
     }
   })

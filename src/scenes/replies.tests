@@ -2,6 +2,11 @@
 import server/scenarios { Reply, TestClient }
 import ./setup { date }
 
+pub fn is_refused(reply: Reply, status: Int, code: Str) -> Bool {
+  reply.status() == status and reply.text_at("error") == code
+}
+
+// The path of the booking that a reply shows.
 pub fn path_of(booked: Reply) -> Text { "/bookings/{booked.text_at("id")}" }
 
 // The pickup window of a booking's "ride" or its "return".
