@@ -9,9 +9,14 @@ import server/two_worlds
 import ./scenes/replies {
   column, is_refused, path_of, return_in, stop_list, trains_on_list, window_of,
 }
+import ./scenes/requests {
+  OpenReturn, Ride, Room, book, date, done_by, home_on, last_return, one_wheelchair, put_party,
+  ready_at, ride, seats,
+}
 import ./scenes/setup {
-  date, enroll, id_of, log_in, open_readme_village, open_ring_village, open_with_ann_and_bo,
-  readme_day, readme_roads, ring_day, ring_roads, set_clock, wait_until, with_server,
+  clinic_errand, first_run, off_train, ring_errand, ring_ride, to_clinic, to_town, to_train, enroll,
+  id_of, log_in, open_readme_village, open_ring_village, open_with_ann_and_bo, readme_day,
+  readme_roads, ring_day, ring_roads, set_clock, wait_until, with_server,
 }
 
 with scenarios
@@ -319,27 +324,18 @@ test "a clerk opens and closes days" {
   })
 }
 
-// The body of a request for a ride on `date`. `rest` has its other fields.
-fn ride(from: Str, to: Str, rest: Str) -> Text {
-  "\{\"date\":\"{date}\",\"from\":\"{from}\",\"to\":\"{to}\",{rest}\}"
-}
-
-fn book(client: TestClient, from: Str, to: Str, rest: Str) -> Reply {
-  client.post("/bookings", ride(from, to, rest))
-}
-
 test "a resident books a ride by its arrival time, and only they and a clerk see it" {
   with_server(() => {
     admin = open_ring_village()
     (ann, bo) = (enroll(admin, "ann"), enroll(admin, "bo"))
-    booked = book(ann, "hill", "clinic", `"arrive_by":"10:00"`)
+    booked = book(ann, ring_ride)
     expect booked.status() == 201
     expect booked.json_at("ride")
       == `{"kind":"outbound","from":"hill","to":"clinic","pickup_from":"09:29",`
         + `"pickup_until":"09:44","arrive_by":"10:00","longest_ride_minutes":36,`
         + `"expected_pickup":"09:29","expected_arrival":"09:45"}`
 
-    expect book(bo, "bridge", "clinic", `"arrive_by":"10:00"`).status() == 201
+    expect book(bo, ride("bridge", "clinic", "10:00")).status() == 201
     path = path_of(booked)
     expect ann.get(path).text_at("ride.pickup_until") == "09:44"
     expect ann.get("/bookings").int_at("bookings.size") == 1
@@ -352,13 +348,12 @@ test "a clerk books for someone who telephones" {
   with_server(() => {
     admin = open_ring_village()
     id = admin.post("/people", `{"name":"山田 花子"}`).text_at("id")
-    for_her = "\"passenger\":\"{id}\"," + `"arrive_by":"10:00","party":{"wheelchairs":1}`
-    expect book(enroll(admin, "ann"), "hill", "clinic", for_her).status() == 403
-    expect book(admin, "hill", "clinic", for_her).json_at("party") == `{"seats":0,"wheelchairs":1}`
+    for_her = Ride { ..ring_ride, passenger: id, party: one_wheelchair }
+    expect book(enroll(admin, "ann"), for_her).status() == 403
+    expect book(admin, for_her).json_at("party") == `{"seats":0,"wheelchairs":1}`
     expect admin.get("/bookings?passenger={id}").text_at("bookings.0.passenger") == id
-    expect book(admin, "hill", "clinic", for_her).text_at("error") == "already_booked"
-    expect book(admin, "hill", "clinic", for_her.replace(id, "x")).text_at("error")
-      == "unknown_passenger"
+    expect book(admin, for_her).text_at("error") == "already_booked"
+    expect book(admin, Ride { ..for_her, passenger: "x" }).text_at("error") == "unknown_passenger"
   })
 }
 
@@ -366,16 +361,21 @@ test "residents book to and from a train, which then can't be moved under them" 
   with_server(() => {
     admin = open_ring_village()
     (ann, bo) = (enroll(admin, "ann"), enroll(admin, "bo"))
-    train = `"train":"上り 1000"`
-    expect book(ann, "hill", "駅", `"train":"express"`).text_at("error") == "unknown_train"
-    expect book(ann, "hill", "hall", train).text_at("error") == "wrong_station"
-    expect book(ann, "hill", "駅", train + `,"arrive_by":"10:00"`).text_at("error") == "bad_timing"
-    expect book(ann, "hill", "駅", `"party":{"seats":1}`).text_at("error") == "bad_timing"
+    by_train = Ride { from: "hill", to: "駅", train: "上り 1000" }
+    for (request, code) in [
+      (Ride { ..by_train, train: "express" }, "unknown_train"),
+      (Ride { ..by_train, to: "hall" }, "wrong_station"),
+      (Ride { ..by_train, arrive_by: "10:00" }, "bad_timing"),
+      (Ride { ..by_train, train: none, party: seats(1) }, "bad_timing"),
+    ] {
+      expect is_refused(book(ann, request), 400, code)
+    }
 
-    to_train = book(ann, "hill", "駅", train)
-    expect to_train.text_at("ride.arrive_by") == "09:55"
-    expect to_train.text_at("ride.train.departs") == "10:00"
-    expect book(bo, "駅", "river", train).text_at("ride.pickup_from") == "10:03"
+    booked = book(ann, by_train)
+    expect booked.text_at("ride.arrive_by") == "09:55"
+    expect booked.text_at("ride.train.departs") == "10:00"
+    expect book(bo, Ride { ..by_train, from: "駅", to: "river" }).text_at("ride.pickup_from")
+      == "10:03"
 
     moved = admin.put("/days/{date}", ring_day.replace("10:00", "09:59"))
     expect moved.text_at("error") == "promise_at_stake"
@@ -390,22 +390,21 @@ test "residents book to and from a train, which then can't be moved under them" 
 test "a request that can't be met says why" {
   with_server(() => {
     ann = enroll(open_ring_village(), "ann")
-    usual =
-      ride("hill", "clinic", `"arrive_by":"10:00","party":{"seats":1},"longest_ride_minutes":30`)
-    for (good, bad, code) in [
-      ("hill", "moon", "unknown_place"),
-      ("hill", "clinic", "same_place"),
-      (date, "2027-03-03", "no_service"),
-      ("10:00", "07:00", "no_room"),
-      (`"seats":1`, `"seats":4`, "no_room"),
-      (":30", ":15", "ride_limit_too_short"),
+    usual = Ride { ..ring_ride, party: seats(1), longest_ride_minutes: 30 }
+    for (request, code) in [
+      (Ride { ..usual, from: "moon" }, "unknown_place"),
+      (Ride { ..usual, from: "clinic" }, "same_place"),
+      (Ride { ..usual, date: "2027-03-03" }, "no_service"),
+      (Ride { ..usual, arrive_by: "07:00" }, "no_room"),
+      (Ride { ..usual, party: seats(4) }, "no_room"),
+      (Ride { ..usual, longest_ride_minutes: 15 }, "ride_limit_too_short"),
     ] {
-      expect ann.post("/bookings", usual.replace(good, bad)).text_at("error") == code
+      expect book(ann, request).text_at("error") == code
     }
 
-    expect ann.post("/bookings", usual.replace(`"seats":1`, `"seats":0`)).status() == 400
+    expect book(ann, Ride { ..usual, party: seats(0) }).status() == 400
     wait(48h)
-    expect ann.post("/bookings", usual).text_at("error") == "too_late"
+    expect book(ann, usual).text_at("error") == "too_late"
   })
 }
 
@@ -413,7 +412,7 @@ test "a clerk can't take away what a ride depends on" {
   with_server(() => {
     admin = open_ring_village()
     ann = enroll(admin, "ann")
-    _ = book(ann, "hill", "clinic", `"arrive_by":"10:00"`)
+    _ = book(ann, ring_ride)
     expect admin.delete("/days/{date}").text_at("error") == "has_rides"
     expect admin.delete("/people/{id_of(admin, "ann")}").text_at("error") == "has_rides"
     expect admin.put("/days/{date}", ring_day.replace("08:00", "09:35")).status() == 409
@@ -428,10 +427,8 @@ test "when three ask at once for the one wheelchair space, only one gets it" {
   with_server(() => {
     admin = open_ring_village()
     people = ["ann", "bo", "cy"].map(name => enroll(admin, name))
-    first_run = `"arrive_by":"08:35","party":{"wheelchairs":1}`
-    statuses = simulate(only: [], () => {
-      tasks.map_index(3, i => book(people[i], "hill", "clinic", first_run).status())
-    })
+    statuses =
+      simulate(only: [], () => { tasks.map_index(3, i => book(people[i], first_run).status()) })
 
     expect statuses.sorted() == [201, 409, 409]
   })
@@ -442,8 +439,8 @@ test "the driver's list has the shared route, and residents can't see it" {
     admin = open_ring_village()
     (ann, bo, driver) = (enroll(admin, "ann"), enroll(admin, "bo"), enroll(admin, "di", "driver"))
     expect stop_list(driver).is_empty()
-    _ = book(ann, "hill", "駅", `"arrive_by":"10:00","party":{"seats":2}`)
-    _ = book(bo, "bridge", "clinic", `"arrive_by":"09:55","party":{"wheelchairs":1}`)
+    _ = book(ann, ride("hill", "駅", "10:00", seats(2)))
+    _ = book(bo, ride("bridge", "clinic", "09:55", one_wheelchair))
     expect stop_list(driver) == [
       "09:22 hill pickup ann 2+0",
       "09:28 bridge pickup bo 2+1",
@@ -469,7 +466,7 @@ test "the driver's list has the shared route, and residents can't see it" {
 test "the drive back to the depot can't be moved into the past, or changed once it has begun" {
   with_server(() => {
     admin = open_ring_village()
-    _ = book(admin, "hill", "駅", `"arrive_by":"10:00"`)  // The van leaves there at 17:48.
+    _ = book(admin, ride("hill", "駅", "10:00"))  // The van leaves there at 17:48.
     wait_until("17:30")
     expect admin.put("/map", ring_roads.replace(":7", ":21")).status() == 409
     expect admin.put("/days/{date}", ring_day.replace("18:00", "17:46")).status() == 409
@@ -489,7 +486,7 @@ test "the drive back to the depot can't be moved into the past, or changed once 
 test "once the van is home, that day's rides don't stop a clerk from changing the roads" {
   with_server(() => {
     admin = open_ring_village()
-    _ = book(admin, "hill", "clinic", `"arrive_by":"10:00","open_return":{}`)
+    _ = book(admin, Ride { ..ring_ride, open_return: last_return })
     slower = ring_roads.replace(":10", ":30").replace(":4", ":30")
     wait_until("17:59")
     expect admin.put("/map", slower).text_at("error") == "promise_at_stake"
@@ -500,7 +497,7 @@ test "once the van is home, that day's rides don't stop a clerk from changing th
       expect admin.put("/map", roads).status() == 200
 
       // The day stays over, even if its last stop has left the map.
-      expect book(admin, "hall", "clinic", `"arrive_by":"20:00"`).text_at("error") == "no_room"
+      expect book(admin, ride("hall", "clinic", "20:00")).text_at("error") == "no_room"
       expect admin.put("/days/{date}", ring_day.replace("18:00", "21:00")).text_at("error")
         == "too_late"
       expect stop_list(admin) == driven
@@ -511,7 +508,9 @@ test "once the van is home, that day's rides don't stop a clerk from changing th
 test "slower roads are refused until the van sets off on a drive that they'd make late" {
   with_server(() => {
     admin = open_ring_village()
-    _ = book(admin, "hill", "駅", `"train":"上り 1000"`)  // The van leaves the hill at 09:19.
+
+    // The van leaves the hill at 09:19.
+    _ = book(admin, Ride { from: "hill", to: "駅", train: "上り 1000" })
     roadworks = ring_roads.replace(":7", ":40")
     for time in ["09:14", "09:15", "09:18"] {
       wait_until(time)
@@ -527,14 +526,13 @@ test "a cancellation frees its room, and leaves the driver's list" {
   with_server(() => {
     admin = open_ring_village()
     (ann, bo) = (enroll(admin, "ann"), enroll(admin, "bo"))
-    first_run = `"arrive_by":"08:35","party":{"wheelchairs":1}`
-    anns = path_of(book(ann, "hill", "clinic", first_run))
-    expect book(bo, "hill", "clinic", first_run).status() == 409
+    anns = path_of(book(ann, first_run))
+    expect book(bo, first_run).status() == 409
     expect bo.delete(anns).status() == 404
     expect ann.delete(anns).status() == 204 and ann.get(anns).status() == 404
     expect stop_list(admin).is_empty()
 
-    bos = path_of(book(bo, "hill", "clinic", first_run))
+    bos = path_of(book(bo, first_run))
     wait_until("07:58")
     expect bo.delete(bos).text_at("error") == "too_late"
   })
@@ -544,10 +542,10 @@ test "an open-ended errand has a fallback return, until its passenger gives that
   with_server(() => {
     admin = open_ring_village()
     (ann, bo) = (enroll(admin, "ann"), enroll(admin, "bo"))
-    too_late = book(ann, "hill", "clinic", `"arrive_by":"10:00","open_return":{"done_by":"17:50"}`)
+    too_late = book(ann, Ride { ..ring_ride, open_return: done_by("17:50") })
     expect too_late.text_at("error") == "no_fallback" and stop_list(admin).is_empty()
 
-    booked = book(ann, "hill", "clinic", `"arrive_by":"10:00","open_return":{}`)
+    booked = book(ann, Ride { ..ring_ride, open_return: last_return })
     expect booked.text_at("return.kind") == "fallback" and booked.text_at("return.to") == "hill"
     expect stop_list(admin)[2..] == ["17:19 clinic pickup ann 1+0", "17:33 hill dropoff ann 0+0"]
     expect ann.get("/bookings").int_at("bookings.size") == 1
@@ -563,20 +561,18 @@ test "an open-ended errand has a fallback return, until its passenger gives that
   })
 }
 
-const errand = `"arrive_by":"10:00","open_return":{"done_by":"15:00"}`
-
 test "a ride that has ended doesn't keep its passenger from booking another" {
   with_server(() => {
     ann = enroll(open_ring_village(), "ann")
-    home = book(ann, "駅", "hill", `"train":"上り 1000","longest_ride_minutes":120`)
+    home = book(ann, Ride { from: "駅", to: "hill", train: "上り 1000", longest_ride_minutes: 120 })
     expect home.text_at("ride.expected_arrival") == "10:26"
     expect home.text_at("ride.arrive_by") == "12:18"
 
     // Until she's dropped off, other bookings could still keep her on the van.
     wait_until("10:00")
-    expect book(ann, "hill", "clinic", `"arrive_by":"11:30"`).text_at("error") == "already_booked"
+    expect book(ann, ride("hill", "clinic", "11:30")).text_at("error") == "already_booked"
     wait_until("10:30")
-    again = book(ann, "hill", "clinic", `"arrive_by":"11:30"`)
+    again = book(ann, ride("hill", "clinic", "11:30"))
     expect again.status() == 201 and again.text_at("ride.pickup_from") == "10:59"
   })
 }
@@ -585,8 +581,8 @@ test "a resident's list has their bookings from today on, in order and with thei
   with_server(() => {
     admin = open_ring_village()
     ann = enroll(admin, "ann")
-    afternoon = book(ann, "river", "hall", `"arrive_by":"16:30"`)
-    morning = book(ann, "hill", "clinic", errand)
+    afternoon = book(ann, ride("river", "hall", "16:30"))
+    morning = book(ann, ring_errand)
     expect ann.get("/bookings").json_at("bookings") == "[{morning.body},{afternoon.body}]"
 
     // Her account stays for as long as the day is on her list.
@@ -604,7 +600,7 @@ test "a clerk acts on just the booking that they name, and a driver on nobody el
     admin = open_ring_village()
     (clerk, driver) = (enroll(admin, "clerk", "clerk"), enroll(admin, "di", "driver"))
     people = ["ann", "bo", "cy"].map(name => enroll(admin, name))
-    paths = people.map(it => path_of(book(it, "hill", "clinic", errand)))
+    paths = people.map(it => path_of(book(it, ring_errand)))
     expect driver.get(paths[0]).status() == 404 and driver.delete(paths[0]).status() == 404
     expect driver.get("/bookings?passenger={id_of(admin, "ann")}").status() == 403
 
@@ -618,7 +614,7 @@ test "a report of being ready moves the return, and the driver's list with it" {
   with_server(() => {
     admin = open_ring_village()
     (ann, bo) = (enroll(admin, "ann"), enroll(admin, "bo"))
-    ready = "{path_of(book(ann, "hill", "clinic", errand))}/ready"
+    ready = "{path_of(book(ann, ring_errand))}/ready"
     expect ann.post(ready, "").text_at("error") == "not_there_yet"
 
     wait_until("10:30")
@@ -637,8 +633,8 @@ test "a report of being ready moves the return, and the driver's list with it" {
 test "the driver is told each stop's party, kind of ride and deadline" {
   with_server(() => {
     admin = open_ring_village()
-    short_ride = errand + `,"party":{"seats":2,"wheelchairs":1},"longest_ride_minutes":25`
-    booked = book(admin, "hill", "clinic", short_ride)
+    party = Room { seats: 2, wheelchairs: 1 }
+    booked = book(admin, Ride { ..ring_errand, party, longest_ride_minutes: 25 })
     expect booked.int_at("return.longest_ride_minutes") == 25
     expect column(admin, "party.seats") == "2 2 2 2"
     expect column(admin, "party.wheelchairs") == "1 1 1 1"
@@ -658,8 +654,8 @@ test "when two are ready at once and only one fits, both still have a return" {
   with_server(() => {
     admin = open_ring_village()
     people = ["ann", "bo"].map(name => enroll(admin, name))
-    chair = `"party":{"wheelchairs":1},"arrive_by":"10:00","open_return":{"done_by":"15:00"}`
-    paths = people.map(it => path_of(book(it, "hill", "clinic", chair)))
+    chair = Ride { ..ring_errand, party: one_wheelchair }
+    paths = people.map(it => path_of(book(it, chair)))
 
     set_clock("14:45")
     replies =
@@ -678,8 +674,8 @@ test "when two are ready at once for the one wheelchair space, they get a run ea
   with_server(() => {
     admin = open_ring_village()
     people = ["ann", "bo"].map(name => enroll(admin, name))
-    chair = errand + `,"party":{"wheelchairs":1}`
-    paths = people.map(it => path_of(book(it, "hill", "clinic", chair)))
+    chair = Ride { ..ring_errand, party: one_wheelchair }
+    paths = people.map(it => path_of(book(it, chair)))
 
     set_clock("10:30")
     replies =
@@ -694,13 +690,13 @@ test "when a report, its repeat and a booking come at once, each is kept as it w
   with_server(() => {
     admin = open_ring_village()
     ann = enroll(admin, "ann")
-    path = path_of(book(ann, "hill", "clinic", errand))
+    path = path_of(book(ann, ring_errand))
 
     set_clock("10:30")
     replies = simulate(only: [], () => tasks.map_index(3, i => match i {
       0 => ann.post("{path}/ready", "")
       1 => admin.post("{path}/ready", "")
-      else => book(admin, "river", "駅", `"arrive_by":"13:00"`)
+      else => book(admin, ride("river", "駅", "13:00"))
     }))
 
     reports = replies[..2]
@@ -714,7 +710,7 @@ test "when a report, its repeat and a booking come at once, each is kept as it w
 test "when a report and the giving up of its return come at once, the return is gone" {
   with_server(() => {
     admin = open_ring_village()
-    path = path_of(book(admin, "hill", "clinic", errand))
+    path = path_of(book(admin, ring_errand))
 
     set_clock("10:30")
     replies = simulate(only: [], () => tasks.map_index(2, i => {
@@ -730,16 +726,11 @@ fn change_van(clerk: TestClient, van: Str) -> Reply {
   clerk.put("/days/{date}", readme_day.replace(`{"seats":6,"wheelchairs":1}`, van))
 }
 
-fn book_to_clinic(client: TestClient, arrive_by: Str, rest: Str) -> Reply {
-  book(client, "山田家", "診療所", "\"arrive_by\":\"{arrive_by}\",{rest}")
-}
-
-const in_wheelchair = `"party":{"wheelchairs":1}`
-
 test "when the lift breaks, wheelchair rides are refused until the first van is back" {
   with_server(() => {
     admin = open_readme_village()
-    expect book_to_clinic(admin, "09:30", in_wheelchair).text_at("ride.expected_arrival") == "09:15"
+    expect book(admin, to_clinic("09:30", one_wheelchair)).text_at("ride.expected_arrival")
+      == "09:15"
     wait_until("09:14")
     expect is_refused(change_van(admin, `{"seats":6}`), 409, "promise_at_stake")
     wait_until("09:15")
@@ -750,11 +741,11 @@ test "when the lift breaks, wheelchair rides are refused until the first van is 
     expect admin.get("/days/{date}").json_at("van") == `{"seats":6,"wheelchairs":0}`
     expect stop_list(admin) == ["08:50 山田家 pickup admin 0+1", "09:10 診療所 dropoff admin 0+0"]
     wait_until("12:05")
-    expect is_refused(book_to_clinic(admin, "15:00", in_wheelchair), 409, "no_room")
+    expect is_refused(book(admin, to_clinic("15:00", one_wheelchair)), 409, "no_room")
 
     wait_until("13:00")
     expect change_van(admin, `{"seats":6,"wheelchairs":1}`).status() == 200
-    booked = book_to_clinic(admin, "15:00", in_wheelchair)
+    booked = book(admin, to_clinic("15:00", one_wheelchair))
     expect booked.status() == 201 and window_of(booked, "ride") == "14:20-14:35"
   })
 }
@@ -762,7 +753,7 @@ test "when the lift breaks, wheelchair rides are refused until the first van is 
 test "a held return keeps its room in a change of van, until it's given up" {
   with_server(() => {
     admin = open_readme_village()
-    booked = book_to_clinic(admin, "09:30", in_wheelchair + `,"open_return":{"done_by":"15:00"}`)
+    booked = book(admin, Ride { ..clinic_errand, party: one_wheelchair })
     wait_until("12:00")
     expect is_refused(change_van(admin, `{"seats":6}`), 409, "promise_at_stake")
     expect admin.delete("{path_of(booked)}/return").status() == 204
@@ -773,19 +764,19 @@ test "a held return keeps its room in a change of van, until it's given up" {
 test "a smaller van takes over once a large party is off, and later parties have to fit it" {
   with_server(() => {
     admin = open_readme_village()
-    expect book_to_clinic(admin, "09:30", `"party":{"seats":4}`).status() == 201
+    expect book(admin, to_clinic("09:30", seats(4))).status() == 201
     wait_until("12:00")
     expect change_van(admin, `{"seats":3}`).status() == 200
     wait_until("12:05")
-    expect is_refused(book_to_clinic(admin, "15:00", `"party":{"seats":4}`), 409, "no_room")
-    expect book_to_clinic(admin, "15:00", `"party":{"seats":3}`).status() == 201
+    expect is_refused(book(admin, to_clinic("15:00", seats(4))), 409, "no_room")
+    expect book(admin, to_clinic("15:00", seats(3))).status() == 201
   })
 }
 
 test "a ride that's over doesn't hold up a change of van, even if its station has left the map" {
   with_server(() => {
     admin = open_readme_village()
-    expect book(admin, "駅", "診療所", `"train":"上り 10:00"`).status() == 201
+    expect book(admin, off_train).status() == 201
     wait_until("12:00")
     expect admin.put("/map", readme_roads.replace("駅", "港")).status() == 200
     expect change_van(admin, `{"seats":3}`).status() == 200
@@ -802,7 +793,7 @@ test "when a wheelchair ride and a van with no lift are asked for at once, only 
     admin = open_readme_village()
     set_clock("12:00")
     statuses = simulate(only: [], () => tasks.map_index(2, i => match i {
-      0 => book_to_clinic(admin, "15:00", in_wheelchair).status()
+      0 => book(admin, to_clinic("15:00", one_wheelchair)).status()
       else => change_van(admin, `{"seats":6}`).status()
     }))
 
@@ -838,14 +829,14 @@ test "the depot can't change while the van waits there" {
     later_start = readme_day.replace("役場", "駅").replace("08:00", "13:00")
     expect is_refused(admin.put("/days/{date}", later_start), 409, "too_late")
     expect admin.get("/days/{date}").body == saved
-    expect is_refused(book(admin, "駅", "診療所", `"arrive_by":"12:16"`), 409, "no_room")
+    expect is_refused(book(admin, ride("駅", "診療所", "12:16")), 409, "no_room")
   })
 }
 
 test "the depot can change again once the van sets off for its first stop" {
   with_server(() => {
     admin = open_readme_village()
-    expect book(admin, "山田家", "診療所", `"arrive_by":"09:30"`).status() == 201
+    expect book(admin, to_clinic("09:30")).status() == 201
     saved = admin.get("/days/{date}").body
     for time in ["08:41", "08:42", "08:45"] {  // The van sets off at 08:46.
       wait_until(time)
@@ -866,7 +857,7 @@ test "the depot can change again once the van sets off for its first stop" {
     )
     for time in ["08:46", "12:00"] {
       wait_until(time)
-      expect change_van(admin, seats(6)).status() == 200  // This puts the depot back.
+      expect change_van(admin, `{"seats":6}`).status() == 200  // This puts the depot back.
       expect move_depot_to_station(admin).status() == 200
     }
 
@@ -875,16 +866,12 @@ test "the depot can change again once the van sets off for its first stop" {
   })
 }
 
-fn book_off_train(client: TestClient, rest: Str) -> Reply {
-  book(client, "駅", "診療所", `"train":"上り 10:00",` + rest)
-}
-
 test "an errand off a train is promised the usual arrival, however generous its limit" {
   (limit, open_return, fallback) =
-    each((120, `{"done_by":"12:00"}`, "12:00-12:15"), (600, `{}`, "17:22-17:37"))
+    each((120, done_by("12:00"), "12:00-12:15"), (600, last_return, "17:22-17:37"))
   with_server(() => {
-    options = "\"longest_ride_minutes\":{limit},\"open_return\":{open_return}"
-    booked = book_off_train(open_readme_village(), options)
+    request = Ride { ..off_train, longest_ride_minutes: limit, open_return }
+    booked = book(open_readme_village(), request)
     expect booked.status() == 201
     expect window_of(booked, "ride") == "10:03-10:18" and window_of(booked, "return") == fallback
     expect booked.text_at("ride.arrive_by") == "10:49"
@@ -894,21 +881,21 @@ test "an errand off a train is promised the usual arrival, however generous its 
 
 test "a one-way ride off a train may take as long as its own limit allows" {
   with_server(() => {
-    booked = book_off_train(open_readme_village(), `"longest_ride_minutes":120`)
+    booked = book(open_readme_village(), Ride { ..off_train, longest_ride_minutes: 120 })
     expect booked.text_at("ride.arrive_by") == "12:18"
   })
 }
 
 test "an errand off a train arrives by done_by, if a direct ride can" {
-  (done_by, window, fallback) =
+  (done, window, fallback) =
     each(("10:45", "10:03-10:18", "10:45-11:00"), ("10:14", "10:03-10:03", "10:14-10:29"))
   with_server(() => {
     admin = open_readme_village()
-    errand_until = `"open_return":{"done_by":"10:13"}`
-    expect is_refused(book_off_train(admin, errand_until), 409, "done_before_arrival")
+    too_soon = book(admin, Ride { ..off_train, open_return: done_by("10:13") })
+    expect is_refused(too_soon, 409, "done_before_arrival")
 
-    booked = book_off_train(admin, errand_until.replace("10:13", done_by))
-    expect booked.status() == 201 and booked.text_at("ride.arrive_by") == done_by
+    booked = book(admin, Ride { ..off_train, open_return: done_by(done) })
+    expect booked.status() == 201 and booked.text_at("ride.arrive_by") == done
     expect window_of(booked, "ride") == window and window_of(booked, "return") == fallback
   })
 }
@@ -916,8 +903,8 @@ test "an errand off a train arrives by done_by, if a direct ride can" {
 test "the driver is told which train a drop-off is for, or a pickup is off" {
   with_server(() => {
     admin = open_readme_village()
-    expect book(admin, "山田家", "駅", `"train":"上り 10:00"`).status() == 201
-    expect book_off_train(admin, `"open_return":{}`).status() == 201
+    expect book(admin, to_train).status() == 201
+    expect book(admin, Ride { ..off_train, open_return: last_return }).status() == 201
     expect column(admin, "place") == `"山田家" "駅" "駅" "診療所" "診療所" "駅"`
     expect trains_on_list(admin) == ["-", "上り 10:00", "上り 10:00", "-", "-", "-"]
   })
@@ -941,14 +928,10 @@ fn open_with_trains_home() -> (TestClient, TestClient) {
   (admin, enroll(admin, "ann"))
 }
 
-const to_town = `"train":"上り 10:00","open_return":{"train":"下り 17:20"}`
-
-fn book_to_station(client: TestClient, rest: Str) -> Reply { book(client, "山田家", "駅", rest) }
-
 test "a trip to town has a fallback from the last train home" {
   with_server(() => {
     (admin, ann) = open_with_trains_home()
-    booked = book_to_station(ann, to_town)
+    booked = book(ann, to_town("下り 17:20"))
     expect booked.status() == 201
     expect return_in(booked) == "fallback 17:23-17:24 by 17:50 off 下り 17:20"
     expect column(admin, "at") == `"09:14" "09:38" "17:23" "17:47"`
@@ -960,10 +943,9 @@ test "a trip to town has a fallback from the last train home" {
 test "a wheelchair needs longer to change from the train home" {
   with_server(() => {
     (admin, ann) = open_with_trains_home()
-    request = "{in_wheelchair},{to_town}"
-    expect is_refused(book_to_station(ann, request), 409, "no_fallback")
-      and stop_list(admin).is_empty()
-    booked = book_to_station(ann, request.replace("17:20", "14:20"))
+    request = Ride { ..to_town("下り 17:20"), party: one_wheelchair }
+    expect is_refused(book(ann, request), 409, "no_fallback") and stop_list(admin).is_empty()
+    booked = book(ann, Ride { ..request, open_return: home_on("下り 14:20") })
     expect window_of(booked, "return") == "14:28-14:43"
   })
 }
@@ -971,19 +953,12 @@ test "a wheelchair needs longer to change from the train home" {
 test "a train home that can't be the passenger's says why" {
   with_server(() => {
     (admin, ann) = open_with_trains_home()
-    expect is_refused(
-      book_to_station(ann, to_town.replace("}", `,"done_by":"17:00"}`)),
-      400,
-      "bad_timing",
-    )
-    expect is_refused(
-      book_to_station(ann, to_town.replace("下り 17:20", "下り 99")),
-      400,
-      "unknown_train",
-    )
-    same_train = book_to_station(ann, to_town.replace("下り 17:20", "上り 10:00"))
+    both = OpenReturn { done_by: "17:00", train: "下り 17:20" }
+    expect is_refused(book(ann, Ride { ..to_train, open_return: both }), 400, "bad_timing")
+    expect is_refused(book(ann, to_town("下り 99")), 400, "unknown_train")
+    same_train = book(ann, to_town("上り 10:00"))
     expect is_refused(same_train, 409, "done_before_arrival")
-    from_clinic = book_to_clinic(ann, "09:30", `"open_return":{"train":"下り 17:20"}`)
+    from_clinic = book(ann, Ride { ..to_clinic("09:30"), open_return: home_on("下り 17:20") })
     expect is_refused(from_clinic, 400, "wrong_station")
     expect stop_list(admin).is_empty()
   })
@@ -994,11 +969,11 @@ test "nobody comes home on the train that they catch, even if it leaves the minu
     admin = open_readme_village()
     rapid = `,{"name":"快速 11:00","station":"駅","arrives":"11:00","departs":"11:00"}]`
     expect admin.put("/days/{date}", readme_day.replace("]", rapid)).status() == 200
-    both_ways = `"train":"快速 11:00","open_return":{"train":"快速 11:00"}`
-    expect is_refused(book_to_station(admin, both_ways), 409, "done_before_arrival")
+    both_ways = Ride { ..to_town("快速 11:00"), train: "快速 11:00" }
+    expect is_refused(book(admin, both_ways), 409, "done_before_arrival")
 
     // The outbound ride's own refusal comes first.
-    expect is_refused(book_to_station(admin, both_ways + `,"party":{"seats":7}`), 409, "no_room")
+    expect is_refused(book(admin, Ride { ..both_ways, party: seats(7) }), 409, "no_room")
     expect stop_list(admin).is_empty()
   })
 }
@@ -1006,7 +981,7 @@ test "nobody comes home on the train that they catch, even if it leaves the minu
 test "a fallback holds its train until it's given up" {
   with_server(() => {
     (admin, ann) = open_with_trains_home()
-    path = path_of(book_to_station(ann, to_town))
+    path = path_of(book(ann, to_town("下り 17:20")))
     expect is_refused(put_trains_home(admin, [14]), 409, "promise_at_stake")
     retimed = admin.get("/days/{date}").body.replace("17:18", "17:17")
     expect is_refused(admin.put("/days/{date}", retimed), 409, "promise_at_stake")
@@ -1015,8 +990,6 @@ test "a fallback holds its train until it's given up" {
     expect put_trains_home(admin, [14]).status() == 200
   })
 }
-
-const clinic_errand = `"open_return":{"done_by":"15:00"}`
 
 // Makes a report that has to get 200, and returns what it found and the return that it leaves.
 fn report(client: TestClient, path: Str, body: Str) -> Text {
@@ -1035,7 +1008,7 @@ fn report(client: TestClient, path: Str, body: Str) -> Text {
 test "a report that can't be taken says why, and leaves the fallback as it was" {
   with_server(() => {
     (admin, ann) = open_with_trains_home()
-    booked = book_to_clinic(ann, "09:30", clinic_errand)
+    booked = book(ann, clinic_errand)
     ready = "{path_of(booked)}/ready"
     wait_until("09:00")
     expect is_refused(ann.post(ready, `{"at":"11:00"}`), 409, "not_there_yet")
@@ -1063,7 +1036,7 @@ test "no body, an empty object and a time that has come all mean ready now" {
   body = each("", `{}`, `{"at":"09:00"}`, `{"at":"12:00"}`)
   with_server(() => {
     admin = open_readme_village()
-    path = path_of(book_to_clinic(admin, "09:30", clinic_errand))
+    path = path_of(book(admin, clinic_errand))
     wait_until("12:00")
     expect report(admin, path, body) == "earlier: earlier_return 12:05-12:20 by 12:59"
   })
@@ -1076,7 +1049,7 @@ const off_early_train = "earlier_return 14:23-14:38 by 15:24 off 下り 14:20"
 test "reporting an earlier train moves the return to it, and frees the last train" {
   with_server(() => {
     (admin, ann) = open_with_trains_home()
-    path = path_of(book_to_station(ann, to_town))
+    path = path_of(book(ann, to_town("下り 17:20")))
     wait_until("13:30")
     expect report(ann, path, on_early_train) == "earlier: {off_early_train}"
     expect report(ann, path, on_early_train) == "kept: {off_early_train}"
@@ -1092,7 +1065,7 @@ test "a new return shows the train that the report named, even one that's in, or
   (body, train) = each((on_early_train, " off 下り 14:20"), (`{"at":"14:23"}`, ""), ("", ""))
   with_server(() => {
     (admin, ann) = open_with_trains_home()
-    path = path_of(book_to_station(ann, to_town))
+    path = path_of(book(ann, to_town("下り 17:20")))
     wait_until("14:30")
     expect report(ann, path, body) == "earlier: earlier_return 14:35-14:50 by 15:36{train}"
     expect put_trains_home(admin, [14]).status() == 200
@@ -1101,7 +1074,7 @@ test "a new return shows the train that the report named, even one that's in, or
 
 // Books the trip to town, and reports the early train at 13:30. Returns the booking's path.
 fn report_early_train(ann: TestClient) -> Text {
-  path = path_of(book_to_station(ann, to_town))
+  path = path_of(book(ann, to_town("下り 17:20")))
   set_clock("13:30")
   expect report(ann, path, on_early_train) == "earlier: {off_early_train}"
   path
@@ -1141,7 +1114,7 @@ test "if a later return no longer fits, they still hold the one that they had" {
     (admin, ann) = open_with_trains_home()
     path = report_early_train(ann)
     wait_until("13:35")
-    neighbours = book(enroll(admin, "bo"), "山田家", "診療所", `"arrive_by":"17:40"`)
+    neighbours = book(enroll(admin, "bo"), to_clinic("17:40"))
     expect window_of(neighbours, "ride") == "17:06-17:21"
 
     wait_until("14:10")
@@ -1153,12 +1126,10 @@ test "if a later return no longer fits, they still hold the one that they had" {
   })
 }
 
-fn ready_at(time: Str) -> Text { json.object().put("at", time).finish() }
-
 test "a return moves again and again, but only earlier to gain more than 15 minutes" {
   with_server(() => {
     ann = enroll(open_readme_village(), "ann")
-    path = path_of(book_to_clinic(ann, "09:30", clinic_errand))
+    path = path_of(book(ann, clinic_errand))
     for (time, body, outcome) in [
       ("10:40", `{"at":"11:00"}`, "earlier: earlier_return 11:00-11:15 by 11:54"),
       ("10:50", `{"at":"11:10"}`, "later: later_return 11:10-11:25 by 12:04"),
@@ -1175,7 +1146,7 @@ test "a return moves again and again, but only earlier to gain more than 15 minu
 test "a return moves later by as little as a minute, and as far as the day's last ride" {
   with_server(() => {
     admin = open_readme_village()
-    path = path_of(book_to_clinic(enroll(admin, "ann"), "09:30", clinic_errand))
+    path = path_of(book(enroll(admin, "ann"), clinic_errand))
     wait_until("12:00")
     expect report(admin, path, ready_at("15:00")) == "kept: fallback 15:00-15:15 by 15:54"
     expect is_refused(admin.post("{path}/ready", ready_at("17:32")), 409, "no_room")
@@ -1188,8 +1159,8 @@ test "a return moves later by as little as a minute, and as far as the day's las
 test "a later return doesn't overlap another of the passenger's rides" {
   with_server(() => {
     ann = enroll(open_readme_village(), "ann")
-    path = path_of(book_to_clinic(ann, "09:30", clinic_errand))
-    expect window_of(book(ann, "診療所", "役場", `"arrive_by":"16:40"`), "ride") == "16:16-16:31"
+    path = path_of(book(ann, clinic_errand))
+    expect window_of(book(ann, ride("診療所", "役場", "16:40")), "ride") == "16:16-16:31"
     wait_until("12:00")
     expect report(ann, path, ready_at("16:20")) == "later: later_return 16:40-16:55 by 17:34"
   })
@@ -1201,7 +1172,7 @@ test "when a missed train and a booking want the same room at once, just one of 
     path = report_early_train(ann)
     replies = simulate(only: [], () => tasks.map_index(2, i => match i {
       0 => ann.post("{path}/ready", on_last_train)
-      else => book(admin, "山田家", "診療所", `"arrive_by":"17:40"`)
+      else => book(admin, to_clinic("17:40"))
     }))
 
     if replies[0].status() == 200 {
@@ -1250,12 +1221,12 @@ test "whatever fails, an errand has one return, and what was confirmed is kept" 
   with_server(() => {
     admin = open_ring_village()
     (ann, bo) = (enroll(admin, "ann"), enroll(admin, "bo").with_header("idempotency-key", "k"))
-    path = path_of(book(ann, "hill", "clinic", errand))
+    path = path_of(book(ann, ring_errand))
     wait_until("10:30")
 
-    later = `"arrive_by":"13:00","open_return":{}`
+    later = Ride { ..ride("river", "駅", "13:00"), open_return: last_return }
     replies = simulate(() => tasks.map_index(2, i => {
-      if i == 0 { ann.post("{path}/ready", "") } else { book(bo, "river", "駅", later) }
+      if i == 0 { ann.post("{path}/ready", "") } else { book(bo, later) }
     }))
 
     kind = ann.get(path).text_at("return.kind")
@@ -1265,7 +1236,7 @@ test "whatever fails, an errand has one return, and what was confirmed is kept" 
     }
 
     // Bo can't always tell whether he's booked, so he tries again.
-    expect book(bo, "river", "駅", later).status() == 201
+    expect book(bo, later).status() == 201
     expect stop_list(admin).size == 8
   })
 }
@@ -1275,18 +1246,10 @@ test "whatever fails, an errand has one return, and what was confirmed is kept" 
 fn with_clinic_errand() -> (TestClient, TestClient, Text) {
   admin = open_readme_village()
   ann = enroll(admin, "ann")
-  path = path_of(book_to_clinic(ann, "09:30", clinic_errand))
+  path = path_of(book(ann, clinic_errand))
   set_clock("07:30")
   (admin, ann, path)
 }
-
-fn put_party(client: TestClient, path: Str, party: Str) -> Reply {
-  client.put("{path}/party", party)
-}
-
-fn seats(count: Int) -> Text { json.object().put("seats", count).finish() }
-
-const one_wheelchair = `{"wheelchairs":1}`
 
 test "a daughter comes along on both rides, at the times that were promised" {
   with_server(() => {
@@ -1315,7 +1278,7 @@ test "a daughter comes along on both rides, at the times that were promised" {
 test "a change to a wheelchair keeps the ride limit, and takes longer at each stop" {
   with_server(() => {
     (admin, ann, path) = with_clinic_errand()
-    expect is_refused(put_party(ann, path, `{"wheelchairs":2}`), 409, "no_room")
+    expect is_refused(put_party(ann, path, Room { wheelchairs: 2 }), 409, "no_room")
     changed = put_party(ann, path, one_wheelchair)
     expect changed.status() == 200 and changed.json_at("party") == `{"seats":0,"wheelchairs":1}`
     for (which, pickup, arrival) in [("ride", "08:56", "09:21"), ("return", "15:00", "15:25")] {
@@ -1332,8 +1295,8 @@ test "a party only grows into free seats, and those that it gives up are free fo
   with_server(() => {
     admin = open_readme_village()
     (ann, bo) = (enroll(admin, "ann"), enroll(admin, "bo"))
-    anns = path_of(book_to_clinic(ann, "09:30", clinic_errand))
-    bos = path_of(book_to_clinic(bo, "09:30", `"party":{"seats":4}`))
+    anns = path_of(book(ann, clinic_errand))
+    bos = path_of(book(bo, to_clinic("09:30", seats(4))))
     wait_until("07:30")
     expect is_refused(put_party(ann, anns, seats(3)), 409, "no_room")
     for (client, path, count) in [(ann, anns, 2), (bo, bos, 1), (ann, anns, 5)] {
@@ -1349,8 +1312,8 @@ test "if the return has no room for the new party, neither ride changes" {
   with_server(() => {
     admin = open_readme_village()
     (ann, bo) = (enroll(admin, "ann"), enroll(admin, "bo"))
-    path = path_of(book_to_clinic(ann, "09:30", clinic_errand))
-    expect book(bo, "診療所", "山田家", `"arrive_by":"15:35","party":{"seats":5}`).status() == 201
+    path = path_of(book(ann, clinic_errand))
+    expect book(bo, ride("診療所", "山田家", "15:35", seats(5))).status() == 201
     wait_until("07:30")
     (booked, list) = (ann.get(path).body, admin.get("/days/{date}/stops").body)
     refused = put_party(ann, path, seats(2))
@@ -1384,11 +1347,15 @@ test "only its passenger or a clerk changes a booking's party, and only to a val
       expect put_party(other, path, seats(2)).status() == 404
     }
 
-    for body in [`{}`, `{"seats":51}`, ""] { expect put_party(ann, path, body).status() == 400 }
-    expect is_refused(put_party(ann, path, `{"wheelchair":1}`), 400, "unknown_name")
+    party_path = "{path}/party"
+    for body in [`{}`, `{"seats":51}`, ""] { expect ann.put(party_path, body).status() == 400 }
+    expect is_refused(ann.put(party_path, `{"wheelchair":1}`), 400, "unknown_name")
+
+    // A bad party gets the same code as it would in a booking.
+    booking = json.encode(to_clinic("12:00", seats(1)))
     for party in [`{}`, `{"seats":51}`, `{"seats":-1}`, `{"seats":"2"}`] {
-      code = book_to_clinic(ann, "12:00", "\"party\":{party}").text_at("error")
-      expect is_refused(put_party(ann, path, party), 400, code)
+      code = ann.post("/bookings", booking.replace(`{"seats":1}`, party)).text_at("error")
+      expect is_refused(ann.put(party_path, party), 400, code)
     }
 
     expect ann.get(path).int_at("party.seats") == 1
@@ -1399,7 +1366,7 @@ test "only its passenger or a clerk changes a booking's party, and only to a val
 test "after a change to a wheelchair, the van leaves 10 minutes to change at both trains" {
   with_server(() => {
     (admin, ann) = open_with_trains_home()
-    path = path_of(book_to_station(ann, to_town.replace("17:20", "14:20")))
+    path = path_of(book(ann, to_town("下り 14:20")))
     changed = put_party(ann, path, one_wheelchair)
     expect return_in(changed, "ride") == "outbound 09:14-09:29 by 09:55 off 上り 10:00"
     expect return_in(changed) == "fallback 14:23-14:38 by 15:24 off 下り 14:20"
@@ -1413,7 +1380,7 @@ test "after a change to a wheelchair, the van leaves 10 minutes to change at bot
 test "after a change to a wheelchair, reporting the fallback's train gives a window from her ready time" {
   with_server(() => {
     (_, ann) = open_with_trains_home()
-    path = path_of(book_to_station(ann, to_town.replace("17:20", "14:20")))
+    path = path_of(book(ann, to_town("下り 14:20")))
     expect put_party(ann, path, one_wheelchair).status() == 200
     wait_until("13:30")
     expect report(ann, path, on_early_train)
@@ -1424,7 +1391,7 @@ test "after a change to a wheelchair, reporting the fallback's train gives a win
 test "a change to a wheelchair is refused if the window closes before she could be off her train" {
   with_server(() => {
     (_, ann) = open_with_trains_home()
-    booked = book_to_station(ann, to_town)
+    booked = book(ann, to_town("下り 17:20"))
     expect is_refused(put_party(ann, path_of(booked), one_wheelchair), 409, "no_room")
     expect ann.get(path_of(booked)).body == booked.body
   })
@@ -1435,7 +1402,7 @@ test "when two parties grow at once into the van's last seat, just one of them g
     admin = open_readme_village()
     people = ["ann", "bo"].map(name => enroll(admin, name))
     paths = List.filled_by(2, i => {
-      path_of(book_to_clinic(people[i], "09:30", "\"party\":{seats(2 + i)},{clinic_errand}"))
+      path_of(book(people[i], Ride { ..clinic_errand, party: seats(2 + i) }))
     })
 
     statuses = simulate(only: [], () => {
@@ -1455,7 +1422,7 @@ test "when a wheelchair is added and the lift taken out at once, only one goes t
     (admin, ann, path) = with_clinic_errand()
     statuses = simulate(only: [], () => tasks.map_index(2, i => match i {
       0 => put_party(ann, path, one_wheelchair).status()
-      else => change_van(admin, seats(6)).status()
+      else => change_van(admin, `{"seats":6}`).status()
     }))
 
     is_changed = statuses == [200, 409]
@@ -1474,22 +1441,16 @@ test "whatever fails as a party changes, both rides have the same one, and a con
   })
 }
 
-const by_morning_train = `"train":"上り 10:00"`
-
-const generous_limit = `,"longest_ride_minutes":180`
-
-fn arriving_by(time: Str) -> Text { "\"arrive_by\":\"{time}\"" }
-
 test "a passenger gets off at her stop before the van takes someone else from there" {
   (limit, arrive_by, window, on, off) = each(
-    ("", "10:40", "10:14-10:29", "10:14", "10:23"),
-    (generous_limit, "13:00", "12:34-12:49", "12:34", "12:43"),
+    (none, "10:40", "10:14-10:29", "10:14", "10:23"),
+    (some(180), "13:00", "12:34-12:49", "12:34", "12:43"),
   )
 
   with_server(() => {
     (admin, ann, bo) = open_with_ann_and_bo()
-    expect book(ann, "駅", "診療所", by_morning_train + limit).status() == 201
-    expect window_of(book(bo, "診療所", "駅", arriving_by(arrive_by)), "ride") == window
+    expect book(ann, Ride { ..off_train, longest_ride_minutes: limit }).status() == 201
+    expect window_of(book(bo, ride("診療所", "駅", arrive_by)), "ride") == window
     expect stop_list(admin) == [
       "10:03 駅 pickup ann 1+0",
       "10:12 診療所 dropoff ann 0+0",
@@ -1502,10 +1463,10 @@ test "a passenger gets off at her stop before the van takes someone else from th
 test "a ride is refused if it only fits by keeping someone on board at her stop" {
   with_server(() => {
     (admin, ann, bo) = open_with_ann_and_bo()
-    expect book(ann, "駅", "診療所", by_morning_train).status() == 201
+    expect book(ann, off_train).status() == 201
     wait_until("09:50")
-    expect is_refused(book(bo, "診療所", "駅", arriving_by("10:23")), 409, "no_room")
-    expect book(bo, "診療所", "駅", arriving_by("10:25")).status() == 201
+    expect is_refused(book(bo, ride("診療所", "駅", "10:23")), 409, "no_room")
+    expect book(bo, ride("診療所", "駅", "10:25")).status() == 201
     expect stop_list(admin)[2] == "10:14 診療所 pickup bo 1+0"
   })
 }
@@ -1513,8 +1474,8 @@ test "a ride is refused if it only fits by keeping someone on board at her stop"
 test "those who have arrived get off before others get on, so they don't compete for seats" {
   with_server(() => {
     (admin, ann, bo) = open_with_ann_and_bo()
-    path = path_of(book(ann, "山田家", "診療所", arriving_by("09:30")))
-    five = book(bo, "診療所", "駅", `"arrive_by":"09:35","party":{"seats":5}`)
+    path = path_of(book(ann, to_clinic("09:30")))
+    five = book(bo, ride("診療所", "駅", "09:35", seats(5)))
     expect window_of(five, "ride") == "09:15-09:24"
     expect stop_list(admin)[1..3] == ["09:13 診療所 dropoff ann 0+0", "09:15 診療所 pickup bo 5+0"]
     expect put_party(ann, path, seats(2)).status() == 200
@@ -1527,9 +1488,9 @@ test "a passenger isn't left in the parked van to save some driving" {
     (admin, ann, bo) = open_with_ann_and_bo()
     for is_ann in [is_ann_first, not is_ann_first] {
       booked = if is_ann {
-        book(ann, "駅", "役場", by_morning_train + generous_limit)
+        book(ann, Ride { ..off_train, to: "役場", longest_ride_minutes: 180 })
       } else {
-        book(bo, "診療所", "役場", arriving_by("13:00"))
+        book(bo, ride("診療所", "役場", "13:00"))
       }
 
       expect booked.status() == 201
@@ -1547,8 +1508,8 @@ test "a passenger isn't left in the parked van to save some driving" {
 test "she keeps her fallback if an earlier pickup would bring her home later" {
   with_server(() => {
     (admin, ann, bo) = open_with_ann_and_bo()
-    path = path_of(book_to_clinic(ann, "09:30", clinic_errand))
-    expect book(bo, "駅", "診療所", arriving_by("15:15")).status() == 201
+    path = path_of(book(ann, clinic_errand))
+    expect book(bo, ride("駅", "診療所", "15:15")).status() == 201
     wait_until("14:00")
     list = admin.get("/days/{date}/stops").body
     expect report(ann, path, ready_at("14:55")) == "kept: fallback 15:00-15:15 by 15:54"
@@ -1569,50 +1530,49 @@ test "an earlier return that gains one minute is confirmed, with its usual promi
   })
 }
 
-const six_seats = `,"party":{"seats":6}`
-
 test "a passenger isn't booked twice off one train, even once there's room sooner" {
   with_server(() => {
     (admin, ann, bo) = open_with_ann_and_bo()
-    bos = book(bo, "駅", "診療所", by_morning_train + six_seats)
-    anns = book(ann, "駅", "診療所", by_morning_train)
+    bos = book(bo, Ride { ..off_train, party: seats(6) })
+    anns = book(ann, off_train)
     expect anns.text_at("ride.pickup_from") == "10:21"
     expect bo.delete(path_of(bos)).status() == 204
-    expect is_refused(book(ann, "駅", "診療所", by_morning_train), 409, "already_booked")
+    expect is_refused(book(ann, off_train), 409, "already_booked")
     expect column(admin, "name") == `"ann" "ann"`
 
     expect ann.delete(path_of(anns)).status() == 204
-    expect window_of(book(ann, "駅", "診療所", by_morning_train), "ride") == "10:03-10:18"
+    expect window_of(book(ann, off_train), "ride") == "10:03-10:18"
   })
 }
 
 test "a passenger isn't booked twice for one train, until her ride has reached its drop-off" {
   with_server(() => {
     (_, ann, bo) = open_with_ann_and_bo()
-    bos = book(bo, "山田家", "駅", by_morning_train + six_seats)
-    expect window_of(book(ann, "診療所", "駅", by_morning_train), "ride") == "08:54-09:09"
+    bos = book(bo, Ride { ..to_train, party: seats(6) })
+    from_clinic = Ride { ..to_train, from: "診療所" }
+    expect window_of(book(ann, from_clinic), "ride") == "08:54-09:09"
     expect bo.delete(path_of(bos)).status() == 204
     for time in ["07:01", "09:02"] {
       wait_until(time)
-      expect is_refused(book(ann, "診療所", "駅", by_morning_train), 409, "already_booked")
+      expect is_refused(book(ann, from_clinic), 409, "already_booked")
     }
 
     wait_until("09:03")
-    expect window_of(book(ann, "診療所", "駅", by_morning_train), "ride") == "09:29-09:44"
+    expect window_of(book(ann, from_clinic), "ride") == "09:29-09:44"
   })
 }
 
 test "a return off a train stops a booking off it, but a booking doesn't stop a return" {
   with_server(() => {
     (admin, ann) = open_with_trains_home()
-    off_train = `"train":"下り 14:20"`
-    one_way = book(ann, "駅", "診療所", off_train)
-    in_town = book_to_station(ann, to_town.replace("17:20", "14:20"))
+    from_town = Ride { ..off_train, train: "下り 14:20" }
+    one_way = book(ann, from_town)
+    in_town = book(ann, to_town("下り 14:20"))
     expect return_in(in_town) == "fallback 15:09-15:24 by 16:10 off 下り 14:20"
 
     expect ann.delete(path_of(one_way)).status() == 204
-    for rest in [off_train, off_train + `,"open_return":{}`] {
-      expect is_refused(book(ann, "駅", "診療所", rest), 409, "already_booked")
+    for request in [from_town, Ride { ..from_town, open_return: last_return }] {
+      expect is_refused(book(ann, request), 409, "already_booked")
     }
 
     expect stop_list(admin).size == 4
@@ -1622,7 +1582,7 @@ test "a return off a train stops a booking off it, but a booking doesn't stop a 
 test "a thief can't keep an admin's account by booking a ride, or by taking the next admin's name" {
   with_server(() => {
     thief = open_ring_village()
-    expect book(thief, "hill", "clinic", arriving_by("10:00")).status() == 201
+    expect book(thief, ring_ride).status() == 201
     squatter = enroll(thief, "admin2")
     restart_with_admin("admin2")
     expect squatter.get("/people").status() == 403
@@ -1640,8 +1600,8 @@ test "a resident can't tell that someone else has an errand" {
   two_worlds.run(with_server, except: ["POST /bookings"], scene: worlds => {
     admin = open_ring_village()
     (ann, bo) = (enroll(admin, "ann"), enroll(admin, "bo"))
-    _ = book(bo, "river", "駅", `"arrive_by":"13:00","open_return":{}`)
-    anns = worlds.secretly(ann, [bo, anonymous()], () => book(ann, "hill", "clinic", errand))
+    _ = book(bo, Ride { ..ride("river", "駅", "13:00"), open_return: last_return })
+    anns = worlds.secretly(ann, [bo, anonymous()], () => book(ann, ring_errand))
     for outsider in [bo, anonymous()] {
       _ = outsider.post("{path_of(anns)}/ready", "")
       _ = put_party(outsider, path_of(anns), seats(2))
@@ -1653,16 +1613,17 @@ test "a resident can't tell who shares their ride, or who has the room that they
   two_worlds.run(with_server, worlds => {
     admin = open_ring_village()
     (ann, bo, cy) = (enroll(admin, "ann"), enroll(admin, "bo"), enroll(admin, "cy"))
-    first_run = `"arrive_by":"08:45","party":{"wheelchairs":1},"open_return":{}`
+    early = Ride { ..ring_ride, arrive_by: "08:45", open_return: last_return }
+    chair = Ride { ..early, party: one_wheelchair }
     booked = worlds.secretly_either(
       owner: ann,
       outsiders: [bo, anonymous()],
-      () => book(ann, "hill", "clinic", first_run),
-      () => book(cy, "hill", "clinic", first_run),
+      () => book(ann, chair),
+      () => book(cy, chair),
     )
 
-    expect book(bo, "hill", "clinic", first_run).status() == 409
-    expect book(bo, "hill", "clinic", `"arrive_by":"08:45","open_return":{}`).status() == 201
+    expect book(bo, chair).status() == 409
+    expect book(bo, early).status() == 201
     for outsider in [bo, anonymous()] {
       _ = outsider.post("{path_of(booked)}/ready", "")
       _ = put_party(outsider, path_of(booked), seats(2))
@@ -1694,18 +1655,25 @@ fn set_up_resident(name: Str) -> Customer {
     (12, "2027-03-05")
   }
 
-  timing = errand.replace("10:00", "{hour}:00").replace("15:00", "{hour + 5}:00")
-  booked = book(resident, "hill", "clinic", timing)
+  errand = Ride { ..ring_ride, arrive_by: "{hour}:00", open_return: done_by("{hour + 5}:00") }
+  booked = book(resident, errand)
   wait_until("{hour}:00")
   for body in [ready_at("{hour + 5}:10"), ""] { _ = resident.post("{path_of(booked)}/ready", body) }
 
   train_home = `,{"name":"下り 1600","station":"駅","arrives":"15:58","departs":"16:00"}]`
   _ = admin.put("/days/{own_day}", ring_day.replace("]", train_home))
-  options = `"train":"上り 1000","party":{"seats":2},"longest_ride_minutes":50,`
-    + `"open_return":{"train":"下り 1600"}`
-  by_train = ride("hill", "駅", "\"passenger\":\"{id_of(admin, name)}\",{options}")
-  in_town = resident.post("/bookings", by_train.replace(date, own_day))
-  expect put_party(resident, path_of(in_town), `{"seats":1,"wheelchairs":1}`).status() == 200
+  in_town = book(resident, Ride {
+    passenger: id_of(admin, name),
+    date: own_day,
+    from: "hill",
+    to: "駅",
+    train: "上り 1000",
+    party: seats(2),
+    longest_ride_minutes: 50,
+    open_return: home_on("下り 1600"),
+  })
+
+  expect put_party(resident, path_of(in_town), Room { seats: 1, wheelchairs: 1 }).status() == 200
   Customer {
     people: [resident],
     staff: [admin],
@@ -1732,8 +1700,8 @@ test "each route keeps residents apart" {
 fn set_up_at_errand(name: Str) -> Customer {
   customer = set_up_resident(name)
   arrive_by = if name == access_test.names[0] { "11:20" } else { "13:20" }
-  timing = "\"arrive_by\":\"{arrive_by}\"," + `"open_return":{}`
-  expect book(customer.people[0], "river", "hall", timing).status() == 201
+  errand = Ride { ..ride("river", "hall", arrive_by), open_return: last_return }
+  expect book(customer.people[0], errand).status() == 201
   wait_until(arrive_by)
   customer
 }

@@ -1,6 +1,6 @@
 // Ways to read the server's replies.
 import server/scenarios { Reply, TestClient }
-import ./setup { date }
+import ./requests { date }
 
 pub fn is_refused(reply: Reply, status: Int, code: Str) -> Bool {
   reply.status() == status and reply.text_at("error") == code

@@ -15,6 +15,7 @@ import json
 import time
 import server/scenarios { TestClient, anonymous, as_user, wait }
 import ../main
+import ./requests { Ride, Room, date, done_by, home_on, one_wheelchair, ride }
 
 pub fn with_server(scene: fn()) {
   scenarios.run(main.main, settings: ["ADMIN_NAME=admin", "ADMIN_PASSWORD=admin password"], scene)
@@ -40,9 +41,6 @@ pub fn id_of(clerk: TestClient, name: Str) -> Text {
 
   panic("nobody has that name")
 }
-
-// A scene starts at 18:00 on 1 March in Japan, so this is the next day.
-pub const date = "2027-03-02"
 
 fn just_after(time_of_day: Str) -> Moment {
   time.parse("{date}T{time_of_day}:10+09:00") else panic("that's a time")
@@ -80,6 +78,16 @@ pub fn open_with_ann_and_bo() -> (TestClient, TestClient, TestClient) {
   (admin, enroll(admin, "ann"), enroll(admin, "bo"))
 }
 
+pub const to_train = Ride { from: "山田家", to: "駅", train: "上り 10:00" }
+pub const off_train = Ride { from: "駅", to: "診療所", train: "上り 10:00" }
+pub const clinic_errand = Ride { ..to_clinic("09:30"), open_return: done_by("15:00") }
+
+pub fn to_clinic(arrive_by: Str, party: Room? = none) -> Ride {
+  ride("山田家", "診療所", arrive_by, party)
+}
+
+pub fn to_town(train_home: Str) -> Ride { Ride { ..to_train, open_return: home_on(train_home) } }
+
 pub const ring_roads = `
   {"roads":[
   {"from":"hall","to":"hill","minutes":10}, {"from":"hall","to":"river","minutes":6},
@@ -99,3 +107,9 @@ pub fn open_ring_village() -> TestClient {
   expect admin.put("/days/{date}", ring_day).status() == 200
   admin
 }
+
+pub const ring_ride = ride("hill", "clinic", "10:00")
+pub const ring_errand = Ride { ..ring_ride, open_return: done_by("15:00") }
+
+// Only the van's first run of the day is in time for this, so there's room for just one.
+pub const first_run = ride("hill", "clinic", "08:35", one_wheelchair)
