@@ -10,13 +10,13 @@ import ./scenes/replies {
   column, is_refused, path_of, return_in, stop_list, trains_on_list, window_of,
 }
 import ./scenes/requests {
-  OpenReturn, Ride, Room, book, date, done_by, home_on, last_return, one_wheelchair, put_party,
-  ready_at, ride, seats,
+  Day, OpenReturn, Ride, Room, Train, put_day, book, date, done_by, home_on, last_return,
+  one_wheelchair, put_party, ready_at, ride, seats,
 }
 import ./scenes/setup {
   clinic_errand, first_run, off_train, ring_errand, ring_ride, to_clinic, to_town, to_train, enroll,
   id_of, log_in, open_readme_village, open_ring_village, open_with_ann_and_bo, readme_day,
-  readme_roads, ring_day, ring_roads, set_clock, wait_until, with_server,
+  readme_roads, ring_day, ring_train, ring_roads, set_clock, wait_until, with_server,
 }
 
 with scenarios
@@ -296,21 +296,26 @@ test "a clerk opens and closes days" {
   with_server(() => {
     admin = open_ring_village()
     ann = enroll(admin, "ann")
-    expect admin.put("/days/2027-03-01", ring_day).status() == 200
+    expect put_day(admin, ring_day, "2027-03-01").status() == 200
     expect ann.get("/days").json_at("dates") == `["2027-03-01","2027-03-02"]`
     expect ann.get("/days/{date}").text_at("ends") == "18:00"
 
     for other in ["2027-02-28", "2029-01-01"] {
-      expect admin.put("/days/{other}", ring_day).text_at("error") == "bad_date"
+      expect put_day(admin, ring_day, other).text_at("error") == "bad_date"
     }
 
-    expect admin.put("/days/2028-03-02", ring_day).text_at("error") == "bad_date"
-    expect admin.put("/days/2028-03-01", ring_day).status() == 200
+    expect put_day(admin, ring_day, "2028-03-02").text_at("error") == "bad_date"
+    expect put_day(admin, ring_day, "2028-03-01").status() == 200
     expect admin.delete("/days/2028-03-01").status() == 204
-    expect admin.put("/days/{date}", ring_day.replace("駅", "moon")).status() == 400
 
-    for (good, bad) in [("hall", "moon"), ("18:00", "07:00"), ("18:00", "6pm"), (":3", ":-3")] {
-      expect admin.put("/days/{date}", ring_day.replace(good, bad)).status() == 400
+    for bad in [
+      Day { ..ring_day, trains: [Train { ..ring_train, station: "moon" }] },
+      Day { ..ring_day, depot: "moon" },
+      Day { ..ring_day, ends: "07:00" },
+      Day { ..ring_day, ends: "6pm" },
+      Day { ..ring_day, van: Room { seats: -3, wheelchairs: 1 } },
+    ] {
+      expect put_day(admin, bad).status() == 400
     }
 
     // Today's hours have just ended, so it's tomorrow that needs the depot.
@@ -377,12 +382,12 @@ test "residents book to and from a train, which then can't be moved under them" 
     expect book(bo, Ride { ..by_train, from: "駅", to: "river" }).text_at("ride.pickup_from")
       == "10:03"
 
-    moved = admin.put("/days/{date}", ring_day.replace("10:00", "09:59"))
+    moved = put_day(admin, Day { ..ring_day, trains: [Train { ..ring_train, departs: "09:59" }] })
     expect moved.text_at("error") == "promise_at_stake"
 
     for (name, status) in [("上り 1000", 400), ("下り 1200", 200)] {
-      other = "\{\"name\":\"{name}\"," + `"station":"駅","arrives":"12:00","departs":"12:00"},`
-      expect admin.put("/days/{date}", ring_day.replace("[", "[" + other)).status() == status
+      other = Train { name, arrives: "12:00", departs: "12:00" }
+      expect put_day(admin, Day { ..ring_day, trains: [other, ring_train] }).status() == status
     }
   })
 }
@@ -415,7 +420,7 @@ test "a clerk can't take away what a ride depends on" {
     _ = book(ann, ring_ride)
     expect admin.delete("/days/{date}").text_at("error") == "has_rides"
     expect admin.delete("/people/{id_of(admin, "ann")}").text_at("error") == "has_rides"
-    expect admin.put("/days/{date}", ring_day.replace("08:00", "09:35")).status() == 409
+    expect put_day(admin, Day { ..ring_day, starts: "09:35" }).status() == 409
     expect admin.put("/map", ring_roads.replace("hill", "peak")).status() == 409
 
     expect admin.put("/map", ring_roads.replace(":8", ":9")).status() == 200
@@ -457,9 +462,9 @@ test "the driver's list has the shared route, and residents can't see it" {
       and list.json_at("stops.1.is_fixed") == "false"
     expect list.json_at("to_depot") == `{"set_off":"17:48","at":"18:00","place":"hall"}`
 
-    longer_day = ring_day.replace("18:00", "20:00")
+    longer_day = Day { ..ring_day, ends: "20:00" }
     wait_until("17:50")
-    expect admin.put("/days/{date}", longer_day).text_at("error") == "too_late"
+    expect put_day(admin, longer_day).text_at("error") == "too_late"
   })
 }
 
@@ -469,8 +474,8 @@ test "the drive back to the depot can't be moved into the past, or changed once 
     _ = book(admin, ride("hill", "駅", "10:00"))  // The van leaves there at 17:48.
     wait_until("17:30")
     expect admin.put("/map", ring_roads.replace(":7", ":21")).status() == 409
-    expect admin.put("/days/{date}", ring_day.replace("18:00", "17:46")).status() == 409
-    expect admin.put("/days/{date}", ring_day.replace("18:00", "17:59")).status() == 200
+    expect put_day(admin, Day { ..ring_day, ends: "17:46" }).status() == 409
+    expect put_day(admin, Day { ..ring_day, ends: "17:59" }).status() == 200
 
     // With quicker roads, the planner would think that the van was still at the station.
     wait_until("17:48")
@@ -498,8 +503,7 @@ test "once the van is home, that day's rides don't stop a clerk from changing th
 
       // The day stays over, even if its last stop has left the map.
       expect book(admin, ride("hall", "clinic", "20:00")).text_at("error") == "no_room"
-      expect admin.put("/days/{date}", ring_day.replace("18:00", "21:00")).text_at("error")
-        == "too_late"
+      expect put_day(admin, Day { ..ring_day, ends: "21:00" }).text_at("error") == "too_late"
       expect stop_list(admin) == driven
     }
   })
@@ -722,9 +726,7 @@ test "when a report and the giving up of its return come at once, the return is 
   })
 }
 
-fn change_van(clerk: TestClient, van: Str) -> Reply {
-  clerk.put("/days/{date}", readme_day.replace(`{"seats":6,"wheelchairs":1}`, van))
-}
+fn change_van(clerk: TestClient, van: Room) -> Reply { put_day(clerk, Day { ..readme_day, van }) }
 
 test "when the lift breaks, wheelchair rides are refused until the first van is back" {
   with_server(() => {
@@ -732,9 +734,9 @@ test "when the lift breaks, wheelchair rides are refused until the first van is 
     expect book(admin, to_clinic("09:30", one_wheelchair)).text_at("ride.expected_arrival")
       == "09:15"
     wait_until("09:14")
-    expect is_refused(change_van(admin, `{"seats":6}`), 409, "promise_at_stake")
+    expect is_refused(change_van(admin, seats(6)), 409, "promise_at_stake")
     wait_until("09:15")
-    expect change_van(admin, `{"seats":6}`).status() == 200
+    expect change_van(admin, seats(6)).status() == 200
 
     kill()
     start([])
@@ -744,7 +746,7 @@ test "when the lift breaks, wheelchair rides are refused until the first van is 
     expect is_refused(book(admin, to_clinic("15:00", one_wheelchair)), 409, "no_room")
 
     wait_until("13:00")
-    expect change_van(admin, `{"seats":6,"wheelchairs":1}`).status() == 200
+    expect change_van(admin, readme_day.van).status() == 200
     booked = book(admin, to_clinic("15:00", one_wheelchair))
     expect booked.status() == 201 and window_of(booked, "ride") == "14:20-14:35"
   })
@@ -755,9 +757,9 @@ test "a held return keeps its room in a change of van, until it's given up" {
     admin = open_readme_village()
     booked = book(admin, Ride { ..clinic_errand, party: one_wheelchair })
     wait_until("12:00")
-    expect is_refused(change_van(admin, `{"seats":6}`), 409, "promise_at_stake")
+    expect is_refused(change_van(admin, seats(6)), 409, "promise_at_stake")
     expect admin.delete("{path_of(booked)}/return").status() == 204
-    expect change_van(admin, `{"seats":6}`).status() == 200
+    expect change_van(admin, seats(6)).status() == 200
   })
 }
 
@@ -766,7 +768,7 @@ test "a smaller van takes over once a large party is off, and later parties have
     admin = open_readme_village()
     expect book(admin, to_clinic("09:30", seats(4))).status() == 201
     wait_until("12:00")
-    expect change_van(admin, `{"seats":3}`).status() == 200
+    expect change_van(admin, seats(3)).status() == 200
     wait_until("12:05")
     expect is_refused(book(admin, to_clinic("15:00", seats(4))), 409, "no_room")
     expect book(admin, to_clinic("15:00", seats(3))).status() == 201
@@ -779,11 +781,11 @@ test "a ride that's over doesn't hold up a change of van, even if its station ha
     expect book(admin, off_train).status() == 201
     wait_until("12:00")
     expect admin.put("/map", readme_roads.replace("駅", "港")).status() == 200
-    expect change_van(admin, `{"seats":3}`).status() == 200
+    expect change_van(admin, seats(3)).status() == 200
 
     // Any other train still needs its station.
-    other = `{"name":"下り 13:00","station":"駅","arrives":"13:00","departs":"13:00"},`
-    added = admin.put("/days/{date}", readme_day.replace("[", "[" + other))
+    other = Train { name: "下り 13:00", arrives: "13:00", departs: "13:00" }
+    added = put_day(admin, readme_day.with_trains([other]))
     expect added.text_at("error") == "unknown_place"
   })
 }
@@ -794,7 +796,7 @@ test "when a wheelchair ride and a van with no lift are asked for at once, only 
     set_clock("12:00")
     statuses = simulate(only: [], () => tasks.map_index(2, i => match i {
       0 => book(admin, to_clinic("15:00", one_wheelchair)).status()
-      else => change_van(admin, `{"seats":6}`).status()
+      else => change_van(admin, seats(6)).status()
     }))
 
     is_booked = statuses == [201, 409]
@@ -804,15 +806,15 @@ test "when a wheelchair ride and a van with no lift are asked for at once, only 
   })
 }
 
-fn move_depot_to_station(clerk: TestClient) -> Reply {
-  clerk.put("/days/{date}", readme_day.replace("役場", "駅"))
+fn move_depot(clerk: TestClient, depot: Str) -> Reply {
+  put_day(clerk, Day { ..readme_day, depot })
 }
 
 test "the depot can change until the day's hours start" {
   with_server(() => {
     admin = open_readme_village()
     wait_until("07:59")
-    expect move_depot_to_station(admin).status() == 200
+    expect move_depot(admin, "駅").status() == 200
   })
 }
 
@@ -822,12 +824,12 @@ test "the depot can't change while the van waits there" {
     saved = admin.get("/days/{date}").body
     for time in ["08:00", "12:00"] {
       wait_until(time)
-      expect is_refused(move_depot_to_station(admin), 409, "too_late")
+      expect is_refused(move_depot(admin, "駅"), 409, "too_late")
     }
 
     // It's the saved hours that count, and not the request's.
-    later_start = readme_day.replace("役場", "駅").replace("08:00", "13:00")
-    expect is_refused(admin.put("/days/{date}", later_start), 409, "too_late")
+    later_start = Day { ..readme_day, depot: "駅", starts: "13:00" }
+    expect is_refused(put_day(admin, later_start), 409, "too_late")
     expect admin.get("/days/{date}").body == saved
     expect is_refused(book(admin, ride("駅", "診療所", "12:16")), 409, "no_room")
   })
@@ -842,7 +844,7 @@ test "the depot can change again once the van sets off for its first stop" {
       wait_until(time)
       list = admin.get("/days/{date}/stops").body
       for depot in ["山田家", "駅"] {
-        moved = admin.put("/days/{date}", readme_day.replace("役場", depot))
+        moved = move_depot(admin, depot)
         expect is_refused(moved, 409, "too_late")
       }
 
@@ -857,8 +859,8 @@ test "the depot can change again once the van sets off for its first stop" {
     )
     for time in ["08:46", "12:00"] {
       wait_until(time)
-      expect change_van(admin, `{"seats":6}`).status() == 200  // This puts the depot back.
-      expect move_depot_to_station(admin).status() == 200
+      expect change_van(admin, seats(6)).status() == 200  // This puts the depot back.
+      expect move_depot(admin, "駅").status() == 200
     }
 
     expect admin.get("/days/{date}/stops").json_at("to_depot")
@@ -914,11 +916,10 @@ test "the driver is told which train a drop-off is for, or a pickup is off" {
 // hour.
 fn put_trains_home(clerk: TestClient, hours: [Int]) -> Reply {
   trains = hours.map(hour => {
-    train = `,{"name":"下り HH:20","station":"駅","arrives":"HH:18","departs":"HH:20"}`
-    train.replace("HH", "{hour}")
+    Train { name: "下り {hour}:20", arrives: "{hour}:18", departs: "{hour}:20" }
   })
 
-  clerk.put("/days/{date}", readme_day.replace("]", trains.join("") + "]"))
+  put_day(clerk, readme_day.with_trains(trains))
 }
 
 // Returns the admin and a resident, at 07:00.
@@ -967,8 +968,8 @@ test "a train home that can't be the passenger's says why" {
 test "nobody comes home on the train that they catch, even if it leaves the minute that it's in" {
   with_server(() => {
     admin = open_readme_village()
-    rapid = `,{"name":"快速 11:00","station":"駅","arrives":"11:00","departs":"11:00"}]`
-    expect admin.put("/days/{date}", readme_day.replace("]", rapid)).status() == 200
+    rapid = Train { name: "快速 11:00", arrives: "11:00", departs: "11:00" }
+    expect put_day(admin, readme_day.with_trains([rapid])).status() == 200
     both_ways = Ride { ..to_town("快速 11:00"), train: "快速 11:00" }
     expect is_refused(book(admin, both_ways), 409, "done_before_arrival")
 
@@ -1422,7 +1423,7 @@ test "when a wheelchair is added and the lift taken out at once, only one goes t
     (admin, ann, path) = with_clinic_errand()
     statuses = simulate(only: [], () => tasks.map_index(2, i => match i {
       0 => put_party(ann, path, one_wheelchair).status()
-      else => change_van(admin, `{"seats":6}`).status()
+      else => change_van(admin, seats(6)).status()
     }))
 
     is_changed = statuses == [200, 409]
@@ -1644,7 +1645,7 @@ fn set_up_resident(name: Str) -> Customer {
   change = json.object().put("old_password", "{name} password").put("password", "{name} password")
   _ = enroll(admin, name).put("/me/password", change.finish())
   (resident, spare) = (log_in(name), log_in(name))
-  _ = admin.put("/days/2027-03-03", ring_day)
+  _ = put_day(admin, ring_day, "2027-03-03")
   _ = admin.delete("/days/2027-03-03")
 
   // A shared ride rightly moves the expected times, which would look like a leak. So each resident
@@ -1660,8 +1661,8 @@ fn set_up_resident(name: Str) -> Customer {
   wait_until("{hour}:00")
   for body in [ready_at("{hour + 5}:10"), ""] { _ = resident.post("{path_of(booked)}/ready", body) }
 
-  train_home = `,{"name":"下り 1600","station":"駅","arrives":"15:58","departs":"16:00"}]`
-  _ = admin.put("/days/{own_day}", ring_day.replace("]", train_home))
+  train_home = Train { name: "下り 1600", arrives: "15:58", departs: "16:00" }
+  _ = put_day(admin, ring_day.with_trains([train_home]), own_day)
   in_town = book(resident, Ride {
     passenger: id_of(admin, name),
     date: own_day,

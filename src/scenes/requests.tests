@@ -13,6 +13,16 @@ pub fn seats(count: Int) -> Room { Room { seats: count } }
 
 pub const one_wheelchair = Room { wheelchairs: 1 }
 
+pub data Train is Json { name: Text, station: Text = "駅", arrives: Text, departs: Text }
+
+pub data Day is Json { starts: Text, ends: Text, depot: Text, van: Room, trains: List<Train> }
+
+pub fn Day.with_trains(self, more: [Train]) -> Day { Day { ..self, trains: @trains + more } }
+
+pub fn put_day(clerk: TestClient, day: Day, on: Str = date) -> Reply {
+  clerk.put("/days/{on}", json.encode(day))
+}
+
 pub data OpenReturn is Json { done_by: Text? = none, train: Text? = none }
 
 pub const last_return = OpenReturn {}

@@ -15,7 +15,7 @@ import json
 import time
 import server/scenarios { TestClient, anonymous, as_user, wait }
 import ../main
-import ./requests { Ride, Room, date, done_by, home_on, one_wheelchair, ride }
+import ./requests { Day, Ride, Room, Train, put_day, date, done_by, home_on, one_wheelchair, ride }
 
 pub fn with_server(scene: fn()) {
   scenarios.run(main.main, settings: ["ADMIN_NAME=admin", "ADMIN_PASSWORD=admin password"], scene)
@@ -58,16 +58,19 @@ pub const readme_roads = `
   {"from":"役場","to":"診療所","minutes":5}, {"from":"診療所","to":"駅","minutes":7}]}
   `
 
-pub const readme_day = `
-  {"starts":"08:00","ends":"18:00","depot":"役場","van":{"seats":6,"wheelchairs":1},
-  "trains":[{"name":"上り 10:00","station":"駅","arrives":"09:58","departs":"10:00"}]}
-  `
+pub const readme_day = Day {
+  starts: "08:00",
+  ends: "18:00",
+  depot: "役場",
+  van: Room { seats: 6, wheelchairs: 1 },
+  trains: [Train { name: "上り 10:00", arrives: "09:58", departs: "10:00" }],
+}
 
 // Opens `date` with README.md's map and day, and returns the admin at 07:00.
 pub fn open_readme_village() -> TestClient {
   admin = log_in("admin")
   expect admin.put("/map", readme_roads).status() == 200
-  expect admin.put("/days/{date}", readme_day).status() == 200
+  expect put_day(admin, readme_day).status() == 200
   set_clock("07:00")
   admin
 }
@@ -95,16 +98,20 @@ pub const ring_roads = `
   {"from":"hall","to":"clinic","minutes":5}, {"from":"clinic","to":"駅","minutes":7}]}
   `
 
-pub const ring_day = `
-  {"starts":"08:00","ends":"18:00","depot":"hall","van":{"seats":3,"wheelchairs":1},
-  "trains":[{"name":"上り 1000","station":"駅","arrives":"09:58","departs":"10:00"}]}
-  `
+pub const ring_train = Train { name: "上り 1000", arrives: "09:58", departs: "10:00" }
+
+pub const ring_day = Day {
+  ..readme_day,
+  depot: "hall",
+  van: Room { seats: 3, wheelchairs: 1 },
+  trains: [ring_train],
+}
 
 // Opens `date` in the ring village, and returns the admin at 18:00 on the day before.
 pub fn open_ring_village() -> TestClient {
   admin = log_in("admin")
   expect admin.put("/map", ring_roads).status() == 200
-  expect admin.put("/days/{date}", ring_day).status() == 200
+  expect put_day(admin, ring_day).status() == 200
   admin
 }
 
