@@ -1,22 +1,22 @@
 // These tests run the real server on a simulated network, disk and clock.
 import json
-import random
 import tasks
 import server/access_test { Customer }
 import server/request_search
-import server/scenarios { Reply, TestClient, anonymous, as_user, kill, start, wait }
+import server/scenarios { Reply, TestClient, anonymous, kill, start, wait }
 import server/two_worlds
 import ./scenes/replies {
   column, is_refused, path_of, return_in, stop_list, trains_on_list, window_of,
 }
 import ./scenes/requests {
-  Day, OpenReturn, Ride, Room, Train, put_day, book, date, done_by, home_on, last_return,
-  one_wheelchair, put_party, ready_at, ride, seats,
+  Day, OpenReturn, Ride, Room, Train, book, date, done_by, home_on, last_return, one_wheelchair,
+  put_day, put_party, ready_at, ride, seats,
 }
 import ./scenes/setup {
-  clinic_errand, first_run, off_train, ring_errand, ring_ride, to_clinic, to_town, to_train, enroll,
-  id_of, log_in, open_readme_village, open_ring_village, open_with_ann_and_bo, readme_day,
-  readme_roads, ring_day, ring_train, ring_roads, set_clock, wait_until, with_server,
+  clinic_errand, enroll, first_run, id_of, log_in, off_train, open_readme_village,
+  open_ring_village, open_with_ann_and_bo, readme_day, readme_roads, ring_day, ring_errand,
+  ring_ride, ring_roads, ring_train, set_clock, to_clinic, to_town, to_train, wait_until,
+  with_server,
 }
 
 with scenarios
@@ -34,261 +34,6 @@ test "the map is saved, and survives a crash" {
     kill()
     start([])
     expect admin.get("/map").text_at("places.5") == "駅"
-  })
-}
-
-test "a clerk opens and closes accounts, but not those of their seniors" {
-  with_server(() => {
-    clerk = enroll(log_in("admin"), "clerk", "clerk")
-    (ann, driver) = (enroll(clerk, "ann"), enroll(clerk, "driver", "driver"))
-    expect clerk.post("/people", `{"name":"山田 花子"}`).text_at("role") == "resident"
-    expect clerk.post("/people", `{"name":"ann"}`).status() == 409
-    expect clerk.post("/people", `{"name":"boss","role":"admin"}`).status() == 403
-    expect clerk.get("/people").int_at("people.size") == 5
-    for other in [ann, driver] {
-      expect other.post("/people", `{"name":"friend"}`).status() == 403
-      expect other.put("/map", ring_roads).status() == 403
-    }
-
-    expect clerk.delete("/people/{id_of(clerk, "admin")}").status() == 403
-    expect clerk.delete("/people/{id_of(clerk, "ann")}").status() == 204
-    expect ann.get("/map").status() == 401
-  })
-}
-
-test "staff can't appoint an equal" {
-  with_server(() => {
-    admin = log_in("admin")
-    clerk = enroll(admin, "clerk", "clerk")
-    people = admin.get("/people").body
-    for (caller, role) in [(clerk, "clerk"), (admin, "admin")] {
-      refused = caller.post("/people", json.object().put("name", "new").put("role", role).finish())
-      expect is_refused(refused, 403, "outranked")
-    }
-
-    expect admin.get("/people").body == people
-  })
-}
-
-test "an account is opened just when staff ask for a role below their own" {
-  with_server(() => {
-    (admin, roles) = (log_in("admin"), ["resident", "driver", "clerk", "admin"])
-    for rank, own in roles {
-      caller = if own == "admin" { admin } else { enroll(admin, own, own) }
-      for asked_rank, role in roles {
-        name = "{role} by {own}"
-        reply = caller.post("/people", json.object().put("name", name).put("role", role).finish())
-        is_allowed = rank >= 2 and asked_rank < rank
-        expect reply.status() == if is_allowed { 201 } else { 403 }
-        expect admin.get("/people").contains(name) == is_allowed
-        if is_allowed {
-          expect reply.text_at("role") == role
-          expect caller.delete("/people/{reply.text_at("id")}").status() == 204
-        } else if rank >= 2 {
-          expect reply.text_at("error") == "outranked"
-        }
-      }
-    }
-  })
-}
-
-fn open_account(by: TestClient, name: Str, password: Str = "a long password") -> Reply {
-  by.post("/people", json.object().put("name", name).put("password", password).finish())
-}
-
-fn try_login(name: Str, password: Str = "a long password") -> Reply {
-  anonymous().post("/login", json.object().put("name", name).put("password", password).finish())
-}
-
-test "a name may be typed with a full-width space or a variation selector" {
-  with_server(() => {
-    admin = log_in("admin")
-    opened = open_account(admin, "山田\u{3000}花子")
-    expect opened.status() == 201 and opened.text_at("name") == "山田 花子"
-    for name in ["山田\u{3000}花子", "山田 花子"] {
-      expect try_login(name).text_at("id") == opened.text_at("id")
-    }
-
-    expect is_refused(open_account(admin, "山田 花子"), 409, "taken")
-    expect open_account(admin, "辻\u{E0100} 一郎").text_at("name") == "辻 一郎"
-    blank = open_account(admin, "\u{3000}")
-    expect is_refused(blank, 400, "bad_name")
-  })
-}
-
-// A piece of a name as it's typed, and as it's kept.
-fn random_piece(edit rng: random.Rng) -> (Text, Text) {
-  code = if rng.below(2) == 0 { 0xFE00 + rng.below(16) } else { 0xE0100 + rng.below(240) }
-  selector = Char.of(u32(code)) else panic("that's a character")
-  match rng.below(5) {
-    0 => ("山\u{3000}田", "山 田")
-    1 => ("\u{FE00}辻\u{FE0F}\u{3000}\u{3000}\u{E0100}葛\u{E01EF}", "辻  葛")
-    2 => ("Ａ、ｶ\u{FE10}", "Ａ、ｶ\u{FE10}")  // Other widths stay, as do the next characters up.
-    3 => ("{selector}", "")
-    else => ("辻{selector}", "辻")
-  }
-}
-
-test "however a name is typed, it's kept plain, and either spelling signs in" (seed: Int) {
-  var rng = random.new(seed), typed = "花", kept = "花"
-  for _ in 0..4 {
-    piece = random_piece(edit rng)
-    (typed, kept) = (typed + piece.0, kept + piece.1)
-  }
-
-  with_server(() => {
-    admin = log_in("admin")
-    expect open_account(admin, typed).text_at("name") == kept
-    for name in [typed, kept] {
-      expect try_login(name).text_at("id") == id_of(admin, kept)
-      expect is_refused(open_account(admin, name), 409, "taken")
-    }
-  })
-}
-
-test "a password is left as it was typed" {
-  with_server(() => {
-    password = "a long\u{3000}password\u{FE00}"
-    expect open_account(log_in("admin"), "ann", password).status() == 201
-    expect try_login("ann", password).status() == 200
-    expect try_login("ann", "a long password").status() == 401
-  })
-}
-
-test "the first admin's name may be typed that way too" {
-  name = "辻\u{E0100}\u{3000}一郎"
-  scenarios.run(main, settings: ["ADMIN_NAME={name}", "ADMIN_PASSWORD=a long password"], () => {
-    expect try_login(name).text_at("name") == "辻 一郎"
-  })
-}
-
-test "a resident changes their password, and a clerk resets a forgotten one" {
-  with_server(() => {
-    admin = log_in("admin")
-    ann = enroll(admin, "ann")
-    change = `{"old_password":"ann password","password":"something else"}`
-    expect ann.put("/me/password", change).status() == 200
-    expect anonymous().post("/login", "name=ann&password=ann+password", :form).status() == 401
-
-    reset = admin.put("/people/{id_of(admin, "ann")}/password", `{"password":"ann password"}`)
-    expect reset.status() == 204
-    expect log_in("ann").get("/map").status() == 200
-  })
-}
-
-fn restart_with_admin(name: Str) {
-  start(["ADMIN_NAME={name}", "ADMIN_PASSWORD={name} password"])
-}
-
-fn reset_password_of(by: TestClient, id: Str, password: Str = "a long password") -> Reply {
-  by.put("/people/{id}/password", json.object().put("password", password).finish())
-}
-
-test "an admin who's added at startup can shut out an earlier one, but not the reverse" {
-  with_server(() => {
-    first = log_in("admin")
-    restart_with_admin("admin2")
-    second = log_in("admin2")
-    people = second.get("/people")
-    expect people.int_at("people.size") == 2
-    expect people.text_at("people.0.role") == "admin" and people.text_at("people.1.role") == "admin"
-
-    (first_id, second_id) = (id_of(second, "admin"), id_of(second, "admin2"))
-    expect is_refused(first.delete("/people/{second_id}"), 403, "outranked")
-    expect is_refused(reset_password_of(first, second_id), 403, "outranked")
-    for admin in [first, second] {
-      expect is_refused(admin.post("/people", `{"name":"new","role":"admin"}`), 403, "outranked")
-    }
-
-    start([])
-    expect reset_password_of(second, first_id).status() == 204
-    expect first.get("/map").status() == 401
-      and try_login("admin", "admin password").status() == 401
-    expect second.delete("/people/{first_id}").status() == 204
-
-    // The old settings don't bring the account back.
-    restart_with_admin("admin")
-    expect try_login("admin", "admin password").status() == 401
-  })
-}
-
-test "however admins come and go, each can shut out just those who were there before" (seed: Int) {
-  with_server(() => {
-    var rng = random.new(seed), admins: List<Text> = ["admin"]  // in the order that they were added
-    for step in 0..12 {
-      if admins.size == 1 or rng.below(3) == 0 {
-        // A name that's in use adds nobody, and doesn't make its admin the latest.
-        name: Text = if rng.below(4) == 0 { admins[0] } else { "admin{step}" }
-        restart_with_admin(name)
-        admins.push_unique(name)
-      }
-
-      (by, whom) = (rng.below(admins.size), rng.below(admins.size))
-      (caller, target) = (log_in(admins[by]), log_in(admins[whom]))
-      (id, is_closing) = (id_of(caller, admins[whom]), rng.below(3) == 0)
-      reply = if is_closing {
-        caller.delete("/people/{id}")
-      } else {
-        reset_password_of(caller, id, "{admins[whom]} password")
-      }
-
-      expect if by > whom { reply.status() == 204 } else { is_refused(reply, 403, "outranked") }
-      expect target.get("/people").status() == if by > whom { 401 } else { 200 }
-      expect is_refused(caller.post("/people", `{"name":"new","role":"admin"}`), 403, "outranked")
-      if by > whom and is_closing { _ = admins.remove(whom) }
-
-      people = caller.get("/people")
-      expect people.body.count(`"role":"admin"`) == admins.size
-    }
-  })
-}
-
-test "when a thief changes an admin's password just as it's reset, the thief is shut out" {
-  with_server(() => {
-    thief = log_in("admin")
-    restart_with_admin("admin2")
-    owner = log_in("admin2")
-    id = id_of(owner, "admin")
-    replies = simulate(only: [], () => tasks.map_index(2, i => match i {
-      0 => reset_password_of(owner, id)
-      else =>
-        thief.put("/me/password", `{"old_password":"admin password","password":"a thief's own"}`)
-    }))
-
-    expect replies[0].status() == 204 and try_login("admin", "a thief's own").status() == 401
-    expect thief.get("/people").status() == 401
-    if replies[1].status() == 200 {
-      expect thief.with_login(replies[1]).get("/people").status() == 401
-    }
-  })
-}
-
-// Earlier releases gave every admin the same rank.
-fn add_admin_as_before() {
-  with saved_state.Store = database.open() {
-    members.add_admin_from_env("ADMIN_NAME", "ADMIN_PASSWORD", database, role: 3)
-    database.close()
-  }
-}
-
-fn either_release() -> u8 {
-  if Env.get("RELEASE") != "old" { return main() }
-  add_admin_as_before() catch _ { return 1 }
-  0
-}
-
-test "a third admin can close both of those that an earlier release saved" {
-  scenarios.run(either_release, autostart: false, settings: ["DATA=data"], scene: () => {
-    for name in ["admin", "admin2"] {
-      settings = "RELEASE=old ADMIN_NAME={name} ADMIN_PASSWORD='{name} password'"
-      expect scenarios.run_command(settings).exit_code == 0
-    }
-
-    restart_with_admin("admin3")
-    third = log_in("admin3")
-    for name in ["admin", "admin2"] {
-      expect third.delete("/people/{id_of(third, name)}").status() == 204
-    }
   })
 }
 
@@ -1577,22 +1322,6 @@ test "a return off a train stops a booking off it, but a booking doesn't stop a 
     }
 
     expect stop_list(admin).size == 4
-  })
-}
-
-test "a thief can't keep an admin's account by booking a ride, or by taking the next admin's name" {
-  with_server(() => {
-    thief = open_ring_village()
-    expect book(thief, ring_ride).status() == 201
-    squatter = enroll(thief, "admin2")
-    restart_with_admin("admin2")
-    expect squatter.get("/people").status() == 403
-
-    restart_with_admin("admin3")
-    owner = log_in("admin3")
-    expect is_refused(owner.delete("/people/{id_of(owner, "admin")}"), 409, "has_rides")
-    expect reset_password_of(owner, id_of(owner, "admin")).status() == 204
-    expect thief.get("/days/{date}/stops").status() == 401
   })
 }
 

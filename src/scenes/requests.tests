@@ -1,10 +1,14 @@
 // The bodies that scenes send, in which a field that's none is left out. These aren't the server's
 // own types, so that a test notices if those are read differently.
 import json { Json }
-import server/scenarios { Reply, TestClient }
+import server/scenarios { Reply, TestClient, anonymous }
 
 // A scene starts at 18:00 on 1 March in Japan, so this is the next day.
 pub const date = "2027-03-02"
+
+pub fn try_login(name: Str, password: Str = "a long password") -> Reply {
+  anonymous().post("/login", json.object().put("name", name).put("password", password).finish())
+}
 
 // A party, or a van.
 pub data Room is Json { seats: Int? = none, wheelchairs: Int? = none }
