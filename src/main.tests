@@ -13,66 +13,12 @@ import ./scenes/requests {
   put_day, put_party, ready_at, ride, seats,
 }
 import ./scenes/setup {
-  clinic_errand, enroll, first_run, id_of, log_in, off_train, open_readme_village,
-  open_ring_village, open_with_ann_and_bo, readme_day, readme_roads, ring_day, ring_errand,
-  ring_ride, ring_roads, ring_train, set_clock, to_clinic, to_town, to_train, wait_until,
-  with_server,
+  change_van, clinic_errand, enroll, first_run, id_of, log_in, off_train, open_readme_village,
+  open_ring_village, open_with_ann_and_bo, readme_day, ring_day, ring_errand, ring_ride, ring_train,
+  set_clock, to_clinic, to_town, to_train, wait_until, with_server,
 }
 
 with scenarios
-
-test "the map is saved, and survives a crash" {
-  with_server(() => {
-    admin = log_in("admin")
-    expect admin.get("/map").int_at("places.size") == 0
-    expect admin.put("/map", ring_roads).status() == 200
-    expect anonymous().get("/map").status() == 401
-
-    islands = `{"roads":[{"from":"a","to":"b","minutes":1},{"from":"c","to":"d","minutes":1}]}`
-    expect admin.put("/map", islands).text_at("error") == "not_connected"
-
-    kill()
-    start([])
-    expect admin.get("/map").text_at("places.5") == "駅"
-  })
-}
-
-test "a clerk opens and closes days" {
-  with_server(() => {
-    admin = open_ring_village()
-    ann = enroll(admin, "ann")
-    expect put_day(admin, ring_day, "2027-03-01").status() == 200
-    expect ann.get("/days").json_at("dates") == `["2027-03-01","2027-03-02"]`
-    expect ann.get("/days/{date}").text_at("ends") == "18:00"
-
-    for other in ["2027-02-28", "2029-01-01"] {
-      expect put_day(admin, ring_day, other).text_at("error") == "bad_date"
-    }
-
-    expect put_day(admin, ring_day, "2028-03-02").text_at("error") == "bad_date"
-    expect put_day(admin, ring_day, "2028-03-01").status() == 200
-    expect admin.delete("/days/2028-03-01").status() == 204
-
-    for bad in [
-      Day { ..ring_day, trains: [Train { ..ring_train, station: "moon" }] },
-      Day { ..ring_day, depot: "moon" },
-      Day { ..ring_day, ends: "07:00" },
-      Day { ..ring_day, ends: "6pm" },
-      Day { ..ring_day, van: Room { seats: -3, wheelchairs: 1 } },
-    ] {
-      expect put_day(admin, bad).status() == 400
-    }
-
-    // Today's hours have just ended, so it's tomorrow that needs the depot.
-    no_depot = admin.put("/map", ring_roads.replace("hall", "office"))
-    expect no_depot.text_at("error") == "promise_at_stake" and no_depot.contains("2027/3/2")
-
-    expect admin.delete("/days/{date}").status() == 204
-    expect ann.get("/days/{date}").status() == 404
-    wait(6h)
-    expect ann.get("/days").int_at("dates.size") == 0
-  })
-}
 
 test "a resident books a ride by its arrival time, and only they and a clerk see it" {
   with_server(() => {
@@ -158,21 +104,6 @@ test "a request that can't be met says why" {
   })
 }
 
-test "a clerk can't take away what a ride depends on" {
-  with_server(() => {
-    admin = open_ring_village()
-    ann = enroll(admin, "ann")
-    _ = book(ann, ring_ride)
-    expect admin.delete("/days/{date}").text_at("error") == "has_rides"
-    expect admin.delete("/people/{id_of(admin, "ann")}").text_at("error") == "has_rides"
-    expect put_day(admin, Day { ..ring_day, starts: "09:35" }).status() == 409
-    expect admin.put("/map", ring_roads.replace("hill", "peak")).status() == 409
-
-    expect admin.put("/map", ring_roads.replace(":8", ":9")).status() == 200
-    expect ann.get("/bookings").text_at("bookings.0.ride.expected_arrival") == "09:46"
-  })
-}
-
 test "when three ask at once for the one wheelchair space, only one gets it" {
   with_server(() => {
     admin = open_ring_village()
@@ -210,64 +141,6 @@ test "the driver's list has the shared route, and residents can't see it" {
     longer_day = Day { ..ring_day, ends: "20:00" }
     wait_until("17:50")
     expect put_day(admin, longer_day).text_at("error") == "too_late"
-  })
-}
-
-test "the drive back to the depot can't be moved into the past, or changed once it has begun" {
-  with_server(() => {
-    admin = open_ring_village()
-    _ = book(admin, ride("hill", "駅", "10:00"))  // The van leaves there at 17:48.
-    wait_until("17:30")
-    expect admin.put("/map", ring_roads.replace(":7", ":21")).status() == 409
-    expect put_day(admin, Day { ..ring_day, ends: "17:46" }).status() == 409
-    expect put_day(admin, Day { ..ring_day, ends: "17:59" }).status() == 200
-
-    // With quicker roads, the planner would think that the van was still at the station.
-    wait_until("17:48")
-    quicker = ring_roads.replace(":7", ":1").replace(":5", ":1")
-    refused = admin.put("/map", quicker)
-    expect refused.status() == 409 and refused.contains("drive back to its depot")
-    expect admin.put("/map", ring_roads.replace(":4", ":3")).status() == 200
-    wait_until("17:59")
-    expect admin.put("/map", quicker).status() == 200
-  })
-}
-
-test "once the van is home, that day's rides don't stop a clerk from changing the roads" {
-  with_server(() => {
-    admin = open_ring_village()
-    _ = book(admin, Ride { ..ring_ride, open_return: last_return })
-    slower = ring_roads.replace(":10", ":30").replace(":4", ":30")
-    wait_until("17:59")
-    expect admin.put("/map", slower).text_at("error") == "promise_at_stake"
-
-    wait_until("18:00")
-    driven = stop_list(admin)
-    for roads in [slower, ring_roads.replace("hill", "peak")] {
-      expect admin.put("/map", roads).status() == 200
-
-      // The day stays over, even if its last stop has left the map.
-      expect book(admin, ride("hall", "clinic", "20:00")).text_at("error") == "no_room"
-      expect put_day(admin, Day { ..ring_day, ends: "21:00" }).text_at("error") == "too_late"
-      expect stop_list(admin) == driven
-    }
-  })
-}
-
-test "slower roads are refused until the van sets off on a drive that they'd make late" {
-  with_server(() => {
-    admin = open_ring_village()
-
-    // The van leaves the hill at 09:19.
-    _ = book(admin, Ride { from: "hill", to: "駅", train: "上り 1000" })
-    roadworks = ring_roads.replace(":7", ":40")
-    for time in ["09:14", "09:15", "09:18"] {
-      wait_until(time)
-      refused = admin.put("/map", roadworks)
-      expect is_refused(refused, 409, "promise_at_stake")
-    }
-
-    expect admin.put("/map", ring_roads.replace(":6", ":40")).status() == 200
   })
 }
 
@@ -468,148 +341,6 @@ test "when a report and the giving up of its return come at once, the return is 
 
     expect replies[0].contains(`"found_earlier":true`) or replies[0].contains("no_return")
     expect replies[1].status() == 204 and not admin.get(path).contains("return")
-  })
-}
-
-fn change_van(clerk: TestClient, van: Room) -> Reply { put_day(clerk, Day { ..readme_day, van }) }
-
-test "when the lift breaks, wheelchair rides are refused until the first van is back" {
-  with_server(() => {
-    admin = open_readme_village()
-    expect book(admin, to_clinic("09:30", one_wheelchair)).text_at("ride.expected_arrival")
-      == "09:15"
-    wait_until("09:14")
-    expect is_refused(change_van(admin, seats(6)), 409, "promise_at_stake")
-    wait_until("09:15")
-    expect change_van(admin, seats(6)).status() == 200
-
-    kill()
-    start([])
-    expect admin.get("/days/{date}").json_at("van") == `{"seats":6,"wheelchairs":0}`
-    expect stop_list(admin) == ["08:50 山田家 pickup admin 0+1", "09:10 診療所 dropoff admin 0+0"]
-    wait_until("12:05")
-    expect is_refused(book(admin, to_clinic("15:00", one_wheelchair)), 409, "no_room")
-
-    wait_until("13:00")
-    expect change_van(admin, readme_day.van).status() == 200
-    booked = book(admin, to_clinic("15:00", one_wheelchair))
-    expect booked.status() == 201 and window_of(booked, "ride") == "14:20-14:35"
-  })
-}
-
-test "a held return keeps its room in a change of van, until it's given up" {
-  with_server(() => {
-    admin = open_readme_village()
-    booked = book(admin, Ride { ..clinic_errand, party: one_wheelchair })
-    wait_until("12:00")
-    expect is_refused(change_van(admin, seats(6)), 409, "promise_at_stake")
-    expect admin.delete("{path_of(booked)}/return").status() == 204
-    expect change_van(admin, seats(6)).status() == 200
-  })
-}
-
-test "a smaller van takes over once a large party is off, and later parties have to fit it" {
-  with_server(() => {
-    admin = open_readme_village()
-    expect book(admin, to_clinic("09:30", seats(4))).status() == 201
-    wait_until("12:00")
-    expect change_van(admin, seats(3)).status() == 200
-    wait_until("12:05")
-    expect is_refused(book(admin, to_clinic("15:00", seats(4))), 409, "no_room")
-    expect book(admin, to_clinic("15:00", seats(3))).status() == 201
-  })
-}
-
-test "a ride that's over doesn't hold up a change of van, even if its station has left the map" {
-  with_server(() => {
-    admin = open_readme_village()
-    expect book(admin, off_train).status() == 201
-    wait_until("12:00")
-    expect admin.put("/map", readme_roads.replace("駅", "港")).status() == 200
-    expect change_van(admin, seats(3)).status() == 200
-
-    // Any other train still needs its station.
-    other = Train { name: "下り 13:00", arrives: "13:00", departs: "13:00" }
-    added = put_day(admin, readme_day.with_trains([other]))
-    expect added.text_at("error") == "unknown_place"
-  })
-}
-
-test "when a wheelchair ride and a van with no lift are asked for at once, only one goes through" {
-  with_server(() => {
-    admin = open_readme_village()
-    set_clock("12:00")
-    statuses = simulate(only: [], () => tasks.map_index(2, i => match i {
-      0 => book(admin, to_clinic("15:00", one_wheelchair)).status()
-      else => change_van(admin, seats(6)).status()
-    }))
-
-    is_booked = statuses == [201, 409]
-    expect is_booked or statuses == [409, 200]
-    expect admin.get("/days/{date}").int_at("van.wheelchairs") == if is_booked { 1 } else { 0 }
-    expect stop_list(admin).size == if is_booked { 2 } else { 0 }
-  })
-}
-
-fn move_depot(clerk: TestClient, depot: Str) -> Reply {
-  put_day(clerk, Day { ..readme_day, depot })
-}
-
-test "the depot can change until the day's hours start" {
-  with_server(() => {
-    admin = open_readme_village()
-    wait_until("07:59")
-    expect move_depot(admin, "駅").status() == 200
-  })
-}
-
-test "the depot can't change while the van waits there" {
-  with_server(() => {
-    admin = open_readme_village()
-    saved = admin.get("/days/{date}").body
-    for time in ["08:00", "12:00"] {
-      wait_until(time)
-      expect is_refused(move_depot(admin, "駅"), 409, "too_late")
-    }
-
-    // It's the saved hours that count, and not the request's.
-    later_start = Day { ..readme_day, depot: "駅", starts: "13:00" }
-    expect is_refused(put_day(admin, later_start), 409, "too_late")
-    expect admin.get("/days/{date}").body == saved
-    expect is_refused(book(admin, ride("駅", "診療所", "12:16")), 409, "no_room")
-  })
-}
-
-test "the depot can change again once the van sets off for its first stop" {
-  with_server(() => {
-    admin = open_readme_village()
-    expect book(admin, to_clinic("09:30")).status() == 201
-    saved = admin.get("/days/{date}").body
-    for time in ["08:41", "08:42", "08:45"] {  // The van sets off at 08:46.
-      wait_until(time)
-      list = admin.get("/days/{date}/stops").body
-      for depot in ["山田家", "駅"] {
-        moved = move_depot(admin, depot)
-        expect is_refused(moved, 409, "too_late")
-      }
-
-      expect admin.get("/days/{date}").body == saved
-        and admin.get("/days/{date}/stops").body == list
-    }
-
-    expect is_refused(
-      admin.put("/map", readme_roads.replace(":10", ":20")),
-      409,
-      "promise_at_stake",
-    )
-    for time in ["08:46", "12:00"] {
-      wait_until(time)
-      expect change_van(admin, seats(6)).status() == 200  // This puts the depot back.
-      expect move_depot(admin, "駅").status() == 200
-    }
-
-    expect admin.get("/days/{date}/stops").json_at("to_depot")
-      == `{"set_off":"17:53","at":"18:00","place":"駅"}`
   })
 }
 

@@ -13,7 +13,7 @@
 //     山田家                                               hill --4-- bridge
 import json
 import time
-import server/scenarios { TestClient, anonymous, as_user, wait }
+import server/scenarios { Reply, TestClient, anonymous, as_user, wait }
 import ../main
 import ./requests { Day, Ride, Room, Train, put_day, date, done_by, home_on, one_wheelchair, ride }
 
@@ -75,6 +75,10 @@ pub fn open_readme_village() -> TestClient {
   admin
 }
 
+pub fn change_van(clerk: TestClient, van: Room) -> Reply {
+  put_day(clerk, Day { ..readme_day, van })
+}
+
 // Returns the admin, Ann and Bo, at 07:00.
 pub fn open_with_ann_and_bo() -> (TestClient, TestClient, TestClient) {
   admin = open_readme_village()
@@ -82,7 +86,9 @@ pub fn open_with_ann_and_bo() -> (TestClient, TestClient, TestClient) {
 }
 
 pub const to_train = Ride { from: "山田家", to: "駅", train: "上り 10:00" }
+
 pub const off_train = Ride { from: "駅", to: "診療所", train: "上り 10:00" }
+
 pub const clinic_errand = Ride { ..to_clinic("09:30"), open_return: done_by("15:00") }
 
 pub fn to_clinic(arrive_by: Str, party: Room? = none) -> Ride {
@@ -116,6 +122,7 @@ pub fn open_ring_village() -> TestClient {
 }
 
 pub const ring_ride = ride("hill", "clinic", "10:00")
+
 pub const ring_errand = Ride { ..ring_ride, open_return: done_by("15:00") }
 
 // Only the van's first run of the day is in time for this, so there's room for just one.
