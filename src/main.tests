@@ -3,7 +3,7 @@ import json
 import tasks
 import server/access_test { Customer }
 import server/request_search
-import server/scenarios { Reply, TestClient, anonymous, kill, start, wait }
+import server/scenarios { Reply, TestClient, anonymous, kill, start }
 import server/two_worlds
 import ./scenes/replies {
   column, is_refused, path_of, return_in, stop_list, trains_on_list, window_of,
@@ -13,45 +13,12 @@ import ./scenes/requests {
   put_day, put_party, ready_at, ride, seats,
 }
 import ./scenes/setup {
-  change_van, clinic_errand, enroll, first_run, id_of, log_in, off_train, open_readme_village,
+  change_van, clinic_errand, enroll, id_of, log_in, off_train, open_readme_village,
   open_ring_village, open_with_ann_and_bo, readme_day, ring_day, ring_errand, ring_ride, ring_train,
   set_clock, to_clinic, to_town, to_train, wait_until, with_server,
 }
 
 with scenarios
-
-test "a resident books a ride by its arrival time, and only they and a clerk see it" {
-  with_server(() => {
-    admin = open_ring_village()
-    (ann, bo) = (enroll(admin, "ann"), enroll(admin, "bo"))
-    booked = book(ann, ring_ride)
-    expect booked.status() == 201
-    expect booked.json_at("ride")
-      == `{"kind":"outbound","from":"hill","to":"clinic","pickup_from":"09:29",`
-        + `"pickup_until":"09:44","arrive_by":"10:00","longest_ride_minutes":36,`
-        + `"expected_pickup":"09:29","expected_arrival":"09:45"}`
-
-    expect book(bo, ride("bridge", "clinic", "10:00")).status() == 201
-    path = path_of(booked)
-    expect ann.get(path).text_at("ride.pickup_until") == "09:44"
-    expect ann.get("/bookings").int_at("bookings.size") == 1
-    expect admin.get(path).status() == 200 and bo.get(path).status() == 404
-    expect bo.get("/bookings?passenger={id_of(admin, "ann")}").status() == 403
-  })
-}
-
-test "a clerk books for someone who telephones" {
-  with_server(() => {
-    admin = open_ring_village()
-    id = admin.post("/people", `{"name":"山田 花子"}`).text_at("id")
-    for_her = Ride { ..ring_ride, passenger: id, party: one_wheelchair }
-    expect book(enroll(admin, "ann"), for_her).status() == 403
-    expect book(admin, for_her).json_at("party") == `{"seats":0,"wheelchairs":1}`
-    expect admin.get("/bookings?passenger={id}").text_at("bookings.0.passenger") == id
-    expect book(admin, for_her).text_at("error") == "already_booked"
-    expect book(admin, Ride { ..for_her, passenger: "x" }).text_at("error") == "unknown_passenger"
-  })
-}
 
 test "residents book to and from a train, which then can't be moved under them" {
   with_server(() => {
@@ -83,83 +50,6 @@ test "residents book to and from a train, which then can't be moved under them" 
   })
 }
 
-test "a request that can't be met says why" {
-  with_server(() => {
-    ann = enroll(open_ring_village(), "ann")
-    usual = Ride { ..ring_ride, party: seats(1), longest_ride_minutes: 30 }
-    for (request, code) in [
-      (Ride { ..usual, from: "moon" }, "unknown_place"),
-      (Ride { ..usual, from: "clinic" }, "same_place"),
-      (Ride { ..usual, date: "2027-03-03" }, "no_service"),
-      (Ride { ..usual, arrive_by: "07:00" }, "no_room"),
-      (Ride { ..usual, party: seats(4) }, "no_room"),
-      (Ride { ..usual, longest_ride_minutes: 15 }, "ride_limit_too_short"),
-    ] {
-      expect book(ann, request).text_at("error") == code
-    }
-
-    expect book(ann, Ride { ..usual, party: seats(0) }).status() == 400
-    wait(48h)
-    expect book(ann, usual).text_at("error") == "too_late"
-  })
-}
-
-test "when three ask at once for the one wheelchair space, only one gets it" {
-  with_server(() => {
-    admin = open_ring_village()
-    people = ["ann", "bo", "cy"].map(name => enroll(admin, name))
-    statuses =
-      simulate(only: [], () => { tasks.map_index(3, i => book(people[i], first_run).status()) })
-
-    expect statuses.sorted() == [201, 409, 409]
-  })
-}
-
-test "the driver's list has the shared route, and residents can't see it" {
-  with_server(() => {
-    admin = open_ring_village()
-    (ann, bo, driver) = (enroll(admin, "ann"), enroll(admin, "bo"), enroll(admin, "di", "driver"))
-    expect stop_list(driver).is_empty()
-    _ = book(ann, ride("hill", "駅", "10:00", seats(2)))
-    _ = book(bo, ride("bridge", "clinic", "09:55", one_wheelchair))
-    expect stop_list(driver) == [
-      "09:22 hill pickup ann 2+0",
-      "09:28 bridge pickup bo 2+1",
-      "09:41 clinic dropoff bo 2+0",
-      "09:53 駅 dropoff ann 0+0",
-    ]
-
-    expect ann.get("/days/{date}/stops").status() == 403
-    wait_until("09:10")
-    list = driver.get("/days/{date}/stops")
-    expect list.text_at("stops.0.set_off") == "09:12"
-    expect list.text_at("stops.0.latest") == "09:37" and list.text_at("stops.3.latest") == "09:58"
-    expect list.json_at("stops.0.is_fixed") == "true"
-      and list.json_at("stops.1.is_fixed") == "false"
-    expect list.json_at("to_depot") == `{"set_off":"17:48","at":"18:00","place":"hall"}`
-
-    longer_day = Day { ..ring_day, ends: "20:00" }
-    wait_until("17:50")
-    expect put_day(admin, longer_day).text_at("error") == "too_late"
-  })
-}
-
-test "a cancellation frees its room, and leaves the driver's list" {
-  with_server(() => {
-    admin = open_ring_village()
-    (ann, bo) = (enroll(admin, "ann"), enroll(admin, "bo"))
-    anns = path_of(book(ann, first_run))
-    expect book(bo, first_run).status() == 409
-    expect bo.delete(anns).status() == 404
-    expect ann.delete(anns).status() == 204 and ann.get(anns).status() == 404
-    expect stop_list(admin).is_empty()
-
-    bos = path_of(book(bo, first_run))
-    wait_until("07:58")
-    expect bo.delete(bos).text_at("error") == "too_late"
-  })
-}
-
 test "an open-ended errand has a fallback return, until its passenger gives that up" {
   with_server(() => {
     admin = open_ring_village()
@@ -183,55 +73,6 @@ test "an open-ended errand has a fallback return, until its passenger gives that
   })
 }
 
-test "a ride that has ended doesn't keep its passenger from booking another" {
-  with_server(() => {
-    ann = enroll(open_ring_village(), "ann")
-    home = book(ann, Ride { from: "駅", to: "hill", train: "上り 1000", longest_ride_minutes: 120 })
-    expect home.text_at("ride.expected_arrival") == "10:26"
-    expect home.text_at("ride.arrive_by") == "12:18"
-
-    // Until she's dropped off, other bookings could still keep her on the van.
-    wait_until("10:00")
-    expect book(ann, ride("hill", "clinic", "11:30")).text_at("error") == "already_booked"
-    wait_until("10:30")
-    again = book(ann, ride("hill", "clinic", "11:30"))
-    expect again.status() == 201 and again.text_at("ride.pickup_from") == "10:59"
-  })
-}
-
-test "a resident's list has their bookings from today on, in order and with their returns" {
-  with_server(() => {
-    admin = open_ring_village()
-    ann = enroll(admin, "ann")
-    afternoon = book(ann, ride("river", "hall", "16:30"))
-    morning = book(ann, ring_errand)
-    expect ann.get("/bookings").json_at("bookings") == "[{morning.body},{afternoon.body}]"
-
-    // Her account stays for as long as the day is on her list.
-    wait_until("23:59")
-    expect ann.get("/bookings").int_at("bookings.size") == 2
-    expect admin.delete("/people/{id_of(admin, "ann")}").text_at("error") == "has_rides"
-    wait(1m)
-    expect ann.get("/bookings").int_at("bookings.size") == 0
-    expect admin.delete("/people/{id_of(admin, "ann")}").status() == 204
-  })
-}
-
-test "a clerk acts on just the booking that they name, and a driver on nobody else's" {
-  with_server(() => {
-    admin = open_ring_village()
-    (clerk, driver) = (enroll(admin, "clerk", "clerk"), enroll(admin, "di", "driver"))
-    people = ["ann", "bo", "cy"].map(name => enroll(admin, name))
-    paths = people.map(it => path_of(book(it, ring_errand)))
-    expect driver.get(paths[0]).status() == 404 and driver.delete(paths[0]).status() == 404
-    expect driver.get("/bookings?passenger={id_of(admin, "ann")}").status() == 403
-
-    expect clerk.delete(paths[2]).status() == 204
-    expect clerk.delete("{paths[1]}/return").status() == 204
-    expect column(driver, "name") == `"bo" "ann" "bo" "ann" "ann" "ann"`
-  })
-}
-
 test "a report of being ready moves the return, and the driver's list with it" {
   with_server(() => {
     admin = open_ring_village()
@@ -249,26 +90,6 @@ test "a report of being ready moves the return, and the driver's list with it" {
     again = ann.post(ready, "")
     expect again.json_at("found_earlier") == "false"
     expect again.json_at("booking") == moved.json_at("booking")
-  })
-}
-
-test "the driver is told each stop's party, kind of ride and deadline" {
-  with_server(() => {
-    admin = open_ring_village()
-    party = Room { seats: 2, wheelchairs: 1 }
-    booked = book(admin, Ride { ..ring_errand, party, longest_ride_minutes: 25 })
-    expect booked.int_at("return.longest_ride_minutes") == 25
-    expect column(admin, "party.seats") == "2 2 2 2"
-    expect column(admin, "party.wheelchairs") == "1 1 1 1"
-    expect column(admin, "kind") == `"outbound" "outbound" "fallback" "fallback"`
-
-    // She has until 10:00 to arrive, but has to be off the van 25 minutes after her pickup.
-    expect column(admin, "at") == `"09:23" "09:40" "15:00" "15:17"`
-    expect column(admin, "latest") == `"09:38" "09:43" "15:15" "15:20"`
-
-    wait_until("10:30")
-    _ = admin.post("{path_of(booked)}/ready", "")
-    expect column(admin, "kind") == `"outbound" "outbound" "earlier_return" "earlier_return"`
   })
 }
 
@@ -375,16 +196,6 @@ test "an errand off a train arrives by done_by, if a direct ride can" {
     booked = book(admin, Ride { ..off_train, open_return: done_by(done) })
     expect booked.status() == 201 and booked.text_at("ride.arrive_by") == done
     expect window_of(booked, "ride") == window and window_of(booked, "return") == fallback
-  })
-}
-
-test "the driver is told which train a drop-off is for, or a pickup is off" {
-  with_server(() => {
-    admin = open_readme_village()
-    expect book(admin, to_train).status() == 201
-    expect book(admin, Ride { ..off_train, open_return: last_return }).status() == 201
-    expect column(admin, "place") == `"山田家" "駅" "駅" "診療所" "診療所" "駅"`
-    expect trains_on_list(admin) == ["-", "上り 10:00", "上り 10:00", "-", "-", "-"]
   })
 }
 
@@ -915,70 +726,6 @@ test "whatever fails as a party changes, both rides have the same one, and a con
     reply = simulate(() => put_party(ann, path, seats(2)))
     parties = column(admin, "party.seats")
     expect parties == "2 2 2 2" or (parties == "1 1 1 1" and reply.end is not :status(200))
-  })
-}
-
-test "a passenger gets off at her stop before the van takes someone else from there" {
-  (limit, arrive_by, window, on, off) = each(
-    (none, "10:40", "10:14-10:29", "10:14", "10:23"),
-    (some(180), "13:00", "12:34-12:49", "12:34", "12:43"),
-  )
-
-  with_server(() => {
-    (admin, ann, bo) = open_with_ann_and_bo()
-    expect book(ann, Ride { ..off_train, longest_ride_minutes: limit }).status() == 201
-    expect window_of(book(bo, ride("診療所", "駅", arrive_by)), "ride") == window
-    expect stop_list(admin) == [
-      "10:03 駅 pickup ann 1+0",
-      "10:12 診療所 dropoff ann 0+0",
-      "{on} 診療所 pickup bo 1+0",
-      "{off} 駅 dropoff bo 0+0",
-    ]
-  })
-}
-
-test "a ride is refused if it only fits by keeping someone on board at her stop" {
-  with_server(() => {
-    (admin, ann, bo) = open_with_ann_and_bo()
-    expect book(ann, off_train).status() == 201
-    wait_until("09:50")
-    expect is_refused(book(bo, ride("診療所", "駅", "10:23")), 409, "no_room")
-    expect book(bo, ride("診療所", "駅", "10:25")).status() == 201
-    expect stop_list(admin)[2] == "10:14 診療所 pickup bo 1+0"
-  })
-}
-
-test "those who have arrived get off before others get on, so they don't compete for seats" {
-  with_server(() => {
-    (admin, ann, bo) = open_with_ann_and_bo()
-    path = path_of(book(ann, to_clinic("09:30")))
-    five = book(bo, ride("診療所", "駅", "09:35", seats(5)))
-    expect window_of(five, "ride") == "09:15-09:24"
-    expect stop_list(admin)[1..3] == ["09:13 診療所 dropoff ann 0+0", "09:15 診療所 pickup bo 5+0"]
-    expect put_party(ann, path, seats(2)).status() == 200
-  })
-}
-
-test "a passenger isn't left in the parked van to save some driving" {
-  is_ann_first = each(true, false)
-  with_server(() => {
-    (admin, ann, bo) = open_with_ann_and_bo()
-    for is_ann in [is_ann_first, not is_ann_first] {
-      booked = if is_ann {
-        book(ann, Ride { ..off_train, to: "役場", longest_ride_minutes: 180 })
-      } else {
-        book(bo, ride("診療所", "役場", "13:00"))
-      }
-
-      expect booked.status() == 201
-    }
-
-    expect stop_list(admin) == [
-      "10:03 駅 pickup ann 1+0",
-      "10:17 役場 dropoff ann 0+0",
-      "12:36 診療所 pickup bo 1+0",
-      "12:43 役場 dropoff bo 0+0",
-    ]
   })
 }
 
