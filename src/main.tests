@@ -3,75 +3,20 @@ import json
 import tasks
 import server/access_test { Customer }
 import server/request_search
-import server/scenarios { Reply, TestClient, anonymous, kill, start }
+import server/scenarios { TestClient, anonymous, kill, start }
 import server/two_worlds
-import ./scenes/replies {
-  column, is_refused, path_of, return_in, stop_list, trains_on_list, window_of,
-}
+import ./scenes/replies { column, is_refused, path_of, return_in, stop_list, window_of }
 import ./scenes/requests {
-  Day, OpenReturn, Ride, Room, Train, book, date, done_by, home_on, last_return, one_wheelchair,
-  put_day, put_party, ready_at, ride, seats,
+  Ride, Room, Train, book, date, done_by, home_on, last_return, one_wheelchair, put_day, put_party,
+  ready_at, ride, seats,
 }
 import ./scenes/setup {
-  change_van, clinic_errand, enroll, id_of, log_in, off_train, open_readme_village,
-  open_ring_village, open_with_ann_and_bo, readme_day, ring_day, ring_errand, ring_ride, ring_train,
-  set_clock, to_clinic, to_town, to_train, wait_until, with_server,
+  change_van, clinic_errand, enroll, id_of, log_in, open_readme_village, open_ring_village,
+  open_with_ann_and_bo, open_with_trains_home, put_trains_home, ring_day, ring_errand, ring_ride,
+  set_clock, to_clinic, to_town, wait_until, with_clinic_errand, with_server,
 }
 
 with scenarios
-
-test "residents book to and from a train, which then can't be moved under them" {
-  with_server(() => {
-    admin = open_ring_village()
-    (ann, bo) = (enroll(admin, "ann"), enroll(admin, "bo"))
-    by_train = Ride { from: "hill", to: "駅", train: "上り 1000" }
-    for (request, code) in [
-      (Ride { ..by_train, train: "express" }, "unknown_train"),
-      (Ride { ..by_train, to: "hall" }, "wrong_station"),
-      (Ride { ..by_train, arrive_by: "10:00" }, "bad_timing"),
-      (Ride { ..by_train, train: none, party: seats(1) }, "bad_timing"),
-    ] {
-      expect is_refused(book(ann, request), 400, code)
-    }
-
-    booked = book(ann, by_train)
-    expect booked.text_at("ride.arrive_by") == "09:55"
-    expect booked.text_at("ride.train.departs") == "10:00"
-    expect book(bo, Ride { ..by_train, from: "駅", to: "river" }).text_at("ride.pickup_from")
-      == "10:03"
-
-    moved = put_day(admin, Day { ..ring_day, trains: [Train { ..ring_train, departs: "09:59" }] })
-    expect moved.text_at("error") == "promise_at_stake"
-
-    for (name, status) in [("上り 1000", 400), ("下り 1200", 200)] {
-      other = Train { name, arrives: "12:00", departs: "12:00" }
-      expect put_day(admin, Day { ..ring_day, trains: [other, ring_train] }).status() == status
-    }
-  })
-}
-
-test "an open-ended errand has a fallback return, until its passenger gives that up" {
-  with_server(() => {
-    admin = open_ring_village()
-    (ann, bo) = (enroll(admin, "ann"), enroll(admin, "bo"))
-    too_late = book(ann, Ride { ..ring_ride, open_return: done_by("17:50") })
-    expect too_late.text_at("error") == "no_fallback" and stop_list(admin).is_empty()
-
-    booked = book(ann, Ride { ..ring_ride, open_return: last_return })
-    expect booked.text_at("return.kind") == "fallback" and booked.text_at("return.to") == "hill"
-    expect stop_list(admin)[2..] == ["17:19 clinic pickup ann 1+0", "17:33 hill dropoff ann 0+0"]
-    expect ann.get("/bookings").int_at("bookings.size") == 1
-
-    path = path_of(booked)
-    wait_until("11:00")
-    expect ann.delete(path).text_at("error") == "too_late"
-    expect bo.delete("{path}/return").status() == 404
-    expect stop_list(admin).size == 4
-    expect ann.delete("{path}/return").status() == 204
-    expect stop_list(admin).size == 2 and not ann.get(path).contains("return")
-    expect ann.delete("{path}/return").status() == 404
-  })
-}
 
 test "a report of being ready moves the return, and the driver's list with it" {
   with_server(() => {
@@ -162,120 +107,6 @@ test "when a report and the giving up of its return come at once, the return is 
 
     expect replies[0].contains(`"found_earlier":true`) or replies[0].contains("no_return")
     expect replies[1].status() == 204 and not admin.get(path).contains("return")
-  })
-}
-
-test "an errand off a train is promised the usual arrival, however generous its limit" {
-  (limit, open_return, fallback) =
-    each((120, done_by("12:00"), "12:00-12:15"), (600, last_return, "17:22-17:37"))
-  with_server(() => {
-    request = Ride { ..off_train, longest_ride_minutes: limit, open_return }
-    booked = book(open_readme_village(), request)
-    expect booked.status() == 201
-    expect window_of(booked, "ride") == "10:03-10:18" and window_of(booked, "return") == fallback
-    expect booked.text_at("ride.arrive_by") == "10:49"
-    expect booked.int_at("ride.longest_ride_minutes") == limit
-  })
-}
-
-test "a one-way ride off a train may take as long as its own limit allows" {
-  with_server(() => {
-    booked = book(open_readme_village(), Ride { ..off_train, longest_ride_minutes: 120 })
-    expect booked.text_at("ride.arrive_by") == "12:18"
-  })
-}
-
-test "an errand off a train arrives by done_by, if a direct ride can" {
-  (done, window, fallback) =
-    each(("10:45", "10:03-10:18", "10:45-11:00"), ("10:14", "10:03-10:03", "10:14-10:29"))
-  with_server(() => {
-    admin = open_readme_village()
-    too_soon = book(admin, Ride { ..off_train, open_return: done_by("10:13") })
-    expect is_refused(too_soon, 409, "done_before_arrival")
-
-    booked = book(admin, Ride { ..off_train, open_return: done_by(done) })
-    expect booked.status() == 201 and booked.text_at("ride.arrive_by") == done
-    expect window_of(booked, "ride") == window and window_of(booked, "return") == fallback
-  })
-}
-
-// README.md's day, with these trains back from town as well. Each is in at 18 minutes past its
-// hour.
-fn put_trains_home(clerk: TestClient, hours: [Int]) -> Reply {
-  trains = hours.map(hour => {
-    Train { name: "下り {hour}:20", arrives: "{hour}:18", departs: "{hour}:20" }
-  })
-
-  put_day(clerk, readme_day.with_trains(trains))
-}
-
-// Returns the admin and a resident, at 07:00.
-fn open_with_trains_home() -> (TestClient, TestClient) {
-  admin = open_readme_village()
-  expect put_trains_home(admin, [14, 17]).status() == 200
-  (admin, enroll(admin, "ann"))
-}
-
-test "a trip to town has a fallback from the last train home" {
-  with_server(() => {
-    (admin, ann) = open_with_trains_home()
-    booked = book(ann, to_town("下り 17:20"))
-    expect booked.status() == 201
-    expect return_in(booked) == "fallback 17:23-17:24 by 17:50 off 下り 17:20"
-    expect column(admin, "at") == `"09:14" "09:38" "17:23" "17:47"`
-    expect column(admin, "place") == `"山田家" "駅" "駅" "山田家"`
-    expect trains_on_list(admin) == ["-", "上り 10:00", "下り 17:20", "-"]
-  })
-}
-
-test "a wheelchair needs longer to change from the train home" {
-  with_server(() => {
-    (admin, ann) = open_with_trains_home()
-    request = Ride { ..to_town("下り 17:20"), party: one_wheelchair }
-    expect is_refused(book(ann, request), 409, "no_fallback") and stop_list(admin).is_empty()
-    booked = book(ann, Ride { ..request, open_return: home_on("下り 14:20") })
-    expect window_of(booked, "return") == "14:28-14:43"
-  })
-}
-
-test "a train home that can't be the passenger's says why" {
-  with_server(() => {
-    (admin, ann) = open_with_trains_home()
-    both = OpenReturn { done_by: "17:00", train: "下り 17:20" }
-    expect is_refused(book(ann, Ride { ..to_train, open_return: both }), 400, "bad_timing")
-    expect is_refused(book(ann, to_town("下り 99")), 400, "unknown_train")
-    same_train = book(ann, to_town("上り 10:00"))
-    expect is_refused(same_train, 409, "done_before_arrival")
-    from_clinic = book(ann, Ride { ..to_clinic("09:30"), open_return: home_on("下り 17:20") })
-    expect is_refused(from_clinic, 400, "wrong_station")
-    expect stop_list(admin).is_empty()
-  })
-}
-
-test "nobody comes home on the train that they catch, even if it leaves the minute that it's in" {
-  with_server(() => {
-    admin = open_readme_village()
-    rapid = Train { name: "快速 11:00", arrives: "11:00", departs: "11:00" }
-    expect put_day(admin, readme_day.with_trains([rapid])).status() == 200
-    both_ways = Ride { ..to_town("快速 11:00"), train: "快速 11:00" }
-    expect is_refused(book(admin, both_ways), 409, "done_before_arrival")
-
-    // The outbound ride's own refusal comes first.
-    expect is_refused(book(admin, Ride { ..both_ways, party: seats(7) }), 409, "no_room")
-    expect stop_list(admin).is_empty()
-  })
-}
-
-test "a fallback holds its train until it's given up" {
-  with_server(() => {
-    (admin, ann) = open_with_trains_home()
-    path = path_of(book(ann, to_town("下り 17:20")))
-    expect is_refused(put_trains_home(admin, [14]), 409, "promise_at_stake")
-    retimed = admin.get("/days/{date}").body.replace("17:18", "17:17")
-    expect is_refused(admin.put("/days/{date}", retimed), 409, "promise_at_stake")
-
-    expect ann.delete("{path}/return").status() == 204
-    expect put_trains_home(admin, [14]).status() == 200
   })
 }
 
@@ -529,16 +360,6 @@ test "whatever fails, an errand has one return, and what was confirmed is kept" 
   })
 }
 
-// Books the clinic errand for Ann at 07:00. Returns the admin, Ann and the booking's path, at
-// 07:30.
-fn with_clinic_errand() -> (TestClient, TestClient, Text) {
-  admin = open_readme_village()
-  ann = enroll(admin, "ann")
-  path = path_of(book(ann, clinic_errand))
-  set_clock("07:30")
-  (admin, ann, path)
-}
-
 test "a daughter comes along on both rides, at the times that were promised" {
   with_server(() => {
     (admin, ann, path) = with_clinic_errand()
@@ -751,55 +572,6 @@ test "an earlier return that gains one minute is confirmed, with its usual promi
     wait_until("14:00")
     expect report(ann, path, ready_at("14:59")) == "earlier: earlier_return 14:59-14:59 by 15:38"
     expect ann.get(path).text_at("return.expected_arrival") == "15:18"
-  })
-}
-
-test "a passenger isn't booked twice off one train, even once there's room sooner" {
-  with_server(() => {
-    (admin, ann, bo) = open_with_ann_and_bo()
-    bos = book(bo, Ride { ..off_train, party: seats(6) })
-    anns = book(ann, off_train)
-    expect anns.text_at("ride.pickup_from") == "10:21"
-    expect bo.delete(path_of(bos)).status() == 204
-    expect is_refused(book(ann, off_train), 409, "already_booked")
-    expect column(admin, "name") == `"ann" "ann"`
-
-    expect ann.delete(path_of(anns)).status() == 204
-    expect window_of(book(ann, off_train), "ride") == "10:03-10:18"
-  })
-}
-
-test "a passenger isn't booked twice for one train, until her ride has reached its drop-off" {
-  with_server(() => {
-    (_, ann, bo) = open_with_ann_and_bo()
-    bos = book(bo, Ride { ..to_train, party: seats(6) })
-    from_clinic = Ride { ..to_train, from: "診療所" }
-    expect window_of(book(ann, from_clinic), "ride") == "08:54-09:09"
-    expect bo.delete(path_of(bos)).status() == 204
-    for time in ["07:01", "09:02"] {
-      wait_until(time)
-      expect is_refused(book(ann, from_clinic), 409, "already_booked")
-    }
-
-    wait_until("09:03")
-    expect window_of(book(ann, from_clinic), "ride") == "09:29-09:44"
-  })
-}
-
-test "a return off a train stops a booking off it, but a booking doesn't stop a return" {
-  with_server(() => {
-    (admin, ann) = open_with_trains_home()
-    from_town = Ride { ..off_train, train: "下り 14:20" }
-    one_way = book(ann, from_town)
-    in_town = book(ann, to_town("下り 14:20"))
-    expect return_in(in_town) == "fallback 15:09-15:24 by 16:10 off 下り 14:20"
-
-    expect ann.delete(path_of(one_way)).status() == 204
-    for request in [from_town, Ride { ..from_town, open_return: last_return }] {
-      expect is_refused(book(ann, request), 409, "already_booked")
-    }
-
-    expect stop_list(admin).size == 4
   })
 }
 

@@ -15,7 +15,10 @@ import json
 import time
 import server/scenarios { Reply, TestClient, anonymous, as_user, wait }
 import ../main
-import ./requests { Day, Ride, Room, Train, put_day, date, done_by, home_on, one_wheelchair, ride }
+import ./replies { path_of }
+import ./requests {
+  Day, Ride, Room, Train, book, put_day, date, done_by, home_on, one_wheelchair, ride,
+}
 
 pub fn with_server(scene: fn()) {
   scenarios.run(main.main, settings: ["ADMIN_NAME=admin", "ADMIN_PASSWORD=admin password"], scene)
@@ -83,6 +86,33 @@ pub fn change_van(clerk: TestClient, van: Room) -> Reply {
 pub fn open_with_ann_and_bo() -> (TestClient, TestClient, TestClient) {
   admin = open_readme_village()
   (admin, enroll(admin, "ann"), enroll(admin, "bo"))
+}
+
+// README.md's day, with these trains back from town as well. Each is in at 18 minutes past its
+// hour.
+pub fn put_trains_home(clerk: TestClient, hours: [Int]) -> Reply {
+  trains = hours.map(hour => {
+    Train { name: "下り {hour}:20", arrives: "{hour}:18", departs: "{hour}:20" }
+  })
+
+  put_day(clerk, readme_day.with_trains(trains))
+}
+
+// Returns the admin and a resident, at 07:00.
+pub fn open_with_trains_home() -> (TestClient, TestClient) {
+  admin = open_readme_village()
+  expect put_trains_home(admin, [14, 17]).status() == 200
+  (admin, enroll(admin, "ann"))
+}
+
+// Books the clinic errand for Ann at 07:00. Returns the admin, Ann and the booking's path, at
+// 07:30.
+pub fn with_clinic_errand() -> (TestClient, TestClient, Text) {
+  admin = open_readme_village()
+  ann = enroll(admin, "ann")
+  path = path_of(book(ann, clinic_errand))
+  set_clock("07:30")
+  (admin, ann, path)
 }
 
 pub const to_train = Ride { from: "山田家", to: "駅", train: "上り 10:00" }
