@@ -46,3 +46,17 @@ pub fn trains_on_list(driver: TestClient) -> List<Text> {
     if has_train { list.text_at("stops.{i}.train") } else { "-" }
   })
 }
+
+// Makes a report that has to get 200, and returns what it found and the return that it leaves.
+pub fn report(client: TestClient, path: Str, body: Str) -> Text {
+  reply = client.post("{path}/ready", body)
+  expect reply.status() == 200 and reply.json_at("booking") == client.get(path).body
+  found: Text = match "{reply.json_at("found_earlier")} {reply.json_at("found_later")}" {
+    "true false" => "earlier"
+    "false true" => "later"
+    "false false" => "kept"
+    else => panic("a return only moves one way")
+  }
+
+  "{found}: {return_in(reply, "booking.return")}"
+}

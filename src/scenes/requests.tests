@@ -61,3 +61,7 @@ pub fn put_party(client: TestClient, path: Str, party: Room) -> Reply {
 
 // The body of a report.
 pub fn ready_at(time: Str) -> Text { json.object().put("at", time).finish() }
+
+pub const on_early_train = `{"train":"下り 14:20"}`
+
+pub const on_last_train = `{"train":"下り 17:20"}`
