@@ -1,5 +1,5 @@
-// These tests try every route of the real server, on a simulated network, disk and clock. Those
-// about one subject are in scenes/.
+// These tests try every route of the real server, on a simulated network, disk and clock. The tests
+// of each subject are in scenes/.
 import json
 import server/access_test { Customer }
 import server/request_search

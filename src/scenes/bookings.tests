@@ -1,10 +1,11 @@
 // Booking a ride by its arrival time, looking it up and cancelling it.
 import tasks
 import server/scenarios { wait }
-import ./replies { column, path_of, stop_list }
+import ./replies { column, is_refused, path_of, stop_list, window_of }
 import ./requests { Ride, book, one_wheelchair, ride, seats }
 import ./setup {
-  enroll, first_run, id_of, open_ring_village, ring_errand, ring_ride, wait_until, with_server,
+  enroll, first_run, id_of, open_readme_village, open_ring_village, ring_errand, ring_ride,
+  to_clinic, to_train, wait_until, with_server,
 }
 
 with scenarios
@@ -136,5 +137,15 @@ test "a clerk acts on just the booking that they name, and a driver on nobody el
     expect clerk.delete(paths[2]).status() == 204
     expect clerk.delete("{paths[1]}/return").status() == 204
     expect column(driver, "name") == `"bo" "ann" "bo" "ann" "ann" "ann"`
+  })
+}
+
+test "a ride that leads into another has to arrive by the time that the other's window opens" {
+  with_server(() => {
+    ann = enroll(open_readme_village(), "ann")
+    expect window_of(book(ann, Ride { ..to_train, from: "診療所" }), "ride") == "09:29-09:44"
+    expect is_refused(book(ann, to_clinic("09:30")), 409, "already_booked")
+    booked = book(ann, to_clinic("09:29"))
+    expect booked.status() == 201 and window_of(booked, "ride") == "08:55-09:10"
   })
 }

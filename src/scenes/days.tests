@@ -1,6 +1,6 @@
 // Opening a day, and changing its hours or its depot.
 import server/scenarios { Reply, TestClient, wait }
-import ./replies { is_refused }
+import ./replies { is_refused, window_of }
 import ./requests { Day, Room, Train, book, date, put_day, ride, seats }
 import ./setup {
   change_van, enroll, id_of, open_readme_village, open_ring_village, readme_day, readme_roads,
@@ -140,5 +140,17 @@ test "the depot can change again once the van sets off for its first stop" {
 
     expect admin.get("/days/{date}/stops").json_at("to_depot")
       == `{"set_off":"17:53","at":"18:00","place":"駅"}`
+  })
+}
+
+test "a clerk who closes an empty day and opens it at another depot is taken at their word" {
+  with_server(() => {
+    admin = open_readme_village()
+    wait_until("12:00")
+    expect is_refused(move_depot(admin, "駅"), 409, "too_late")
+    expect admin.delete("/days/{date}").status() == 204
+    expect move_depot(admin, "駅").status() == 200
+    booked = book(admin, ride("駅", "診療所", "12:16"))
+    expect booked.status() == 201 and window_of(booked, "ride") == "12:05-12:05"
   })
 }

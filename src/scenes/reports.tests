@@ -3,12 +3,13 @@ import tasks
 import server/scenarios { TestClient, kill, start }
 import ./replies { column, is_refused, path_of, report, return_in, stop_list, window_of }
 import ./requests {
-  Ride, book, date, last_return, on_early_train, on_last_train, one_wheelchair, ready_at, ride,
+  Ride, Train, book, date, done_by, last_return, on_early_train, on_last_train, one_wheelchair,
+  put_day, ready_at, ride,
 }
 import ./setup {
   clinic_errand, enroll, open_readme_village, open_ring_village, open_with_ann_and_bo,
-  open_with_trains_home, put_trains_home, ring_errand, set_clock, to_clinic, to_town, wait_until,
-  with_clinic_errand, with_server,
+  open_with_trains_home, put_trains_home, readme_day, ring_errand, set_clock, to_clinic, to_town,
+  wait_until, with_clinic_errand, with_server,
 }
 
 with scenarios
@@ -359,5 +360,39 @@ test "whatever fails as a return moves later, there's one return, and it's the o
     expect held == "later_return 17:23-17:24 by 17:50 off 下り 17:20"
       or (held == off_early_train and reply.end is not :status(200))
     expect stop_list(admin).size == 4
+  })
+}
+
+test "a delayed train can be entered once its passenger has reported a time in its place" {
+  with_server(() => {
+    admin = open_readme_village()
+    expect put_trains_home(admin, [14]).status() == 200
+    ann = enroll(admin, "ann")
+    path = path_of(book(ann, to_town("下り 14:20")))
+    wait_until("13:00")
+    delayed =
+      readme_day.with_trains([Train { name: "下り 14:20", arrives: "14:38", departs: "14:40" }])
+    expect is_refused(put_day(admin, delayed), 409, "promise_at_stake")
+    expect report(ann, path, ready_at("14:43")) == "later: later_return 14:43-14:58 by 15:44"
+    expect put_day(admin, delayed).status() == 200
+    expect report(ann, path, on_early_train) == "kept: later_return 14:43-14:58 by 15:44"
+  })
+}
+
+test "being late can be reported until the return's pickup is fixed" {
+  time = each("16:55", "16:56")
+  with_server(() => {
+    ann = enroll(open_readme_village(), "ann")
+    booked = book(ann, Ride { ..clinic_errand, open_return: done_by("17:00") })
+    expect window_of(booked, "return") == "17:00-17:15"
+    path = path_of(booked)
+    wait_until(time)
+    if time == "16:55" {
+      expect report(ann, path, ready_at("17:05")) == "later: later_return 17:05-17:20 by 17:50"
+    } else {
+      expect is_refused(ann.post("{path}/ready", ready_at("17:05")), 409, "too_late")
+      expect is_refused(ann.delete("{path}/return"), 409, "too_late")
+      expect ann.get(path).json_at("return") == booked.json_at("return")
+    }
   })
 }

@@ -1,9 +1,11 @@
 // Drawing the map, and changing it while there are rides.
+import json
 import server/scenarios { anonymous, kill, start }
 import ./replies { is_refused, stop_list }
 import ./requests { Day, Ride, book, last_return, put_day, ride }
 import ./setup {
-  log_in, open_ring_village, ring_day, ring_ride, ring_roads, wait_until, with_server,
+  log_in, open_readme_village, open_ring_village, readme_roads, ring_day, ring_ride, ring_roads,
+  wait_until, with_server,
 }
 
 with scenarios
@@ -21,6 +23,25 @@ test "the map is saved, and survives a crash" {
     kill()
     start([])
     expect admin.get("/map").text_at("places.5") == "駅"
+  })
+}
+
+// README.md's roads, and one from 役場 to each of this many new places.
+fn roads_with_spokes(count: Size) -> Text {
+  spokes = List.filled_by(count, i => {
+    json.object().put("from", "役場").put("to", "place {i}").put("minutes", 1).finish()
+  })
+
+  readme_roads.replace("[", "[{spokes.join(",")},")
+}
+
+test "a map has at most 500 places" {
+  with_server(() => {
+    admin = open_readme_village()
+    expect is_refused(admin.put("/map", roads_with_spokes(497)), 400, "map_too_large")
+    expect admin.get("/map").int_at("places.size") == 4
+    largest = admin.put("/map", roads_with_spokes(496))
+    expect largest.status() == 200 and largest.int_at("places.size") == 500
   })
 }
 

@@ -1,11 +1,11 @@
 // What the driver's list shows, and the order of its stops.
-import server/scenarios
+import server/scenarios { wait }
 import ./replies { column, is_refused, path_of, stop_list, trains_on_list, window_of }
 import ./requests {
   Day, Ride, Room, book, date, last_return, one_wheelchair, put_day, put_party, ride, seats,
 }
 import ./setup {
-  enroll, off_train, open_readme_village, open_ring_village, open_with_ann_and_bo, ring_day,
+  enroll, id_of, off_train, open_readme_village, open_ring_village, open_with_ann_and_bo, ring_day,
   ring_errand, to_clinic, to_train, wait_until, with_server,
 }
 
@@ -131,5 +131,17 @@ test "a passenger isn't left in the parked van to save some driving" {
       "12:36 診療所 pickup bo 1+0",
       "12:43 役場 dropoff bo 0+0",
     ]
+  })
+}
+
+test "a past ride stays on the list when its passenger's account is closed, without her name" {
+  with_server(() => {
+    admin = open_readme_village()
+    expect book(enroll(admin, "ann"), to_clinic("09:30")).status() == 201
+    wait_until("23:59")
+    wait(1m)
+    expect admin.delete("/people/{id_of(admin, "ann")}").status() == 204
+    expect column(admin, "at") == `"08:56" "09:13"`
+    expect not admin.get("/days/{date}/stops").body.contains(`"name"`)
   })
 }

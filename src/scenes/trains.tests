@@ -74,6 +74,18 @@ test "a passenger isn't booked twice for one train, until her ride has reached i
   })
 }
 
+test "a repeat by train is already_booked rather than too_late, until its drop-off" {
+  with_server(() => {
+    (_, ann, bo) = open_with_ann_and_bo()
+    expect window_of(book(ann, to_train), "ride") == "09:14-09:29"
+    wait_until("09:30")
+    expect is_refused(book(ann, to_train), 409, "already_booked")
+    expect is_refused(book(bo, to_train), 409, "too_late")
+    wait_until("09:38")
+    expect is_refused(book(ann, to_train), 409, "too_late")
+  })
+}
+
 test "a return off a train stops a booking off it, but a booking doesn't stop a return" {
   with_server(() => {
     (admin, ann) = open_with_trains_home()
