@@ -14,7 +14,7 @@ import ./state { database }
 
 pub fn add_routes(edit router: http.Router<Text>) { router.read("GET /days/:date/stops", list) }
 
-data StopList is Json { date: Date, stops: List<StopView>, to_depot: LastDrive? }
+data StopList is Json { date: Date, stops: List<StopView>, to_depot: DriveView? }
 
 // `latest` is the end of a pickup's window, or the last minute at which a drop-off keeps the
 // party's promise and their train. `on_board` is as the van leaves.
@@ -33,13 +33,13 @@ data StopView {
   is_fixed: Bool,
 }
 
-data LastDrive { set_off: ClockTime, at: ClockTime, place: Text }
+data DriveView { set_off: ClockTime, at: ClockTime, place: Text }
 
 fn list(_: Driver, request: Request, date: Date) -> StopList {
   (people, now) = (database.members(), clock.minute_on(date, Clock.now()))
   database.read(request, state => {
     day = error.found(state.days.get(date))
-    to_depot = day.drive_to_depot(state.map()).map(visit => LastDrive {
+    to_depot = day.drive_to_depot(state.map()).map(visit => DriveView {
       set_off: ClockTime { minute: visit.sets_off },
       at: ClockTime { minute: visit.at },
       place: day.service.depot,
