@@ -27,7 +27,22 @@ fn state_with(day: Day) -> State {
 
 fn moment_at(minute: Int) -> Moment { date.start_of_day() - 9h + 1m * minute }
 
-// Returns the rule that this edit breaks, if it's made at that time of day when these are booked.
+// Returns the rule that this change breaks, if it's made at the minute `now` of the saved day.
+fn broken_on(
+  saved: Day,
+  now: Int,
+  change: fn(edit State, edit Tx),
+  user: Str = "cy",
+  rank: Int = Role.clerk.rank,
+) -> Text? {
+  before = state_with(saved)
+  var after = copy before, tx = saved_state.fake_tx(user, moment_at(now), rank)
+  change(edit after, edit tx)
+  saved_state.run_rules(before, after, edit tx)
+  tx.broken_rule.map(e => "{e.text()}")
+}
+
+// The same, at that time of day when these rides are booked.
 fn broken_by(
   user: Str,
   role: Role,
@@ -35,11 +50,7 @@ fn broken_by(
   time: Str = "07:00",
   rides: List<Ride> = [anns_ride()],
 ) -> Text? {
-  before = state_with(day_with(rides))
-  var after = copy before, tx = saved_state.fake_tx(user, moment_at(at(time)), role.rank)
-  make_edit(edit after)
-  saved_state.run_rules(before, after, edit tx)
-  tx.broken_rule.map(e => "{e.text()}")
+  broken_on(day_with(rides), at(time), (state, _) => make_edit(edit state), user, role.rank)
 }
 
 fn use_road(edit state: State, minutes: Int) {
@@ -72,11 +83,12 @@ test "nobody gives a role as high as their own, or makes an admin" {
     (4, 2, none),
     (4, 3, some("an admin is only added at startup")),
   ] {
-    var tx = saved_state.fake_tx("cy", moment_at(0), own)
-    member = members.add_account(edit tx, "new", members.no_password(), database)
-    members.set_role(edit tx, member.id, given, members.allowed_by_app(), database)
-    saved_state.run_rules(State {}, State {}, edit tx)
-    expect tx.broken_rule.map(e => "{e.text()}") == rule
+    broken = broken_on(day_with([]), 0, rank: own, change: (_, tx) => {
+      member = members.add_account(edit tx, "new", members.no_password(), database)
+      members.set_role(edit tx, member.id, given, members.allowed_by_app(), database)
+    })
+
+    expect broken == rule
   }
 }
 
@@ -260,10 +272,9 @@ test "at any minute, a new depot is saved just if the van isn't waiting at the o
   service = Service { ..day.service, depot: places.filter(it => it != "hall")[depot] }
   for now in at("07:50")..at("08:50") {
     new = planner.replan(day, service, map, now) else continue
-    var tx = saved_state.fake_tx("cy", moment_at(now), Role.clerk.rank)
-    saved_state.run_rules(state_with(day), state_with(new), edit tx)
+    broken = broken_on(day, now, (state, _) => state.days.put(date, new))
     is_waiting = at("08:00") <= now < day.trips[0].pickup.sets_off
-    expect (tx.broken_rule is not none) == is_waiting
+    expect (broken is not none) == is_waiting
     expect day.is_waiting_at_depot(now) == is_waiting
   }
 }
@@ -307,9 +318,8 @@ fn morning_ride(name: Str, from: Str, to: Str) -> Ride {
 }
 
 fn broken_by_order(before: [Ride], after: [Ride]) -> Text? {
-  var tx = saved_state.fake_tx("cy", moment_at(at("07:00")), Role.clerk.rank)
-  saved_state.run_rules(state_with(day_in_order(before)), state_with(day_in_order(after)), edit tx)
-  tx.broken_rule.map(e => "{e.text()}")
+  new = day_in_order(after)
+  broken_on(day_in_order(before), at("07:00"), (state, _) => state.days.put(date, new))
 }
 
 test "nobody is kept on board at their own stop, unless that was already saved" {
@@ -346,12 +356,13 @@ test "a day that's over has no say in the roads, and stays as it was" (seed: Int
     day = planner.add(day, village_map(), day_before, ride) else continue
   }
 
-  (before, map, now) = (state_with(day), any_map(edit rng), at("18:00") + rng.below(400))
-  var after = copy before, tx = saved_state.fake_tx("cy", moment_at(now), Role.clerk.rank)
-  after.set_map(Frozen.of(map), tx.now)
-  saved_state.run_rules(before, after, edit tx)
-  expect tx.broken_rule is none
-  expect after.map().roads == map.roads and after.days.get(date) == day
+  (map, now) = (any_map(edit rng), at("18:00") + rng.below(400))
+  broken = broken_on(day, now, (state, tx) => {
+    state.set_map(Frozen.of(map), tx.now)
+    expect state.map().roads == map.roads and state.days.get(date) == day
+  })
+
+  expect broken is none
 
   for place in map.places() {
     expect planner.add(day, map, now, sample_ride("late", place, place, 1380)) is none
