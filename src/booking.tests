@@ -146,6 +146,18 @@ test "a cancellation shortens the others' rides, until the van has set off" {
     == [day.trips[1].ride]
 }
 
+// An errand's outbound ride, before its return is placed. The model judges the two in turn.
+pub fn outbound_alone(
+  day: Day,
+  map: RoadMap,
+  now: Int,
+  wish: Wish,
+  timing: Timing,
+  done_at: Size?,
+) -> Day {
+  book_within(day, map, now, wish, wish.outbound_search(day, map, timing, done_at))
+}
+
 // Ann's errand at the clinic, which is the booking "ann to clinic".
 fn Day.with_errand(self, done_by: Str?, arrive_by: Str = "10:00", party: Room = walker) -> Day {
   wish = wish_of("ann", "hill", "clinic", party)

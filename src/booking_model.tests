@@ -88,7 +88,7 @@ fn Need.judge(self, plan: Plan, new: Day) {
   expect not better.fits(plan)
 }
 
-data Errand { done_by: Size? }
+data Errand { done_at: Size? }
 
 pub fn ready_time(ready: Ready, party: Room) -> Size {
   match ready {
@@ -143,12 +143,12 @@ fn outbound_need(plan: Plan, wish: Wish, timing: Timing, errand: Errand? = none)
   // An errand off a train arrives within the usual limit of its window's end. That's at most 15
   // minutes after the pickup, and an hour after the ideal time.
   var is_done_too_soon = false
-  if errand is some(Errand { done_by }) and timing is :by_train(:meets(_)) {
+  if errand is some(Errand { done_at }) and timing is :by_train(:meets(_)) {
     usual = direct + 20
     need.wish.longest_ride = min(wish.longest_ride else usual, 15 + usual)
     need.deadline = min(need.deadline, ideal + 60 + usual)
-    is_done_too_soon = done_by is some(done) and done < ideal + direct
-    if done_by is some(done) and not is_done_too_soon { need.deadline = min(need.deadline, done) }
+    is_done_too_soon = done_at is some(done) and done < ideal + direct
+    if done_at is some(done) and not is_done_too_soon { need.deadline = min(need.deadline, done) }
     need.closes = min(need.closes, need.deadline - direct)
   }
 
@@ -191,27 +191,27 @@ fn checked_outbound(
   now: Int,
   wish: Wish,
   timing: Timing,
-  done_by: Size?,
+  done_at: Size?,
 ) -> Day {
   if timing is not :by_train(:meets(_)) { return checked_book(day, map, now, wish, timing) }
   plan = Plan.of(day, map, now)
-  need = outbound_need(plan, wish, timing, Errand { done_by })
-  expect booking.book_outbound(day, map, now, wish, timing, done_by) succeeds
-  new = booking.book_outbound(day, map, now, wish, timing, done_by)
+  need = outbound_need(plan, wish, timing, Errand { done_at })
+  expect booking.outbound_alone(day, map, now, wish, timing, done_at) succeeds
+  new = booking.outbound_alone(day, map, now, wish, timing, done_at)
   need.judge(plan, new)
   new
 }
 
 // The outbound ride is placed first, and the fallback has to fit around it.
-fn fallback_need(with_outbound: Day, plan: Plan, wish: Wish, done_by: Size?) -> Need {
+fn fallback_need(with_outbound: Day, plan: Plan, wish: Wish, done_at: Size?) -> Need {
   arrives = last_promise(with_outbound).arrive_by
-  if done_by is some(done) and done < arrives { fail Refusal.done_before_arrival }
+  if done_at is some(done) and done < arrives { fail Refusal.done_before_arrival }
   need = Need {
     wish: Wish { ..wish, from: wish.to, to: wish.from },
-    opens: done_by else (arrives + 30),
+    opens: done_at else (arrives + 30),
     closes: 1439,
     deadline: 1439,
-    is_later_better: done_by is none,
+    is_later_better: done_at is none,
   }
 
   if not need.fits(plan) { fail Refusal.no_fallback }
@@ -226,15 +226,15 @@ pub fn checked_errand(
   timing: Timing,
   done_by: Ready?,
 ) -> Day {
-  done = done_by.map(it => ready_time(it, wish.party))
+  done_at = done_by.map(it => ready_time(it, wish.party))
   (with_outbound, need) = {
-    alone = checked_outbound(day, map, now, wish, timing, done)
+    alone = checked_outbound(day, map, now, wish, timing, done_at)
     if timing is :by_train(:catches(caught)) and done_by is some(:off(last)) {
       if caught.name == last.name { fail Refusal.done_before_arrival }
       if caught.departs.minute > last.arrives.minute { fail Refusal.done_before_arrival }
     }
 
-    (alone, fallback_need(alone, Plan.of(alone, map, now), wish, done))
+    (alone, fallback_need(alone, Plan.of(alone, map, now), wish, done_at))
   } catch reason {
     expect booking.book_errand(day, map, now, wish, timing, done_by) fails e and e == reason
     fail reason

@@ -94,19 +94,46 @@ pub fn book_errand(
       and time_given(done_by, wish.party) < train.arrives.minute + walk + wish.direct_minutes(map)
   }
 
-  done = done_by.map(it => it.minute(wish.party))
-  with_outbound = book_outbound(day, map, now, wish, timing, done)
+  done_at = done_by.map(it => it.minute(wish.party))
+  with_outbound = book_within(day, map, now, wish, wish.outbound_search(day, map, timing, done_at))
   arrives = with_outbound.trips[day.trips.size].ride.promise.arrive_by
-  if (timing, done_by) is (:by_train(:catches(out)), some(:off(home))) {
-    if home == out or home.arrives.minute < out.departs.minute { fail Refusal.done_before_arrival }
+  if done_by is some(ready) and ready.is_too_soon(wish.party, timing, arrives) {
+    fail Refusal.done_before_arrival
   }
 
   back = Wish { ..wish, from: wish.to, to: wish.from }
-  opens = done else (arrives + shortest_errand)
+  opens = done_at else (arrives + shortest_errand)
   var search = back.fallback_search(day, map, opens, done_by?.connection())
-  if done is none { search.ideal = search.closes }
+  if done_at is none { search.ideal = search.closes }
   others = wish.other_promises(day, now)
   find_return(with_outbound, map, now, back, search, others) else fail Refusal.no_fallback
+}
+
+// A ride off a train has no deadline of its own, so its arrival could leave no time to go back. An
+// errand's is held to the usual limit, and to `done_at`. Any other is looked for as if one way.
+fn Wish.outbound_search(self, day: Day, map: RoadMap, timing: Timing, done_at: Size?) -> Search {
+  shortest = @shortest_ride(map)
+  var search = timing.search(day, @party, shortest)
+  if timing is not :by_train(:meets(_)) { return search }
+
+  usual = shortest + usual_detour
+  if @longest_ride is some(limit) and limit > usual { search.arrives_within = usual }
+
+  // A time that no ride could make is left out, so that the ride's own refusals come first.
+  if done_at is some(minute) and search.opens + shortest <= minute {
+    search.deadline = min(search.deadline, minute)
+    search.closes = min(search.closes, minute - shortest)
+  }
+
+  search
+}
+
+// Whether they may not have arrived by then. Nor can they come home on the train that they catch,
+// or on one that's in before that has left.
+fn Ready.is_too_soon(self, party: Room, outbound: Timing, arrives: Minute) -> Bool {
+  if @minute(party) < arrives { return true }
+  (:by_train(:catches(out)), :off(home)) = (outbound, self) else return false
+  home == out or home.arrives.minute < out.departs.minute
 }
 
 // Looks for the first return from `opens` on that leaves the van time to get back to its depot.
@@ -121,36 +148,6 @@ fn Wish.fallback_search(
   deadline = day.service.ends.minute - to_depot
   closes = deadline - @shortest_ride(map)
   Search { leg: :fallback, opens, closes, ideal: opens, deadline, connection }
-}
-
-// The first half of `book_errand`.
-pub fn book_outbound(
-  day: Day,
-  map: RoadMap,
-  now: Int,
-  wish: Wish,
-  timing: Timing,
-  done_by: Size?,
-) -> Day {
-  shortest = wish.shortest_ride(map)
-  var search = timing.search(day, wish.party, shortest)
-
-  // A ride off a train has no deadline of its own, so its arrival could leave no time to go back.
-  if timing is :by_train(:meets(_)) {
-    usual = shortest + usual_detour
-    if wish.longest_ride is some(limit) and limit > usual { search.arrives_within = usual }
-
-    // A `done_by` that no ride could make is refused below.
-    if done_by is some(done) and search.opens + shortest <= done {
-      search.deadline = min(search.deadline, done)
-      search.closes = min(search.closes, done - shortest)
-    }
-  }
-
-  new = book_within(day, map, now, wish, search)
-  arrives = new.trips[day.trips.size].ride.promise.arrive_by
-  if done_by is some(done) and done < arrives { fail Refusal.done_before_arrival }
-  new
 }
 
 // A return may go before, between or after the passenger's other bookings, so this tries each
