@@ -214,35 +214,51 @@ spec fn says_late_for(held: Ride, ready: Ready?, now: Int) -> Bool {
   time_given(ready, held.party) > max(now, held.promise.pickup_from)
 }
 
+// Whether a new return gives the driver notice, opens no sooner than the passenger is ready, and
+// shows the train that they named.
+spec fn suits_report(back: Ride, ready: Ready?, now: Int) -> Bool {
+  back.promise.pickup_from >= now + 5
+    and back.promise.pickup_from >= time_given(ready, back.party)
+    and shows_train_given(back, ready)
+}
+
+// Whether an earlier return is expected to get them home sooner. If theirs has moved before, even
+// the new window's last minute has to gain more than 15.
+spec fn gains_enough(back: Trip, held: Trip) -> Bool {
+  back.arrival() < held.arrival()
+    and (held.ride.leg is :fallback
+      or held.ride.promise.pickup_from - back.ride.promise.pickup_until > 15)
+}
+
 // The passenger is ready to go home, or says when they will be. Returns the day with another return
 // in place of the one that they hold, or none if they keep it. The search may use the room and the
 // time of their own return, but nothing is released unless it succeeds.
 pub fn report_ready(day: Day, map: RoadMap, now: Int, booking: Str, ready: Ready? = none) -> Day? {
-  claim if succeeds and result is some(new) { swaps_return(booking, day, new) }
+  // Only this booking's return changes.
   claim if succeeds and result is some(new) {
-    day.return_of(booking) is some(held)
-      and new.rides().last() is some(back)
-      and (back.leg is :later_return) == says_late_for(held.ride, ready, now)
-      and back.promise.pickup_from >= now + driver_notice
-      and back.promise.pickup_from >= time_given(ready, back.party)
-      and shows_train_given(back, ready)
+    swaps_return(booking, day, new) and alters_only(booking, day, new)
   }
 
-  // An earlier return is expected to get them home sooner than the one that they held.
+  // Nobody loses a ride home by it, whether it's this passenger or another. This is said apart from
+  // `swaps_return`, which picks the rides to keep with the same helper as the code does.
+  claim if succeeds and result is some(new) {
+    every trip in day.trips {
+      new.rides().any(
+        ride => ride.booking == trip.ride.booking
+          and (ride.leg is :outbound) == (trip.ride.leg is :outbound)
+      )
+    }
+  }
+
+  // The new return is the one that they're shown from then on. It only goes later if they're late.
   claim if succeeds and result is some(new) {
     day.return_of(booking) is some(held)
       and new.return_of(booking) is some(back)
-      and (back.ride.leg is :later_return or back.arrival() < held.arrival())
-  }
-
-  // That's the return that they're shown from then on.
-  claim if succeeds and result is some(new) {
-    new.return_of(booking) is some(trip) and new.rides().last() == trip.ride
-  }
-
-  // Only someone who is running late is told that there's no room.
-  claim if fails :no_room {
-    day.return_of(booking) is some(held) and says_late_for(held.ride, ready, now)
+      and new.rides().last() == back.ride
+      and suits_report(back.ride, ready, now)
+      and is_clear_of(back.ride, day, now)
+      and (back.ride.leg is :later_return) == says_late_for(held.ride, ready, now)
+      and (back.ride.leg is :later_return or gains_enough(back, held))
   }
 
   // If they keep their return, no later plan can have it come before they're ready.
@@ -256,29 +272,9 @@ pub fn report_ready(day: Day, map: RoadMap, now: Int, booking: Str, ready: Ready
         }
   }
 
-  claim if succeeds and result is some(new) {
-    new.rides().last() is some(back) and is_clear_of(back, day, now)
-  }
-
-  claim if succeeds and result is some(new) { alters_only(booking, day, new) }
-
-  // A return that has been moved only moves earlier if even its last minute gains more than 15.
-  claim if succeeds and result is some(new) {
-    day.return_of(booking) is some(held)
-      and new.rides().last() is some(back)
-      and (held.ride.leg is :fallback
-        or back.leg is :later_return
-        or held.ride.promise.pickup_from - back.promise.pickup_until > 15)
-  }
-
-  // Nobody loses a ride home by it, whether it's this passenger or another.
-  claim if succeeds and result is some(new) {
-    every trip in day.trips {
-      new.rides().any(
-        ride => ride.booking == trip.ride.booking
-          and (ride.leg is :outbound) == (trip.ride.leg is :outbound)
-      )
-    }
+  // Only someone who is running late is told that there's no room.
+  claim if fails :no_room {
+    day.return_of(booking) is some(held) and says_late_for(held.ride, ready, now)
   }
 
   held = day.return_of(booking) else fail Refusal.no_return
