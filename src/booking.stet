@@ -221,17 +221,21 @@ proof fn rides_of_filtered(trips: [Trip], keep: fn(Ride) -> Bool) {
 }
 
 // The pickup may be from `opens` to `closes`, and the nearer to `ideal` the better.
+//
+// The arrival that's promised is the earlier of `promised_by` and `promised_within` minutes after
+// the window's end. Every plan has to keep that promise. The plan that's made now also has to have
+// them off the van by `expected_by`, which isn't promised or saved.
 data Search {
   opens: Int,
   closes: Int,
   ideal: Int,
-  deadline: Int,
+  promised_by: Int,
+  // This is the ride's own limit if it's none. An errand off a train may set a shorter one.
+  promised_within: Size? = none,
+  // An earlier return sets this, so that it gets them home sooner than the one that they hold.
+  expected_by: Int = minutes_per_day,
   connection: Connection? = none,
   leg: Leg = :outbound,
-  // How soon after its window the ride has to arrive, if that's sooner than its own limit says.
-  arrives_within: Size? = none,
-  // When the plan has to have them off the van. This has no say in what they're promised.
-  expected_by: Int = minutes_per_day,
 }
 
 fn Timing.search(self, day: Day, party: Room, shortest: Size) -> Search {
@@ -245,14 +249,14 @@ fn Timing.search(self, day: Day, party: Room, shortest: Size) -> Search {
       ideal = train.arrives.minute + transfer_minutes(party)
       deadline = day.service.ends.minute
       closes = min(ideal + max_shift, deadline - shortest)
-      Search { opens: ideal, closes, ideal, deadline, connection: :meets(train) }
+      Search { opens: ideal, closes, ideal, promised_by: deadline, connection: :meets(train) }
     }
   }
 }
 
 fn arriving_by(deadline: Int, shortest: Size) -> Search {
   ideal = deadline - shortest
-  Search { opens: max(ideal - max_shift, 0), closes: ideal, ideal, deadline }
+  Search { opens: max(ideal - max_shift, 0), closes: ideal, ideal, promised_by: deadline }
 }
 
 // The promises of the passenger's other bookings. A ride that has reached its drop-off is left out,
@@ -284,13 +288,13 @@ fn Wish.has_ride_by(self, connection: Connection, day: Day, now: Int) -> Bool {
 // Returns none if they're on the van then, as when they've booked online and then telephone too.
 fn Search.free_around(self, minute: Int, others: [Promise], shortest: Size) -> Search? {
   claim if result is some(narrowed) { narrowed.is_within(self) }
-  claim if result is some(narrowed) and @closes + shortest <= @deadline {
-    narrowed.closes + shortest <= narrowed.deadline
+  claim if result is some(narrowed) and @closes + shortest <= @promised_by {
+    narrowed.closes + shortest <= narrowed.promised_by
   }
 
   claim if result is some(narrowed) {
     every other in others {
-      other.arrive_by <= narrowed.opens or narrowed.deadline <= other.pickup_from
+      other.arrive_by <= narrowed.opens or narrowed.promised_by <= other.pickup_from
     }
   }
 
@@ -299,7 +303,7 @@ fn Search.free_around(self, minute: Int, others: [Promise], shortest: Size) -> S
     if promise.arrive_by <= minute {
       search.opens = max(search.opens, promise.arrive_by)
     } else if promise.pickup_from >= minute + shortest {
-      search.deadline = min(search.deadline, promise.pickup_from)
+      search.promised_by = min(search.promised_by, promise.pickup_from)
       search.closes = min(search.closes, promise.pickup_from - shortest)
     } else {
       return none
@@ -312,10 +316,10 @@ fn Search.free_around(self, minute: Int, others: [Promise], shortest: Size) -> S
 spec fn Search.is_within(self, wider: Search) -> Bool {
   wider.opens <= @opens
     and @closes <= wider.closes
-    and @deadline <= wider.deadline
+    and @promised_by <= wider.promised_by
     and @connection == wider.connection
     and @leg == wider.leg
-    and @arrives_within == wider.arrives_within
+    and @promised_within == wider.promised_within
     and @expected_by == wider.expected_by
 }
 
@@ -325,13 +329,13 @@ spec fn Search.allows(self, ride: Ride) -> Bool {
     and ride.leg == @leg
     and @opens <= promise.pickup_from
     and promise.pickup_until <= @closes
-    and promise.arrive_by <= @deadline
+    and promise.arrive_by <= @promised_by
 }
 
 // Whether the ride is promised the latest arrival that its window and this search allow.
 spec fn Search.sets_arrival_of(self, promise: Promise) -> Bool {
   promise.arrive_by
-    == min(promise.pickup_until + (@arrives_within else promise.longest_ride), @deadline)
+    == min(promise.pickup_until + (@promised_within else promise.longest_ride), @promised_by)
 }
 
 // The starts of the windows to try, best first. Together they cover the whole search.
@@ -341,7 +345,7 @@ fn Search.window_starts(self) -> List<Int> {
   if @opens > @closes { return [] }
 
   // If a window limits the arrival, a ride may only fit the one that opens at its pickup.
-  step = if @arrives_within is none { window_step } else { 1 }
+  step = if @promised_within is none { window_step } else { 1 }
   var starts = List<Int>(), start = max(@closes - window_length, @opens)
   while start > @opens {
     starts.push(start)
@@ -378,7 +382,7 @@ fn find_ride(day: Day, map: RoadMap, now: Int, wish: Wish, search: Search) -> Da
 fn Wish.ride_from(self, pickup_from: Minute, search: Search, map: RoadMap) -> Ride {
   longest_ride = @longest_ride else (@shortest_ride(map) + usual_detour)
   pickup_until = min(pickup_from + window_length, search.closes)
-  arrive_by = min(pickup_until + (search.arrives_within else longest_ride), search.deadline)
+  arrive_by = min(pickup_until + (search.promised_within else longest_ride), search.promised_by)
   promise = Promise { pickup_from, pickup_until, arrive_by, longest_ride }
   Ride {
     booking: @booking,

@@ -117,11 +117,11 @@ fn Wish.outbound_search(self, day: Day, map: RoadMap, timing: Timing, done_at: S
   if timing is not :by_train(:meets(_)) { return search }
 
   usual = shortest + usual_detour
-  if @longest_ride is some(limit) and limit > usual { search.arrives_within = usual }
+  if @longest_ride is some(limit) and limit > usual { search.promised_within = usual }
 
   // A time that no ride could make is left out, so that the ride's own refusals come first.
   if done_at is some(minute) and search.opens + shortest <= minute {
-    search.deadline = min(search.deadline, minute)
+    search.promised_by = min(search.promised_by, minute)
     search.closes = min(search.closes, minute - shortest)
   }
 
@@ -147,7 +147,7 @@ fn Wish.fallback_search(
   to_depot = map.drive(@to, day.service.depot) else panic("both are on the map")
   deadline = day.service.ends.minute - to_depot
   closes = deadline - @shortest_ride(map)
-  Search { leg: :fallback, opens, closes, ideal: opens, deadline, connection }
+  Search { leg: :fallback, opens, closes, ideal: opens, promised_by: deadline, connection }
 }
 
 // A return may go before, between or after the passenger's other bookings, so this tries each
@@ -306,7 +306,7 @@ pub fn report_ready(day: Day, map: RoadMap, now: Int, booking: Str, ready: Ready
     opens,
     closes: promise.pickup_from - least_gain,
     ideal: ready_at,
-    deadline: promise.arrive_by,
+    promised_by: promise.arrive_by,
     expected_by: held.arrival() - 1,
     connection,
   }
