@@ -9,6 +9,7 @@ import ./access
 import ./booking { Part, Ready, Refusal, Timing, Wish }
 import ./clock { ClockTime, Minute }
 import ./day { Day }
+import ./refusals { refused }
 import ./ride { Leg, Ride, Trip }
 import ./roads { Place, RoadMap }
 import ./service { Room, Service, Train }
@@ -162,11 +163,8 @@ fn NewBooking.add_to(self, day: Day, map: RoadMap, now: Int, id: Str, passenger:
       booking.book(day, map, now, wish, timing)
     }
   } catch Refusal(e) {
-    if e is :done_before_arrival and @open_return?.train is not none {
-      fail error.conflict("that train is in too soon to come back on", code: "{e}")
-    }
-
-    fail refused(e)
+    has_train_home = @open_return?.train is not none
+    fail refused(e, if has_train_home { :booking_with_train_home } else { :new_booking })
   }
 }
 
@@ -251,11 +249,7 @@ fn move_return(edit state: State, tx: Tx, id: Str, report: Report) -> ReadyReply
   out = day.outbound_of(id) else panic("the booking is on this day")
   ready = read_ready(report.at, report.train, day.service, out.ride.to)
   moved = booking.report_ready(day, state.map(), now, id, ready) catch e {
-    if e is :no_room {
-      fail error.conflict("no later ride fits, so they still hold their return", code: "{e}")
-    }
-
-    fail refused(e)
+    fail refused(e, :report)
   }
 
   if moved is some(new) { state.days.put(date, new) }
@@ -288,14 +282,7 @@ fn set_party(edit state: State, tx: Tx, id: Str, party: Room) -> BookingView {
   (date, day) = access.writer_for(tx).day_of_booking(state, id)
   now = clock.minute_on(date, tx.now)
   changed = booking.change_party(day, state.map(), now, id, party) catch e {
-    if e is :no_room {
-      fail error.conflict(
-        "the van can't take that party, so the booking stands as it was",
-        code: "{e}",
-      )
-    }
-
-    fail refused(e)
+    fail refused(e, :new_party)
   }
 
   state.days.put(date, changed)
@@ -325,28 +312,15 @@ fn remove_rides(edit state: State, tx: Tx, id: Str, which: Part) {
   (date, day) = access.writer_for(tx).day_of_booking(state, id)
   if which is :only_return { _ = error.found(day.return_of(id)) }
   now = clock.minute_on(date, tx.now)
-  fewer = booking.cancel(day, state.map(), now, id, which) catch e { fail refused(e) }
+  fewer = booking.cancel(day, state.map(), now, id, which) catch e {
+    fail refused(e, :cancellation)
+  }
+
   state.days.put(date, fewer)
 }
 
-fn refused(refusal: Refusal) -> error.Error {
-  error.conflict(
-    match refusal {
-      :ride_limit_too_short => "even a direct ride takes longer than that"
-      :too_late => "it's too late for that"
-      :already_booked => "the passenger already has a ride at that time"
-      :too_many_bookings => "the passenger has too many bookings that day"
-      :done_before_arrival => "the passenger may not have arrived by done_by"
-      :no_fallback => "the van has no room for a return, so nothing was booked"
-      :no_return => "that booking has no return"
-      :not_there_yet => "the passenger hasn't been dropped off yet"
-      :no_room => "the van can't fit that ride in"
-    },
-    code: "{refusal}",
-  )
-}
-
 data Whose is http.Query { passenger: Text? }
+
 data Bookings is Json { bookings: List<BookingView> }
 
 fn list(caller: SignedIn<Text>, request: Request, whose: Whose) -> Bookings {

@@ -58,6 +58,7 @@ test "an errand off a train arrives by done_by, if a direct ride can" {
     admin = open_readme_village()
     too_soon = book(admin, Ride { ..off_train, open_return: done_by("10:13") })
     expect is_refused(too_soon, 409, "done_before_arrival")
+    expect too_soon.text_at("message") == "the passenger may not have arrived by done_by"
 
     booked = book(admin, Ride { ..off_train, open_return: done_by(done) })
     expect booked.status() == 201 and booked.text_at("ride.arrive_by") == done

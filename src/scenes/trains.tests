@@ -133,6 +133,7 @@ test "a train home that can't be the passenger's says why" {
     expect is_refused(book(ann, to_town("下り 99")), 400, "unknown_train")
     same_train = book(ann, to_town("上り 10:00"))
     expect is_refused(same_train, 409, "done_before_arrival")
+    expect same_train.text_at("message") == "that train is in too soon to come back on"
     from_clinic = book(ann, Ride { ..to_clinic("09:30"), open_return: home_on("下り 17:20") })
     expect is_refused(from_clinic, 400, "wrong_station")
     expect stop_list(admin).is_empty()
@@ -148,7 +149,9 @@ test "nobody comes home on the train that they catch, even if it leaves the minu
     expect is_refused(book(admin, both_ways), 409, "done_before_arrival")
 
     // The outbound ride's own refusal comes first.
-    expect is_refused(book(admin, Ride { ..both_ways, party: seats(7) }), 409, "no_room")
+    too_many = book(admin, Ride { ..both_ways, party: seats(7) })
+    expect is_refused(too_many, 409, "no_room")
+    expect too_many.text_at("message") == "the van can't fit that ride in"
     expect stop_list(admin).is_empty()
   })
 }
