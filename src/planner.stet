@@ -196,21 +196,22 @@ fn Route.schedule(self, map: RoadMap, tasks: [Task]) -> List<Visit>? {
 }
 
 // How often the van leaves someone's destination with them on board, and how often a party gets on
-// there just before they get off. Only stops that an older release saved can have either.
-data Lapses { driven_away: Int = 0, kept_waiting: Int = 0 }
+// there just before they get off. Only stops that an older release saved can have either. Each save
+// checks the same rule with code of its own, which is `kept_on_board` in rules/promises.stet.
+data KeptOnBoard { driven_away: Int = 0, kept_waiting: Int = 0 }
 
 // This goes backward, so that it knows who has yet to get off.
-fn Route.lapses(self, map: RoadMap, tasks: [Task]) -> Lapses {
-  var lapses = Lapses {}, bound_for = List.filled(map.place_count(), 0)
+fn Route.kept_on_board(self, map: RoadMap, tasks: [Task]) -> KeptOnBoard {
+  var kept = KeptOnBoard {}, bound_for = List.filled(map.place_count(), 0)
   var next = @depot, about_to_get_off = 0
   for task in reverse tasks {
     if task.place != next {
-      lapses.driven_away += bound_for[task.place]
+      kept.driven_away += bound_for[task.place]
       (next, about_to_get_off) = (task.place, 0)
     }
 
     if task.action is :pickup {
-      lapses.kept_waiting += about_to_get_off
+      kept.kept_waiting += about_to_get_off
       bound_for[task.destination] -= 1
     } else {
       about_to_get_off += 1
@@ -218,8 +219,8 @@ fn Route.lapses(self, map: RoadMap, tasks: [Task]) -> Lapses {
     }
   }
 
-  if @origin != next { lapses.driven_away += bound_for[@origin] }
-  lapses
+  if @origin != next { kept.driven_away += bound_for[@origin] }
+  kept
 }
 
 fn Route.long_waits(self, tasks: [Task], visits: [Visit]) -> Int {
@@ -279,11 +280,22 @@ fn Gap.detour(self, map: RoadMap, from: Size, place: Size) -> Int {
     - map.minutes_between(from, @to)
 }
 
+// Costs are compared by their long waits, and then by their extra driving.
+data Cost { long_waits: Int, extra_driving: Int }
+
+Cost is Ordered
+
+data Way { tasks: List<Task>, cost: Cost }
+
 // Returns the route's tasks with these two among them. Timing a whole route is slow, so the gaps'
 // bounds first rule out what can't work.
 fn Route.best_insertion(self, map: RoadMap, pickup: Task, dropoff: Task) -> List<Task>? {
-  (gaps, saved_lapses) = (try @gaps(map), @lapses(map, @tasks))
-  var best: ((Int, Int), List<Task>)? = none  // by its long waits, and then its extra driving
+  gaps = try @gaps(map)
+
+  // An older release's stops may keep someone on board already, and they keep their order. To ask
+  // for zero would refuse every ride on such a day, so a way just can't change these counts.
+  already_kept = @kept_on_board(map, @tasks)
+  var best: Way? = none
   for first, pickup_gap in gaps {
     var van = pickup_gap.start.after(map, pickup) else break
     pickup_detour = pickup_gap.detour(map, pickup_gap.start.place, pickup.place)
@@ -294,20 +306,22 @@ fn Route.best_insertion(self, map: RoadMap, pickup: Task, dropoff: Task) -> List
       dropped_off = van.after(map, dropoff) else break
       if not gap.can_end_from(map, dropped_off) { continue }
 
-      extra = pickup_detour + gap.detour(map, van.place, dropoff.place)
-      if best is some((least, _)) and least <= (0, extra) { continue }
+      // Counting long waits means timing the route, so skip a way that couldn't win even with none.
+      extra_driving = pickup_detour + gap.detour(map, van.place, dropoff.place)
+      if best is some(way) and way.cost <= Cost { long_waits: 0, extra_driving } { continue }
+
       var tasks = copy @tasks
       tasks.insert(last, dropoff)
       tasks.insert(first, pickup)
-      if @lapses(map, tasks) != saved_lapses { continue }
+      if @kept_on_board(map, tasks) != already_kept { continue }
       visits = @schedule(map, tasks) else continue
-      cost = (@long_waits(tasks, visits), extra)
-      if best is some((least, _)) and least <= cost { continue }
-      best = (cost, tasks)
+      cost = Cost { long_waits: @long_waits(tasks, visits), extra_driving }
+      if best is some(way) and way.cost <= cost { continue }
+      best = Way { tasks, cost }
     }
   }
 
-  best.map(((_, tasks)) => tasks)
+  best?.tasks
 }
 
 fn Route.has_room(self, load: Load, party: Load) -> Bool {

@@ -170,13 +170,13 @@ fn busy_ride(name: Str, edit rng: random.Rng) -> Ride {
   ride
 }
 
-test "stops that were saved in a bad order keep it, and a new ride fits just where it adds no lapse" {
+test "stops that were saved in a bad order keep it, and a new ride fits where it keeps no more on board" {
   map = village_map()
   var added = 0, refused = 0
   for seed in 0..150 {
     var rng = random.new(seed)
     day = day_in_any_order(edit rng)
-    if route_model.lapses(Plan.of(day, map, day_before).calls) == (0, 0) { continue }
+    if route_model.kept_on_board(Plan.of(day, map, day_before).calls) == (0, 0) { continue }
     for _ in 0..4 {
       (ride, now) = (busy_ride("new", edit rng), 500 + rng.below(120))
       (plan, result) = (Plan.of(day, map, now), add(day, map, now, ride))

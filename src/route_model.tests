@@ -92,7 +92,7 @@ fn Plan.earliest_times(self, order: [Call]) -> List<Int>? {
 
 // How often the van leaves someone's destination with them still on board, and how often others get
 // on there while they're waiting to get off.
-pub fn lapses(order: [Call]) -> (Int, Int) {
+pub fn kept_on_board(order: [Call]) -> (Int, Int) {
   var driven_away = 0, kept_waiting = 0
   for off, dropoff in order {
     if dropoff.is_pickup { continue }
@@ -108,9 +108,9 @@ pub fn lapses(order: [Call]) -> (Int, Int) {
   (driven_away, kept_waiting)
 }
 
-// Whether a ride may be added like this. The lapses that were already saved don't count against it.
+// Whether a ride may be added like this. Those who were already kept on board don't count.
 fn Plan.allows_new(self, order: [Call]) -> Bool {
-  lapses(order) == lapses(@calls) and @allows(order)
+  kept_on_board(order) == kept_on_board(@calls) and @allows(order)
 }
 
 fn Plan.with_ride(self, ride: Ride, first: Size, last: Size) -> List<Call> {

@@ -118,6 +118,7 @@ fn lets_everyone_off(before: State, after: State) -> Bool {
 
 // The rides whose party is still on board at their destination when someone gets on there, or when
 // the van leaves. Each is known by its booking and its promise, which a change of party keeps.
+// The planner avoids these with `Route.kept_on_board`. This checks that, so they share no code.
 fn kept_on_board(stored: Day?) -> List<(Text, Promise)> {
   day = stored else return []
   stops = day.stops()
