@@ -1,21 +1,12 @@
 import random
 import ./samples {
-  at, day_before, morning_train, random_map, random_service, sample_ride, time_at, usual_service,
-  village_map, wheelchair,
+  at, day_before, day_with, morning_train, random_map, random_service, sample_ride, time_at,
+  usual_service, village_map, wheelchair,
 }
 import ./clock { ClockTime }
 import ./roads { Road, RoadMinutes }
 import ./route_model { Plan, cost_of }
 import ./service { Room }
-
-fn planned(rides: [Ride]) -> Day {
-  var day = Day(usual_service())
-  for ride in rides {
-    day = add(day, village_map(), day_before, ride) else panic("it fits")
-  }
-
-  day
-}
 
 fn fits(day: Day, ride: Ride, now: Int = day_before) -> Bool {
   add(day, village_map(), now, ride) is not none
@@ -33,51 +24,51 @@ fn listing(day: Day) -> Text {
 test "a passenger on the way is picked up on the way" {
   ann = sample_ride("ann", "hill", "station", at("09:00"))
   bo = sample_ride("bo", "bridge", "clinic", at("09:00"))
-  expect listing(planned([ann])) == "09:00 +ann, 09:21 -ann"
-  expect listing(planned([ann, bo])) == "09:00 +ann, 09:06 +bo, 09:16 -bo, 09:25 -ann"
+  expect listing(day_with([ann])) == "09:00 +ann, 09:21 -ann"
+  expect listing(day_with([ann, bo])) == "09:00 +ann, 09:06 +bo, 09:16 -bo, 09:25 -ann"
 }
 
 test "a pickup moves later in its window to keep the ride short enough" {
   var ann = sample_ride("ann", "hill", "clinic", at("09:00"))
   ann.promise.longest_ride = 20
   bo = sample_ride("bo", "bridge", "clinic", at("09:15"))
-  expect listing(planned([bo, ann])) == "09:07 +ann, 09:15 +bo, 09:25 -ann, 09:27 -bo"
+  expect listing(day_with([bo, ann])) == "09:07 +ann, 09:15 +bo, 09:25 -ann, 09:27 -bo"
 }
 
 test "a ride that would break another's promise is refused" {
   var ann = sample_ride("ann", "hill", "station", at("09:00"))
   ann.promise.arrive_by = at("09:27")
-  expect fits(planned([ann]), sample_ride("bo", "bridge", "clinic", at("09:00")))
-  expect not fits(planned([ann]), sample_ride("bo", "river", "hall", at("09:00")))
+  expect fits(day_with([ann]), sample_ride("bo", "bridge", "clinic", at("09:00")))
+  expect not fits(day_with([ann]), sample_ride("bo", "river", "hall", at("09:00")))
 }
 
 test "a pickup waits until the party is off their train, even if their window opens sooner" {
   var ann = sample_ride("ann", "station", "clinic", at("10:03"), wheelchair)
   ann.connection = :meets(morning_train())
-  expect listing(planned([ann])) == "10:08 +ann, 10:20 -ann"
+  expect listing(day_with([ann])) == "10:08 +ann, 10:20 -ann"
   ann.promise.pickup_until = at("10:07")
-  expect not fits(planned([]), ann)
+  expect not fits(day_with([]), ann)
 }
 
 test "a drop-off leaves time for its train, even if a later arrival was promised" {
   var ann = sample_ride("ann", "clinic", "station", at("09:33"), wheelchair)
   ann.connection = :catches(morning_train())
-  expect planned([ann]).trips[0].latest_dropoff() == at("09:45")
+  expect day_with([ann]).trips[0].latest_dropoff() == at("09:45")
   ann.promise.pickup_from += 1
-  expect not fits(planned([]), ann)
+  expect not fits(day_with([]), ann)
 }
 
 test "room is counted between each pair of stops" {
   family = sample_ride("family", "hill", "clinic", at("09:00"), Room { seats: 3 })
-  day = planned([family, sample_ride("chair", "hill", "clinic", at("09:00"), wheelchair)])
+  day = day_with([family, sample_ride("chair", "hill", "clinic", at("09:00"), wheelchair)])
   expect not fits(day, sample_ride("bo", "bridge", "station", at("09:00")))
   expect not fits(day, sample_ride("bo", "bridge", "station", at("09:00"), wheelchair))
   expect fits(day, sample_ride("bo", "clinic", "station", at("09:15"), Room { seats: 3 }))
-  expect not fits(planned([]), sample_ride("bo", "hall", "clinic", at("09:00"), Room { seats: 4 }))
+  expect not fits(day_with([]), sample_ride("bo", "hall", "clinic", at("09:00"), Room { seats: 4 }))
 }
 
 test "the van can't turn back once it has set off" {
-  day = planned([sample_ride("ann", "hill", "clinic", at("09:00"))])  // It sets off at 08:50.
+  day = day_with([sample_ride("ann", "hill", "clinic", at("09:00"))])  // It sets off at 08:50.
   bo = sample_ride("bo", "hall", "clinic", at("08:45"))
   expect fits(day, bo, now: at("08:45")) and not fits(day, bo, now: at("08:46"))
 }
@@ -87,7 +78,7 @@ fn map_with(minutes_to_hill: RoadMinutes) -> RoadMap {
 }
 
 test "a day is timed again for new roads, unless that would break a promise" {
-  day = planned([sample_ride("ann", "hall", "hill", at("09:00"))])
+  day = day_with([sample_ride("ann", "hall", "hill", at("09:00"))])
   expect replan(day, day.service, map_with(36), day_before).map(listing) == "09:00 +ann, 09:38 -ann"
   expect replan(day, day.service, map_with(37), day_before) is none
   expect replan(day, day.service, RoadMap.empty(), day_before) is none
@@ -99,7 +90,7 @@ test "a day is timed again for new roads, unless that would break a promise" {
 }
 
 test "a day's service may change, unless that would break a promise" {
-  day = planned([sample_ride("ann", "hall", "hill", at("09:00"), Room { seats: 2 })])
+  day = day_with([sample_ride("ann", "hall", "hill", at("09:00"), Room { seats: 2 })])
   (usual, map) = (day.service, village_map())
   later = replan(day, Service { ..usual, starts: time_at("09:15") }, map, day_before)
   expect later.map(listing) == "09:15 +ann, 09:27 -ann"
@@ -214,7 +205,7 @@ test "a wait is long once it's over 20 minutes" {
     ("09:29", "09:00 +ann, 09:29 +bo, 09:36 -bo, 09:38 -ann"),
     ("09:30", "09:00 +ann, 09:14 -ann, 09:30 +bo, 09:37 -bo"),
   ] {
-    expect listing(planned([ann, sample_ride("bo", "clinic", "hall", at(bos_window))])) == stops
+    expect listing(day_with([ann, sample_ride("bo", "clinic", "hall", at(bos_window))])) == stops
   }
 }
 

@@ -7,6 +7,8 @@
 //                 hill --4-- bridge
 import random
 import ./clock { ClockTime, Minute }
+import ./day { Day }
+import ./planner
 import ./ride { Promise, Ride }
 import ./roads { Road, RoadMap }
 import ./service { Room, Service, Train }
@@ -66,6 +68,16 @@ pub fn sample_ride(
   }
 
   Ride { booking: name, passenger: name, from, to, party, promise }
+}
+
+// The usual day, with these rides added in turn.
+pub fn day_with(rides: [Ride]) -> Day {
+  var day = Day(usual_service())
+  for ride in rides {
+    day = planner.add(day, village_map(), day_before, ride) else panic("it fits")
+  }
+
+  day
 }
 
 // The village, with each road up to 3 minutes quicker or slower.

@@ -3,18 +3,11 @@ import random
 import server/members
 import ./ride { Promise, Trip }
 import ./roads { Road }
-import ./samples { at, day_before, sample_ride, time_at, usual_service, village_map, wheelchair }
+import ./samples {
+  at, day_before, day_with, sample_ride, time_at, usual_service, village_map, wheelchair,
+}
 
 const date = Date { year: 2027, month: 3, day: 2 }
-
-fn day_with(rides: [Ride]) -> Day {
-  var day = Day(usual_service())
-  for ride in rides {
-    day = planner.add(day, village_map(), day_before, ride) else panic("it fits")
-  }
-
-  day
-}
 
 fn anns_ride() -> Ride { sample_ride("ann", "hall", "clinic", at("09:00")) }
 
