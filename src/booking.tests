@@ -1,7 +1,7 @@
 import random
 import ./booking_model {
-  checked_book, checked_cancel, checked_errand, checked_party, checked_ready, random_party,
-  random_ready, ready_time,
+  Mix, Span, checked_book, checked_cancel, checked_errand, checked_party, checked_ready,
+  random_party, random_ready, random_request, ready_time,
 }
 import ./clock { ClockTime }
 import ./service { Service }
@@ -432,28 +432,15 @@ fn follow_stop_list(day: Day, map: RoadMap, told: Map<(Text, Bool), Ride>) {
   expect free_at + (map.drive(place, "hall") else panic("it's there")) <= 1080
 }
 
-fn random_booking(day: Day, map: RoadMap, now: Int, id: Str, edit rng: random.Rng) -> Day {
-  places = map.places()
-  var wish = wish_of("{rng.below(12)}", places[rng.below(6)], places[rng.below(6)])
-  wish.booking = id
-  wish.party = if rng.below(5) == 0 { wheelchair } else { Room { seats: 1 + rng.below(2) } }
-  if rng.below(3) == 0 { wish.longest_ride = 10 + rng.below(60) }
-
-  var timing = Timing.arrive_by(max(now, 480) + rng.below(180))
-  match rng.below(8) {
-    0 => (wish.to, timing) = ("station", :by_train(:catches(morning_train())))
-    1 => (wish.from, timing) = ("station", :by_train(:meets(morning_train())))
-    else => {}
-  }
-
-  if wish.to == "station" and rng.below(4) == 0 {
-    return checked_errand(day, map, now, wish, timing, :off(second_train()))
-  }
-
-  match rng.below(4) {
-    0 => checked_errand(day, map, now, wish, timing, none)
-    1 => checked_errand(day, map, now, wish, timing, :at(600 + rng.below(480)))
-    else => checked_book(day, map, now, wish, timing)
+// A whole day has more passengers than a morning, with looser limits and longer errands.
+fn whole_day_mix(now: Int) -> Mix {
+  Mix {
+    passengers: 12,
+    ride_limits: Span { first: 10, count: 60 },
+    arrivals: Span { first: max(now, 480), count: 180 },
+    done_times: Span { first: 600, count: 480 },
+    trains_home: [second_train()],
+    errand_odds: 4,
   }
 }
 
@@ -486,7 +473,7 @@ test "through days of bookings, cancellations and reports, everyone gets the rid
       ready = if action > 5 { random_ready(day, now, id, edit rng) } else { none }
       day = {
         match action {
-          0..=4 => random_booking(day, map, now, id, edit rng)
+          0..=4 => random_request(day, map, whole_day_mix(now), now, id, edit rng)
           5 => checked_cancel(day, map, now, id, :whole_booking)
           else => checked_ready(day, map, now, id, ready) else day
         }

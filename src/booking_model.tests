@@ -8,8 +8,10 @@ import ./ride { Leg, Promise, Ride }
 import ./roads { RoadMap }
 import ./planner
 import ./route_model { Plan, cost_of }
-import ./samples { morning_train, random_map, random_service, usual_service, wheelchair }
-import ./service { Room, Service }
+import ./samples {
+  morning_train, random_map, random_service, second_train, usual_service, wheelchair,
+}
+import ./service { Room, Service, Train }
 
 // The party may be picked up from `opens` to `closes`, and has to be off the van by `deadline`. The
 // plan has to have them off by `expected_by` too, though that isn't promised.
@@ -398,34 +400,79 @@ fn checked_change_of_van(day: Day, map: RoadMap, now: Int, van: Room) -> Day? {
   result
 }
 
+// The `count` minutes from `first` on.
+pub data Span { first: Int, count: Int }
+
+fn Span.draw(self, edit rng: random.Rng) -> Int { @first + rng.below(@count) }
+
+// What random requests are drawn from. One in `errand_odds` of the rides to the station names a
+// train home. Of the other requests, one in as many is an open errand, and one has a `done_by`.
+pub data Mix {
+  passengers: Int,
+  ride_limits: Span,
+  arrivals: Span,
+  done_times: Span,
+  trains_home: List<Train>,
+  errand_odds: Int,
+}
+
 // Three passengers are few enough that their own rides get in each other's way.
-fn random_request(day: Day, map: RoadMap, now: Int, id: Str, edit rng: random.Rng) -> Day {
+fn morning_mix(now: Int) -> Mix {
+  Mix {
+    passengers: 3,
+    ride_limits: Span { first: 5, count: 40 },
+    arrivals: Span { first: now, count: 120 },
+    done_times: Span { first: now, count: 240 },
+    trains_home: [morning_train(), second_train()],
+    errand_odds: 3,
+  }
+}
+
+pub fn random_request(
+  day: Day,
+  map: RoadMap,
+  mix: Mix,
+  now: Int,
+  id: Str,
+  edit rng: random.Rng,
+) -> Day {
   places = map.places()
   var wish = Wish {
     booking: id,
-    passenger: "{rng.below(3)}",
+    passenger: "{rng.below(mix.passengers)}",
     from: places[rng.below(6)],
     to: places[rng.below(6)],
     party: if rng.below(5) == 0 { wheelchair } else { Room { seats: 1 + rng.below(2) } },
-    longest_ride: if rng.below(3) == 0 { some(5 + rng.below(40)) } else { none },
+    longest_ride: if rng.below(3) == 0 { some(mix.ride_limits.draw(edit rng)) } else { none },
   }
 
-  var timing = Timing.arrive_by(now + rng.below(120))
+  var timing = Timing.arrive_by(mix.arrivals.draw(edit rng))
   match rng.below(8) {
     0 => (wish.to, timing) = ("station", :by_train(:catches(morning_train())))
     1 => (wish.from, timing) = ("station", :by_train(:meets(morning_train())))
     else => {}
   }
 
-  if wish.to == "station" and rng.below(3) == 0 {
-    return checked_errand(day, map, now, wish, timing, :off(day.service.trains[rng.below(2)]))
+  if wish.to == "station" and rng.below(mix.errand_odds) == 0 {
+    home = mix.trains_home[rng.below(mix.trains_home.size)]
+    return checked_errand(day, map, now, wish, timing, :off(home))
   }
 
-  match rng.below(3) {
+  match rng.below(mix.errand_odds) {
     0 => checked_errand(day, map, now, wish, timing, none)
-    1 => checked_errand(day, map, now, wish, timing, :at(now + rng.below(240)))
+    1 => checked_errand(day, map, now, wish, timing, :at(mix.done_times.draw(edit rng)))
     else => checked_book(day, map, now, wish, timing)
   }
+}
+
+// The usual day, after this many random requests at the minute `now`. Some are refused.
+fn busy_morning(map: RoadMap, now: Int, requests: Size, edit rng: random.Rng) -> Day {
+  var day = Day(usual_service())
+  for number in 0..requests {
+    day = random_request(day, map, morning_mix(now), now, "{number}", edit rng) catch _ { continue }
+  }
+
+  day
 }
 
 // Plays a morning while the roads and the van change, and returns how each step ended.
@@ -443,7 +490,7 @@ fn play_morning(seed: Int) -> List<Text> {
     outcome: Text = {
       match rng.below(15) {
         0..=5 => {
-          day = random_request(day, map, now, "{outcomes.size}", edit rng)
+          day = random_request(day, map, morning_mix(now), now, "{outcomes.size}", edit rng)
           "booked"
         }
         6 => {
@@ -512,12 +559,9 @@ test "an errand off a train is only refused when no ride fits, whatever its limi
   set_time_limit(120s)
   var counts = Map<Text, Int>()
   for seed in 0..300 {
-    var rng = random.new(seed), day = Day(usual_service())
+    var rng = random.new(seed)
     map = random_map(edit rng)
-    for number in 0..rng.below(20) {
-      day = random_request(day, map, 570, "{number}", edit rng) catch _ { continue }
-    }
-
+    day = busy_morning(map, 570, rng.below(20), edit rng)
     for _ in 0..8 {
       wish = Wish {
         booking: "off the train",
@@ -550,12 +594,9 @@ test "on a busy morning, a report just ahead of a return only moves it to get th
   set_time_limit(120s)
   var moved = 0, kept = 0
   for seed in 0..300 {
-    var rng = random.new(seed), day = Day(usual_service())
+    var rng = random.new(seed)
     map = random_map(edit rng)
-    for number in 0..12 {
-      day = random_request(day, map, 520, "{number}", edit rng) catch _ { continue }
-    }
-
+    day = busy_morning(map, 520, 12, edit rng)
     for held in day.rides().filter(ride => ride.leg is :fallback) {
       ready = held.promise.pickup_from - 1 - rng.below(20)
       result = checked_ready(day, map, ready - rng.below(40), held.booking, :at(ready)) catch _ {
@@ -573,12 +614,9 @@ test "on a busy morning, a change of party is only refused when the new party do
   set_time_limit(120s)
   var counts = Map<Text, Int>()
   for seed in 0..200 {
-    var rng = random.new(seed), day = Day(usual_service()), now = 500
+    var rng = random.new(seed)
     map = random_map(edit rng)
-    for number in 0..12 {
-      day = random_request(day, map, 520, "{number}", edit rng) catch _ { continue }
-    }
-
+    var day = busy_morning(map, 520, 12, edit rng), now = 500
     for _ in 0..20 {
       now += rng.below(6)
       ride = rng.choice(day.rides()) else break
