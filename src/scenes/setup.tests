@@ -17,7 +17,7 @@ import server/scenarios { Reply, TestClient, anonymous, as_user, wait }
 import ../main
 import ./replies { path_of }
 import ./requests {
-  Day, Ride, Room, Train, book, put_day, date, done_by, home_on, one_wheelchair, ride,
+  Day, Ride, Room, Train, book, date, done_by, home_on, one_wheelchair, put_day, ride,
 }
 
 pub fn with_server(scene: fn()) {
